@@ -1,0 +1,51 @@
+// wholetrip COMMAND FOLDER
+//
+// Books the trip that FOLDER/trip.json describes, all of it or none.
+import cli
+import io
+import json
+import printf
+import system
+import ./trip { Draft, Trip }
+
+// Books every piece of a trip, or none of them.
+data Options { command: Command }
+
+Options is cli.Cli { command as "COMMAND" }
+
+type Command =
+  | plan(folder: cli.File)  // check FOLDER/trip.json, and book nothing
+
+// A mistake in what the user gave. No supplier has been asked to reserve anything in this run.
+data BadInput { message: Text }
+
+fn read_trip(folder: Path) -> Trip {
+  source = io.read("{folder}/trip.json") catch e { fail BadInput { message: "{e}" } }
+  draft = json.decode_strict<Draft>(source) catch e { fail BadInput { message: "trip.json: {e}" } }
+  Trip(draft) catch e { fail BadInput { message: "trip.json: {e.message}" } }
+}
+
+// Names come from files and from suppliers, so they mustn't be able to control the terminal.
+fn print(lines: [Text]) {
+  for line in lines { Console.print(printf.replace_control_chars(line)) }
+}
+
+fn plan_trip(folder: Path) -> u8 {
+  print(read_trip(folder).pieces.map(piece => "{piece.name}: {piece.need.from} to {piece.need.to}"))
+  0
+}
+
+fn report_error(exit_code: u8, message: Str) -> u8 {
+  io.report(exit_code, "wholetrip: {system.unquoted_line(message)}")
+}
+
+fn run(command: Command) -> u8 {
+  match command {
+    :plan(folder) => plan_trip(folder.path())
+  }
+}
+
+fn main() -> u8 {
+  options = cli.read<Options>("wholetrip") catch e { return cli.report(e) }
+  run(options.command) catch e { report_error(2, e.message) }
+}

@@ -1,0 +1,13 @@
+// Trips for the tests of several modules.
+import json
+import ./trip { Draft, Trip }
+
+pub const denver_json: [u8] = embed "../demo/denver/trip.json"
+
+pub fn denver_draft() -> Draft {
+  json.decode_strict<Draft>(denver_json) catch e { panic("the sample can't be read: {e}") }
+}
+
+pub fn checked(draft: Draft) -> Trip {
+  Trip(draft) catch e { panic("the sample is invalid: {e.message}") }
+}
