@@ -2,10 +2,13 @@
 //
 // Books the trip that FOLDER/trip.json describes, all of it or none.
 import cli
+import error
 import io
 import json
 import printf
+import settings
 import system
+import ./suppliers { NoAnswer, Suppliers }
 import ./trip { Draft, Trip }
 
 // Books every piece of a trip, or none of them.
@@ -14,7 +17,7 @@ data Options { command: Command }
 Options is cli.Cli { command as "COMMAND" }
 
 type Command =
-  | plan(folder: cli.File)  // check FOLDER/trip.json, and book nothing
+  | plan(folder: cli.File)  // get quotes for FOLDER/trip.json, and book nothing
 
 // A mistake in what the user gave. No supplier has been asked to reserve anything in this run.
 data BadInput { message: Text }
@@ -30,8 +33,26 @@ fn print(lines: [Text]) {
   for line in lines { Console.print(printf.replace_control_chars(line)) }
 }
 
+fn connect() -> Suppliers {
+  Suppliers.from_env() catch e {
+    fail BadInput {
+      message: match e {
+        error.Error(reason) => reason.operator_message()
+        settings.Invalid(reason) => "{reason}"
+      },
+    }
+  }
+}
+
 fn plan_trip(folder: Path) -> u8 {
-  print(read_trip(folder).pieces.map(piece => "{piece.name}: {piece.need.from} to {piece.need.to}"))
+  trip = read_trip(folder)
+  for piece, quotes in connect().quote_all(trip) {
+    for choice, quote in quotes {
+      offer = if quote is :available(terms) { "{terms.price} {trip.currency}" } else { "sold out" }
+      print(["{trip.pieces[piece].choices[choice].item}: {offer}"])
+    }
+  }
+
   0
 }
 
@@ -47,5 +68,10 @@ fn run(command: Command) -> u8 {
 
 fn main() -> u8 {
   options = cli.read<Options>("wholetrip") catch e { return cli.report(e) }
-  run(options.command) catch e { report_error(2, e.message) }
+  run(options.command) catch e {
+    match e {
+      BadInput(problem) => report_error(2, problem.message)
+      NoAnswer(problem) => report_error(3, "{problem.message}. Nothing was booked.")
+    }
+  }
 }

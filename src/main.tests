@@ -1,20 +1,55 @@
 // These tests run the real main on a simulated machine.
-import server/scenarios { CommandResult, run_command, write_file }
+import server/scenarios {
+  Behavior, CommandResult, Peers, checkpoint, peer_address, run_command, set_peer,
+  set_peer_behavior, write_file,
+}
+import ./fakes { FakeSuppliers }
 import ./samples { denver_json }
 
 with scenarios
+with Peers = FakeSuppliers {}
 
 fn with_trip(story: fn()) {
-  scenarios.run(main, autostart: false, files: [("denver/trip.json", denver_json)], story)
+  variables: [Str] = [
+    "SUPPLIER_A_URL={peer_address("a")}",
+    "SUPPLIER_A_TOKEN=token-a",
+    "SUPPLIER_B_URL={peer_address("b")}",
+    "SUPPLIER_B_TOKEN=token-b",
+  ]
+  files: [(Str, [u8])] = [("denver/trip.json", denver_json)]
+  scenarios.run(main, autostart: false, settings: variables, files: files, story)
 }
 
 fn edit_trip(from: Str, to: Str) {
   write_file("denver/trip.json", denver_json.replace(from, to))
 }
 
-test "plan lists the pieces" {
+test "plan lists the quotes" {
   with_trip(() => {
-    expect run_command("plan denver").stdout.starts_with("hotel: 2027-05-10 to 2027-05-13\n")
+    Peers.items["inn"].is_sold_out = true
+    expect run_command("plan denver").stdout.starts_with("grand: 1140.00 USD\ninn: sold out\n")
+  })
+}
+
+test "a supplier that gives no quote is named" {
+  with_trip(() => {
+    set_peer_behavior(
+      "b",
+      each(
+        Behavior { response: :down },
+        Behavior { response: :status(401) },
+        Behavior { body: `{"status":"available","price":9,"cancel_fee":-1,"free_hold_seconds":0}` },
+      ),
+    )
+    run = run_command("plan denver")
+    expect run.exit_code == 3 and run.stderr.contains("supplier b gave no quote for")
+  })
+}
+
+test "a supplier's address has to be valid" {
+  with_trip(() => {
+    run = run_command("SUPPLIER_B_URL={each("", "nowhere")} plan denver")
+    expect run.exit_code == 2 and run.stderr.contains("SUPPLIER_B_URL")
   })
 }
 

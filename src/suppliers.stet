@@ -1,0 +1,52 @@
+// The calls to the two suppliers.
+import json
+import tasks
+import web
+import ./protocol { Order, Quote, order_for }
+import ./trip { SupplierId, Trip }
+
+pub type Suppliers { a: web.Client, b: web.Client }
+
+// A call got no answer that can be used. The supplier may have acted on it all the same.
+pub data NoAnswer { message: Text }
+
+pub fn Suppliers.from_env() -> Suppliers {
+  Suppliers {
+    a: with_retries(web.from_env(url: "SUPPLIER_A_URL", bearer: "SUPPLIER_A_TOKEN")),
+    b: with_retries(web.from_env(url: "SUPPLIER_B_URL", bearer: "SUPPLIER_B_TOKEN")),
+  }
+}
+
+// Every call of the API is safe to repeat, even after a 500.
+fn with_retries(take api: web.Client) -> web.Client {
+  retry = web.Retry { max_attempts: 5, first_delay: 500ms, statuses: [429, 500, 502, 503, 504] }
+  web.Client { ..api, timeout: 10s, retry }
+}
+
+fn Suppliers.api(self, supplier: SupplierId) -> read web.Client {
+  match supplier {
+    :a => @a
+    :b => @b
+  }
+}
+
+// Returns a quote for each choice of each piece. The alternatives are quoted too, so that a
+// misspelled one is found before any money is at risk.
+pub fn Suppliers.quote_all(self, trip: Trip) -> List<List<Quote>> {
+  tasks.map_index(trip.pieces.size, max_tasks: 4, piece => {
+    var quotes = List<Quote>()
+    for at, choice in trip.pieces[piece].choices {
+      quotes.push(@quote(choice.supplier, order_for(trip, piece, at)))
+    }
+
+    quotes
+  })
+}
+
+fn Suppliers.quote(self, supplier: SupplierId, order: Order) -> Quote {
+  @api(supplier).post_json<Quote>("/quotes", json.encode(order), effect: :reads) catch e {
+    fail NoAnswer {
+      message: "supplier {supplier} gave no quote for {order.item}: {e.operator_message()}",
+    }
+  }
+}
