@@ -19,3 +19,28 @@ pub data Terms { price: Money, cancel_fee: Money, free_hold_seconds: u32 }
 pub type Quote = available(Terms) | sold_out
 
 pub Quote is Json { tag = :member("status") }
+
+// What can be asked of a reservation. Each is safe to repeat. `release` closes one unless it's
+// confirmed, so it never costs anything.
+pub type Action = hold | confirm | release | cancel
+
+// The body of a hold or a confirm. The supplier has to give exactly this, or refuse.
+pub data Deal { order: Order, terms: Terms }
+
+pub data Hold { deal: Deal, seconds_left: u32 }
+pub data Booking { deal: Deal, code: Text }
+pub data Charge { fee: Money }
+
+// A reservation's state at its supplier, which is the answer to every action.
+pub type Answer =
+  | held(Hold)
+  | confirmed(Booking)
+  | canceled(Charge)
+  | sold_out
+  | declined
+  | terms_changed(Terms)
+  | expired
+  | released
+
+pub Deal is Json
+pub Answer is Json { tag = :member("status") }

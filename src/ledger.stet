@@ -1,0 +1,195 @@
+// What has been asked of the suppliers for one trip, and what they've answered. A ledger changes
+// only by `apply`, which refuses any event that would break a rule of the trip.
+import ./protocol { Action, Answer, Booking, Deal, Quote, order_for }
+import ./trip { Amount, Money, Trip }
+
+// A step is applied before it's sent, and stays in doubt until a reply to it is applied.
+pub data Step { action: Action, piece: Size, choice: Size }
+pub data Reply { piece: Size, answer: Answer, at: Moment }
+pub data NoChoiceLeft { piece: Size }
+pub data OverLimit { needed: Amount }
+pub type Reason = no_choice_left(NoChoiceLeft) | over_limit(OverLimit) | called_off
+pub type Event = step(Step) | reply(Reply) | give_up(Reason)
+
+pub type Stage =
+  | holding
+  | held(until: Moment)
+  | releasing
+  | confirming
+  | withdrawing  // A release has followed a confirm that's in doubt, and either may win.
+  | confirmed(Booking)
+  | canceling
+  | canceled(charged: Money)
+
+// The action whose outcome is unknown, if there is one.
+pub table in_doubt(stage: Stage) -> Action? {
+  :holding                                  => :hold
+  :confirming                               => :confirm
+  :releasing or :withdrawing                => :release
+  :canceling                                => :cancel
+  :held(_) or :confirmed(_) or :canceled(_) => none
+}
+
+// `number` is unique within the trip.
+pub data Reservation { number: Size, choice: Size, deal: Deal, stage: Stage }
+
+// A reservation that ended without ever being confirmed, and so cost nothing.
+pub data Closed { reservation: Reservation, answer: Answer }
+
+// One piece's progress. It has room for only one reservation that isn't closed.
+pub data Slot { quotes: List<Quote>, current: Reservation? = none, closed: List<Closed> = [] }
+
+pub fn Slot.is_confirmed(self) -> Bool { @current?.stage is some(:confirmed(_)) }
+
+fn Slot.may_be_confirmed(self) -> Bool {
+  @current?.stage is some(:confirming | :withdrawing | :confirmed(_))
+}
+
+// The agreed fee of a reservation that's known to have been confirmed.
+pub fn Slot.certain_fee(self) -> Money {
+  reservation = @current else return 0
+  is_owed = reservation.stage is :confirmed(_) | :canceling | :canceled(_)
+  if is_owed { reservation.deal.terms.cancel_fee } else { 0 }
+}
+
+// The same, but counting a confirm whose outcome is unknown.
+fn Slot.possible_fee(self) -> Money {
+  reservation = @current else return 0
+  is_free = reservation.stage is :holding | :held(_) | :releasing
+  if is_free { 0 } else { reservation.deal.terms.cancel_fee }
+}
+
+// The latest that's known of a choice's terms, or none if it can't be had.
+pub fn Slot.offer(self, choice: Int) -> protocol.Terms? {
+  if @closed.last_where(closed => closed.reservation.choice == choice) is some(closed) {
+    return match closed.answer {
+      :sold_out | :declined => none
+      :terms_changed(terms) => terms
+      else => closed.reservation.deal.terms
+    }
+  }
+
+  if @quotes.get(choice) is some(:available(terms)) { terms } else { none }
+}
+
+// The most that the trip can cost in fees if it falls through. The one piece that's still missing
+// doesn't count, since confirming it makes the trip whole, and a whole trip is never canceled.
+spec fn cents_at_risk(slots: [Slot]) -> Int {
+  missing = slots.count(slot => not slot.is_confirmed())
+  if missing == 0 { return 0 }
+  if missing == 1 { return slots.sum(slot => slot.certain_fee().units) }
+  slots.sum(slot => slot.possible_fee().units)
+}
+
+fn fees_at_risk(slots: [Slot]) -> Amount {
+  claim result.units == cents_at_risk(slots)
+
+  match slots.count(slot => not slot.is_confirmed()) {
+    0 => 0
+    1 => slots.sum(slot => slot.certain_fee())
+    else => slots.sum(slot => slot.possible_fee())
+  }
+}
+
+pub type Ledger {
+  pub readonly trip: Trip,
+  pub readonly slots: List<Slot>,
+  pub readonly given_up: Reason? = none,
+  pub readonly events: List<Event> = [],
+}
+  claim @slots.size == @trip.pieces.size
+  claim cents_at_risk(@slots) <= @trip.limit.units
+
+pub type Refusal = out_of_turn | over_limit | wrong_answer
+
+pub fn Ledger.new(trip: Trip, quotes: [List<Quote>]) -> Ledger {
+  require quotes.size == trip.pieces.size
+
+  Ledger { trip, slots: quotes.map(quotes_of_piece => Slot { quotes: quotes_of_piece }) }
+}
+
+pub fn Ledger.is_booked(self) -> Bool { @slots.all(slot => slot.is_confirmed()) }
+
+pub fn Ledger.apply(edit self, event: Event) {
+  claim if fails { self == old self }
+
+  match event {
+    :step(step) => {
+      reservation = @after_step(step) else fail Refusal.out_of_turn
+      var slots = copy @slots
+      slots[step.piece].current = reservation
+      if fees_at_risk(slots) > @trip.limit { fail Refusal.over_limit }
+      @slots = slots
+    }
+    :reply(reply) => {
+      slot = @slots.get(reply.piece) else fail Refusal.out_of_turn
+      @slots[reply.piece] = after_reply(slot, reply) else fail Refusal.wrong_answer
+    }
+    :give_up(reason) => {
+      is_unknown_piece = reason is :no_choice_left(why) and why.piece >= @slots.size
+      if @given_up is not none or @is_booked() or is_unknown_piece { fail Refusal.out_of_turn }
+      @given_up = reason
+    }
+  }
+
+  @events.push(event)
+}
+
+// Returns the piece's reservation once the step has begun, or none if the step isn't allowed now.
+fn Ledger.after_step(self, step: Step) -> Reservation? {
+  slot = try @slots.get(step.piece)
+  if step.action is :hold | :confirm and @given_up is not none { return none }
+
+  current = slot.current else return @new_reservation(slot, step)
+  if current.choice != step.choice { return none }
+
+  stage: Stage = match (step.action, current.stage) {
+    (:confirm, :held(_)) => :confirming
+    (:release, :holding | :held(_)) => :releasing
+    (:release, :confirming) => :withdrawing
+    (:cancel, :confirmed(_)) if @may_cancel() => :canceling
+    else => return none
+  }
+
+  Reservation { ..current, stage }
+}
+
+// Nothing is canceled while the trip may still turn out to be whole.
+pub fn Ledger.may_cancel(self) -> Bool {
+  @given_up is not none and @slots.any(slot => not slot.may_be_confirmed())
+}
+
+fn Ledger.new_reservation(self, slot: Slot, step: Step) -> Reservation? {
+  if step.choice >= @trip.pieces[step.piece].choices.size { return none }
+  terms = try slot.offer(step.choice)
+  stage: Stage = match step.action {
+    :hold if terms.free_hold_seconds > 0 => :holding
+    :confirm => :confirming
+    else => return none
+  }
+
+  deal = Deal { order: order_for(@trip, step.piece, step.choice), terms }
+  Reservation { number: @events.size, choice: step.choice, deal, stage }
+}
+
+// Returns none if the answer doesn't fit what was asked, which leaves the step in doubt.
+fn after_reply(slot: Slot, reply: Reply) -> Slot? {
+  current = try slot.current
+  stage: Stage = match (current.stage, reply.answer) {
+    (:holding, :held(hold)) if hold.deal == current.deal =>
+      :held(reply.at + Duration.from_seconds(hold.seconds_left))
+    (:confirming | :withdrawing, :confirmed(booking)) if booking.deal == current.deal =>
+      :confirmed(booking)
+    (:canceling, :canceled(charge)) => :canceled(charge.fee)
+    (
+      :holding | :releasing | :confirming | :withdrawing,
+      :sold_out | :declined | :terms_changed(_) | :expired | :released,
+    ) => {
+      closed = Closed { reservation: current, answer: reply.answer }
+      return Slot { ..slot, current: none, closed: slot.closed + [closed] }
+    }
+    else => return none
+  }
+
+  Slot { ..slot, current: Reservation { ..current, stage } }
+}
