@@ -1,7 +1,7 @@
 // What has been asked of the suppliers for one trip, and what they've answered. A ledger changes
 // only by `apply`, which refuses any event that would break a rule of the trip.
 import ./protocol { Action, Answer, Booking, Deal, Quote, order_for }
-import ./trip { Amount, Money, Trip }
+import ./trip { Amount, Money, Need, Trip, has_one_room_a_night }
 
 // A step is applied before it's sent, and stays in doubt until a reply to it is applied.
 pub data Step { action: Action, piece: Size, choice: Size }
@@ -99,6 +99,14 @@ pub type Ledger {
 }
   claim @slots.size == @trip.pieces.size
   claim cents_at_risk(@slots) <= @trip.limit.units
+  claim every piece, slot in @slots { is_for_need(slot, @trip.pieces[piece].need) }
+
+// The reservation is for what the piece needs, and so is the booking that the supplier sent back.
+spec fn is_for_need(slot: Slot, need: Need) -> Bool {
+  current = slot.current else return true
+  current.deal.order.need == need
+    and if current.stage is :confirmed(booking) { booking.deal == current.deal }
+}
 
 pub type Refusal = out_of_turn | over_limit | wrong_answer
 
@@ -110,8 +118,70 @@ pub fn Ledger.new(trip: Trip, quotes: [List<Quote>]) -> Ledger {
 
 pub fn Ledger.is_booked(self) -> Bool { @slots.all(slot => slot.is_confirmed()) }
 
+// The suppliers' confirmations, one for each piece, if the trip is whole.
+pub fn Ledger.itinerary(self) -> List<Booking>? {
+  claim (result is not none) == @is_booked()
+  claim if result is some(bookings) {
+    needs = bookings.map(booking => booking.deal.order.need)
+    needs == @trip.pieces.map(piece => piece.need)
+      and every traveler in @trip.travelers { has_one_room_a_night(traveler, needs) }
+  }
+
+  var bookings = List<Booking>()
+  for at, slot in @slots {
+    invariant bookings.size == at
+    invariant every done in 0..at { bookings[done].deal.order.need == @trip.pieces[done].need }
+
+    some(:confirmed(booking)) = slot.current?.stage else return none
+    bookings.push(booking)
+  }
+
+  bookings
+}
+
+// However a trip has come apart, the agreed fees of all that's been canceled are within the limit.
+pub proof fn losses_are_within_limit(ledger: Ledger) {
+  claim ledger.slots.sum(slot => cents_lost(slot)) <= ledger.trip.limit.units
+}
+
+spec fn cents_lost(slot: Slot) -> Int {
+  current = slot.current else return 0
+  if current.stage is :canceling | :canceled(_) { current.deal.terms.cancel_fee.units } else { 0 }
+}
+
+// The event is the supplier's word that the piece's reservation has ended unconfirmed.
+spec fn closes(event: Event, piece: Int) -> Bool {
+  event is :reply(reply)
+    and reply.piece == piece
+    and reply.answer is :sold_out | :declined | :terms_changed(_) | :expired | :released
+}
+
+spec fn goes_on(was: Reservation, slot: Slot) -> Bool {
+  slot.current is some(now)
+    and now.number == was.number
+    and now.choice == was.choice
+    and now.deal == was.deal
+}
+
 pub fn Ledger.apply(edit self, event: Event) {
-  claim if fails { self == old self }
+  claim if fails { self == old self } else { @events == old @events + [event] }
+  claim @trip == old @trip
+
+  // A whole trip is never undone.
+  claim if (old self).is_booked() { fails }
+
+  // No other choice can take a reservation's place until its supplier says that it has ended.
+  claim every piece, slot in old @slots {
+    if slot.current is some(was) { goes_on(was, @slots[piece]) or closes(event, piece) }
+  }
+
+  // A step is always for the piece's one reservation, and leaves that action in doubt.
+  claim if succeeds and event is :step(step) {
+    step.piece < @slots.size
+      and @slots[step.piece].current is some(now)
+      and now.choice == step.choice
+      and in_doubt(now.stage) == step.action
+  }
 
   match event {
     :step(step) => {

@@ -44,8 +44,10 @@ test "a fee over the limit can only be the last" {
   ledger.ask(:confirm, workshop)
   expect ledger.ask(:confirm, hotel) fails :over_limit  // The workshop may yet fall through.
   ledger.hear(workshop, :confirmed(ledger.booking(workshop)))
+  expect ledger.itinerary() is none
   ledger.book(hotel)
-  expect ledger.is_booked()
+  expect ledger.itinerary()
+    == [ledger.booking(hotel), ledger.booking(car), ledger.booking(workshop)]
   expect ledger.apply(:give_up(:called_off)) fails :out_of_turn
 }
 

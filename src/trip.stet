@@ -49,18 +49,19 @@ pub type Trip {
   pub readonly travelers: List<Traveler>,
   pub readonly pieces: List<Piece>,
 }
-  claim every traveler in @travelers { has_one_room_a_night(traveler, @pieces) }
+  claim every traveler in @travelers {
+    has_one_room_a_night(traveler, @pieces.map(piece => piece.need))
+  }
 
 // A night goes by the day number of its evening. There's no room on a night outside the stay.
-pub spec fn has_one_room_a_night(traveler: Traveler, pieces: [Piece]) -> Bool {
+pub spec fn has_one_room_a_night(traveler: Traveler, needs: [Need]) -> Bool {
   every night: Int {
     is_staying = traveler.arrive.day_number() <= night < traveler.leave.day_number()
-    pieces.sum(piece => rooms_in(piece.need, traveler.name, night))
-      == if is_staying { 1 } else { 0 }
+    needs.sum(need => rooms_in(need, traveler.name, night)) == if is_staying { 1 } else { 0 }
   }
 }
 
-pub spec fn rooms_in(need: Need, name: Text, night: Int) -> Int {
+spec fn rooms_in(need: Need, name: Text, night: Int) -> Int {
   if need.kind is :rooms and need.from.day_number() <= night < need.to.day_number() {
     need.travelers.count(guest => guest == name)
   } else {
@@ -125,7 +126,9 @@ fn checked_piece(draft: DraftPiece, everyone: List<Text>) -> Piece {
 }
 
 fn check_rooms(traveler: Traveler, pieces: [Piece]) {
-  claim if succeeds { has_one_room_a_night(traveler, pieces) }
+  claim if succeeds {
+    has_one_room_a_night(traveler, pieces.map(piece => piece.need))
+  }
 
   arrive = traveler.arrive.day_number()
   leave = traveler.leave.day_number()
