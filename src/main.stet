@@ -8,6 +8,9 @@ import json
 import printf
 import settings
 import system
+import ./ledger { Ledger }
+import ./plans
+import ./report
 import ./suppliers { NoAnswer, Suppliers }
 import ./trip { Draft, Trip }
 
@@ -17,7 +20,7 @@ data Options { command: Command }
 Options is cli.Cli { command as "COMMAND" }
 
 type Command =
-  | plan(folder: cli.File)  // get quotes for FOLDER/trip.json, and book nothing
+  | plan(folder: cli.File)  // show what would be booked, and reserve nothing
 
 // A mistake in what the user gave. No supplier has been asked to reserve anything in this run.
 data BadInput { message: Text }
@@ -46,13 +49,13 @@ fn connect() -> Suppliers {
 
 fn plan_trip(folder: Path) -> u8 {
   trip = read_trip(folder)
-  for piece, quotes in connect().quote_all(trip) {
-    for choice, quote in quotes {
-      offer = if quote is :available(terms) { "{terms.price} {trip.currency}" } else { "sold out" }
-      print(["{trip.pieces[piece].choices[choice].item}: {offer}"])
-    }
+  quotes = connect().quote_all(trip)
+  planned = plans.plan(Ledger(trip, quotes)) catch reason {
+    print(report.refusal(trip, reason))
+    return 1
   }
 
+  print(report.plan(trip, planned))
   0
 }
 

@@ -24,10 +24,52 @@ fn edit_trip(from: Str, to: Str) {
   write_file("denver/trip.json", denver_json.replace(from, to))
 }
 
-test "plan lists the quotes" {
+test "plan shows the order, with what's hardest to undo last" {
   with_trip(() => {
-    Peers.items["inn"].is_sold_out = true
-    expect run_command("plan denver").stdout.starts_with("grand: 1140.00 USD\ninn: sold out\n")
+    expect run_command("plan denver") == CommandResult {
+      stdout: """
+        After taking the free holds, it would confirm in this order:
+          1. car: wagon from supplier b
+             210.00 USD, 25.00 USD to cancel, free hold for 2 min
+          2. workshop: loft from supplier b
+             400.00 USD, 100.00 USD to cancel, no free hold
+          3. hotel: grand from supplier a
+             1,140.00 USD, 380.00 USD to cancel, free hold for 15 min
+        Total price: 1,750.00 USD
+        Fees at risk: 125.00 USD, of a limit of 200.00 USD
+
+        """,
+    }
+  })
+}
+
+test "when fees tie, what has no hold or the shorter one goes first" {
+  with_trip(() => {
+    for item in ["grand", "wagon", "loft"] { Peers.items[item].cancel_fee = 50 }
+    plan = run_command("plan denver").stdout
+    expect plan.contains("1. workshop") and plan.contains("2. car") and plan.contains("3. hotel")
+  })
+}
+
+test "an alternative stands in for what's sold out, but not for what's too risky" {
+  with_trip(() => {
+    Peers.items["van"].cancel_fee = 0
+    edit_trip("200", "100")
+    expect run_command("plan denver") == CommandResult {
+      exit_code: 1,
+      stdout: """
+        The trip can't be booked: it would put 125.00 USD at risk, and the limit is 100.00 USD.
+        Nothing was reserved or lost.
+
+        """,
+    }
+
+    Peers.items["wagon"].is_sold_out = true
+    expect run_command("plan denver").stdout.contains("1. car: van from supplier a (alternative 1)")
+
+    Peers.items["van"].is_sold_out = true
+    run = run_command("plan denver")
+    expect run.exit_code == 1 and run.stdout.contains("no choice for car is available")
   })
 }
 
