@@ -1,20 +1,8 @@
 // The two suppliers, as SUPPLIERS.md describes them.
 import json
 import server/scenarios { FakeResponse, PeerRequest, Peers }
-import ./protocol { Order, Quote, Terms }
-import ./trip { Money }
-
-pub data Item {
-  supplier: Text,
-  price: Money,
-  cancel_fee: Money,
-  free_hold_seconds: u32 = 0,
-  is_sold_out: Bool = false,
-}
-
-fn Item.terms(self) -> Terms {
-  Terms { price: @price, cancel_fee: @cancel_fee, free_hold_seconds: @free_hold_seconds }
-}
+import ./market { Item }
+import ./protocol { Order }
 
 fn denver_items() -> Map<Text, Item> {
   Map.of_pairs([
@@ -37,7 +25,6 @@ pub FakeSuppliers is Peers {
     order = json.decode_strict<Order>(request.body) catch _ { return FakeResponse { status: 400 } }
     item = @items.get(order.item) else return FakeResponse { status: 404 }
     expect item.supplier == request.peer
-    quote: Quote = if item.is_sold_out { :sold_out } else { :available(item.terms()) }
-    FakeResponse { body: json.encode(quote) }
+    FakeResponse { body: json.encode(item.quote()) }
   }
 }

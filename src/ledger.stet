@@ -41,6 +41,10 @@ pub data Slot { quotes: List<Quote>, current: Reservation? = none, closed: List<
 
 pub fn Slot.is_confirmed(self) -> Bool { @current?.stage is some(:confirmed(_)) }
 
+pub fn Slot.is_in_doubt(self) -> Bool {
+  @current is some(reservation) and in_doubt(reservation.stage) is not none
+}
+
 fn Slot.may_be_confirmed(self) -> Bool {
   @current?.stage is some(:confirming | :withdrawing | :confirmed(_))
 }

@@ -1,0 +1,113 @@
+// Both suppliers' stock and reservations, as SUPPLIERS.md describes them. It checks the trip's
+// rules at every call, from what the suppliers can see.
+import ./protocol { Action, Answer, Booking, Charge, Deal, Hold, Order, Quote, Terms }
+import ./trip { Amount, Money }
+
+pub data Item {
+  supplier: Text,
+  price: Money,
+  cancel_fee: Money,
+  free_hold_seconds: u32 = 0,
+  is_sold_out: Bool = false,
+  refuses_confirm_with: Answer? = none,  // It looks available until it's confirmed.
+}
+
+pub fn Item.terms(self) -> Terms {
+  Terms { price: @price, cancel_fee: @cancel_fee, free_hold_seconds: @free_hold_seconds }
+}
+
+pub fn Item.quote(self) -> Quote {
+  if @is_sold_out { :sold_out } else { :available(@terms()) }
+}
+
+data Entry { state: Answer, held_until: Moment = Moment.epoch() }
+
+pub type Market {
+  pub items: Map<Text, Item>,
+  pub limit: Amount,
+  pub piece_count: Int,
+  pub history: List<Text> = [],  // each change to a reservation, as in "held grand"
+  pub charged: Amount = 0,
+  entries: Map<Text, Entry> = Map(),
+}
+
+pub fn Market.new(items: Map<Text, Item>, limit: Amount, piece_count: Int) -> Market {
+  Market { items, limit, piece_count }
+}
+
+pub fn Market.confirmed(self) -> List<Deal> {
+  @entries.filter_map((_, entry) => if entry.state is :confirmed(b) { b.deal } else { none })
+}
+
+pub fn Market.held(self) -> List<Deal> {
+  @entries.filter_map((_, entry) => if entry.state is :held(hold) { hold.deal } else { none })
+}
+
+// `deal` is the body of a hold or a confirm.
+pub fn Market.act(edit self, reference: Text, action: Action, deal: Deal?, now: Moment) -> Answer {
+  for _, edit entry in @entries {
+    if edit entry.state is :held(hold) {
+      hold.seconds_left = u32(max((entry.held_until - now).ms(), 0).ceil_div(1000))
+      if now >= entry.held_until { entry.state = :expired }
+    }
+  }
+
+  if @change(@entries.get(reference)?.state, action, deal) is some(state) {
+    seconds = if state is :held(hold) { hold.seconds_left } else { 0 }
+    @entries[reference] = Entry { state, held_until: now + Duration.from_seconds(seconds) }
+  }
+
+  @check_rules()
+  @entries[reference].state
+}
+
+// Returns the reservation's new state, or none if it stays as it is.
+fn Market.change(edit self, state: Answer?, action: Action, deal: Deal?) -> Answer? {
+  match (action, state) {
+    (:hold | :confirm, none) => @reserve(action, deal else panic("it has a body"), is_held: false)
+    (:confirm, some(:held(hold))) => {
+      expect deal == hold.deal
+      @reserve(action, hold.deal, is_held: true)
+    }
+    (:release | :cancel, none) => :released
+    (:release | :cancel, some(:held(hold))) => @note("released", hold.deal.order, :released)
+    (:cancel, some(:confirmed(booking))) => {
+      fee = booking.deal.terms.cancel_fee
+      @charged += fee
+      @note("canceled", booking.deal.order, :canceled(Charge { fee }))
+    }
+    else => none
+  }
+}
+
+fn Market.reserve(edit self, action: Action, deal: Deal, is_held: Bool) -> Answer {
+  item = copy @items[deal.order.item]
+  if not is_held and item.is_sold_out { return @note("refused", deal.order, :sold_out) }
+  if not is_held and item.terms() != deal.terms {
+    return @note("refused", deal.order, :terms_changed(item.terms()))
+  }
+
+  if action is :hold {
+    expect item.free_hold_seconds > 0
+    return @note("held", deal.order, :held(Hold { deal, seconds_left: item.free_hold_seconds }))
+  }
+
+  if item.refuses_confirm_with is some(refusal) { return @note("refused", deal.order, refusal) }
+  @note("confirmed", deal.order, :confirmed(Booking { deal, code: "C-{deal.order.item}" }))
+}
+
+fn Market.note(edit self, what: Str, order: Order, state: Answer) -> Answer {
+  @history.push("{what} {order.item}")
+  state
+}
+
+fn Market.check_rules(self) {
+  // No piece ever has two reservations at once.
+  live = @confirmed() + @held()
+  expect live.all(deal => live.count(other => other.order.need == deal.order.need) == 1)
+
+  // Unless the trip is whole, all of it can be canceled within the limit.
+  confirmed = @confirmed()
+  is_whole = confirmed.size == @piece_count and @charged == 0
+  expect is_whole or @charged + confirmed.sum(deal => deal.terms.cancel_fee) <= @limit
+}
