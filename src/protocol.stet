@@ -1,6 +1,6 @@
 // What's said to a supplier, and what it says back. SUPPLIERS.md describes the API.
 import json { Json }
-import ./trip { Money, Need, Trip }
+import ./trip { Money, Need, SupplierId, Trip }
 
 // One item, for one piece of a trip.
 pub data Order { item: Text, need: Need, currency: Text }
@@ -26,6 +26,8 @@ pub type Action = hold | confirm | release | cancel
 
 // The body of a hold or a confirm. The supplier has to give exactly this, or refuse.
 pub data Deal { order: Order, terms: Terms }
+
+pub data Request { supplier: SupplierId, reference: Text, action: Action, deal: Deal }
 
 pub data Hold { deal: Deal, seconds_left: u32 }
 pub data Booking { deal: Deal, code: Text }

@@ -1,0 +1,66 @@
+// FOLDER/record.json, which lets a later run go on where an earlier one stopped. It has the events
+// and not their outcome, so that loading it puts each one through the ledger's rules again.
+import io
+import json { Json }
+import ./ledger { Event, Ledger, in_doubt }
+import ./protocol { Quote, Request }
+import ./trip { Draft, Trip }
+
+// What's fixed when a booking begins. `id` keeps its references apart from every other trip's, and
+// `addresses` are those of the suppliers that were asked.
+pub data Start { id: Text, addresses: List<Text>, draft: Draft, quotes: List<List<Quote>> }
+
+data Saved { start: Start, events: List<Event> }
+
+Saved is Json { is_saved = true }
+
+pub data Record { start: Start, ledger: Ledger }
+
+pub data Unreadable { message: Text }
+
+pub fn Record.reference(self, number: Int) -> Text { "{@start.id}-{number}" }
+
+// The call that would settle the piece's doubt, or none if it isn't in doubt.
+pub fn Record.request(self, piece: Int) -> Request? {
+  current = try (try @ledger.slots.get(piece)).current
+  Request {
+    supplier: @ledger.trip.pieces[piece].choices[current.choice].supplier,
+    reference: @reference(current.number),
+    action: try in_doubt(current.stage),
+    deal: current.deal,
+  }
+}
+
+pub fn save(record: Record, folder: Path) { io.save("{folder}/record.json", encode(record)) }
+
+// Returns none if no booking has begun.
+pub fn load(folder: Path) -> Record? {
+  source = io.read("{folder}/record.json") catch e {
+    if e.reason is :missing { return none }
+    fail Unreadable { message: "{e}" }
+  }
+
+  decode(source)
+}
+
+fn encode(record: Record) -> Text {
+  json.pretty(json.encode(Saved { start: record.start, events: record.ledger.events })) + "\n"
+}
+
+fn decode(source: [u8]) -> Record {
+  saved = json.decode_saved<Saved>(source) catch e { fail damaged("{e}") }
+  start = saved.start
+  trip = Trip(start.draft) catch e { fail damaged(e.message) }
+  if start.quotes.map(quotes => quotes.size) != trip.pieces.map(piece => piece.choices.size) {
+    fail damaged("its quotes don't match its choices")
+  }
+
+  var ledger = Ledger(trip, start.quotes)
+  for at, event in saved.events {
+    ledger.apply(event) catch _ { fail damaged("events[{at}] can't have happened") }
+  }
+
+  Record { start, ledger }
+}
+
+fn damaged(why: Str) -> Unreadable { Unreadable { message: "record.json is damaged: {why}" } }

@@ -1,0 +1,45 @@
+import ./ledger { Reply, Step }
+import ./protocol { Hold, Terms }
+import ./samples { checked, denver_draft }
+
+// The car is held, the workshop is in doubt, and the user has called the trip off.
+fn sample() -> Record {
+  quote: Quote = :available(Terms { price: 210.5, cancel_fee: 25, free_hold_seconds: 60 })
+  quotes: List<List<Quote>> = [[:sold_out, quote], [quote, quote], [quote, quote]]
+  var ledger = Ledger(checked(denver_draft()), quotes)
+  ledger.apply(:step(Step { action: :hold, piece: 1, choice: 0 }))
+  hold = Hold { deal: ledger.slots[1].current?.deal else panic("it's asked for"), seconds_left: 9 }
+  ledger.apply(:reply(Reply { piece: 1, answer: :held(hold), at: Moment.epoch() }))
+  ledger.apply(:step(Step { action: :confirm, piece: 2, choice: 1 }))
+  ledger.apply(:give_up(:called_off))
+  Record { start: Start { id: "t", addresses: [], draft: denver_draft(), quotes }, ledger }
+}
+
+test "a record reads back as it was" {
+  loaded = decode(encode(sample()))
+  expect loaded.start == sample().start and loaded.ledger.slots == sample().ledger.slots
+  expect loaded.ledger.given_up == :called_off
+}
+
+test "only a piece that's in doubt has a request" {
+  expect sample().request(0) is none and sample().request(1) is none
+  expect sample().request(2) is some(request)
+    and request.supplier is :a
+    and request.reference == "t-2"
+    and request.action is :confirm
+    and request.deal.order.item == "boardroom"
+}
+
+test "a record that's cut short, or whose events break a rule, is refused" {
+  source = encode(sample())
+  expect decode(source[..source.size / 2]) fails Unreadable { .. }
+  expect decode(source.replace("200.00", "24.99")) fails Unreadable {
+    message: "record.json is damaged: events[2] can't have happened",
+  }
+
+  var short = sample()
+  short.start.quotes[0].truncate(1)
+  expect decode(encode(short)) fails Unreadable {
+    message: "record.json is damaged: its quotes don't match its choices",
+  }
+}
