@@ -1,8 +1,8 @@
-// The two suppliers, as SUPPLIERS.md describes them.
+// The two suppliers' HTTP API, in front of a market for the sample trip.
 import json
 import server/scenarios { FakeResponse, PeerRequest, Peers }
-import ./market { Item }
-import ./protocol { Order }
+import ./market { Item, Market }
+import ./protocol { Action, Deal, Order }
 
 fn denver_items() -> Map<Text, Item> {
   Map.of_pairs([
@@ -15,16 +15,39 @@ fn denver_items() -> Map<Text, Item> {
   ])
 }
 
-pub shared type FakeSuppliers { pub items: Map<Text, Item> = denver_items() }
+pub shared type FakeSuppliers { pub market: Market = Market(denver_items(), 200, 3) }
 
 pub FakeSuppliers is Peers {
   fn respond(edit self, request: PeerRequest) -> FakeResponse {
     expect request.header("authorization") == "Bearer token-{request.peer}"
-    if request.route != ["POST", "quotes"] { return FakeResponse { status: 404 } }
-
-    order = json.decode_strict<Order>(request.body) catch _ { return FakeResponse { status: 400 } }
-    item = @items.get(order.item) else return FakeResponse { status: 404 }
-    expect item.supplier == request.peer
-    FakeResponse { body: json.encode(item.quote()) }
+    match request.route {
+      ["POST", "quotes"] => @quote(request)
+      ["PUT", "reservations", reference, action] => {
+        @act(request, reference, Action.from_name(action) else panic("there's no such action"))
+      }
+      else => panic("there's no such route")
+    }
   }
+}
+
+fn FakeSuppliers.quote(self, request: PeerRequest) -> FakeResponse {
+  order = json.decode_strict<Order>(request.body) catch e { panic("that's no order: {e}") }
+  item = @market.items.get(order.item) else return FakeResponse { status: 404 }
+  expect item.supplier == request.peer
+  FakeResponse { body: json.encode(item.quote()) }
+}
+
+fn FakeSuppliers.act(
+  edit self,
+  request: PeerRequest,
+  reference: Str,
+  action: Action,
+) -> FakeResponse {
+  deal = json.try_decode<Deal>(request.body)
+  if deal is some(asked) {
+    expect @market.items[asked.order.item].supplier == request.peer
+  }
+
+  answer = @market.act("{request.peer}/{reference}", action, deal, request.at)
+  FakeResponse { body: json.encode(answer) }
 }

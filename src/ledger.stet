@@ -122,6 +122,12 @@ pub fn Ledger.new(trip: Trip, quotes: [List<Quote>]) -> Ledger {
 
 pub fn Ledger.is_booked(self) -> Bool { @slots.all(slot => slot.is_confirmed()) }
 
+// The trip is whole, or it's been given up and nothing is left to undo.
+pub fn Ledger.is_settled(self) -> Bool {
+  is_undone = @slots.all(slot => slot.current?.stage is none | some(:canceled(_)))
+  @is_booked() or (@given_up is not none and is_undone)
+}
+
 // The suppliers' confirmations, one for each piece, if the trip is whole.
 pub fn Ledger.itinerary(self) -> List<Booking>? {
   claim (result is not none) == @is_booked()

@@ -8,8 +8,11 @@ import json
 import printf
 import settings
 import system
+import uuid
+import ./booking
 import ./ledger { Ledger }
 import ./plans
+import ./record { Record, Start }
 import ./report
 import ./suppliers { NoAnswer, Suppliers }
 import ./trip { Draft, Trip }
@@ -21,13 +24,24 @@ Options is cli.Cli { command as "COMMAND" }
 
 type Command =
   | plan(folder: cli.File)  // show what would be booked, and reserve nothing
+  | book(folder: cli.File)  // book FOLDER/trip.json, or go on with an unfinished booking
 
 // A mistake in what the user gave. No supplier has been asked to reserve anything in this run.
 data BadInput { message: Text }
 
-fn read_trip(folder: Path) -> Trip {
+table Exit   | code: u8 {
+  done       | 0
+  not_booked | 1
+  bad_input  | 2
+  unsettled  | 3
+}
+
+fn read_draft(folder: Path) -> Draft {
   source = io.read("{folder}/trip.json") catch e { fail BadInput { message: "{e}" } }
-  draft = json.decode_strict<Draft>(source) catch e { fail BadInput { message: "trip.json: {e}" } }
+  json.decode_strict<Draft>(source) catch e { fail BadInput { message: "trip.json: {e}" } }
+}
+
+fn check_draft(draft: Draft) -> Trip {
   Trip(draft) catch e { fail BadInput { message: "trip.json: {e.message}" } }
 }
 
@@ -47,34 +61,101 @@ fn connect() -> Suppliers {
   }
 }
 
-fn plan_trip(folder: Path) -> u8 {
-  trip = read_trip(folder)
+fn plan_trip(folder: Path) -> Exit {
+  trip = check_draft(read_draft(folder))
   quotes = connect().quote_all(trip)
   planned = plans.plan(Ledger(trip, quotes)) catch reason {
     print(report.refusal(trip, reason))
-    return 1
+    return :not_booked
   }
 
   print(report.plan(trip, planned))
-  0
+  :done
 }
 
-fn report_error(exit_code: u8, message: Str) -> u8 {
-  io.report(exit_code, "wholetrip: {system.unquoted_line(message)}")
+fn book_trip(folder: Path) -> Exit {
+  _lock = lock(folder)
+  draft = read_draft(folder)
+  suppliers = connect()
+  if record.load(folder) is some(earlier) {
+    if earlier.start.draft != draft {
+      fail BadInput { message: "trip.json has changed since the booking in record.json began" }
+    }
+
+    return finish(earlier, folder, suppliers)
+  }
+
+  // A trip that's refused here leaves no record, so the user can edit it and try again.
+  trip = check_draft(draft)
+  quotes = suppliers.quote_all(trip)
+  ledger = Ledger(trip, quotes)
+  _ = plans.plan(ledger) catch reason {
+    print(report.refusal(trip, reason))
+    return :not_booked
+  }
+
+  start = Start {
+    id: "{uuid.v4(Random.bytes(16))}",
+    addresses: suppliers.addresses(),
+    draft,
+    quotes,
+  }
+
+  finish(Record { start, ledger }, folder, suppliers)
 }
 
-fn run(command: Command) -> u8 {
+fn lock(folder: Path) -> io.Lock {
+  io.lock("{folder}/", wait: 0s) catch e {
+    message = if e.reason is :busy { "another run is working on this trip" } else { "{e}" }
+    fail BadInput { message }
+  }
+}
+
+fn finish(take progress: Record, folder: Path, suppliers: Suppliers) -> Exit {
+  if progress.ledger.is_settled() { return show(progress) }
+
+  // Another server wouldn't know the references, and would book the same pieces again.
+  if suppliers.addresses() != progress.start.addresses {
+    addresses = progress.start.addresses.join(" and ")
+    fail BadInput { message: "this booking began with the suppliers at {addresses}" }
+  }
+
+  problems = booking.drive(edit progress, folder, suppliers) catch e {
+    print(report.outcome(progress))
+    return complain(:unsettled, "can't save the record, so mend that and run this again: {e}")
+  }
+
+  for problem in problems { _ = complain(:unsettled, problem) }
+  show(progress)
+}
+
+fn show(progress: Record) -> Exit {
+  print(report.outcome(progress))
+  ledger = progress.ledger
+  if ledger.is_booked() { :done } else if ledger.is_settled() { :not_booked } else { :unsettled }
+}
+
+fn complain(exit: Exit, message: Str) -> Exit {
+  _ = io.report(exit.code, "wholetrip: {system.unquoted_line(message)}")
+  exit
+}
+
+fn run(command: Command) -> Exit {
   match command {
     :plan(folder) => plan_trip(folder.path())
+    :book(folder) => book_trip(folder.path())
   }
 }
 
 fn main() -> u8 {
   options = cli.read<Options>("wholetrip") catch e { return cli.report(e) }
-  run(options.command) catch e {
+  exit = run(options.command) catch e {
     match e {
-      BadInput(problem) => report_error(2, problem.message)
-      NoAnswer(problem) => report_error(3, "{problem.message}. Nothing was booked.")
+      BadInput(problem) => complain(:bad_input, problem.message)
+      record.Unreadable(problem) => complain(:bad_input, problem.message)
+      NoAnswer(problem) => complain(:unsettled, "{problem.message}. Nothing was reserved.")
     }
   }
+
+  exit.code
 }

@@ -45,7 +45,7 @@ test "plan shows the order, with what's hardest to undo last" {
 
 test "when fees tie, what has no hold or the shorter one goes first" {
   with_trip(() => {
-    for item in ["grand", "wagon", "loft"] { Peers.items[item].cancel_fee = 50 }
+    for item in ["grand", "wagon", "loft"] { Peers.market.items[item].cancel_fee = 50 }
     plan = run_command("plan denver").stdout
     expect plan.contains("1. workshop") and plan.contains("2. car") and plan.contains("3. hotel")
   })
@@ -53,7 +53,7 @@ test "when fees tie, what has no hold or the shorter one goes first" {
 
 test "an alternative stands in for what's sold out, but not for what's too risky" {
   with_trip(() => {
-    Peers.items["van"].cancel_fee = 0
+    Peers.market.items["van"].cancel_fee = 0
     edit_trip("200", "100")
     expect run_command("plan denver") == CommandResult {
       exit_code: 1,
@@ -64,10 +64,10 @@ test "an alternative stands in for what's sold out, but not for what's too risky
         """,
     }
 
-    Peers.items["wagon"].is_sold_out = true
+    Peers.market.items["wagon"].is_sold_out = true
     expect run_command("plan denver").stdout.contains("1. car: van from supplier a (alternative 1)")
 
-    Peers.items["van"].is_sold_out = true
+    Peers.market.items["van"].is_sold_out = true
     run = run_command("plan denver")
     expect run.exit_code == 1 and run.stdout.contains("no choice for car is available")
   })
@@ -110,5 +110,73 @@ test "a trip that's missing, misspelled or short of rooms is refused" {
       exit_code: 2,
       stderr: "wholetrip: trip.json: Ana would have 0 rooms on the night of 2027-05-13\n",
     }
+  })
+}
+
+// ## Booking
+
+test "a trip is held, confirmed with the hardest to undo last, and shown as an itinerary" {
+  with_trip(() => {
+    booked = CommandResult {
+      stdout: """
+        The trip is booked.
+          hotel: grand from supplier a, confirmation C-grand
+            2 rooms from 2027-05-10 to 2027-05-13, for Ana, Ben
+            1,140.00 USD, 380.00 USD to cancel
+          car: wagon from supplier b, confirmation C-wagon
+            a car from 2027-05-10 to 2027-05-13, for Ana
+            210.00 USD, 25.00 USD to cancel
+          workshop: loft from supplier b, confirmation C-loft
+            a meeting space on 2027-05-11, for Ana, Ben
+            400.00 USD, 100.00 USD to cancel
+        Total price: 1,750.00 USD
+
+        """,
+    }
+
+    expect run_command("book denver") == booked
+    expect run_command("book denver") == booked
+    expect Peers.market.history
+      == ["held grand", "held wagon", "confirmed wagon", "confirmed loft", "confirmed grand"]
+  })
+}
+
+test "an alternative is booked when the first choice sells out" {
+  with_trip(() => {
+    Peers.market.items["loft"].refuses_confirm_with = :sold_out
+    run = run_command("book denver")
+    expect run.exit_code == 0
+    expect run.stdout.contains("workshop: boardroom from supplier a (alternative 1), confirmation")
+    expect run.stdout.ends_with("at no cost:\n  workshop: loft from supplier b: sold out\n")
+  })
+}
+
+test "when a piece falls through, the rest is canceled and accounted for" {
+  with_trip(() => {
+    Peers.market.items["loft"].refuses_confirm_with = :declined
+    Peers.market.items["boardroom"].is_sold_out = true
+    expect run_command("book denver") == CommandResult {
+      exit_code: 1,
+      stdout: """
+        The trip fell through: no choice for workshop is available.
+          hotel: grand from supplier a: released for free
+          car: wagon from supplier b: canceled for 25.00 USD
+          workshop: boardroom from supplier a (alternative 1): sold out
+          workshop: loft from supplier b: declined by the supplier
+        Lost in fees: 25.00 USD, of a limit of 200.00 USD
+
+        """,
+    }
+
+    expect Peers.market.confirmed().is_empty() and Peers.market.held().is_empty()
+  })
+}
+
+test "a trip over the limit reserves nothing, and can be tried again with a higher one" {
+  with_trip(() => {
+    edit_trip("200", "124.99")
+    expect run_command("book denver").exit_code == 1 and Peers.market.history.is_empty()
+    edit_trip("200", "125")
+    expect run_command("book denver").exit_code == 0
   })
 }

@@ -1,7 +1,9 @@
 // What the user is told.
-import ./ledger { Ledger, Reason }
+import ./ledger { Ledger, Reason, Reservation, Slot }
 import ./plans { Pick, Plan }
 import ./trip { Amount, Need, Trip }
+import ./record { Record }
+import ./protocol { Booking }
 
 fn money(trip: Trip, amount: Amount) -> Text { "{amount.text().with_commas()} {trip.currency}" }
 
@@ -54,4 +56,109 @@ fn describe_reason(trip: Trip, reason: Reason) -> Text {
     }
     :called_off => "you called it off"
   }
+}
+
+// The itinerary of a whole trip, or else an account of each reservation and what it has cost.
+pub fn outcome(booking: Record) -> List<Text> {
+  ledger = booking.ledger
+  if ledger.itinerary() is some(confirmed) { return itinerary(booking, confirmed) }
+
+  trip = ledger.trip
+  var lines = List<Text>()
+  if ledger.given_up is some(reason) {
+    lines.push("The trip fell through: {describe_reason(trip, reason)}.")
+  } else {
+    lines.push("The trip isn't booked yet.")
+  }
+
+  for piece, slot in ledger.slots {
+    lines.append(setbacks(trip, piece, slot))
+    current = slot.current else continue
+    lines.push("  {label(trip, piece, current.choice)}: {describe_stage(booking, current)}")
+  }
+
+  lost = ledger.slots.sum(slot => charged(slot))
+  lines.push("Lost in fees: {money(trip, lost)}, of a limit of {money(trip, trip.limit)}")
+  if not ledger.is_settled() {
+    lines.push("This isn't settled. Run `wholetrip book` again to go on.")
+  }
+
+  lines
+}
+
+fn itinerary(booking: Record, confirmed: [Booking]) -> List<Text> {
+  trip = booking.ledger.trip
+  var lines: List<Text> = ["The trip is booked."], passed = List<Text>()
+  for piece, slot in booking.ledger.slots {
+    choice = slot.current?.choice else panic("a booked trip has each piece")
+    (code, deal) = (confirmed[piece].code, confirmed[piece].deal)
+    lines.push("  {label(trip, piece, choice)}, confirmation {code}")
+    lines.push("    {describe_need(deal.order.need)}")
+    lines.push(
+      "    {money(trip, deal.terms.price)}, {money(trip, deal.terms.cancel_fee)} to cancel"
+    )
+    passed.append(setbacks(trip, piece, slot))
+  }
+
+  lines.push("Total price: {money(trip, confirmed.sum(each => each.deal.terms.price))}")
+  if not passed.is_empty() { lines.push("Along the way, at no cost:") }
+  lines + passed
+}
+
+fn describe_need(need: Need) -> Text {
+  what: Text = match need.kind {
+    :rooms => need.travelers.size.with_noun("room", "rooms")
+    :car => "a car"
+    :meeting => "a meeting space"
+  }
+
+  dates = if need.from == need.to { "on {need.from}" } else { "from {need.from} to {need.to}" }
+  "{what} {dates}, for {need.travelers.join(", ")}"
+}
+
+// A line for each choice that was sold out at the start, and each reservation that came to nothing.
+fn setbacks(trip: Trip, piece: Int, slot: Slot) -> List<Text> {
+  var lines = List<Text>()
+  for choice, quote in slot.quotes {
+    if quote is :sold_out { lines.push("  {label(trip, piece, choice)}: sold out") }
+  }
+
+  for closed in slot.closed {
+    what: Text = match closed.answer {
+      :sold_out => "sold out"
+      :declined => "declined by the supplier"
+      :terms_changed(terms) => {
+        "changed to {money(trip, terms.price)}, {money(trip, terms.cancel_fee)} to cancel"
+      }
+      :expired => "the hold ran out"
+      :released => "released for free"
+      :held(_) | :confirmed(_) | :canceled(_) => panic("those don't close a reservation")
+    }
+
+    lines.push("  {label(trip, piece, closed.reservation.choice)}: {what}")
+  }
+
+  lines
+}
+
+fn describe_stage(booking: Record, reservation: Reservation) -> Text {
+  trip = booking.ledger.trip
+  agreed = reservation.deal.terms.cancel_fee
+  fee = money(trip, agreed)
+  reference = "reference {booking.reference(reservation.number)}"
+  match reservation.stage {
+    :holding | :releasing => "may be held, for free ({reference})"
+    :held(until) => "held for free until {until} ({reference})"
+    :confirming | :withdrawing => "may be confirmed, {fee} to cancel ({reference})"
+    :confirmed(confirmed) => "confirmed as {confirmed.code}, {fee} to cancel ({reference})"
+    :canceling => "may not be canceled yet, {fee} to cancel ({reference})"
+    :canceled(paid) if paid > agreed => {
+      "canceled for {money(trip, paid)}, though the agreed fee was {fee} ({reference})"
+    }
+    :canceled(paid) => "canceled for {money(trip, paid)}"
+  }
+}
+
+fn charged(slot: Slot) -> Amount {
+  if slot.current?.stage is some(:canceled(paid)) { paid } else { 0 }
 }

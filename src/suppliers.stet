@@ -2,7 +2,7 @@
 import json
 import tasks
 import web
-import ./protocol { Order, Quote, order_for }
+import ./protocol { Answer, Order, Quote, Request, order_for }
 import ./trip { SupplierId, Trip }
 
 pub type Suppliers { a: web.Client, b: web.Client }
@@ -49,4 +49,24 @@ fn Suppliers.quote(self, supplier: SupplierId, order: Order) -> Quote {
       message: "supplier {supplier} gave no quote for {order.item}: {e.operator_message()}",
     }
   }
+}
+
+pub fn Suppliers.send(self, request: Request) -> Answer {
+  body = if request.action is :hold | :confirm { json.encode(request.deal) } else { "\{}" }
+  call = web.Request { method: "PUT", body: :json(body) }
+  path: Url = "/reservations/{request.reference}/{request.action.name}"
+  @api(request.supplier).request(path, call).parse_json<Answer>() catch e {
+    fail NoAnswer {
+      message: "supplier {request.supplier} didn't answer the request to {request.action} "
+        + "{request.deal.order.item}: {e.operator_message()}",
+    }
+  }
+}
+
+// The suppliers' addresses, without a query, which might hold a secret.
+pub fn Suppliers.addresses(self) -> List<Text> {
+  SupplierId.all.map(supplier => {
+    address = @api(supplier).site.address_of("/.") else panic("that's a valid path")
+    copy address.cut('?').0
+  })
 }

@@ -1,0 +1,38 @@
+// Carries out the strategy's moves.
+import ./ledger { Reply }
+import ./record { Record }
+import ./strategy
+import ./suppliers { NoAnswer, Suppliers }
+
+// Goes on until the trip is settled, or all that's left depends on calls that got no answer.
+// Returns what went wrong with those. It fails if the record can't be saved.
+pub fn drive(edit booking: Record, folder: Path, suppliers: Suppliers) -> List<Text> {
+  var silent = Set<Int>(), problems = List<Text>()
+  while strategy.next_move(booking.ledger, Clock.now(), silent) is some(move) {
+    match move {
+      :apply(event) => booking.ledger.apply(event) catch e { panic("a move was refused: {e}") }
+      :send(piece) => settle(edit booking, piece, folder, suppliers) catch NoAnswer(problem) {
+        silent.add(piece)
+        problems.push(problem.message)
+      }
+    }
+  }
+
+  record.save(booking, folder)
+  problems
+}
+
+fn settle(edit booking: Record, piece: Size, folder: Path, suppliers: Suppliers) {
+  request = booking.request(piece) else panic("only a piece that's in doubt is sent")
+
+  // A call that an earlier run left in doubt is saved again too, as that run may have stopped
+  // before its save was durable.
+  record.save(booking, folder)
+  answer = suppliers.send(request)
+  booking.ledger.apply(:reply(Reply { piece, answer, at: Clock.now() })) catch _ {
+    fail NoAnswer {
+      message: "supplier {request.supplier}'s answer doesn't match the request to {request.action} "
+        + "{request.deal.order.item}, so ask them about the reference {request.reference}",
+    }
+  }
+}
