@@ -15,7 +15,12 @@ fn denver_items() -> Map<Text, Item> {
   ])
 }
 
-pub shared type FakeSuppliers { pub market: Market = Market(denver_items(), 200, 3) }
+pub shared type FakeSuppliers {
+  pub market: Market = Market(denver_items(), 200, 3),
+
+  // While this is the latest line of the market's history, calls are carried out but get no reply.
+  pub mute: Text? = none,
+}
 
 pub FakeSuppliers is Peers {
   fn respond(edit self, request: PeerRequest) -> FakeResponse {
@@ -49,5 +54,6 @@ fn FakeSuppliers.act(
   }
 
   answer = @market.act("{request.peer}/{reference}", action, deal, request.at)
+  if @mute is some(line) and @market.history.last() == line { return FakeResponse { status: 0 } }
   FakeResponse { body: json.encode(answer) }
 }

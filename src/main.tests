@@ -1,7 +1,8 @@
 // These tests run the real main on a simulated machine.
+import tasks
 import server/scenarios {
-  Behavior, CommandResult, Peers, checkpoint, peer_address, run_command, set_peer,
-  set_peer_behavior, write_file,
+  Behavior, CommandResult, Peers, read_file, set_disk_fault, start_command, wait, checkpoint,
+  peer_address, run_command, set_peer, set_peer_behavior, write_file,
 }
 import ./fakes { FakeSuppliers }
 import ./samples { denver_json }
@@ -178,5 +179,132 @@ test "a trip over the limit reserves nothing, and can be tried again with a high
     expect run_command("book denver").exit_code == 1 and Peers.market.history.is_empty()
     edit_trip("200", "125")
     expect run_command("book denver").exit_code == 0
+  })
+}
+
+// ## Failures
+// The fake market also checks the limit, and that no piece is reserved twice, at every call.
+
+fn confirmed_items() -> List<Text> {
+  Peers.market.confirmed().map(deal => deal.order.item).sorted()
+}
+
+test "an unknown outcome stops the booking, and the next run finds out what happened" {
+  with_trip(() => {
+    Peers.mute = "confirmed loft"
+    since = checkpoint()
+    run = run_command("book denver")
+    expect run.exit_code == 3
+    expect run.stdout.contains("loft from supplier b: may be confirmed, 100.00 USD to cancel")
+    expect run.stderr.contains("supplier b didn't answer the request to confirm loft")
+    expect not since.outgoing_calls("PUT").any(call => call.contains("boardroom"))
+
+    Peers.mute = none
+    expect run_command("book denver").exit_code == 0
+    expect confirmed_items() == ["grand", "loft", "wagon"]
+  })
+}
+
+test "an alternative waits until the first choice is known to be sold out" {
+  with_trip(() => {
+    Peers.market.items["loft"].refuses_confirm_with = :sold_out
+    Peers.mute = "refused loft"
+    expect run_command("book denver").exit_code == 3
+    expect Peers.market.history.last() == "refused loft"
+
+    // By the next day the hotel's hold has lapsed, so it's held again.
+    wait(24h)
+    Peers.mute = none
+    expect run_command("book denver").exit_code == 0
+    expect Peers.market.history[4..]
+      == ["held boardroom", "held grand", "confirmed boardroom", "confirmed grand"]
+  })
+}
+
+test "a reply that isn't an answer of the API is never taken for a refusal" {
+  with_trip(() => {
+    path = "/reservations"
+    set_peer_behavior(
+      "b",
+      each(
+        Behavior { path, response: :status(404) },
+        Behavior { path, response: :status(409), body: `{"status":"sold_out"}` },
+        Behavior { path, response: :stall },
+        Behavior { path, body: "<html>" },
+        Behavior { path, body: `{"status":"canceled","fee":0}` },
+      ),
+    )
+    since = checkpoint()
+    expect run_command("book denver").exit_code == 3
+    expect not since.outgoing_calls("PUT").any(call => call.contains(`"van"`))
+    expect confirmed_items().is_empty()
+  })
+}
+
+test "a booking goes on only with the same trip, the same suppliers and a sound record" {
+  with_trip(() => {
+    Peers.mute = "confirmed loft"
+    expect run_command("book denver").exit_code == 3
+    Peers.mute = none
+
+    since = checkpoint()
+    moved = run_command("SUPPLIER_B_URL={peer_address("a")} book denver")
+    expect moved.exit_code == 2 and moved.stderr.contains("began with the suppliers at")
+
+    edit_trip("200", "300")
+    edited = run_command("book denver")
+    expect edited.exit_code == 2 and edited.stderr.contains("trip.json has changed")
+
+    write_file("denver/record.json", "")
+    damaged = run_command("book denver")
+    expect damaged.exit_code == 2 and damaged.stderr.contains("record.json is damaged")
+    expect since.outgoing_calls("PUT").is_empty() and since.outgoing_calls("POST").is_empty()
+  })
+}
+
+test "the record holds no secret" {
+  with_trip(() => {
+    expect run_command("SUPPLIER_A_URL={peer_address("a")}/?key=token-x book denver").exit_code == 0
+    expect read_file("denver/record.json") is some(saved) and not saved.contains("token-")
+  })
+}
+
+test "nothing is reserved if the record can't be saved" {
+  with_trip(() => {
+    set_disk_fault(:full)
+    run = run_command("book denver")
+    expect run.exit_code == 3 and run.stderr.contains("can't save the record")
+    expect Peers.market.history.is_empty()
+  })
+}
+
+test "whatever fails, running it again ends with one whole trip" {
+  set_time_limit(120s)
+  with_trip(() => {
+    Peers.market.items["loft"].refuses_confirm_with = :sold_out
+    _ = simulate(() => run_command("book denver"))
+    expect run_command("book denver").exit_code == 0
+    expect confirmed_items() == ["boardroom", "grand", "wagon"] and Peers.market.charged == 0
+  })
+}
+
+test "whatever fails, a trip that falls through is undone and its loss is reported" {
+  set_time_limit(120s)
+  with_trip(() => {
+    for item in ["grand", "inn"] { Peers.market.items[item].refuses_confirm_with = :sold_out }
+    _ = simulate(() => run_command("book denver"))
+    run = run_command("book denver")
+    expect run.exit_code == 1 and run.stdout.contains("Lost in fees: 125.00 USD")
+    expect confirmed_items().is_empty() and Peers.market.charged == 125
+  })
+}
+
+test "two runs at once book one trip" {
+  with_trip(() => {
+    set_peer("b", :flaky(30))
+    _ = simulate(only: [], () => tasks.map_index(2, _ => run_command("book denver")))
+    set_peer("b", :ok)
+    expect run_command("book denver").exit_code == 0
+    expect confirmed_items() == ["grand", "loft", "wagon"]
   })
 }
