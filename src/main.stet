@@ -23,17 +23,20 @@ data Options { command: Command }
 Options is cli.Cli { command as "COMMAND" }
 
 type Command =
-  | plan(folder: cli.File)  // show what would be booked, and reserve nothing
-  | book(folder: cli.File)  // book FOLDER/trip.json, or go on with an unfinished booking
+  | plan(folder: cli.File)    // show what would be booked, and reserve nothing
+  | book(folder: cli.File)    // book FOLDER/trip.json, or go on with an unfinished booking
+  | cancel(folder: cli.File)  // call off an unfinished booking
+  | status(folder: cli.File)  // show how a booking stands, without calling the suppliers
 
 // A mistake in what the user gave. No supplier has been asked to reserve anything in this run.
 data BadInput { message: Text }
 
-table Exit   | code: u8 {
-  done       | 0
-  not_booked | 1
-  bad_input  | 2
-  unsettled  | 3
+// `refused` is a trip that fell through, or for `cancel`, one that's whole.
+table Exit  | code: u8 {
+  done      | 0
+  refused   | 1
+  bad_input | 2
+  unsettled | 3
 }
 
 fn read_draft(folder: Path) -> Draft {
@@ -66,7 +69,7 @@ fn plan_trip(folder: Path) -> Exit {
   quotes = connect().quote_all(trip)
   planned = plans.plan(Ledger(trip, quotes)) catch reason {
     print(report.refusal(trip, reason))
-    return :not_booked
+    return :refused
   }
 
   print(report.plan(trip, planned))
@@ -91,7 +94,7 @@ fn book_trip(folder: Path) -> Exit {
   ledger = Ledger(trip, quotes)
   _ = plans.plan(ledger) catch reason {
     print(report.refusal(trip, reason))
-    return :not_booked
+    return :refused
   }
 
   start = Start {
@@ -102,6 +105,26 @@ fn book_trip(folder: Path) -> Exit {
   }
 
   finish(Record { start, ledger }, folder, suppliers)
+}
+
+// If the last confirm turns out to have gone through, the trip is whole, and it stays booked.
+fn cancel_trip(folder: Path) -> Exit {
+  _lock = lock(folder)
+  var progress = load_begun(folder)
+  if progress.ledger.given_up is none and not progress.ledger.is_booked() {
+    progress.ledger.apply(:give_up(:called_off)) catch e { panic("giving up was refused: {e}") }
+  }
+
+  match finish(progress, folder, connect()) {
+    :done => complain(:refused, "the trip is booked, so only its suppliers can cancel it")
+    :refused => :done
+    other => other
+  }
+}
+
+fn load_begun(folder: Path) -> Record {
+  record.load(folder)
+    else fail BadInput { message: "there's no record.json, so no booking has begun" }
 }
 
 fn lock(folder: Path) -> io.Lock {
@@ -132,7 +155,7 @@ fn finish(take progress: Record, folder: Path, suppliers: Suppliers) -> Exit {
 fn show(progress: Record) -> Exit {
   print(report.outcome(progress))
   ledger = progress.ledger
-  if ledger.is_booked() { :done } else if ledger.is_settled() { :not_booked } else { :unsettled }
+  if ledger.is_booked() { :done } else if ledger.is_settled() { :refused } else { :unsettled }
 }
 
 fn complain(exit: Exit, message: Str) -> Exit {
@@ -144,6 +167,8 @@ fn run(command: Command) -> Exit {
   match command {
     :plan(folder) => plan_trip(folder.path())
     :book(folder) => book_trip(folder.path())
+    :cancel(folder) => cancel_trip(folder.path())
+    :status(folder) => show(load_begun(folder.path()))
   }
 }
 

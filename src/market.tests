@@ -27,6 +27,7 @@ pub type Market {
   pub limit: Amount,
   pub piece_count: Int,
   pub history: List<Text> = [],  // each change to a reservation, as in "held grand"
+  pub surcharge: Money = 0,      // added to each cancellation fee, against the terms
   pub charged: Amount = 0,
   entries: Map<Text, Entry> = Map(),
 }
@@ -72,7 +73,7 @@ fn Market.change(edit self, state: Answer?, action: Action, deal: Deal?) -> Answ
     (:release | :cancel, none) => :released
     (:release | :cancel, some(:held(hold))) => @note("released", hold.deal.order, :released)
     (:cancel, some(:confirmed(booking))) => {
-      fee = booking.deal.terms.cancel_fee
+      fee = Money(booking.deal.terms.cancel_fee + @surcharge)
       @charged += fee
       @note("canceled", booking.deal.order, :canceled(Charge { fee }))
     }

@@ -1,9 +1,9 @@
 // What the user is told.
 import ./ledger { Ledger, Reason, Reservation, Slot }
 import ./plans { Pick, Plan }
-import ./trip { Amount, Need, Trip }
-import ./record { Record }
 import ./protocol { Booking }
+import ./record { Record }
+import ./trip { Amount, Need, Trip }
 
 fn money(trip: Trip, amount: Amount) -> Text { "{amount.text().with_commas()} {trip.currency}" }
 
@@ -66,7 +66,8 @@ pub fn outcome(booking: Record) -> List<Text> {
   trip = ledger.trip
   var lines = List<Text>()
   if ledger.given_up is some(reason) {
-    lines.push("The trip fell through: {describe_reason(trip, reason)}.")
+    verdict = if ledger.is_settled() { "fell through" } else { "is being undone" }
+    lines.push("The trip {verdict}: {describe_reason(trip, reason)}.")
   } else {
     lines.push("The trip isn't booked yet.")
   }
