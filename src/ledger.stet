@@ -185,6 +185,16 @@ pub fn Ledger.apply(edit self, event: Event) {
     if slot.current is some(was) { goes_on(was, @slots[piece]) or closes(event, piece) }
   }
 
+  // A fee counts from when its confirm is about to be sent, until the supplier says that it failed.
+  claim if succeeds and event is :step(step) and step.action is :confirm {
+    @slots.get(step.piece) is some(slot)
+      and slot.possible_fee() == slot.current?.deal.terms.cancel_fee
+  }
+
+  claim every piece, slot in old @slots {
+    @slots[piece].possible_fee() >= slot.possible_fee() or closes(event, piece)
+  }
+
   // A step is always for the piece's one reservation, and leaves that action in doubt.
   claim if succeeds and event is :step(step) {
     step.piece < @slots.size

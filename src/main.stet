@@ -17,6 +17,15 @@ import ./report
 import ./suppliers { NoAnswer, Suppliers }
 import ./trip { Draft, Trip }
 
+// Every hold, confirm, release and cancel is one that a ledger has accepted, and that has just been
+// saved as in doubt. Quotes are the only other calls.
+claim before Suppliers.send(_, request) {
+  last record.save(saved, _) returned _ and any piece: Int { saved.request(piece) == request }
+}
+
+claim never uses network except [Suppliers.quote_all, Suppliers.send]
+claim never uses files except [files.read, io.lock, record.save]
+
 // Books every piece of a trip, or none of them.
 data Options { command: Command }
 
