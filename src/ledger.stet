@@ -33,7 +33,7 @@ pub table in_doubt(stage: Stage) -> Action? {
 // `number` is unique within the trip.
 pub data Reservation { number: Size, choice: Size, deal: Deal, stage: Stage }
 
-// A reservation that ended without ever being confirmed, and so cost nothing.
+// A reservation that ended with nothing to pay, unless someone else canceled it at the supplier.
 pub data Closed { reservation: Reservation, answer: Answer }
 
 // One piece's progress. It has room for only one reservation that isn't closed.
@@ -149,7 +149,7 @@ pub fn Ledger.itinerary(self) -> List<Booking>? {
   bookings
 }
 
-// However a trip has come apart, the agreed fees of all that's been canceled are within the limit.
+// However a trip has come apart, the agreed fees of all that we've canceled are within the limit.
 pub proof fn losses_are_within_limit(ledger: Ledger) {
   claim ledger.slots.sum(slot => cents_lost(slot)) <= ledger.trip.limit.units
 }
@@ -159,11 +159,13 @@ spec fn cents_lost(slot: Slot) -> Int {
   if current.stage is :canceling | :canceled(_) { current.deal.terms.cancel_fee.units } else { 0 }
 }
 
-// The event is the supplier's word that the piece's reservation has ended unconfirmed.
-spec fn closes(event: Event, piece: Int) -> Bool {
-  event is :reply(reply)
-    and reply.piece == piece
-    and reply.answer is :sold_out | :declined | :terms_changed(_) | :expired | :released
+// The event is the supplier's word that the piece's reservation has ended unconfirmed, or else that
+// someone else canceled one that was being withdrawn.
+spec fn closes(event: Event, piece: Int, slot: Slot) -> Bool {
+  :reply(reply) = event else return false
+  if reply.piece != piece { return false }
+  if reply.answer is :canceled(_) { return slot.current?.stage is some(:withdrawing) }
+  reply.answer is :sold_out | :declined | :terms_changed(_) | :expired | :released
 }
 
 spec fn goes_on(was: Reservation, slot: Slot) -> Bool {
@@ -182,7 +184,7 @@ pub fn Ledger.apply(edit self, event: Event) {
 
   // No other choice can take a reservation's place until its supplier says that it has ended.
   claim every piece, slot in old @slots {
-    if slot.current is some(was) { goes_on(was, @slots[piece]) or closes(event, piece) }
+    if slot.current is some(was) { goes_on(was, @slots[piece]) or closes(event, piece, slot) }
   }
 
   // A fee counts from when its confirm is about to be sent, until the supplier says that it failed.
@@ -192,7 +194,7 @@ pub fn Ledger.apply(edit self, event: Event) {
   }
 
   claim every piece, slot in old @slots {
-    @slots[piece].possible_fee() >= slot.possible_fee() or closes(event, piece)
+    @slots[piece].possible_fee() >= slot.possible_fee() or closes(event, piece, slot)
   }
 
   // A step is always for the piece's one reservation, and leaves that action in doubt.
@@ -236,7 +238,7 @@ fn Ledger.after_step(self, step: Step) -> Reservation? {
   stage: Stage = match (step.action, current.stage) {
     (:confirm, :held(_)) => :confirming
     (:release, :holding | :held(_)) => :releasing
-    (:release, :confirming) => :withdrawing
+    (:release, :confirming) if @given_up is not none => :withdrawing
     (:cancel, :confirmed(_)) if @may_cancel() => :canceling
     else => return none
   }
@@ -274,7 +276,8 @@ fn after_reply(slot: Slot, reply: Reply) -> Slot? {
     (
       :holding | :releasing | :confirming | :withdrawing,
       :sold_out | :declined | :terms_changed(_) | :expired | :released,
-    ) => {
+    )
+        | (:withdrawing, :canceled(_)) => {
       closed = Closed { reservation: current, answer: reply.answer }
       return Slot { ..slot, current: none, closed: slot.closed + [closed] }
     }

@@ -55,6 +55,9 @@ test "an alternative waits for the first choice's outcome" {
   var ledger = denver()
   ledger.ask(each(Action.hold, :confirm), hotel, 1)
   expect ledger.ask(:hold, hotel, 0) fails :out_of_turn
+  expect ledger.ask(:confirm, hotel, 0) fails :out_of_turn
+  ledger.hear(hotel, :expired)
+  ledger.ask(:hold, hotel, 1)
   ledger.ask(:release, hotel, 1)
   expect ledger.ask(:hold, hotel, 0) fails :out_of_turn
   ledger.hear(hotel, :released)

@@ -363,6 +363,20 @@ test "a supplier that's down doesn't stop the other's pieces from being canceled
   })
 }
 
+test "cancel finishes the job after someone has canceled the doubtful piece by phone" {
+  with_trip(() => {
+    book_until("confirmed grand")
+    Peers.market.limit = 505  // That fee is the caller's own doing.
+    Peers.market.cancel_by_phone("grand")
+    expect run_command("book denver").exit_code == 3
+
+    run = run_command("cancel denver")
+    expect run.exit_code == 0 and confirmed_items().is_empty()
+    expect run.stdout.contains("grand from supplier a: canceled by someone else, for 380.00 USD")
+    expect run.stdout.contains("Lost in fees: 505.00 USD")
+  })
+}
+
 test "a fee above the agreed one is pointed out" {
   with_trip(() => {
     book_until("confirmed loft")

@@ -62,6 +62,14 @@ pub fn Market.act(edit self, reference: Text, action: Action, deal: Deal?, now: 
   @entries[reference].state
 }
 
+pub fn Market.cancel_by_phone(edit self, item: Text) {
+  for reference in @entries.keys() {
+    if @entries[reference].state is :confirmed(booking) and booking.deal.order.item == item {
+      _ = @act(reference, :cancel, none, Moment.epoch())
+    }
+  }
+}
+
 // Returns the reservation's new state, or none if it stays as it is.
 fn Market.change(edit self, state: Answer?, action: Action, deal: Deal?) -> Answer? {
   match (action, state) {

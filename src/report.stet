@@ -133,7 +133,8 @@ fn setbacks(trip: Trip, piece: Int, slot: Slot) -> List<Text> {
       }
       :expired => "the hold ran out"
       :released => "released for free"
-      :held(_) | :confirmed(_) | :canceled(_) => panic("those don't close a reservation")
+      :canceled(charge) => "canceled by someone else, for {money(trip, charge.fee)}"
+      :held(_) | :confirmed(_) => panic("those don't close a reservation")
     }
 
     lines.push("  {label(trip, piece, closed.reservation.choice)}: {what}")
@@ -161,5 +162,10 @@ fn describe_stage(booking: Record, reservation: Reservation) -> Text {
 }
 
 fn charged(slot: Slot) -> Amount {
-  if slot.current?.stage is some(:canceled(paid)) { paid } else { 0 }
+  var total: Amount = if slot.current?.stage is some(:canceled(paid)) { paid } else { 0 }
+  for closed in slot.closed {
+    if closed.answer is :canceled(charge) { total += charge.fee }
+  }
+
+  total
 }
