@@ -20,3 +20,25 @@
    command can't finish, it says so, and doesn't guess.
 5. Nothing is booked twice or forgotten, even if the command is killed, or run twice at once.
 6. Free holds are taken before anything is confirmed, and what costs most to cancel is confirmed last.
+
+## Other rules
+- Every choice is quoted before anything is reserved, so an alternative that gets no quote stops the
+  run too. A trip that's refused at that point leaves no record.
+- The longest hold is taken first. Among equal fees, a piece with no hold is confirmed first, and
+  then the one with the shortest hold period. Holds that cost money are never taken.
+- A hold that has lapsed is taken again before the next confirm. After three tries a choice is
+  confirmed without a hold, and after five it counts as unavailable.
+- Alternatives are also tried if the first choice is declined, or if its terms change and no longer
+  fit the limit. An alternative that doesn't fit the limit is skipped, or released if it was held.
+  Where the limit can't give every piece its preference, the one listed first gets its way.
+- A call is tried up to five times, for 10 s each. If its outcome is still unknown, the booking
+  stops there: nothing more is confirmed, and nothing is canceled unless you run `cancel`.
+- A hold or a confirmation that isn't exactly what was asked for counts as an unknown outcome.
+- While undoing a trip, a piece that gets no answer doesn't hold up the others, unless it's the last
+  piece and may have been confirmed. Once undoing has begun, `book` only goes on with that.
+- If someone else has canceled a piece whose outcome was unknown, `book` can't go on, but `cancel`
+  can. That fee is in the account, and the limit doesn't cover it.
+- A confirmed piece isn't looked at again, so a change that's made at the supplier isn't noticed.
+- `book` refuses to go on if trip.json has changed, and `book` and `cancel` both do if the suppliers'
+  addresses have.
+- An amount has at most two decimal places, and is at most 10,000,000,000.
