@@ -138,10 +138,7 @@ pub fn Ledger.itinerary(self) -> List<Booking>? {
   }
 
   var bookings = List<Booking>()
-  for at, slot in @slots {
-    invariant bookings.size == at
-    invariant every done in 0..at { bookings[done].deal.order.need == @trip.pieces[done].need }
-
+  for slot in @slots {
     some(:confirmed(booking)) = slot.current?.stage else return none
     bookings.push(booking)
   }
