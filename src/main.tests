@@ -89,6 +89,13 @@ test "a supplier that gives no quote is named" {
   })
 }
 
+test "a supplier's token has to be set" {
+  with_trip(() => {
+    run = run_command("SUPPLIER_A_TOKEN= plan denver")
+    expect run.exit_code == 2 and run.stderr.contains("SUPPLIER_A_TOKEN")
+  })
+}
+
 test "a supplier's address has to be valid" {
   with_trip(() => {
     run = run_command("SUPPLIER_B_URL={each("", "nowhere")} plan denver")
@@ -238,6 +245,16 @@ test "a reply that isn't an answer of the API is never taken for a refusal" {
     expect run_command("book denver").exit_code == 3
     expect not since.outgoing_calls("PUT").any(call => call.contains(`"van"`))
     expect confirmed_items().is_empty()
+  })
+}
+
+test "a fee that rises over the limit after the quote is never agreed to" {
+  with_trip(() => {
+    book_until("held wagon")
+    Peers.market.items["loft"].cancel_fee = 175.01
+    run = run_command("book denver")
+    expect run.exit_code == 0 and confirmed_items() == ["boardroom", "grand", "wagon"]
+    expect run.stdout.contains("loft from supplier b: changed to 400.00 USD, 175.01 USD to cancel")
   })
 }
 
