@@ -1,5 +1,7 @@
 // What has been asked of the suppliers for one trip, and what they've answered. A ledger changes
 // only by `apply`, which refuses any event that would break a rule of the trip.
+part ledger_fees
+
 import ./protocol { Action, Answer, Booking, Deal, Quote, order_for }
 import ./trip { Amount, Money, Need, Trip, has_one_room_a_night }
 
@@ -51,6 +53,8 @@ fn Slot.may_be_confirmed(self) -> Bool {
 
 // The agreed fee of a reservation that's known to have been confirmed.
 pub fn Slot.certain_fee(self) -> Money {
+  claim result.units == cents_owed(self)
+
   reservation = @current else return 0
   is_owed = reservation.stage is :confirmed(_) | :canceling | :canceled(_)
   if is_owed { reservation.deal.terms.cancel_fee } else { 0 }
@@ -58,6 +62,8 @@ pub fn Slot.certain_fee(self) -> Money {
 
 // The same, but counting a confirm whose outcome is unknown.
 fn Slot.possible_fee(self) -> Money {
+  claim result.units == cents_staked(self)
+
   reservation = @current else return 0
   is_free = reservation.stage is :holding | :held(_) | :releasing
   if is_free { 0 } else { reservation.deal.terms.cancel_fee }
@@ -74,15 +80,6 @@ pub fn Slot.offer(self, choice: Int) -> protocol.Terms? {
   }
 
   if @quotes.get(choice) is some(:available(terms)) { terms } else { none }
-}
-
-// The most that the trip can cost in fees if it falls through. The one piece that's still missing
-// doesn't count, since confirming it makes the trip whole, and a whole trip is never canceled.
-spec fn cents_at_risk(slots: [Slot]) -> Int {
-  missing = slots.count(slot => not slot.is_confirmed())
-  if missing == 0 { return 0 }
-  if missing == 1 { return slots.sum(slot => slot.certain_fee().units) }
-  slots.sum(slot => slot.possible_fee().units)
 }
 
 fn fees_at_risk(slots: [Slot]) -> Amount {
@@ -120,7 +117,11 @@ pub fn Ledger.new(trip: Trip, quotes: [List<Quote>]) -> Ledger {
   Ledger { trip, slots: quotes.map(quotes_of_piece => Slot { quotes: quotes_of_piece }) }
 }
 
-pub fn Ledger.is_booked(self) -> Bool { @slots.all(slot => slot.is_confirmed()) }
+pub fn Ledger.is_booked(self) -> Bool {
+  claim result == is_whole(@slots)
+
+  @slots.all(slot => slot.is_confirmed())
+}
 
 // The trip is whole, or it's been given up and nothing is left to undo.
 pub fn Ledger.is_settled(self) -> Bool {
@@ -130,7 +131,7 @@ pub fn Ledger.is_settled(self) -> Bool {
 
 // The suppliers' confirmations, one for each piece, if the trip is whole.
 pub fn Ledger.itinerary(self) -> List<Booking>? {
-  claim (result is not none) == @is_booked()
+  claim (result is not none) == is_whole(@slots)
   claim if result is some(bookings) {
     needs = bookings.map(booking => booking.deal.order.need)
     needs == @trip.pieces.map(piece => piece.need)
@@ -144,16 +145,6 @@ pub fn Ledger.itinerary(self) -> List<Booking>? {
   }
 
   bookings
-}
-
-// However a trip has come apart, the agreed fees of all that we've canceled are within the limit.
-pub proof fn losses_are_within_limit(ledger: Ledger) {
-  claim ledger.slots.sum(slot => cents_lost(slot)) <= ledger.trip.limit.units
-}
-
-spec fn cents_lost(slot: Slot) -> Int {
-  current = slot.current else return 0
-  if current.stage is :canceling | :canceled(_) { current.deal.terms.cancel_fee.units } else { 0 }
 }
 
 // The event is the supplier's word that the piece's reservation has ended unconfirmed, or else that
@@ -177,7 +168,7 @@ pub fn Ledger.apply(edit self, event: Event) {
   claim @trip == old @trip
 
   // A whole trip is never undone.
-  claim if (old self).is_booked() { fails }
+  claim if is_whole(old @slots) { fails }
 
   // No other choice can take a reservation's place until its supplier says that it has ended.
   claim every piece, slot in old @slots {
@@ -187,11 +178,11 @@ pub fn Ledger.apply(edit self, event: Event) {
   // A fee counts from when its confirm is about to be sent, until the supplier says that it failed.
   claim if succeeds and event is :step(step) and step.action is :confirm {
     @slots.get(step.piece) is some(slot)
-      and slot.possible_fee() == slot.current?.deal.terms.cancel_fee
+      and cents_staked(slot) == slot.current?.deal.terms.cancel_fee.units
   }
 
   claim every piece, slot in old @slots {
-    @slots[piece].possible_fee() >= slot.possible_fee() or closes(event, piece, slot)
+    cents_staked(@slots[piece]) >= cents_staked(slot) or closes(event, piece, slot)
   }
 
   // A step is always for the piece's one reservation, and leaves that action in doubt.
