@@ -1,6 +1,6 @@
 // What has been asked of the suppliers for one trip, and what they've answered. A ledger changes
 // only by `apply`, which refuses any event that would break a rule of the trip.
-part ledger_fees
+part ledger_fees, ledger_stages
 
 import ./protocol { Action, Answer, Booking, Deal, Quote, order_for }
 import ./trip { Amount, Money, Need, Trip, has_one_room_a_night }
@@ -101,6 +101,11 @@ pub type Ledger {
   claim @slots.size == @trip.pieces.size
   claim cents_at_risk(@slots) <= @trip.limit.units
   claim every piece, slot in @slots { is_for_need(slot, @trip.pieces[piece].need) }
+  claim every slot in @slots {
+    every closed in slot.closed { may_close(closed.reservation.stage, closed.answer) }
+  }
+  // No fee is paid, or even asked for, until the trip has been given up.
+  claim @given_up is not none or every slot in @slots { not is_being_undone(slot) }
 
 // The reservation is for what the piece needs, and so is the booking that the supplier sent back.
 spec fn is_for_need(slot: Slot, need: Need) -> Bool {
@@ -147,22 +152,6 @@ pub fn Ledger.itinerary(self) -> List<Booking>? {
   bookings
 }
 
-// The event is the supplier's word that the piece's reservation has ended unconfirmed, or else that
-// someone else canceled one that was being withdrawn.
-spec fn closes(event: Event, piece: Int, slot: Slot) -> Bool {
-  :reply(reply) = event else return false
-  if reply.piece != piece { return false }
-  if reply.answer is :canceled(_) { return slot.current?.stage is some(:withdrawing) }
-  reply.answer is :sold_out | :declined | :terms_changed(_) | :expired | :released
-}
-
-spec fn goes_on(was: Reservation, slot: Slot) -> Bool {
-  slot.current is some(now)
-    and now.number == was.number
-    and now.choice == was.choice
-    and now.deal == was.deal
-}
-
 pub fn Ledger.apply(edit self, event: Event) {
   claim if fails { self == old self } else { @events == old @events + [event] }
   claim @trip == old @trip
@@ -171,8 +160,25 @@ pub fn Ledger.apply(edit self, event: Event) {
   claim if is_whole(old @slots) { fails }
 
   // No other choice can take a reservation's place until its supplier says that it has ended.
+  claim every piece, was in old @slots {
+    if succeeds and is_about(event, piece) {
+      follows(was, event, @slots[piece])
+    } else {
+      @slots[piece] == was
+    }
+  }
+
+  // Whatever a supplier says later, a reservation that was confirmed stays on the books.
   claim every piece, slot in old @slots {
-    if slot.current is some(was) { goes_on(was, @slots[piece]) or closes(event, piece, slot) }
+    if slot.current is some(was) and was_confirmed(was.stage) {
+      @slots[piece].current is some(now) and is_same(was, now) and was_confirmed(now.stage)
+    }
+  }
+
+  // Giving up is final, and nothing is held or confirmed after it.
+  claim if old @given_up is not none {
+    @given_up == old @given_up
+      and if event is :step(step) and step.action is :hold | :confirm { fails }
   }
 
   // A fee counts from when its confirm is about to be sent, until the supplier says that it failed.
@@ -182,7 +188,9 @@ pub fn Ledger.apply(edit self, event: Event) {
   }
 
   claim every piece, slot in old @slots {
-    cents_staked(@slots[piece]) >= cents_staked(slot) or closes(event, piece, slot)
+    cents_staked(@slots[piece]) >= cents_staked(slot)
+      or (slot.current?.stage is some(:confirming | :withdrawing)
+        and closes(slot, event, @slots[piece]))
   }
 
   // A step is always for the piece's one reservation, and leaves that action in doubt.

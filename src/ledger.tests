@@ -111,3 +111,28 @@ test "nothing is canceled until the trip is given up and can't be whole" {
   ledger.hear(car, :canceled(Charge { fee: 25 }))
   expect ledger.slots[car].current?.stage == :canceled(25)
 }
+
+test "no answer takes a confirmed piece, or its fee, off the books" {
+  var ledger = denver()
+  ledger.book(car)
+  if each(false, true) {
+    ledger.apply(:give_up(:called_off))
+    ledger.ask(:cancel, car)
+  }
+
+  terms = Terms { price: 1, cancel_fee: 0, free_hold_seconds: 0 }
+  answer = each(Answer.sold_out, :declined, :terms_changed(terms), :expired, :released)
+  expect ledger.hear(car, answer) fails :wrong_answer
+  expect ledger.slots[car].certain_fee() == 25
+}
+
+test "an answer that nobody is waiting for is refused" {
+  var ledger = denver()
+  expect ledger.hear(car, :sold_out) fails :wrong_answer
+  expect ledger.hear(3, :sold_out) fails :out_of_turn
+
+  ledger.ask(:hold, car)
+  ledger.hear(car, :held(Hold { deal: ledger.booking(car).deal, seconds_left: 9 }))
+  expect ledger.hear(car, :expired) fails :wrong_answer
+  expect ledger.hear(car, :confirmed(ledger.booking(car))) fails :wrong_answer
+}
