@@ -10,7 +10,7 @@ pub fn drive(edit booking: Record, folder: Path, suppliers: Suppliers) -> List<T
   var silent = Set<Int>(), problems = List<Text>()
   while strategy.next_move(booking.ledger, Clock.now(), silent) is some(move) {
     match move {
-      :apply(event) => booking.ledger.apply(event) catch e { panic("a move was refused: {e}") }
+      :apply(event) => booking.apply(event) catch e { panic("a move was refused: {e}") }
       :send(piece) => settle(edit booking, piece, folder, suppliers) catch NoAnswer(problem) {
         silent.add(piece)
         problems.push(problem.message)
@@ -29,7 +29,7 @@ fn settle(edit booking: Record, piece: Size, folder: Path, suppliers: Suppliers)
   // before its save was durable.
   record.save(booking, folder)
   answer = suppliers.send(request)
-  booking.ledger.apply(:reply(Reply { piece, answer, at: Clock.now() })) catch _ {
+  booking.apply(:reply(Reply { piece, answer, at: Clock.now() })) catch _ {
     fail NoAnswer {
       message: "supplier {request.supplier}'s answer doesn't match the request to {request.action} "
         + "{request.deal.order.item}, so ask them about the reference {request.reference}",

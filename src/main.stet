@@ -15,7 +15,7 @@ import ./plans
 import ./record { Record, Start }
 import ./report
 import ./suppliers { NoAnswer, Suppliers }
-import ./trip { Draft, Trip }
+import ./trip { Draft, Trip, is_as_drafted }
 
 // Every hold, confirm, release and cancel is one that a ledger has accepted, and that has just been
 // saved as in doubt. Quotes are the only other calls.
@@ -49,6 +49,10 @@ table Exit  | code: u8 {
 }
 
 fn read_draft(folder: Path) -> Draft {
+  claim if succeeds {
+    any io.read(_, _) returned source { json.decode_strict<Draft>(source) == result }
+  }
+
   source = io.read("{folder}/trip.json") catch e { fail BadInput { message: "{e}" } }
   json.decode_strict<Draft>(source) catch e { fail BadInput { message: "trip.json: {e}" } }
 }
@@ -74,6 +78,10 @@ fn connect() -> Suppliers {
 }
 
 fn plan_trip(folder: Path) -> Exit {
+  claim before plans.plan(ledger) {
+    last read_draft(_) returned draft and is_as_drafted(ledger.trip, draft)
+  }
+
   trip = check_draft(read_draft(folder))
   quotes = connect().quote_all(trip)
   planned = plans.plan(Ledger(trip, quotes)) catch reason {
@@ -86,6 +94,11 @@ fn plan_trip(folder: Path) -> Exit {
 }
 
 fn book_trip(folder: Path) -> Exit {
+  // Whether it's new or goes on from an earlier run, the booking is for what trip.json says now.
+  claim before record.save(saved, _) {
+    last read_draft(_) returned draft and is_as_drafted(saved.ledger.trip, draft)
+  }
+
   _lock = lock(folder)
   draft = read_draft(folder)
   suppliers = connect()
@@ -113,7 +126,7 @@ fn book_trip(folder: Path) -> Exit {
     quotes,
   }
 
-  finish(Record { start, ledger }, folder, suppliers)
+  finish(Record(start, ledger), folder, suppliers)
 }
 
 // If the last confirm turns out to have gone through, the trip is whole, and it stays booked.
@@ -121,7 +134,7 @@ fn cancel_trip(folder: Path) -> Exit {
   _lock = lock(folder)
   var progress = load_begun(folder)
   if progress.ledger.given_up is none and not progress.ledger.is_booked() {
-    progress.ledger.apply(:give_up(:called_off)) catch e { panic("giving up was refused: {e}") }
+    progress.apply(:give_up(:called_off)) catch e { panic("giving up was refused: {e}") }
   }
 
   match finish(progress, folder, connect()) {

@@ -4,7 +4,7 @@ import io
 import json { Json }
 import ./ledger { Event, Ledger, in_doubt }
 import ./protocol { Quote, Request }
-import ./trip { Draft, Trip }
+import ./trip { Draft, Trip, is_as_drafted }
 
 // What's fixed when a booking begins. `id` keeps its references apart from every other trip's, and
 // `addresses` are those of the suppliers that were asked.
@@ -14,9 +14,27 @@ data Saved { start: Start, events: List<Event> }
 
 Saved is Json { is_saved = true }
 
-pub data Record { start: Start, ledger: Ledger }
+pub type Record { pub readonly start: Start, pub readonly ledger: Ledger }
+  claim belongs_to(@ledger, @start)
+
+// The ledger's rules are about the trip and the quotes that are saved, so they hold in a later run.
+spec fn belongs_to(ledger: Ledger, start: Start) -> Bool {
+  is_as_drafted(ledger.trip, start.draft) and ledger.slots.map(slot => slot.quotes) == start.quotes
+}
 
 pub data Unreadable { message: Text }
+
+pub fn Record.new(start: Start, ledger: Ledger) -> Record {
+  proved require belongs_to(ledger, start)
+
+  Record { start, ledger }
+}
+
+pub fn Record.apply(edit self, event: Event) {
+  claim @start == old @start
+
+  @ledger.apply(event)
+}
 
 pub fn Record.reference(self, number: Int) -> Text { "{@start.id}-{number}" }
 

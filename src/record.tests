@@ -43,3 +43,11 @@ test "a record that's cut short, or whose events break a rule, is refused" {
     message: "record.json is damaged: its quotes don't match its choices",
   }
 }
+
+test "a record's trip is checked again when it's loaded" {
+  var roomless = sample()
+  roomless.start.draft.pieces[0].travelers = ["Ana"]
+  expect decode(encode(roomless)) fails Unreadable {
+    message: "record.json is damaged: Ben would have 0 rooms on the night of 2027-05-10",
+  }
+}

@@ -52,6 +52,40 @@ pub type Trip {
   claim every traveler in @travelers {
     has_one_room_a_night(traveler, @pieces.map(piece => piece.need))
   }
+  // Rooms go by name, so two travelers can't share one, and nobody else gets one.
+  claim are_distinct(@travelers.map(traveler => traveler.name))
+  claim every piece in @pieces {
+    every guest in piece.need.travelers { @travelers.any(traveler => traveler.name == guest) }
+  }
+  claim @pieces.size > 0
+
+spec fn are_distinct(names: [Text]) -> Bool {
+  every later in 0..names.size {
+    every earlier in 0..later { names[earlier] != names[later] }
+  }
+}
+
+// The trip is just what the user wrote, with nothing added, changed or left out.
+pub spec fn is_as_drafted(trip: Trip, draft: Draft) -> Bool {
+  trip.currency == draft.currency
+    and trip.limit == draft.max_cancellation_fees
+    and trip.travelers == draft.travelers
+    and trip.pieces.size == draft.pieces.size
+    and every at, piece in trip.pieces { is_piece_as_drafted(piece, draft.pieces[at], draft) }
+}
+
+spec fn is_piece_as_drafted(piece: Piece, wanted: DraftPiece, draft: Draft) -> Bool {
+  need = piece.need
+  piece.name == wanted.name
+    and piece.choices == wanted.choices
+    and need.kind == wanted.kind
+    and need.from == wanted.from
+    and need.to == wanted.to
+    and match wanted.travelers {
+      some(listed) => need.travelers == listed
+      none => need.travelers == draft.travelers.map(traveler => traveler.name)
+    }
+}
 
 // A night goes by the day number of its evening. There's no room on a night outside the stay.
 pub spec fn has_one_room_a_night(traveler: Traveler, needs: [Need]) -> Bool {
@@ -72,6 +106,8 @@ spec fn rooms_in(need: Need, name: Text, night: Int) -> Int {
 pub data Invalid { message: Text }
 
 pub fn Trip.new(draft: Draft) -> Trip {
+  claim if succeeds { is_as_drafted(result, draft) }
+
   names: List<Text> = draft.travelers.map(traveler => traveler.name)
   if names.is_empty() { fail Invalid { message: "there are no travelers" } }
   if draft.pieces.is_empty() { fail Invalid { message: "there's nothing to book" } }
@@ -91,6 +127,8 @@ pub fn Trip.new(draft: Draft) -> Trip {
 }
 
 fn check_distinct(names: [Text], place: Str) {
+  claim succeeds == are_distinct(names)
+
   var seen = Set<Text>()
   for name in names {
     if not seen.add(name) {
