@@ -1,9 +1,9 @@
 // What has been asked of the suppliers for one trip, and what they've answered. A ledger changes
 // only by `apply`, which refuses any event that would break a rule of the trip.
-part ledger_fees, ledger_stages
+part ledger_fees, ledger_numbers, ledger_stages
 
-import ./protocol { Action, Answer, Booking, Deal, Quote, order_for }
-import ./trip { Amount, Money, Need, Trip, has_one_room_a_night }
+import ./protocol { Action, Answer, Booking, Deal, Quote, is_order_for, order_for }
+import ./trip { Amount, Money, Trip, has_one_room_a_night }
 
 // A step is applied before it's sent, and stays in doubt until a reply to it is applied.
 pub data Step { action: Action, piece: Size, choice: Size }
@@ -32,7 +32,7 @@ pub table in_doubt(stage: Stage) -> Action? {
   :held(_) or :confirmed(_) or :canceled(_) => none
 }
 
-// `number` is unique within the trip.
+// `number` is the position of the event that opened it, and goes into its reference.
 pub data Reservation { number: Size, choice: Size, deal: Deal, stage: Stage }
 
 // A reservation that ended with nothing to pay, unless someone else canceled it at the supplier.
@@ -100,17 +100,20 @@ pub type Ledger {
 }
   claim @slots.size == @trip.pieces.size
   claim cents_at_risk(@slots) <= @trip.limit.units
-  claim every piece, slot in @slots { is_for_need(slot, @trip.pieces[piece].need) }
+  claim every piece, slot in @slots { is_for_piece(slot, @trip, piece) }
+  claim every piece, slot in @slots { is_numbered(slot, piece, @events) }
   claim every slot in @slots {
     every closed in slot.closed { may_close(closed.reservation.stage, closed.answer) }
   }
   // No fee is paid, or even asked for, until the trip has been given up.
   claim @given_up is not none or every slot in @slots { not is_being_undone(slot) }
 
-// The reservation is for what the piece needs, and so is the booking that the supplier sent back.
-spec fn is_for_need(slot: Slot, need: Need) -> Bool {
+// The reservation is for one of the piece's choices, on the terms that were last offered, and so is
+// the booking that the supplier sent back.
+spec fn is_for_piece(slot: Slot, trip: Trip, piece: Int) -> Bool {
   current = slot.current else return true
-  current.deal.order.need == need
+  is_order_for(current.deal.order, trip, piece, current.choice)
+    and slot.offer(current.choice) == current.deal.terms
     and if current.stage is :confirmed(booking) { booking.deal == current.deal }
 }
 
@@ -165,6 +168,13 @@ pub fn Ledger.apply(edit self, event: Event) {
       follows(was, event, @slots[piece])
     } else {
       @slots[piece] == was
+    }
+  }
+
+  // A new reservation gets a number that no other has had.
+  claim every piece, was in old @slots {
+    if was.current is none and @slots[piece].current is some(opened) {
+      every slot in old @slots { not has_used(slot, opened.number) }
     }
   }
 

@@ -149,6 +149,37 @@ test "a trip is held, confirmed with the hardest to undo last, and shown as an i
   })
 }
 
+test "the suppliers are asked for what trip.json says, in its currency" {
+  with_trip(() => {
+    edit_trip("USD", "EUR")
+    expect run_command("book denver").stdout.ends_with("Total price: 1,750.00 EUR\n")
+    orders = Peers.market.confirmed().map(deal => {
+      need = deal.order.need
+      guests = need.travelers.join("+")
+      "{deal.order.item} {deal.order.currency} {need.kind} {need.from} {need.to} {guests}"
+    })
+
+    expect orders.sorted() == [
+      "grand EUR rooms 2027-05-10 2027-05-13 Ana+Ben",
+      "loft EUR meeting 2027-05-11 2027-05-11 Ana+Ben",
+      "wagon EUR car 2027-05-10 2027-05-13 Ana",
+    ]
+  })
+}
+
+test "two trips never share a reference, even if they're just alike" {
+  with_trip(() => {
+    Peers.mute = "held grand"
+    expect run_command("book denver").exit_code == 3
+    Peers.mute = none
+    expect run_command("cancel denver").exit_code == 0
+
+    write_file("again/trip.json", denver_json)
+    expect run_command("book again").exit_code == 0
+    expect Peers.market.history[..3] == ["held grand", "released grand", "held grand"]
+  })
+}
+
 test "an alternative is booked when the first choice sells out" {
   with_trip(() => {
     Peers.market.items["loft"].refuses_confirm_with = :sold_out

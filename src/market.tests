@@ -30,6 +30,7 @@ pub type Market {
   pub surcharge: Money = 0,      // added to each cancellation fee, against the terms
   pub charged: Amount = 0,
   entries: Map<Text, Entry> = Map(),
+  asked: Map<Text, Deal> = Map(),  // the first deal that came with each reference
 }
 
 pub fn Market.new(items: Map<Text, Item>, limit: Amount, piece_count: Int) -> Market {
@@ -46,6 +47,9 @@ pub fn Market.held(self) -> List<Deal> {
 
 // `deal` is the body of a hold or a confirm.
 pub fn Market.act(edit self, reference: Text, action: Action, deal: Deal?, now: Moment) -> Answer {
+  // A reference is never used for two deals, even after the first has been refused.
+  if deal is some(sent) { expect @asked.get_or_insert(reference, sent) == sent }
+
   for _, edit entry in @entries {
     if edit entry.state is :held(hold) {
       hold.seconds_left = u32(max((entry.held_until - now).ms(), 0).ceil_div(1000))

@@ -7,7 +7,15 @@ pub data Order { item: Text, need: Need, currency: Text }
 
 pub Order is Json
 
+pub spec fn is_order_for(order: Order, trip: Trip, piece: Int, choice: Int) -> Bool {
+  wanted = trip.pieces.get(piece) else return false
+  chosen = wanted.choices.get(choice) else return false
+  order.item == chosen.item and order.need == wanted.need and order.currency == trip.currency
+}
+
 pub fn order_for(trip: Trip, piece: Int, choice: Int) -> Order {
+  claim is_order_for(result, trip, piece, choice)
+
   wanted = trip.pieces[piece]
   Order { item: wanted.choices[choice].item, need: wanted.need, currency: trip.currency }
 }

@@ -2,8 +2,8 @@
 // and not their outcome, so that loading it puts each one through the ledger's rules again.
 import io
 import json { Json }
-import ./ledger { Event, Ledger, in_doubt }
-import ./protocol { Quote, Request }
+import ./ledger { Event, Ledger, in_doubt, is_about }
+import ./protocol { Quote, Request, is_order_for }
 import ./trip { Draft, Trip, is_as_drafted }
 
 // What's fixed when a booking begins. `id` keeps its references apart from every other trip's, and
@@ -33,13 +33,44 @@ pub fn Record.new(start: Start, ledger: Ledger) -> Record {
 pub fn Record.apply(edit self, event: Event) {
   claim @start == old @start
 
+  // Until its piece has an answer or a new step, a retry is the very same request.
+  claim every piece in 0..@ledger.slots.size {
+    if fails or not is_about(event, piece) { @request(piece) == (old self).request(piece) }
+  }
+
+  // A release that follows an unanswered call is for the same reservation as that call.
+  claim every piece in 0..@ledger.slots.size {
+    if (old self).request(piece) is some(was) and @request(piece) is some(now) {
+      now.reference == was.reference and now.supplier == was.supplier and now.deal == was.deal
+    }
+  }
+
   @ledger.apply(event)
 }
 
 pub fn Record.reference(self, number: Int) -> Text { "{@start.id}-{number}" }
 
+// Within one booking, different reservations have different references.
+pub proof fn references_differ(record: Record, one: Size, other: Size) {
+  claim if record.reference(one) == record.reference(other) { one == other }
+}
+
 // The call that would settle the piece's doubt, or none if it isn't in doubt.
 pub fn Record.request(self, piece: Int) -> Request? {
+  claim (result is not none) == (@ledger.slots.get(piece) is some(slot) and slot.is_in_doubt())
+
+  // It asks the chosen supplier for the chosen item, in the trip's currency and on the offered
+  // terms.
+  claim if result is some(request) {
+    slot = @ledger.slots[piece]
+    slot.current is some(current)
+      and request.supplier == @ledger.trip.pieces[piece].choices[current.choice].supplier
+      and is_order_for(request.deal.order, @ledger.trip, piece, current.choice)
+      and slot.offer(current.choice) == request.deal.terms
+      and request.action == in_doubt(current.stage)
+      and request.reference == "{@start.id}-{current.number}"
+  }
+
   current = try (try @ledger.slots.get(piece)).current
   Request {
     supplier: @ledger.trip.pieces[piece].choices[current.choice].supplier,
