@@ -10,7 +10,7 @@ import settings
 import system
 import uuid
 import ./booking
-import ./ledger { Ledger }
+import ./ledger { Ledger, is_whole }
 import ./plans
 import ./record { Record, Start }
 import ./report
@@ -21,6 +21,15 @@ import ./trip { Draft, Trip, is_as_drafted }
 // saved as in doubt. Quotes are the only other calls.
 claim before Suppliers.send(_, request) {
   last record.save(saved, _) returned _ and any piece: Int { saved.request(piece) == request }
+}
+
+// The ledger hears only what a supplier has just answered to that piece's own request.
+claim before Record.apply(progress, event) {
+  if event is :reply(reply) {
+    last Suppliers.send(_, request) returned answer
+      and answer == reply.answer
+      and progress.request(reply.piece) == request
+  }
 }
 
 claim never uses network except [Suppliers.quote_all, Suppliers.send]
@@ -78,6 +87,7 @@ fn connect() -> Suppliers {
 }
 
 fn plan_trip(folder: Path) -> Exit {
+  claim Suppliers.send never called and record.save never called
   claim before plans.plan(ledger) {
     last read_draft(_) returned draft and is_as_drafted(ledger.trip, draft)
   }
@@ -131,6 +141,8 @@ fn book_trip(folder: Path) -> Exit {
 
 // If the last confirm turns out to have gone through, the trip is whole, and it stays booked.
 fn cancel_trip(folder: Path) -> Exit {
+  claim before Suppliers.send(_, request) { request.action is :release | :cancel }
+
   _lock = lock(folder)
   var progress = load_begun(folder)
   if progress.ledger.given_up is none and not progress.ledger.is_booked() {
@@ -175,6 +187,13 @@ fn finish(take progress: Record, folder: Path, suppliers: Suppliers) -> Exit {
 }
 
 fn show(progress: Record) -> Exit {
+  claim (result is :done) == is_whole(progress.ledger.slots)
+
+  // A trip is said to have fallen through only if nothing is held, confirmed or in doubt.
+  claim if result is :refused {
+    every slot in progress.ledger.slots { slot.current?.stage is none | some(:canceled(_)) }
+  }
+
   print(report.outcome(progress))
   ledger = progress.ledger
   if ledger.is_booked() { :done } else if ledger.is_settled() { :refused } else { :unsettled }

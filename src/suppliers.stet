@@ -33,6 +33,10 @@ fn Suppliers.api(self, supplier: SupplierId) -> read web.Client {
 // Returns a quote for each choice of each piece. The alternatives are quoted too, so that a
 // misspelled one is found before any money is at risk.
 pub fn Suppliers.quote_all(self, trip: Trip) -> List<List<Quote>> {
+  // Asking for quotes reserves nothing.
+  claim never uses network except [web.Client.post_json]
+  claim before web.Client.post_json<Quote>(_, path, _, _) { path.as_str() == "/quotes" }
+
   tasks.map_index(trip.pieces.size, max_tasks: 4, piece => {
     var quotes = List<Quote>()
     for at, choice in trip.pieces[piece].choices {
@@ -52,16 +56,35 @@ fn Suppliers.quote(self, supplier: SupplierId, order: Order) -> Quote {
 }
 
 pub fn Suppliers.send(self, request: Request) -> Answer {
+  // It makes one call, to the request's own supplier, with its reference, action and deal.
+  claim web.Client.request.calls.size <= 1
+  claim never uses network except [web.Client.request]
+  claim before web.Client.request(api, _, call) {
+    identical(api, if request.supplier is :a { @a } else { @b })
+      and call.method == "PUT"
+      and if request.action is :hold | :confirm {
+        call.body is :json(sent) and json.spells(sent.bytes, request.deal)
+      }
+  }
+
+  claim before web.Client.request(_, url, _) { url == path_of(request) }
+
+  // An answer is always one that the supplier sent, and never a guess from a status or a silence.
+  claim if succeeds {
+    any web.Client.request(_, _, _) returned response { response.parse_json<Answer>() == result }
+  }
+
   body = if request.action is :hold | :confirm { json.encode(request.deal) } else { "\{}" }
   call = web.Request { method: "PUT", body: :json(body) }
-  path: Url = "/reservations/{request.reference}/{request.action.name}"
-  @api(request.supplier).request(path, call).parse_json<Answer>() catch e {
+  @api(request.supplier).request(path_of(request), call).parse_json<Answer>() catch e {
     fail NoAnswer {
       message: "supplier {request.supplier} didn't answer the request to {request.action} "
         + "{request.deal.order.item}: {e.operator_message()}",
     }
   }
 }
+
+fn path_of(request: Request) -> Url { "/reservations/{request.reference}/{request.action.name}" }
 
 // The suppliers' addresses, without a query, which might hold a secret.
 pub fn Suppliers.addresses(self) -> List<Text> {
