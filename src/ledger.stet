@@ -1,6 +1,6 @@
 // What has been asked of the suppliers for one trip, and what they've answered. A ledger changes
 // only by `apply`, which refuses any event that would break a rule of the trip.
-part ledger_fees, ledger_numbers, ledger_stages
+part ledger_fees, ledger_numbers, ledger_stages, ledger_turns
 
 import ./protocol { Action, Answer, Booking, Deal, Quote, is_order_for, order_for }
 import ./trip { Amount, Money, Trip, has_one_room_a_night }
@@ -99,6 +99,7 @@ pub type Ledger {
   pub readonly events: List<Event> = [],
 }
   claim @slots.size == @trip.pieces.size
+  claim every piece, slot in @slots { slot.quotes.size == @trip.pieces[piece].choices.size }
   claim cents_at_risk(@slots) <= @trip.limit.units
   claim every piece, slot in @slots { is_for_piece(slot, @trip, piece) }
   claim every piece, slot in @slots { is_numbered(slot, piece, @events) }
@@ -120,7 +121,7 @@ spec fn is_for_piece(slot: Slot, trip: Trip, piece: Int) -> Bool {
 pub type Refusal = out_of_turn | over_limit | wrong_answer
 
 pub fn Ledger.new(trip: Trip, quotes: [List<Quote>]) -> Ledger {
-  require quotes.size == trip.pieces.size
+  require quotes.map(of_piece => of_piece.size) == trip.pieces.map(piece => piece.choices.size)
 
   Ledger { trip, slots: quotes.map(quotes_of_piece => Slot { quotes: quotes_of_piece }) }
 }
@@ -156,6 +157,7 @@ pub fn Ledger.itinerary(self) -> List<Booking>? {
 }
 
 pub fn Ledger.apply(edit self, event: Event) {
+  claim succeeds == is_allowed(old self, event)
   claim if fails { self == old self } else { @events == old @events + [event] }
   claim @trip == old @trip
 
@@ -216,6 +218,7 @@ pub fn Ledger.apply(edit self, event: Event) {
       reservation = @after_step(step) else fail Refusal.out_of_turn
       var slots = copy @slots
       slots[step.piece].current = reservation
+      proof risk_after_step(@slots, step, slots[step.piece])
       if fees_at_risk(slots) > @trip.limit { fail Refusal.over_limit }
       @slots = slots
     }
