@@ -71,6 +71,25 @@ fn Slot.possible_fee(self) -> Money {
 
 // The latest that's known of a choice's terms, or none if it can't be had.
 pub fn Slot.offer(self, choice: Int) -> protocol.Terms? {
+  claim if not @closed.any(closed => closed.reservation.choice == choice) {
+    if result is some(terms) {
+      @quotes.get(choice) == :available(terms)
+    } else {
+      @quotes.get(choice) is none | some(:sold_out)
+    }
+  }
+
+  claim every at, closed in @closed {
+    is_latest = every later in at + 1..@closed.size { @closed[later].reservation.choice != choice }
+    if closed.reservation.choice == choice and is_latest {
+      match closed.answer {
+        :sold_out | :declined => result is none
+        :terms_changed(terms) => result == terms
+        else => result == closed.reservation.deal.terms
+      }
+    }
+  }
+
   if @closed.last_where(closed => closed.reservation.choice == choice) is some(closed) {
     return match closed.answer {
       :sold_out | :declined => none

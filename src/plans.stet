@@ -1,5 +1,7 @@
 // Which choice each unconfirmed piece should get, and the order in which to confirm them.
-import ./ledger { Ledger, NoChoiceLeft, OverLimit, Reason, Slot }
+part plans_rules
+
+import ./ledger { Ledger, NoChoiceLeft, OverLimit, Reason, Slot, cents_owed, is_secured }
 import ./protocol { Terms }
 import ./risk
 import ./trip { Amount }
@@ -16,8 +18,35 @@ pub data Plan { picks: List<Pick>, peak: Amount }
 
 // Fails with the reason if there's no way to finish the trip.
 pub fn plan(ledger: Ledger) -> Plan {
+  claim if succeeds {
+    covers(result.picks, ledger.slots) and is_cheapest_first(result.picks)
+  }
+
+  claim if succeeds {
+    every pick in result.picks {
+      ledger.slots.get(pick.piece) is some(slot) and is_candidate(pick, slot)
+    }
+  }
+
+  // The peak is what's lost if the last pick falls through, and it's within the limit.
+  claim if succeeds and result.picks.last() is some(last) {
+    staked = result.picks.sum(pick => pick.terms.cancel_fee.units) - last.terms.cancel_fee.units
+    result.peak.units == ledger.slots.sum(slot => cents_owed(slot)) + staked
+      and result.peak <= ledger.trip.limit
+  }
+
+  claim if fails Reason(reason) and reason is :no_choice_left(why) {
+    ledger.slots.get(why.piece) is some(slot) and not is_secured(slot) and has_no_choice(slot)
+  }
+
   var pieces = List<List<Pick>>()
   for piece, slot in ledger.slots {
+    invariant pieces.size == ledger.slots[..piece].count(each => not is_secured(each))
+    invariant every listed in pieces { are_candidates(listed, ledger.slots) }
+    invariant every earlier in 0..piece {
+      is_secured(ledger.slots[earlier]) or pieces.any(listed => listed.first()?.piece == earlier)
+    }
+
     if slot.is_confirmed() { continue }
     found = candidates(piece, slot)
     if found.is_empty() { fail Reason.no_choice_left(NoChoiceLeft { piece }) }
@@ -30,7 +59,20 @@ pub fn plan(ledger: Ledger) -> Plan {
     else fail Reason.over_limit(OverLimit { needed: committed + risk.least_peak(fees) })
 
   var picks = List.filled_by(pieces.size, at => pieces[at][positions[at]])
+  prove every at, pick in picks {
+    pieces[at].has(pick) and pieces[at].first()?.piece == pick.piece
+  }
+
+  prove covers(picks, ledger.slots)
+  prove every pick in picks {
+    ledger.slots.get(pick.piece) is some(slot) and is_candidate(pick, slot)
+  }
+
+  prove picks.map(pick => pick.terms.cancel_fee) == risk.fees_of(fees, positions)
+  spec unsorted = picks
   picks.sort_by(pick => urgency(pick))
+  prove is_cheapest_first(picks)
+  proof peak_of_sorted(picks, unsorted)
   Plan { picks, peak: committed + risk.peak(picks.map(pick => pick.terms.cancel_fee)) }
 }
 
@@ -42,6 +84,9 @@ fn urgency(pick: Pick) -> (Int, Int) {
 
 // Alternatives come into it only when the first choice can't be had as it was quoted.
 fn candidates(piece: Size, slot: Slot) -> List<Pick> {
+  claim every pick in result { pick.piece == piece and is_candidate(pick, slot) }
+  claim result.is_empty() == has_no_choice(slot)
+
   var found = List<Pick>()
   for choice, quote in slot.quotes {
     terms = slot.offer(choice) else continue
