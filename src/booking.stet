@@ -7,16 +7,18 @@ import ./suppliers { NoAnswer, Suppliers }
 // Goes on until the trip is settled, or all that's left depends on calls that got no answer.
 // Returns what went wrong with those. It fails if the record can't be saved.
 pub fn drive(edit booking: Record, folder: Path, suppliers: Suppliers) -> List<Text> {
+  claim if succeeds and result.is_empty() { booking.ledger.is_settled() }
   claim before Suppliers.send(_, request) {
     if (old booking).ledger.given_up is not none { request.action is :release | :cancel }
   }
 
   var silent = Set<Int>(), problems = List<Text>()
   while strategy.next_move(booking.ledger, Clock.now(), silent) is some(move) {
+    invariant silent.is_empty() or not problems.is_empty()
     invariant if (old booking).ledger.given_up is not none { booking.ledger.given_up is not none }
 
     match move {
-      :apply(event) => booking.apply(event) catch e { panic("a move was refused: {e}") }
+      :apply(event) => booking.apply(event) catch _ { never }
       :send(piece) => settle(edit booking, piece, folder, suppliers) catch NoAnswer(problem) {
         silent.add(piece)
         problems.push(problem.message)

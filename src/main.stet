@@ -14,6 +14,7 @@ import ./ledger { Ledger, is_whole }
 import ./plans
 import ./record { Record, Start }
 import ./report
+import ./strategy
 import ./suppliers { NoAnswer, Suppliers }
 import ./trip { Draft, Trip, is_as_drafted }
 
@@ -29,6 +30,15 @@ claim before Record.apply(progress, event) {
     last Suppliers.send(_, request) returned answer
       and answer == reply.answer
       and progress.request(reply.piece) == request
+  }
+}
+
+// Every step is the strategy's move for the ledger as it stands, so the order is the strategy's.
+claim before Record.apply(progress, event) {
+  if event is :step(_) {
+    last strategy.next_move(seen, _, _) returned move
+      and seen == progress.ledger
+      and move == :apply(event)
   }
 }
 
@@ -146,7 +156,7 @@ fn cancel_trip(folder: Path) -> Exit {
   _lock = lock(folder)
   var progress = load_begun(folder)
   if progress.ledger.given_up is none and not progress.ledger.is_booked() {
-    progress.apply(:give_up(:called_off)) catch e { panic("giving up was refused: {e}") }
+    progress.apply(:give_up(:called_off)) catch _ { never }
   }
 
   match finish(progress, folder, connect()) {

@@ -2,7 +2,7 @@
 // and not their outcome, so that loading it puts each one through the ledger's rules again.
 import io
 import json { Json }
-import ./ledger { Event, Ledger, in_doubt, is_about }
+import ./ledger { Event, Ledger, in_doubt, is_about, is_allowed }
 import ./protocol { Quote, Request, is_order_for }
 import ./trip { Draft, Trip, is_as_drafted }
 
@@ -31,7 +31,12 @@ pub fn Record.new(start: Start, ledger: Ledger) -> Record {
 }
 
 pub fn Record.apply(edit self, event: Event) {
+  // Only a supplier's answer can be refused. Callers have to prove that nothing else is.
+  proved require event is :reply(_) or is_allowed(@ledger, event)
+  claim succeeds or event is :reply(_)
+
   claim @start == old @start
+  claim if old @ledger.given_up is not none { @ledger.given_up is not none }
 
   // Until its piece has an answer or a new step, a retry is the very same request.
   claim every piece in 0..@ledger.slots.size {

@@ -1,7 +1,10 @@
 // What to do next, given all that's happened. This only proposes, and the ledger has the last word.
-import ./ledger { Event, Ledger, Reservation, Step, in_doubt }
+import ./ledger {
+  Event, Ledger, Reservation, Slot, Step, cents_owed, cents_staked, in_doubt, is_allowed,
+  is_secured,
+}
 import ./plans { Pick }
-import ./protocol { Action }
+import ./protocol { Action, Terms }
 
 // `send` asks the supplier for the action that's in doubt for that piece.
 pub type Move = apply(Event) | send(piece: Size)
@@ -9,11 +12,64 @@ pub type Move = apply(Event) | send(piece: Size)
 // Returns none when there's nothing more to do in this run. `silent` has the pieces whose calls
 // have gone unanswered in it.
 pub fn next_move(ledger: Ledger, now: Moment, silent: Set<Int>) -> Move? {
+  // The ledger accepts every move, and no move makes up an answer.
+  claim if result is some(:apply(event)) { is_allowed(ledger, event) and event is not :reply(_) }
+
+  // Only what's in doubt is sent, and no hold or confirm is once the trip has been given up.
+  claim if result is some(:send(piece)) {
+    ledger.slots.get(piece)?.current is some(current)
+      and in_doubt(current.stage) is some(action)
+      and (ledger.given_up is none or action is :release | :cancel)
+      and not silent.has(piece)
+  }
+
+  // It stops only when the trip is whole or undone, or when a piece in doubt gets no answer.
+  claim if result is none and silent.is_empty() { ledger.is_settled() }
+
+  // A confirm is for the cheapest pick of the plan, and every free hold in the plan has been taken.
+  claim if result is some(:apply(:step(next))) and next.action is :confirm {
+    plans.plan(ledger) returns planned
+      and planned.picks.first() is some(first)
+      and (first.piece, first.choice) == (next.piece, next.choice)
+      and every pick in planned.picks {
+        first.terms.cancel_fee <= pick.terms.cancel_fee
+          and if pick.wants_hold { is_held(ledger.slots[pick.piece], pick.choice, now) }
+      }
+  }
+
+  // Whatever the plan says, a confirm never goes ahead of a free hold or of a cheaper confirm.
+  claim if result is some(:apply(:step(next))) and next.action is :confirm {
+    ledger.slots[next.piece].offer(next.choice) is some(terms)
+      and every slot in ledger.slots { is_secured(slot) or can_wait(slot, terms, now) }
+  }
+
   if ledger.is_booked() { return none }
   if ledger.given_up is none { advance(ledger, now, silent) } else { undo(ledger, silent) }
 }
 
+spec fn is_held(slot: Slot, choice: Int, now: Moment) -> Bool {
+  slot.current is some(current)
+    and current.choice == choice
+    and current.stage is :held(until)
+    and now < until
+}
+
+// The piece has a hold that hasn't lapsed, or an untried first choice with no free hold, and that
+// costs no less to cancel than `terms`. A piece that has had a setback is left to the plan.
+spec fn can_wait(slot: Slot, terms: Terms, now: Moment) -> Bool {
+  if slot.current is some(current) {
+    return is_held(slot, current.choice, now) and terms.cancel_fee <= current.deal.terms.cancel_fee
+  }
+
+  if slot.closed.is_empty() and slot.quotes.first() is some(:available(quoted)) {
+    quoted.free_hold_seconds == 0 and terms.cancel_fee <= quoted.cancel_fee
+  }
+}
+
 fn advance(ledger: Ledger, now: Moment, silent: Set<Int>) -> Move? {
+  proved require ledger.given_up is none and not ledger.is_booked()
+  claim if result is some(:apply(:step(next))) { is_allowed(ledger, :step(next)) }
+
   // Nothing more is staked while any outcome is unknown.
   if ledger.slots.find_where(slot => slot.is_in_doubt()) is some(piece) {
     return if silent.has(piece) { none } else { :send(piece) }
@@ -31,6 +87,12 @@ fn advance(ledger: Ledger, now: Moment, silent: Set<Int>) -> Move? {
     return step(:hold, pick.piece, pick.choice)
   }
 
+  // With nothing in doubt, all that's staked is owed. The first pick isn't the last unless it's the
+  // only one, so its fee is part of the plan's peak.
+  prove ledger.slots.sum(slot => cents_staked(slot)) == ledger.slots.sum(slot => cents_owed(slot))
+  prove picks.size <= 1
+    or ledger.slots.sum(slot => cents_owed(slot)) + picks[0].terms.cancel_fee.units
+      <= ledger.trip.limit.units
   step(:confirm, picks[0].piece, picks[0].choice)
 }
 
