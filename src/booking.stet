@@ -8,6 +8,7 @@ import ./suppliers { NoAnswer, Suppliers }
 // Returns what went wrong with those. It fails if the record can't be saved.
 pub fn drive(edit booking: Record, folder: Path, suppliers: Suppliers) -> List<Text> {
   claim if succeeds and result.is_empty() { booking.ledger.is_settled() }
+  claim if succeeds { last record.save(saved, _) returned _ and saved == booking }
   claim before Suppliers.send(_, request) {
     if (old booking).ledger.given_up is not none { request.action is :release | :cancel }
   }

@@ -119,6 +119,10 @@ fn book_trip(folder: Path) -> Exit {
     last read_draft(_) returned draft and is_as_drafted(saved.ledger.trip, draft)
   }
 
+  // A new booking begins only if there's no record of an earlier one, and none can be under way.
+  claim before Record.new(_, _) { last record.load(_) returned none }
+  claim before record.load(_) { io.lock returned _ }
+
   _lock = lock(folder)
   draft = read_draft(folder)
   suppliers = connect()
@@ -152,6 +156,7 @@ fn book_trip(folder: Path) -> Exit {
 // If the last confirm turns out to have gone through, the trip is whole, and it stays booked.
 fn cancel_trip(folder: Path) -> Exit {
   claim before Suppliers.send(_, request) { request.action is :release | :cancel }
+  claim before record.load(_) { io.lock returned _ }
 
   _lock = lock(folder)
   var progress = load_begun(folder)

@@ -85,10 +85,21 @@ pub fn Record.request(self, piece: Int) -> Request? {
   }
 }
 
-pub fn save(record: Record, folder: Path) { io.save("{folder}/record.json", encode(record)) }
+pub fn save(record: Record, folder: Path) {
+  claim if succeeds {
+    any io.save(_, contents, durable) returned _ { durable and contents == encode(record).bytes }
+  }
+
+  io.save("{folder}/record.json", encode(record))
+}
 
 // Returns none if no booking has begun.
 pub fn load(folder: Path) -> Record? {
+  // A record that can't be read is never taken for a missing one, which would book the trip again.
+  claim if succeeds and result is none {
+    any io.read(_, _) failed io.Error(problem) { problem.reason is :missing }
+  }
+
   source = io.read("{folder}/record.json") catch e {
     if e.reason is :missing { return none }
     fail Unreadable { message: "{e}" }
