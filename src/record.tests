@@ -1,6 +1,7 @@
 import ./ledger { Reply, Step }
 import ./protocol { Hold, Terms }
 import ./samples { checked, denver_draft }
+import ./stories { Limit, Pieces, Story, Twist }
 
 // The car is held, the workshop is in doubt, and the user has called the trip off.
 fn sample() -> Record {
@@ -19,6 +20,23 @@ test "a record reads back as it was" {
   loaded = decode(encode(sample()))
   expect loaded.start == sample().start and loaded.ledger.slots == sample().ledger.slots
   expect loaded.ledger.given_up == :called_off
+}
+
+test "wherever a booking stops, the next run has the same ledger and the same requests" (
+  pieces: Pieces,
+  limit: Limit,
+  twists: List<Twist>,
+) {
+  var story = Story(pieces, limit)
+  var progress = Record(story.start, story.ledger)
+  story.run(twists)
+  for event in story.ledger.events {
+    progress.apply(event)
+    loaded = decode(encode(progress))
+    expect loaded.start == progress.start and loaded.ledger.events == progress.ledger.events
+    expect loaded.ledger.slots == progress.ledger.slots
+    for piece in 0..pieces.size { expect loaded.request(piece) == progress.request(piece) }
+  }
 }
 
 test "only a piece that's in doubt has a request" {

@@ -1,0 +1,103 @@
+// Books generated trips against a market that changes as they go, for the tests of several modules.
+import time { Date }
+import ./ledger { Ledger, Reply, in_doubt }
+import ./market { Item, Market }
+import ./protocol { Answer }
+import ./record { Record, Start }
+import ./samples { checked, denver_draft }
+import ./strategy { next_move }
+import ./trip { Amount, Choice, Choices, DraftPiece, Money }
+
+pub type Fee = Int where 0 <= it <= 5
+pub type Limit = Int where 0 <= it <= 15
+
+pub table HoldPeriod | seconds: u32 {
+  no_hold            | 0
+  short              | 60
+  long               | 3600
+}
+
+pub type Stock = plenty | also_plenty | sold_out | gone_at_confirm
+pub data Offer { fee: Fee, hold: HoldPeriod, stock: Stock }
+pub type Offers = List<Offer> where 1 <= it.size <= 3
+pub type Pieces = List<Offers> where 1 <= it.size <= 4
+
+// What happens at one call. `sell_out` and `change_fee` hit the item that's being asked for.
+pub type Twist = smooth | lose_request | lose_reply | stall | sell_out | change_fee(Fee) | call_off
+
+pub fn cents(count: Int) -> Money { Money(Amount.units(count)) }
+
+pub type Story {
+  pub start: Start,
+  pub ledger: Ledger,
+  pub market: Market,
+  now: Moment = Moment.epoch(),
+}
+
+// Each piece is a car on a day of its own, and the item "1.2" is choice 2 of piece 1.
+pub fn Story.new(pieces: Pieces, limit: Limit) -> Story {
+  var draft = denver_draft(), items = Map<Text, Item>()
+  draft.max_cancellation_fees = cents(limit)
+  for edit traveler in draft.travelers { traveler.leave = traveler.arrive }
+
+  draft.pieces.clear()
+  for piece, offers in pieces {
+    for at, offer in offers {
+      items["{piece}.{at}"] = Item {
+        supplier: "a",
+        price: 100,
+        cancel_fee: cents(offer.fee),
+        free_hold_seconds: offer.hold.seconds,
+        is_sold_out: offer.stock is :sold_out,
+        refuses_confirm_with: if offer.stock is :gone_at_confirm { Answer.sold_out } else { none },
+      }
+    }
+
+    day = Date.of(2027, 5, piece + 1) else panic("that's a date")
+    choices =
+      Choices(List.filled_by(offers.size, at => Choice { supplier: :a, item: "{piece}.{at}" }))
+    draft.pieces.push(DraftPiece { name: "car {piece}", kind: :car, from: day, to: day, choices })
+  }
+
+  quotes = draft.pieces.map(piece => piece.choices.map(choice => items[choice.item].quote()))
+  start = Start { id: "t", addresses: [], draft, quotes }
+  Story {
+    start,
+    ledger: Ledger(checked(draft), quotes),
+    market: Market(items, cents(limit), pieces.size),
+  }
+}
+
+// The test fails if the ledger refuses a move or a reply.
+pub fn Story.run(edit self, twists: [Twist]) {
+  var calls = 0
+  while next_move(@ledger, @now, Set()) is some(move) {
+    match move {
+      :apply(event) => @ledger.apply(event)
+      :send(piece) => {
+        @call(piece, twists.get(calls) else :smooth)
+        calls += 1
+        expect calls <= twists.size + 200
+      }
+    }
+  }
+}
+
+fn Story.call(edit self, piece: Size, twist: Twist) {
+  current = copy @ledger.slots[piece].current else panic("there's a reservation to ask about")
+  action = in_doubt(current.stage) else panic("there's something to ask")
+  match twist {
+    :stall => @now += 90s
+    :sell_out => @market.items[current.deal.order.item].is_sold_out = true
+    :change_fee(fee) => @market.items[current.deal.order.item].cancel_fee = cents(fee)
+    :lose_request => return
+    :smooth | :lose_reply | :call_off => {}
+  }
+
+  answer = @market.act("{current.number}", action, current.deal, @now)
+  match twist {
+    :lose_reply => {}
+    :call_off => if @ledger.given_up is none { @ledger.apply(:give_up(:called_off)) }
+    else => @ledger.apply(:reply(Reply { piece, answer, at: @now }))
+  }
+}
