@@ -169,13 +169,14 @@ test "the suppliers are asked for what trip.json says, in its currency" {
 
 test "two trips never share a reference, even if they're just alike" {
   with_trip(() => {
-    Peers.mute = "held grand"
-    expect run_command("book denver").exit_code == 3
-    Peers.mute = none
+    book_until("held grand")
     expect run_command("cancel denver").exit_code == 0
+    expect Peers.market.references().size == 1
 
     write_file("again/trip.json", denver_json)
-    expect run_command("book again").exit_code == 0
+    again = run_command("book again")
+    expect again.exit_code == 0 and not again.stdout.contains("released")
+    expect Peers.market.references().size == 4
     expect Peers.market.history[..3] == ["held grand", "released grand", "held grand"]
   })
 }
@@ -303,6 +304,16 @@ test "a booking goes on only with the same trip, the same suppliers and a sound 
     write_file("denver/record.json", "")
     damaged = run_command("book denver")
     expect damaged.exit_code == 2 and damaged.stderr.contains("record.json is damaged")
+    expect since.outgoing_calls("PUT").is_empty() and since.outgoing_calls("POST").is_empty()
+  })
+}
+
+test "a booked trip is shown again without saving anything or calling a supplier" {
+  with_trip(() => {
+    booked = run_command("book denver")
+    since = checkpoint()
+    set_disk_fault(:full, optional: true)  // Only a save would run into it.
+    expect booked.exit_code == 0 and run_command("book denver") == booked
     expect since.outgoing_calls("PUT").is_empty() and since.outgoing_calls("POST").is_empty()
   })
 }

@@ -45,6 +45,9 @@ pub fn Market.held(self) -> List<Deal> {
   @entries.filter_map((_, entry) => if entry.state is :held(hold) { hold.deal } else { none })
 }
 
+// Each reference that a hold or a confirm has come with.
+pub fn Market.references(self) -> List<Text> { @asked.keys() }
+
 // `deal` is the body of a hold or a confirm.
 pub fn Market.act(edit self, reference: Text, action: Action, deal: Deal?, now: Moment) -> Answer {
   // A reference is never used for two deals, even after the first has been refused.
