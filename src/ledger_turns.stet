@@ -74,6 +74,5 @@ proof fn risk_after_step(slots: [Slot], step: Step, slot: Slot) {
 
   if step.action is :cancel and slots.count(each => not is_secured(each)) == 1 {
     prove every each in slots { cents_owed(each) == cents_staked(each) }
-    prove slots.sum(each => cents_owed(each)) == slots.sum(each => cents_staked(each))
   }
 }

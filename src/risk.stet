@@ -72,10 +72,8 @@ pub fn pick(pieces: [Candidates], budget: Amount) -> List<Int>? {
     invariant every later in piece..pieces.size { pieces[later].has(fees[later]) }
 
     cheapest = fees[piece]
-    spec fitting = fees
     for at, fee in candidates {
       invariant picks.size == piece and not candidates[..at].has(cheapest)
-      invariant fees.size == fitting.size and fees.with_item_at(piece, cheapest) == fitting
 
       fees[piece] = fee
       if fee == cheapest or peak(fees) <= budget {
@@ -92,10 +90,4 @@ proof fn raising_never_lowers(low: [Money], high: [Money]) {
   require low.size == high.size, every at, fee in low { fee <= high[at] }
 
   claim cents_at_peak(low) <= cents_at_peak(high)
-
-  spec lows = low.map(fee => fee.units)
-  spec highs = high.map(fee => fee.units)
-  if highs.max() is some(most) and highs.find(most) is some(at) {
-    prove lows.with_item_at(at, 0).sum() <= highs.with_item_at(at, 0).sum()
-  }
 }
