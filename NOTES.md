@@ -28,6 +28,9 @@
   then the one with the shortest hold period. Holds that cost money are never taken.
 - A hold that has lapsed is taken again before the next confirm. After three tries a choice is
   confirmed without a hold, and after five it counts as unavailable.
+- The order is among the pieces that are left. So an alternative that's needed midway is held after
+  the earlier confirms, and may cost less to cancel than they do.
+- A confirm whose outcome is unknown is repeated first, even if another piece's hold has lapsed since.
 - Alternatives are also tried if the first choice is declined, or if its terms change and no longer
   fit the limit. An alternative that doesn't fit the limit is skipped, or released if it was held.
   Where the limit can't give every piece its preference, the one listed first gets its way.

@@ -50,19 +50,45 @@ after a trip has fallen through, move it away.
   day of checking out. Use several pieces for several hotels, or for people with different dates.
 
 ## What's proved, and what's tested
-Proved, of the ledger in which the command keeps each request and answer:
-- **The fees at risk never exceed your limit,** and nor do the agreed fees of all that it cancels.
-  Each request is checked against the limit before it's sent, and no answer can take it over. A
-  supplier that charges more than it agreed is reported, but can't be stopped.
-- **Every night of a booked trip has exactly one room for each traveler,** and there's none outside
-  their stay. That's going by the confirmations that the suppliers sent back.
-- **A piece has one reservation at a time.** No alternative can take its place until the supplier has
-  said that it ended.
-- A whole trip is never undone.
-- No hold, confirm, release or cancel is sent until the ledger that accepted it has been saved.
+The command keeps each request and answer in a ledger, and the proofs go by that. All of it relies
+on the suppliers keeping to their API.
 
-Only tested: turning the ledger's entries into HTTP calls and reading the answers; reading the files,
-and the wording and totals of the reports; holding first and confirming the dearest last; picking
-the best alternatives that fit; and that every trip ends whole or undone, with nothing booked twice,
-through lost replies, kills, power cuts, full disks and two runs at once. All of it relies on the
-suppliers keeping to their API.
+### Proved
+- **It's your trip.** The limit, currency, travelers, dates and choices that `book` works with are
+  those that it read from trip.json, even when it goes on from an earlier run.
+- **The fees at risk never exceed your limit,** however the unanswered confirms turn out, unless they
+  make the trip whole. Nor do the agreed fees of all that it cancels. Each request is checked against
+  the limit before it's sent, and no answer can take it over. The limit doesn't cover a supplier that
+  charges more than it agreed, or a piece that someone else cancels.
+- **Every night of a booked trip has exactly one room for each traveler,** going by the confirmations
+  that the suppliers sent back. There's none outside their stay, or for anyone else.
+- **A piece has one reservation at a time.** No alternative can take its place until the supplier has
+  said that it ended, in an answer to that piece's own request. One that's known to be confirmed
+  stays in the ledger with its fee, whatever is said later.
+- **A request is for what was chosen.** It goes to that choice's supplier, with its item, the piece's
+  dates and travelers, your currency and the terms last offered. No two reservations of a trip have
+  the same reference, and a retry within a run is the same request.
+- **Free holds come first, and the dearest confirm last.** When it decides on a confirm, that's the
+  cheapest to cancel of the choices planned for the pieces that are left. Each of those that has a
+  free hold is held, and not known to have lapsed, unless it has been tried three times. A first
+  choice that can be had as quoted stays in the plan, unless it has been tried five times.
+- **It doesn't get stuck.** The ledger accepts every step that the command decides on. If every call
+  gets a fitting answer and the record can be saved, a booking stops only when it's whole or undone.
+- Nothing is canceled until the trip has been given up and can't be whole, so a whole trip is never
+  undone. `cancel` sends no hold or confirm, and `plan` only asks for quotes.
+- No hold, confirm, release or cancel is sent until the ledger that accepted it has been saved. A new
+  booking begins only if record.json is missing, and never because it can't be read.
+
+### Checked as it runs
+trip.json and the suppliers' answers are checked as they're read. Loading record.json checks its trip
+again, and puts each of its events through the ledger's rules.
+
+### Only tested
+- That the next run reads back just what was saved, and so repeats the same requests; that the lock
+  keeps a second run out; and that two trips don't share references, which rests on a random id.
+- That every trip comes to an end, whole or undone and with nothing booked twice, through lost
+  replies, kills, power cuts, full disks and two runs at once.
+- That each quote is filed under the right choice, that the most preferred alternatives that fit are
+  picked, and that a trip is given up as over the limit only when none fit.
+- The order among equal fees and among holds, and reading the clock to see whether a hold has lapsed.
+- The names of files, settings, URLs and JSON fields; the exit codes; and the reports' words and totals.

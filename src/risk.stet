@@ -7,7 +7,7 @@ pub spec fn cents_at_peak(fees: [Money]) -> Int {
   cents.sum() - (cents.max() else 0)
 }
 
-// `positions` has one of each piece's candidates, and `fees` has what they cost to cancel.
+// `positions` names one candidate for each piece.
 pub spec fn is_combination(pieces: [Candidates], positions: [Int]) -> Bool {
   positions.size == pieces.size and every piece, at in positions { 0 <= at < pieces[piece].size }
 }
