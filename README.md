@@ -72,8 +72,8 @@ on the suppliers keeping to their API.
   cheapest to cancel of the choices planned for the pieces that are left. Each of those that has a
   free hold is held, and not known to have lapsed, unless it has been tried three times. A first
   choice that can be had as quoted stays in the plan, unless it has been tried five times.
-- **It doesn't get stuck.** The ledger accepts every step that the command decides on. If every call
-  gets a fitting answer and the record can be saved, a booking stops only when it's whole or undone.
+- **The ledger accepts every step that the command decides on.** A booking that stops without a failed
+  call or save to report is either whole or undone.
 - Nothing is canceled until the trip has been given up and can't be whole, so a whole trip is never
   undone. `cancel` sends no hold or confirm, and `plan` only asks for quotes.
 - No hold, confirm, release or cancel is sent until the ledger that accepted it has been saved. A new

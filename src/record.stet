@@ -35,6 +35,7 @@ pub fn Record.apply(edit self, event: Event) {
   proved require event is :reply(_) or is_allowed(@ledger, event)
   claim succeeds or event is :reply(_)
 
+  claim if succeeds { @ledger.events == old @ledger.events + [event] }
   claim @start == old @start
   claim if old @ledger.given_up is not none { @ledger.given_up is not none }
 
