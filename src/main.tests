@@ -446,6 +446,19 @@ test "a fee above the agreed one is pointed out" {
   })
 }
 
+test "a cancel that can't be saved says that the trip isn't called off" {
+  with_trip(() => {
+    book_until("confirmed loft")
+    set_disk_fault(:full)
+    run = run_command("cancel denver")
+    expect run.exit_code == 3 and run.stdout == ""
+    expect run.stderr.contains("isn't called off until you mend that and run `cancel` again")
+
+    set_disk_fault(:ok)
+    expect run_command("cancel denver").exit_code == 0 and confirmed_items().is_empty()
+  })
+}
+
 test "whatever fails, cancel leaves nothing behind" {
   set_time_limit(120s)
   with_trip(() => {
