@@ -13,10 +13,14 @@ pub fn drive(edit booking: Record, folder: Path, suppliers: Suppliers) -> List<T
     if (old booking).ledger.given_up is not none { request.action is :release | :cancel }
   }
 
+  // Only the user can call a trip off.
+  claim if (old booking).ledger.given_up is none { booking.ledger.given_up != :called_off }
+
   var silent = Set<Int>(), problems = List<Text>()
   while strategy.next_move(booking.ledger, Clock.now(), silent) is some(move) {
     invariant silent.is_empty() or not problems.is_empty()
     invariant if (old booking).ledger.given_up is not none { booking.ledger.given_up is not none }
+    invariant if (old booking).ledger.given_up is none { booking.ledger.given_up != :called_off }
 
     match move {
       :apply(event) => booking.apply(event) catch _ { never }

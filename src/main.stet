@@ -42,6 +42,15 @@ claim before Record.apply(progress, event) {
   }
 }
 
+// Nobody is told that they've called a trip off until record.json says so. Until then, `book` would
+// go on and book it.
+claim before report.outcome(shown) {
+  if shown.ledger.given_up is some(:called_off) {
+    (any record.load(_) returned some(loaded) { loaded.ledger.given_up is not none })
+      or any record.save(saved, _) returned _ { saved.ledger.given_up is not none }
+  }
+}
+
 claim never uses network except [Suppliers.quote_all, Suppliers.send]
 claim never uses files except [files.read, io.lock, record.save]
 

@@ -38,6 +38,8 @@ pub fn Record.apply(edit self, event: Event) {
   claim if succeeds { @ledger.events == old @ledger.events + [event] }
   claim @start == old @start
   claim if old @ledger.given_up is not none { @ledger.given_up is not none }
+  claim @ledger.given_up == old @ledger.given_up
+    or (event is :give_up(reason) and @ledger.given_up == reason)
 
   // Until its piece has an answer or a new step, a retry is the very same request.
   claim every piece in 0..@ledger.slots.size {

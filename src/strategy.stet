@@ -14,6 +14,7 @@ pub type Move = apply(Event) | send(piece: Size)
 pub fn next_move(ledger: Ledger, now: Moment, silent: Set<Int>) -> Move? {
   // The ledger accepts every move, and no move makes up an answer.
   claim if result is some(:apply(event)) { is_allowed(ledger, event) and event is not :reply(_) }
+  claim result is not some(:apply(:give_up(:called_off)))
 
   // Only what's in doubt is sent, and no hold or confirm is once the trip has been given up.
   claim if result is some(:send(piece)) {
@@ -93,6 +94,7 @@ fn advance(ledger: Ledger, now: Moment, silent: Set<Int>) -> Move? {
   prove picks.size <= 1
     or ledger.slots.sum(slot => cents_owed(slot)) + picks[0].terms.cancel_fee.units
       <= ledger.trip.limit.units
+  prove every pick in picks { can_wait(ledger.slots[pick.piece], picks[0].terms, now) }
   step(:confirm, picks[0].piece, picks[0].choice)
 }
 
