@@ -37,6 +37,7 @@
 - A call is tried up to five times, for 10 s each. If its outcome is still unknown, the booking
   stops there: nothing more is confirmed, and nothing is canceled unless you run `cancel`.
 - A hold or a confirmation that isn't exactly what was asked for counts as an unknown outcome.
+- A trip is called off only once `cancel` has saved that. If it can't, it says so, and does nothing.
 - While undoing a trip, a piece that gets no answer doesn't hold up the others, unless it's the last
   piece and may have been confirmed. Once undoing has begun, `book` only goes on with that.
 - If someone else has canceled a piece whose outcome was unknown, `book` can't go on, but `cancel`

@@ -169,11 +169,17 @@ fn cancel_trip(folder: Path) -> Exit {
 
   _lock = lock(folder)
   var progress = load_begun(folder)
+  suppliers = connect()
   if progress.ledger.given_up is none and not progress.ledger.is_booked() {
+    check_addresses(progress, suppliers)
     progress.apply(:give_up(:called_off)) catch _ { never }
+    record.save(progress, folder) catch e {
+      advice = "the trip isn't called off until you mend that and run `cancel` again"
+      return complain(:unsettled, "can't save the record, and {advice}: {e}")
+    }
   }
 
-  match finish(progress, folder, connect()) {
+  match finish(progress, folder, suppliers) {
     :done => complain(:refused, "the trip is booked, so only its suppliers can cancel it")
     :refused => :done
     other => other
@@ -192,15 +198,18 @@ fn lock(folder: Path) -> io.Lock {
   }
 }
 
-fn finish(take progress: Record, folder: Path, suppliers: Suppliers) -> Exit {
-  if progress.ledger.is_settled() { return show(progress) }
-
-  // Another server wouldn't know the references, and would book the same pieces again.
+// Another server wouldn't know the references, and would book the same pieces again.
+fn check_addresses(progress: Record, suppliers: Suppliers) {
   if suppliers.addresses() != progress.start.addresses {
     addresses = progress.start.addresses.join(" and ")
     fail BadInput { message: "this booking began with the suppliers at {addresses}" }
   }
+}
 
+fn finish(take progress: Record, folder: Path, suppliers: Suppliers) -> Exit {
+  if progress.ledger.is_settled() { return show(progress) }
+
+  check_addresses(progress, suppliers)
   problems = booking.drive(edit progress, folder, suppliers) catch e {
     print(report.outcome(progress))
     return complain(:unsettled, "can't save the record, so mend that and run this again: {e}")
