@@ -260,6 +260,20 @@ test "an alternative waits until the first choice is known to be sold out" {
   })
 }
 
+test "a confirm that never arrived isn't repeated once the hotel's hold has lapsed" {
+  with_trip(() => {
+    Peers.unreachable = "loft"
+    expect run_command("book denver").exit_code == 3
+
+    wait(24h)
+    Peers.unreachable = none
+    for item in ["grand", "inn"] { Peers.market.items[item].is_sold_out = true }
+    run = run_command("book denver")
+    expect run.exit_code == 1 and Peers.market.charged == 25
+    expect not Peers.market.history.has("confirmed loft")
+  })
+}
+
 test "a reply that isn't an answer of the API is never taken for a refusal" {
   with_trip(() => {
     path = "/reservations"
