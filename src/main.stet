@@ -42,6 +42,14 @@ claim before Record.apply(progress, event) {
   }
 }
 
+// So is every request, even one that an earlier run left in doubt.
+claim before Suppliers.send(_, request) {
+  last strategy.next_move(seen, _, _) returned some(:send(piece))
+    and last record.save(saved, _) returned _
+    and seen == saved.ledger
+    and saved.request(piece) == request
+}
+
 // Nobody is told that they've called a trip off until record.json says so. Until then, `book` would
 // go on and book it.
 claim before report.outcome(shown) {

@@ -23,7 +23,16 @@ pub type Offers = List<Offer> where 1 <= it.size <= 3
 pub type Pieces = List<Offers> where 1 <= it.size <= 4
 
 // What happens at one call. `sell_out` and `change_fee` hit the item that's being asked for.
-pub type Twist = smooth | lose_request | lose_reply | stall | sell_out | change_fee(Fee) | call_off
+// An `outage` loses the request, and lasts long enough for a short hold to lapse.
+pub type Twist =
+  | smooth
+  | lose_request
+  | lose_reply
+  | stall
+  | outage
+  | sell_out
+  | change_fee(Fee)
+  | call_off
 
 pub fn cents(count: Int) -> Money { Money(Amount.units(count)) }
 
@@ -91,6 +100,10 @@ fn Story.call(edit self, piece: Size, twist: Twist) {
     :sell_out => @market.items[current.deal.order.item].is_sold_out = true
     :change_fee(fee) => @market.items[current.deal.order.item].cancel_fee = cents(fee)
     :lose_request => return
+    :outage => {
+      @now += 90s
+      return
+    }
     :smooth | :lose_reply | :call_off => {}
   }
 

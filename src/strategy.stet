@@ -44,6 +44,14 @@ pub fn next_move(ledger: Ledger, now: Moment, silent: Set<Int>) -> Move? {
       and every slot in ledger.slots { is_secured(slot) or can_wait(slot, terms, now) }
   }
 
+  // A confirm is never sent, even as a repeat, while a hold is known to have lapsed.
+  claim if result is some(:send(piece))
+      and ledger.slots[piece].current?.stage is some(:confirming) {
+    every slot in ledger.slots {
+      if slot.current?.stage is some(:held(until)) { now < until }
+    }
+  }
+
   if ledger.is_booked() { return none }
   if ledger.given_up is none { advance(ledger, now, silent) } else { undo(ledger, silent) }
 }
