@@ -30,7 +30,9 @@
   confirmed without a hold, and after five it counts as unavailable.
 - The order is among the pieces that are left. So an alternative that's needed midway is held after
   the earlier confirms, and may cost less to cancel than they do.
-- A confirm whose outcome is unknown is repeated first, even if another piece's hold has lapsed since.
+- A confirm whose outcome is unknown is repeated first. But if another piece's hold has lapsed since,
+  it's released, which is free. If it had gone through it stays confirmed, and otherwise that counts
+  as a try, and the piece waits its turn again.
 - Alternatives are also tried if the first choice is declined, or if its terms change and no longer
   fit the limit. An alternative that doesn't fit the limit is skipped, or released if it was held.
   Where the limit can't give every piece its preference, the one listed first gets its way.

@@ -243,6 +243,9 @@ pub fn Ledger.apply(edit self, event: Event) {
     }
     :reply(reply) => {
       slot = @slots.get(reply.piece) else fail Refusal.out_of_turn
+
+      // A fee that someone else has run up is outside the limit, so the booking can't go on.
+      if reply.answer is :canceled(_) and @given_up is none { fail Refusal.wrong_answer }
       @slots[reply.piece] = after_reply(slot, reply) else fail Refusal.wrong_answer
     }
     :give_up(reason) => {
@@ -266,7 +269,7 @@ fn Ledger.after_step(self, step: Step) -> Reservation? {
   stage: Stage = match (step.action, current.stage) {
     (:confirm, :held(_)) => :confirming
     (:release, :holding | :held(_)) => :releasing
-    (:release, :confirming) if @given_up is not none => :withdrawing
+    (:release, :confirming) => :withdrawing
     (:cancel, :confirmed(_)) if @may_cancel() => :canceling
     else => return none
   }

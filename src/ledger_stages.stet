@@ -85,6 +85,6 @@ spec fn may_close(stage: Stage, answer: Answer) -> Bool {
 spec fn was_confirmed(stage: Stage) -> Bool { stage is :confirmed(_) | :canceling | :canceled(_) }
 
 pub spec fn is_being_undone(slot: Slot) -> Bool {
-  slot.current?.stage is some(:withdrawing | :canceling | :canceled(_))
+  slot.current?.stage is some(:canceling | :canceled(_))
     or slot.closed.any(closed => closed.answer is :canceled(_))
 }

@@ -5,7 +5,9 @@ pub spec fn is_allowed(ledger: Ledger, event: Event) -> Bool {
   match event {
     :step(step) => is_step_allowed(ledger, step)
     :reply(reply) => {
-      ledger.slots.get(reply.piece)?.current is some(current) and is_awaited(current, reply.answer)
+      ledger.slots.get(reply.piece)?.current is some(current)
+        and is_awaited(current, reply.answer)
+        and if reply.answer is :canceled(_) { ledger.given_up is not none }
     }
     :give_up(reason) => {
       ledger.given_up is none
@@ -32,8 +34,7 @@ spec fn is_step_allowed(ledger: Ledger, step: Step) -> Bool {
     :confirm => {
       is_going_on and current.stage is :held(_) and may_stake(ledger, current.deal.terms.cancel_fee)
     }
-    :release =>
-      current.stage is :holding | :held(_) or (current.stage is :confirming and not is_going_on)
+    :release => current.stage is :holding | :held(_) | :confirming
     :cancel => current.stage is :confirmed(_) and not is_going_on and cannot_be_whole(ledger.slots)
   }
 }

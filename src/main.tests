@@ -274,6 +274,25 @@ test "a confirm that never arrived isn't repeated once the hotel's hold has laps
   })
 }
 
+test "after a long outage the holds are taken again, and the workshop is confirmed just once" {
+  with_trip(() => {
+    has_arrived = each(false, true)
+    if has_arrived { Peers.mute = "confirmed loft" } else { Peers.unreachable = "loft" }
+    expect run_command("book denver").exit_code == 3
+
+    wait(24h)
+    Peers.mute = none
+    Peers.unreachable = none
+    expect run_command("book denver").exit_code == 0
+    expect Peers.market.history[3..]
+      == if has_arrived {
+        ["confirmed loft", "held grand", "confirmed grand"]
+      } else {
+        ["held grand", "confirmed loft", "confirmed grand"]
+      }
+  })
+}
+
 test "a reply that isn't an answer of the API is never taken for a refusal" {
   with_trip(() => {
     path = "/reservations"
@@ -447,6 +466,18 @@ test "cancel finishes the job after someone has canceled the doubtful piece by p
     expect run.exit_code == 0 and confirmed_items().is_empty()
     expect run.stdout.contains("grand from supplier a: canceled by someone else, for 380.00 USD")
     expect run.stdout.contains("Lost in fees: 505.00 USD")
+  })
+}
+
+test "book doesn't replace a doubtful piece that was canceled by phone during a long outage" {
+  with_trip(() => {
+    book_until("confirmed loft")
+    Peers.market.cancel_by_phone("loft")
+    wait(24h)
+    expect run_command("book denver").exit_code == 3 and confirmed_items() == ["wagon"]
+
+    run = run_command("cancel denver")
+    expect run.exit_code == 0 and run.stdout.contains("Lost in fees: 125.00 USD")
   })
 }
 

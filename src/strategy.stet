@@ -81,7 +81,17 @@ fn advance(ledger: Ledger, now: Moment, silent: Set<Int>) -> Move? {
 
   // Nothing more is staked while any outcome is unknown.
   if ledger.slots.find_where(slot => slot.is_in_doubt()) is some(piece) {
-    return if silent.has(piece) { none } else { :send(piece) }
+    if silent.has(piece) { return none }
+
+    // The confirm may never have arrived, and repeating it would stake its fee with a hold missing.
+    // A release finds that out for free.
+    if ledger.slots[piece].current is some(current)
+        and current.stage is :confirming
+        and ledger.slots.any(slot => slot.current is some(other) and has_lapsed(other, now)) {
+      return step(:release, piece, current.choice)
+    }
+
+    return :send(piece)
   }
 
   picks = (plans.plan(ledger) catch reason { return :apply(:give_up(reason)) }).picks
@@ -108,7 +118,11 @@ fn advance(ledger: Ledger, now: Moment, silent: Set<Int>) -> Move? {
 
 // The hold has lapsed, or it's for an alternative that the plan no longer uses.
 fn is_stale(held: Reservation, pick: Pick, now: Moment) -> Bool {
-  held.choice != pick.choice or (held.stage is :held(until) and until <= now)
+  held.choice != pick.choice or has_lapsed(held, now)
+}
+
+fn has_lapsed(reservation: Reservation, now: Moment) -> Bool {
+  reservation.stage is :held(until) and until <= now
 }
 
 // A piece whose supplier is silent doesn't hold up the others.
