@@ -81,6 +81,7 @@ test "a supplier that gives no quote is named" {
       each(
         Behavior { response: :down },
         Behavior { response: :status(401) },
+        Behavior { response: :status(202), body: `{"status":"sold_out"}` },
         Behavior { body: `{"status":"available","price":9,"cancel_fee":-1,"free_hold_seconds":0}` },
       ),
     )
@@ -301,6 +302,7 @@ test "a reply that isn't an answer of the API is never taken for a refusal" {
       each(
         Behavior { path, response: :status(404) },
         Behavior { path, response: :status(409), body: `{"status":"sold_out"}` },
+        Behavior { path, response: :status(202), body: `{"status":"sold_out"}` },
         Behavior { path, response: :stall },
         Behavior { path, body: "<html>" },
         Behavior { path, body: `{"status":"canceled","fee":0}` },
