@@ -48,6 +48,12 @@ pub fn Suppliers.quote_all(self, trip: Trip) -> List<List<Quote>> {
 }
 
 fn Suppliers.quote(self, supplier: SupplierId, order: Order) -> Quote {
+  claim if succeeds {
+    any web.Client.request(_, _, _) returned response {
+      response.status == 200 and response.parse_json<Quote>() == result
+    }
+  }
+
   @api(supplier).post_json<Quote>("/quotes", json.encode(order), effect: :reads) catch e {
     fail NoAnswer {
       message: "supplier {supplier} gave no quote for {order.item}: {e.operator_message()}",
@@ -69,9 +75,11 @@ pub fn Suppliers.send(self, request: Request) -> Answer {
 
   claim before web.Client.request(_, url, _) { url == path_of(request) }
 
-  // An answer is always one that the supplier sent, and never a guess from a status or a silence.
+  // An answer is always a 200 that the supplier sent, and never a guess from a status or a silence.
   claim if succeeds {
-    any web.Client.request(_, _, _) returned response { response.parse_json<Answer>() == result }
+    any web.Client.request(_, _, _) returned response {
+      response.status == 200 and response.parse_json<Answer>() == result
+    }
   }
 
   body = if request.action is :hold | :confirm { json.encode(request.deal) } else { "\{}" }
