@@ -1,4 +1,5 @@
 // The calls to the two suppliers.
+import error
 import json
 import tasks
 import web
@@ -34,8 +35,10 @@ fn Suppliers.api(self, supplier: SupplierId) -> read web.Client {
 // misspelled one is found before any money is at risk.
 pub fn Suppliers.quote_all(self, trip: Trip) -> List<List<Quote>> {
   // Asking for quotes reserves nothing.
-  claim never uses network except [web.Client.post_json]
-  claim before web.Client.post_json<Quote>(_, path, _, _) { path.as_str() == "/quotes" }
+  claim never uses network except [web.Client.request]
+  claim before web.Client.request(_, path, call) {
+    call.method == "POST" and path.as_str() == "/quotes"
+  }
 
   tasks.map_index(trip.pieces.size, max_tasks: 4, piece => {
     var quotes = List<Quote>()
@@ -54,7 +57,9 @@ fn Suppliers.quote(self, supplier: SupplierId, order: Order) -> Quote {
     }
   }
 
-  @api(supplier).post_json<Quote>("/quotes", json.encode(order), effect: :reads) catch e {
+  body = json.encode(order)
+  call = web.Request { method: "POST", body: :json(body), effect: :reads }
+  answer_in<Quote>(@api(supplier).request("/quotes", call)) catch e {
     fail NoAnswer {
       message: "supplier {supplier} gave no quote for {order.item}: {e.operator_message()}",
     }
@@ -84,12 +89,21 @@ pub fn Suppliers.send(self, request: Request) -> Answer {
 
   body = if request.action is :hold | :confirm { json.encode(request.deal) } else { "\{}" }
   call = web.Request { method: "PUT", body: :json(body) }
-  @api(request.supplier).request(path_of(request), call).parse_json<Answer>() catch e {
+  answer_in<Answer>(@api(request.supplier).request(path_of(request), call)) catch e {
     fail NoAnswer {
       message: "supplier {request.supplier} didn't answer the request to {request.action} "
         + "{request.deal.order.item}: {e.operator_message()}",
     }
   }
+}
+
+// The client lets any 2xx through, but only a 200 is an answer.
+fn answer_in<T: json.Json + Owned>(response: web.Response) -> T {
+  if response.status != 200 {
+    fail error.other("its status was {response.status}, and not 200")
+  }
+
+  response.parse_json<T>()
 }
 
 fn path_of(request: Request) -> Url { "/reservations/{request.reference}/{request.action.name}" }
