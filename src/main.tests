@@ -90,6 +90,14 @@ test "a supplier that gives no quote is named" {
   })
 }
 
+test "an item that its supplier doesn't know is a mistake in trip.json" {
+  with_trip(() => {
+    edit_trip(`"inn"`, `"inm"`)
+    run = run_command("book denver")
+    expect run.exit_code == 2 and run.stderr.contains("supplier b has no item inm")
+  })
+}
+
 test "a supplier's token has to be set" {
   with_trip(() => {
     run = run_command("SUPPLIER_A_TOKEN= plan denver")
