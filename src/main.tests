@@ -92,9 +92,12 @@ test "a supplier that gives no quote is named" {
 
 test "an item that its supplier doesn't know is a mistake in trip.json" {
   with_trip(() => {
-    edit_trip(`"inn"`, `"inm"`)
-    run = run_command("book denver")
-    expect run.exit_code == 2 and run.stderr.contains("supplier b has no item inm")
+    item = each("grand", "inn", "wagon", "van", "loft", "boardroom")
+    supplier = copy Peers.market.items[item].supplier
+    edit_trip("\"{item}\"", "\"{item}x\"")
+    run = run_command("{each("plan", "book")} denver")
+    expect run.exit_code == 2 and run.stderr.contains("supplier {supplier} has no item {item}x")
+    expect Peers.market.history.is_empty() and read_file("denver/record.json") is none
   })
 }
 
