@@ -23,7 +23,8 @@
 
 ## Other rules
 - Every choice is quoted before anything is reserved, so an alternative that gets no quote stops the
-  run too. A trip that's refused at that point leaves no record.
+  run too. A trip that's refused at that point leaves no record. An item that its supplier doesn't
+  know gets exit code 2, and any other missing quote gets 3, even if the token was refused.
 - The longest hold is taken first. Among equal fees, a piece with no hold is confirmed first, and
   then the one with the shortest hold period. Holds that cost money are never taken.
 - A hold that has lapsed is taken again before the next confirm. After three tries a choice is

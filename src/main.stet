@@ -15,7 +15,7 @@ import ./plans
 import ./record { Record, Start }
 import ./report
 import ./strategy
-import ./suppliers { NoAnswer, Suppliers }
+import ./suppliers { NoAnswer, Suppliers, UnknownItem }
 import ./trip { Draft, Trip, is_as_drafted }
 
 // Every hold, confirm, release and cancel is one that a ledger has accepted, and that has just been
@@ -260,6 +260,10 @@ fn main() -> u8 {
     match e {
       BadInput(problem) => complain(:bad_input, problem.message)
       record.Unreadable(problem) => complain(:bad_input, problem.message)
+      UnknownItem(unknown) => {
+        advice = "Check trip.json, and the supplier's address"
+        complain(:bad_input, "supplier {unknown.supplier} has no item {unknown.item}. {advice}.")
+      }
       NoAnswer(problem) => complain(:unsettled, "{problem.message}. Nothing was reserved.")
     }
   }

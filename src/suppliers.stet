@@ -11,6 +11,9 @@ pub type Suppliers { a: web.Client, b: web.Client }
 // A call got no answer that can be used. The supplier may have acted on it all the same.
 pub data NoAnswer { message: Text }
 
+// A supplier has never heard of one of the choices, so asking again won't help.
+pub data UnknownItem { supplier: SupplierId, item: Text }
+
 pub fn Suppliers.from_env() -> Suppliers {
   Suppliers {
     a: with_retries(web.from_env(url: "SUPPLIER_A_URL", bearer: "SUPPLIER_A_TOKEN")),
@@ -60,6 +63,7 @@ fn Suppliers.quote(self, supplier: SupplierId, order: Order) -> Quote {
   body = json.encode(order)
   call = web.Request { method: "POST", body: :json(body), effect: :reads }
   answer_in<Quote>(@api(supplier).request("/quotes", call)) catch e {
+    if e.cause is :missing { fail UnknownItem { supplier, item: order.item } }
     fail NoAnswer {
       message: "supplier {supplier} gave no quote for {order.item}: {e.operator_message()}",
     }
