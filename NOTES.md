@@ -7,9 +7,23 @@
   piece whose fee is over the limit, and calling off a whole trip can cost more than the limit.
 - **May an alternative replace a first choice that's available, but too risky?** Taken as no, since
   the spec has alternatives for what sells out. The trip is refused before anything is booked, and
-  you can raise the limit or reorder the choices.
+  you can raise the limit or reorder the choices. But midway this costs money. If the sample's loft
+  sells out and the boardroom's fee is 180, the trip is undone for 25, though the inn would fit.
 - **Is there a limit on price?** The spec gives none, so a price is accepted as quoted, even if the
-  supplier changes it during the booking.
+  supplier changes it during the booking. A rise from 1,140 to 114,000 is booked without asking.
+- **Should a booking that's resumed ask again about what it already knows?** It doesn't. So if someone
+  has canceled a confirmed piece at the supplier meanwhile, the trip is still reported as booked. And
+  a choice that was sold out at the start is never tried, so a trip can be undone though it's back.
+  Asking again would take a call for each piece, and the first needs a rule for that fee.
+- **May a supplier's token, or the query in its address, change during a booking?** Taken as yes, so
+  that a secret can be replaced. But if the new one is for another account, that account doesn't know
+  the references: `cancel` says "released for free" of a piece that's still confirmed, and `book`
+  books it again. Saving a hash of both would stop that, and would stop a replaced secret too.
+- **What should happen to a confirmation that isn't exactly what was asked for,** even if only its
+  names are in another order? It counts as unknown, so neither `book` nor `cancel` can ever settle it,
+  and you have to ask the supplier. `cancel` could cancel it, but for a fee that may not be agreed.
+- **Should `plan` mention a booking that has begun?** It doesn't read record.json. So it may say that
+  the trip can't be booked and "Nothing was reserved or lost" while pieces are confirmed.
 - **Which suppliers?** The spec names none, so this project defines the API that both have to speak.
 
 ## Rules that must always hold
@@ -39,13 +53,13 @@
   Where the limit can't give every piece its preference, the one listed first gets its way.
 - A call is tried up to five times, for 10 s each. If its outcome is still unknown, the booking
   stops there: nothing more is confirmed, and nothing is canceled unless you run `cancel`.
-- A hold or a confirmation that isn't exactly what was asked for counts as an unknown outcome.
+- A hold that isn't exactly what was asked for counts as an unknown outcome.
 - A trip is called off only once `cancel` has saved that. If it can't, it says so, and does nothing.
-- While undoing a trip, a piece that gets no answer doesn't hold up the others, unless it's the last
-  piece and may have been confirmed. Once undoing has begun, `book` only goes on with that.
+- While undoing a trip, a piece that gets no answer doesn't stop the others, unless it's the last
+  piece and may have been confirmed. They wait for its five tries, which can take a minute. Once
+  undoing has begun, `book` only goes on with that.
 - If someone else has canceled a piece whose outcome was unknown, `book` can't go on, but `cancel`
   can. That fee is in the account, and the limit doesn't cover it.
-- A confirmed piece isn't looked at again, so a change that's made at the supplier isn't noticed.
 - `book` refuses to go on if trip.json has changed, and `book` and `cancel` both do if the suppliers'
-  addresses have.
+  addresses have, apart from their queries.
 - An amount has at most two decimal places, and is at most 10,000,000,000.

@@ -51,7 +51,8 @@ after a trip has fallen through, move it away.
 
 ## What's proved, and what's tested
 The command keeps each request and answer in a ledger, and the proofs go by that. All of it relies
-on the suppliers keeping to their API.
+on the suppliers keeping to their API, on every run reaching the same accounts there, and on nobody
+else canceling a confirmed piece.
 
 ### Proved
 - **It's your trip.** The limit, currency, travelers, dates and choices that `book` works with are
@@ -63,19 +64,21 @@ on the suppliers keeping to their API.
 - **Every night of a booked trip has exactly one room for each traveler,** going by the confirmations
   that the suppliers sent back. There's none outside their stay, or for anyone else.
 - **A piece has one reservation at a time.** No alternative can take its place until the supplier has
-  said that it ended, in an answer to that piece's own request. One that's known to be confirmed
-  stays in the ledger with its fee, whatever is said later.
+  said that it ended, in a 200 that answers that piece's own request. One that's known to be
+  confirmed stays in the ledger with its fee, whatever is said later.
 - **A request is for what was chosen.** It goes to that choice's supplier, with its item, the piece's
   dates and travelers, your currency and the terms last offered. No two reservations of a trip have
   the same reference, and a retry within a run is the same request.
 - **Free holds come first, and the dearest confirm last.** When it decides on a confirm, that's the
   cheapest to cancel of the choices planned for the pieces that are left. Each of those that has a
   free hold is held, and not known to have lapsed, unless it has been tried three times. A first
-  choice that can be had as quoted stays in the plan, unless it has been tried five times.
+  choice that can be had as quoted stays in the plan, unless it has been tried five times. A confirm
+  that got no answer isn't taken up again while another piece's hold is known to have lapsed.
 - **The ledger accepts every step that the command decides on.** A booking that stops without a failed
   call or save to report is either whole or undone.
 - Nothing is canceled until the trip has been given up and can't be whole, so a whole trip is never
-  undone. `cancel` sends no hold or confirm, and `plan` only asks for quotes.
+  undone. `cancel` sends no hold or confirm, and `plan` only asks for quotes. No report says that
+  you called a trip off until that has been saved.
 - No hold, confirm, release or cancel is sent until the ledger that accepted it has been saved. A new
   booking begins only if record.json is missing, and never because it can't be read.
 
@@ -89,6 +92,8 @@ again, and puts each of its events through the ledger's rules.
 - That every trip comes to an end, whole or undone and with nothing booked twice, through lost
   replies, kills, power cuts, full disks and two runs at once.
 - That each quote is filed under the right choice, that the most preferred alternatives that fit are
-  picked, and that a trip is given up as over the limit only when none fit.
+  picked, and that a trip is given up as over the limit only when none fit. That's only for pieces
+  whose first choice can't be had as quoted, since the others' alternatives aren't considered.
+- That a booking goes on only at the suppliers' addresses where it began.
 - The order among equal fees and among holds, and reading the clock to see whether a hold has lapsed.
 - The names of files, settings, URLs and JSON fields; the exit codes; and the reports' words and totals.
