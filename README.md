@@ -72,8 +72,8 @@ else canceling a confirmed piece.
 - **Free holds come first, and the dearest confirm last.** When it decides on a confirm, that's the
   cheapest to cancel of the choices planned for the pieces that are left. Each of those that has a
   free hold is held, and not known to have lapsed, unless it has been tried three times. A first
-  choice that can be had as quoted stays in the plan, unless it has been tried five times. A confirm
-  that got no answer isn't taken up again while another piece's hold is known to have lapsed.
+  choice that can be had as quoted stays in the plan, unless it has been tried five times. A later run
+  doesn't repeat an unanswered confirm while another piece's hold is known to have lapsed.
 - **The ledger accepts every step that the command decides on.** A booking that stops without a failed
   call or save to report is either whole or undone.
 - Nothing is canceled until the trip has been given up and can't be whole, so a whole trip is never
