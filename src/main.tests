@@ -1,8 +1,8 @@
 // These tests run the real main on a simulated machine.
 import tasks
 import server/scenarios {
-  Behavior, CommandResult, Peers, read_file, set_disk_fault, start_command, wait, checkpoint,
-  peer_address, run_command, set_peer, set_peer_behavior, write_file,
+  Behavior, Checkpoint, CommandResult, Peers, read_file, set_disk_fault, start_command, wait,
+  checkpoint, peer_address, run_command, set_peer, set_peer_behavior, write_file,
 }
 import ./fakes { FakeSuppliers }
 import ./samples { denver_json }
@@ -471,7 +471,6 @@ test "a supplier that's down doesn't stop the other's pieces from being canceled
 test "cancel finishes the job after someone has canceled the doubtful piece by phone" {
   with_trip(() => {
     book_until("confirmed grand")
-    Peers.market.limit = 505  // That fee is the caller's own doing.
     Peers.market.cancel_by_phone("grand")
     expect run_command("book denver").exit_code == 3
 
@@ -539,5 +538,49 @@ test "book and cancel at once end with the whole trip or none of it" {
     set_peer("b", :ok)
     exit_code = run_command("book denver").exit_code
     expect (exit_code, confirmed_items().size, Peers.market.charged) is (0, 3, 0) | (1, 0, 125)
+  })
+}
+
+// ## Pieces that someone else has canceled
+
+// Whether anything that could reserve an item has been sent.
+fn has_reserved(since: Checkpoint) -> Bool {
+  since.outgoing_calls("PUT").any(call => call.contains("/hold") or call.contains("/confirm"))
+}
+
+test "book goes no further once a confirmed piece has been canceled by phone" {
+  with_trip(() => {
+    Peers.unreachable = "loft"
+    expect run_command("book denver").exit_code == 3
+    Peers.unreachable = none
+    Peers.market.cancel_by_phone("wagon")
+
+    since = checkpoint()
+    for verb in ["book", "status", "book"] {
+      run = run_command("{verb} denver")
+      expect run.exit_code == 3 and run.stdout.contains("Run `wholetrip cancel`")
+      expect run.stdout.contains(
+        "car: wagon from supplier b: canceled by someone else, for 25.00 USD"
+      )
+    }
+
+    expect not has_reserved(since)
+    run = run_command("cancel denver")
+    expect run.exit_code == 0 and run.stdout.contains("Lost in fees: 25.00 USD")
+    expect confirmed_items().is_empty() and Peers.market.held().is_empty()
+    expect Peers.market.charged == 25
+  })
+}
+
+test "cancel neither calls a trip booked without its car, nor goes over the limit to undo it" {
+  with_trip(() => {
+    book_until("confirmed grand")
+    Peers.market.cancel_by_phone("wagon")
+    run = run_command("cancel denver")
+    expect run.exit_code == 3 and not (run.stdout + run.stderr).contains("is booked")
+    expect run.stdout.contains("confirmed as C-grand, 380.00 USD to cancel (reference ")
+    expect run.stdout.contains("confirmed as C-loft, 100.00 USD to cancel (reference ")
+    expect run.stdout.contains("would cost 480.00 USD")
+    expect confirmed_items() == ["grand", "loft"] and Peers.market.charged == 25
   })
 }

@@ -29,6 +29,7 @@ pub type Market {
   pub history: List<Text> = [],  // each change to a reservation, as in "held grand"
   pub surcharge: Money = 0,      // added to each cancellation fee, against the terms
   pub charged: Amount = 0,
+  pub by_phone: List<Deal> = [],  // what someone else has canceled, whose fees are in `charged`
   entries: Map<Text, Entry> = Map(),
   asked: Map<Text, Deal> = Map(),  // the first deal that came with each reference
 }
@@ -72,6 +73,7 @@ pub fn Market.act(edit self, reference: Text, action: Action, deal: Deal?, now: 
 pub fn Market.cancel_by_phone(edit self, item: Text) {
   for reference in @entries.keys() {
     if @entries[reference].state is :confirmed(booking) and booking.deal.order.item == item {
+      @by_phone.push(booking.deal)
       _ = @act(reference, :cancel, none, Moment.epoch())
     }
   }
@@ -122,8 +124,10 @@ fn Market.check_rules(self) {
   live = @confirmed() + @held()
   expect live.all(deal => live.count(other => other.order.need == deal.order.need) == 1)
 
-  // Unless the trip is whole, all of it can be canceled within the limit.
+  // Unless every piece was confirmed and the command has canceled none, it can cancel all that's
+  // left within the limit.
   confirmed = @confirmed()
-  is_whole = confirmed.size == @piece_count and @charged == 0
-  expect is_whole or @charged + confirmed.sum(deal => deal.terms.cancel_fee) <= @limit
+  own_fees = @charged - @by_phone.sum(deal => deal.terms.cancel_fee)
+  was_whole = confirmed.size + @by_phone.size == @piece_count and own_fees == 0
+  expect was_whole or own_fees + confirmed.sum(deal => deal.terms.cancel_fee) <= @limit
 }
