@@ -45,7 +45,7 @@ spec fn may_stake(ledger: Ledger, fee: Money) -> Bool {
     or ledger.slots.sum(slot => cents_staked(slot)) + fee.units <= ledger.trip.limit.units
 }
 
-spec fn cannot_be_whole(slots: [Slot]) -> Bool {
+pub spec fn cannot_be_whole(slots: [Slot]) -> Bool {
   any slot in slots {
     slot.current?.stage is not some(:confirming | :withdrawing | :confirmed(_))
   }

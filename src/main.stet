@@ -10,7 +10,7 @@ import settings
 import system
 import uuid
 import ./booking
-import ./ledger { Ledger, is_whole }
+import ./ledger { Ledger, cannot_be_whole, is_secured, is_whole }
 import ./plans
 import ./record { Record, Start }
 import ./report
@@ -48,6 +48,13 @@ claim before Suppliers.send(_, request) {
     and last record.save(saved, _) returned _
     and seen == saved.ledger
     and saved.request(piece) == request
+}
+
+// While a trip could still become whole, a run takes no piece as confirmed on an earlier run's
+// word. So the run that makes it whole has heard from the supplier of every piece.
+claim before booking.drive(progress, _, _) {
+  (progress.ledger.given_up is not none and cannot_be_whole(progress.ledger.slots))
+    or every slot in progress.ledger.slots { not is_secured(slot) }
 }
 
 // Nobody is told that they've called a trip off until record.json says so. Until then, `book` would

@@ -584,3 +584,49 @@ test "cancel neither calls a trip booked without its car, nor goes over the limi
     expect confirmed_items() == ["grand", "loft"] and Peers.market.charged == 25
   })
 }
+
+// Leaves a booking that has stopped at the confirm for that item.
+fn book_as_far_as(item: Text, has_arrived: Bool) {
+  if has_arrived { return book_until("confirmed {item}") }
+  Peers.unreachable = item
+  expect run_command("book denver").exit_code == 3
+  Peers.unreachable = none
+}
+
+fn run_without(supplier: Str, command: Str) -> CommandResult {
+  set_peer(supplier, :down, optional: true)  // The run may have nothing to ask it.
+  run = run_command(command)
+  set_peer(supplier, :ok)
+  run
+}
+
+test "whatever is canceled by phone, and whenever, the trip is never booked or added to" {
+  set_time_limit(120s)
+  with_trip(() => {
+    book_as_far_as(each("wagon", "loft", "grand"), has_arrived: each(false, true))
+    if each(false, true) { _ = run_without("a", "cancel denver") }
+    confirmed = confirmed_items()
+    if confirmed.is_empty() { return }
+
+    Peers.market.cancel_by_phone(confirmed[each(0..confirmed.size)])
+    left = Peers.market.confirmed().sum(deal => deal.terms.cancel_fee)
+    charged = Peers.market.charged
+    history = copy Peers.market.history
+
+    // One supplier is down at first, so some of what's learned has to wait for a later run.
+    first = run_without(each("a", "b"), "{each("book", "cancel")} denver")
+    last = run_command("cancel denver")
+    for run in [first, last] { expect not run.stdout.contains("is booked") }
+    expect Peers.market.history[history.size..].all(
+      change => change.starts_with("released ") or change.starts_with("canceled ")
+    )
+
+    if left <= 200 {
+      expect last.exit_code == 0 and confirmed_items().is_empty() and Peers.market.held().is_empty()
+    } else {
+      expect last.exit_code == 3 and Peers.market.charged == charged
+    }
+
+    expect last.stdout.contains("Lost in fees: {Peers.market.charged} USD")
+  })
+}
