@@ -1,44 +1,32 @@
 # Notes
 
 ## Open questions
-- **Does the last piece's cancellation fee count as at risk?** Taken as no. "At risk" is what you'd
-  lose if the trip fell through. Once the last piece is confirmed the trip is whole, and while its
-  outcome is unknown nothing is canceled, so that fee is never paid. A trip can therefore have one
-  piece whose fee is over the limit, and calling off a whole trip can cost more than the limit.
-- **May an alternative replace a first choice that's available, but too risky?** Taken as no, since
-  the spec has alternatives for what sells out. The trip is refused before anything is booked, and
-  you can raise the limit or reorder the choices. But midway this costs money. If the sample's loft
-  sells out and the boardroom's fee is 180, the trip is undone for 25, though the inn would fit.
 - **Is there a limit on price?** The spec gives none, so a price is accepted as quoted, even if the
   supplier changes it during the booking. A rise from 1,140 to 114,000 is booked without asking.
-- **Should a booking that's resumed ask again about what it already knows?** It doesn't. So if someone
-  has canceled a confirmed piece at the supplier meanwhile, the trip is still reported as booked. And
-  a choice that was sold out at the start is never tried, so a trip can be undone though it's back.
-  Asking again would take a call for each piece, and the first needs a rule for that fee.
 - **May a supplier's token, or the query in its address, change during a booking?** Taken as yes, so
   that a secret can be replaced. But if the new one is for another account, that account doesn't know
   the references: `cancel` says "released for free" of a piece that's still confirmed, and `book`
   books it again. Saving a hash of both would stop that, and would stop a replaced secret too.
-- **What should happen to a confirmation that isn't exactly what was asked for,** even if only its
-  names are in another order? It counts as unknown, so neither `book` nor `cancel` can ever settle it,
-  and you have to ask the supplier. `cancel` could cancel it, but for a fee that may not be agreed.
 - **Should `plan` mention a booking that has begun?** It doesn't read record.json. So it may say that
   the trip can't be booked and "Nothing was reserved or lost" while pieces are confirmed.
-- **Which suppliers?** The spec names none, so this project defines the API that both have to speak.
 
 ## Rules that must always hold
-1. The cancellation fees that I could lose never exceed my limit.
+1. The cancellation fees that I could lose never exceed my limit, and nor do those that the command
+   itself runs up. The last piece's fee isn't at risk, since confirming it makes the trip whole.
 2. Every night of a confirmed trip has exactly one room for each traveler.
 3. An alternative is never booked while the outcome of an earlier choice is unknown.
 4. I get the whole trip or none of it, and I'm told what was canceled and what that cost. If the
    command can't finish, it says so, and doesn't guess.
 5. Nothing is booked twice or forgotten, even if the command is killed, or run twice at once.
 6. Free holds are taken before anything is confirmed, and what costs most to cancel is confirmed last.
+7. A trip never becomes booked with a piece that its supplier has said is canceled.
 
 ## Other rules
 - Every choice is quoted before anything is reserved, so an alternative that gets no quote stops the
   run too. A trip that's refused at that point leaves no record. An item that its supplier doesn't
   know gets exit code 2, and any other missing quote gets 3, even if the token was refused.
+- A choice that was sold out at the start isn't asked about again. An available first choice is never
+  swapped for an alternative, even if that would fit the limit.
 - The longest hold is taken first. Among equal fees, a piece with no hold is confirmed first, and
   then the one with the shortest hold period. Holds that cost money are never taken.
 - A hold that has lapsed is taken again before the next confirm. After three tries a choice is
@@ -53,13 +41,19 @@
   Where the limit can't give every piece its preference, the one listed first gets its way.
 - A call is tried up to five times, for 10 s each. If its outcome is still unknown, the booking
   stops there: nothing more is confirmed, and nothing is canceled unless you run `cancel`.
-- A hold that isn't exactly what was asked for counts as an unknown outcome.
+- A hold or a confirmation that isn't exactly what was asked for counts as an unknown outcome.
 - A trip is called off only once `cancel` has saved that. If it can't, it says so, and does nothing.
 - While undoing a trip, a piece that gets no answer doesn't stop the others, unless it's the last
   piece and may have been confirmed. They wait for its five tries, which can take a minute. Once
   undoing has begun, `book` only goes on with that.
-- If someone else has canceled a piece whose outcome was unknown, `book` can't go on, but `cancel`
-  can. That fee is in the account, and the limit doesn't cover it.
+- When `book` or `cancel` goes on with a trip that isn't whole, it first checks each confirmed piece,
+  by a `release`, which leaves that as it is. Until every check is answered, nothing is held or
+  confirmed, and the trip can't become whole. A trip that's been given up is checked too, as long as
+  it may yet turn out whole, or is too dear to undo.
+- If someone else has canceled a piece that was confirmed, or whose outcome was unknown, `book` goes
+  no further, and says to run `cancel`. That fee is in the account, and the limit doesn't cover it.
+- If canceling the rest would then go over the limit, `cancel` calls the trip off but cancels nothing,
+  and exits with 3. It's undone by a later run, once the suppliers have canceled enough of it.
 - `book` refuses to go on if trip.json has changed, and `book` and `cancel` both do if the suppliers'
   addresses have, apart from their queries.
 - An amount has at most two decimal places, and is at most 10,000,000,000.

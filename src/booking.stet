@@ -4,13 +4,23 @@ import ./record { Record }
 import ./strategy
 import ./suppliers { NoAnswer, Suppliers }
 
-// Goes on until the trip is settled, or all that's left depends on calls that got no answer.
-// Returns what went wrong with those. It fails if the record can't be saved.
+// Goes on until the trip is settled, or all that's left depends on the user or on calls that got no
+// answer. Returns what went wrong with those. It fails if the record can't be saved.
 pub fn drive(edit booking: Record, folder: Path, suppliers: Suppliers) -> List<Text> {
-  claim if succeeds and result.is_empty() { booking.ledger.is_settled() }
+  claim if succeeds and result.is_empty() {
+    booking.ledger.is_settled() or strategy.is_left_to_user(booking.ledger)
+  }
+
   claim if succeeds { last record.save(saved, _) returned _ and saved == booking }
   claim before Suppliers.send(_, request) {
     if (old booking).ledger.given_up is not none { request.action is :release | :cancel }
+  }
+
+  claim before Suppliers.send(_, request) {
+    last strategy.next_move(seen, _, _) returned some(:send(piece))
+      and last record.save(saved, _) returned _
+      and seen == saved.ledger
+      and saved.request(piece) == request
   }
 
   // Only the user can call a trip off.
@@ -44,8 +54,8 @@ fn settle(edit booking: Record, piece: Size, folder: Path, suppliers: Suppliers)
   answer = suppliers.send(request)
   booking.apply(:reply(Reply { piece, answer, at: Clock.now() })) catch _ {
     fail NoAnswer {
-      message: "supplier {request.supplier}'s answer doesn't match the request to {request.action} "
-        + "{request.deal.order.item}, so ask them about the reference {request.reference}",
+      message: "supplier {request.supplier}'s answer doesn't match the request to "
+        + "{request.purpose()}, so ask them about the reference {request.reference}",
     }
   }
 }

@@ -21,7 +21,7 @@ pub shared type FakeSuppliers {
   // While this is the latest line of the market's history, calls are carried out but get no reply.
   pub mute: Text? = none,
 
-  // A hold or a confirm for this item is lost on its way.
+  // A confirm for this item is lost on its way.
   pub unreachable: Text? = none,
 }
 
@@ -54,7 +54,7 @@ fn FakeSuppliers.act(
   deal = json.try_decode<Deal>(request.body)
   if deal is some(asked) {
     expect @market.items[asked.order.item].supplier == request.peer
-    if @unreachable == asked.order.item { return FakeResponse { status: 0 } }
+    if action is :confirm and @unreachable == asked.order.item { return FakeResponse { status: 0 } }
   }
 
   answer = @market.act("{request.peer}/{reference}", action, deal, request.at)

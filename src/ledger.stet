@@ -11,7 +11,9 @@ pub data Reply { piece: Size, answer: Answer, at: Moment }
 pub data NoChoiceLeft { piece: Size }
 pub data OverLimit { needed: Amount }
 pub type Reason = no_choice_left(NoChoiceLeft) | over_limit(OverLimit) | called_off
-pub type Event = step(Step) | reply(Reply) | give_up(Reason)
+
+// `recheck` puts every confirmed piece back in doubt, until its supplier has answered for it again.
+pub type Event = step(Step) | reply(Reply) | give_up(Reason) | recheck
 
 pub type Stage =
   | holding
@@ -20,22 +22,25 @@ pub type Stage =
   | confirming
   | withdrawing  // A release has followed a confirm that's in doubt, and either may win.
   | confirmed(Booking)
+  | checking(Booking)  // An earlier run saw it confirmed, and it may have been canceled since.
   | canceling
   | canceled(charged: Money)
+  | revoked(charged: Money)  // Someone else has canceled it, so the trip can never be whole.
 
-// The action whose outcome is unknown, if there is one.
+// The action whose outcome is unknown, if there is one. A check is sent as a release, which leaves
+// a confirmed reservation as it is, and can't reserve or cost anything.
 pub table in_doubt(stage: Stage) -> Action? {
-  :holding                                  => :hold
-  :confirming                               => :confirm
-  :releasing or :withdrawing                => :release
-  :canceling                                => :cancel
-  :held(_) or :confirmed(_) or :canceled(_) => none
+  :holding                                   => :hold
+  :confirming                                => :confirm
+  :releasing or :withdrawing or :checking(_) => :release
+  :canceling                                 => :cancel
+  :held(_) or :confirmed(_) or :canceled(_) or :revoked(_) => none
 }
 
 // `number` is the position of the event that opened it, and goes into its reference.
 pub data Reservation { number: Size, choice: Size, deal: Deal, stage: Stage }
 
-// A reservation that ended with nothing to pay, unless someone else canceled it at the supplier.
+// A reservation that ended with nothing to pay.
 pub data Closed { reservation: Reservation, answer: Answer }
 
 // One piece's progress. It has room for only one reservation that isn't closed.
@@ -43,20 +48,24 @@ pub data Slot { quotes: List<Quote>, current: Reservation? = none, closed: List<
 
 pub fn Slot.is_confirmed(self) -> Bool { @current?.stage is some(:confirmed(_)) }
 
+pub fn Slot.is_being_checked(self) -> Bool { @current?.stage is some(:checking(_)) }
+pub fn Slot.is_revoked(self) -> Bool { @current?.stage is some(:revoked(_)) }
+
 pub fn Slot.is_in_doubt(self) -> Bool {
   @current is some(reservation) and in_doubt(reservation.stage) is not none
 }
 
 fn Slot.may_be_confirmed(self) -> Bool {
-  @current?.stage is some(:confirming | :withdrawing | :confirmed(_))
+  @current?.stage is some(:confirming | :withdrawing | :confirmed(_) | :checking(_))
 }
 
-// The agreed fee of a reservation that's known to have been confirmed.
+// The agreed fee of a reservation that's known to have been confirmed, unless someone else has
+// canceled it. That fee is outside the limit.
 pub fn Slot.certain_fee(self) -> Money {
   claim result.units == cents_owed(self)
 
   reservation = @current else return 0
-  is_owed = reservation.stage is :confirmed(_) | :canceling | :canceled(_)
+  is_owed = reservation.stage is :confirmed(_) | :checking(_) | :canceling | :canceled(_)
   if is_owed { reservation.deal.terms.cancel_fee } else { 0 }
 }
 
@@ -65,7 +74,7 @@ fn Slot.possible_fee(self) -> Money {
   claim result.units == cents_staked(self)
 
   reservation = @current else return 0
-  is_free = reservation.stage is :holding | :held(_) | :releasing
+  is_free = reservation.stage is :holding | :held(_) | :releasing | :revoked(_)
   if is_free { 0 } else { reservation.deal.terms.cancel_fee }
 }
 
@@ -104,7 +113,9 @@ pub fn Slot.offer(self, choice: Int) -> protocol.Terms? {
 fn fees_at_risk(slots: [Slot]) -> Amount {
   claim result.units == cents_at_risk(slots)
 
-  match slots.count(slot => not slot.is_confirmed()) {
+  missing =
+    slots.count(slot => slot.current?.stage is not some(:confirmed(_) | :checking(_) | :revoked(_)))
+  match missing {
     0 => 0
     1 => slots.sum(slot => slot.certain_fee())
     else => slots.sum(slot => slot.possible_fee())
@@ -134,7 +145,9 @@ spec fn is_for_piece(slot: Slot, trip: Trip, piece: Int) -> Bool {
   current = slot.current else return true
   is_order_for(current.deal.order, trip, piece, current.choice)
     and slot.offer(current.choice) == current.deal.terms
-    and if current.stage is :confirmed(booking) { booking.deal == current.deal }
+    and if current.stage is :confirmed(booking) | :checking(booking) {
+      booking.deal == current.deal
+    }
 }
 
 pub type Refusal = out_of_turn | over_limit | wrong_answer
@@ -153,8 +166,13 @@ pub fn Ledger.is_booked(self) -> Bool {
 
 // The trip is whole, or it's been given up and nothing is left to undo.
 pub fn Ledger.is_settled(self) -> Bool {
-  is_undone = @slots.all(slot => slot.current?.stage is none | some(:canceled(_)))
+  is_undone = @slots.all(slot => slot.current?.stage is none | some(:canceled(_) | :revoked(_)))
   @is_booked() or (@given_up is not none and is_undone)
+}
+
+// Nothing is held or confirmed while a check is unanswered, or once the trip can't be finished.
+pub fn Ledger.may_reserve(self) -> Bool {
+  @given_up is none and not @slots.any(slot => slot.is_being_checked() or slot.is_revoked())
 }
 
 // The suppliers' confirmations, one for each piece, if the trip is whole.
@@ -185,7 +203,7 @@ pub fn Ledger.apply(edit self, event: Event) {
 
   // No other choice can take a reservation's place until its supplier says that it has ended.
   claim every piece, was in old @slots {
-    if succeeds and is_about(event, piece) {
+    if succeeds and is_about(event, piece, was) {
       follows(was, event, @slots[piece])
     } else {
       @slots[piece] == was
@@ -206,13 +224,26 @@ pub fn Ledger.apply(edit self, event: Event) {
     }
   }
 
+  // A piece that its supplier has said is canceled stays canceled, so the trip is never whole.
+  claim if succeeds and event is :reply(reply) and reply.answer is :canceled(charge) {
+    @slots.get(reply.piece)?.current?.stage is some(:canceled(fee) | :revoked(fee))
+      and fee == charge.fee
+  }
+
+  claim every piece, slot in old @slots {
+    if slot.current?.stage is some(:canceled(_) | :revoked(_)) {
+      @slots[piece] == slot and not is_whole(@slots)
+    }
+  }
+
   // Giving up is final, and nothing is held or confirmed after it.
   claim if old @given_up is not none {
     @given_up == old @given_up
       and if event is :step(step) and step.action is :hold | :confirm { fails }
   }
 
-  // A fee counts from when its confirm is about to be sent, until the supplier says that it failed.
+  // A fee counts from when its confirm is about to be sent, until the supplier says that it failed,
+  // or that someone else has canceled it.
   claim if succeeds and event is :step(step) and step.action is :confirm {
     @slots.get(step.piece) is some(slot)
       and cents_staked(slot) == slot.current?.deal.terms.cancel_fee.units
@@ -222,6 +253,7 @@ pub fn Ledger.apply(edit self, event: Event) {
     cents_staked(@slots[piece]) >= cents_staked(slot)
       or (slot.current?.stage is some(:confirming | :withdrawing)
         and closes(slot, event, @slots[piece]))
+      or is_gone(@slots[piece])
   }
 
   // A step is always for the piece's one reservation, and leaves that action in doubt.
@@ -243,15 +275,16 @@ pub fn Ledger.apply(edit self, event: Event) {
     }
     :reply(reply) => {
       slot = @slots.get(reply.piece) else fail Refusal.out_of_turn
-
-      // A fee that someone else has run up is outside the limit, so the booking can't go on.
-      if reply.answer is :canceled(_) and @given_up is none { fail Refusal.wrong_answer }
       @slots[reply.piece] = after_reply(slot, reply) else fail Refusal.wrong_answer
     }
     :give_up(reason) => {
       is_unknown_piece = reason is :no_choice_left(why) and why.piece >= @slots.size
       if @given_up is not none or @is_booked() or is_unknown_piece { fail Refusal.out_of_turn }
       @given_up = reason
+    }
+    :recheck => {
+      if @is_booked() { fail Refusal.out_of_turn }
+      @slots = @slots.map(slot => after_recheck(slot))
     }
   }
 
@@ -261,7 +294,7 @@ pub fn Ledger.apply(edit self, event: Event) {
 // Returns the piece's reservation once the step has begun, or none if the step isn't allowed now.
 fn Ledger.after_step(self, step: Step) -> Reservation? {
   slot = try @slots.get(step.piece)
-  if step.action is :hold | :confirm and @given_up is not none { return none }
+  if step.action is :hold | :confirm and not @may_reserve() { return none }
 
   current = slot.current else return @new_reservation(slot, step)
   if current.choice != step.choice { return none }
@@ -277,9 +310,24 @@ fn Ledger.after_step(self, step: Step) -> Reservation? {
   Reservation { ..current, stage }
 }
 
-// Nothing is canceled while the trip may still turn out to be whole.
+// Nothing is canceled while the trip may still turn out to be whole, or unless all of it can be
+// within the limit.
 pub fn Ledger.may_cancel(self) -> Bool {
-  @given_up is not none and @slots.any(slot => not slot.may_be_confirmed())
+  // The limit stands in the way only if someone else has canceled a piece.
+  claim if @given_up is not none and cannot_be_whole(@slots) {
+    result or any slot in @slots { is_gone(slot) }
+  }
+
+  @given_up is not none
+    and @slots.any(slot => not slot.may_be_confirmed())
+    and @cost_to_undo() <= @trip.limit
+}
+
+// The most that our own cancellations can come to, if the whole trip is undone.
+pub fn Ledger.cost_to_undo(self) -> Amount {
+  claim result.units == @slots.sum(slot => cents_staked(slot))
+
+  @slots.sum(slot => slot.possible_fee())
 }
 
 fn Ledger.new_reservation(self, slot: Slot, step: Step) -> Reservation? {
@@ -295,20 +343,26 @@ fn Ledger.new_reservation(self, slot: Slot, step: Step) -> Reservation? {
   Reservation { number: @events.size, choice: step.choice, deal, stage }
 }
 
+fn after_recheck(slot: Slot) -> Slot {
+  current = slot.current else return slot
+  :confirmed(booking) = current.stage else return slot
+  Slot { ..slot, current: Reservation { ..current, stage: :checking(booking) } }
+}
+
 // Returns none if the answer doesn't fit what was asked, which leaves the step in doubt.
 fn after_reply(slot: Slot, reply: Reply) -> Slot? {
   current = try slot.current
   stage: Stage = match (current.stage, reply.answer) {
     (:holding, :held(hold)) if hold.deal == current.deal =>
       :held(reply.at + Duration.from_seconds(hold.seconds_left))
-    (:confirming | :withdrawing, :confirmed(booking)) if booking.deal == current.deal =>
-      :confirmed(booking)
+    (:confirming | :withdrawing | :checking(_), :confirmed(booking))
+      if booking.deal == current.deal => :confirmed(booking)
     (:canceling, :canceled(charge)) => :canceled(charge.fee)
+    (:confirming | :withdrawing | :checking(_), :canceled(charge)) => :revoked(charge.fee)
     (
       :holding | :releasing | :confirming | :withdrawing,
       :sold_out | :declined | :terms_changed(_) | :expired | :released,
-    )
-        | (:withdrawing, :canceled(_)) => {
+    ) => {
       closed = Closed { reservation: current, answer: reply.answer }
       return Slot { ..slot, current: none, closed: slot.closed + [closed] }
     }

@@ -9,14 +9,20 @@ pub spec fn is_whole(slots: [Slot]) -> Bool {
   every slot in slots { is_secured(slot) }
 }
 
-// The piece's agreed fee if it was ever confirmed. `went_through` says how a doubtful confirm ends.
+// We've yet to get the piece confirmed, or we've asked to cancel it.
+pub spec fn is_missing(slot: Slot) -> Bool {
+  not (is_secured(slot) or is_unchecked(slot) or is_gone(slot))
+}
+
+// The piece's agreed fee if it was ever confirmed, and nobody else has canceled it. `went_through`
+// says how a doubtful confirm ends.
 pub spec fn cents_to_undo(slot: Slot, went_through: Bool) -> Int {
   current = slot.current else return 0
   fee = current.deal.terms.cancel_fee.units
   match current.stage {
-    :holding | :held(_) | :releasing => 0
+    :holding | :held(_) | :releasing | :revoked(_) => 0
     :confirming | :withdrawing => if went_through { fee } else { 0 }
-    :confirmed(_) | :canceling | :canceled(_) => fee
+    :confirmed(_) | :checking(_) | :canceling | :canceled(_) => fee
   }
 }
 
@@ -24,18 +30,19 @@ pub spec fn cents_owed(slot: Slot) -> Int { cents_to_undo(slot, false) }
 pub spec fn cents_staked(slot: Slot) -> Int { cents_to_undo(slot, true) }
 
 // The most that the trip can cost in fees if it falls through. The one piece that's still missing
-// doesn't count, since confirming it makes the trip whole, and a whole trip is never canceled.
+// doesn't count, since confirming it makes the trip whole, and a whole trip is never canceled. If
+// someone else has spoiled it by then, it's left standing unless undoing it fits the limit.
 pub spec fn cents_at_risk(slots: [Slot]) -> Int {
-  missing = slots.count(slot => not is_secured(slot))
+  missing = slots.count(slot => is_missing(slot))
   if missing == 0 { return 0 }
   if missing == 1 { return slots.sum(slot => cents_owed(slot)) }
   slots.sum(slot => cents_staked(slot))
 }
 
-// Whichever doubtful confirms turn out to have gone through, either that makes the trip whole, or
-// all of it can be undone within the limit. `went_through` has their reservations' numbers.
+// Whichever doubtful confirms turn out to have gone through, either that leaves no piece missing,
+// or all of it can be undone within the limit. `went_through` has their reservations' numbers.
 pub proof fn any_outcome_is_within_limit(ledger: Ledger, went_through: [Size]) {
-  claim ledger.slots.all(slot => ends_secured(slot, went_through))
+  claim ledger.slots.all(slot => ends_confirmed(slot, went_through))
     or ledger.slots.sum(slot => cents_to_undo(slot, is_among(slot, went_through)))
       <= ledger.trip.limit.units
 }
@@ -44,9 +51,9 @@ spec fn is_among(slot: Slot, numbers: [Size]) -> Bool {
   slot.current is some(current) and numbers.has(current.number)
 }
 
-spec fn ends_secured(slot: Slot, went_through: [Size]) -> Bool {
+spec fn ends_confirmed(slot: Slot, went_through: [Size]) -> Bool {
   is_doubtful = slot.current?.stage is some(:confirming | :withdrawing)
-  is_secured(slot) or (is_doubtful and is_among(slot, went_through))
+  not is_missing(slot) or (is_doubtful and is_among(slot, went_through))
 }
 
 // However a trip has come apart, the agreed fees of all that we've canceled are within the limit.

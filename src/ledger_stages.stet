@@ -2,10 +2,11 @@
 // calls none of the code that those claims check.
 part of ledger
 
-pub spec fn is_about(event: Event, piece: Int) -> Bool {
+pub spec fn is_about(event: Event, piece: Int, slot: Slot) -> Bool {
   match event {
     :step(step) => step.piece == piece
     :reply(reply) => reply.piece == piece
+    :recheck => is_secured(slot)
     :give_up(_) => false
   }
 }
@@ -27,6 +28,7 @@ spec fn goes_on(was: Slot, event: Event, now: Slot) -> Bool {
   now.closed == was.closed and is_same(before, after) and match event {
     :step(step) => may_ask(before.stage, step.action, after.stage)
     :reply(reply) => may_learn(before, reply, after.stage)
+    :recheck => before.stage is :confirmed(booking) and after.stage == :checking(booking)
     :give_up(_) => false
   }
 }
@@ -48,7 +50,7 @@ spec fn may_ask(before: Stage, action: Action, after: Stage) -> Bool {
     :held(_) => (action, after) is (:confirm, :confirming) | (:release, :releasing)
     :confirming => action is :release and after is :withdrawing
     :confirmed(_) => action is :cancel and after is :canceling
-    :releasing | :withdrawing | :canceling | :canceled(_) => false
+    :releasing | :withdrawing | :checking(_) | :canceling | :canceled(_) | :revoked(_) => false
   }
 }
 
@@ -61,30 +63,41 @@ spec fn may_learn(before: Reservation, reply: Reply, after: Stage) -> Bool {
         and after == :held(reply.at + Duration.from_seconds(hold.seconds_left))
     }
     :confirmed(booking) => {
-      before.stage is :confirming | :withdrawing
+      before.stage is :confirming | :withdrawing | :checking(_)
         and booking.deal == before.deal
         and after == :confirmed(booking)
     }
-    :canceled(charge) => before.stage is :canceling and after == :canceled(charge.fee)
+    :canceled(charge) => match before.stage {
+      :canceling => after == :canceled(charge.fee)
+      // Someone else did that, since we hadn't asked.
+      :confirming | :withdrawing | :checking(_) => after == :revoked(charge.fee)
+      else => false
+    }
     :sold_out | :declined | :terms_changed(_) | :expired | :released => false
   }
 }
 
-// Only a reservation that's in doubt, and was never known to be confirmed, can be closed. If it
-// turns out to be canceled, someone else did that, since we hadn't asked.
+// Only a reservation that's in doubt, and was never known to be confirmed, can be closed.
 spec fn may_close(stage: Stage, answer: Answer) -> Bool {
   match answer {
     :sold_out | :declined | :terms_changed(_) | :expired | :released => {
       stage is :holding | :releasing | :confirming | :withdrawing
     }
-    :canceled(_) => stage is :withdrawing
-    :held(_) | :confirmed(_) => false
+    :held(_) | :confirmed(_) | :canceled(_) => false
   }
 }
 
-spec fn was_confirmed(stage: Stage) -> Bool { stage is :confirmed(_) | :canceling | :canceled(_) }
+spec fn was_confirmed(stage: Stage) -> Bool {
+  stage is :confirmed(_) | :checking(_) | :canceling | :canceled(_) | :revoked(_)
+}
+
+pub proof fn checks_neither_reserve_nor_cancel(booking: Booking) {
+  claim in_doubt(:checking(booking)) is some(:release)
+}
+
+pub spec fn is_unchecked(slot: Slot) -> Bool { slot.current?.stage is some(:checking(_)) }
+pub spec fn is_gone(slot: Slot) -> Bool { slot.current?.stage is some(:revoked(_)) }
 
 pub spec fn is_being_undone(slot: Slot) -> Bool {
   slot.current?.stage is some(:canceling | :canceled(_))
-    or slot.closed.any(closed => closed.answer is :canceled(_))
 }

@@ -155,7 +155,7 @@ fn book_trip(folder: Path) -> Exit {
       fail BadInput { message: "trip.json has changed since the booking in record.json began" }
     }
 
-    return finish(earlier, folder, suppliers)
+    return finish(resumed(earlier, suppliers), folder, suppliers)
   }
 
   // A trip that's refused here leaves no record, so the user can edit it and try again.
@@ -183,10 +183,10 @@ fn cancel_trip(folder: Path) -> Exit {
   claim before record.load(_) { io.lock returned _ }
 
   _lock = lock(folder)
-  var progress = load_begun(folder)
+  earlier = load_begun(folder)
   suppliers = connect()
+  var progress = resumed(earlier, suppliers)
   if progress.ledger.given_up is none and not progress.ledger.is_booked() {
-    check_addresses(progress, suppliers)
     progress.apply(:give_up(:called_off)) catch _ { never }
     record.save(progress, folder) catch e {
       advice = "the trip isn't called off until you mend that and run `cancel` again"
@@ -213,6 +213,20 @@ fn lock(folder: Path) -> io.Lock {
   }
 }
 
+// Makes an earlier run's record ready to go on from. Its confirmed pieces have to be checked,
+// unless they're about to be canceled anyway.
+fn resumed(take earlier: Record, suppliers: Suppliers) -> Record {
+  var progress = earlier
+  if progress.ledger.is_settled() { return progress }
+
+  check_addresses(progress, suppliers)
+  if not progress.ledger.may_cancel() and progress.ledger.slots.any(slot => slot.is_confirmed()) {
+    progress.apply(:recheck) catch _ { never }
+  }
+
+  progress
+}
+
 // Another server wouldn't know the references, and would book the same pieces again.
 fn check_addresses(progress: Record, suppliers: Suppliers) {
   if suppliers.addresses() != progress.start.addresses {
@@ -224,7 +238,6 @@ fn check_addresses(progress: Record, suppliers: Suppliers) {
 fn finish(take progress: Record, folder: Path, suppliers: Suppliers) -> Exit {
   if progress.ledger.is_settled() { return show(progress) }
 
-  check_addresses(progress, suppliers)
   problems = booking.drive(edit progress, folder, suppliers) catch e {
     print(report.outcome(progress))
     return complain(:unsettled, "can't save the record, so mend that and run this again: {e}")
@@ -239,7 +252,9 @@ fn show(progress: Record) -> Exit {
 
   // A trip is said to have fallen through only if nothing is held, confirmed or in doubt.
   claim if result is :refused {
-    every slot in progress.ledger.slots { slot.current?.stage is none | some(:canceled(_)) }
+    every slot in progress.ledger.slots {
+      slot.current?.stage is none | some(:canceled(_) | :revoked(_))
+    }
   }
 
   print(report.outcome(progress))

@@ -472,7 +472,8 @@ test "cancel finishes the job after someone has canceled the doubtful piece by p
   with_trip(() => {
     book_until("confirmed grand")
     Peers.market.cancel_by_phone("grand")
-    expect run_command("book denver").exit_code == 3
+    stopped = run_command("book denver")
+    expect stopped.exit_code == 3 and stopped.stdout.contains("Run `wholetrip cancel`")
 
     run = run_command("cancel denver")
     expect run.exit_code == 0 and confirmed_items().is_empty()
@@ -582,6 +583,12 @@ test "cancel neither calls a trip booked without its car, nor goes over the limi
     expect run.stdout.contains("confirmed as C-loft, 100.00 USD to cancel (reference ")
     expect run.stdout.contains("would cost 480.00 USD")
     expect confirmed_items() == ["grand", "loft"] and Peers.market.charged == 25
+    for verb in ["status", "book", "cancel"] { expect run_command("{verb} denver") == run }
+
+    // Without the hotel, the rest fits the limit.
+    Peers.market.cancel_by_phone("grand")
+    again = run_command("cancel denver")
+    expect again.exit_code == 0 and again.stdout.contains("Lost in fees: 505.00 USD")
   })
 }
 
@@ -628,5 +635,50 @@ test "whatever is canceled by phone, and whenever, the trip is never booked or a
     }
 
     expect last.stdout.contains("Lost in fees: {Peers.market.charged} USD")
+  })
+}
+
+test "cancel undoes the rest if that costs just the limit, and not if it's a cent more" {
+  with_trip(() => {
+    fits = each(true, false)
+    Peers.market.limit = if fits { 480 } else { 479.99 }
+    edit_trip("200", "{Peers.market.limit}")
+    book_until("confirmed grand")
+    Peers.market.cancel_by_phone("wagon")
+    exit_code = run_command("cancel denver").exit_code
+    expect exit_code == if fits { 0 } else { 3 }
+    expect Peers.market.charged == if fits { 505 } else { 25 }
+  })
+}
+
+test "book reserves nothing, even as a repeat, until every check is answered" {
+  with_trip(() => {
+    book_as_far_as("grand", has_arrived: false)
+    set_peer_behavior(
+      "b",
+      each(Behavior { response: :down }, Behavior { body: `{"status":"released"}` }),
+    )
+    since = checkpoint()
+    run = run_command("book denver")
+    expect run.exit_code == 3 and not has_reserved(since)
+    for item in ["wagon", "loft"] { expect run.stderr.contains("the request to check {item}") }
+
+    set_peer_behavior("b", Behavior {})
+    expect run_command("book denver").exit_code == 0
+    expect Peers.market.history[2..] == ["confirmed wagon", "confirmed loft", "confirmed grand"]
+  })
+}
+
+test "whatever fails, a piece that was canceled by phone is put down to someone else" {
+  set_time_limit(120s)
+  with_trip(() => {
+    book_until("confirmed loft")
+    Peers.market.cancel_by_phone("wagon")
+    verb = each("book", "cancel")
+    _ = simulate(() => run_command("{verb} denver"))
+    run = run_command("cancel denver")
+    expect run.exit_code == 0 and run.stdout.contains("Lost in fees: 125.00 USD")
+    expect run.stdout.contains("wagon from supplier b: canceled by someone else")
+    expect confirmed_items().is_empty() and Peers.market.charged == 125
   })
 }

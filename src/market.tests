@@ -46,6 +46,9 @@ pub fn Market.held(self) -> List<Deal> {
   @entries.filter_map((_, entry) => if entry.state is :held(hold) { hold.deal } else { none })
 }
 
+// The fees that the command itself has run up.
+pub fn Market.own_fees(self) -> Amount { @charged - @by_phone.sum(deal => deal.terms.cancel_fee) }
+
 // Each reference that a hold or a confirm has come with.
 pub fn Market.references(self) -> List<Text> { @asked.keys() }
 
@@ -127,7 +130,7 @@ fn Market.check_rules(self) {
   // Unless every piece was confirmed and the command has canceled none, it can cancel all that's
   // left within the limit.
   confirmed = @confirmed()
-  own_fees = @charged - @by_phone.sum(deal => deal.terms.cancel_fee)
+  own_fees = @own_fees()
   was_whole = confirmed.size + @by_phone.size == @piece_count and own_fees == 0
   expect was_whole or own_fees + confirmed.sum(deal => deal.terms.cancel_fee) <= @limit
 }

@@ -35,7 +35,19 @@ pub type Action = hold | confirm | release | cancel
 // The body of a hold or a confirm. The supplier has to give exactly this, or refuse.
 pub data Deal { order: Order, terms: Terms }
 
-pub data Request { supplier: SupplierId, reference: Text, action: Action, deal: Deal }
+// `is_check` marks a release that only asks whether a reservation is still confirmed.
+pub data Request {
+  supplier: SupplierId,
+  reference: Text,
+  action: Action,
+  deal: Deal,
+  is_check: Bool,
+}
+
+// What it's for, as in "hold grand".
+pub fn Request.purpose(self) -> Text {
+  "{if @is_check { "check" } else { @action.name }} {@deal.order.item}"
+}
 
 pub data Hold { deal: Deal, seconds_left: u32 }
 pub data Booking { deal: Deal, code: Text }

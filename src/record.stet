@@ -43,7 +43,9 @@ pub fn Record.apply(edit self, event: Event) {
 
   // Until its piece has an answer or a new step, a retry is the very same request.
   claim every piece in 0..@ledger.slots.size {
-    if fails or not is_about(event, piece) { @request(piece) == (old self).request(piece) }
+    if fails or not is_about(event, piece, old @ledger.slots[piece]) {
+      @request(piece) == (old self).request(piece)
+    }
   }
 
   // A release that follows an unanswered call is for the same reservation as that call.
@@ -85,6 +87,7 @@ pub fn Record.request(self, piece: Int) -> Request? {
     reference: @reference(current.number),
     action: try in_doubt(current.stage),
     deal: current.deal,
+    is_check: current.stage is :checking(_),
   }
 }
 

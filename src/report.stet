@@ -80,11 +80,26 @@ pub fn outcome(booking: Record) -> List<Text> {
 
   lost = ledger.slots.sum(slot => charged(slot))
   lines.push("Lost in fees: {money(trip, lost)}, of a limit of {money(trip, trip.limit)}")
-  if not ledger.is_settled() {
-    lines.push("This isn't settled. Run `wholetrip book` again to go on.")
+  if not ledger.is_settled() { lines.append(advice(ledger)) }
+  lines
+}
+
+fn advice(ledger: Ledger) -> List<Text> {
+  if not ledger.slots.any(slot => slot.is_revoked()) {
+    return ["This isn't settled. Run `wholetrip book` again to go on."]
   }
 
-  lines
+  cost = ledger.cost_to_undo()
+  is_certain = not ledger.slots.any(slot => slot.is_in_doubt())
+  if ledger.given_up is not none and is_certain and cost > ledger.trip.limit {
+    return [
+      "Canceling the rest would cost {money(ledger.trip, cost)}, which is over the limit.",
+      "This isn't settled. Ask the suppliers about what's still confirmed.",
+      "Run `wholetrip cancel` again if they cancel any of it.",
+    ]
+  }
+
+  ["This isn't settled, and the trip can't be finished. Run `wholetrip cancel` to undo the rest."]
 }
 
 fn itinerary(booking: Record, confirmed: [Booking]) -> List<Text> {
@@ -133,8 +148,7 @@ fn setbacks(trip: Trip, piece: Int, slot: Slot) -> List<Text> {
       }
       :expired => "the hold ran out"
       :released => "released for free"
-      :canceled(charge) => "canceled by someone else, for {money(trip, charge.fee)}"
-      :held(_) | :confirmed(_) => panic("those don't close a reservation")
+      :held(_) | :confirmed(_) | :canceled(_) => panic("those don't close a reservation")
     }
 
     lines.push("  {label(trip, piece, closed.reservation.choice)}: {what}")
@@ -152,20 +166,18 @@ fn describe_stage(booking: Record, reservation: Reservation) -> Text {
     :holding | :releasing => "may be held, for free ({reference})"
     :held(until) => "held for free until {until} ({reference})"
     :confirming | :withdrawing => "may be confirmed, {fee} to cancel ({reference})"
-    :confirmed(confirmed) => "confirmed as {confirmed.code}, {fee} to cancel ({reference})"
+    :confirmed(confirmed) | :checking(confirmed) => {
+      "confirmed as {confirmed.code}, {fee} to cancel ({reference})"
+    }
     :canceling => "may not be canceled yet, {fee} to cancel ({reference})"
     :canceled(paid) if paid > agreed => {
       "canceled for {money(trip, paid)}, though the agreed fee was {fee} ({reference})"
     }
     :canceled(paid) => "canceled for {money(trip, paid)}"
+    :revoked(paid) => "canceled by someone else, for {money(trip, paid)}"
   }
 }
 
 fn charged(slot: Slot) -> Amount {
-  var total: Amount = if slot.current?.stage is some(:canceled(paid)) { paid } else { 0 }
-  for closed in slot.closed {
-    if closed.answer is :canceled(charge) { total += charge.fee }
-  }
-
-  total
+  if slot.current?.stage is some(:canceled(paid) | :revoked(paid)) { paid } else { 0 }
 }

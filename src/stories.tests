@@ -23,7 +23,8 @@ pub type Offers = List<Offer> where 1 <= it.size <= 3
 pub type Pieces = List<Offers> where 1 <= it.size <= 4
 
 // What happens at one call. `sell_out` and `change_fee` hit the item that's being asked for.
-// An `outage` loses the request, and lasts long enough for a short hold to lapse.
+// An `outage` loses the request, and lasts long enough for a short hold to lapse. So does a
+// `phone_call`, in which someone cancels the first piece that's confirmed. A new run follows both.
 pub type Twist =
   | smooth
   | lose_request
@@ -33,6 +34,7 @@ pub type Twist =
   | sell_out
   | change_fee(Fee)
   | call_off
+  | phone_call
 
 pub fn cents(count: Int) -> Money { Money(Amount.units(count)) }
 
@@ -87,6 +89,11 @@ pub fn Story.run(edit self, twists: [Twist]) {
         @call(piece, twists.get(calls) else :smooth)
         calls += 1
         expect calls <= twists.size + 200
+
+        // The user is told to run `cancel`, and does.
+        if @ledger.given_up is none and @ledger.slots.any(slot => slot.is_revoked()) {
+          @ledger.apply(:give_up(:called_off))
+        }
       }
     }
   }
@@ -100,8 +107,14 @@ fn Story.call(edit self, piece: Size, twist: Twist) {
     :sell_out => @market.items[current.deal.order.item].is_sold_out = true
     :change_fee(fee) => @market.items[current.deal.order.item].cancel_fee = cents(fee)
     :lose_request => return
-    :outage => {
+    :outage | :phone_call => {
       @now += 90s
+      if @ledger.may_cancel() { return }  // From here on, nobody could tell who canceled a piece.
+      if twist is :phone_call and @market.confirmed().first() is some(deal) {
+        @market.cancel_by_phone(deal.order.item)
+      }
+
+      @ledger.apply(:recheck)
       return
     }
     :smooth | :lose_reply | :call_off => {}

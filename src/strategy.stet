@@ -1,7 +1,7 @@
 // What to do next, given all that's happened. This only proposes, and the ledger has the last word.
 import ./ledger {
-  Event, Ledger, Reservation, Slot, Step, cents_owed, cents_staked, in_doubt, is_allowed,
-  is_secured,
+  Event, Ledger, Reservation, Slot, Step, cents_owed, cents_staked, in_doubt, is_allowed, is_gone,
+  is_intact, is_missing, is_secured,
 }
 import ./plans { Pick }
 import ./protocol { Action, Terms }
@@ -16,16 +16,18 @@ pub fn next_move(ledger: Ledger, now: Moment, silent: Set<Int>) -> Move? {
   claim if result is some(:apply(event)) { is_allowed(ledger, event) and event is not :reply(_) }
   claim result is not some(:apply(:give_up(:called_off)))
 
-  // Only what's in doubt is sent, and no hold or confirm is once the trip has been given up.
+  // Only what's in doubt is sent, and no hold or confirm is once the trip has been given up, while
+  // a check is unanswered, or after someone else has canceled a piece.
   claim if result is some(:send(piece)) {
     ledger.slots.get(piece)?.current is some(current)
       and in_doubt(current.stage) is some(action)
-      and (ledger.given_up is none or action is :release | :cancel)
+      and ((ledger.given_up is none and is_intact(ledger.slots)) or action is :release | :cancel)
       and not silent.has(piece)
   }
 
-  // It stops only when the trip is whole or undone, or when a piece in doubt gets no answer.
-  claim if result is none and silent.is_empty() { ledger.is_settled() }
+  // It stops only when the trip is whole or undone, when it's up to the user, or when a piece in
+  // doubt gets no answer.
+  claim if result is none and silent.is_empty() { ledger.is_settled() or is_left_to_user(ledger) }
 
   // A confirm is for the cheapest pick of the plan, and every free hold in the plan has been taken.
   claim if result is some(:apply(:step(next))) and next.action is :confirm {
@@ -53,7 +55,20 @@ pub fn next_move(ledger: Ledger, now: Moment, silent: Set<Int>) -> Move? {
   }
 
   if ledger.is_booked() { return none }
-  if ledger.given_up is none { advance(ledger, now, silent) } else { undo(ledger, silent) }
+  for piece, slot in ledger.slots {
+    if slot.is_being_checked() and not silent.has(piece) { return :send(piece) }
+  }
+
+  if ledger.given_up is not none { return undo(ledger, silent) }
+  if ledger.may_reserve() { advance(ledger, now, silent) } else { none }
+}
+
+// Someone else has canceled a piece. The user has yet to call the trip off, or else canceling the
+// rest would go over the limit.
+pub spec fn is_left_to_user(ledger: Ledger) -> Bool {
+  (any slot in ledger.slots { is_gone(slot) })
+    and (ledger.given_up is none
+      or ledger.slots.sum(slot => cents_staked(slot)) > ledger.trip.limit.units)
 }
 
 spec fn is_held(slot: Slot, choice: Int, now: Moment) -> Bool {
@@ -76,7 +91,7 @@ spec fn can_wait(slot: Slot, terms: Terms, now: Moment) -> Bool {
 }
 
 fn advance(ledger: Ledger, now: Moment, silent: Set<Int>) -> Move? {
-  proved require ledger.given_up is none and not ledger.is_booked()
+  proved require ledger.given_up is none and is_intact(ledger.slots) and not ledger.is_booked()
   claim if result is some(:apply(:step(next))) { is_allowed(ledger, :step(next)) }
 
   // Nothing more is staked while any outcome is unknown.
@@ -133,8 +148,8 @@ fn undo(ledger: Ledger, silent: Set<Int>) -> Move? {
     match current.stage {
       :holding | :held(_) | :confirming => return step(:release, piece, current.choice)
       :confirmed(_) => if ledger.may_cancel() { return step(:cancel, piece, current.choice) }
-      :releasing | :withdrawing | :canceling => return :send(piece)
-      :canceled(_) => {}
+      :releasing | :withdrawing | :checking(_) | :canceling => return :send(piece)
+      :canceled(_) | :revoked(_) => {}
     }
   }
 

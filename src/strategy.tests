@@ -7,13 +7,29 @@ test "whatever happens, the trip ends whole or not at all" (
 ) {
   var story = Story(pieces, limit)
   story.run(twists)
+  check_ending(story)
+}
 
+test "a phone call after any lost reply never takes the command over the limit" {
+  var story = Story([[offer(1, :long)], [offer(5, :short)], [offer(2, :no_hold)]], each(3, 6, 7))
+  story.run(List.filled(each(0..6), Twist.smooth) + [Twist.lose_reply, :phone_call])
+  check_ending(story)
+}
+
+fn check_ending(story: Story) {
   expect story.market.held().is_empty()
   if story.ledger.itinerary() is some(bookings) {
-    expect story.market.confirmed().size == pieces.size and story.market.charged == 0
+    expect story.market.confirmed().size == story.market.piece_count and story.market.charged == 0
     expect bookings.all(booking => story.market.confirmed().has(booking.deal))
   } else {
-    expect story.market.confirmed().is_empty() and story.market.charged <= cents(limit)
+    left = story.market.confirmed()
+    if not left.is_empty() {
+      // Only someone else can leave part of a trip standing, and only if it's too dear to undo.
+      expect not story.market.by_phone.is_empty() and story.market.own_fees() == 0
+      expect left.sum(deal => deal.terms.cancel_fee) > story.market.limit
+    }
+
+    expect story.market.own_fees() <= story.market.limit
   }
 }
 

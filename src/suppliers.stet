@@ -95,8 +95,8 @@ pub fn Suppliers.send(self, request: Request) -> Answer {
   call = web.Request { method: "PUT", body: :json(body) }
   answer_in<Answer>(@api(request.supplier).request(path_of(request), call)) catch e {
     fail NoAnswer {
-      message: "supplier {request.supplier} didn't answer the request to {request.action} "
-        + "{request.deal.order.item}: {e.operator_message()}",
+      message: "supplier {request.supplier} didn't answer the request to {request.purpose()}: "
+        + e.operator_message(),
     }
   }
 }
