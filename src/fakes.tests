@@ -3,6 +3,7 @@ import json
 import server/scenarios { FakeResponse, PeerRequest, Peers }
 import ./market { Item, Market }
 import ./protocol { Action, Deal, Order }
+import ./trip { Money }
 
 fn denver_items() -> Map<Text, Item> {
   Map.of_pairs([
@@ -23,6 +24,9 @@ pub shared type FakeSuppliers {
 
   // A confirm for this item is lost on its way.
   pub unreachable: Text? = none,
+
+  // Just before each hold of the grand, its price changes to the next of these.
+  pub grand_prices: List<Money> = [],
 }
 
 pub FakeSuppliers is Peers {
@@ -54,6 +58,10 @@ fn FakeSuppliers.act(
   deal = json.try_decode<Deal>(request.body)
   if deal is some(asked) {
     expect @market.items[asked.order.item].supplier == request.peer
+    if action is :hold and asked.order.item == "grand" and not @grand_prices.is_empty() {
+      @market.items["grand"].price = @grand_prices.remove(0)
+    }
+
     if action is :confirm and @unreachable == asked.order.item { return FakeResponse { status: 0 } }
   }
 

@@ -682,3 +682,35 @@ test "whatever fails, a piece that was canceled by phone is put down to someone 
     expect confirmed_items().is_empty() and Peers.market.charged == 125
   })
 }
+
+// ## Prices that change
+
+test "a price that rises by more than 10%, in one step or two, makes way for the alternative" {
+  with_trip(() => {
+    Peers.grand_prices = match each(0..3) {
+      0 => [114_000]
+      1 => [1254.01]
+      else => [1200, 1300]
+    }
+
+    changes = Peers.grand_prices.map(price => {
+      "  hotel: grand from supplier a: changed to {price.text().with_commas()} USD, "
+        + "380.00 USD to cancel\n"
+    })
+
+    run = run_command("book denver")
+    expect run.exit_code == 0 and confirmed_items() == ["inn", "loft", "wagon"]
+    expect not Peers.market.history.has("held grand")
+    expect run.stdout.ends_with("Total price: 1,420.00 USD\nAlong the way:\n" + changes.join(""))
+  })
+}
+
+test "a rise of exactly 10% is accepted, and so is any fall" {
+  with_trip(() => {
+    has_risen = each(true, false)
+    Peers.grand_prices = if has_risen { [1254] } else { [0] }
+    run = run_command("book denver")
+    expect run.exit_code == 0 and confirmed_items() == ["grand", "loft", "wagon"]
+    expect run.stdout.contains("Total price: {if has_risen { "1,864.00" } else { "610.00" }} USD")
+  })
+}
