@@ -9,6 +9,7 @@ import ./strategy { next_move }
 import ./trip { Amount, Choice, Choices, DraftPiece, Money }
 
 pub type Fee = Int where 0 <= it <= 5
+pub type Price = Int where 95 <= it <= 125  // Every item is quoted at 100.
 pub type Limit = Int where 0 <= it <= 15
 
 pub table HoldPeriod | seconds: u32 {
@@ -22,7 +23,7 @@ pub data Offer { fee: Fee, hold: HoldPeriod, stock: Stock }
 pub type Offers = List<Offer> where 1 <= it.size <= 3
 pub type Pieces = List<Offers> where 1 <= it.size <= 4
 
-// What happens at one call. `sell_out` and `change_fee` hit the item that's being asked for.
+// What happens at one call. `sell_out` and the changes hit the item that's being asked for.
 // An `outage` loses the request, and lasts long enough for a short hold to lapse. So does a
 // `phone_call`, in which someone cancels the first piece that's confirmed. A new run follows both.
 pub type Twist =
@@ -33,6 +34,7 @@ pub type Twist =
   | outage
   | sell_out
   | change_fee(Fee)
+  | change_price(Price)
   | call_off
   | phone_call
 
@@ -106,6 +108,7 @@ fn Story.call(edit self, piece: Size, twist: Twist) {
     :stall => @now += 90s
     :sell_out => @market.items[current.deal.order.item].is_sold_out = true
     :change_fee(fee) => @market.items[current.deal.order.item].cancel_fee = cents(fee)
+    :change_price(price) => @market.items[current.deal.order.item].price = cents(price * 100)
     :lose_request => return
     :outage | :phone_call => {
       @now += 90s

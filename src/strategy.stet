@@ -25,6 +25,14 @@ pub fn next_move(ledger: Ledger, now: Moment, silent: Set<Int>) -> Move? {
       and not silent.has(piece)
   }
 
+  // No hold or confirm is sent, even as a repeat, at more than 10% above the choice's first quote.
+  claim if result is some(:send(piece)) and ledger.slots[piece].current is some(current) {
+    if in_doubt(current.stage) is some(:hold | :confirm) {
+      ledger.slots[piece].quotes.get(current.choice) is some(:available(quoted))
+        and current.deal.terms.price.units * 100 <= quoted.price.units * 110
+    }
+  }
+
   // It stops only when the trip is whole or undone, when it's up to the user, or when a piece in
   // doubt gets no answer.
   claim if result is none and silent.is_empty() { ledger.is_settled() or is_left_to_user(ledger) }
