@@ -1,8 +1,9 @@
 # Notes
 
 ## Open questions
-- **Is there a limit on price?** The spec gives none, so a price is accepted as quoted, even if the
-  supplier changes it during the booking. A rise from 1,140 to 114,000 is booked without asking.
+- **What if an unfinished older record has a piece that's already confirmed at too high a price?** It
+  stays, and `book` goes on with the rest, since undoing it costs a fee. You can run `cancel` instead.
+  Such a piece is released if it's only held, or if its confirm hadn't gone through.
 - **May a supplier's token, or the query in its address, change during a booking?** Taken as yes, so
   that a secret can be replaced. But if the new one is for another account, that account doesn't know
   the references: `cancel` says "released for free" of a piece that's still confirmed, and `book`
@@ -20,6 +21,7 @@
 5. Nothing is booked twice or forgotten, even if the command is killed, or run twice at once.
 6. Free holds are taken before anything is confirmed, and what costs most to cancel is confirmed last.
 7. A trip never becomes booked with a piece that its supplier has said is canceled.
+8. Nothing is held or confirmed at more than 10% above its first quote.
 
 ## Other rules
 - Every choice is quoted before anything is reserved, so an alternative that gets no quote stops the
@@ -39,6 +41,8 @@
 - Alternatives are also tried if the first choice is declined, or if its terms change and no longer
   fit the limit. An alternative that doesn't fit the limit is skipped, or released if it was held.
   Where the limit can't give every piece its preference, the one listed first gets its way.
+- A choice whose price has risen by more than 10% since the booking began, in however many steps,
+  is unavailable, as if it were sold out. Exactly 10% is accepted, and so is any fall.
 - A call is tried up to five times, for 10 s each. If its outcome is still unknown, the booking
   stops there: nothing more is confirmed, and nothing is canceled unless you run `cancel`.
 - A hold or a confirmation that isn't exactly what was asked for counts as an unknown outcome.

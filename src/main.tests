@@ -5,7 +5,7 @@ import server/scenarios {
   checkpoint, peer_address, run_command, set_peer, set_peer_behavior, write_file,
 }
 import ./fakes { FakeSuppliers }
-import ./samples { denver_json }
+import ./samples { denver_json, overpriced_record }
 
 with scenarios
 with Peers = FakeSuppliers {}
@@ -199,7 +199,7 @@ test "an alternative is booked when the first choice sells out" {
     run = run_command("book denver")
     expect run.exit_code == 0
     expect run.stdout.contains("workshop: boardroom from supplier a (alternative 1), confirmation")
-    expect run.stdout.ends_with("at no cost:\n  workshop: loft from supplier b: sold out\n")
+    expect run.stdout.ends_with("Along the way:\n  workshop: loft from supplier b: sold out\n")
   })
 }
 
@@ -712,5 +712,29 @@ test "a rise of exactly 10% is accepted, and so is any fall" {
     run = run_command("book denver")
     expect run.exit_code == 0 and confirmed_items() == ["grand", "loft", "wagon"]
     expect run.stdout.contains("Total price: {if has_risen { "1,864.00" } else { "610.00" }} USD")
+  })
+}
+
+test "an older record with a larger rise still opens" {
+  with_trip(() => {
+    write_file("denver/record.json", overpriced_record)
+    expect run_command("status denver") == CommandResult {
+      stdout: """
+        The trip is booked.
+          hotel: grand from supplier a, confirmation C-grand
+            2 rooms from 2027-05-10 to 2027-05-13, for Ana, Ben
+            114,000.00 USD, 380.00 USD to cancel
+          car: wagon from supplier b, confirmation C-wagon
+            a car from 2027-05-10 to 2027-05-13, for Ana
+            210.00 USD, 25.00 USD to cancel
+          workshop: loft from supplier b, confirmation C-loft
+            a meeting space on 2027-05-11, for Ana, Ben
+            400.00 USD, 100.00 USD to cancel
+        Total price: 114,610.00 USD
+        Along the way:
+          hotel: grand from supplier a: changed to 114,000.00 USD, 380.00 USD to cancel
+
+        """,
+    }
   })
 }

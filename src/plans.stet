@@ -11,6 +11,8 @@ import ./trip { Amount }
 const tries_with_hold = 3
 const max_tries = 5
 
+const max_rise_percent = 10
+
 pub data Pick { piece: Size, choice: Size, terms: Terms, wants_hold: Bool }
 
 // `picks` are in the order of confirming. `peak` is the most that can be lost on the way.
@@ -91,7 +93,7 @@ fn candidates(piece: Size, slot: Slot) -> List<Pick> {
   for choice, quote in slot.quotes {
     terms = slot.offer(choice) else continue
     tries = slot.closed.count(closed => closed.reservation.choice == choice)
-    if tries >= max_tries { continue }
+    if tries >= max_tries or is_overpriced(slot, choice, terms) { continue }
 
     wants_hold = terms.free_hold_seconds > 0 and tries < tries_with_hold
     found.push(Pick { piece, choice, terms, wants_hold })
@@ -99,4 +101,13 @@ fn candidates(piece: Size, slot: Slot) -> List<Pick> {
   }
 
   found
+}
+
+// The price has risen too far since the choice was quoted at the start of the booking. The ledger
+// can't refuse that itself, since an older record may have any rise, and has to open.
+pub fn is_overpriced(slot: Slot, choice: Int, terms: Terms) -> Bool {
+  claim result == not is_fair_price(slot, choice, terms)
+
+  some(:available(quoted)) = slot.quotes.get(choice) else return true
+  (terms.price.units - quoted.price.units) * 100 > quoted.price.units * max_rise_percent
 }

@@ -8,15 +8,22 @@ pub spec fn covers(picks: [Pick], slots: [Slot]) -> Bool {
     and every piece, slot in slots { is_secured(slot) or picks.any(pick => pick.piece == piece) }
 }
 
-// The pick is on offer, and it's to be held if that's free, unless holding it has failed three
-// times.
+// The pick is on offer at a fair price, and it's to be held if that's free, unless holding it has
+// failed three times.
 pub spec fn is_candidate(pick: Pick, slot: Slot) -> Bool {
   tries = tries_of(slot, pick.choice)
   pick.choice < slot.quotes.size
     and slot.offer(pick.choice) == pick.terms
+    and is_fair_price(slot, pick.choice, pick.terms)
     and tries < 5
     and pick.wants_hold == (pick.terms.free_hold_seconds > 0 and tries < 3)
     and (pick.choice == 0 or not has_first_choice(slot))
+}
+
+// It's at most 10% above the choice's first quote.
+pub spec fn is_fair_price(slot: Slot, choice: Int, terms: Terms) -> Bool {
+  slot.quotes.get(choice) is some(:available(quoted))
+    and terms.price.units * 100 <= quoted.price.units * 110
 }
 
 // The first choice can still be had as it was quoted.
@@ -27,7 +34,11 @@ spec fn has_first_choice(slot: Slot) -> Bool {
 }
 
 spec fn has_no_choice(slot: Slot) -> Bool {
-  every choice in 0..slot.quotes.size { slot.offer(choice) is none or tries_of(slot, choice) >= 5 }
+  every choice in 0..slot.quotes.size {
+    if slot.offer(choice) is some(terms) and is_fair_price(slot, choice, terms) {
+      tries_of(slot, choice) >= 5
+    }
+  }
 }
 
 spec fn tries_of(slot: Slot, choice: Int) -> Int {

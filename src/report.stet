@@ -117,7 +117,7 @@ fn itinerary(booking: Record, confirmed: [Booking]) -> List<Text> {
   }
 
   lines.push("Total price: {money(trip, confirmed.sum(each => each.deal.terms.price))}")
-  if not passed.is_empty() { lines.push("Along the way, at no cost:") }
+  if not passed.is_empty() { lines.push("Along the way:") }
   lines + passed
 }
 

@@ -4,6 +4,10 @@ import ./trip { Draft, Trip }
 
 pub const denver_json: [u8] = embed "../demo/denver/trip.json"
 
+// Records of that trip, from before the program limited prices or noted the accounts.
+pub const stalled_record: [u8] = embed "../test/old_records/stalled.json"
+pub const overpriced_record: [u8] = embed "../test/old_records/overpriced.json"
+
 pub fn denver_draft() -> Draft {
   json.decode_strict<Draft>(denver_json) catch e { panic("the sample can't be read: {e}") }
 }

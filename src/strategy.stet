@@ -28,8 +28,7 @@ pub fn next_move(ledger: Ledger, now: Moment, silent: Set<Int>) -> Move? {
   // No hold or confirm is sent, even as a repeat, at more than 10% above the choice's first quote.
   claim if result is some(:send(piece)) and ledger.slots[piece].current is some(current) {
     if in_doubt(current.stage) is some(:hold | :confirm) {
-      ledger.slots[piece].quotes.get(current.choice) is some(:available(quoted))
-        and current.deal.terms.price.units * 100 <= quoted.price.units * 110
+      plans.is_fair_price(ledger.slots[piece], current.choice, current.deal.terms)
     }
   }
 
@@ -114,6 +113,14 @@ fn advance(ledger: Ledger, now: Moment, silent: Set<Int>) -> Move? {
       return step(:release, piece, current.choice)
     }
 
+    // Nor is it repeated if an older record has it at too high a price, and the same goes for a
+    // hold.
+    if ledger.slots[piece].current is some(current)
+        and current.stage is :holding | :confirming
+        and plans.is_overpriced(ledger.slots[piece], current.choice, current.deal.terms) {
+      return step(:release, piece, current.choice)
+    }
+
     return :send(piece)
   }
 
@@ -139,7 +146,7 @@ fn advance(ledger: Ledger, now: Moment, silent: Set<Int>) -> Move? {
   step(:confirm, picks[0].piece, picks[0].choice)
 }
 
-// The hold has lapsed, or it's for an alternative that the plan no longer uses.
+// The hold has lapsed, or it's for a choice that the plan no longer uses.
 fn is_stale(held: Reservation, pick: Pick, now: Moment) -> Bool {
   held.choice != pick.choice or has_lapsed(held, now)
 }

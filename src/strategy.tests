@@ -1,3 +1,4 @@
+import ./ledger { Reply }
 import ./stories { Fee, HoldPeriod, Limit, Offer, Pieces, Stock, Story, Twist, cents }
 
 test "whatever happens, the trip ends whole or not at all" (
@@ -101,4 +102,24 @@ test "a held alternative is swapped for a safer one if that saves the trip" {
   story.run([])
   expect story.market.history
     == ["held 0.1", "refused 1.0", "released 0.1", "held 0.2", "confirmed 0.2", "confirmed 1.1"]
+}
+
+test "what an older record has asked for at too high a price is released, and never repeated" {
+  var story = Story([[offer(1, :long), offer(1, :long)]], 0)
+  story.market.items["0.0"].price = 111
+
+  // The first hold is refused for its price, and the last request never arrives.
+  actions: List<Action> = [:hold, :hold, :confirm]
+  (asked, answered) = each((2, 1), (2, 2), (3, 2))
+  for at, action in actions[..asked] {
+    story.ledger.apply(:step(Step { action, piece: 0, choice: 0 }))
+    if at >= answered { break }
+    current = copy story.ledger.slots[0].current else panic("it's been asked for")
+    answer = story.market.act("{current.number}", action, current.deal, Moment.epoch())
+    story.ledger.apply(:reply(Reply { piece: 0, answer, at: Moment.epoch() }))
+  }
+
+  story.run([])
+  history = story.market.history.filter(line => line != "released 0.0")
+  expect history[answered..] == ["held 0.1", "confirmed 0.1"] and story.market.held().is_empty()
 }
