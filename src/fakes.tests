@@ -18,6 +18,7 @@ fn denver_items() -> Map<Text, Item> {
 
 pub shared type FakeSuppliers {
   pub market: Market = Market(denver_items(), 200, 3),
+  pub token_b: Text = "token-b",
 
   // While this is the latest line of the market's history, calls are carried out but get no reply.
   pub mute: Text? = none,
@@ -31,7 +32,8 @@ pub shared type FakeSuppliers {
 
 pub FakeSuppliers is Peers {
   fn respond(edit self, request: PeerRequest) -> FakeResponse {
-    expect request.header("authorization") == "Bearer token-{request.peer}"
+    token = if request.peer == "b" { @token_b[..] } else { "token-a" }
+    expect request.header("authorization") == "Bearer {token}"
     match request.route {
       ["POST", "quotes"] => @quote(request)
       ["PUT", "reservations", reference, action] => {

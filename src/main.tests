@@ -738,3 +738,24 @@ test "an older record with a larger rise still opens" {
     }
   })
 }
+
+// ## Other accounts
+
+fn has_called(since: Checkpoint) -> Bool {
+  not (since.outgoing_calls("PUT").is_empty() and since.outgoing_calls("POST").is_empty())
+}
+
+test "cancel refuses a new token, unless it's told that the account is the same" {
+  with_trip(() => {
+    book_until("confirmed wagon")
+    Peers.token_b = "token-new"
+    since = checkpoint()
+    expect run_command("SUPPLIER_B_TOKEN=token-new cancel denver").exit_code == 2
+    expect not has_called(since)
+
+    run = run_command("SUPPLIER_B_TOKEN=token-new cancel denver --same-account")
+    expect run.exit_code == 0 and run.stdout.contains("Lost in fees: 25.00 USD")
+    expect Peers.market.history.last() == "canceled wagon"
+    expect read_file("denver/record.json") is some(saved) and not saved.contains("token-")
+  })
+}
