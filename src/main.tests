@@ -759,3 +759,42 @@ test "cancel refuses a new token, unless it's told that the account is the same"
     expect read_file("denver/record.json") is some(saved) and not saved.contains("token-")
   })
 }
+
+test "whichever token or query changes, an unsettled booking is left just as it was" {
+  set_time_limit(120s)
+  with_trip(() => {
+    (supplier, other) = each(("a", "b"), ("b", "a"))
+    prefix = "SUPPLIER_{supplier.upper_ascii()}"
+    address = "{prefix}_URL={peer_address(supplier)}/"
+    (before, after) = match each(0..4) {
+      0 => (address, "{prefix}_TOKEN=token-new")
+      1 => (address, "{address}?key=token-new")
+      2 => ("{address}?key=token-old", "{address}?key=token-new")
+      else => ("{address}?key=token-old", address)
+    }
+
+    Peers.mute = "confirmed loft"
+    expect run_command("{before} book denver").exit_code == 3
+    if each(false, true) {
+      expect run_without("b", "{before} cancel denver").exit_code == 3
+    }
+
+    Peers.mute = none
+
+    saved = read_file("denver/record.json") else panic("the booking has begun")
+    since = checkpoint()
+    for verb in ["book", "cancel"] {
+      run = run_command("{after} {verb} denver")
+      expect run.exit_code == 2 and run.stdout == "" and run.stderr.contains("--same-account")
+      expect run.stderr.contains("supplier {supplier}")
+        and not run.stderr.contains("supplier {other}")
+      expect not (run.stderr + saved).contains("token-")
+    }
+
+    expect not has_called(since) and read_file("denver/record.json") == saved
+
+    // The settings that it began with still work, and once it's settled any will do.
+    settled = run_command("{before} cancel denver")
+    expect settled.exit_code == 0 and run_command("{after} cancel denver") == settled
+  })
+}
