@@ -4,10 +4,8 @@
 - **What if an unfinished older record has a piece that's already confirmed at too high a price?** It
   stays, and `book` goes on with the rest, since undoing it costs a fee. You can run `cancel` instead.
   Such a piece is released if it's only held, or if its confirm hadn't gone through.
-- **May a supplier's token, or the query in its address, change during a booking?** Taken as yes, so
-  that a secret can be replaced. But if the new one is for another account, that account doesn't know
-  the references: `cancel` says "released for free" of a piece that's still confirmed, and `book`
-  books it again. Saving a hash of both would stop that, and would stop a replaced secret too.
+- **Should `--same-account` be remembered?** Taken as no, since the ticket compares with the start of
+  the booking. So each later run of an unsettled booking needs the option again.
 - **Should `plan` mention a booking that has begun?** It doesn't read record.json. So it may say that
   the trip can't be booked and "Nothing was reserved or lost" while pieces are confirmed.
 
@@ -22,6 +20,7 @@
 6. Free holds are taken before anything is confirmed, and what costs most to cancel is confirmed last.
 7. A trip never becomes booked with a piece that its supplier has said is canceled.
 8. Nothing is held or confirmed at more than 10% above its first quote.
+9. No token or query can be read in record.json, or in any message.
 
 ## Other rules
 - Every choice is quoted before anything is reserved, so an alternative that gets no quote stops the
@@ -59,5 +58,6 @@
 - If canceling the rest would then go over the limit, `cancel` calls the trip off but cancels nothing,
   and exits with 3. It's undone by a later run, once the suppliers have canceled enough of it.
 - `book` refuses to go on if trip.json has changed, and `book` and `cancel` both do if the suppliers'
-  addresses have, apart from their queries.
+  addresses have. On an unsettled booking both also refuse a changed token or query, with exit code 2,
+  unless they're given `--same-account`. A record from before that check goes on without it.
 - An amount has at most two decimal places, and is at most 10,000,000,000.

@@ -3,4 +3,5 @@ stet 55 sha384:26ddffcae810c9e652173bd82c143449b901fbec22662ef3d37be99e9c436ea6b
 // All that this program may access. If its code needs more, stet check says what to add.
 limits src/main.stet
   may edit args
-  may connect to $SUPPLIER_A_URL with SUPPLIER_A_TOKEN, $SUPPLIER_B_URL with SUPPLIER_B_TOKEN
+  may connect to $SUPPLIER_A_URL, $SUPPLIER_B_URL
+  only src/suppliers may use settings.secret, settings.Secret.expose, web.header_from_secret

@@ -16,7 +16,7 @@ import ./record { Record, Start }
 import ./report
 import ./strategy
 import ./suppliers { NoAnswer, Suppliers, UnknownItem }
-import ./trip { Draft, Trip, is_as_drafted }
+import ./trip { Draft, SupplierId, Trip, is_as_drafted }
 
 // Every hold, confirm, release and cancel is one that a ledger has accepted, and that has just been
 // saved as in doubt. Quotes are the only other calls.
@@ -75,10 +75,14 @@ data Options { command: Command }
 Options is cli.Cli { command as "COMMAND" }
 
 type Command =
-  | plan(folder: cli.File)    // show what would be booked, and reserve nothing
-  | book(folder: cli.File)    // book FOLDER/trip.json, or go on with an unfinished booking
-  | cancel(folder: cli.File)  // call off an unfinished booking
+  | plan(folder: cli.File)  // show what would be booked, and reserve nothing
+  | book(folder: cli.File, Resuming)  // book FOLDER/trip.json, or go on with an unfinished booking
+  | cancel(folder: cli.File, Resuming)  // call off an unfinished booking
   | status(folder: cli.File)  // show how a booking stands, without calling the suppliers
+
+data Resuming {
+  same_account: Bool,  // go on though a supplier's token, or the query in its address, was replaced
+}
 
 // A mistake in what the user gave. No supplier has been asked to reserve anything in this run.
 data BadInput { message: Text }
@@ -137,7 +141,7 @@ fn plan_trip(folder: Path) -> Exit {
   :done
 }
 
-fn book_trip(folder: Path) -> Exit {
+fn book_trip(folder: Path, resuming: Resuming) -> Exit {
   // Whether it's new or goes on from an earlier run, the booking is for what trip.json says now.
   claim before record.save(saved, _) {
     last read_draft(_) returned draft and is_as_drafted(saved.ledger.trip, draft)
@@ -155,7 +159,7 @@ fn book_trip(folder: Path) -> Exit {
       fail BadInput { message: "trip.json has changed since the booking in record.json began" }
     }
 
-    return finish(resumed(earlier, suppliers), folder, suppliers)
+    return finish(resumed(earlier, suppliers, resuming), folder, suppliers)
   }
 
   // A trip that's refused here leaves no record, so the user can edit it and try again.
@@ -167,9 +171,11 @@ fn book_trip(folder: Path) -> Exit {
     return :refused
   }
 
+  id = "{uuid.v4(Random.bytes(16))}"
   start = Start {
-    id: "{uuid.v4(Random.bytes(16))}",
+    id,
     addresses: suppliers.addresses(),
+    fingerprints: suppliers.fingerprints(id),
     draft,
     quotes,
   }
@@ -178,14 +184,14 @@ fn book_trip(folder: Path) -> Exit {
 }
 
 // If the last confirm turns out to have gone through, the trip is whole, and it stays booked.
-fn cancel_trip(folder: Path) -> Exit {
+fn cancel_trip(folder: Path, resuming: Resuming) -> Exit {
   claim before Suppliers.send(_, request) { request.action is :release | :cancel }
   claim before record.load(_) { io.lock returned _ }
 
   _lock = lock(folder)
   earlier = load_begun(folder)
   suppliers = connect()
-  var progress = resumed(earlier, suppliers)
+  var progress = resumed(earlier, suppliers, resuming)
   if progress.ledger.given_up is none and not progress.ledger.is_booked() {
     progress.apply(:give_up(:called_off)) catch _ { never }
     record.save(progress, folder) catch e {
@@ -215,11 +221,12 @@ fn lock(folder: Path) -> io.Lock {
 
 // Makes an earlier run's record ready to go on from. Its confirmed pieces have to be checked,
 // unless they're about to be canceled anyway.
-fn resumed(take earlier: Record, suppliers: Suppliers) -> Record {
+fn resumed(take earlier: Record, suppliers: Suppliers, resuming: Resuming) -> Record {
   var progress = earlier
   if progress.ledger.is_settled() { return progress }
 
   check_addresses(progress, suppliers)
+  if not resuming.same_account { check_accounts(progress, suppliers) }
   if not progress.ledger.may_cancel() and progress.ledger.slots.any(slot => slot.is_confirmed()) {
     progress.apply(:recheck) catch _ { never }
   }
@@ -232,6 +239,20 @@ fn check_addresses(progress: Record, suppliers: Suppliers) {
   if suppliers.addresses() != progress.start.addresses {
     addresses = progress.start.addresses.join(" and ")
     fail BadInput { message: "this booking began with the suppliers at {addresses}" }
+  }
+}
+
+// Nor would another account, which would say that a confirmed piece was released for free.
+fn check_accounts(progress: Record, suppliers: Suppliers) {
+  began_with = progress.start.fingerprints else return
+  now = suppliers.fingerprints(progress.start.id)
+  changed = SupplierId.all.filter(supplier => began_with.get(Int(supplier)) != now[Int(supplier)])
+  if changed.is_empty() { return }
+
+  names = changed.map(supplier => "supplier {supplier}").join(" and ")
+  fail BadInput {
+    message: "for {names}, the token or the address's query has changed since this booking began. "
+      + "If it's still the same account, run this again with --same-account.",
   }
 }
 
@@ -270,8 +291,8 @@ fn complain(exit: Exit, message: Str) -> Exit {
 fn run(command: Command) -> Exit {
   match command {
     :plan(folder) => plan_trip(folder.path())
-    :book(folder) => book_trip(folder.path())
-    :cancel(folder) => cancel_trip(folder.path())
+    :book(folder, resuming) => book_trip(folder.path(), resuming)
+    :cancel(folder, resuming) => cancel_trip(folder.path(), resuming)
     :status(folder) => show(load_begun(folder.path()))
   }
 }

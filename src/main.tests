@@ -798,3 +798,33 @@ test "whichever token or query changes, an unsettled booking is left just as it 
     expect settled.exit_code == 0 and run_command("{after} cancel denver") == settled
   })
 }
+
+test "--same-account is for one run, and doesn't excuse another address" {
+  with_trip(() => {
+    book_until("confirmed wagon")
+    since = checkpoint()
+    moved = run_command("SUPPLIER_B_URL={peer_address("a")} book --same-account denver")
+    expect moved.exit_code == 2 and moved.stderr.contains("began with the suppliers at")
+    expect not has_called(since)
+
+    Peers.token_b = "token-new"
+    Peers.unreachable = "grand"
+    expect run_command("SUPPLIER_B_TOKEN=token-new book --same-account denver").exit_code == 3
+    Peers.unreachable = none
+    expect run_command("SUPPLIER_B_TOKEN=token-new book denver").exit_code == 2
+    expect run_command("SUPPLIER_B_TOKEN=token-new book --same-account denver").exit_code == 0
+  })
+}
+
+test "an older record goes on with any token" {
+  with_trip(() => {
+    book_until("confirmed wagon")
+    saved = read_file("denver/record.json") else panic("the booking has begun")
+    (head, some(rest)) = saved.cut_text(`"fingerprints"`) else panic("a new record has them")
+    (_, some(tail)) = rest.cut_text("],") else panic("they're a list")
+    write_file("denver/record.json", head + tail)
+
+    Peers.token_b = "token-new"
+    expect run_command("SUPPLIER_B_TOKEN=token-new {each("book", "cancel")} denver").exit_code == 0
+  })
+}

@@ -7,8 +7,15 @@ import ./protocol { Quote, Request, is_order_for }
 import ./trip { Draft, Trip, is_as_drafted }
 
 // What's fixed when a booking begins. `id` keeps its references apart from every other trip's, and
-// `addresses` are those of the suppliers that were asked.
-pub data Start { id: Text, addresses: List<Text>, draft: Draft, quotes: List<List<Quote>> }
+// `addresses` are those of the suppliers that were asked. `fingerprints` stand for the accounts
+// there, and an older record has none.
+pub data Start {
+  id: Text,
+  addresses: List<Text>,
+  fingerprints: List<Text>? = none,
+  draft: Draft,
+  quotes: List<List<Quote>>,
+}
 
 data Saved { start: Start, events: List<Event> }
 

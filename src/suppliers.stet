@@ -1,12 +1,18 @@
 // The calls to the two suppliers.
+import codec
 import error
 import json
+import settings
+import sha256
 import tasks
 import web
 import ./protocol { Answer, Order, Quote, Request, order_for }
 import ./trip { SupplierId, Trip }
 
-pub type Suppliers { a: web.Client, b: web.Client }
+pub type Suppliers { a: Account, b: Account }
+
+// `digest` is a hash of the token and the address's query, which say whose account it is.
+type Account { api: web.Client, digest: [u8; 32] }
 
 // A call got no answer that can be used. The supplier may have acted on it all the same.
 pub data NoAnswer { message: Text }
@@ -16,21 +22,37 @@ pub data UnknownItem { supplier: SupplierId, item: Text }
 
 pub fn Suppliers.from_env() -> Suppliers {
   Suppliers {
-    a: with_retries(web.from_env(url: "SUPPLIER_A_URL", bearer: "SUPPLIER_A_TOKEN")),
-    b: with_retries(web.from_env(url: "SUPPLIER_B_URL", bearer: "SUPPLIER_B_TOKEN")),
+    a: read_account("SUPPLIER_A_URL", "SUPPLIER_A_TOKEN"),
+    b: read_account("SUPPLIER_B_URL", "SUPPLIER_B_TOKEN"),
   }
 }
 
-// Every call of the API is safe to repeat, even after a 500.
-fn with_retries(take api: web.Client) -> web.Client {
+fn read_account(url_name: Literal, token_name: Literal) -> Account {
+  url = settings.url(url_name) else fail settings.invalid(url_name, "it isn't set")
+  hidden = settings.secret(token_name) else fail settings.invalid(token_name, "it isn't set")
+  token = hidden.expose()
+  if token.starts_with(" ") or token.lower_ascii().starts_with("bearer ") {
+    fail settings.invalid(token_name, "set it to just the token, with no scheme or space before it")
+  }
+
+  auth = web.header_from_secret("authorization", "Bearer {token}", url) catch e {
+    fail settings.invalid(token_name, e.reason)
+  }
+
+  query = url.cut('?').1 else ""
+
+  // Every call of the API is safe to repeat, even after a 500.
   retry = web.Retry { max_attempts: 5, first_delay: 500ms, statuses: [429, 500, 502, 503, 504] }
-  web.Client { ..api, timeout: 10s, retry }
+  Account {
+    api: web.Client { site: web.site(url), auth, timeout: 10s, retry },
+    digest: sha256.sha256("{token}\n{query}"),
+  }
 }
 
 fn Suppliers.api(self, supplier: SupplierId) -> read web.Client {
   match supplier {
-    :a => @a
-    :b => @b
+    :a => @a.api
+    :b => @b.api
   }
 }
 
@@ -75,7 +97,7 @@ pub fn Suppliers.send(self, request: Request) -> Answer {
   claim web.Client.request.calls.size <= 1
   claim never uses network except [web.Client.request]
   claim before web.Client.request(api, _, call) {
-    identical(api, if request.supplier is :a { @a } else { @b })
+    identical(api, if request.supplier is :a { @a.api } else { @b.api })
       and call.method == "PUT"
       and if request.action is :hold | :confirm {
         call.body is :json(sent) and json.spells(sent.bytes, request.deal)
@@ -118,4 +140,10 @@ pub fn Suppliers.addresses(self) -> List<Text> {
     address = @api(supplier).site.address_of("/.") else panic("that's a valid path")
     copy address.cut('?').0
   })
+}
+
+// For each supplier, a text that changes with its token or its query, and shows neither. The
+// booking's id is mixed in, so that two records can't be compared.
+pub fn Suppliers.fingerprints(self, booking_id: Str) -> List<Text> {
+  [@a.digest, @b.digest].map(digest => codec.hex(sha256.hmac_bytes(digest, booking_id)))
 }
