@@ -5,7 +5,7 @@ import server/scenarios {
   checkpoint, peer_address, run_command, set_peer, set_peer_behavior, write_file,
 }
 import ./fakes { FakeSuppliers }
-import ./samples { denver_json, overpriced_record }
+import ./samples { denver_json, overpriced_record, stalled_record }
 
 with scenarios
 with Peers = FakeSuppliers {}
@@ -826,5 +826,29 @@ test "an older record goes on with any token" {
 
     Peers.token_b = "token-new"
     expect run_command("SUPPLIER_B_TOKEN=token-new {each("book", "cancel")} denver").exit_code == 0
+  })
+}
+
+// ## Planning after a booking has begun
+
+test "plan doesn't say that nothing was reserved while the wagon is confirmed" {
+  with_trip(() => {
+    write_file("denver/record.json", stalled_record)
+    for item in ["wagon", "van"] { Peers.market.items[item].is_sold_out = true }
+    run = run_command("plan denver")
+    expect run.stdout == "" and run.exit_code == 2 and run.stderr.contains("`wholetrip status`")
+
+    expect run_command("status denver") == CommandResult {
+      exit_code: 3,
+      stdout: """
+        The trip isn't booked yet.
+          hotel: grand from supplier a: held for free until 2027-01-06T14:59:26.481866Z (reference b0143f7f-b424-490e-9b9e-2be9af5a5ca5-0)
+          car: wagon from supplier b: confirmed as C-wagon, 25.00 USD to cancel (reference b0143f7f-b424-490e-9b9e-2be9af5a5ca5-2)
+          workshop: loft from supplier b: may be confirmed, 100.00 USD to cancel (reference b0143f7f-b424-490e-9b9e-2be9af5a5ca5-6)
+        Lost in fees: 0.00 USD, of a limit of 200.00 USD
+        This isn't settled. Run `wholetrip book` again to go on.
+
+        """,
+    }
   })
 }
