@@ -66,6 +66,12 @@ claim before report.outcome(shown) {
   }
 }
 
+// Nobody is shown a plan, or told that nothing was reserved, unless there's no record of a booking.
+claim before report.plan(_, _) { last io.exists(_) returned false }
+claim before report.refusal(_, _) {
+  (last io.exists(_) returned false) or last record.load(_) returned none
+}
+
 claim never uses network except [Suppliers.quote_all, Suppliers.send]
 claim never uses files except [files.read, io.lock, record.save]
 
