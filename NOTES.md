@@ -6,8 +6,6 @@
   Such a piece is released if it's only held, or if its confirm hadn't gone through.
 - **Should `--same-account` be remembered?** Taken as no, since the ticket compares with the start of
   the booking. So each later run of an unsettled booking needs the option again.
-- **Should `plan` mention a booking that has begun?** It doesn't read record.json. So it may say that
-  the trip can't be booked and "Nothing was reserved or lost" while pieces are confirmed.
 
 ## Rules that must always hold
 1. The cancellation fees that I could lose never exceed my limit, and nor do those that the command
@@ -60,4 +58,6 @@
 - `book` refuses to go on if trip.json has changed, and `book` and `cancel` both do if the suppliers'
   addresses have. On an unsettled booking both also refuse a changed token or query, with exit code 2,
   unless they're given `--same-account`. A record from before that check goes on without it.
+- If there's a record.json, whatever it holds, `plan` only says to run `status`, and exits with 2.
+  That comes before it reads trip.json or the suppliers' settings.
 - An amount has at most two decimal places, and is at most 10,000,000,000.

@@ -68,6 +68,7 @@ claim before report.outcome(shown) {
 
 // Nobody is shown a plan, or told that nothing was reserved, unless there's no record of a booking.
 claim before report.plan(_, _) { last io.exists(_) returned false }
+
 claim before report.refusal(_, _) {
   (last io.exists(_) returned false) or last record.load(_) returned none
 }
@@ -134,6 +135,11 @@ fn plan_trip(folder: Path) -> Exit {
   claim Suppliers.send never called and record.save never called
   claim before plans.plan(ledger) {
     last read_draft(_) returned draft and is_as_drafted(ledger.trip, draft)
+  }
+
+  has_begun = io.exists("{folder}/record.json") catch e { fail BadInput { message: "{e}" } }
+  if has_begun {
+    fail BadInput { message: "a booking has begun, so run `wholetrip status` to see how it stands" }
   }
 
   trip = check_draft(read_draft(folder))

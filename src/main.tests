@@ -852,3 +852,13 @@ test "plan doesn't say that nothing was reserved while the wagon is confirmed" {
     }
   })
 }
+
+test "plan refuses any record.json, before it reads the suppliers' settings" {
+  with_trip(() => {
+    write_file("denver/record.json", each(stalled_record, "\{\"start\":", ""))
+    expect run_command("SUPPLIER_A_URL= SUPPLIER_B_TOKEN= plan denver") == CommandResult {
+      exit_code: 2,
+      stderr: "wholetrip: a booking has begun, so run `wholetrip status` to see how it stands\n",
+    }
+  })
+}
