@@ -17,11 +17,11 @@ running = None
 
 
 class Supplier(suppliers.Supplier):
-    kills_at = None  # It kills the program after acting on this, and before replying.
+    kills_at = None  # It kills the program, before replying, once this many pieces are confirmed.
 
     def act(self, reference, action, deal):
         state = super().act(reference, action, deal)
-        if action == self.kills_at:
+        if len(states("confirmed")) == self.kills_at:
             self.kills_at = None
             running.kill()
         return state
@@ -68,7 +68,7 @@ denver = json.loads((demo / "denver/trip.json").read_text())
 
 begin("killed", denver)
 assert "Fees at risk: 125.00 USD" in run("plan killed", 0)
-b.kills_at = "confirm"
+b.kills_at = 1
 run("book killed", -9)
 assert "wagon from supplier b: may be confirmed" in run("status killed", 3)
 run("book killed", 0)
@@ -97,3 +97,18 @@ started = time.monotonic()
 assert run("book tour", 0).count("200 rooms from") == 50
 assert confirmed_items() == ["inn"] * 50 + ["loft"] * 50 + ["wagon"] * 50
 print(f"150 pieces for 200 travelers took {time.monotonic() - started:.1f} s")
+
+# The same tour is killed with one piece to go, and then someone cancels a car.
+begin("spoiled", tour)
+started = time.monotonic()
+assert "150. hotel" in run("plan spoiled", 0)
+a.kills_at = 149
+run("book spoiled", -9)
+assert run("plan spoiled", 2) == ""
+wagon = next(ref for ref, state in b.reservations.items() if state.get("code", "").endswith("wagon"))
+b.act(wagon, "cancel", {})
+assert run("book spoiled", 3).count("canceled by someone else, for 25.00 USD") == 1
+assert len(states("confirmed")) == 148
+assert "Lost in fees: 24,870.00 USD" in run("cancel spoiled", 0)
+assert not states("confirmed") and not states("held")
+print(f"Killing, checking and undoing them took {time.monotonic() - started:.1f} s")
