@@ -816,6 +816,33 @@ test "--same-account is for one run, and doesn't excuse another address" {
   })
 }
 
+test "no message shows a token or a query, even if a supplier sends them back" {
+  with_trip(() => {
+    address = "SUPPLIER_B_URL={peer_address("b")}/?key=token-x"
+    has_begun = each(false, true)
+    if has_begun {
+      Peers.mute = "confirmed loft"
+      expect run_command("{address} book denver").exit_code == 3
+    }
+
+    echo = `{"status":"token-b","error":"token-b isn't good for /?key=token-x"}`
+    set_peer_behavior(
+      "b",
+      each(
+        Behavior { response: :down },
+        Behavior { response: :status(401), body: echo },
+        Behavior { response: :status(500), body: echo },
+        Behavior { body: echo },
+      ),
+    )
+
+    run = run_command("{address} {if has_begun { "cancel" } else { "book" }} denver")
+    expect run.exit_code == 3 and run.stderr.contains("supplier b")
+    saved = read_file("denver/record.json") else ""
+    expect not (run.stdout + run.stderr + saved).contains("token-")
+  })
+}
+
 test "an older record goes on with any token" {
   with_trip(() => {
     book_until("confirmed wagon")
