@@ -24,7 +24,7 @@ A trip is a folder with a trip.json. The booking's progress is saved beside it, 
 
 | Command | What it does |
 |-|-|
-| `plan FOLDER` | Shows the quotes it would take, their order and the fees at risk. Reserves nothing. |
+| `plan FOLDER` | Before a booking begins, shows the quotes it would take, their order and the fees at risk. Reserves nothing. |
 | `book FOLDER` | Books the trip. After a crash or an outage, run it again, and it goes on from there. |
 | `cancel FOLDER` | Calls off an unfinished booking. It never cancels a whole trip. |
 | `status FOLDER` | Shows what the record says, without calling the suppliers. |
@@ -34,7 +34,11 @@ A trip is a folder with a trip.json. The booking's progress is saved beside it, 
 | 0 | The trip is booked. For `plan`, it can be, and for `cancel`, it's undone. |
 | 1 | It can't be booked, or it fell through and is undone. For `cancel`, it's whole and stays booked. |
 | 2 | Something's wrong with the arguments, the settings or the files, or another run is under way. |
-| 3 | It isn't settled, since a supplier didn't answer or the record can't be saved. Run it again. |
+| 3 | It isn't settled, since a supplier didn't answer or the record can't be saved, so run it again. Or someone else has canceled a piece, and the report says what to do. |
+
+An unsettled booking goes on only with the accounts that it began with. If a supplier's token, or the
+query in its address, has been replaced but is for the same account, give `book` or `cancel` the
+option `--same-account`.
 
 Keep record.json until the trip is settled, since it's all that stops a second booking. To try again
 after a trip has fallen through, move it away.
@@ -51,16 +55,24 @@ after a trip has fallen through, move it away.
 
 ## What's proved, and what's tested
 The command keeps each request and answer in a ledger, and the proofs go by that. All of it relies
-on the suppliers keeping to their API, on every run reaching the same accounts there, and on nobody
-else canceling a confirmed piece.
+on the suppliers keeping to their API, and on every run reaching the same accounts there. A piece
+that someone else cancels is noticed only when a later run goes on with the booking. So it's missed
+if that happens during the run that makes the trip whole, or afterwards.
 
 ### Proved
 - **It's your trip.** The limit, currency, travelers, dates and choices that `book` works with are
   those that it read from trip.json, even when it goes on from an earlier run.
 - **The fees at risk never exceed your limit,** however the unanswered confirms turn out, unless they
-  make the trip whole. Nor do the agreed fees of all that it cancels. Each request is checked against
-  the limit before it's sent, and no answer can take it over. The limit doesn't cover a supplier that
-  charges more than it agreed, or a piece that someone else cancels.
+  confirm the last piece. The agreed fees of all that it cancels never do, even then: it cancels
+  nothing unless all that's left fits the limit. Each request is checked against the limit before
+  it's sent, and no answer can take it over. The limit doesn't cover a supplier that charges more
+  than it agreed, or a piece that someone else cancels.
+- **A canceled piece is never part of a booked trip.** Once the ledger has its supplier's word that a
+  piece is canceled, the trip can't become whole. While it still could, a run takes no piece as
+  confirmed on an earlier run's word, and has to hear that from the supplier again. It asks by a
+  release, and sends no hold or confirm while a check is unanswered, or after finding a piece canceled.
+- **No hold or confirm is sent at more than 10% above that choice's first quote,** even as a repeat.
+  A record from before that rule may already have a dearer piece confirmed, and that one stays.
 - **Every night of a booked trip has exactly one room for each traveler,** going by the confirmations
   that the suppliers sent back. There's none outside their stay, or for anyone else.
 - **A piece has one reservation at a time.** No alternative can take its place until the supplier has
@@ -75,10 +87,13 @@ else canceling a confirmed piece.
   choice that can be had as quoted stays in the plan, unless it has been tried five times. A later run
   doesn't repeat an unanswered confirm while another piece's hold is known to have lapsed.
 - **The ledger accepts every step that the command decides on.** A booking that stops without a failed
-  call or save to report is either whole or undone.
+  call or save to report is either whole or undone, unless someone else has canceled a piece. Then
+  it may be waiting for `cancel`, or cost more than the limit to undo.
 - Nothing is canceled until the trip has been given up and can't be whole, so a whole trip is never
   undone. `cancel` sends no hold or confirm, and `plan` only asks for quotes. No report says that
   you called a trip off until that has been saved.
+- A plan, or a refusal that says nothing was reserved, is shown only after looking for a record and
+  finding none.
 - No hold, confirm, release or cancel is sent until the ledger that accepted it has been saved. A new
   booking begins only if record.json is missing, and never because it can't be read.
 
@@ -94,6 +109,8 @@ again, and puts each of its events through the ledger's rules.
 - That each quote is filed under the right choice, that the most preferred alternatives that fit are
   picked, and that a trip is given up as over the limit only when none fit. That's only for pieces
   whose first choice can't be had as quoted, since the others' alternatives aren't considered.
-- That a booking goes on only at the suppliers' addresses where it began.
+- That a booking goes on only at the suppliers' addresses where it began, and with the same tokens
+  and queries unless you give `--same-account`; and that neither shows in record.json or a message.
+- That records from earlier versions still open.
 - The order among equal fees and among holds, and reading the clock to see whether a hold has lapsed.
 - The names of files, settings, URLs and JSON fields; the exit codes; and the reports' words and totals.
