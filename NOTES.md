@@ -1,16 +1,20 @@
 # Notes
 
 ## Open questions
-- **What if an unfinished older record has a piece that's already confirmed at too high a price?** It
-  stays, and `book` goes on with the rest, since undoing it costs a fee. You can run `cancel` instead.
-  Such a piece is released if it's only held, or if its confirm hadn't gone through.
-- **Should `--same-account` be remembered?** Taken as no, since the ticket compares with the start of
-  the booking. So each later run of an unsettled booking needs the option again.
+- **What if someone cancels a new piece after all of them were confirmed, but before the old ones are
+  canceled?** The old ones are left standing, so that nobody loses both rooms. They can't become part
+  of the trip again, since a cancel may already be on its way. `change` and `cancel` exit with 3, and
+  the next `change` replaces or drops the lost piece, and then cancels them for the fees accepted before.
+- **Does a kept piece that someone else cancels stop a change?** Taken as yes, as it would stop `book`,
+  so you run `cancel` and then `change` again. But if the new pieces are all confirmed, the change is
+  finished, and the trip then waits for another.
 
 ## Rules that must always hold
 1. The cancellation fees that I could lose never exceed my limit, and nor do those that the command
    itself runs up. The last piece's fee isn't at risk, since confirming it makes the trip whole.
-2. Every night of a confirmed trip has exactly one room for each traveler.
+   Each change has the limit to itself, and the fees that I accept are outside it.
+2. Every night of a trip that's shown as booked has exactly one confirmed room for each traveler,
+   counting every reservation that it ever made.
 3. An alternative is never booked while the outcome of an earlier choice is unknown.
 4. I get the whole trip or none of it, and I'm told what was canceled and what that cost. If the
    command can't finish, it says so, and doesn't guess.
@@ -18,7 +22,11 @@
 6. Free holds are taken before anything is confirmed, and what costs most to cancel is confirmed last.
 7. A trip never becomes booked with a piece that its supplier has said is canceled.
 8. Nothing is held or confirmed at more than 10% above its first quote.
-9. No token or query can be read in record.json, or in any message.
+9. No token or query can be read in record.json, or in any message. Each goes only to its own supplier.
+10. `change` cancels no booked piece until all the new ones are confirmed.
+11. The agreed fees of the booked pieces that `change` and `cancel-all` cancel never exceed what I
+    accepted.
+12. Once `cancel-all` has begun, nothing more is booked.
 
 ## Other rules
 - Every choice is quoted before anything is reserved, so an alternative that gets no quote stops the
@@ -58,6 +66,30 @@
 - `book` refuses to go on if trip.json has changed, and `book` and `cancel` both do if the suppliers'
   addresses have. On an unsettled booking both also refuse a changed token or query, with exit code 2,
   unless they're given `--same-account`. A record from before that check goes on without it.
+  `change` and `cancel-all` check the addresses and accounts even if the trip is booked.
+- `--same-account` isn't remembered, so each later run needs it again.
+- If an unfinished older record has a piece that's confirmed at too high a price, it stays, and `book`
+  goes on. Such a piece is released if it's only held, or if its confirm hadn't gone through.
 - If there's a record.json, whatever it holds, `plan` only says to run `status`, and exits with 2.
   That comes before it reads trip.json or the suppliers' settings.
 - An amount has at most two decimal places, and is at most 10,000,000,000.
+
+### Changes
+- Pieces are matched by name. One is kept if its kind, dates and people (in any order) are the same,
+  its booked choice is still listed, and nobody has canceled it. A car or a meeting space is also kept
+  for just some of those it was first booked for, so someone who drops out can come back for free.
+- `change` first checks every booked piece. If a check gets no answer, it exits with 3, and the trip
+  stands as it was. A piece that someone else has canceled has no fee to accept, and until it's
+  replaced or dropped, `status`, `book` and `cancel` only show that, and exit with 3.
+- If anything is old or new, `--accept-fees` is needed, even for 0. Only the new pieces are quoted,
+  and the 10% is measured from that change's own quotes. A change that's refused then isn't recorded.
+- An unfinished change goes on only with the trip.json that it began with, and ignores
+  `--accept-fees`. `book` refuses it. Each later run checks the kept and the old pieces too.
+- A change that has fallen through or been called off is over. Running `change` again begins another,
+  with the whole limit, and `cancel` then says that the trip is booked.
+- `cancel-all` doesn't read trip.json. A piece whose cancel is unanswered still counts among the fees
+  to accept. Nothing is checked first, so a piece that someone else had canceled may show as its own.
+- Only `cancel-all` goes on with an unsettled `cancel-all`. `book`, `cancel` and `status` just show
+  the account, as for a trip that fell through.
+- Every itinerary and account lists each cancellation in the trip's life, and "Lost in fees" is their
+  sum. The limit is shown beside it only for the first booking.
