@@ -1,9 +1,10 @@
-// What has been asked of the suppliers for one trip, and what they've answered. A ledger changes
-// only by `apply`, which refuses any event that would break a rule of the trip.
+// What has been asked of the suppliers for one bundle, and what they've answered. A ledger changes
+// only by `apply`, which refuses any event that would break a rule of booking. Here "the trip" is
+// just the bundle's pieces.
 part ledger_fees, ledger_numbers, ledger_stages, ledger_turns
 
 import ./protocol { Action, Answer, Booking, Deal, Quote, is_order_for, order_for }
-import ./trip { Amount, Money, Trip, has_one_room_a_night }
+import ./trip { Amount, Bundle, Money }
 
 // A step is applied before it's sent, and stays in doubt until a reply to it is applied.
 pub data Step { action: Action, piece: Size, choice: Size }
@@ -123,15 +124,15 @@ fn fees_at_risk(slots: [Slot]) -> Amount {
 }
 
 pub type Ledger {
-  pub readonly trip: Trip,
+  pub readonly bundle: Bundle,
   pub readonly slots: List<Slot>,
   pub readonly given_up: Reason? = none,
   pub readonly events: List<Event> = [],
 }
-  claim @slots.size == @trip.pieces.size
-  claim every piece, slot in @slots { slot.quotes.size == @trip.pieces[piece].choices.size }
-  claim cents_at_risk(@slots) <= @trip.limit.units
-  claim every piece, slot in @slots { is_for_piece(slot, @trip, piece) }
+  claim @slots.size == @bundle.pieces.size
+  claim every piece, slot in @slots { slot.quotes.size == @bundle.pieces[piece].choices.size }
+  claim cents_at_risk(@slots) <= @bundle.limit.units
+  claim every piece, slot in @slots { is_for_piece(slot, @bundle, piece) }
   claim every piece, slot in @slots { is_numbered(slot, piece, @events) }
   claim every slot in @slots {
     every closed in slot.closed { may_close(closed.reservation.stage, closed.answer) }
@@ -141,9 +142,9 @@ pub type Ledger {
 
 // The reservation is for one of the piece's choices, on the terms that were last offered, and so is
 // the booking that the supplier sent back.
-spec fn is_for_piece(slot: Slot, trip: Trip, piece: Int) -> Bool {
+spec fn is_for_piece(slot: Slot, bundle: Bundle, piece: Int) -> Bool {
   current = slot.current else return true
-  is_order_for(current.deal.order, trip, piece, current.choice)
+  is_order_for(current.deal.order, bundle, piece, current.choice)
     and slot.offer(current.choice) == current.deal.terms
     and if current.stage is :confirmed(booking) | :checking(booking) {
       booking.deal == current.deal
@@ -152,10 +153,10 @@ spec fn is_for_piece(slot: Slot, trip: Trip, piece: Int) -> Bool {
 
 pub type Refusal = out_of_turn | over_limit | wrong_answer
 
-pub fn Ledger.new(trip: Trip, quotes: [List<Quote>]) -> Ledger {
-  require quotes.map(of_piece => of_piece.size) == trip.pieces.map(piece => piece.choices.size)
+pub fn Ledger.new(bundle: Bundle, quotes: [List<Quote>]) -> Ledger {
+  require quotes.map(of_piece => of_piece.size) == bundle.pieces.map(piece => piece.choices.size)
 
-  Ledger { trip, slots: quotes.map(quotes_of_piece => Slot { quotes: quotes_of_piece }) }
+  Ledger { bundle, slots: quotes.map(quotes_of_piece => Slot { quotes: quotes_of_piece }) }
 }
 
 pub fn Ledger.is_booked(self) -> Bool {
@@ -179,9 +180,7 @@ pub fn Ledger.may_reserve(self) -> Bool {
 pub fn Ledger.itinerary(self) -> List<Booking>? {
   claim (result is not none) == is_whole(@slots)
   claim if result is some(bookings) {
-    needs = bookings.map(booking => booking.deal.order.need)
-    needs == @trip.pieces.map(piece => piece.need)
-      and every traveler in @trip.travelers { has_one_room_a_night(traveler, needs) }
+    bookings.map(booking => booking.deal.order.need) == @bundle.pieces.map(piece => piece.need)
   }
 
   var bookings = List<Booking>()
@@ -196,7 +195,7 @@ pub fn Ledger.itinerary(self) -> List<Booking>? {
 pub fn Ledger.apply(edit self, event: Event) {
   claim succeeds == is_allowed(old self, event)
   claim if fails { self == old self } else { @events == old @events + [event] }
-  claim @trip == old @trip
+  claim @bundle == old @bundle
 
   // A whole trip is never undone.
   claim if is_whole(old @slots) { fails }
@@ -270,7 +269,7 @@ pub fn Ledger.apply(edit self, event: Event) {
       var slots = copy @slots
       slots[step.piece].current = reservation
       proof risk_after_step(@slots, step, slots[step.piece])
-      if fees_at_risk(slots) > @trip.limit { fail Refusal.over_limit }
+      if fees_at_risk(slots) > @bundle.limit { fail Refusal.over_limit }
       @slots = slots
     }
     :reply(reply) => {
@@ -320,7 +319,7 @@ pub fn Ledger.may_cancel(self) -> Bool {
 
   @given_up is not none
     and @slots.any(slot => not slot.may_be_confirmed())
-    and @cost_to_undo() <= @trip.limit
+    and @cost_to_undo() <= @bundle.limit
 }
 
 // The most that our own cancellations can come to, if the whole trip is undone.
@@ -331,7 +330,7 @@ pub fn Ledger.cost_to_undo(self) -> Amount {
 }
 
 fn Ledger.new_reservation(self, slot: Slot, step: Step) -> Reservation? {
-  if step.choice >= @trip.pieces[step.piece].choices.size { return none }
+  if step.choice >= @bundle.pieces[step.piece].choices.size { return none }
   terms = try slot.offer(step.choice)
   stage: Stage = match step.action {
     :hold if terms.free_hold_seconds > 0 => :holding
@@ -339,7 +338,7 @@ fn Ledger.new_reservation(self, slot: Slot, step: Step) -> Reservation? {
     else => return none
   }
 
-  deal = Deal { order: order_for(@trip, step.piece, step.choice), terms }
+  deal = Deal { order: order_for(@bundle, step.piece, step.choice), terms }
   Reservation { number: @events.size, choice: step.choice, deal, stage }
 }
 

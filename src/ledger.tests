@@ -11,7 +11,7 @@ fn quote(cancel_fee: Money, free_hold_seconds: u32) -> Quote {
 
 // The limit is 200.
 fn denver() -> Ledger {
-  Ledger(checked(denver_draft()), [
+  Ledger(checked(denver_draft()).bundle(), [
     [quote(380, 900), quote(135, 120)],
     [quote(25, 120), :sold_out],
     [quote(100, 0), quote(176, 0)],

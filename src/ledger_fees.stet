@@ -44,7 +44,7 @@ pub spec fn cents_at_risk(slots: [Slot]) -> Int {
 pub proof fn any_outcome_is_within_limit(ledger: Ledger, went_through: [Size]) {
   claim ledger.slots.all(slot => ends_confirmed(slot, went_through))
     or ledger.slots.sum(slot => cents_to_undo(slot, is_among(slot, went_through)))
-      <= ledger.trip.limit.units
+      <= ledger.bundle.limit.units
 }
 
 spec fn is_among(slot: Slot, numbers: [Size]) -> Bool {
@@ -58,7 +58,7 @@ spec fn ends_confirmed(slot: Slot, went_through: [Size]) -> Bool {
 
 // However a trip has come apart, the agreed fees of all that we've canceled are within the limit.
 pub proof fn losses_are_within_limit(ledger: Ledger) {
-  claim ledger.slots.sum(slot => cents_lost(slot)) <= ledger.trip.limit.units
+  claim ledger.slots.sum(slot => cents_lost(slot)) <= ledger.bundle.limit.units
 }
 
 spec fn cents_lost(slot: Slot) -> Int {

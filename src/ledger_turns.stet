@@ -38,7 +38,7 @@ spec fn is_step_allowed(ledger: Ledger, step: Step) -> Bool {
       current.stage is :confirmed(_)
         and ledger.given_up is not none
         and cannot_be_whole(ledger.slots)
-        and ledger.slots.sum(each => cents_staked(each)) <= ledger.trip.limit.units
+        and ledger.slots.sum(each => cents_staked(each)) <= ledger.bundle.limit.units
     }
   }
 }
@@ -51,7 +51,7 @@ pub spec fn is_intact(slots: [Slot]) -> Bool {
 // The fee is the last piece's, or it fits the limit along with all that's been staked.
 spec fn may_stake(ledger: Ledger, fee: Money) -> Bool {
   ledger.slots.count(slot => is_missing(slot)) == 1
-    or ledger.slots.sum(slot => cents_staked(slot)) + fee.units <= ledger.trip.limit.units
+    or ledger.slots.sum(slot => cents_staked(slot)) + fee.units <= ledger.bundle.limit.units
 }
 
 pub spec fn cannot_be_whole(slots: [Slot]) -> Bool {

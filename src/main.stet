@@ -16,7 +16,7 @@ import ./record { Record, Start }
 import ./report
 import ./strategy
 import ./suppliers { NoAnswer, Suppliers, UnknownItem }
-import ./trip { Draft, SupplierId, Trip, is_as_drafted }
+import ./trip { Draft, SupplierId, Trip, is_all_of }
 
 // Every hold, confirm, release and cancel is one that a ledger has accepted, and that has just been
 // saved as in doubt. Quotes are the only other calls.
@@ -134,7 +134,7 @@ fn connect() -> Suppliers {
 fn plan_trip(folder: Path) -> Exit {
   claim Suppliers.send never called and record.save never called
   claim before plans.plan(ledger) {
-    last read_draft(_) returned draft and is_as_drafted(ledger.trip, draft)
+    last read_draft(_) returned draft and is_all_of(ledger.bundle, draft)
   }
 
   has_begun = io.exists("{folder}/record.json") catch e { fail BadInput { message: "{e}" } }
@@ -142,21 +142,21 @@ fn plan_trip(folder: Path) -> Exit {
     fail BadInput { message: "a booking has begun, so run `wholetrip status` to see how it stands" }
   }
 
-  trip = check_draft(read_draft(folder))
-  quotes = connect().quote_all(trip)
-  planned = plans.plan(Ledger(trip, quotes)) catch reason {
-    print(report.refusal(trip, reason))
+  bundle = check_draft(read_draft(folder)).bundle()
+  quotes = connect().quote_all(bundle)
+  planned = plans.plan(Ledger(bundle, quotes)) catch reason {
+    print(report.refusal(bundle, reason))
     return :refused
   }
 
-  print(report.plan(trip, planned))
+  print(report.plan(bundle, planned))
   :done
 }
 
 fn book_trip(folder: Path, resuming: Resuming) -> Exit {
   // Whether it's new or goes on from an earlier run, the booking is for what trip.json says now.
   claim before record.save(saved, _) {
-    last read_draft(_) returned draft and is_as_drafted(saved.ledger.trip, draft)
+    last read_draft(_) returned draft and is_all_of(saved.ledger.bundle, draft)
   }
 
   // A new booking begins only if there's no record of an earlier one, and none can be under way.
@@ -175,11 +175,11 @@ fn book_trip(folder: Path, resuming: Resuming) -> Exit {
   }
 
   // A trip that's refused here leaves no record, so the user can edit it and try again.
-  trip = check_draft(draft)
-  quotes = suppliers.quote_all(trip)
-  ledger = Ledger(trip, quotes)
+  bundle = check_draft(draft).bundle()
+  quotes = suppliers.quote_all(bundle)
+  ledger = Ledger(bundle, quotes)
   _ = plans.plan(ledger) catch reason {
-    print(report.refusal(trip, reason))
+    print(report.refusal(bundle, reason))
     return :refused
   }
 

@@ -34,7 +34,7 @@ pub fn plan(ledger: Ledger) -> Plan {
   claim if succeeds and result.picks.last() is some(last) {
     staked = result.picks.sum(pick => pick.terms.cancel_fee.units) - last.terms.cancel_fee.units
     result.peak.units == ledger.slots.sum(slot => cents_owed(slot)) + staked
-      and result.peak <= ledger.trip.limit
+      and result.peak <= ledger.bundle.limit
   }
 
   claim if fails Reason(reason) and reason is :no_choice_left(why) {
@@ -57,7 +57,7 @@ pub fn plan(ledger: Ledger) -> Plan {
 
   committed = ledger.slots.sum(slot => slot.certain_fee())
   fees = pieces.map(found => risk.Candidates(found.map(pick => pick.terms.cancel_fee)))
-  positions = risk.pick(fees, ledger.trip.limit - committed)
+  positions = risk.pick(fees, ledger.bundle.limit - committed)
     else fail Reason.over_limit(OverLimit { needed: committed + risk.least_peak(fees) })
 
   var picks = List.filled_by(pieces.size, at => pieces[at][positions[at]])

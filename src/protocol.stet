@@ -1,23 +1,23 @@
 // What's said to a supplier, and what it says back. SUPPLIERS.md describes the API.
 import json { Json }
-import ./trip { Money, Need, SupplierId, Trip }
+import ./trip { Bundle, Money, Need, SupplierId }
 
 // One item, for one piece of a trip.
 pub data Order { item: Text, need: Need, currency: Text }
 
 pub Order is Json
 
-pub spec fn is_order_for(order: Order, trip: Trip, piece: Int, choice: Int) -> Bool {
-  wanted = trip.pieces.get(piece) else return false
+pub spec fn is_order_for(order: Order, bundle: Bundle, piece: Int, choice: Int) -> Bool {
+  wanted = bundle.pieces.get(piece) else return false
   chosen = wanted.choices.get(choice) else return false
-  order.item == chosen.item and order.need == wanted.need and order.currency == trip.currency
+  order.item == chosen.item and order.need == wanted.need and order.currency == bundle.currency
 }
 
-pub fn order_for(trip: Trip, piece: Int, choice: Int) -> Order {
-  claim is_order_for(result, trip, piece, choice)
+pub fn order_for(bundle: Bundle, piece: Int, choice: Int) -> Order {
+  claim is_order_for(result, bundle, piece, choice)
 
-  wanted = trip.pieces[piece]
-  Order { item: wanted.choices[choice].item, need: wanted.need, currency: trip.currency }
+  wanted = bundle.pieces[piece]
+  Order { item: wanted.choices[choice].item, need: wanted.need, currency: bundle.currency }
 }
 
 // `cancel_fee` is owed only for a reservation that was confirmed. If `free_hold_seconds` is 0, the

@@ -4,7 +4,7 @@ import io
 import json { Json }
 import ./ledger { Event, Ledger, in_doubt, is_about, is_allowed }
 import ./protocol { Quote, Request, is_order_for }
-import ./trip { Draft, Trip, is_as_drafted }
+import ./trip { Draft, Trip, is_all_of }
 
 // What's fixed when a booking begins. `id` keeps its references apart from every other trip's, and
 // `addresses` are those of the suppliers that were asked. `fingerprints` stand for the accounts
@@ -26,7 +26,7 @@ pub type Record { pub readonly start: Start, pub readonly ledger: Ledger }
 
 // The ledger's rules are about the trip and the quotes that are saved, so they hold in a later run.
 spec fn belongs_to(ledger: Ledger, start: Start) -> Bool {
-  is_as_drafted(ledger.trip, start.draft) and ledger.slots.map(slot => slot.quotes) == start.quotes
+  is_all_of(ledger.bundle, start.draft) and ledger.slots.map(slot => slot.quotes) == start.quotes
 }
 
 pub data Unreadable { message: Text }
@@ -81,8 +81,8 @@ pub fn Record.request(self, piece: Int) -> Request? {
   claim if result is some(request) {
     slot = @ledger.slots[piece]
     slot.current is some(current)
-      and request.supplier == @ledger.trip.pieces[piece].choices[current.choice].supplier
-      and is_order_for(request.deal.order, @ledger.trip, piece, current.choice)
+      and request.supplier == @ledger.bundle.pieces[piece].choices[current.choice].supplier
+      and is_order_for(request.deal.order, @ledger.bundle, piece, current.choice)
       and slot.offer(current.choice) == request.deal.terms
       and request.action == in_doubt(current.stage)
       and request.reference == "{@start.id}-{current.number}"
@@ -90,7 +90,7 @@ pub fn Record.request(self, piece: Int) -> Request? {
 
   current = try (try @ledger.slots.get(piece)).current
   Request {
-    supplier: @ledger.trip.pieces[piece].choices[current.choice].supplier,
+    supplier: @ledger.bundle.pieces[piece].choices[current.choice].supplier,
     reference: @reference(current.number),
     action: try in_doubt(current.stage),
     deal: current.deal,
@@ -133,7 +133,7 @@ fn decode(source: [u8]) -> Record {
     fail damaged("its quotes don't match its choices")
   }
 
-  var ledger = Ledger(trip, start.quotes)
+  var ledger = Ledger(trip.bundle(), start.quotes)
   for at, event in saved.events {
     ledger.apply(event) catch _ { fail damaged("events[{at}] can't have happened") }
   }

@@ -7,7 +7,7 @@ import ./stories { Limit, Pieces, Story, Twist }
 fn sample() -> Record {
   quote: Quote = :available(Terms { price: 210.5, cancel_fee: 25, free_hold_seconds: 60 })
   quotes: List<List<Quote>> = [[:sold_out, quote], [quote, quote], [quote, quote]]
-  var ledger = Ledger(checked(denver_draft()), quotes)
+  var ledger = Ledger(checked(denver_draft()).bundle(), quotes)
   ledger.apply(:step(Step { action: :hold, piece: 1, choice: 0 }))
   hold = Hold { deal: ledger.slots[1].current?.deal else panic("it's asked for"), seconds_left: 9 }
   ledger.apply(:reply(Reply { piece: 1, answer: :held(hold), at: Moment.epoch() }))

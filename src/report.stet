@@ -3,34 +3,38 @@ import ./ledger { Ledger, Reason, Reservation, Slot }
 import ./plans { Pick, Plan }
 import ./protocol { Booking }
 import ./record { Record }
-import ./trip { Amount, Need, Trip }
+import ./trip { Amount, Bundle, Need }
 
-fn money(trip: Trip, amount: Amount) -> Text { "{amount.text().with_commas()} {trip.currency}" }
+fn money(bundle: Bundle, amount: Amount) -> Text {
+  "{amount.text().with_commas()} {bundle.currency}"
+}
 
-fn label(trip: Trip, piece: Int, choice: Int) -> Text {
-  wanted = trip.pieces[piece]
+fn label(bundle: Bundle, piece: Int, choice: Int) -> Text {
+  wanted = bundle.pieces[piece]
   chosen = wanted.choices[choice]
   rank = if choice == 0 { "" } else { " (alternative {choice})" }
   "{wanted.name}: {chosen.item} from supplier {chosen.supplier}{rank}"
 }
 
-pub fn plan(trip: Trip, planned: Plan) -> List<Text> {
+pub fn plan(bundle: Bundle, planned: Plan) -> List<Text> {
   var lines: List<Text> = ["After taking the free holds, it would confirm in this order:"]
   for at, pick in planned.picks {
-    lines.push("  {at + 1}. {label(trip, pick.piece, pick.choice)}")
-    lines.push("     {describe_terms(trip, pick)}")
+    lines.push("  {at + 1}. {label(bundle, pick.piece, pick.choice)}")
+    lines.push("     {describe_terms(bundle, pick)}")
   }
 
-  lines.push("Total price: {money(trip, planned.picks.sum(pick => pick.terms.price))}")
-  lines.push("Fees at risk: {money(trip, planned.peak)}, of a limit of {money(trip, trip.limit)}")
+  lines.push("Total price: {money(bundle, planned.picks.sum(pick => pick.terms.price))}")
+  lines.push(
+    "Fees at risk: {money(bundle, planned.peak)}, of a limit of {money(bundle, bundle.limit)}"
+  )
   lines
 }
 
-fn describe_terms(trip: Trip, pick: Pick) -> Text {
+fn describe_terms(bundle: Bundle, pick: Pick) -> Text {
   terms = pick.terms
   period = describe_period(terms.free_hold_seconds)
   hold = if pick.wants_hold { "free hold for {period}" } else { "no free hold" }
-  "{money(trip, terms.price)}, {money(trip, terms.cancel_fee)} to cancel, {hold}"
+  "{money(bundle, terms.price)}, {money(bundle, terms.cancel_fee)} to cancel, {hold}"
 }
 
 fn describe_period(seconds: Int) -> Text {
@@ -44,15 +48,15 @@ test describe_period {
   7200 => "2 h"
 }
 
-pub fn refusal(trip: Trip, reason: Reason) -> List<Text> {
-  ["The trip can't be booked: {describe_reason(trip, reason)}.", "Nothing was reserved or lost."]
+pub fn refusal(bundle: Bundle, reason: Reason) -> List<Text> {
+  ["The trip can't be booked: {describe_reason(bundle, reason)}.", "Nothing was reserved or lost."]
 }
 
-fn describe_reason(trip: Trip, reason: Reason) -> Text {
+fn describe_reason(bundle: Bundle, reason: Reason) -> Text {
   match reason {
-    :no_choice_left(why) => "no choice for {trip.pieces[why.piece].name} is available"
+    :no_choice_left(why) => "no choice for {bundle.pieces[why.piece].name} is available"
     :over_limit(why) => {
-      "it would put {money(trip, why.needed)} at risk, and the limit is {money(trip, trip.limit)}"
+      "it would put {money(bundle, why.needed)} at risk, and the limit is {money(bundle, bundle.limit)}"
     }
     :called_off => "you called it off"
   }
@@ -63,23 +67,23 @@ pub fn outcome(booking: Record) -> List<Text> {
   ledger = booking.ledger
   if ledger.itinerary() is some(confirmed) { return itinerary(booking, confirmed) }
 
-  trip = ledger.trip
+  bundle = ledger.bundle
   var lines = List<Text>()
   if ledger.given_up is some(reason) {
     verdict = if ledger.is_settled() { "fell through" } else { "is being undone" }
-    lines.push("The trip {verdict}: {describe_reason(trip, reason)}.")
+    lines.push("The trip {verdict}: {describe_reason(bundle, reason)}.")
   } else {
     lines.push("The trip isn't booked yet.")
   }
 
   for piece, slot in ledger.slots {
-    lines.append(setbacks(trip, piece, slot))
+    lines.append(setbacks(bundle, piece, slot))
     current = slot.current else continue
-    lines.push("  {label(trip, piece, current.choice)}: {describe_stage(booking, current)}")
+    lines.push("  {label(bundle, piece, current.choice)}: {describe_stage(booking, current)}")
   }
 
   lost = ledger.slots.sum(slot => charged(slot))
-  lines.push("Lost in fees: {money(trip, lost)}, of a limit of {money(trip, trip.limit)}")
+  lines.push("Lost in fees: {money(bundle, lost)}, of a limit of {money(bundle, bundle.limit)}")
   if not ledger.is_settled() { lines.append(advice(ledger)) }
   lines
 }
@@ -91,9 +95,9 @@ fn advice(ledger: Ledger) -> List<Text> {
 
   cost = ledger.cost_to_undo()
   is_certain = not ledger.slots.any(slot => slot.is_in_doubt())
-  if ledger.given_up is not none and is_certain and cost > ledger.trip.limit {
+  if ledger.given_up is not none and is_certain and cost > ledger.bundle.limit {
     return [
-      "Canceling the rest would cost {money(ledger.trip, cost)}, which is over the limit.",
+      "Canceling the rest would cost {money(ledger.bundle, cost)}, which is over the limit.",
       "This isn't settled. Ask the suppliers about what's still confirmed.",
       "Run `wholetrip cancel` again if they cancel any of it.",
     ]
@@ -103,20 +107,20 @@ fn advice(ledger: Ledger) -> List<Text> {
 }
 
 fn itinerary(booking: Record, confirmed: [Booking]) -> List<Text> {
-  trip = booking.ledger.trip
+  bundle = booking.ledger.bundle
   var lines: List<Text> = ["The trip is booked."], passed = List<Text>()
   for piece, slot in booking.ledger.slots {
     choice = slot.current?.choice else panic("a booked trip has each piece")
     (code, deal) = (confirmed[piece].code, confirmed[piece].deal)
-    lines.push("  {label(trip, piece, choice)}, confirmation {code}")
+    lines.push("  {label(bundle, piece, choice)}, confirmation {code}")
     lines.push("    {describe_need(deal.order.need)}")
     lines.push(
-      "    {money(trip, deal.terms.price)}, {money(trip, deal.terms.cancel_fee)} to cancel"
+      "    {money(bundle, deal.terms.price)}, {money(bundle, deal.terms.cancel_fee)} to cancel"
     )
-    passed.append(setbacks(trip, piece, slot))
+    passed.append(setbacks(bundle, piece, slot))
   }
 
-  lines.push("Total price: {money(trip, confirmed.sum(each => each.deal.terms.price))}")
+  lines.push("Total price: {money(bundle, confirmed.sum(each => each.deal.terms.price))}")
   if not passed.is_empty() { lines.push("Along the way:") }
   lines + passed
 }
@@ -133,10 +137,10 @@ fn describe_need(need: Need) -> Text {
 }
 
 // A line for each choice that was sold out at the start, and each reservation that came to nothing.
-fn setbacks(trip: Trip, piece: Int, slot: Slot) -> List<Text> {
+fn setbacks(bundle: Bundle, piece: Int, slot: Slot) -> List<Text> {
   var lines = List<Text>()
   for choice, quote in slot.quotes {
-    if quote is :sold_out { lines.push("  {label(trip, piece, choice)}: sold out") }
+    if quote is :sold_out { lines.push("  {label(bundle, piece, choice)}: sold out") }
   }
 
   for closed in slot.closed {
@@ -144,23 +148,23 @@ fn setbacks(trip: Trip, piece: Int, slot: Slot) -> List<Text> {
       :sold_out => "sold out"
       :declined => "declined by the supplier"
       :terms_changed(terms) => {
-        "changed to {money(trip, terms.price)}, {money(trip, terms.cancel_fee)} to cancel"
+        "changed to {money(bundle, terms.price)}, {money(bundle, terms.cancel_fee)} to cancel"
       }
       :expired => "the hold ran out"
       :released => "released for free"
       :held(_) | :confirmed(_) | :canceled(_) => panic("those don't close a reservation")
     }
 
-    lines.push("  {label(trip, piece, closed.reservation.choice)}: {what}")
+    lines.push("  {label(bundle, piece, closed.reservation.choice)}: {what}")
   }
 
   lines
 }
 
 fn describe_stage(booking: Record, reservation: Reservation) -> Text {
-  trip = booking.ledger.trip
+  bundle = booking.ledger.bundle
   agreed = reservation.deal.terms.cancel_fee
-  fee = money(trip, agreed)
+  fee = money(bundle, agreed)
   reference = "reference {booking.reference(reservation.number)}"
   match reservation.stage {
     :holding | :releasing => "may be held, for free ({reference})"
@@ -171,10 +175,10 @@ fn describe_stage(booking: Record, reservation: Reservation) -> Text {
     }
     :canceling => "may not be canceled yet, {fee} to cancel ({reference})"
     :canceled(paid) if paid > agreed => {
-      "canceled for {money(trip, paid)}, though the agreed fee was {fee} ({reference})"
+      "canceled for {money(bundle, paid)}, though the agreed fee was {fee} ({reference})"
     }
-    :canceled(paid) => "canceled for {money(trip, paid)}"
-    :revoked(paid) => "canceled by someone else, for {money(trip, paid)}"
+    :canceled(paid) => "canceled for {money(bundle, paid)}"
+    :revoked(paid) => "canceled by someone else, for {money(bundle, paid)}"
   }
 }
 

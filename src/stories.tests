@@ -76,7 +76,7 @@ pub fn Story.new(pieces: Pieces, limit: Limit) -> Story {
   start = Start { id: "t", addresses: [], draft, quotes }
   Story {
     start,
-    ledger: Ledger(checked(draft), quotes),
+    ledger: Ledger(checked(draft).bundle(), quotes),
     market: Market(items, cents(limit), pieces.size),
   }
 }

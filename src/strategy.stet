@@ -75,7 +75,7 @@ pub fn next_move(ledger: Ledger, now: Moment, silent: Set<Int>) -> Move? {
 pub spec fn is_left_to_user(ledger: Ledger) -> Bool {
   (any slot in ledger.slots { is_gone(slot) })
     and (ledger.given_up is none
-      or ledger.slots.sum(slot => cents_staked(slot)) > ledger.trip.limit.units)
+      or ledger.slots.sum(slot => cents_staked(slot)) > ledger.bundle.limit.units)
 }
 
 spec fn is_held(slot: Slot, choice: Int, now: Moment) -> Bool {
@@ -141,7 +141,7 @@ fn advance(ledger: Ledger, now: Moment, silent: Set<Int>) -> Move? {
   prove ledger.slots.sum(slot => cents_staked(slot)) == ledger.slots.sum(slot => cents_owed(slot))
   prove picks.size <= 1
     or ledger.slots.sum(slot => cents_owed(slot)) + picks[0].terms.cancel_fee.units
-      <= ledger.trip.limit.units
+      <= ledger.bundle.limit.units
   prove every pick in picks { can_wait(ledger.slots[pick.piece], picks[0].terms, now) }
   step(:confirm, picks[0].piece, picks[0].choice)
 }

@@ -7,7 +7,7 @@ import sha256
 import tasks
 import web
 import ./protocol { Answer, Order, Quote, Request, order_for }
-import ./trip { SupplierId, Trip }
+import ./trip { Bundle, SupplierId }
 
 pub type Suppliers { a: Account, b: Account }
 
@@ -58,17 +58,17 @@ fn Suppliers.api(self, supplier: SupplierId) -> read web.Client {
 
 // Returns a quote for each choice of each piece. The alternatives are quoted too, so that a
 // misspelled one is found before any money is at risk.
-pub fn Suppliers.quote_all(self, trip: Trip) -> List<List<Quote>> {
+pub fn Suppliers.quote_all(self, bundle: Bundle) -> List<List<Quote>> {
   // Asking for quotes reserves nothing.
   claim never uses network except [web.Client.request]
   claim before web.Client.request(_, path, call) {
     call.method == "POST" and path.as_str() == "/quotes"
   }
 
-  tasks.map_index(trip.pieces.size, max_tasks: 4, piece => {
+  tasks.map_index(bundle.pieces.size, max_tasks: 4, piece => {
     var quotes = List<Quote>()
-    for at, choice in trip.pieces[piece].choices {
-      quotes.push(@quote(choice.supplier, order_for(trip, piece, at)))
+    for at, choice in bundle.pieces[piece].choices {
+      quotes.push(@quote(choice.supplier, order_for(bundle, piece, at)))
     }
 
     quotes

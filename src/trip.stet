@@ -43,6 +43,9 @@ pub data Need { kind: Kind, from: Date, to: Date, travelers: List<Text> }
 
 pub data Piece { name: Text, need: Need, choices: Choices }
 
+// Pieces that are booked together, all or none. They're a whole trip, or what a change adds to one.
+pub data Bundle { currency: Text, limit: Money, pieces: List<Piece> }
+
 pub type Trip {
   pub readonly currency: Text,
   pub readonly limit: Money,
@@ -59,6 +62,10 @@ pub type Trip {
   }
   claim @pieces.size > 0
 
+pub fn Trip.bundle(self) -> Bundle {
+  Bundle { currency: @currency, limit: @limit, pieces: @pieces }
+}
+
 spec fn are_distinct(names: [Text]) -> Bool {
   every later in 0..names.size {
     every earlier in 0..later { names[earlier] != names[later] }
@@ -67,11 +74,14 @@ spec fn are_distinct(names: [Text]) -> Bool {
 
 // The trip is just what the user wrote, with nothing added, changed or left out.
 pub spec fn is_as_drafted(trip: Trip, draft: Draft) -> Bool {
-  trip.currency == draft.currency
-    and trip.limit == draft.max_cancellation_fees
-    and trip.travelers == draft.travelers
-    and trip.pieces.size == draft.pieces.size
-    and every at, piece in trip.pieces { is_piece_as_drafted(piece, draft.pieces[at], draft) }
+  trip.travelers == draft.travelers and is_all_of(trip.bundle(), draft)
+}
+
+pub spec fn is_all_of(bundle: Bundle, draft: Draft) -> Bool {
+  bundle.currency == draft.currency
+    and bundle.limit == draft.max_cancellation_fees
+    and bundle.pieces.size == draft.pieces.size
+    and every at, piece in bundle.pieces { is_piece_as_drafted(piece, draft.pieces[at], draft) }
 }
 
 spec fn is_piece_as_drafted(piece: Piece, wanted: DraftPiece, draft: Draft) -> Bool {
