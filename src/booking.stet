@@ -1,5 +1,6 @@
-// Carries out the strategy's moves.
-import ./ledger { Reply }
+// Carries out the moves that come next.
+import ./history { Place }
+import ./moves
 import ./record { Record }
 import ./strategy
 import ./suppliers { NoAnswer, Suppliers }
@@ -8,34 +9,32 @@ import ./suppliers { NoAnswer, Suppliers }
 // answer. Returns what went wrong with those. It fails if the record can't be saved.
 pub fn drive(edit booking: Record, folder: Path, suppliers: Suppliers) -> List<Text> {
   claim if succeeds and result.is_empty() {
-    booking.ledger.is_settled() or strategy.is_left_to_user(booking.ledger)
+    booking.history.is_settled() or moves.is_left_to_user(booking.history)
   }
 
   claim if succeeds { last record.save(saved, _) returned _ and saved == booking }
   claim before Suppliers.send(_, request) {
-    if (old booking).ledger.given_up is not none { request.action is :release | :cancel }
+    if (old booking).history.given_up() is not none { request.action is :release | :cancel }
   }
 
   claim before Suppliers.send(_, request) {
-    last strategy.next_move(seen, _, _) returned some(:send(piece))
+    last moves.next(seen, _, _) returned some(:send(place))
       and last record.save(saved, _) returned _
-      and seen == saved.ledger
-      and saved.request(piece) == request
+      and seen == saved.history
+      and saved.request(place) == request
   }
 
   // Only the user can call a trip off.
-  claim if (old booking).ledger.given_up is none { booking.ledger.given_up != :called_off }
+  claim if (old booking).history.given_up() is none { booking.history.given_up() != :called_off }
 
-  var silent = Set<Int>(), problems = List<Text>()
-  while strategy.next_move(booking.ledger, Clock.now(), silent) is some(move) {
+  var silent = Set<Place>(), problems = List<Text>()
+  while moves.next(booking.history, Clock.now(), silent) is some(move) {
     invariant silent.is_empty() or not problems.is_empty()
-    invariant if (old booking).ledger.given_up is not none { booking.ledger.given_up is not none }
-    invariant if (old booking).ledger.given_up is none { booking.ledger.given_up != :called_off }
 
     match move {
-      :apply(event) => booking.apply(event) catch _ { never }
-      :send(piece) => settle(edit booking, piece, folder, suppliers) catch NoAnswer(problem) {
-        silent.add(piece)
+      :apply(event) => booking.apply(:ledger(event)) catch _ { never }
+      :send(place) => settle(edit booking, place, folder, suppliers) catch NoAnswer(problem) {
+        silent.add(place)
         problems.push(problem.message)
       }
     }
@@ -45,14 +44,14 @@ pub fn drive(edit booking: Record, folder: Path, suppliers: Suppliers) -> List<T
   problems
 }
 
-fn settle(edit booking: Record, piece: Size, folder: Path, suppliers: Suppliers) {
-  request = booking.request(piece) else panic("only a piece that's in doubt is sent")
+fn settle(edit booking: Record, place: Place, folder: Path, suppliers: Suppliers) {
+  request = booking.request(place) else panic("only a piece that's in doubt is sent")
 
   // A call that an earlier run left in doubt is saved again too, as that run may have stopped
   // before its save was durable.
   record.save(booking, folder)
   answer = suppliers.send(request)
-  booking.apply(:reply(Reply { piece, answer, at: Clock.now() })) catch _ {
+  booking.apply(place.hears(answer, Clock.now())) catch _ {
     fail NoAnswer {
       message: "supplier {request.supplier}'s answer doesn't match the request to "
         + "{request.purpose()}, so ask them about the reference {request.reference}",

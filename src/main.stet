@@ -10,59 +10,61 @@ import settings
 import system
 import uuid
 import ./booking
-import ./ledger { Ledger, cannot_be_whole, is_secured, is_whole }
+import ./entries { has_ended }
+import ./history { History, Place, reply_in }
+import ./ledger { Ledger, cannot_be_whole, is_secured }
+import ./moves
 import ./plans
 import ./record { Record, Start }
 import ./report
-import ./strategy
 import ./suppliers { NoAnswer, Suppliers, UnknownItem }
-import ./trip { Draft, SupplierId, Trip, is_all_of }
+import ./trip { Draft, SupplierId, Trip, is_all_of, is_as_drafted }
 
-// Every hold, confirm, release and cancel is one that a ledger has accepted, and that has just been
-// saved as in doubt. Quotes are the only other calls.
+// Every hold, confirm, release and cancel is one that a history has accepted, and that has just
+// been saved as in doubt. Quotes are the only other calls.
 claim before Suppliers.send(_, request) {
-  last record.save(saved, _) returned _ and any piece: Int { saved.request(piece) == request }
+  last record.save(saved, _) returned _ and any place: Place { saved.request(place) == request }
 }
 
-// The ledger hears only what a supplier has just answered to that piece's own request.
+// The history hears only what a supplier has just answered to that piece's own request.
 claim before Record.apply(progress, event) {
-  if event is :reply(reply) {
+  if reply_in(event) is some((place, heard)) {
     last Suppliers.send(_, request) returned answer
-      and answer == reply.answer
-      and progress.request(reply.piece) == request
+      and answer == heard
+      and progress.request(place) == request
   }
 }
 
 // Every step is the strategy's move for the ledger as it stands, so the order is the strategy's.
 claim before Record.apply(progress, event) {
-  if event is :step(_) {
-    last strategy.next_move(seen, _, _) returned move
-      and seen == progress.ledger
-      and move == :apply(event)
+  if event is :ledger(inner) and inner is :step(_) {
+    last moves.next(seen, _, _) returned move and seen == progress.history and move == :apply(inner)
   }
 }
 
 // So is every request, even one that an earlier run left in doubt.
 claim before Suppliers.send(_, request) {
-  last strategy.next_move(seen, _, _) returned some(:send(piece))
+  last moves.next(seen, _, _) returned some(:send(place))
     and last record.save(saved, _) returned _
-    and seen == saved.ledger
-    and saved.request(piece) == request
+    and seen == saved.history
+    and saved.request(place) == request
 }
 
 // While a trip could still become whole, a run takes no piece as confirmed on an earlier run's
 // word. So the run that makes it whole has heard from the supplier of every piece.
 claim before booking.drive(progress, _, _) {
-  (progress.ledger.given_up is not none and cannot_be_whole(progress.ledger.slots))
-    or every slot in progress.ledger.slots { not is_secured(slot) }
+  if progress.history.round is some(round) {
+    (round.ledger.given_up is not none and cannot_be_whole(round.ledger.slots))
+      or every slot in round.ledger.slots { not is_secured(slot) }
+  }
 }
 
 // Nobody is told that they've called a trip off until record.json says so. Until then, `book` would
 // go on and book it.
 claim before report.outcome(shown) {
-  if shown.ledger.given_up is some(:called_off) {
-    (any record.load(_) returned some(loaded) { loaded.ledger.given_up is not none })
-      or any record.save(saved, _) returned _ { saved.ledger.given_up is not none }
+  if shown.history.given_up() is some(:called_off) {
+    (any record.load(_) returned some(loaded) { loaded.history.given_up() is not none })
+      or any record.save(saved, _) returned _ { saved.history.given_up() is not none }
   }
 }
 
@@ -156,7 +158,7 @@ fn plan_trip(folder: Path) -> Exit {
 fn book_trip(folder: Path, resuming: Resuming) -> Exit {
   // Whether it's new or goes on from an earlier run, the booking is for what trip.json says now.
   claim before record.save(saved, _) {
-    last read_draft(_) returned draft and is_all_of(saved.ledger.bundle, draft)
+    last read_draft(_) returned draft and is_as_drafted(saved.history.trip, draft)
   }
 
   // A new booking begins only if there's no record of an earlier one, and none can be under way.
@@ -167,7 +169,7 @@ fn book_trip(folder: Path, resuming: Resuming) -> Exit {
   draft = read_draft(folder)
   suppliers = connect()
   if record.load(folder) is some(earlier) {
-    if earlier.start.draft != draft {
+    if earlier.history.draft != draft {
       fail BadInput { message: "trip.json has changed since the booking in record.json began" }
     }
 
@@ -175,10 +177,10 @@ fn book_trip(folder: Path, resuming: Resuming) -> Exit {
   }
 
   // A trip that's refused here leaves no record, so the user can edit it and try again.
-  bundle = check_draft(draft).bundle()
+  trip = check_draft(draft)
+  bundle = trip.bundle()
   quotes = suppliers.quote_all(bundle)
-  ledger = Ledger(bundle, quotes)
-  _ = plans.plan(ledger) catch reason {
+  _ = plans.plan(Ledger(bundle, quotes)) catch reason {
     print(report.refusal(bundle, reason))
     return :refused
   }
@@ -192,7 +194,7 @@ fn book_trip(folder: Path, resuming: Resuming) -> Exit {
     quotes,
   }
 
-  finish(Record(start, ledger), folder, suppliers)
+  finish(Record(start, History(draft, trip, quotes)), folder, suppliers)
 }
 
 // If the last confirm turns out to have gone through, the trip is whole, and it stays booked.
@@ -204,8 +206,8 @@ fn cancel_trip(folder: Path, resuming: Resuming) -> Exit {
   earlier = load_begun(folder)
   suppliers = connect()
   var progress = resumed(earlier, suppliers, resuming)
-  if progress.ledger.given_up is none and not progress.ledger.is_booked() {
-    progress.apply(:give_up(:called_off)) catch _ { never }
+  if progress.history.is_booking() and progress.history.given_up() is none {
+    progress.apply(:ledger(:give_up(:called_off))) catch _ { never }
     record.save(progress, folder) catch e {
       advice = "the trip isn't called off until you mend that and run `cancel` again"
       return complain(:unsettled, "can't save the record, and {advice}: {e}")
@@ -235,12 +237,14 @@ fn lock(folder: Path) -> io.Lock {
 // unless they're about to be canceled anyway.
 fn resumed(take earlier: Record, suppliers: Suppliers, resuming: Resuming) -> Record {
   var progress = earlier
-  if progress.ledger.is_settled() { return progress }
+  if progress.history.is_settled() { return progress }
 
   check_addresses(progress, suppliers)
   if not resuming.same_account { check_accounts(progress, suppliers) }
-  if not progress.ledger.may_cancel() and progress.ledger.slots.any(slot => slot.is_confirmed()) {
-    progress.apply(:recheck) catch _ { never }
+  if progress.history.round is some(round)
+      and not round.ledger.may_cancel()
+      and round.ledger.slots.any(slot => slot.is_confirmed()) {
+    progress.apply(:ledger(:recheck)) catch _ { never }
   }
 
   progress
@@ -269,7 +273,7 @@ fn check_accounts(progress: Record, suppliers: Suppliers) {
 }
 
 fn finish(take progress: Record, folder: Path, suppliers: Suppliers) -> Exit {
-  if progress.ledger.is_settled() { return show(progress) }
+  if progress.history.is_settled() { return show(progress) }
 
   problems = booking.drive(edit progress, folder, suppliers) catch e {
     print(report.outcome(progress))
@@ -281,18 +285,16 @@ fn finish(take progress: Record, folder: Path, suppliers: Suppliers) -> Exit {
 }
 
 fn show(progress: Record) -> Exit {
-  claim (result is :done) == is_whole(progress.ledger.slots)
+  claim (result is :done) == progress.history.is_booked()
 
   // A trip is said to have fallen through only if nothing is held, confirmed or in doubt.
   claim if result is :refused {
-    every slot in progress.ledger.slots {
-      slot.current?.stage is none | some(:canceled(_) | :revoked(_))
-    }
+    every entry in progress.history.entries() { has_ended(entry.slot) }
   }
 
   print(report.outcome(progress))
-  ledger = progress.ledger
-  if ledger.is_booked() { :done } else if ledger.is_settled() { :refused } else { :unsettled }
+  history = progress.history
+  if history.is_booked() { :done } else if history.is_undone() { :refused } else { :unsettled }
 }
 
 fn complain(exit: Exit, message: Str) -> Exit {

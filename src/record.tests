@@ -1,4 +1,4 @@
-import ./ledger { Reply, Step }
+import ./ledger { Step }
 import ./protocol { Hold, Terms }
 import ./samples { checked, denver_draft }
 import ./stories { Limit, Pieces, Story, Twist }
@@ -7,19 +7,19 @@ import ./stories { Limit, Pieces, Story, Twist }
 fn sample() -> Record {
   quote: Quote = :available(Terms { price: 210.5, cancel_fee: 25, free_hold_seconds: 60 })
   quotes: List<List<Quote>> = [[:sold_out, quote], [quote, quote], [quote, quote]]
-  var ledger = Ledger(checked(denver_draft()).bundle(), quotes)
-  ledger.apply(:step(Step { action: :hold, piece: 1, choice: 0 }))
-  hold = Hold { deal: ledger.slots[1].current?.deal else panic("it's asked for"), seconds_left: 9 }
-  ledger.apply(:reply(Reply { piece: 1, answer: :held(hold), at: Moment.epoch() }))
-  ledger.apply(:step(Step { action: :confirm, piece: 2, choice: 1 }))
-  ledger.apply(:give_up(:called_off))
-  Record { start: Start { id: "t", addresses: [], draft: denver_draft(), quotes }, ledger }
+  var history = History(denver_draft(), checked(denver_draft()), quotes)
+  history.apply(:ledger(:step(Step { action: :hold, piece: 1, choice: 0 })))
+  deal = history.entry(:pending(1))?.slot.current?.deal else panic("it's asked for")
+  history.apply(Place.pending(1).hears(:held(Hold { deal, seconds_left: 9 }), Moment.epoch()))
+  history.apply(:ledger(:step(Step { action: :confirm, piece: 2, choice: 1 })))
+  history.apply(:ledger(:give_up(:called_off)))
+  Record { start: Start { id: "t", addresses: [], draft: denver_draft(), quotes }, history }
 }
 
 test "a record reads back as it was" {
   loaded = decode(encode(sample()))
-  expect loaded.start == sample().start and loaded.ledger.slots == sample().ledger.slots
-  expect loaded.ledger.given_up == :called_off
+  expect loaded.start == sample().start and loaded.history == sample().history
+  expect loaded.history.given_up() == :called_off
 }
 
 test "wherever a booking stops, the next run has the same ledger and the same requests" (
@@ -28,20 +28,21 @@ test "wherever a booking stops, the next run has the same ledger and the same re
   twists: List<Twist>,
 ) {
   var story = Story(pieces, limit)
-  var progress = Record(story.start, story.ledger)
+  var progress = story.record(0)
   story.run(twists)
   for event in story.ledger.events {
-    progress.apply(event)
+    progress.apply(:ledger(event))
     loaded = decode(encode(progress))
-    expect loaded.start == progress.start and loaded.ledger.events == progress.ledger.events
-    expect loaded.ledger.slots == progress.ledger.slots
-    for piece in 0..pieces.size { expect loaded.request(piece) == progress.request(piece) }
+    expect loaded.start == progress.start and loaded.history == progress.history
+    for piece in 0..pieces.size {
+      expect loaded.request(:pending(piece)) == progress.request(:pending(piece))
+    }
   }
 }
 
 test "only a piece that's in doubt has a request" {
-  expect sample().request(0) is none and sample().request(1) is none
-  expect sample().request(2) is some(request)
+  expect sample().request(:pending(0)) is none and sample().request(:pending(1)) is none
+  expect sample().request(:pending(2)) is some(request)
     and request.supplier is :a
     and request.reference == "t-2"
     and request.action is :confirm

@@ -1,40 +1,41 @@
 // What the user is told.
-import ./ledger { Ledger, Reason, Reservation, Slot }
+import ./entries { Entry }
+import ./history { History, Round }
+import ./ledger { Ledger, Reason, Reservation }
 import ./plans { Pick, Plan }
-import ./protocol { Booking }
 import ./record { Record }
-import ./trip { Amount, Bundle, Need }
+import ./trip { Amount, Bundle, Need, Piece }
 
-fn money(bundle: Bundle, amount: Amount) -> Text {
-  "{amount.text().with_commas()} {bundle.currency}"
-}
+fn money(currency: Str, amount: Amount) -> Text { "{amount.text().with_commas()} {currency}" }
 
-fn label(bundle: Bundle, piece: Int, choice: Int) -> Text {
-  wanted = bundle.pieces[piece]
-  chosen = wanted.choices[choice]
+fn label(piece: Piece, choice: Int) -> Text {
+  chosen = piece.choices[choice]
   rank = if choice == 0 { "" } else { " (alternative {choice})" }
-  "{wanted.name}: {chosen.item} from supplier {chosen.supplier}{rank}"
+  "{piece.name}: {chosen.item} from supplier {chosen.supplier}{rank}"
 }
 
 pub fn plan(bundle: Bundle, planned: Plan) -> List<Text> {
+  currency = bundle.currency
   var lines: List<Text> = ["After taking the free holds, it would confirm in this order:"]
   for at, pick in planned.picks {
-    lines.push("  {at + 1}. {label(bundle, pick.piece, pick.choice)}")
-    lines.push("     {describe_terms(bundle, pick)}")
+    lines.push("  {at + 1}. {label(bundle.pieces[pick.piece], pick.choice)}")
+    lines.push("     {describe_terms(currency, pick)}")
   }
 
-  lines.push("Total price: {money(bundle, planned.picks.sum(pick => pick.terms.price))}")
-  lines.push(
-    "Fees at risk: {money(bundle, planned.peak)}, of a limit of {money(bundle, bundle.limit)}"
-  )
+  lines.push("Total price: {money(currency, planned.picks.sum(pick => pick.terms.price))}")
+  lines.push("Fees at risk: {against_limit(bundle, planned.peak)}")
   lines
 }
 
-fn describe_terms(bundle: Bundle, pick: Pick) -> Text {
+fn against_limit(bundle: Bundle, amount: Amount) -> Text {
+  "{money(bundle.currency, amount)}, of a limit of {money(bundle.currency, bundle.limit)}"
+}
+
+fn describe_terms(currency: Str, pick: Pick) -> Text {
   terms = pick.terms
   period = describe_period(terms.free_hold_seconds)
   hold = if pick.wants_hold { "free hold for {period}" } else { "no free hold" }
-  "{money(bundle, terms.price)}, {money(bundle, terms.cancel_fee)} to cancel, {hold}"
+  "{money(currency, terms.price)}, {money(currency, terms.cancel_fee)} to cancel, {hold}"
 }
 
 fn describe_period(seconds: Int) -> Text {
@@ -56,7 +57,8 @@ fn describe_reason(bundle: Bundle, reason: Reason) -> Text {
   match reason {
     :no_choice_left(why) => "no choice for {bundle.pieces[why.piece].name} is available"
     :over_limit(why) => {
-      "it would put {money(bundle, why.needed)} at risk, and the limit is {money(bundle, bundle.limit)}"
+      (needed, limit) = (money(bundle.currency, why.needed), money(bundle.currency, bundle.limit))
+      "it would put {needed} at risk, and the limit is {limit}"
     }
     :called_off => "you called it off"
   }
@@ -64,28 +66,28 @@ fn describe_reason(bundle: Bundle, reason: Reason) -> Text {
 
 // The itinerary of a whole trip, or else an account of each reservation and what it has cost.
 pub fn outcome(booking: Record) -> List<Text> {
-  ledger = booking.ledger
-  if ledger.itinerary() is some(confirmed) { return itinerary(booking, confirmed) }
+  if booking.history.is_booked() { return itinerary(booking.history) }
 
-  bundle = ledger.bundle
+  round = booking.history.round else panic("a trip that was never whole has its first round")
+  ledger = round.ledger
   var lines = List<Text>()
   if ledger.given_up is some(reason) {
     verdict = if ledger.is_settled() { "fell through" } else { "is being undone" }
-    lines.push("The trip {verdict}: {describe_reason(bundle, reason)}.")
+    lines.push("The trip {verdict}: {describe_reason(ledger.bundle, reason)}.")
   } else {
     lines.push("The trip isn't booked yet.")
   }
 
-  for piece, slot in ledger.slots {
-    lines.append(setbacks(bundle, piece, slot))
-    current = slot.current else continue
-    lines.push("  {label(bundle, piece, current.choice)}: {describe_stage(booking, current)}")
-  }
-
-  lost = ledger.slots.sum(slot => charged(slot))
-  lines.push("Lost in fees: {money(bundle, lost)}, of a limit of {money(bundle, bundle.limit)}")
+  lines.append(round.entries().flat_map(entry => account_for(booking, entry)))
+  lines.push("Lost in fees: {against_limit(ledger.bundle, lost(booking.history))}")
   if not ledger.is_settled() { lines.append(advice(ledger)) }
   lines
+}
+
+fn account_for(booking: Record, entry: Entry) -> List<Text> {
+  lines = setbacks(booking.history.trip.currency, entry)
+  current = entry.slot.current else return lines
+  lines + ["  {label(entry.piece, current.choice)}: {describe_stage(booking, entry, current)}"]
 }
 
 fn advice(ledger: Ledger) -> List<Text> {
@@ -97,7 +99,7 @@ fn advice(ledger: Ledger) -> List<Text> {
   is_certain = not ledger.slots.any(slot => slot.is_in_doubt())
   if ledger.given_up is not none and is_certain and cost > ledger.bundle.limit {
     return [
-      "Canceling the rest would cost {money(ledger.bundle, cost)}, which is over the limit.",
+      "Canceling the rest would cost {money(ledger.bundle.currency, cost)}, which is over the limit.",
       "This isn't settled. Ask the suppliers about what's still confirmed.",
       "Run `wholetrip cancel` again if they cancel any of it.",
     ]
@@ -106,23 +108,25 @@ fn advice(ledger: Ledger) -> List<Text> {
   ["This isn't settled, and the trip can't be finished. Run `wholetrip cancel` to undo the rest."]
 }
 
-fn itinerary(booking: Record, confirmed: [Booking]) -> List<Text> {
-  bundle = booking.ledger.bundle
-  var lines: List<Text> = ["The trip is booked."], passed = List<Text>()
-  for piece, slot in booking.ledger.slots {
-    choice = slot.current?.choice else panic("a booked trip has each piece")
-    (code, deal) = (confirmed[piece].code, confirmed[piece].deal)
-    lines.push("  {label(bundle, piece, choice)}, confirmation {code}")
-    lines.push("    {describe_need(deal.order.need)}")
-    lines.push(
-      "    {money(bundle, deal.terms.price)}, {money(bundle, deal.terms.cancel_fee)} to cancel"
-    )
-    passed.append(setbacks(bundle, piece, slot))
+fn itinerary(history: History) -> List<Text> {
+  currency = history.trip.currency
+  var lines: List<Text> = ["The trip is booked."], total: Amount = 0
+  for entry in history.booked {
+    (some(current), some(confirmed)) =
+      (entry.slot.current, entry.booking()) else panic("a booked trip has each piece")
+    terms = confirmed.deal.terms
+    lines.push("  {label(entry.piece, current.choice)}, confirmation {confirmed.code}")
+    lines.push("    {describe_need(confirmed.deal.order.need)}")
+    lines.push("    {money(currency, terms.price)}, {money(currency, terms.cancel_fee)} to cancel")
+    total += terms.price
   }
 
-  lines.push("Total price: {money(bundle, confirmed.sum(each => each.deal.terms.price))}")
-  if not passed.is_empty() { lines.push("Along the way:") }
-  lines + passed
+  lines.push("Total price: {money(currency, total)}")
+  lines + section("Along the way:", history.booked.flat_map(entry => setbacks(currency, entry)))
+}
+
+fn section(heading: Text, lines: List<Text>) -> List<Text> {
+  if lines.is_empty() { [] } else { [heading] + lines }
 }
 
 fn describe_need(need: Need) -> Text {
@@ -137,35 +141,35 @@ fn describe_need(need: Need) -> Text {
 }
 
 // A line for each choice that was sold out at the start, and each reservation that came to nothing.
-fn setbacks(bundle: Bundle, piece: Int, slot: Slot) -> List<Text> {
+fn setbacks(currency: Str, entry: Entry) -> List<Text> {
   var lines = List<Text>()
-  for choice, quote in slot.quotes {
-    if quote is :sold_out { lines.push("  {label(bundle, piece, choice)}: sold out") }
+  for choice, quote in entry.slot.quotes {
+    if quote is :sold_out { lines.push("  {label(entry.piece, choice)}: sold out") }
   }
 
-  for closed in slot.closed {
+  for closed in entry.slot.closed {
     what: Text = match closed.answer {
       :sold_out => "sold out"
       :declined => "declined by the supplier"
       :terms_changed(terms) => {
-        "changed to {money(bundle, terms.price)}, {money(bundle, terms.cancel_fee)} to cancel"
+        "changed to {money(currency, terms.price)}, {money(currency, terms.cancel_fee)} to cancel"
       }
       :expired => "the hold ran out"
       :released => "released for free"
       :held(_) | :confirmed(_) | :canceled(_) => panic("those don't close a reservation")
     }
 
-    lines.push("  {label(bundle, piece, closed.reservation.choice)}: {what}")
+    lines.push("  {label(entry.piece, closed.reservation.choice)}: {what}")
   }
 
   lines
 }
 
-fn describe_stage(booking: Record, reservation: Reservation) -> Text {
-  bundle = booking.ledger.bundle
+fn describe_stage(booking: Record, entry: Entry, reservation: Reservation) -> Text {
+  currency = booking.history.trip.currency
   agreed = reservation.deal.terms.cancel_fee
-  fee = money(bundle, agreed)
-  reference = "reference {booking.reference(reservation.number)}"
+  fee = money(currency, agreed)
+  reference = "reference {entries.reference(booking.start.id, entry.offset + reservation.number)}"
   match reservation.stage {
     :holding | :releasing => "may be held, for free ({reference})"
     :held(until) => "held for free until {until} ({reference})"
@@ -175,13 +179,12 @@ fn describe_stage(booking: Record, reservation: Reservation) -> Text {
     }
     :canceling => "may not be canceled yet, {fee} to cancel ({reference})"
     :canceled(paid) if paid > agreed => {
-      "canceled for {money(bundle, paid)}, though the agreed fee was {fee} ({reference})"
+      "canceled for {money(currency, paid)}, though the agreed fee was {fee} ({reference})"
     }
-    :canceled(paid) => "canceled for {money(bundle, paid)}"
-    :revoked(paid) => "canceled by someone else, for {money(bundle, paid)}"
+    :canceled(paid) => "canceled for {money(currency, paid)}"
+    :revoked(paid) => "canceled by someone else, for {money(currency, paid)}"
   }
 }
 
-fn charged(slot: Slot) -> Amount {
-  if slot.current?.stage is some(:canceled(paid) | :revoked(paid)) { paid } else { 0 }
-}
+// What the suppliers have charged for every cancellation in the trip's life.
+fn lost(history: History) -> Amount { history.entries().sum(entry => entry.charge() else 0) }

@@ -8,7 +8,7 @@ test "the report names all that's confirmed or canceled, and what was lost" (
 ) {
   var story = Story(pieces, limit)
   story.run(twists)
-  lines = outcome(Record(story.start, story.ledger))
+  lines = outcome(story.record(story.ledger.events.size))
 
   confirmed = story.market.confirmed()
   is_whole = confirmed.size == pieces.size

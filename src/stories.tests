@@ -1,5 +1,6 @@
 // Books generated trips against a market that changes as they go, for the tests of several modules.
 import time { Date }
+import ./history { History }
 import ./ledger { Ledger, Reply, in_doubt }
 import ./market { Item, Market }
 import ./protocol { Answer }
@@ -79,6 +80,13 @@ pub fn Story.new(pieces: Pieces, limit: Limit) -> Story {
     ledger: Ledger(checked(draft).bundle(), quotes),
     market: Market(items, cents(limit), pieces.size),
   }
+}
+
+// The record of the story's first `count` events.
+pub fn Story.record(self, count: Int) -> Record {
+  var record = Record(@start, History(@start.draft, checked(@start.draft), @start.quotes))
+  for event in @ledger.events[..count] { record.apply(:ledger(event)) }
+  record
 }
 
 // The test fails if the ledger refuses a move or a reply.

@@ -1,0 +1,58 @@
+// One piece's reservations, in a form that can outlast the ledger that made them.
+import ./ledger { Slot, in_doubt }
+import ./protocol { Booking, Request }
+import ./trip { Money, Piece }
+
+// `piece` is what was asked for at the time. `offset` is added to each reservation's number, since
+// every ledger counts from 0.
+pub data Entry { piece: Piece, slot: Slot, offset: Size }
+
+pub fn Entry.booking(self) -> Booking? {
+  if @slot.current?.stage is some(:confirmed(booking)) { booking } else { none }
+}
+
+// What its supplier charged, if it has been canceled.
+pub fn Entry.charge(self) -> Money? {
+  if @slot.current?.stage is some(:canceled(paid) | :revoked(paid)) { paid } else { none }
+}
+
+// Nothing is held, confirmed or in doubt.
+pub fn Entry.is_over(self) -> Bool {
+  claim result == has_ended(@slot)
+
+  @slot.current?.stage is none | some(:canceled(_) | :revoked(_))
+}
+
+pub spec fn has_ended(slot: Slot) -> Bool {
+  slot.current?.stage is none | some(:canceled(_) | :revoked(_))
+}
+
+pub fn reference(trip_id: Str, number: Int) -> Text { "{trip_id}-{number}" }
+
+// Within one trip, different numbers give different references.
+pub proof fn references_differ(trip_id: Text, one: Size, other: Size) {
+  claim if reference(trip_id, one) == reference(trip_id, other) { one == other }
+}
+
+// The call that would settle the entry's doubt, or none if it isn't in doubt.
+pub fn Entry.request(self, trip_id: Str) -> Request? {
+  claim (result is not none) == @slot.is_in_doubt()
+
+  // It goes to the supplier that was chosen, under the reservation's own reference.
+  claim if result is some(request) {
+    @slot.current is some(current)
+      and request.supplier == @piece.choices[current.choice].supplier
+      and request.deal == current.deal
+      and request.action == in_doubt(current.stage)
+      and request.reference == "{trip_id}-{@offset + current.number}"
+  }
+
+  current = try @slot.current
+  Request {
+    supplier: @piece.choices[current.choice].supplier,
+    reference: reference(trip_id, @offset + current.number),
+    action: try in_doubt(current.stage),
+    deal: current.deal,
+    is_check: current.stage is :checking(_),
+  }
+}

@@ -1,0 +1,120 @@
+// Every reservation in a trip's life. A ledger makes them, and hands them over once they're all
+// confirmed. A history changes only by `apply`, which refuses any event that would break a rule.
+part history_rules
+
+import ./entries { Entry, has_ended }
+import ./ledger { Ledger, Reason, Refusal, Reply, is_secured }
+import ./protocol { Answer, Quote }
+import ./trip { Draft, Need, Trip, has_one_room_a_night, is_as_drafted }
+
+pub type Event = | ledger(ledger.Event)
+
+// Where an entry is that a supplier may be asked about.
+pub type Place =
+  | pending(Size)  // in the ledger of the latest round
+
+// The event of a supplier's answer about the entry at this place.
+pub fn Place.hears(self, answer: Answer, at: Moment) -> Event {
+  match self {
+    :pending(piece) => :ledger(:reply(Reply { piece, answer, at }))
+  }
+}
+
+// One try at booking a bundle. `offset` is how many events came before it.
+pub data Round { ledger: Ledger, offset: Size }
+
+pub type Phase =
+  | unbooked  // The trip has never been whole.
+  | standing
+
+pub type History {
+  pub readonly draft: Draft,
+  pub readonly trip: Trip,
+  pub readonly phase: Phase = :unbooked,
+  pub readonly round: Round?,             // none once it has handed its pieces over
+  pub readonly booked: List<Entry> = [],  // one for each of the trip's pieces, once it's whole
+  pub readonly events: List<Event> = [],
+}
+  claim is_as_drafted(@trip, @draft)
+  claim if @phase is :unbooked {
+    @booked.is_empty() and @round is some(round) and round.ledger.bundle == @trip.bundle()
+  } else {
+    @round is none and make_up(@booked, @trip)
+  }
+
+pub fn History.new(draft: Draft, trip: Trip, quotes: [List<Quote>]) -> History {
+  proved require is_as_drafted(trip, draft)
+
+  History { draft, trip, round: Round { ledger: Ledger(trip.bundle(), quotes), offset: 0 } }
+}
+
+pub fn Round.entry(self, piece: Int) -> Entry {
+  Entry { piece: @ledger.bundle.pieces[piece], slot: @ledger.slots[piece], offset: @offset }
+}
+
+pub fn Round.entries(self) -> List<Entry> { List.filled_by(@ledger.slots.size, at => @entry(at)) }
+
+// Every entry that the trip has ever had.
+pub fn History.entries(self) -> List<Entry> {
+  @booked + (@round.map(round => round.entries()) else [])
+}
+
+pub fn History.entry(self, place: Place) -> Entry? {
+  match place {
+    :pending(piece) => {
+      round = try @round
+      if piece < round.ledger.slots.size { round.entry(piece) } else { none }
+    }
+  }
+}
+
+// A round has begun, and is neither whole nor undone.
+pub fn History.is_booking(self) -> Bool { @round is some(round) and not round.ledger.is_settled() }
+
+// Why the latest round was given up, if it was.
+pub fn History.given_up(self) -> Reason? { @round?.ledger.given_up }
+
+pub fn History.is_booked(self) -> Bool {
+  // Counting every reservation that may still be there, each traveler has one room a night, and all
+  // of those are confirmed.
+  claim if result {
+    (every traveler in @trip.travelers {
+      has_one_room_a_night(traveler, @booked.map(entry => booked_need(entry)))
+    })
+      and (every entry in @booked { is_secured(entry.slot) })
+      and if @round is some(round) {
+        every slot in round.ledger.slots { has_ended(slot) }
+      }
+  }
+
+  @phase is :standing and not @is_booking() and @booked.all(entry => entry.booking() is not none)
+}
+
+// The trip fell through, and nothing is left to undo.
+pub fn History.is_undone(self) -> Bool { @phase is :unbooked and not @is_booking() }
+
+pub fn History.is_settled(self) -> Bool { @is_booked() or @is_undone() }
+
+pub fn History.apply(edit self, event: Event) {
+  claim if fails { self == old self } else { @events == old @events + [event] }
+
+  match event {
+    :ledger(inner) => {
+      edit round = @round else fail Refusal.out_of_turn
+      round.ledger.apply(inner)
+    }
+  }
+
+  @events.push(event)
+  @take_over()
+}
+
+// Once a round's pieces are all confirmed, they become the booked trip.
+fn History.take_over(edit self) {
+  round = @round else return
+  if not round.ledger.is_booked() { return }
+
+  @booked = round.entries()
+  @round = none
+  @phase = :standing
+}

@@ -1,0 +1,21 @@
+// What a sound history is, for its claims. Nothing here calls the code that those claims check.
+part of history
+
+// What the supplier was asked to provide.
+spec fn booked_need(entry: Entry) -> Need {
+  entry.slot.current?.deal.order.need else entry.piece.need
+}
+
+// Each piece of the trip has its own entry, which provides what it needs.
+spec fn make_up(booked: [Entry], trip: Trip) -> Bool {
+  booked.size == trip.pieces.size
+    and every at, entry in booked { booked_need(entry) == trip.pieces[at].need }
+}
+
+// The place that an event answers for, and the answer.
+pub spec fn reply_in(event: Event) -> (Place, Answer)? {
+  match event {
+    :ledger(:reply(reply)) => (:pending(reply.piece), reply.answer)
+    :ledger(_) => none
+  }
+}

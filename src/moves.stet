@@ -1,0 +1,26 @@
+// What to do next in a trip's history. Within a round, that's up to the strategy.
+import ./history { History, Place }
+import ./ledger
+import ./strategy
+
+// `send` asks the supplier for the action that's in doubt at that place.
+pub type Move = apply(ledger.Event) | send(Place)
+
+// Returns none when there's nothing more to do in this run. `silent` has the places whose calls
+// have gone unanswered in it.
+pub fn next(history: History, now: Moment, silent: Set<Place>) -> Move? {
+  round = try history.round
+  pieces = silent.map(place => match place {
+    :pending(piece) => Int(piece)
+  })
+
+  match try strategy.next_move(round.ledger, now, Set.of(pieces)) {
+    :apply(event) => :apply(event)
+    :send(piece) => :send(:pending(piece))
+  }
+}
+
+// Someone else has canceled a piece, and the user has to say what to do about it.
+pub spec fn is_left_to_user(history: History) -> Bool {
+  history.round is some(round) and strategy.is_left_to_user(round.ledger)
+}
