@@ -1,5 +1,5 @@
 // One piece's reservations, in a form that can outlast the ledger that made them.
-import ./ledger { Slot, in_doubt }
+import ./ledger { Reservation, Slot, Stage, cents_staked, in_doubt }
 import ./protocol { Booking, Request }
 import ./trip { Money, Piece }
 
@@ -25,6 +25,30 @@ pub fn Entry.is_over(self) -> Bool {
 
 pub spec fn has_ended(slot: Slot) -> Bool {
   slot.current?.stage is none | some(:canceled(_) | :revoked(_))
+}
+
+// The agreed fee of what is or may be confirmed, which is the most that ending it should cost.
+pub fn Entry.fee_to_end(self) -> Money {
+  claim result.units == if has_ended(@slot) { 0 } else { cents_staked(@slot) }
+
+  if @is_over() { 0 } else { @slot.possible_fee() }
+}
+
+// The same entry, with the call that would end it in doubt.
+pub fn Entry.dismissed(self) -> Entry {
+  current = @slot.current else return self
+  ending = Reservation { ..current, stage: toward_end(current.stage) }
+  Entry { ..self, slot: Slot { ..@slot, current: ending } }
+}
+
+// Only what's known to be confirmed gets a cancel, so nothing else can cost a fee.
+fn toward_end(stage: Stage) -> Stage {
+  match stage {
+    :holding | :held(_) => :releasing
+    :confirming => :withdrawing
+    :confirmed(_) | :checking(_) => :canceling
+    :releasing | :withdrawing | :canceling | :canceled(_) | :revoked(_) => stage
+  }
 }
 
 pub fn reference(trip_id: Str, number: Int) -> Text { "{trip_id}-{number}" }

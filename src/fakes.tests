@@ -26,6 +26,9 @@ pub shared type FakeSuppliers {
   // A confirm for this item is lost on its way.
   pub unreachable: Text? = none,
 
+  // So is a cancel.
+  pub uncancelable: Text? = none,
+
   // Just before each hold of the grand, its price changes to the next of these.
   pub grand_prices: List<Money> = [],
 }
@@ -67,7 +70,12 @@ fn FakeSuppliers.act(
     if action is :confirm and @unreachable == asked.order.item { return FakeResponse { status: 0 } }
   }
 
-  answer = @market.act("{request.peer}/{reference}", action, deal, request.at)
+  key = "{request.peer}/{reference}"
+  if action is :cancel and @uncancelable is some(item) and @market.item_of(key) == item {
+    return FakeResponse { status: 0 }
+  }
+
+  answer = @market.act(key, action, deal, request.at)
   if @mute is some(line) and @market.history.last() == line { return FakeResponse { status: 0 } }
   FakeResponse { body: json.encode(answer) }
 }

@@ -3,20 +3,25 @@
 part history_rules
 
 import ./entries { Entry, has_ended }
-import ./ledger { Ledger, Reason, Refusal, Reply, is_secured }
+import ./ledger { Ledger, Reason, Refusal, Reply, cents_staked, is_secured }
 import ./protocol { Answer, Quote }
-import ./trip { Draft, Need, Trip, has_one_room_a_night, is_as_drafted }
+import ./trip { Amount, Draft, Money, Need, Trip, has_one_room_a_night, is_as_drafted }
 
-pub type Event = | ledger(ledger.Event)
+pub type Event =
+  | ledger(ledger.Event)
+  | dropped(Reply)  // an answer about an entry that's leaving
+  | cancel_all(accepted: Money)
 
 // Where an entry is that a supplier may be asked about.
 pub type Place =
   | pending(Size)  // in the ledger of the latest round
+  | leaving(Size)
 
 // The event of a supplier's answer about the entry at this place.
 pub fn Place.hears(self, answer: Answer, at: Moment) -> Event {
   match self {
     :pending(piece) => :ledger(:reply(Reply { piece, answer, at }))
+    :leaving(piece) => :dropped(Reply { piece, answer, at })
   }
 }
 
@@ -26,21 +31,32 @@ pub data Round { ledger: Ledger, offset: Size }
 pub type Phase =
   | unbooked  // The trip has never been whole.
   | standing
+  | ending  // cancel-all has begun.
 
 pub type History {
   pub readonly draft: Draft,
   pub readonly trip: Trip,
   pub readonly phase: Phase = :unbooked,
-  pub readonly round: Round?,             // none once it has handed its pieces over
-  pub readonly booked: List<Entry> = [],  // one for each of the trip's pieces, once it's whole
+  pub readonly round: Round?,              // none once it has handed its pieces over
+  pub readonly booked: List<Entry> = [],   // one for each of the trip's pieces, once it's whole
+  pub readonly leaving: List<Entry> = [],  // what the user has agreed to end
+  pub readonly accepted: Amount = 0,       // the fees that they accepted for that
+  pub readonly past: List<Entry> = [],     // what has ended
   pub readonly events: List<Event> = [],
 }
   claim is_as_drafted(@trip, @draft)
-  claim if @phase is :unbooked {
-    @booked.is_empty() and @round is some(round) and round.ledger.bundle == @trip.bundle()
-  } else {
-    @round is none and make_up(@booked, @trip)
+  claim match @phase {
+    :unbooked => {
+      @booked.is_empty() and @round is some(round) and round.ledger.bundle == @trip.bundle()
+    }
+    :standing => @round is none and make_up(@booked, @trip)
+    :ending => @round is none and @booked.is_empty()
   }
+  claim @phase is :ending or @leaving.is_empty()
+  claim every entry in @leaving { is_dismissed(entry.slot) }
+  claim every entry in @past { has_ended(entry.slot) }
+  // However the calls turn out, the agreed fees of what's being ended are within what was accepted.
+  claim @leaving.sum(entry => cents_staked(entry.slot)) <= @accepted.units
 
 pub fn History.new(draft: Draft, trip: Trip, quotes: [List<Quote>]) -> History {
   proved require is_as_drafted(trip, draft)
@@ -56,7 +72,7 @@ pub fn Round.entries(self) -> List<Entry> { List.filled_by(@ledger.slots.size, a
 
 // Every entry that the trip has ever had.
 pub fn History.entries(self) -> List<Entry> {
-  @booked + (@round.map(round => round.entries()) else [])
+  @past + @leaving + @booked + (@round.map(round => round.entries()) else [])
 }
 
 pub fn History.entry(self, place: Place) -> Entry? {
@@ -65,6 +81,7 @@ pub fn History.entry(self, place: Place) -> Entry? {
       round = try @round
       if piece < round.ledger.slots.size { round.entry(piece) } else { none }
     }
+    :leaving(at) => @leaving.get(at)
   }
 }
 
@@ -90,8 +107,13 @@ pub fn History.is_booked(self) -> Bool {
   @phase is :standing and not @is_booking() and @booked.all(entry => entry.booking() is not none)
 }
 
-// The trip fell through, and nothing is left to undo.
-pub fn History.is_undone(self) -> Bool { @phase is :unbooked and not @is_booking() }
+// The trip fell through or was canceled, and nothing is left to undo.
+pub fn History.is_undone(self) -> Bool {
+  @phase is :unbooked | :ending and not @is_booking() and @leaving.all(entry => entry.is_over())
+}
+
+// The agreed fees of all that is or may be confirmed.
+pub fn History.fees_to_end(self) -> Amount { @entries().sum(entry => entry.fee_to_end()) }
 
 pub fn History.is_settled(self) -> Bool { @is_booked() or @is_undone() }
 
@@ -103,10 +125,29 @@ pub fn History.apply(edit self, event: Event) {
       edit round = @round else fail Refusal.out_of_turn
       round.ledger.apply(inner)
     }
+    :dropped(reply) => {
+      entry = @leaving.get(reply.piece) else fail Refusal.out_of_turn
+      slot = ledger.after_reply(entry.slot, reply) else fail Refusal.wrong_answer
+      @leaving[reply.piece] = Entry { ..entry, slot }.dismissed()
+    }
+    :cancel_all(accepted) => @end_all(accepted)
   }
 
   @events.push(event)
   @take_over()
+}
+
+fn History.end_all(edit self, accepted: Money) {
+  if @phase is :ending { fail Refusal.out_of_turn }
+  if accepted < @fees_to_end() { fail Refusal.over_limit }
+
+  all = @entries()
+  @past = all.filter(entry => entry.is_over())
+  @leaving = all.filter(entry => not entry.is_over()).map(entry => entry.dismissed())
+  @accepted = accepted
+  @booked = []
+  @round = none
+  @phase = :ending
 }
 
 // Once a round's pieces are all confirmed, they become the booked trip.

@@ -12,10 +12,16 @@ spec fn make_up(booked: [Entry], trip: Trip) -> Bool {
     and every at, entry in booked { booked_need(entry) == trip.pieces[at].need }
 }
 
+// It has ended, or a release or a cancel is in doubt for it.
+spec fn is_dismissed(slot: ledger.Slot) -> Bool {
+  has_ended(slot) or slot.current?.stage is some(:releasing | :withdrawing | :canceling)
+}
+
 // The place that an event answers for, and the answer.
 pub spec fn reply_in(event: Event) -> (Place, Answer)? {
   match event {
     :ledger(:reply(reply)) => (:pending(reply.piece), reply.answer)
-    :ledger(_) => none
+    :dropped(reply) => (:leaving(reply.piece), reply.answer)
+    :ledger(_) | :cancel_all(_) => none
   }
 }

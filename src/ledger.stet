@@ -71,7 +71,7 @@ pub fn Slot.certain_fee(self) -> Money {
 }
 
 // The same, but counting a confirm whose outcome is unknown.
-fn Slot.possible_fee(self) -> Money {
+pub fn Slot.possible_fee(self) -> Money {
   claim result.units == cents_staked(self)
 
   reservation = @current else return 0
@@ -349,7 +349,7 @@ fn after_recheck(slot: Slot) -> Slot {
 }
 
 // Returns none if the answer doesn't fit what was asked, which leaves the step in doubt.
-fn after_reply(slot: Slot, reply: Reply) -> Slot? {
+pub fn after_reply(slot: Slot, reply: Reply) -> Slot? {
   current = try slot.current
   stage: Stage = match (current.stage, reply.answer) {
     (:holding, :held(hold)) if hold.deal == current.deal =>

@@ -18,7 +18,7 @@ import ./plans
 import ./record { Record, Start }
 import ./report
 import ./suppliers { NoAnswer, Suppliers, UnknownItem }
-import ./trip { Draft, SupplierId, Trip, is_all_of, is_as_drafted }
+import ./trip { Draft, Money, SupplierId, Trip, is_all_of, is_as_drafted }
 
 // Every hold, confirm, release and cancel is one that a history has accepted, and that has just
 // been saved as in doubt. Quotes are the only other calls.
@@ -87,11 +87,22 @@ type Command =
   | plan(folder: cli.File)  // show what would be booked, and reserve nothing
   | book(folder: cli.File, Resuming)  // book FOLDER/trip.json, or go on with an unfinished booking
   | cancel(folder: cli.File, Resuming)  // call off an unfinished booking
+  | cancel_all(folder: cli.File, Paying)  // cancel every piece, even of a booked trip
   | status(folder: cli.File)  // show how a booking stands, without calling the suppliers
 
 data Resuming {
   same_account: Bool,  // go on though a supplier's token, or the query in its address, was replaced
 }
+
+data Paying {
+  accept_fees: Money?,  // pay up to AMOUNT to cancel booked pieces
+  same_account: Bool,  // go on though a supplier's token, or the query in its address, was replaced
+}
+
+Paying is cli.Cli { accept_fees as "--accept-fees AMOUNT" }
+
+// The record can't be saved, so the run can't go on.
+data Unsaved { message: Text }
 
 // A mistake in what the user gave. No supplier has been asked to reserve anything in this run.
 data BadInput { message: Text }
@@ -208,16 +219,51 @@ fn cancel_trip(folder: Path, resuming: Resuming) -> Exit {
   var progress = resumed(earlier, suppliers, resuming)
   if progress.history.is_booking() and progress.history.given_up() is none {
     progress.apply(:ledger(:give_up(:called_off))) catch _ { never }
-    record.save(progress, folder) catch e {
-      advice = "the trip isn't called off until you mend that and run `cancel` again"
-      return complain(:unsettled, "can't save the record, and {advice}: {e}")
-    }
+    save_decision(progress, folder, "the trip isn't called off", "cancel")
   }
 
   match finish(progress, folder, suppliers) {
-    :done => complain(:refused, "the trip is booked, so only its suppliers can cancel it")
+    :done => complain(:refused, "the trip is booked, so only `wholetrip cancel-all` cancels it")
     :refused => :done
     other => other
+  }
+}
+
+fn cancel_all(folder: Path, paying: Paying) -> Exit {
+  claim before Suppliers.send(_, request) { request.action is :release | :cancel }
+  claim before record.load(_) { io.lock returned _ }
+
+  _lock = lock(folder)
+  var progress = load_begun(folder)
+  is_new = progress.history.phase is not :ending
+  if is_new {
+    fees = progress.history.fees_to_end()
+    if paying.accept_fees is some(accepted) and accepted >= fees {
+      progress.apply(:cancel_all(accepted)) catch _ { never }
+    } else {
+      print([report.fees_to_accept(progress.history.trip.currency, fees)])
+      return :refused
+    }
+  }
+
+  suppliers = connect()
+  if is_new or not progress.history.is_settled() {
+    check_suppliers(progress, suppliers, paying.same_account)
+    if is_new {
+      save_decision(progress, folder, "the trip isn't canceled", "cancel-all")
+    }
+
+    go_on(edit progress, folder, suppliers)
+  }
+
+  if show(progress) is :refused { :done } else { :unsettled }
+}
+
+// What the user has decided counts only once it's saved, so until then no report may show it.
+fn save_decision(progress: Record, folder: Path, meanwhile: Str, command: Str) {
+  record.save(progress, folder) catch e {
+    advice = "{meanwhile} until you mend that and run `{command}` again"
+    fail Unsaved { message: "can't save the record, and {advice}: {e}" }
   }
 }
 
@@ -237,10 +283,9 @@ fn lock(folder: Path) -> io.Lock {
 // unless they're about to be canceled anyway.
 fn resumed(take earlier: Record, suppliers: Suppliers, resuming: Resuming) -> Record {
   var progress = earlier
-  if progress.history.is_settled() { return progress }
+  if not progress.history.is_booking() { return progress }
 
-  check_addresses(progress, suppliers)
-  if not resuming.same_account { check_accounts(progress, suppliers) }
+  check_suppliers(progress, suppliers, resuming.same_account)
   if progress.history.round is some(round)
       and not round.ledger.may_cancel()
       and round.ledger.slots.any(slot => slot.is_confirmed()) {
@@ -248,6 +293,11 @@ fn resumed(take earlier: Record, suppliers: Suppliers, resuming: Resuming) -> Re
   }
 
   progress
+}
+
+fn check_suppliers(progress: Record, suppliers: Suppliers, is_same_account: Bool) {
+  check_addresses(progress, suppliers)
+  if not is_same_account { check_accounts(progress, suppliers) }
 }
 
 // Another server wouldn't know the references, and would book the same pieces again.
@@ -273,15 +323,17 @@ fn check_accounts(progress: Record, suppliers: Suppliers) {
 }
 
 fn finish(take progress: Record, folder: Path, suppliers: Suppliers) -> Exit {
-  if progress.history.is_settled() { return show(progress) }
+  if progress.history.is_booking() { go_on(edit progress, folder, suppliers) }
+  show(progress)
+}
 
+fn go_on(edit progress: Record, folder: Path, suppliers: Suppliers) {
   problems = booking.drive(edit progress, folder, suppliers) catch e {
     print(report.outcome(progress))
-    return complain(:unsettled, "can't save the record, so mend that and run this again: {e}")
+    fail Unsaved { message: "can't save the record, so mend that and run this again: {e}" }
   }
 
   for problem in problems { _ = complain(:unsettled, problem) }
-  show(progress)
 }
 
 fn show(progress: Record) -> Exit {
@@ -307,6 +359,7 @@ fn run(command: Command) -> Exit {
     :plan(folder) => plan_trip(folder.path())
     :book(folder, resuming) => book_trip(folder.path(), resuming)
     :cancel(folder, resuming) => cancel_trip(folder.path(), resuming)
+    :cancel_all(folder, paying) => cancel_all(folder.path(), paying)
     :status(folder) => show(load_begun(folder.path()))
   }
 }
@@ -321,6 +374,7 @@ fn main() -> u8 {
         advice = "Check trip.json, and the supplier's address"
         complain(:bad_input, "supplier {unknown.supplier} has no item {unknown.item}. {advice}.")
       }
+      Unsaved(problem) => complain(:unsettled, problem.message)
       NoAnswer(problem) => complain(:unsettled, "{problem.message}. Nothing was reserved.")
     }
   }

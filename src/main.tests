@@ -889,3 +889,145 @@ test "plan refuses any record.json, before it reads the suppliers' settings" {
     }
   })
 }
+
+// ## Canceling all of it
+
+fn book_denver() { expect run_command("book denver").exit_code == 0 }
+
+// Runs the command with that amount, which the market then allows on top of earlier ones.
+fn run_accepting(verb: Str, amount: Money) -> CommandResult {
+  Peers.market.accepted = (Peers.market.accepted else 0) + amount
+  run_command("{verb} denver --accept-fees {amount}")
+}
+
+fn has_nothing_left() -> Bool {
+  confirmed_items().is_empty() and Peers.market.held().is_empty()
+}
+
+test "cancel-all only names the fees until they're accepted, before it reads the settings" {
+  with_trip(() => {
+    book_denver()
+    saved = read_file("denver/record.json")
+    since = checkpoint()
+    expect run_command("SUPPLIER_A_URL= cancel-all denver {each("", "--accept-fees 504.99")}")
+      == CommandResult { exit_code: 1, stdout: "Fees to accept: 505.00 USD\n" }
+    expect not has_called(since) and read_file("denver/record.json") == saved
+  })
+}
+
+test "cancel-all counts a confirm whose outcome is unknown, even in an older record" {
+  with_trip(() => {
+    expect run_command("cancel-all denver --accept-fees 0").exit_code == 2
+    write_file("denver/record.json", stalled_record)
+    expect run_command("SUPPLIER_A_URL= cancel-all denver")
+      == CommandResult { exit_code: 1, stdout: "Fees to accept: 125.00 USD\n" }
+  })
+}
+
+test "an amount is written like the limit" {
+  with_trip(() => {
+    book_denver()
+    amount = each("-1", "504.999", "505.001", "1,000", "505USD", "10000000000.01")
+    expect run_command("cancel-all denver --accept-fees={amount}").exit_code == 2
+  })
+}
+
+test "cancel-all cancels a booked trip whatever the limit, and nothing is booked after it" {
+  with_trip(() => {
+    book_denver()
+    account = """
+      The trip is canceled.
+        hotel: grand from supplier a: canceled for 380.00 USD
+        car: wagon from supplier b: canceled for 25.00 USD
+        workshop: loft from supplier b: canceled for 100.00 USD
+      Lost in fees: 505.00 USD
+
+      """
+    expect run_accepting("cancel-all", 505) == CommandResult { stdout: account }
+
+    since = checkpoint()
+    for (verb, exit_code) in [("cancel-all", 0), ("cancel", 0), ("status", 1), ("book", 1)] {
+      expect run_command("{verb} denver") == CommandResult { exit_code, stdout: account }
+    }
+
+    expect has_nothing_left() and not has_called(since)
+  })
+}
+
+test "cancel-all ends a booking wherever it stopped, and pays only for what was confirmed" {
+  with_trip(() => {
+    (item, fees) = each(("wagon", Money(25)), ("loft", Money(125)), ("grand", Money(505)))
+    book_as_far_as(item, has_arrived: each(false, true))
+    owed = Peers.market.confirmed().sum(deal => deal.terms.cancel_fee)
+    expect run_command("cancel-all denver").stdout == "Fees to accept: {fees} USD\n"
+
+    run = run_accepting("cancel-all", fees)
+    expect run.exit_code == 0 and run.stdout.ends_with("Lost in fees: {owed} USD\n")
+    expect has_nothing_left() and Peers.market.charged == owed
+  })
+}
+
+test "cancel-all ends what's too dear for cancel to undo" {
+  with_trip(() => {
+    book_until("confirmed grand")
+    Peers.market.cancel_by_phone("wagon")
+    expect run_command("cancel denver").exit_code == 3
+
+    run = run_accepting("cancel-all", 480)
+    expect run.exit_code == 0 and run.stdout.contains("Lost in fees: 505.00 USD")
+    expect run.stdout.contains("wagon from supplier b: canceled by someone else")
+    expect has_nothing_left()
+  })
+}
+
+test "an unsettled cancel-all goes on without an amount, and only by cancel-all" {
+  with_trip(() => {
+    if each(false, true) { book_denver() } else { book_until("confirmed grand") }
+    Peers.uncancelable = "grand"
+    run = run_accepting("cancel-all", 505)
+    expect run.exit_code == 3 and run.stdout.contains("Run `wholetrip cancel-all` again")
+    expect confirmed_items() == ["grand"]
+
+    Peers.uncancelable = none
+    since = checkpoint()
+    for verb in ["status", "book", "cancel"] {
+      expect run_command("{verb} denver") == CommandResult { exit_code: 3, stdout: run.stdout }
+    }
+
+    expect not has_called(since)
+    expect run_command("cancel-all denver").exit_code == 0 and has_nothing_left()
+  })
+}
+
+test "cancel-all doesn't begin with other suppliers or accounts, or if it can't be saved" {
+  with_trip(() => {
+    book_denver()
+    command = "cancel-all denver --accept-fees 505"
+    since = checkpoint()
+    for setting in ["SUPPLIER_B_URL={peer_address("a")}", "SUPPLIER_B_TOKEN=token-new"] {
+      expect run_command("{setting} {command}").exit_code == 2
+    }
+
+    set_disk_fault(:full)
+    unsaved = run_command(command)
+    expect unsaved.exit_code == 3 and unsaved.stdout == ""
+    set_disk_fault(:ok)
+    expect not has_called(since) and run_command("status denver").exit_code == 0
+
+    Peers.token_b = "token-new"
+    Peers.market.accepted = 505
+    expect run_command("SUPPLIER_B_TOKEN=token-new {command} --same-account").exit_code == 0
+  })
+}
+
+test "whatever fails, cancel-all leaves nothing behind" {
+  set_time_limit(120s)
+  with_trip(() => {
+    book_until("confirmed loft")
+    Peers.market.accepted = 125
+    _ = simulate(() => run_command("cancel-all denver --accept-fees 125"))
+    run = run_command("cancel-all denver --accept-fees 125")
+    expect run.exit_code == 0 and run.stdout.contains("Lost in fees: 125.00 USD")
+    expect has_nothing_left()
+  })
+}

@@ -30,6 +30,7 @@ pub type Market {
   pub surcharge: Money = 0,      // added to each cancellation fee, against the terms
   pub charged: Amount = 0,
   pub by_phone: List<Deal> = [],  // what someone else has canceled, whose fees are in `charged`
+  pub accepted: Amount? = none,   // all the fees that the user has accepted for booked pieces
   entries: Map<Text, Entry> = Map(),
   asked: Map<Text, Deal> = Map(),  // the first deal that came with each reference
 }
@@ -51,6 +52,8 @@ pub fn Market.own_fees(self) -> Amount { @charged - @by_phone.sum(deal => deal.t
 
 // Each reference that a hold or a confirm has come with.
 pub fn Market.references(self) -> List<Text> { @asked.keys() }
+
+pub fn Market.item_of(self, reference: Text) -> Text? { @asked.get(reference)?.order.item }
 
 // `deal` is the body of a hold or a confirm.
 pub fn Market.act(edit self, reference: Text, action: Action, deal: Deal?, now: Moment) -> Answer {
@@ -132,5 +135,10 @@ fn Market.check_rules(self) {
   confirmed = @confirmed()
   own_fees = @own_fees()
   was_whole = confirmed.size + @by_phone.size == @piece_count and own_fees == 0
+  if @accepted is some(accepted) {
+    expect own_fees <= accepted
+    return
+  }
+
   expect was_whole or own_fees + confirmed.sum(deal => deal.terms.cancel_fee) <= @limit
 }

@@ -9,11 +9,12 @@ pub type Move = apply(ledger.Event) | send(Place)
 // Returns none when there's nothing more to do in this run. `silent` has the places whose calls
 // have gone unanswered in it.
 pub fn next(history: History, now: Moment, silent: Set<Place>) -> Move? {
-  round = try history.round
-  pieces = silent.map(place => match place {
-    :pending(piece) => Int(piece)
-  })
+  for at, entry in history.leaving {
+    if entry.slot.is_in_doubt() and not silent.has(:leaving(at)) { return :send(:leaving(at)) }
+  }
 
+  round = try history.round
+  pieces = silent.filter_map(place => if place is :pending(piece) { Int(piece) } else { none })
   match try strategy.next_move(round.ledger, now, Set.of(pieces)) {
     :apply(event) => :apply(event)
     :send(piece) => :send(:pending(piece))

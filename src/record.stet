@@ -18,7 +18,8 @@ pub data Start {
   quotes: List<List<Quote>>,
 }
 
-data Saved { start: Start, events: List<ledger.Event> }
+// `events` are those of the first booking, and `later` are all that came after them.
+data Saved { start: Start, events: List<ledger.Event>, later: List<Event> = [] }
 
 Saved is Json { is_saved = true }
 
@@ -112,11 +113,16 @@ pub fn load(folder: Path) -> Record? {
 }
 
 fn encode(record: Record) -> Text {
-  events = record.history.events.map(event => match event {
-    :ledger(inner) => inner
-  })
+  var saved = Saved { start: record.start, events: [] }
+  for event in record.history.events {
+    if saved.later.is_empty() and event is :ledger(inner) {
+      saved.events.push(inner)
+    } else {
+      saved.later.push(event)
+    }
+  }
 
-  json.pretty(json.encode(Saved { start: record.start, events })) + "\n"
+  json.pretty(json.encode(saved)) + "\n"
 }
 
 fn decode(source: [u8]) -> Record {
@@ -130,6 +136,10 @@ fn decode(source: [u8]) -> Record {
   var history = History(start.draft, trip, start.quotes)
   for at, event in saved.events {
     history.apply(:ledger(event)) catch _ { fail damaged("events[{at}] can't have happened") }
+  }
+
+  for at, event in saved.later {
+    history.apply(event) catch _ { fail damaged("later[{at}] can't have happened") }
   }
 
   Record { start, history }

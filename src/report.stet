@@ -68,6 +68,7 @@ fn describe_reason(bundle: Bundle, reason: Reason) -> Text {
 pub fn outcome(booking: Record) -> List<Text> {
   if booking.history.is_booked() { return itinerary(booking.history) }
 
+  if booking.history.phase is :ending { return ending(booking) }
   round = booking.history.round else panic("a trip that was never whole has its first round")
   ledger = round.ledger
   var lines = List<Text>()
@@ -84,10 +85,39 @@ pub fn outcome(booking: Record) -> List<Text> {
   lines
 }
 
+fn ending(booking: Record) -> List<Text> {
+  history = booking.history
+  verdict = if history.is_undone() { "is canceled" } else { "is being canceled" }
+  var lines: List<Text> = ["The trip {verdict}."]
+  lines.append(cancellations(booking))
+  lines.append(history.leaving.flat_map(entry => account_for(booking, entry)))
+  lines.push("Lost in fees: {money(history.trip.currency, lost(history))}")
+  if not history.is_undone() {
+    lines.push("This isn't settled. Run `wholetrip cancel-all` again to go on.")
+  }
+
+  lines
+}
+
+pub fn fees_to_accept(currency: Str, fees: Amount) -> Text {
+  "Fees to accept: {money(currency, fees)}"
+}
+
+// A line for each past reservation that was canceled.
+fn cancellations(booking: Record) -> List<Text> {
+  booking.history.past.filter_map(entry => state_of(booking, entry))
+}
+
 fn account_for(booking: Record, entry: Entry) -> List<Text> {
-  lines = setbacks(booking.history.trip.currency, entry)
-  current = entry.slot.current else return lines
-  lines + ["  {label(entry.piece, current.choice)}: {describe_stage(booking, entry, current)}"]
+  var lines = setbacks(booking.history.trip.currency, entry)
+  if state_of(booking, entry) is some(line) { lines.push(line) }
+  lines
+}
+
+// Returns none if the entry's reservations all came to nothing.
+fn state_of(booking: Record, entry: Entry) -> Text? {
+  current = try entry.slot.current
+  "  {label(entry.piece, current.choice)}: {describe_stage(booking, entry, current)}"
 }
 
 fn advice(ledger: Ledger) -> List<Text> {
