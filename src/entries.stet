@@ -7,8 +7,17 @@ import ./trip { Money, Piece }
 // every ledger counts from 0.
 pub data Entry { piece: Piece, slot: Slot, offset: Size }
 
+pub fn Entry.reservation(self) -> read Reservation {
+  @slot.current else panic("a booked piece has a reservation")
+}
+
+// The supplier's latest word, if that's a confirmation and it hasn't been asked to cancel.
 pub fn Entry.booking(self) -> Booking? {
-  if @slot.current?.stage is some(:confirmed(booking)) { booking } else { none }
+  if @slot.current?.stage is some(:confirmed(booking) | :checking(booking)) {
+    booking
+  } else {
+    none
+  }
 }
 
 // What its supplier charged, if it has been canceled.
@@ -33,6 +42,8 @@ pub fn Entry.fee_to_end(self) -> Money {
 
   if @is_over() { 0 } else { @slot.possible_fee() }
 }
+
+pub fn Entry.rechecked(self) -> Entry { Entry { ..self, slot: ledger.after_recheck(@slot) } }
 
 // The same entry, with the call that would end it in doubt.
 pub fn Entry.dismissed(self) -> Entry {

@@ -3,24 +3,28 @@
 part history_rules
 
 import ./entries { Entry, has_ended }
-import ./ledger { Ledger, Reason, Refusal, Reply, cents_staked, is_secured }
+import ./ledger { Ledger, Reason, Refusal, Reply, cents_staked, is_gone, is_secured, is_unchecked }
 import ./protocol { Answer, Quote }
 import ./trip { Amount, Draft, Money, Need, Trip, has_one_room_a_night, is_as_drafted }
 
 pub type Event =
   | ledger(ledger.Event)
+  | recheck         // Each booked piece is in doubt until its supplier has answered for it again.
+  | checked(Reply)  // an answer about a booked piece
   | dropped(Reply)  // an answer about an entry that's leaving
   | cancel_all(accepted: Money)
 
 // Where an entry is that a supplier may be asked about.
 pub type Place =
   | pending(Size)  // in the ledger of the latest round
+  | booked(Size)
   | leaving(Size)
 
 // The event of a supplier's answer about the entry at this place.
 pub fn Place.hears(self, answer: Answer, at: Moment) -> Event {
   match self {
     :pending(piece) => :ledger(:reply(Reply { piece, answer, at }))
+    :booked(piece) => :checked(Reply { piece, answer, at })
     :leaving(piece) => :dropped(Reply { piece, answer, at })
   }
 }
@@ -53,6 +57,10 @@ pub type History {
     :ending => @round is none and @booked.is_empty()
   }
   claim @phase is :ending or @leaving.is_empty()
+  // All that's ever asked about a booked piece is whether it's still there.
+  claim every entry in @booked {
+    is_secured(entry.slot) or is_unchecked(entry.slot) or is_gone(entry.slot)
+  }
   claim every entry in @leaving { is_dismissed(entry.slot) }
   claim every entry in @past { has_ended(entry.slot) }
   // However the calls turn out, the agreed fees of what's being ended are within what was accepted.
@@ -81,6 +89,7 @@ pub fn History.entry(self, place: Place) -> Entry? {
       round = try @round
       if piece < round.ledger.slots.size { round.entry(piece) } else { none }
     }
+    :booked(at) => @booked.get(at)
     :leaving(at) => @leaving.get(at)
   }
 }
@@ -98,7 +107,7 @@ pub fn History.is_booked(self) -> Bool {
     (every traveler in @trip.travelers {
       has_one_room_a_night(traveler, @booked.map(entry => booked_need(entry)))
     })
-      and (every entry in @booked { is_secured(entry.slot) })
+      and (every entry in @booked { is_secured(entry.slot) or is_unchecked(entry.slot) })
       and if @round is some(round) {
         every slot in round.ledger.slots { has_ended(slot) }
       }
@@ -106,6 +115,8 @@ pub fn History.is_booked(self) -> Bool {
 
   @phase is :standing and not @is_booking() and @booked.all(entry => entry.booking() is not none)
 }
+
+pub fn History.is_checking(self) -> Bool { @booked.any(entry => entry.slot.is_being_checked()) }
 
 // The trip fell through or was canceled, and nothing is left to undo.
 pub fn History.is_undone(self) -> Bool {
@@ -125,16 +136,20 @@ pub fn History.apply(edit self, event: Event) {
       edit round = @round else fail Refusal.out_of_turn
       round.ledger.apply(inner)
     }
-    :dropped(reply) => {
-      entry = @leaving.get(reply.piece) else fail Refusal.out_of_turn
-      slot = ledger.after_reply(entry.slot, reply) else fail Refusal.wrong_answer
-      @leaving[reply.piece] = Entry { ..entry, slot }.dismissed()
-    }
+    :recheck => @booked = @booked.map(entry => entry.rechecked())
+    :checked(reply) => @booked[reply.piece] = heard(@booked, reply)
+    :dropped(reply) => @leaving[reply.piece] = heard(@leaving, reply).dismissed()
     :cancel_all(accepted) => @end_all(accepted)
   }
 
   @events.push(event)
   @take_over()
+}
+
+// The entry that a reply is about, once it has been heard.
+fn heard(listed: [Entry], reply: Reply) -> Entry {
+  entry = listed.get(reply.piece) else fail Refusal.out_of_turn
+  Entry { ..entry, slot: ledger.after_reply(entry.slot, reply) else fail Refusal.wrong_answer }
 }
 
 fn History.end_all(edit self, accepted: Money) {

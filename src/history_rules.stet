@@ -21,7 +21,8 @@ spec fn is_dismissed(slot: ledger.Slot) -> Bool {
 pub spec fn reply_in(event: Event) -> (Place, Answer)? {
   match event {
     :ledger(:reply(reply)) => (:pending(reply.piece), reply.answer)
+    :checked(reply) => (:booked(reply.piece), reply.answer)
     :dropped(reply) => (:leaving(reply.piece), reply.answer)
-    :ledger(_) | :cancel_all(_) => none
+    :ledger(_) | :recheck | :cancel_all(_) => none
   }
 }

@@ -342,7 +342,7 @@ fn Ledger.new_reservation(self, slot: Slot, step: Step) -> Reservation? {
   Reservation { number: @events.size, choice: step.choice, deal, stage }
 }
 
-fn after_recheck(slot: Slot) -> Slot {
+pub fn after_recheck(slot: Slot) -> Slot {
   current = slot.current else return slot
   :confirmed(booking) = current.stage else return slot
   Slot { ..slot, current: Reservation { ..current, stage: :checking(booking) } }

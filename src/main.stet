@@ -10,6 +10,7 @@ import settings
 import system
 import uuid
 import ./booking
+import ./changes
 import ./entries { has_ended }
 import ./history { History, Place, reply_in }
 import ./ledger { Ledger, cannot_be_whole, is_secured }
@@ -87,6 +88,7 @@ type Command =
   | plan(folder: cli.File)  // show what would be booked, and reserve nothing
   | book(folder: cli.File, Resuming)  // book FOLDER/trip.json, or go on with an unfinished booking
   | cancel(folder: cli.File, Resuming)  // call off an unfinished booking
+  | change(folder: cli.File, Paying)  // make a booked trip match the edited FOLDER/trip.json
   | cancel_all(folder: cli.File, Paying)  // cancel every piece, even of a booked trip
   | status(folder: cli.File)  // show how a booking stands, without calling the suppliers
 
@@ -229,6 +231,59 @@ fn cancel_trip(folder: Path, resuming: Resuming) -> Exit {
   }
 }
 
+fn change_trip(folder: Path, paying: Paying) -> Exit {
+  claim before record.load(_) { io.lock returned _ }
+
+  _lock = lock(folder)
+  var progress = load_begun(folder)
+  (_, edited) = read_edit(folder, progress.history)
+  suppliers = connect()
+  check_suppliers(progress, suppliers, paying.same_account)
+  progress.apply(:recheck) catch _ { never }
+  go_on(edit progress, folder, suppliers)
+  if progress.history.is_checking() {
+    if not progress.history.is_booked() { print(report.outcome(progress)) }
+    return complain(
+      :unsettled,
+      "nothing was changed, since not every booked piece could be checked",
+    )
+  }
+
+  booked = progress.history.booked
+  difference = changes.compare(booked, edited)
+  if difference.is_empty() { return show(progress) }
+
+  quotes = suppliers.quote_all(difference.added)
+  planned = plans.plan(Ledger(difference.added, quotes)) catch reason {
+    print(report.refused_change(difference.added, reason))
+    return :refused
+  }
+
+  print(report.preview(booked, edited, difference, planned))
+  :refused
+}
+
+// Reads trip.json, and fails unless the trip can be changed to that.
+fn read_edit(folder: Path, history: History) -> (Draft, Trip) {
+  match history.phase {
+    :unbooked => fail BadInput {
+      message: "the trip was never booked whole, so it can't be changed",
+    }
+    :ending => fail BadInput {
+      message: "`wholetrip cancel-all` has begun, so the trip can't be changed",
+    }
+    :standing => {}
+  }
+
+  draft = read_draft(folder)
+  edited = check_draft(draft)
+  if edited.currency != history.trip.currency {
+    fail BadInput { message: "trip.json: the currency has to stay {history.trip.currency}" }
+  }
+
+  (draft, edited)
+}
+
 fn cancel_all(folder: Path, paying: Paying) -> Exit {
   claim before Suppliers.send(_, request) { request.action is :release | :cancel }
   claim before record.load(_) { io.lock returned _ }
@@ -359,6 +414,7 @@ fn run(command: Command) -> Exit {
     :plan(folder) => plan_trip(folder.path())
     :book(folder, resuming) => book_trip(folder.path(), resuming)
     :cancel(folder, resuming) => cancel_trip(folder.path(), resuming)
+    :change(folder, paying) => change_trip(folder.path(), paying)
     :cancel_all(folder, paying) => cancel_all(folder.path(), paying)
     :status(folder) => show(load_begun(folder.path()))
   }

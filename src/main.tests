@@ -1,11 +1,12 @@
 // These tests run the real main on a simulated machine.
+import json
 import tasks
 import server/scenarios {
   Behavior, Checkpoint, CommandResult, Peers, read_file, set_disk_fault, start_command, wait,
   checkpoint, peer_address, run_command, set_peer, set_peer_behavior, write_file,
 }
 import ./fakes { FakeSuppliers }
-import ./samples { denver_json, overpriced_record, stalled_record }
+import ./samples { denver_draft, denver_json, overpriced_record, stalled_record }
 
 with scenarios
 with Peers = FakeSuppliers {}
@@ -1029,5 +1030,128 @@ test "whatever fails, cancel-all leaves nothing behind" {
     run = run_command("cancel-all denver --accept-fees 125")
     expect run.exit_code == 0 and run.stdout.contains("Lost in fees: 125.00 USD")
     expect has_nothing_left()
+  })
+}
+
+// ## Changing a booked trip
+
+fn write_trip(change: fn(edit Draft)) {
+  var draft = denver_draft()
+  change(edit draft)
+  write_file("denver/trip.json", json.encode(draft))
+}
+
+fn drop_ben() { write_trip((edit draft) => draft.travelers.truncate(1)) }
+
+test "change refuses what can't be changed, before it reads the suppliers' settings" {
+  with_trip(() => {
+    mistake = each("no booking", "never booked", "cancel-all", "Ana", "currency")
+    match mistake {
+      "no booking" => {}
+      "never booked" => book_until("confirmed grand")
+      else => book_denver()
+    }
+
+    match mistake {
+      "cancel-all" => expect run_accepting("cancel-all", 505).exit_code == 0
+      "Ana" => edit_trip(`"leave": "2027-05-13"`, `"leave": "2027-05-14"`)
+      "currency" => edit_trip("USD", "EUR")
+      else => {}
+    }
+
+    run = run_command("SUPPLIER_A_URL= change denver --accept-fees 505")
+    expect run.exit_code == 2 and run.stdout == "" and run.stderr.contains(mistake)
+  })
+}
+
+test "change only shows what it would do until the fees are accepted" {
+  with_trip(() => {
+    book_denver()
+    drop_ben()
+    since = checkpoint()
+    expect run_command("change denver {each("", "--accept-fees 379.99")}") == CommandResult {
+      exit_code: 1,
+      stdout: """
+        It would keep:
+          car: wagon from supplier b
+          workshop: loft from supplier b
+        It would cancel:
+          hotel: grand from supplier a, 380.00 USD to cancel
+        It would book:
+          hotel: grand from supplier a
+            1 room from 2027-05-10 to 2027-05-13, for Ana
+            1,140.00 USD, 380.00 USD to cancel, free hold for 15 min
+        Fees to accept: 380.00 USD
+        Total price: 1,750.00 USD
+        Fees at risk: 0.00 USD, of a limit of 200.00 USD
+        Nothing has changed yet. To go ahead, run this again with --accept-fees AMOUNT.
+
+        """,
+    }
+
+    expect since.outgoing_calls("PUT").all(call => call.contains("/release"))
+    expect run_command("status denver").stdout.contains("2 rooms")
+  })
+}
+
+test "change says why the new pieces can't be booked, and the trip stands" {
+  with_trip(() => {
+    booked = run_command("book denver")
+    drop_ben()
+    for item in ["grand", "inn"] { Peers.market.items[item].is_sold_out = true }
+    expect run_command("change denver {each("", "--accept-fees 380")}") == CommandResult {
+      exit_code: 1,
+      stdout: """
+        The change can't be booked: no choice for hotel is available.
+        Nothing was reserved or canceled.
+
+        """,
+    }
+
+    expect run_command("status denver") == booked
+  })
+}
+
+test "a check that gets no answer stops change, and leaves the trip booked" {
+  with_trip(() => {
+    booked = run_command("book denver")
+    since = checkpoint()
+    run = run_without(each("a", "b"), "change denver --accept-fees 505")
+    expect run.exit_code == 3 and run.stdout == "" and run.stderr.contains("the request to check")
+    expect not has_reserved(since)
+    for verb in ["status", "book", "change"] { expect run_command("{verb} denver") == booked }
+  })
+}
+
+test "change checks the addresses and accounts, even if there's nothing to change" {
+  with_trip(() => {
+    book_denver()
+    since = checkpoint()
+    for setting in ["SUPPLIER_B_URL={peer_address("a")}", "SUPPLIER_B_TOKEN=token-new"] {
+      expect run_command("{setting} change denver").exit_code == 2
+    }
+
+    expect not has_called(since)
+    Peers.token_b = "token-new"
+    expect run_command("SUPPLIER_B_TOKEN=token-new change denver --same-account").exit_code == 0
+  })
+}
+
+test "a booked piece that someone else has canceled is found, and has to be replaced" {
+  with_trip(() => {
+    book_denver()
+    expect run_command("change denver") == run_command("status denver")
+
+    Peers.market.cancel_by_phone("wagon")
+    found = run_command("change denver")
+    expect found.exit_code == 1 and found.stdout.contains("Fees to accept: 0.00 USD")
+    for verb in ["status", "book", "cancel"] {
+      run = run_command("{verb} denver")
+      expect run.exit_code == 3 and not (run.stdout + run.stderr).contains("is booked")
+      expect run.stdout.contains(
+        "car: wagon from supplier b: canceled by someone else, for 25.00 USD"
+      )
+      expect run.stdout.contains("Run `wholetrip change`")
+    }
   })
 }

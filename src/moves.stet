@@ -9,6 +9,10 @@ pub type Move = apply(ledger.Event) | send(Place)
 // Returns none when there's nothing more to do in this run. `silent` has the places whose calls
 // have gone unanswered in it.
 pub fn next(history: History, now: Moment, silent: Set<Place>) -> Move? {
+  for at, entry in history.booked {
+    if entry.slot.is_in_doubt() and not silent.has(:booked(at)) { return :send(:booked(at)) }
+  }
+
   for at, entry in history.leaving {
     if entry.slot.is_in_doubt() and not silent.has(:leaving(at)) { return :send(:leaving(at)) }
   }
@@ -23,5 +27,6 @@ pub fn next(history: History, now: Moment, silent: Set<Place>) -> Move? {
 
 // Someone else has canceled a piece, and the user has to say what to do about it.
 pub spec fn is_left_to_user(history: History) -> Bool {
-  history.round is some(round) and strategy.is_left_to_user(round.ledger)
+  (history.round is some(round) and strategy.is_left_to_user(round.ledger))
+    or any entry in history.booked { ledger.is_gone(entry.slot) }
 }

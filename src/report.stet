@@ -1,10 +1,11 @@
 // What the user is told.
+import ./changes { Difference }
 import ./entries { Entry }
-import ./history { History, Round }
+import ./history { History }
 import ./ledger { Ledger, Reason, Reservation }
 import ./plans { Pick, Plan }
 import ./record { Record }
-import ./trip { Amount, Bundle, Need, Piece }
+import ./trip { Amount, Bundle, Need, Piece, Trip }
 
 fn money(currency: Str, amount: Amount) -> Text { "{amount.text().with_commas()} {currency}" }
 
@@ -68,7 +69,14 @@ fn describe_reason(bundle: Bundle, reason: Reason) -> Text {
 pub fn outcome(booking: Record) -> List<Text> {
   if booking.history.is_booked() { return itinerary(booking.history) }
 
-  if booking.history.phase is :ending { return ending(booking) }
+  match booking.history.phase {
+    :unbooked => first_booking(booking)
+    :standing => unsettled_change(booking)
+    :ending => ending(booking)
+  }
+}
+
+fn first_booking(booking: Record) -> List<Text> {
   round = booking.history.round else panic("a trip that was never whole has its first round")
   ledger = round.ledger
   var lines = List<Text>()
@@ -85,6 +93,15 @@ pub fn outcome(booking: Record) -> List<Text> {
   lines
 }
 
+fn unsettled_change(booking: Record) -> List<Text> {
+  history = booking.history
+  var lines: List<Text> = ["The trip isn't booked, since someone else has canceled part of it."]
+  lines.append(history.booked.filter_map(entry => state_of(booking, entry)))
+  lines.push("Lost in fees: {money(history.trip.currency, lost(history))}")
+  lines.push("This isn't settled. Run `wholetrip change` to replace or drop what was canceled.")
+  lines
+}
+
 fn ending(booking: Record) -> List<Text> {
   history = booking.history
   verdict = if history.is_undone() { "is canceled" } else { "is being canceled" }
@@ -97,6 +114,56 @@ fn ending(booking: Record) -> List<Text> {
   }
 
   lines
+}
+
+// What a change would do, and what that would cost.
+pub fn preview(booked: [Entry], edited: Trip, difference: Difference, planned: Plan) -> List<Text> {
+  (added, currency) = (difference.added, edited.currency)
+  var kept = List<Text>(), total = planned.picks.sum(pick => pick.terms.price)
+  for at, source in difference.sources {
+    :kept(from) = source else continue
+    kept.push("  {label_in(edited.pieces[at], booked[from])}")
+    total += booked[from].reservation().deal.terms.price
+  }
+
+  dropped = difference.dropped.map(from => {
+    entry = booked[from]
+    fee = money(currency, entry.fee_to_end())
+    cost = if entry.is_over() { "already canceled by someone else" } else { "{fee} to cancel" }
+    "  {label(entry.piece, entry.reservation().choice)}, {cost}"
+  })
+
+  picks = planned.picks.flat_map(pick => {
+    piece = added.pieces[pick.piece]
+    [
+      "  {label(piece, pick.choice)}",
+      "    {describe_need(piece.need)}",
+      "    {describe_terms(currency, pick)}",
+    ]
+  })
+
+  section("It would keep:", kept)
+    + section("It would cancel:", dropped)
+    + section("It would book:", picks)
+    + [
+      fees_to_accept(currency, difference.fees(booked)),
+      "Total price: {money(currency, total)}",
+      "Fees at risk: {against_limit(added, planned.peak)}",
+      "Nothing has changed yet. To go ahead, run this again with --accept-fees AMOUNT.",
+    ]
+}
+
+// A booked entry's label, with its rank among the choices that the piece has now.
+fn label_in(piece: Piece, entry: Entry) -> Text {
+  chosen = entry.piece.choices[entry.reservation().choice]
+  label(piece, piece.choices.find(chosen) else panic("a kept piece's choice is listed"))
+}
+
+pub fn refused_change(added: Bundle, reason: Reason) -> List<Text> {
+  [
+    "The change can't be booked: {describe_reason(added, reason)}.",
+    "Nothing was reserved or canceled.",
+  ]
 }
 
 pub fn fees_to_accept(currency: Str, fees: Amount) -> Text {
