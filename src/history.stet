@@ -2,16 +2,21 @@
 // confirmed. A history changes only by `apply`, which refuses any event that would break a rule.
 part history_rules
 
+import ./changes { Difference, leads_to }
 import ./entries { Entry, has_ended }
 import ./ledger { Ledger, Reason, Refusal, Reply, cents_staked, is_gone, is_secured, is_unchecked }
 import ./protocol { Answer, Quote }
 import ./trip { Amount, Draft, Money, Need, Trip, has_one_room_a_night, is_as_drafted }
+
+// The edited trip, the quotes for its new pieces, and the fees that were accepted for its old ones.
+pub data Change { draft: Draft, quotes: List<List<Quote>>, accepted: Money }
 
 pub type Event =
   | ledger(ledger.Event)
   | recheck         // Each booked piece is in doubt until its supplier has answered for it again.
   | checked(Reply)  // an answer about a booked piece
   | dropped(Reply)  // an answer about an entry that's leaving
+  | change(Change)
   | cancel_all(accepted: Money)
 
 // Where an entry is that a supplier may be asked about.
@@ -29,13 +34,15 @@ pub fn Place.hears(self, answer: Answer, at: Moment) -> Event {
   }
 }
 
-// One try at booking a bundle. `offset` is how many events came before it.
-pub data Round { ledger: Ledger, offset: Size }
+// One try at a change. The first booking is a change from nothing. `offset` is how many events came
+// before it.
+pub data Round { change: Change, trip: Trip, difference: Difference, ledger: Ledger, offset: Size }
 
 pub type Phase =
   | unbooked  // The trip has never been whole.
   | standing
-  | ending  // cancel-all has begun.
+  | finishing  // A change's new pieces have been confirmed, and its old ones are leaving.
+  | ending     // cancel-all has begun.
 
 pub type History {
   pub readonly draft: Draft,
@@ -49,14 +56,13 @@ pub type History {
   pub readonly events: List<Event> = [],
 }
   claim is_as_drafted(@trip, @draft)
-  claim match @phase {
-    :unbooked => {
-      @booked.is_empty() and @round is some(round) and round.ledger.bundle == @trip.bundle()
-    }
-    :standing => @round is none and make_up(@booked, @trip)
-    :ending => @round is none and @booked.is_empty()
+  claim if @phase is :standing | :finishing { make_up(@booked, @trip) } else { @booked.is_empty() }
+  claim if @round is some(round) {
+    @phase is not :ending and is_sound(round, @booked)
+  } else {
+    @phase is not :unbooked
   }
-  claim @phase is :ending or @leaving.is_empty()
+  claim @phase is :finishing | :ending or @leaving.is_empty()
   // All that's ever asked about a booked piece is whether it's still there.
   claim every entry in @booked {
     is_secured(entry.slot) or is_unchecked(entry.slot) or is_gone(entry.slot)
@@ -66,10 +72,13 @@ pub type History {
   // However the calls turn out, the agreed fees of what's being ended are within what was accepted.
   claim @leaving.sum(entry => cents_staked(entry.slot)) <= @accepted.units
 
-pub fn History.new(draft: Draft, trip: Trip, quotes: [List<Quote>]) -> History {
+pub fn History.new(draft: Draft, trip: Trip, quotes: List<List<Quote>>) -> History {
   proved require is_as_drafted(trip, draft)
 
-  History { draft, trip, round: Round { ledger: Ledger(trip.bundle(), quotes), offset: 0 } }
+  change = Change { draft, quotes, accepted: 0 }
+  difference = changes.compare([], trip)
+  ledger = Ledger(difference.added, quotes)
+  History { draft, trip, round: Round { change, trip, difference, ledger, offset: 0 } }
 }
 
 pub fn Round.entry(self, piece: Int) -> Entry {
@@ -79,8 +88,10 @@ pub fn Round.entry(self, piece: Int) -> Entry {
 pub fn Round.entries(self) -> List<Entry> { List.filled_by(@ledger.slots.size, at => @entry(at)) }
 
 // Every entry that the trip has ever had.
-pub fn History.entries(self) -> List<Entry> {
-  @past + @leaving + @booked + (@round.map(round => round.entries()) else [])
+pub fn History.entries(self) -> List<Entry> { @past + @leaving + @booked + @round_entries() }
+
+pub fn History.round_entries(self) -> List<Entry> {
+  if @round is some(round) { round.entries() } else { [] }
 }
 
 pub fn History.entry(self, place: Place) -> Entry? {
@@ -116,6 +127,13 @@ pub fn History.is_booked(self) -> Bool {
   @phase is :standing and not @is_booking() and @booked.all(entry => entry.booking() is not none)
 }
 
+// A change has begun, and is neither finished nor undone.
+pub fn History.is_changing(self) -> Bool {
+  @phase is :finishing or (@phase is :standing and @is_booking())
+}
+
+pub fn History.may_change(self) -> Bool { @phase is :standing and not @is_booking() }
+
 pub fn History.is_checking(self) -> Bool { @booked.any(entry => entry.slot.is_being_checked()) }
 
 // The trip fell through or was canceled, and nothing is left to undo.
@@ -139,17 +157,35 @@ pub fn History.apply(edit self, event: Event) {
     :recheck => @booked = @booked.map(entry => entry.rechecked())
     :checked(reply) => @booked[reply.piece] = heard(@booked, reply)
     :dropped(reply) => @leaving[reply.piece] = heard(@leaving, reply).dismissed()
+    :change(change) => @begin(change)
     :cancel_all(accepted) => @end_all(accepted)
   }
 
   @events.push(event)
   @take_over()
+  @finish()
 }
 
 // The entry that a reply is about, once it has been heard.
 fn heard(listed: [Entry], reply: Reply) -> Entry {
   entry = listed.get(reply.piece) else fail Refusal.out_of_turn
   Entry { ..entry, slot: ledger.after_reply(entry.slot, reply) else fail Refusal.wrong_answer }
+}
+
+fn History.begin(edit self, change: Change) {
+  if not @may_change() or @is_checking() { fail Refusal.out_of_turn }
+  edited = Trip(change.draft) catch _ { fail Refusal.out_of_turn }
+  difference = changes.compare(@booked, edited)
+  counts = difference.added.pieces.map(piece => piece.choices.size)
+  if edited.currency != @trip.currency or change.quotes.map(quotes => quotes.size) != counts {
+    fail Refusal.out_of_turn
+  }
+
+  if difference.fees(@booked) > change.accepted { fail Refusal.over_limit }
+
+  @past.append(@round_entries())
+  ledger = Ledger(difference.added, change.quotes)
+  @round = Round { change, trip: edited, difference, ledger, offset: @events.size }
 }
 
 fn History.end_all(edit self, accepted: Money) {
@@ -165,12 +201,32 @@ fn History.end_all(edit self, accepted: Money) {
   @phase = :ending
 }
 
-// Once a round's pieces are all confirmed, they become the booked trip.
+// Once a round's pieces are all confirmed, they join the booked trip, and its old ones start
+// leaving.
 fn History.take_over(edit self) {
   round = @round else return
   if not round.ledger.is_booked() { return }
 
-  @booked = round.entries()
+  @leaving.append(round.difference.dropped.map(from => @booked[from].dismissed()))
+  @accepted += round.change.accepted
+  @booked = round.difference.sources.map(source => match source {
+    :kept(from) => @booked[from]
+    :added(from) => round.entry(from)
+  })
+
+  @draft = round.change.draft
+  @trip = round.trip
   @round = none
+  @phase = :finishing
+}
+
+// A change is finished once its old pieces are gone, and every check has been answered.
+fn History.finish(edit self) {
+  if @phase is not :finishing or @is_checking() { return }
+  if not @leaving.all(entry => entry.is_over()) { return }
+
+  @past.append(@leaving)
+  @leaving = []
+  @accepted = 0
   @phase = :standing
 }

@@ -11,8 +11,8 @@ import system
 import uuid
 import ./booking
 import ./changes
-import ./entries { has_ended }
-import ./history { History, Place, reply_in }
+import ./entries { Entry, has_ended }
+import ./history { Change, History, Place, reply_in }
 import ./ledger { Ledger, cannot_be_whole, is_secured }
 import ./moves
 import ./plans
@@ -236,7 +236,7 @@ fn change_trip(folder: Path, paying: Paying) -> Exit {
 
   _lock = lock(folder)
   var progress = load_begun(folder)
-  (_, edited) = read_edit(folder, progress.history)
+  (draft, edited) = read_edit(folder, progress.history)
   suppliers = connect()
   check_suppliers(progress, suppliers, paying.same_account)
   progress.apply(:recheck) catch _ { never }
@@ -249,18 +249,49 @@ fn change_trip(folder: Path, paying: Paying) -> Exit {
     )
   }
 
-  booked = progress.history.booked
+  change = propose(progress.history.booked, draft, edited, suppliers, paying) else return :refused
+  progress.apply(:change(change)) catch _ { panic("the change has passed the same tests") }
+  save_decision(progress, folder, "the change doesn't begin", "change")
+  go_on(edit progress, folder, suppliers)
+  if has_fallen_through(progress.history) {
+    print(report.round_of_change(progress))
+    return :refused
+  }
+
+  show(progress)
+}
+
+// Returns none, and says why, if the new pieces can't be booked or the fees aren't accepted.
+fn propose(
+  booked: [Entry],
+  draft: Draft,
+  edited: Trip,
+  suppliers: Suppliers,
+  paying: Paying,
+) -> Change? {
+  claim if succeeds and result is some(change) {
+    change.draft == draft and change.accepted <= (paying.accept_fees else 0)
+  }
+
   difference = changes.compare(booked, edited)
-  if difference.is_empty() { return show(progress) }
+  if difference.is_empty() { return Change { draft, quotes: [], accepted: 0 } }
 
   quotes = suppliers.quote_all(difference.added)
   planned = plans.plan(Ledger(difference.added, quotes)) catch reason {
     print(report.refused_change(difference.added, reason))
-    return :refused
+    return none
+  }
+
+  if paying.accept_fees is some(accepted) and accepted >= difference.fees(booked) {
+    return Change { draft, quotes, accepted }
   }
 
   print(report.preview(booked, edited, difference, planned))
-  :refused
+  none
+}
+
+fn has_fallen_through(history: History) -> Bool {
+  history.given_up() is not none and not history.is_booking()
 }
 
 // Reads trip.json, and fails unless the trip can be changed to that.
@@ -272,7 +303,7 @@ fn read_edit(folder: Path, history: History) -> (Draft, Trip) {
     :ending => fail BadInput {
       message: "`wholetrip cancel-all` has begun, so the trip can't be changed",
     }
-    :standing => {}
+    :standing | :finishing => {}
   }
 
   draft = read_draft(folder)

@@ -5,6 +5,7 @@ import server/scenarios {
   Behavior, Checkpoint, CommandResult, Peers, read_file, set_disk_fault, start_command, wait,
   checkpoint, peer_address, run_command, set_peer, set_peer_behavior, write_file,
 }
+import ./trip { Choices }
 import ./fakes { FakeSuppliers }
 import ./samples { denver_draft, denver_json, overpriced_record, stalled_record }
 
@@ -895,9 +896,9 @@ test "plan refuses any record.json, before it reads the suppliers' settings" {
 
 fn book_denver() { expect run_command("book denver").exit_code == 0 }
 
-// Runs the command with that amount, which the market then allows on top of earlier ones.
-fn run_accepting(verb: Str, amount: Money) -> CommandResult {
-  Peers.market.accepted = (Peers.market.accepted else 0) + amount
+// Runs the command with that amount, and tells the market how many new pieces to expect.
+fn run_accepting(verb: Str, amount: Money, new_count: Int = 0) -> CommandResult {
+  Peers.market.accept(amount, new_count)
   run_command("{verb} denver --accept-fees {amount}")
 }
 
@@ -1016,7 +1017,7 @@ test "cancel-all doesn't begin with other suppliers or accounts, or if it can't 
     expect not has_called(since) and run_command("status denver").exit_code == 0
 
     Peers.token_b = "token-new"
-    Peers.market.accepted = 505
+    Peers.market.accept(505, 0)
     expect run_command("SUPPLIER_B_TOKEN=token-new {command} --same-account").exit_code == 0
   })
 }
@@ -1025,7 +1026,7 @@ test "whatever fails, cancel-all leaves nothing behind" {
   set_time_limit(120s)
   with_trip(() => {
     book_until("confirmed loft")
-    Peers.market.accepted = 125
+    Peers.market.accept(125, 0)
     _ = simulate(() => run_command("cancel-all denver --accept-fees 125"))
     run = run_command("cancel-all denver --accept-fees 125")
     expect run.exit_code == 0 and run.stdout.contains("Lost in fees: 125.00 USD")
@@ -1153,5 +1154,122 @@ test "a booked piece that someone else has canceled is found, and has to be repl
       )
       expect run.stdout.contains("Run `wholetrip change`")
     }
+
+    replaced = run_accepting("change", 0, new_count: 1)
+    expect replaced.exit_code == 0 and replaced.stdout.ends_with("Lost in fees: 25.00 USD\n")
+    expect confirmed_items() == ["grand", "loft", "wagon"] and Peers.market.references().size == 4
+  })
+}
+
+test "the new rooms are confirmed before the old ones are canceled, and the rest is kept" {
+  with_trip(() => {
+    book_denver()
+    drop_ben()
+    changed = CommandResult {
+      stdout: """
+        The trip is booked.
+          hotel: grand from supplier a, confirmation C-grand
+            1 room from 2027-05-10 to 2027-05-13, for Ana
+            1,140.00 USD, 380.00 USD to cancel
+          car: wagon from supplier b, confirmation C-wagon
+            a car from 2027-05-10 to 2027-05-13, for Ana
+            210.00 USD, 25.00 USD to cancel
+          workshop: loft from supplier b, confirmation C-loft
+            a meeting space on 2027-05-11, for Ana
+            400.00 USD, 100.00 USD to cancel
+        Total price: 1,750.00 USD
+        Canceled earlier:
+          hotel: grand from supplier a: canceled for 380.00 USD
+        Lost in fees: 380.00 USD
+
+        """,
+    }
+
+    expect run_accepting("change", 380, new_count: 1) == changed
+    for verb in ["status", "book", "change"] { expect run_command("{verb} denver") == changed }
+    expect Peers.market.history[5..] == ["held grand", "confirmed grand", "canceled grand"]
+    expect Peers.market.confirmed().last()?.order.need.travelers == ["Ana"]
+
+    ended = run_accepting("cancel-all", 505)
+    expect ended.exit_code == 0 and ended.stdout.ends_with("Lost in fees: 885.00 USD\n")
+    expect ended.stdout.count(": canceled for ") == 4 and has_nothing_left()
+  })
+}
+
+fn move_a_week() {
+  var source = copy denver_json
+  for (from, to) in [("10", "17"), ("11", "18"), ("13", "20")] {
+    source = source.replace("05-{from}", "05-{to}")
+  }
+
+  write_file("denver/trip.json", source)
+}
+
+fn confirmed_dates() -> List<Text> {
+  Peers.market.confirmed().map(deal => "{deal.order.need.from}").sorted()
+}
+
+test "a change that falls through is undone, and the next has the whole limit again" {
+  with_trip(() => {
+    book_denver()
+    move_a_week()
+    for item in ["grand", "inn"] { Peers.market.items[item].refuses_confirm_with = :sold_out }
+    failed = run_accepting("change", 505, new_count: 3)
+    expect failed.exit_code == 1
+    expect failed.stdout.starts_with("The change fell through: no choice for hotel is available.")
+    account = """
+      New pieces:
+        hotel: grand from supplier a: sold out
+        hotel: inn from supplier b (alternative 1): sold out
+        car: wagon from supplier b: canceled for 25.00 USD
+        workshop: loft from supplier b: canceled for 100.00 USD
+      Lost in fees: 125.00 USD
+      The booked trip stands.
+
+      """
+    expect failed.stdout.ends_with(account)
+    expect confirmed_dates() == ["2027-05-10", "2027-05-10", "2027-05-11"]
+
+    status = run_command("status denver")
+    expect status.exit_code == 0 and status.stdout.contains("2 rooms from 2027-05-10 to 2027-05-13")
+    expect status.stdout.count(": canceled for ") == 2
+    expect status.stdout.ends_with("Lost in fees: 125.00 USD\n")
+
+    Peers.market.items["grand"].refuses_confirm_with = none
+    moved = run_accepting("change", 505, new_count: 3)
+    expect moved.exit_code == 0 and moved.stdout.ends_with("Lost in fees: 630.00 USD\n")
+    expect confirmed_dates() == ["2027-05-17", "2027-05-17", "2027-05-18"]
+  })
+}
+
+test "an edit with nothing old or new is taken, and someone can rejoin a meeting for free" {
+  with_trip(() => {
+    booked = run_command("book denver")
+    write_trip((edit draft) => {
+      draft.pieces[2].travelers = ["Ben"]
+      draft.pieces[2].choices = Choices(draft.pieces[2].choices.reversed())
+    })
+
+    run = run_command("change denver")
+    expect run.exit_code == 0 and run_command("book denver") == run
+    expect run.stdout.contains("loft from supplier b (alternative 1), confirmation C-loft")
+    expect run.stdout.contains("a meeting space on 2027-05-11, for Ben\n")
+
+    write_file("denver/trip.json", denver_json)
+    expect run_command("change denver") == booked and Peers.market.history.size == 5
+  })
+}
+
+test "a change may only drop a piece, or only add one" {
+  with_trip(() => {
+    book_denver()
+    write_trip((edit draft) => draft.pieces.truncate(2))
+    expect run_accepting("change", 100).exit_code == 0 and confirmed_items() == ["grand", "wagon"]
+
+    write_file("denver/trip.json", denver_json)
+    expect run_command("change denver").stdout.contains("Fees to accept: 0.00 USD")
+    run = run_accepting("change", 0, new_count: 1)
+    expect run.exit_code == 0 and run.stdout.ends_with("Lost in fees: 100.00 USD\n")
+    expect confirmed_items() == ["grand", "loft", "wagon"]
   })
 }

@@ -30,7 +30,10 @@ pub type Market {
   pub surcharge: Money = 0,      // added to each cancellation fee, against the terms
   pub charged: Amount = 0,
   pub by_phone: List<Deal> = [],  // what someone else has canceled, whose fees are in `charged`
-  pub accepted: Amount? = none,   // all the fees that the user has accepted for booked pieces
+  earlier: Set<Text> = Set(),     // the references from before the latest change or cancel-all
+  accepted: Amount = 0,           // what's left of the fees that the user accepted for those
+  outside_limit: Amount = 0,      // the command's own fees for those
+  new_by_phone: Int = 0,
   entries: Map<Text, Entry> = Map(),
   asked: Map<Text, Deal> = Map(),  // the first deal that came with each reference
 }
@@ -53,6 +56,15 @@ pub fn Market.own_fees(self) -> Amount { @charged - @by_phone.sum(deal => deal.t
 // Each reference that a hold or a confirm has come with.
 pub fn Market.references(self) -> List<Text> { @asked.keys() }
 
+// The user is about to run a change with that many new pieces, or cancel-all with none.
+pub fn Market.accept(edit self, fees: Amount, new_count: Int) {
+  @earlier = Set.of(@entries.keys())
+  @accepted = fees
+  @outside_limit = @own_fees()
+  @new_by_phone = 0
+  @piece_count = new_count
+}
+
 pub fn Market.item_of(self, reference: Text) -> Text? { @asked.get(reference)?.order.item }
 
 // `deal` is the body of a hold or a confirm.
@@ -67,6 +79,15 @@ pub fn Market.act(edit self, reference: Text, action: Action, deal: Deal?, now: 
     }
   }
 
+  // A booked piece is canceled only for fees that were accepted, and once all the new ones are
+  // there.
+  was = @entries.get(reference)?.state
+  if action is :cancel and @earlier.has(reference) and was is some(:confirmed(booking)) {
+    @accepted -= booking.deal.terms.cancel_fee
+    @outside_limit += booking.deal.terms.cancel_fee + @surcharge
+    expect @accepted >= 0 and @newly_confirmed().size == @piece_count
+  }
+
   if @change(@entries.get(reference)?.state, action, deal) is some(state) {
     seconds = if state is :held(hold) { hold.seconds_left } else { 0 }
     @entries[reference] = Entry { state, held_until: now + Duration.from_seconds(seconds) }
@@ -79,8 +100,11 @@ pub fn Market.act(edit self, reference: Text, action: Action, deal: Deal?, now: 
 pub fn Market.cancel_by_phone(edit self, item: Text) {
   for reference in @entries.keys() {
     if @entries[reference].state is :confirmed(booking) and booking.deal.order.item == item {
-      @by_phone.push(booking.deal)
-      _ = @act(reference, :cancel, none, Moment.epoch())
+      deal = copy booking.deal
+      @by_phone.push(deal)
+      if not @earlier.has(reference) { @new_by_phone += 1 }
+      canceled = @charge(deal)
+      @entries[reference].state = canceled
     }
   }
 }
@@ -95,13 +119,15 @@ fn Market.change(edit self, state: Answer?, action: Action, deal: Deal?) -> Answ
     }
     (:release | :cancel, none) => :released
     (:release | :cancel, some(:held(hold))) => @note("released", hold.deal.order, :released)
-    (:cancel, some(:confirmed(booking))) => {
-      fee = Money(booking.deal.terms.cancel_fee + @surcharge)
-      @charged += fee
-      @note("canceled", booking.deal.order, :canceled(Charge { fee }))
-    }
+    (:cancel, some(:confirmed(booking))) => @charge(booking.deal)
     else => none
   }
+}
+
+fn Market.charge(edit self, deal: Deal) -> Answer {
+  fee = Money(deal.terms.cancel_fee + @surcharge)
+  @charged += fee
+  @note("canceled", deal.order, :canceled(Charge { fee }))
 }
 
 fn Market.reserve(edit self, action: Action, deal: Deal, is_held: Bool) -> Answer {
@@ -125,20 +151,26 @@ fn Market.note(edit self, what: Str, order: Order, state: Answer) -> Answer {
   state
 }
 
+fn Market.newly_confirmed(self) -> List<Deal> {
+  @entries.filter_map((reference, entry) => {
+    if not @earlier.has(reference) and entry.state is :confirmed(booking) {
+      booking.deal
+    } else {
+      none
+    }
+  })
+}
+
+// These are about the pieces of the first booking, or of the latest change.
 fn Market.check_rules(self) {
   // No piece ever has two reservations at once.
-  live = @confirmed() + @held()
+  confirmed = @newly_confirmed()
+  live = confirmed + @held()
   expect live.all(deal => live.count(other => other.order.need == deal.order.need) == 1)
 
   // Unless every piece was confirmed and the command has canceled none, it can cancel all that's
   // left within the limit.
-  confirmed = @confirmed()
-  own_fees = @own_fees()
-  was_whole = confirmed.size + @by_phone.size == @piece_count and own_fees == 0
-  if @accepted is some(accepted) {
-    expect own_fees <= accepted
-    return
-  }
-
+  own_fees = @own_fees() - @outside_limit
+  was_whole = confirmed.size + @new_by_phone == @piece_count and own_fees == 0
   expect was_whole or own_fees + confirmed.sum(deal => deal.terms.cancel_fee) <= @limit
 }

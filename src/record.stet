@@ -31,7 +31,8 @@ spec fn belongs_to(history: History, start: Start) -> Bool {
   if history.phase is :unbooked {
     history.draft == start.draft
       and history.round is some(round)
-      and round.ledger.slots.map(slot => slot.quotes) == start.quotes
+      and round.change.draft == start.draft
+      and round.change.quotes == start.quotes
   }
 }
 

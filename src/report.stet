@@ -67,11 +67,11 @@ fn describe_reason(bundle: Bundle, reason: Reason) -> Text {
 
 // The itinerary of a whole trip, or else an account of each reservation and what it has cost.
 pub fn outcome(booking: Record) -> List<Text> {
-  if booking.history.is_booked() { return itinerary(booking.history) }
+  if booking.history.is_booked() { return itinerary(booking) }
 
   match booking.history.phase {
     :unbooked => first_booking(booking)
-    :standing => unsettled_change(booking)
+    :standing | :finishing => unsettled_change(booking)
     :ending => ending(booking)
   }
 }
@@ -95,20 +95,57 @@ fn first_booking(booking: Record) -> List<Text> {
 
 fn unsettled_change(booking: Record) -> List<Text> {
   history = booking.history
-  var lines: List<Text> = ["The trip isn't booked, since someone else has canceled part of it."]
-  lines.append(history.booked.filter_map(entry => state_of(booking, entry)))
-  lines.push("Lost in fees: {money(history.trip.currency, lost(history))}")
-  lines.push("This isn't settled. Run `wholetrip change` to replace or drop what was canceled.")
-  lines
+  if history.is_booking() { return round_of_change(booking) }
+
+  verdict: Text = if history.is_changing() {
+    "The change isn't finished."
+  } else {
+    "The trip isn't booked, since someone else has canceled part of it."
+  }
+
+  [verdict] + reservations(booking, [], history.past + history.round_entries())
+}
+
+// The account of a change whose new pieces are being booked, or have fallen through.
+pub fn round_of_change(booking: Record) -> List<Text> {
+  history = booking.history
+  round = history.round else panic("a change has begun")
+  verdict: Text = if round.ledger.given_up is some(reason) {
+    how = if history.is_booking() { "is being undone" } else { "fell through" }
+    "The change {how}: {describe_reason(round.ledger.bundle, reason)}."
+  } else {
+    "The change isn't finished."
+  }
+
+  [verdict] + reservations(booking, round.entries(), history.past)
+}
+
+fn reservations(booking: Record, added: [Entry], earlier: [Entry]) -> List<Text> {
+  history = booking.history
+  section("Booked pieces:", states(booking, history.booked))
+    + section("New pieces:", added.flat_map(entry => account_for(booking, entry)))
+    + section("Old pieces:", states(booking, history.leaving))
+    + section("Canceled earlier:", states(booking, earlier))
+    + [lost_in_fees(history)]
+    + change_advice(history)
+}
+
+fn change_advice(history: History) -> List<Text> {
+  if history.is_booked() { return ["The booked trip stands."] }
+  if history.may_change() {
+    return ["This isn't settled. Run `wholetrip change` to replace or drop what was canceled."]
+  }
+
+  ["This isn't settled. Run `wholetrip change` again to go on."]
 }
 
 fn ending(booking: Record) -> List<Text> {
   history = booking.history
   verdict = if history.is_undone() { "is canceled" } else { "is being canceled" }
   var lines: List<Text> = ["The trip {verdict}."]
-  lines.append(cancellations(booking))
+  lines.append(states(booking, history.past))
   lines.append(history.leaving.flat_map(entry => account_for(booking, entry)))
-  lines.push("Lost in fees: {money(history.trip.currency, lost(history))}")
+  lines.push(lost_in_fees(history))
   if not history.is_undone() {
     lines.push("This isn't settled. Run `wholetrip cancel-all` again to go on.")
   }
@@ -170,9 +207,8 @@ pub fn fees_to_accept(currency: Str, fees: Amount) -> Text {
   "Fees to accept: {money(currency, fees)}"
 }
 
-// A line for each past reservation that was canceled.
-fn cancellations(booking: Record) -> List<Text> {
-  booking.history.past.filter_map(entry => state_of(booking, entry))
+fn states(booking: Record, listed: [Entry]) -> List<Text> {
+  listed.filter_map(entry => state_of(booking, entry))
 }
 
 fn account_for(booking: Record, entry: Entry) -> List<Text> {
@@ -205,21 +241,25 @@ fn advice(ledger: Ledger) -> List<Text> {
   ["This isn't settled, and the trip can't be finished. Run `wholetrip cancel` to undo the rest."]
 }
 
-fn itinerary(history: History) -> List<Text> {
+fn itinerary(booking: Record) -> List<Text> {
+  history = booking.history
   currency = history.trip.currency
   var lines: List<Text> = ["The trip is booked."], total: Amount = 0
-  for entry in history.booked {
-    (some(current), some(confirmed)) =
-      (entry.slot.current, entry.booking()) else panic("a booked trip has each piece")
+  for at, entry in history.booked {
+    piece = history.trip.pieces[at]
+    confirmed = entry.booking() else panic("a booked trip has each piece")
     terms = confirmed.deal.terms
-    lines.push("  {label(entry.piece, current.choice)}, confirmation {confirmed.code}")
-    lines.push("    {describe_need(confirmed.deal.order.need)}")
+    lines.push("  {label_in(piece, entry)}, confirmation {confirmed.code}")
+    lines.push("    {describe_need(piece.need)}")
     lines.push("    {money(currency, terms.price)}, {money(currency, terms.cancel_fee)} to cancel")
     total += terms.price
   }
 
   lines.push("Total price: {money(currency, total)}")
-  lines + section("Along the way:", history.booked.flat_map(entry => setbacks(currency, entry)))
+  lines += section("Along the way:", history.booked.flat_map(entry => setbacks(currency, entry)))
+  canceled = states(booking, history.past + history.round_entries())
+  if canceled.is_empty() { return lines }
+  lines + section("Canceled earlier:", canceled) + [lost_in_fees(history)]
 }
 
 fn section(heading: Text, lines: List<Text>) -> List<Text> {
@@ -281,6 +321,10 @@ fn describe_stage(booking: Record, entry: Entry, reservation: Reservation) -> Te
     :canceled(paid) => "canceled for {money(currency, paid)}"
     :revoked(paid) => "canceled by someone else, for {money(currency, paid)}"
   }
+}
+
+fn lost_in_fees(history: History) -> Text {
+  "Lost in fees: {money(history.trip.currency, lost(history))}"
 }
 
 // What the suppliers have charged for every cancellation in the trip's life.
