@@ -23,6 +23,9 @@ pub shared type FakeSuppliers {
   // While this is the latest line of the market's history, calls are carried out but get no reply.
   pub mute: Text? = none,
 
+  // This takes the place of `mute` once it's added to the history, which may already end with it.
+  pub mute_next: Text? = none,
+
   // A confirm for this item is lost on its way.
   pub unreachable: Text? = none,
 
@@ -75,7 +78,9 @@ fn FakeSuppliers.act(
     return FakeResponse { status: 0 }
   }
 
+  seen = @market.history.size
   answer = @market.act(key, action, deal, request.at)
+  if @mute_next is some(line) and @market.history[seen..].has(line) { @mute = @mute_next.take() }
   if @mute is some(line) and @market.history.last() == line { return FakeResponse { status: 0 } }
   FakeResponse { body: json.encode(answer) }
 }

@@ -134,6 +134,17 @@ pub fn History.is_changing(self) -> Bool {
 
 pub fn History.may_change(self) -> Bool { @phase is :standing and not @is_booking() }
 
+// A piece that the round would keep has been canceled by someone else.
+pub fn History.has_lost_a_kept_piece(self) -> Bool {
+  round = @round else return false
+  round.difference.sources.any(source => source is :kept(from) and @booked[from].slot.is_revoked())
+}
+
+// The draft that an unfinished booking or change is for.
+pub fn History.wanted(self) -> read Draft {
+  if @round is some(round) and @is_booking() { round.change.draft } else { @draft }
+}
+
 pub fn History.is_checking(self) -> Bool { @booked.any(entry => entry.slot.is_being_checked()) }
 
 // The trip fell through or was canceled, and nothing is left to undo.

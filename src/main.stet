@@ -87,7 +87,7 @@ Options is cli.Cli { command as "COMMAND" }
 type Command =
   | plan(folder: cli.File)  // show what would be booked, and reserve nothing
   | book(folder: cli.File, Resuming)  // book FOLDER/trip.json, or go on with an unfinished booking
-  | cancel(folder: cli.File, Resuming)  // call off an unfinished booking
+  | cancel(folder: cli.File, Resuming)  // call off an unfinished booking or change
   | change(folder: cli.File, Paying)  // make a booked trip match the edited FOLDER/trip.json
   | cancel_all(folder: cli.File, Paying)  // cancel every piece, even of a booked trip
   | status(folder: cli.File)  // show how a booking stands, without calling the suppliers
@@ -182,8 +182,15 @@ fn book_trip(folder: Path, resuming: Resuming) -> Exit {
   draft = read_draft(folder)
   suppliers = connect()
   if record.load(folder) is some(earlier) {
+    if earlier.history.is_changing() {
+      fail BadInput { message: "a change is unfinished, so run `wholetrip change` to go on" }
+    }
+
     if earlier.history.draft != draft {
-      fail BadInput { message: "trip.json has changed since the booking in record.json began" }
+      advice = if earlier.history.may_change() { ", so run `wholetrip change`" } else { "" }
+      fail BadInput {
+        message: "trip.json has changed since the booking in record.json began{advice}",
+      }
     }
 
     return finish(resumed(earlier, suppliers, resuming), folder, suppliers)
@@ -219,9 +226,18 @@ fn cancel_trip(folder: Path, resuming: Resuming) -> Exit {
   earlier = load_begun(folder)
   suppliers = connect()
   var progress = resumed(earlier, suppliers, resuming)
+  is_change = progress.history.is_changing()
   if progress.history.is_booking() and progress.history.given_up() is none {
     progress.apply(:ledger(:give_up(:called_off))) catch _ { never }
-    save_decision(progress, folder, "the trip isn't called off", "cancel")
+    what = if is_change { "the change isn't called off" } else { "the trip isn't called off" }
+    save_decision(progress, folder, what, "cancel")
+  }
+
+  if is_change {
+    go_on(edit progress, folder, suppliers)
+    if show_change(progress) is :refused { return :done }
+    if progress.history.is_changing() { return :unsettled }
+    return complain(:refused, "the new pieces were all confirmed, so the change has been finished")
   }
 
   match finish(progress, folder, suppliers) {
@@ -239,8 +255,10 @@ fn change_trip(folder: Path, paying: Paying) -> Exit {
   (draft, edited) = read_edit(folder, progress.history)
   suppliers = connect()
   check_suppliers(progress, suppliers, paying.same_account)
-  progress.apply(:recheck) catch _ { never }
+  is_unfinished = not progress.history.may_change()
+  recheck(edit progress)
   go_on(edit progress, folder, suppliers)
+  if is_unfinished { return show_change(progress) }
   if progress.history.is_checking() {
     if not progress.history.is_booked() { print(report.outcome(progress)) }
     return complain(
@@ -253,12 +271,7 @@ fn change_trip(folder: Path, paying: Paying) -> Exit {
   progress.apply(:change(change)) catch _ { panic("the change has passed the same tests") }
   save_decision(progress, folder, "the change doesn't begin", "change")
   go_on(edit progress, folder, suppliers)
-  if has_fallen_through(progress.history) {
-    print(report.round_of_change(progress))
-    return :refused
-  }
-
-  show(progress)
+  show_change(progress)
 }
 
 // Returns none, and says why, if the new pieces can't be booked or the fees aren't accepted.
@@ -290,8 +303,12 @@ fn propose(
   none
 }
 
-fn has_fallen_through(history: History) -> Bool {
-  history.given_up() is not none and not history.is_booking()
+// Shows how the change that this run worked on has turned out.
+fn show_change(progress: Record) -> Exit {
+  if progress.history.given_up() is none or progress.history.is_booking() { return show(progress) }
+
+  print(report.round_of_change(progress))
+  :refused
 }
 
 // Reads trip.json, and fails unless the trip can be changed to that.
@@ -310,6 +327,13 @@ fn read_edit(folder: Path, history: History) -> (Draft, Trip) {
   edited = check_draft(draft)
   if edited.currency != history.trip.currency {
     fail BadInput { message: "trip.json: the currency has to stay {history.trip.currency}" }
+  }
+
+  if not history.may_change() and draft != history.wanted() {
+    fail BadInput {
+      message: "trip.json has changed since the unfinished change began. "
+        + "Put it back, or run `wholetrip cancel`.",
+    }
   }
 
   (draft, edited)
@@ -365,20 +389,27 @@ fn lock(folder: Path) -> io.Lock {
   }
 }
 
-// Makes an earlier run's record ready to go on from. Its confirmed pieces have to be checked,
-// unless they're about to be canceled anyway.
+// Makes an earlier run's record ready to go on from, if a booking or a change is unfinished.
 fn resumed(take earlier: Record, suppliers: Suppliers, resuming: Resuming) -> Record {
   var progress = earlier
-  if not progress.history.is_booking() { return progress }
+  if not progress.history.is_booking() and not progress.history.is_changing() { return progress }
 
   check_suppliers(progress, suppliers, resuming.same_account)
+  recheck(edit progress)
+  progress
+}
+
+// Confirmed pieces have to be checked, unless they're about to be canceled anyway.
+fn recheck(edit progress: Record) {
   if progress.history.round is some(round)
       and not round.ledger.may_cancel()
       and round.ledger.slots.any(slot => slot.is_confirmed()) {
     progress.apply(:ledger(:recheck)) catch _ { never }
   }
 
-  progress
+  if not progress.history.booked.is_empty() {
+    progress.apply(:recheck) catch _ { never }
+  }
 }
 
 fn check_suppliers(progress: Record, suppliers: Suppliers, is_same_account: Bool) {

@@ -1273,3 +1273,137 @@ test "a change may only drop a piece, or only add one" {
     expect confirmed_items() == ["grand", "loft", "wagon"]
   })
 }
+
+// ## Unfinished changes
+
+// Leaves a change for Ben's leaving that has stopped at the new hotel's confirm.
+fn change_as_far_as_the_confirm(has_arrived: Bool) {
+  book_denver()
+  drop_ben()
+  if has_arrived { Peers.mute_next = "confirmed grand" } else { Peers.unreachable = "grand" }
+  expect run_accepting("change", 380, new_count: 1).exit_code == 3
+  Peers.mute = none
+  Peers.unreachable = none
+}
+
+// Leaves one whose new hotel is confirmed, and whose cancel of the old one never arrived.
+fn change_as_far_as_the_cancel() {
+  book_denver()
+  drop_ben()
+  Peers.uncancelable = "grand"
+  expect run_accepting("change", 380, new_count: 1).exit_code == 3
+  Peers.uncancelable = none
+}
+
+fn stop_a_change(stage: Int) {
+  if stage == 2 { change_as_far_as_the_cancel() } else { change_as_far_as_the_confirm(stage == 1) }
+}
+
+fn guests_with_rooms() -> List<Text> {
+  rooms = Peers.market.confirmed().filter(deal => deal.order.need.kind is :rooms)
+  rooms.flat_map(deal => deal.order.need.travelers).sorted()
+}
+
+test "an unfinished change isn't called booked, and only change goes on with it" {
+  with_trip(() => {
+    stop_a_change(each(0..3))
+    since = checkpoint()
+    status = run_command("status denver")
+    expect status.exit_code == 3 and not status.stdout.contains("is booked")
+    expect status.stdout.count("hotel: grand") == 2 and status.stdout.count("(reference ") == 4
+
+    refused = run_command("book denver")
+    expect refused.exit_code == 2 and refused.stderr.contains("`wholetrip change`")
+    write_file("denver/trip.json", denver_json)
+    for verb in ["book", "change"] { expect run_command("{verb} denver").exit_code == 2 }
+    drop_ben()
+    for verb in ["change", "cancel"] {
+      expect run_command("SUPPLIER_A_TOKEN=token-new {verb} denver").exit_code == 2
+    }
+
+    expect not has_called(since)
+    run = run_command("change denver")
+    expect run.exit_code == 0 and run.stdout.ends_with("Lost in fees: 380.00 USD\n")
+    expect guests_with_rooms() == ["Ana"] and Peers.market.references().size == 4
+  })
+}
+
+test "cancel calls off just the change" {
+  with_trip(() => {
+    change_as_far_as_the_confirm(has_arrived: false)
+    run = run_command("cancel denver")
+    expect run.exit_code == 0
+      and run.stdout.starts_with("The change fell through: you called it off.")
+    expect guests_with_rooms() == ["Ana", "Ben"] and confirmed_items() == ["grand", "loft", "wagon"]
+    expect Peers.market.held().is_empty() and Peers.market.charged == 0
+
+    status = run_command("status denver")
+    expect status.exit_code == 0 and status.stdout.ends_with("Total price: 1,750.00 USD\n")
+    expect run_command("cancel denver").exit_code == 1
+    expect run_command("book denver").stderr.contains("`wholetrip change`")
+  })
+}
+
+test "cancel finishes a change whose new pieces are all confirmed" {
+  with_trip(() => {
+    stop_a_change(each(1, 2))
+
+    // It isn't finished until the kept pieces have been heard from.
+    unheard = run_without("b", "cancel denver")
+    expect unheard.exit_code == 3 and not unheard.stdout.contains("is booked")
+
+    run = run_command("cancel denver")
+    expect run.exit_code == 1 and run.stdout.starts_with("The trip is booked.")
+    expect guests_with_rooms() == ["Ana"] and Peers.market.charged == 380
+  })
+}
+
+test "a change reserves nothing more while a kept piece is unchecked, or once it's canceled" {
+  with_trip(() => {
+    change_as_far_as_the_confirm(has_arrived: false)
+    since = checkpoint()
+    expect run_without("b", "change denver").exit_code == 3
+
+    Peers.market.cancel_by_phone("wagon")
+    stopped = run_command("change denver")
+    expect stopped.exit_code == 3 and stopped.stdout.contains("Run `wholetrip cancel`")
+    expect run_command("cancel denver").exit_code == 0 and not has_reserved(since)
+    expect run_command("status denver").exit_code == 3
+
+    expect run_accepting("change", 380, new_count: 2).exit_code == 0
+    expect guests_with_rooms() == ["Ana"] and confirmed_items() == ["grand", "loft", "wagon"]
+  })
+}
+
+test "a change that's finished without a kept piece doesn't leave the trip booked" {
+  with_trip(() => {
+    stop_a_change(each(1, 2))
+    Peers.market.cancel_by_phone("wagon")
+    for (verb, exit_code) in [("cancel", 1), ("status", 3)] {
+      run = run_command("{verb} denver")
+      expect run.exit_code == exit_code and not (run.stdout + run.stderr).contains("is booked")
+      expect run.stdout.contains("Run `wholetrip change`")
+    }
+
+    expect guests_with_rooms() == ["Ana"]
+  })
+}
+
+test "an old piece that someone else cancels doesn't stop the change" {
+  with_trip(() => {
+    change_as_far_as_the_confirm(has_arrived: false)
+    Peers.market.cancel_by_phone("grand")
+    run = run_command("change denver")
+    expect run.exit_code == 0 and run.stdout.contains("canceled by someone else, for 380.00 USD")
+  })
+}
+
+test "cancel-all ends an unfinished change, with both its old and its new pieces" {
+  with_trip(() => {
+    stop_a_change(each(0..3))
+    expect run_command("cancel-all denver").stdout == "Fees to accept: 885.00 USD\n"
+    run = run_accepting("cancel-all", 885)
+    expect run.exit_code == 0 and has_nothing_left()
+    expect run.stdout.ends_with("Lost in fees: {Peers.market.charged} USD\n")
+  })
+}

@@ -19,9 +19,17 @@ pub fn next(history: History, now: Moment, silent: Set<Place>) -> Move? {
 
   round = try history.round
   pieces = silent.filter_map(place => if place is :pending(piece) { Int(piece) } else { none })
-  match try strategy.next_move(round.ledger, now, Set.of(pieces)) {
-    :apply(event) => :apply(event)
-    :send(piece) => :send(:pending(piece))
+  move = try strategy.next_move(round.ledger, now, Set.of(pieces))
+
+  // The booked pieces hold up a round just as its own do. Then it only goes on with its checks.
+  is_held_up =
+    round.ledger.given_up is none and (history.is_checking() or history.has_lost_a_kept_piece())
+  match move {
+    :apply(event) => if is_held_up { none } else { :apply(event) }
+    :send(piece) => {
+      if is_held_up and not round.ledger.slots[piece].is_being_checked() { return none }
+      :send(:pending(piece))
+    }
   }
 }
 

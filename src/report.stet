@@ -136,6 +136,16 @@ fn change_advice(history: History) -> List<Text> {
     return ["This isn't settled. Run `wholetrip change` to replace or drop what was canceled."]
   }
 
+  if history.round is some(round) and history.is_booking() {
+    if is_too_dear(round.ledger) { return too_dear_advice(round.ledger) }
+    if history.has_lost_a_kept_piece() or round.ledger.slots.any(slot => slot.is_revoked()) {
+      return [
+        "This isn't settled, and the change can't be finished.",
+        "Run `wholetrip cancel` to call it off, and then `wholetrip change` again.",
+      ]
+    }
+  }
+
   ["This isn't settled. Run `wholetrip change` again to go on."]
 }
 
@@ -228,17 +238,22 @@ fn advice(ledger: Ledger) -> List<Text> {
     return ["This isn't settled. Run `wholetrip book` again to go on."]
   }
 
-  cost = ledger.cost_to_undo()
-  is_certain = not ledger.slots.any(slot => slot.is_in_doubt())
-  if ledger.given_up is not none and is_certain and cost > ledger.bundle.limit {
-    return [
-      "Canceling the rest would cost {money(ledger.bundle.currency, cost)}, which is over the limit.",
-      "This isn't settled. Ask the suppliers about what's still confirmed.",
-      "Run `wholetrip cancel` again if they cancel any of it.",
-    ]
-  }
-
+  if is_too_dear(ledger) { return too_dear_advice(ledger) }
   ["This isn't settled, and the trip can't be finished. Run `wholetrip cancel` to undo the rest."]
+}
+
+fn is_too_dear(ledger: Ledger) -> Bool {
+  is_certain = not ledger.slots.any(slot => slot.is_in_doubt())
+  ledger.given_up is not none and is_certain and ledger.cost_to_undo() > ledger.bundle.limit
+}
+
+fn too_dear_advice(ledger: Ledger) -> List<Text> {
+  cost = money(ledger.bundle.currency, ledger.cost_to_undo())
+  [
+    "Canceling the rest would cost {cost}, which is over the limit.",
+    "This isn't settled. Ask the suppliers about what's still confirmed.",
+    "Run `wholetrip cancel` again if they cancel any of it.",
+  ]
 }
 
 fn itinerary(booking: Record) -> List<Text> {
