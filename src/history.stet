@@ -132,7 +132,17 @@ pub fn History.is_changing(self) -> Bool {
   @phase is :finishing or (@phase is :standing and @is_booking())
 }
 
-pub fn History.may_change(self) -> Bool { @phase is :standing and not @is_booking() }
+// An old piece is canceled only while all the new ones stand, so that nobody loses both.
+pub fn History.may_drop(self) -> Bool {
+  @booked.all(entry => entry.is_kept or entry.slot.is_confirmed())
+}
+
+// If a new piece is lost while the old ones are leaving, they wait for another change to replace
+// it.
+pub fn History.may_change(self) -> Bool {
+  has_lost_one = @booked.any(entry => not entry.is_kept and entry.slot.is_revoked())
+  not @is_booking() and (@phase is :standing or (@phase is :finishing and has_lost_one))
+}
 
 // A piece that the round would keep has been canceled by someone else.
 pub fn History.has_lost_a_kept_piece(self) -> Bool {
@@ -221,7 +231,7 @@ fn History.take_over(edit self) {
   @leaving.append(round.difference.dropped.map(from => @booked[from].dismissed()))
   @accepted += round.change.accepted
   @booked = round.difference.sources.map(source => match source {
-    :kept(from) => @booked[from]
+    :kept(from) => Entry { ..@booked[from], is_kept: true }
     :added(from) => round.entry(from)
   })
 

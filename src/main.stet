@@ -234,8 +234,10 @@ fn cancel_trip(folder: Path, resuming: Resuming) -> Exit {
   }
 
   if is_change {
+    has_round = progress.history.is_booking()
     go_on(edit progress, folder, suppliers)
-    if show_change(progress) is :refused { return :done }
+    shown = if has_round { show_change(progress) } else { show(progress) }
+    if shown is :refused { return :done }
     if progress.history.is_changing() { return :unsettled }
     return complain(:refused, "the new pieces were all confirmed, so the change has been finished")
   }

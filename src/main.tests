@@ -1407,3 +1407,91 @@ test "cancel-all ends an unfinished change, with both its old and its new pieces
     expect run.stdout.ends_with("Lost in fees: {Peers.market.charged} USD\n")
   })
 }
+
+test "the old rooms stay if the new ones are canceled by phone, until those are replaced" {
+  with_trip(() => {
+    change_as_far_as_the_cancel()
+    Peers.market.cancel_newest_by_phone()
+    for verb in ["change", "cancel", "status"] {
+      run = run_command("{verb} denver")
+      expect run.exit_code == 3 and run.stdout.contains("Run `wholetrip change` to replace")
+    }
+
+    expect run_command("change denver").stdout.contains("Fees to accept: 0.00 USD")
+    for item in ["grand", "inn"] { Peers.market.items[item].refuses_confirm_with = :sold_out }
+    expect run_command("change denver --accept-fees 0").exit_code == 1
+    expect run_command("cancel denver").exit_code == 3 and guests_with_rooms() == ["Ana", "Ben"]
+
+    Peers.market.items["inn"].refuses_confirm_with = none
+    Peers.market.accept(380, new_count: 1)
+    run = run_command("change denver --accept-fees 0")
+    expect run.exit_code == 0 and run.stdout.ends_with("Lost in fees: 760.00 USD\n")
+    expect guests_with_rooms() == ["Ana"] and confirmed_items() == ["inn", "loft", "wagon"]
+  })
+}
+
+test "no old piece is canceled while a new one's check is unanswered" {
+  with_trip(() => {
+    book_denver()
+    write_trip((edit draft) => draft.pieces[1].choices = [draft.pieces[1].choices[1]])
+    Peers.uncancelable = "wagon"
+    expect run_accepting("change", 25, new_count: 1).exit_code == 3
+
+    Peers.uncancelable = none
+    expect run_without("a", "change denver").exit_code == 3 and Peers.market.charged == 0
+    expect run_command("change denver").exit_code == 0
+    expect confirmed_items() == ["grand", "loft", "van"]
+  })
+}
+
+test "whatever fails, running change again ends with just the edited trip" {
+  set_time_limit(120s)
+  with_trip(() => {
+    book_denver()
+    drop_ben()
+    Peers.market.accept(380, new_count: 1)
+    _ = simulate(() => run_command("change denver --accept-fees 380"))
+    run = run_command("change denver --accept-fees 380")
+    expect run.exit_code == 0 and run.stdout.ends_with("Lost in fees: 380.00 USD\n")
+    expect guests_with_rooms() == ["Ana"] and confirmed_items() == ["grand", "loft", "wagon"]
+    expect Peers.market.held().is_empty() and Peers.market.charged == 380
+  })
+}
+
+test "whatever fails, cancel leaves the booked trip and nothing of the change" {
+  set_time_limit(120s)
+  with_trip(() => {
+    book_denver()
+    move_a_week()
+    Peers.unreachable = "loft"
+    expect run_accepting("change", 505, new_count: 3).exit_code == 3
+    _ = simulate(() => run_command("cancel denver"))
+
+    // If that run got to the end, there's no change left to call off.
+    run = run_command("cancel denver")
+    expect run.exit_code == if run.stdout.starts_with("The trip is booked.") { 1 } else { 0 }
+    expect run.stdout.contains("Lost in fees: 25.00 USD\n") and Peers.market.charged == 25
+    expect confirmed_dates() == ["2027-05-10", "2027-05-10", "2027-05-11"]
+    expect Peers.market.held().is_empty()
+  })
+}
+
+test "two changes and a cancel-all at once never book twice, or book after the end" {
+  with_trip(() => {
+    book_denver()
+    drop_ben()
+    Peers.market.accept(505, new_count: 1)
+    Peers.market.may_end = true
+    set_peer("b", :flaky(30))
+    verbs: List<Text> = ["change", "cancel-all", "change"]
+    _ = simulate(
+      only: [],
+      () => tasks.map(verbs, verb => run_command("{verb} denver --accept-fees 885")),
+    )
+    set_peer("b", :ok)
+    exit_code = run_command("change denver --accept-fees 885").exit_code
+    if exit_code == 2 { expect run_command("cancel-all denver").exit_code == 0 }
+    expect (exit_code, confirmed_items().size, guests_with_rooms().size) is (0, 3, 1) | (2, 0, 0)
+    expect Peers.market.references().size <= 4 and Peers.market.held().is_empty()
+  })
+}

@@ -34,6 +34,7 @@ pub type Market {
   accepted: Amount = 0,           // what's left of the fees that the user accepted for those
   outside_limit: Amount = 0,      // the command's own fees for those
   new_by_phone: Int = 0,
+  pub may_end: Bool = false,  // cancel-all may begin at any time, so the fees aren't checked
   entries: Map<Text, Entry> = Map(),
   asked: Map<Text, Deal> = Map(),  // the first deal that came with each reference
 }
@@ -82,7 +83,10 @@ pub fn Market.act(edit self, reference: Text, action: Action, deal: Deal?, now: 
   // A booked piece is canceled only for fees that were accepted, and once all the new ones are
   // there.
   was = @entries.get(reference)?.state
-  if action is :cancel and @earlier.has(reference) and was is some(:confirmed(booking)) {
+  if not @may_end
+      and action is :cancel
+      and @earlier.has(reference)
+      and was is some(:confirmed(booking)) {
     @accepted -= booking.deal.terms.cancel_fee
     @outside_limit += booking.deal.terms.cancel_fee + @surcharge
     expect @accepted >= 0 and @newly_confirmed().size == @piece_count
@@ -99,14 +103,22 @@ pub fn Market.act(edit self, reference: Text, action: Action, deal: Deal?, now: 
 
 pub fn Market.cancel_by_phone(edit self, item: Text) {
   for reference in @entries.keys() {
-    if @entries[reference].state is :confirmed(booking) and booking.deal.order.item == item {
-      deal = copy booking.deal
-      @by_phone.push(deal)
-      if not @earlier.has(reference) { @new_by_phone += 1 }
-      canceled = @charge(deal)
-      @entries[reference].state = canceled
-    }
+    if @item_of(reference) == item { @revoke(reference) }
   }
+}
+
+pub fn Market.cancel_newest_by_phone(edit self) {
+  if @entries.keys().last_where(key => @entries[key].state is :confirmed(_)) is some(reference) {
+    @revoke(copy reference)
+  }
+}
+
+fn Market.revoke(edit self, reference: Text) {
+  :confirmed(booking) = copy @entries[reference].state else return
+  @by_phone.push(booking.deal)
+  if not @earlier.has(reference) { @new_by_phone += 1 }
+  canceled = @charge(booking.deal)
+  @entries[reference].state = canceled
 }
 
 // Returns the reservation's new state, or none if it stays as it is.
@@ -170,6 +182,7 @@ fn Market.check_rules(self) {
 
   // Unless every piece was confirmed and the command has canceled none, it can cancel all that's
   // left within the limit.
+  if @may_end { return }
   own_fees = @own_fees() - @outside_limit
   was_whole = confirmed.size + @new_by_phone == @piece_count and own_fees == 0
   expect was_whole or own_fees + confirmed.sum(deal => deal.terms.cancel_fee) <= @limit

@@ -13,8 +13,10 @@ pub fn next(history: History, now: Moment, silent: Set<Place>) -> Move? {
     if entry.slot.is_in_doubt() and not silent.has(:booked(at)) { return :send(:booked(at)) }
   }
 
-  for at, entry in history.leaving {
-    if entry.slot.is_in_doubt() and not silent.has(:leaving(at)) { return :send(:leaving(at)) }
+  if history.may_drop() {
+    for at, entry in history.leaving {
+      if entry.slot.is_in_doubt() and not silent.has(:leaving(at)) { return :send(:leaving(at)) }
+    }
   }
 
   round = try history.round
