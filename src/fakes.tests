@@ -50,6 +50,14 @@ pub FakeSuppliers is Peers {
   }
 }
 
+// From now on, every call arrives and gets its reply.
+pub fn FakeSuppliers.mend(edit self) {
+  @mute = none
+  @mute_next = none
+  @unreachable = none
+  @uncancelable = none
+}
+
 fn FakeSuppliers.quote(self, request: PeerRequest) -> FakeResponse {
   order = json.decode_strict<Order>(request.body) catch e { panic("that's no order: {e}") }
   item = @market.items.get(order.item) else return FakeResponse { status: 404 }

@@ -5,9 +5,10 @@ import server/scenarios {
   Behavior, Checkpoint, CommandResult, Peers, read_file, set_disk_fault, start_command, wait,
   checkpoint, peer_address, run_command, set_peer, set_peer_behavior, write_file,
 }
-import ./trip { Choices }
+import ./trip { Choices, Piece }
+import ./protocol { Deal }
 import ./fakes { FakeSuppliers }
-import ./samples { denver_draft, denver_json, overpriced_record, stalled_record }
+import ./samples { checked, denver_draft, denver_json, overpriced_record, stalled_record }
 
 with scenarios
 with Peers = FakeSuppliers {}
@@ -1196,13 +1197,15 @@ test "the new rooms are confirmed before the old ones are canceled, and the rest
   })
 }
 
-fn move_a_week() {
+fn move_a_week() { write_file("denver/trip.json", a_week_later()) }
+
+fn a_week_later() -> List<u8> {
   var source = copy denver_json
   for (from, to) in [("10", "17"), ("11", "18"), ("13", "20")] {
     source = source.replace("05-{from}", "05-{to}")
   }
 
-  write_file("denver/trip.json", source)
+  source
 }
 
 fn confirmed_dates() -> List<Text> {
@@ -1282,8 +1285,7 @@ fn change_as_far_as_the_confirm(has_arrived: Bool) {
   drop_ben()
   if has_arrived { Peers.mute_next = "confirmed grand" } else { Peers.unreachable = "grand" }
   expect run_accepting("change", 380, new_count: 1).exit_code == 3
-  Peers.mute = none
-  Peers.unreachable = none
+  Peers.mend()
 }
 
 // Leaves one whose new hotel is confirmed, and whose cancel of the old one never arrived.
@@ -1493,5 +1495,125 @@ test "two changes and a cancel-all at once never book twice, or book after the e
     if exit_code == 2 { expect run_command("cancel-all denver").exit_code == 0 }
     expect (exit_code, confirmed_items().size, guests_with_rooms().size) is (0, 3, 1) | (2, 0, 0)
     expect Peers.market.references().size <= 4 and Peers.market.held().is_empty()
+  })
+}
+
+// ## Any changes, against a plain model
+
+data Edit { has_ben: Bool, is_later: Bool, is_inn_only: Bool, is_reversed: Bool, car: Drivers }
+type Drivers = ana | everyone | no_car
+type Mishap = smooth | phone_call | sold_out | lost_confirm | lost_reply | lost_cancel
+type ItemName = grand | inn | wagon | loft
+data Turn { edited: Edit, mishap: Mishap, item: ItemName, then_cancels: Bool }
+type Turns = List<Turn> where it.size <= 4
+
+fn Edit.draft(self) -> Draft {
+  var draft = denver_draft()
+  if @is_later {
+    draft = json.decode<Draft>(a_week_later()) catch e { panic("it can't be read: {e}") }
+  }
+
+  if not @has_ben { draft.travelers.truncate(1) }
+  if @is_inn_only { draft.pieces[0].choices = [draft.pieces[0].choices[1]] }
+  match @car {
+    :ana => {}
+    :everyone => draft.pieces[1].travelers = none
+    :no_car => _ = draft.pieces.remove(1)
+  }
+
+  if @is_reversed {
+    draft.travelers.reverse()
+    draft.pieces.reverse()
+  }
+
+  draft
+}
+
+// The ticket's rule, going by what the suppliers have. Each piece here has a kind of its own.
+fn would_keep(deal: Deal, piece: Piece) -> Bool {
+  (had, wanted) = (deal.order.need, piece.need)
+  had.kind == wanted.kind
+    and had.from == wanted.from
+    and had.to == wanted.to
+    and piece.choices.any(choice => choice.item == deal.order.item)
+    and wanted.travelers.all(name => had.travelers.has(name))
+    and (had.kind is not :rooms or had.travelers.size == wanted.travelers.size)
+}
+
+// Runs one change to its end, and returns whether the edit was taken.
+fn play(turn: Turn, is_spoiled: Bool) -> Bool {
+  draft = turn.edited.draft()
+  write_file("denver/trip.json", json.encode(draft))
+  pieces = checked(draft).pieces
+  before = Peers.market.confirmed()
+  kept = before.filter(deal => pieces.any(piece => would_keep(deal, piece)))
+  fees = Money(before.filter(deal => not kept.has(deal)).sum(deal => deal.terms.cancel_fee))
+  new_count = pieces.size - kept.size
+
+  shown = run_command("change denver")
+  expect Peers.market.confirmed() == before
+  if new_count == 0 and kept == before and not is_spoiled {
+    expect shown.exit_code == 0
+    return true
+  }
+
+  expect shown.exit_code == 1 and shown.stdout.contains("Fees to accept: {fees} USD")
+  item = turn.item.name
+  match turn.mishap {
+    :sold_out => Peers.market.items[item].refuses_confirm_with = :sold_out
+    :lost_confirm => Peers.unreachable = item
+    :lost_reply => Peers.mute_next = "confirmed {item}"
+    :lost_cancel => Peers.uncancelable = item
+    :smooth | :phone_call => {}
+  }
+
+  var exit_code = run_accepting("change", fees, new_count).exit_code
+  Peers.market.items[item].refuses_confirm_with = none
+  Peers.mend()
+  if exit_code == 3 {
+    expect run_command("status denver").exit_code == 3
+    ended = run_command(if turn.then_cancels { "cancel denver" } else { "change denver" }).exit_code
+    expect ended == 0 or (turn.then_cancels and ended == 1)
+    exit_code = if turn.then_cancels { 1 - ended } else { 0 }
+  }
+
+  after = Peers.market.confirmed()
+  if exit_code == 0 {
+    expect after.size == pieces.size and kept.all(deal => after.has(deal))
+    expect pieces.all(piece => after.any(deal => would_keep(deal, piece)))
+  } else {
+    expect exit_code == 1 and after == before
+  }
+
+  exit_code == 0
+}
+
+test "after any changes the suppliers have just the trip that's shown, and all fees are told" (
+  turns: Turns,
+) {
+  set_time_limit(120s)
+  with_trip(() => {
+    book_denver()
+    var is_spoiled = false
+    for turn in turns {
+      if turn.mishap is :phone_call and confirmed_items().has(turn.item.name) {
+        Peers.market.cancel_by_phone(turn.item.name)
+        is_spoiled = true
+      }
+
+      if play(turn, is_spoiled) { is_spoiled = false }
+      status = run_command("status denver")
+      expect status.exit_code == (if is_spoiled { 3 } else { 0 }) and Peers.market.held().is_empty()
+      cancellations = Peers.market.history.count(line => line.starts_with("canceled "))
+      expect status.stdout.count(": canceled ") == cancellations
+      lost = "Lost in fees: {Peers.market.charged.text().with_commas()} USD"
+      expect status.stdout.contains(lost) == (cancellations > 0)
+    }
+
+    fees = Money(Peers.market.confirmed().sum(deal => deal.terms.cancel_fee))
+    expect run_command("cancel-all denver").stdout == "Fees to accept: {fees} USD\n"
+    ended = run_accepting("cancel-all", fees)
+    expect ended.exit_code == 0 and has_nothing_left()
+    expect ended.stdout.ends_with("Lost in fees: {Peers.market.charged.text().with_commas()} USD\n")
   })
 }
