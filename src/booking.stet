@@ -1,8 +1,7 @@
 // Carries out the moves that come next.
-import ./history { Place }
+import ./history { Place, has_one_draft, only_undoes, reply_in }
 import ./moves
 import ./record { Record }
-import ./strategy
 import ./suppliers { NoAnswer, Suppliers }
 
 // Goes on until the trip is settled, or all that's left depends on the user or on calls that got no
@@ -14,7 +13,7 @@ pub fn drive(edit booking: Record, folder: Path, suppliers: Suppliers) -> List<T
 
   claim if succeeds { last record.save(saved, _) returned _ and saved == booking }
   claim before Suppliers.send(_, request) {
-    if (old booking).history.given_up() is not none { request.action is :release | :cancel }
+    if only_undoes((old booking).history) { request.action is :release | :cancel }
   }
 
   claim before Suppliers.send(_, request) {
@@ -24,12 +23,38 @@ pub fn drive(edit booking: Record, folder: Path, suppliers: Suppliers) -> List<T
       and saved.request(place) == request
   }
 
+  claim before record.save(saved, _) {
+    if has_one_draft((old booking).history) { saved.history.draft == (old booking).history.draft }
+  }
+
+  // It applies only the next move, or what a supplier has just answered.
+  claim before Record.apply(progress, event) {
+    if reply_in(event) is some((place, heard)) {
+      last Suppliers.send(_, request) returned answer
+        and answer == heard
+        and progress.request(place) == request
+    } else {
+      event is :ledger(inner)
+        and last moves.next(seen, _, _) returned move
+        and seen == progress.history
+        and move == :apply(inner)
+    }
+  }
+
   // Only the user can call a trip off.
   claim if (old booking).history.given_up() is none { booking.history.given_up() != :called_off }
 
   var silent = Set<Place>(), problems = List<Text>()
   while moves.next(booking.history, Clock.now(), silent) is some(move) {
     invariant silent.is_empty() or not problems.is_empty()
+    invariant if only_undoes((old booking).history) { only_undoes(booking.history) }
+    invariant if has_one_draft((old booking).history) {
+      has_one_draft(booking.history) and booking.history.draft == (old booking).history.draft
+    }
+
+    invariant if (old booking).history.given_up() is none {
+      booking.history.given_up() != :called_off
+    }
 
     match move {
       :apply(event) => booking.apply(:ledger(event)) catch _ { never }

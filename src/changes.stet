@@ -26,7 +26,22 @@ pub fn compare(booked: [Entry], edited: Trip) -> Difference {
   }
 
   var sources = List<Source>(), added = List<Piece>()
-  for piece in edited.pieces {
+  for done, piece in edited.pieces {
+    invariant sources.size == done
+    invariant every at, source in sources {
+      match source {
+        :kept(from) => booked.get(from) is some(entry)
+          and serves(entry, edited.pieces[at])
+          and not is_gone(entry.slot)
+        :added(from) => added.get(from) == edited.pieces[at]
+          and every entry in booked { is_gone(entry.slot) or not serves(entry, edited.pieces[at]) }
+      }
+    }
+
+    invariant every from in 0..added.size {
+      sources.any(source => source is :added(n) and n == from)
+    }
+
     if booked.find_where(entry => can_keep(entry, piece)) is some(from) {
       sources.push(:kept(from))
     } else {
@@ -37,6 +52,11 @@ pub fn compare(booked: [Entry], edited: Trip) -> Difference {
 
   var dropped = List<Size>()
   for from in 0..booked.size {
+    invariant every earlier in dropped { earlier < from }
+    invariant every earlier in 0..from {
+      dropped.any(n => n == earlier) != sources.any(source => source is :kept(n) and n == earlier)
+    }
+
     if not sources.has(:kept(from)) { dropped.push(from) }
   }
 

@@ -4,9 +4,12 @@ part history_rules
 
 import ./changes { Difference, leads_to }
 import ./entries { Entry, has_ended }
-import ./ledger { Ledger, Reason, Refusal, Reply, cents_staked, is_gone, is_secured, is_unchecked }
+import ./ledger {
+  Ledger, Reason, Refusal, Reply, Slot, cents_staked, has_used, is_gone, is_secured, is_unchecked,
+  is_whole,
+}
 import ./protocol { Answer, Quote }
-import ./trip { Amount, Draft, Money, Need, Trip, has_one_room_a_night, is_as_drafted }
+import ./trip { Amount, Draft, Money, Need, Trip, has_one_room_a_night, is_as_drafted, rooms_in }
 
 // The edited trip, the quotes for its new pieces, and the fees that were accepted for its old ones.
 pub data Change { draft: Draft, quotes: List<List<Quote>>, accepted: Money }
@@ -71,9 +74,15 @@ pub type History {
   claim every entry in @past { has_ended(entry.slot) }
   // However the calls turn out, the agreed fees of what's being ended are within what was accepted.
   claim @leaving.sum(entry => cents_staked(entry.slot)) <= @accepted.units
+  // A round's references are all new, since its numbers come after every earlier one.
+  claim if @round is some(round) { round.offset + round.ledger.events.size <= @events.size }
+  claim are_before(@booked, first_free(@round, @events))
+  claim are_before(@leaving, first_free(@round, @events))
+  claim are_before(@past, first_free(@round, @events))
 
 pub fn History.new(draft: Draft, trip: Trip, quotes: List<List<Quote>>) -> History {
   proved require is_as_drafted(trip, draft)
+  claim is_up_to_date(result)
 
   change = Change { draft, quotes, accepted: 0 }
   difference = changes.compare([], trip)
@@ -105,23 +114,30 @@ pub fn History.entry(self, place: Place) -> Entry? {
   }
 }
 
-// A round has begun, and is neither whole nor undone.
-pub fn History.is_booking(self) -> Bool { @round is some(round) and not round.ledger.is_settled() }
+// A round has begun, and has been neither taken over nor undone.
+pub fn History.is_booking(self) -> Bool { @round is some(round) and not round.ledger.is_undone() }
 
 // Why the latest round was given up, if it was.
 pub fn History.given_up(self) -> Reason? { @round?.ledger.given_up }
 
 pub fn History.is_booked(self) -> Bool {
-  // Counting every reservation that may still be there, each traveler has one room a night, and all
-  // of those are confirmed.
+  // The suppliers have confirmed one room a night for each traveler.
   claim if result {
-    (every traveler in @trip.travelers {
-      has_one_room_a_night(traveler, @booked.map(entry => booked_need(entry)))
-    })
-      and (every entry in @booked { is_secured(entry.slot) or is_unchecked(entry.slot) })
-      and if @round is some(round) {
-        every slot in round.ledger.slots { has_ended(slot) }
+    (every entry in @booked { is_secured(entry.slot) or is_unchecked(entry.slot) })
+      and every traveler in @trip.travelers {
+        has_one_room_a_night(traveler, @booked.map(entry => confirmed_need(entry)))
       }
+  }
+
+  // Every other reservation that the trip ever made has ended.
+  claim if result {
+    every number: Int {
+      if is_open(self, number) { has_open(@booked, number) }
+    }
+  }
+
+  if @phase is :standing {
+    proof same_rooms(@booked, @trip)
   }
 
   @phase is :standing and not @is_booking() and @booked.all(entry => entry.booking() is not none)
@@ -169,6 +185,56 @@ pub fn History.is_settled(self) -> Bool { @is_booked() or @is_undone() }
 
 pub fn History.apply(edit self, event: Event) {
   claim if fails { self == old self } else { @events == old @events + [event] }
+  claim if succeeds { is_up_to_date(self) }
+
+  // No reservation is forgotten, or taken to have ended, without its own supplier's word.
+  claim every number: Int {
+    if is_open(old self, number) and not is_open(self, number) {
+      reply_in(event) is some((place, answer))
+        and answer is not (:held(_) | :confirmed(_))
+        and (old self).entry(place) is some(entry)
+        and is_open_as(entry, number)
+    }
+  }
+
+  // What has ended stays so, since only a ledger's step opens a reservation.
+  claim every number: Int {
+    if is_open(self, number) and not is_open(old self, number) { event is :ledger(:step(_)) }
+  }
+
+  // Apart from cancel-all, a booked piece starts leaving only when a change's new pieces have all
+  // been confirmed, and make up the edited trip with those that it keeps.
+  claim if @leaving.size > old @leaving.size and event is not :cancel_all(_) {
+    latest_change(old self, event) is some(change)
+      and @draft == change.draft
+      and has_new_pieces(self)
+  }
+
+  // No more counts as accepted than the user gave, and a change's amount counts just once.
+  claim if succeeds and event is :cancel_all(amount) {
+    @accepted == amount
+  } else {
+    @accepted <= old @accepted
+      or (latest_change(old self, event) is some(change)
+        and @accepted == old @accepted + change.accepted
+        and @round is none)
+  }
+
+  claim if succeeds and @round is some(round) { round.change == latest_change(old self, event) }
+
+  // Only a change brings another draft, or anything more to reserve.
+  claim if event is not :change(_) and has_one_draft(old self) {
+    has_one_draft(self) and @draft == old @draft
+  }
+
+  claim if event is not :change(_) and only_undoes(old self) { only_undoes(self) }
+  claim @given_up() is none
+    or @given_up() == (old self).given_up()
+    or (event is :ledger(:give_up(reason)) and @given_up() == reason)
+
+  // cancel-all is final, so there's never another round.
+  claim if succeeds and event is :cancel_all(_) { @phase is :ending }
+  claim if old @phase is :ending { @phase is :ending }
 
   match event {
     :ledger(inner) => {
@@ -189,11 +255,15 @@ pub fn History.apply(edit self, event: Event) {
 
 // The entry that a reply is about, once it has been heard.
 fn heard(listed: [Entry], reply: Reply) -> Entry {
+  claim if succeeds and reply.answer is :canceled(_) { has_ended(result.slot) }
+
   entry = listed.get(reply.piece) else fail Refusal.out_of_turn
   Entry { ..entry, slot: ledger.after_reply(entry.slot, reply) else fail Refusal.wrong_answer }
 }
 
 fn History.begin(edit self, change: Change) {
+  claim every number: Int { is_open(self, number) == is_open(old self, number) }
+
   if not @may_change() or @is_checking() { fail Refusal.out_of_turn }
   edited = Trip(change.draft) catch _ { fail Refusal.out_of_turn }
   difference = changes.compare(@booked, edited)
@@ -210,12 +280,24 @@ fn History.begin(edit self, change: Change) {
 }
 
 fn History.end_all(edit self, accepted: Money) {
+  claim every number: Int { is_open(self, number) == is_open(old self, number) }
+
   if @phase is :ending { fail Refusal.out_of_turn }
   if accepted < @fees_to_end() { fail Refusal.over_limit }
 
   all = @entries()
+  prove every number: Int {
+    if is_open(self, number) { has_open(all, number) }
+  } by {
+    all_entries(self, number)
+  }
+
   @past = all.filter(entry => entry.is_over())
   @leaving = all.filter(entry => not entry.is_over()).map(entry => entry.dismissed())
+  prove every number: Int {
+    if has_open(all, number) { has_open(@leaving, number) }
+  }
+
   @accepted = accepted
   @booked = []
   @round = none
@@ -225,6 +307,15 @@ fn History.end_all(edit self, accepted: Money) {
 // Once a round's pieces are all confirmed, they join the booked trip, and its old ones start
 // leaving.
 fn History.take_over(edit self) {
+  claim self == old self
+    or (old @round is some(was)
+      and is_whole(was.ledger.slots)
+      and every at, source in was.difference.sources {
+        @booked.get(at)?.is_kept == (source is :kept(_))
+      })
+
+  claim every number: Int { is_open(self, number) == is_open(old self, number) }
+
   round = @round else return
   if not round.ledger.is_booked() { return }
 
@@ -243,6 +334,8 @@ fn History.take_over(edit self) {
 
 // A change is finished once its old pieces are gone, and every check has been answered.
 fn History.finish(edit self) {
+  claim every number: Int { is_open(self, number) == is_open(old self, number) }
+
   if @phase is not :finishing or @is_checking() { return }
   if not @leaving.all(entry => entry.is_over()) { return }
 

@@ -165,11 +165,13 @@ pub fn Ledger.is_booked(self) -> Bool {
   @slots.all(slot => slot.is_confirmed())
 }
 
-// The trip is whole, or it's been given up and nothing is left to undo.
-pub fn Ledger.is_settled(self) -> Bool {
-  is_undone = @slots.all(slot => slot.current?.stage is none | some(:canceled(_) | :revoked(_)))
-  @is_booked() or (@given_up is not none and is_undone)
+// The trip has been given up, and nothing is left to undo.
+pub fn Ledger.is_undone(self) -> Bool {
+  @given_up is not none
+    and @slots.all(slot => slot.current?.stage is none | some(:canceled(_) | :revoked(_)))
 }
+
+pub fn Ledger.is_settled(self) -> Bool { @is_booked() or @is_undone() }
 
 // Nothing is held or confirmed while a check is unanswered, or once the trip can't be finished.
 pub fn Ledger.may_reserve(self) -> Bool {

@@ -11,8 +11,8 @@ import system
 import uuid
 import ./booking
 import ./changes
-import ./entries { Entry, has_ended }
-import ./history { Change, History, Place, reply_in }
+import ./entries { Entry }
+import ./history { Change, History, Place, is_open, reply_in }
 import ./ledger { Ledger, cannot_be_whole, is_secured }
 import ./moves
 import ./plans
@@ -54,9 +54,34 @@ claim before Suppliers.send(_, request) {
 // While a trip could still become whole, a run takes no piece as confirmed on an earlier run's
 // word. So the run that makes it whole has heard from the supplier of every piece.
 claim before booking.drive(progress, _, _) {
-  if progress.history.round is some(round) {
-    (round.ledger.given_up is not none and cannot_be_whole(round.ledger.slots))
-      or every slot in round.ledger.slots { not is_secured(slot) }
+  booking.drive returned _ or has_to_ask_again(progress.history)
+}
+
+spec fn has_to_ask_again(history: History) -> Bool {
+  (every entry in history.booked { not is_secured(entry.slot) })
+    and if history.round is some(round) {
+      (round.ledger.given_up is not none and cannot_be_whole(round.ledger.slots))
+        or every slot in round.ledger.slots { not is_secured(slot) }
+    }
+}
+
+// Only `change` and `cancel-all` accept fees, and for no more than the command line gives. A change
+// is for what trip.json says now.
+claim before Record.apply(_, event) {
+  if event is :change(change) {
+    last read_draft(_) returned draft
+      and change.draft == draft
+      and any cli.read<Options>(_, _, _, _, _) returned options {
+        options.command is :change(_, paying) and change.accepted <= (paying.accept_fees else 0)
+      }
+  }
+}
+
+claim before Record.apply(_, event) {
+  if event is :cancel_all(amount) {
+    any cli.read<Options>(_, _, _, _, _) returned options {
+      options.command is :cancel_all(_, paying) and paying.accept_fees == amount
+    }
   }
 }
 
@@ -403,6 +428,8 @@ fn resumed(take earlier: Record, suppliers: Suppliers, resuming: Resuming) -> Re
 
 // Confirmed pieces have to be checked, unless they're about to be canceled anyway.
 fn recheck(edit progress: Record) {
+  claim has_to_ask_again(progress.history)
+
   if progress.history.round is some(round)
       and not round.ledger.may_cancel()
       and round.ledger.slots.any(slot => slot.is_confirmed()) {
@@ -460,7 +487,7 @@ fn show(progress: Record) -> Exit {
 
   // A trip is said to have fallen through only if nothing is held, confirmed or in doubt.
   claim if result is :refused {
-    every entry in progress.history.entries() { has_ended(entry.slot) }
+    every number: Int { not is_open(progress.history, number) }
   }
 
   print(report.outcome(progress))

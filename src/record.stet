@@ -2,7 +2,7 @@
 // and not their outcome, so that loading it puts each one through the history's rules again.
 import io
 import json { Json }
-import ./history { Event, History, Place }
+import ./history { Event, History, Place, has_one_draft, is_up_to_date, only_undoes }
 import ./ledger { is_about, is_allowed }
 import ./protocol { Quote, Request, is_order_for }
 import ./trip { Draft, Trip }
@@ -25,6 +25,7 @@ Saved is Json { is_saved = true }
 
 pub type Record { pub readonly start: Start, pub readonly history: History }
   claim belongs_to(@history, @start)
+  claim is_up_to_date(@history)
 
 // The ledger's rules are about the trip and the quotes that are saved, so they hold in a later run.
 spec fn belongs_to(history: History, start: Start) -> Bool {
@@ -39,7 +40,7 @@ spec fn belongs_to(history: History, start: Start) -> Bool {
 pub data Unreadable { message: Text }
 
 pub fn Record.new(start: Start, history: History) -> Record {
-  proved require belongs_to(history, start)
+  proved require belongs_to(history, start) and is_up_to_date(history)
 
   Record { start, history }
 }
@@ -50,9 +51,18 @@ pub fn Record.apply(edit self, event: Event) {
     @history.round is some(round) and is_allowed(round.ledger, inner)
   }
 
-  claim if event is :ledger(inner) and inner is not :reply(_) { succeeds }
+  claim if event is :recheck or (event is :ledger(inner) and inner is not :reply(_)) { succeeds }
   claim if succeeds { @history.events == old @history.events + [event] }
   claim @start == old @start
+  claim if succeeds and event is :cancel_all(_) { only_undoes(@history) }
+  claim if event is not :change(_) and has_one_draft(old @history) {
+    has_one_draft(@history) and @history.draft == old @history.draft
+  }
+
+  claim if event is not :change(_) and only_undoes(old @history) { only_undoes(@history) }
+  claim @history.given_up() is none
+    or @history.given_up() == old @history.given_up()
+    or (event is :ledger(:give_up(reason)) and @history.given_up() == reason)
 
   // Until its piece has an answer or a new step, a retry is the very same request.
   claim if old @history.round is some(was) and event is :ledger(inner) {

@@ -21,6 +21,16 @@ pub data NoAnswer { message: Text }
 pub data UnknownItem { supplier: SupplierId, item: Text }
 
 pub fn Suppliers.from_env() -> Suppliers {
+  // Each supplier's account is read from its own address and its own token.
+  claim if succeeds {
+    (any read_account(url, token) returned account {
+      url == "SUPPLIER_A_URL" and token == "SUPPLIER_A_TOKEN" and identical(account, result.a)
+    })
+      and any read_account(url, token) returned account {
+        url == "SUPPLIER_B_URL" and token == "SUPPLIER_B_TOKEN" and identical(account, result.b)
+      }
+  }
+
   Suppliers {
     a: read_account("SUPPLIER_A_URL", "SUPPLIER_A_TOKEN"),
     b: read_account("SUPPLIER_B_URL", "SUPPLIER_B_TOKEN"),
@@ -28,6 +38,11 @@ pub fn Suppliers.from_env() -> Suppliers {
 }
 
 fn read_account(url_name: Literal, token_name: Literal) -> Account {
+  // The token's header is bound to the address that's read beside it, and goes to no other origin.
+  claim before web.header_from_secret(_, _, base) {
+    last settings.url(name) returned some(address) and name == url_name and address == base
+  }
+
   url = settings.url(url_name) else fail settings.invalid(url_name, "it isn't set")
   hidden = settings.secret(token_name) else fail settings.invalid(token_name, "it isn't set")
   token = hidden.expose()

@@ -61,6 +61,8 @@ pub type Trip {
     every guest in piece.need.travelers { @travelers.any(traveler => traveler.name == guest) }
   }
   claim @pieces.size > 0
+  // A change goes by the pieces' names, so one reservation can't stand for two of them.
+  claim are_distinct(@pieces.map(piece => piece.name))
 
 pub fn Trip.bundle(self) -> Bundle {
   Bundle { currency: @currency, limit: @limit, pieces: @pieces }
@@ -105,7 +107,7 @@ pub spec fn has_one_room_a_night(traveler: Traveler, needs: [Need]) -> Bool {
   }
 }
 
-spec fn rooms_in(need: Need, name: Text, night: Int) -> Int {
+pub spec fn rooms_in(need: Need, name: Text, night: Int) -> Int {
   if need.kind is :rooms and need.from.day_number() <= night < need.to.day_number() {
     need.travelers.count(guest => guest == name)
   } else {
