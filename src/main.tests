@@ -8,7 +8,9 @@ import server/scenarios {
 import ./trip { Choices, Piece }
 import ./protocol { Deal }
 import ./fakes { FakeSuppliers }
-import ./samples { checked, denver_draft, denver_json, overpriced_record, stalled_record }
+import ./samples {
+  booked_record, checked, denver_draft, denver_json, overpriced_record, stalled_record,
+}
 
 with scenarios
 with Peers = FakeSuppliers {}
@@ -1274,6 +1276,39 @@ test "a change may only drop a piece, or only add one" {
     run = run_accepting("change", 0, new_count: 1)
     expect run.exit_code == 0 and run.stdout.ends_with("Lost in fees: 100.00 USD\n")
     expect confirmed_items() == ["grand", "loft", "wagon"]
+  })
+}
+
+test "an older record's fees and edits are judged without the suppliers' settings" {
+  with_trip(() => {
+    write_file("denver/record.json", booked_record)
+    expect run_command("SUPPLIER_A_URL= cancel-all denver --accept-fees 504.99")
+      == CommandResult { exit_code: 1, stdout: "Fees to accept: 505.00 USD\n" }
+
+    mistake = each("currency", "Ben")
+    write_trip((edit draft) => {
+      if mistake == "currency" {
+        draft.currency = "EUR"
+      } else {
+        draft.travelers[1].leave = draft.travelers[1].leave.plus_days(1) else panic("that's a date")
+      }
+    })
+
+    run = run_command("SUPPLIER_A_URL= change denver --accept-fees 505")
+    expect run.exit_code == 2 and run.stdout == "" and run.stderr.contains(mistake)
+  })
+}
+
+// The fake suppliers fail the test if a call has any token but their own.
+test "a token doesn't follow a redirect to the other supplier" {
+  with_trip(() => {
+    book_denver()
+    Peers.market.accept(505, 0)
+    target = "{peer_address("b")}/reservations/redirected/release"
+    set_peer_behavior("a", Behavior { response: :status(307), headers: [("location", target)] })
+    since = checkpoint()
+    expect run_command("{each("change", "cancel-all")} denver --accept-fees 505").exit_code == 3
+    expect not since.outgoing_calls("PUT").any(call => call.contains("redirected"))
   })
 }
 

@@ -8,6 +8,9 @@ pub const denver_json: [u8] = embed "../demo/denver/trip.json"
 pub const stalled_record: [u8] = embed "../test/old_records/stalled.json"
 pub const overpriced_record: [u8] = embed "../test/old_records/overpriced.json"
 
+// That trip booked whole, from before it could be changed.
+pub const booked_record: [u8] = embed "../test/old_records/booked.json"
+
 pub fn denver_draft() -> Draft {
   json.decode_strict<Draft>(denver_json) catch e { panic("the sample can't be read: {e}") }
 }
