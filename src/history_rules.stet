@@ -110,16 +110,6 @@ pub spec fn only_undoes(history: History) -> Bool {
 
 proof fn all_entries(history: History, number: Int) {
   claim if is_open(history, number) { has_open(history.entries(), number) }
-
-  if history.round is some(round) {
-    prove every at, slot in round.ledger.slots {
-      if is_open_at(slot, round.offset, number) { is_open_as(round.entries()[at], number) }
-    }
-
-    prove if any slot in round.ledger.slots { is_open_at(slot, round.offset, number) } {
-      has_open(history.round_entries(), number)
-    }
-  }
 }
 
 // What's kept may list other people than the trip does, but never for rooms.
@@ -152,8 +142,5 @@ proof fn same_rooms_on(booked: [Entry], trip: Trip, name: Text, night: Int) {
     rooms_in(need, name, night) == rooms_in(wanted[at], name, night)
   } by {
     prove changes.serves(booked[at], trip.pieces[at]) and need == booked[at].piece.need
-    if need.kind is :rooms {
-      permutation_count_of(need.travelers, wanted[at].travelers, name)
-    }
   }
 }
