@@ -1,6 +1,7 @@
 // wholetrip COMMAND FOLDER
 //
-// Books the trip that FOLDER/trip.json describes, all of it or none.
+// Books the trip that FOLDER/trip.json describes, all of it or none, and later changes or cancels
+// it.
 import cli
 import error
 import io
@@ -87,8 +88,11 @@ claim before Record.apply(_, event) {
 
 // Nobody is told that they've called a trip off until record.json says so. Until then, `book` would
 // go on and book it.
-claim before report.outcome(shown) {
-  if shown.history.given_up() is some(:called_off) {
+claim before report.outcome(shown) { is_call_off_saved(shown.history) }
+claim before report.round_of_change(shown) { is_call_off_saved(shown.history) }
+
+spec fn is_call_off_saved(history: History) -> Bool {
+  if history.given_up() is some(:called_off) {
     (any record.load(_) returned some(loaded) { loaded.history.given_up() is not none })
       or any record.save(saved, _) returned _ { saved.history.given_up() is not none }
   }
@@ -134,7 +138,8 @@ data Unsaved { message: Text }
 // A mistake in what the user gave. No supplier has been asked to reserve anything in this run.
 data BadInput { message: Text }
 
-// `refused` is a trip that fell through, or for `cancel`, one that's whole.
+// `refused` is a trip or a change that fell through, fees that aren't accepted yet, or for
+// `cancel`, a trip that's whole.
 table Exit  | code: u8 {
   done      | 0
   refused   | 1
