@@ -3,7 +3,7 @@
 `wholetrip` books the rooms, car and meeting space of one trip from two HTTP suppliers, all of them
 or none. It takes the free holds first, confirms what costs most to cancel last, and tries your
 alternatives when something sells out. It ends with an itinerary, or with an account of what it
-canceled and what that cost.
+canceled and what that cost. Afterwards it can change the booked trip, or cancel all of it.
 
 ## Try it
 Build it with `stet build`, which writes tmp/main. The demo has a trip and two pretend suppliers,
@@ -26,22 +26,53 @@ A trip is a folder with a trip.json. The booking's progress is saved beside it, 
 |-|-|
 | `plan FOLDER` | Before a booking begins, shows the quotes it would take, their order and the fees at risk. Reserves nothing. |
 | `book FOLDER` | Books the trip. After a crash or an outage, run it again, and it goes on from there. |
-| `cancel FOLDER` | Calls off an unfinished booking. It never cancels a whole trip. |
+| `cancel FOLDER` | Calls off an unfinished booking or change. It never cancels a whole trip. |
+| `change FOLDER [--accept-fees AMOUNT]` | Makes a booked trip match the edited trip.json. |
+| `cancel-all FOLDER [--accept-fees AMOUNT]` | Releases or cancels everything in the record, whatever your limit. |
 | `status FOLDER` | Shows what the record says, without calling the suppliers. |
 
 | Exit code | Meaning |
 |-|-|
-| 0 | The trip is booked. For `plan`, it can be, and for `cancel`, it's undone. |
-| 1 | It can't be booked, or it fell through and is undone. For `cancel`, it's whole and stays booked. |
+| 0 | The trip is booked. For `plan`, it can be, and for `cancel` and `cancel-all`, it's undone. |
+| 1 | The trip or the change can't be booked, or fell through and is undone, or its fees have yet to be accepted. For `cancel`, it's whole and stays booked, or the change has been finished. |
 | 2 | Something's wrong with the arguments, the settings or the files, or another run is under way. |
 | 3 | It isn't settled, since a supplier didn't answer or the record can't be saved, so run it again. Or someone else has canceled a piece, and the report says what to do. |
 
-An unsettled booking goes on only with the accounts that it began with. If a supplier's token, or the
-query in its address, has been replaced but is for the same account, give `book` or `cancel` the
-option `--same-account`.
+A trip is booked, changed and canceled only with the accounts that it began with. If a supplier's
+token, or the query in its address, has been replaced but is for the same account, give the command
+the option `--same-account`.
 
-Keep record.json until the trip is settled, since it's all that stops a second booking. To try again
-after a trip has fallen through, move it away.
+Keep record.json for as long as anything is reserved, since it's all that stops a second booking, and
+`change` and `cancel-all` need it. To try again after a trip has fallen through or been canceled, move
+it away.
+
+## Changing or canceling a booked trip
+Edit trip.json, and run `change`. It checks each booked piece with its supplier, and shows what it
+would keep, cancel and book, and the "Fees to accept". To go ahead, run it again with that amount,
+written like the limit. With Ben taken out of the demo's travelers, that's:
+
+    tmp/main change tmp/denver
+    tmp/main change tmp/denver --accept-fees 380
+
+Pieces are matched by name. One is kept if its kind, dates and people are the same and its booked
+choice is still listed, and a car or a meeting space is also kept for fewer people. The new pieces are
+booked as `book` would, with the limit to themselves, and only then are the old ones canceled. If the
+new ones fall through, they're undone and the booked trip stands. To go on with an unfinished change,
+run `change` again, with no amount.
+
+`cancel-all` also shows the fees to accept first. Once it has begun, nothing more is booked, and
+running it again needs no amount. Every itinerary and account lists each cancellation in the trip's
+life, and their sum.
+
+## Where the tokens go
+Each token is sent only to its own supplier. These check that:
+- package.stet lets the program connect only to the two suppliers' addresses, and lets only
+  src/suppliers.stet read a token or make a header from one. The compiler enforces both.
+- It's proved that each supplier's account is read from its own two settings, that its header is bound
+  to that address, and that every hold, confirm, release and cancel uses its own supplier's account.
+  The HTTP library sends a bound header to no other origin.
+- The tests' fake suppliers fail on any call, from any command, that doesn't have their own token. That
+  covers quotes too. Another test redirects one supplier's calls to the other, and they don't follow.
 
 ## trip.json
 [demo/denver/trip.json](demo/denver/trip.json) is a whole example.
@@ -56,12 +87,16 @@ after a trip has fallen through, move it away.
 ## What's proved, and what's tested
 The command keeps each request and answer in a ledger, and the proofs go by that. All of it relies
 on the suppliers keeping to their API, and on every run reaching the same accounts there. A piece
-that someone else cancels is noticed only when a later run goes on with the booking. So it's missed
-if that happens during the run that makes the trip whole, or afterwards.
+that someone else cancels is noticed only when a later run goes on with the booking, or by `change`.
+So if that happens during the run that makes the trip whole, or afterwards, it's missed until then.
+
+The rules on the limit, prices and order hold for the first booking, and for each change's new pieces
+as if those were a trip of their own.
 
 ### Proved
 - **It's your trip.** The limit, currency, travelers, dates and choices that `book` works with are
-  those that it read from trip.json, even when it goes on from an earlier run.
+  those that it read from trip.json, even when it goes on from an earlier run. A change begins only
+  for what trip.json says.
 - **The fees at risk never exceed your limit,** however the unanswered confirms turn out, unless they
   confirm the last piece. The agreed fees of all that it cancels never do, even then: it cancels
   nothing unless all that's left fits the limit. Each request is checked against the limit before
@@ -74,10 +109,19 @@ if that happens during the run that makes the trip whole, or afterwards.
 - **No hold or confirm is sent at more than 10% above that choice's first quote,** even as a repeat.
   A record from before that rule may already have a dearer piece confirmed, and that one stays.
 - **Every night of a booked trip has exactly one room for each traveler,** going by the confirmations
-  that the suppliers sent back. There's none outside their stay, or for anyone else.
-- **A piece has one reservation at a time.** No alternative can take its place until the supplier has
-  said that it ended, in a 200 that answers that piece's own request. One that's known to be
-  confirmed stays in the ledger with its fee, whatever is said later.
+  that the suppliers sent back. There's none outside their stay, or for anyone else. Every other
+  reservation that the trip ever made has ended, and none is taken to have without its supplier's word.
+- **`change` cancels no booked piece until all the new ones are confirmed.** A later run has to hear
+  that again before it sends a cancel. A piece is kept just if it's booked under that name, for those
+  dates and people, with a choice that's still listed, and isn't known to be canceled when the change
+  begins. Nothing is held or confirmed while a booked piece is unchecked, or a kept one is canceled.
+- **The agreed fees of what `change` and `cancel-all` cancel never exceed what you accepted,** however
+  the unanswered confirms turn out. That leaves out a change's own new pieces when it's undone, which
+  the limit covers. No other command accepts fees, and nothing is booked once `cancel-all` has begun.
+- **A piece has one reservation at a time,** apart from the booked one that a change replaces. No
+  alternative can take its place until the supplier has said that it ended, in a 200 that answers that
+  piece's own request. One that's known to be confirmed stays on record with its fee, whatever is said
+  later.
 - **A request is for what was chosen.** It goes to that choice's supplier, with its item, the piece's
   dates and travelers, your currency and the terms last offered. No two reservations of a trip have
   the same reference, and a retry within a run is the same request.
@@ -89,23 +133,27 @@ if that happens during the run that makes the trip whole, or afterwards.
 - **The ledger accepts every step that the command decides on.** A booking that stops without a failed
   call or save to report is either whole or undone, unless someone else has canceled a piece. Then
   it may be waiting for `cancel`, or cost more than the limit to undo.
-- Nothing is canceled until the trip has been given up and can't be whole, so a whole trip is never
-  undone. `cancel` sends no hold or confirm, and `plan` only asks for quotes. No report says that
-  you called a trip off until that has been saved.
-- A plan, or a refusal that says nothing was reserved, is shown only after looking for a record and
-  finding none.
-- No hold, confirm, release or cancel is sent until the ledger that accepted it has been saved. A new
+- A booking cancels none of its pieces until it has been given up and can't be whole, so only `change`
+  and `cancel-all` lead to a whole trip's pieces being canceled. `cancel` and `cancel-all` send no hold
+  or confirm, and `plan` only asks for quotes. No report says that you called a trip or a change off
+  until that has been saved.
+- `plan` and `book` show a plan, or a refusal that says nothing was reserved, only after looking for a
+  record and finding none.
+- No hold, confirm, release or cancel is sent until the record that accepted it has been saved. A new
   booking begins only if record.json is missing, and never because it can't be read.
 
 ### Checked as it runs
 trip.json and the suppliers' answers are checked as they're read. Loading record.json checks its trip
-again, and puts each of its events through the ledger's rules.
+again, and puts each of its events through the same rules.
 
 ### Only tested
 - That the next run reads back just what was saved, and so repeats the same requests; that the lock
   keeps a second run out; and that two trips don't share references, which rests on a random id.
 - That every trip comes to an end, whole or undone and with nothing booked twice, through lost
   replies, kills, power cuts, full disks and two runs at once.
+- That a change or a `cancel-all` comes to an end through the same faults; that an unfinished change
+  goes on only with the trip.json that it began with; and that it isn't shown as finished until every
+  check has been answered.
 - That each quote is filed under the right choice, that the most preferred alternatives that fit are
   picked, and that a trip is given up as over the limit only when none fit. That's only for pieces
   whose first choice can't be had as quoted, since the others' alternatives aren't considered.
