@@ -3,7 +3,7 @@
 import io
 import json { Json }
 import ./history { Event, History, Place, has_one_draft, is_up_to_date, only_undoes }
-import ./ledger { is_about, is_allowed }
+import ./ledger { in_doubt, is_about, is_allowed }
 import ./protocol { Quote, Request, is_order_for }
 import ./trip { Draft, Trip }
 
@@ -86,6 +86,15 @@ pub fn Record.apply(edit self, event: Event) {
 // The call that would settle the doubt about an entry, or none if it isn't in doubt.
 pub fn Record.request(self, place: Place) -> Request? {
   claim (result is not none) == (@history.entry(place) is some(entry) and entry.slot.is_in_doubt())
+
+  // It's for that entry's reservation, at its own supplier.
+  claim if result is some(request) {
+    @history.entry(place) is some(entry)
+      and entry.slot.current is some(current)
+      and request.supplier == entry.piece.choices[current.choice].supplier
+      and request.action == in_doubt(current.stage)
+      and request.reference == "{@start.id}-{entry.offset + current.number}"
+  }
 
   // A round asks the chosen supplier for the chosen item, in the trip's currency and on the offered
   // terms.
