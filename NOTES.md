@@ -1,13 +1,11 @@
 # Notes
 
 ## Open questions
-- **What if someone cancels a new piece after all of them were confirmed, but before the old ones are
-  canceled?** The old ones are left standing, so that nobody loses both rooms. They can't become part
-  of the trip again, since a cancel may already be on its way. `change` and `cancel` exit with 3, and
-  the next `change` replaces or drops the lost piece, and then cancels them for the fees accepted before.
-- **Does a kept piece that someone else cancels stop a change?** Taken as yes, as it would stop `book`,
-  so you run `cancel` and then `change` again. But if the new pieces are all confirmed, the change is
-  finished, and the trip then waits for another.
+- **Should `--skip-silent` pass over a choice whose hold or confirm gets no answer?** The supplier may
+  have carried it out, so going straight on to the alternative would break rule 3, and could book the
+  piece twice. Rule 3 is kept. The choice is released first, which is free, and it's passed over only
+  once its supplier has said that it ended. If that gets no answer either, the run exits with 3. So a
+  supplier that goes down altogether in the middle of a hold or a confirm still has to be waited for.
 
 ## Rules that must always hold
 1. The cancellation fees that I could lose never exceed my limit, and nor do those that the command
@@ -27,11 +25,15 @@
 11. The agreed fees of the booked pieces that `change` and `cancel-all` cancel never exceed what I
     accepted.
 12. Once `cancel-all` has begun, nothing more is booked.
+13. A run without `--skip-silent` passes over no further choice.
+14. A choice is passed over only after its supplier failed to answer for it, and it's never shown as
+    sold out for that.
 
 ## Other rules
 - Every choice is quoted before anything is reserved, so an alternative that gets no quote stops the
-  run too. A trip that's refused at that point leaves no record. An item that its supplier doesn't
-  know gets exit code 2, and any other missing quote gets 3, even if the token was refused.
+  run too, unless it's passed over. A trip that's refused at that point leaves no record. An item that
+  its supplier doesn't know gets exit code 2, and any other missing quote gets 3, even if the token was
+  refused.
 - A choice that was sold out at the start isn't asked about again. An available first choice is never
   swapped for an alternative, even if that would fit the limit.
 - The longest hold is taken first. Among equal fees, a piece with no hold is confirmed first, and
@@ -49,7 +51,8 @@
 - A choice whose price has risen by more than 10% since the booking began, in however many steps,
   is unavailable, as if it were sold out. Exactly 10% is accepted, and so is any fall.
 - A call is tried up to five times, for 10 s each. If its outcome is still unknown, the booking
-  stops there: nothing more is confirmed, and nothing is canceled unless you run `cancel`.
+  stops there, unless the choice can be passed over: nothing more is confirmed, and nothing is canceled
+  unless you run `cancel`.
 - A hold or a confirmation that isn't exactly what was asked for counts as an unknown outcome.
 - A trip is called off only once `cancel` has saved that. If it can't, it says so, and does nothing.
 - While undoing a trip, a piece that gets no answer doesn't stop the others, unless it's the last
@@ -85,6 +88,12 @@
   and the 10% is measured from that change's own quotes. A change that's refused then isn't recorded.
 - An unfinished change goes on only with the trip.json that it began with, and ignores
   `--accept-fees`. `book` refuses it. Each later run checks the kept and the old pieces too.
+- If someone cancels a new piece after all were confirmed, but before the old ones are canceled, the old
+  ones are left standing, though they can't become part of the trip again. `change` and `cancel` exit
+  with 3, and the next `change` replaces or drops the lost piece, and then cancels them for the fees
+  accepted before.
+- A kept piece that someone else cancels stops a change, so you run `cancel` and then `change` again.
+  But if the new pieces are all confirmed, the change is finished, and the trip then waits for another.
 - A change that has fallen through or been called off is over. Running `change` again begins another,
   with the whole limit, and `cancel` then says that the trip is booked.
 - `cancel-all` doesn't read trip.json. A piece whose cancel is unanswered still counts among the fees
@@ -93,3 +102,16 @@
   the account, as for a trip that fell through.
 - Every itinerary and account lists each cancellation in the trip's life, and "Lost in fees" is their
   sum. The limit is shown beside it only for the first booking.
+
+### Passing over a silent choice
+- Each choice gets its own tries, even if its supplier has been silent about all the others. Anything
+  that isn't an answer of the API counts as silence, even a refused token.
+- If any quote is missing and the rest can't be booked, the run exits with 3 and not 1, even if the
+  missing quote wouldn't have helped.
+- An unanswered hold or confirm is released only if the trip could be booked without that choice. If
+  the supplier then says that it's confirmed, it stays, and if it was sold out or declined, that's what
+  is shown.
+- If that release is answered only in a later run, it counts as a try, and the choice is asked for
+  again, with or without the option.
+- A check, a release or a cancel that gets no answer is never passed over.
+- A plan or a preview lists only the choices that were passed over, and not those that are sold out.
