@@ -32,6 +32,9 @@ pub shared type FakeSuppliers {
   // So is a cancel.
   pub uncancelable: Text? = none,
 
+  // A request for a quote for one of these items gets no reply.
+  pub unquoted: List<Text> = [],
+
   // Just before each hold of the grand, its price changes to the next of these.
   pub grand_prices: List<Money> = [],
 }
@@ -56,12 +59,14 @@ pub fn FakeSuppliers.mend(edit self) {
   @mute_next = none
   @unreachable = none
   @uncancelable = none
+  @unquoted = []
 }
 
 fn FakeSuppliers.quote(self, request: PeerRequest) -> FakeResponse {
   order = json.decode_strict<Order>(request.body) catch e { panic("that's no order: {e}") }
   item = @market.items.get(order.item) else return FakeResponse { status: 404 }
   expect item.supplier == request.peer
+  if @unquoted.has(order.item) { return FakeResponse { status: 0 } }
   FakeResponse { body: json.encode(item.quote()) }
 }
 

@@ -52,6 +52,8 @@ pub fn Slot.is_confirmed(self) -> Bool { @current?.stage is some(:confirmed(_)) 
 pub fn Slot.is_being_checked(self) -> Bool { @current?.stage is some(:checking(_)) }
 pub fn Slot.is_revoked(self) -> Bool { @current?.stage is some(:revoked(_)) }
 
+pub fn Slot.is_passed_over(self, choice: Int) -> Bool { @quotes.get(choice) is some(:passed_over) }
+
 pub fn Slot.is_in_doubt(self) -> Bool {
   @current is some(reservation) and in_doubt(reservation.stage) is not none
 }
@@ -85,7 +87,7 @@ pub fn Slot.offer(self, choice: Int) -> protocol.Terms? {
     if result is some(terms) {
       @quotes.get(choice) == :available(terms)
     } else {
-      @quotes.get(choice) is none | some(:sold_out)
+      @quotes.get(choice) is none | some(:sold_out | :passed_over)
     }
   }
 

@@ -14,13 +14,14 @@ import ./booking
 import ./changes
 import ./entries { Entry }
 import ./history { Change, History, Place, is_open, reply_in }
-import ./ledger { Ledger, cannot_be_whole, is_secured }
+import ./ledger { Ledger, Reason, cannot_be_whole, is_secured }
 import ./moves
-import ./plans
+import ./plans { Plan }
+import ./protocol { Quote }
 import ./record { Record, Start }
 import ./report
 import ./suppliers { NoAnswer, Suppliers, UnknownItem }
-import ./trip { Draft, Money, SupplierId, Trip, is_all_of, is_as_drafted }
+import ./trip { Bundle, Draft, Money, SupplierId, Trip, is_all_of, is_as_drafted }
 
 // Every hold, confirm, release and cancel is one that a history has accepted, and that has just
 // been saved as in doubt. Quotes are the only other calls.
@@ -114,12 +115,16 @@ data Options { command: Command }
 Options is cli.Cli { command as "COMMAND" }
 
 type Command =
-  | plan(folder: cli.File)  // show what would be booked, and reserve nothing
+  | plan(folder: cli.File, Skipping)  // show what would be booked, and reserve nothing
   | book(folder: cli.File, Resuming)  // book FOLDER/trip.json, or go on with an unfinished booking
   | cancel(folder: cli.File, Resuming)  // call off an unfinished booking or change
   | change(folder: cli.File, Paying)  // make a booked trip match the edited FOLDER/trip.json
   | cancel_all(folder: cli.File, Paying)  // cancel every piece, even of a booked trip
   | status(folder: cli.File)  // show how a booking stands, without calling the suppliers
+
+data Skipping {
+  skip_silent: Bool,  // pass over a choice whose supplier doesn't answer, and go on to the next
+}
 
 data Resuming {
   same_account: Bool,  // go on though a supplier's token, or the query in its address, was replaced
@@ -176,7 +181,31 @@ fn connect() -> Suppliers {
   }
 }
 
-fn plan_trip(folder: Path) -> Exit {
+fn ask_for_quotes(suppliers: Suppliers, bundle: Bundle, skipping: Skipping) -> List<List<Quote>> {
+  suppliers.quote_all(bundle, skipping.skip_silent, problem => _ = complain(:unsettled, problem))
+}
+
+// Fails with the reason if the pieces can't be booked. But that isn't known if a quote is missing,
+// so then it fails with `NoAnswer`.
+fn first_plan(ledger: Ledger) -> Plan {
+  plans.plan(ledger) catch reason {
+    silent = SupplierId.all.filter(supplier => has_passed_over(ledger, supplier))
+    if silent.is_empty() { fail reason }
+    fail NoAnswer { message: report.no_way_around(ledger.bundle, silent, reason) }
+  }
+}
+
+fn has_passed_over(ledger: Ledger, supplier: SupplierId) -> Bool {
+  for at, piece in ledger.bundle.pieces {
+    for rank, choice in piece.choices {
+      if choice.supplier == supplier and ledger.slots[at].is_passed_over(rank) { return true }
+    }
+  }
+
+  false
+}
+
+fn plan_trip(folder: Path, skipping: Skipping) -> Exit {
   claim Suppliers.send never called and record.save never called
   claim before plans.plan(ledger) {
     last read_draft(_) returned draft and is_all_of(ledger.bundle, draft)
@@ -188,13 +217,13 @@ fn plan_trip(folder: Path) -> Exit {
   }
 
   bundle = check_draft(read_draft(folder)).bundle()
-  quotes = connect().quote_all(bundle)
-  planned = plans.plan(Ledger(bundle, quotes)) catch reason {
+  quoted = Ledger(bundle, ask_for_quotes(connect(), bundle, skipping))
+  planned = first_plan(quoted) catch Reason(reason) {
     print(report.refusal(bundle, reason))
     return :refused
   }
 
-  print(report.plan(bundle, planned))
+  print(report.plan(quoted, planned))
   :done
 }
 
@@ -229,7 +258,7 @@ fn book_trip(folder: Path, resuming: Resuming) -> Exit {
   // A trip that's refused here leaves no record, so the user can edit it and try again.
   trip = check_draft(draft)
   bundle = trip.bundle()
-  quotes = suppliers.quote_all(bundle)
+  quotes = ask_for_quotes(suppliers, bundle, Skipping { skip_silent: false })
   _ = plans.plan(Ledger(bundle, quotes)) catch reason {
     print(report.refusal(bundle, reason))
     return :refused
@@ -321,7 +350,7 @@ fn propose(
   difference = changes.compare(booked, edited)
   if difference.is_empty() { return Change { draft, quotes: [], accepted: 0 } }
 
-  quotes = suppliers.quote_all(difference.added)
+  quotes = ask_for_quotes(suppliers, difference.added, Skipping { skip_silent: false })
   planned = plans.plan(Ledger(difference.added, quotes)) catch reason {
     print(report.refused_change(difference.added, reason))
     return none
@@ -507,7 +536,7 @@ fn complain(exit: Exit, message: Str) -> Exit {
 
 fn run(command: Command) -> Exit {
   match command {
-    :plan(folder) => plan_trip(folder.path())
+    :plan(folder, skipping) => plan_trip(folder.path(), skipping)
     :book(folder, resuming) => book_trip(folder.path(), resuming)
     :cancel(folder, resuming) => cancel_trip(folder.path(), resuming)
     :change(folder, paying) => change_trip(folder.path(), paying)

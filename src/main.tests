@@ -1652,3 +1652,120 @@ test "after any changes the suppliers have just the trip that's shown, and all f
     expect ended.stdout.ends_with("Lost in fees: {Peers.market.charged.text().with_commas()} USD\n")
   })
 }
+
+// ## Choices that get no quote
+
+const without_b = """
+  Along the way:
+    hotel: inn from supplier b (alternative 1): passed over, no answer
+    car: wagon from supplier b: passed over, no answer
+    workshop: loft from supplier b: passed over, no answer
+
+  """
+
+test "plan --skip-silent goes on to the next choices, however a supplier fails to answer" {
+  with_trip(() => {
+    set_peer_behavior(
+      "b",
+      each(
+        Behavior { response: :down },
+        Behavior { response: :stall },
+        Behavior { response: :status(401) },
+        Behavior { response: :status(202), body: `{"status":"sold_out"}` },
+        Behavior { body: `{"status":"passed_over"}` },
+      ),
+    )
+    stopped = run_command("plan denver")
+    expect stopped.exit_code == 3 and stopped.stdout == ""
+    expect stopped.stderr.contains("supplier b gave no quote for")
+
+    run = run_command("plan denver --skip-silent")
+    plan = """
+      After taking the free holds, it would confirm in this order:
+        1. car: van from supplier a (alternative 1)
+           285.00 USD, 40.00 USD to cancel, free hold for 15 min
+        2. workshop: boardroom from supplier a (alternative 1)
+           520.00 USD, 150.00 USD to cancel, free hold for 15 min
+        3. hotel: grand from supplier a
+           1,140.00 USD, 380.00 USD to cancel, free hold for 15 min
+      Total price: 1,945.00 USD
+      Fees at risk: 190.00 USD, of a limit of 200.00 USD
+
+      """
+    expect run.exit_code == 0 and run.stdout == plan + without_b
+    expect run.stderr.count("wholetrip: ") == 3
+    for item in ["inn", "wagon", "loft"] {
+      expect run.stderr.contains("supplier b gave no quote for {item}: ")
+    }
+  })
+}
+
+test "--skip-silent makes no difference to a plan if every choice gets an answer" {
+  with_trip(() => {
+    for item in ["wagon", each("inn", "van")] { Peers.market.items[item].is_sold_out = true }
+    expect run_command("plan denver --skip-silent") == run_command("plan denver")
+  })
+}
+
+test "a trip that can't be booked without the silent choices is left unsettled" {
+  with_trip(() => {
+    set_peer("b", :down)
+    is_too_risky = each(true, false)
+    if is_too_risky {
+      edit_trip("200", "189.99")
+    } else {
+      Peers.market.items["van"].is_sold_out = true
+    }
+
+    why = if is_too_risky {
+      "it would put 190.00 USD at risk, and the limit is 189.99 USD"
+    } else {
+      "no choice for car is available"
+    }
+
+    run = run_command("plan denver --skip-silent")
+    expect run.exit_code == 3
+      and run.stdout == ""
+      and run.stderr.ends_with(
+        "wholetrip: supplier b didn't answer, and without those quotes {why}. Nothing was reserved.\n"
+      )
+    expect Peers.market.history.is_empty() and read_file("denver/record.json") is none
+  })
+}
+
+test "an unknown item is never passed over, and the calls that it cuts short aren't silences" {
+  with_trip(() => {
+    Peers.unquoted = ["wagon"]
+    set_peer("a", :slow(3s))
+    edit_trip(`"van"`, `"vanx"`)
+    late = run_command("plan denver --skip-silent")
+    expect late.exit_code == 2 and late.stderr.contains("supplier a has no item vanx")
+    expect late.stderr.contains("supplier b gave no quote for wagon")
+
+    edit_trip(`"loft"`, `"loftx"`)
+    early = run_command("plan denver --skip-silent")
+    expect early.exit_code == 2 and early.stderr.contains("supplier b has no item loftx")
+    expect not early.stderr.contains("gave no quote")
+  })
+}
+
+test "--skip-silent excuses no mistake in the folder, and only some commands take it" {
+  with_trip(() => {
+    write_trip((edit draft) => {
+      draft.travelers[1].leave = draft.travelers[1].leave.plus_days(1) else panic("that's a date")
+    })
+
+    refuses("plan denver --skip-silent", "Ben")
+    write_file("denver/trip.json", denver_json)
+    write_file("denver/record.json", booked_record)
+    refuses("plan denver --skip-silent", "status")
+    for verb in ["cancel", "cancel-all", "status"] {
+      refuses("{verb} denver --skip-silent", "skip-silent")
+    }
+  })
+}
+
+fn refuses(command: Str, word: Str) {
+  run = run_command("SUPPLIER_A_URL= {command}")
+  expect run.exit_code == 2 and run.stdout == "" and run.stderr.contains(word)
+}

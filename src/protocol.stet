@@ -24,7 +24,8 @@ pub fn order_for(bundle: Bundle, piece: Int, choice: Int) -> Order {
 // item can't be held for free.
 pub data Terms { price: Money, cancel_fee: Money, free_hold_seconds: u32 }
 
-pub type Quote = available(Terms) | sold_out
+// What came of asking for a quote. `passed_over` is ours, for a choice that got no answer.
+pub type Quote = available(Terms) | sold_out | passed_over
 
 pub Quote is Json { tag = :member("status") }
 

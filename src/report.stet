@@ -5,7 +5,7 @@ import ./history { History }
 import ./ledger { Ledger, Reason, Reservation }
 import ./plans { Pick, Plan }
 import ./record { Record }
-import ./trip { Amount, Bundle, Need, Piece, Trip }
+import ./trip { Amount, Bundle, Need, Piece, SupplierId, Trip }
 
 fn money(currency: Str, amount: Amount) -> Text { "{amount.text().with_commas()} {currency}" }
 
@@ -15,7 +15,8 @@ fn label(piece: Piece, choice: Int) -> Text {
   "{piece.name}: {chosen.item} from supplier {chosen.supplier}{rank}"
 }
 
-pub fn plan(bundle: Bundle, planned: Plan) -> List<Text> {
+pub fn plan(ledger: Ledger, planned: Plan) -> List<Text> {
+  bundle = ledger.bundle
   currency = bundle.currency
   var lines: List<Text> = ["After taking the free holds, it would confirm in this order:"]
   for at, pick in planned.picks {
@@ -25,7 +26,23 @@ pub fn plan(bundle: Bundle, planned: Plan) -> List<Text> {
 
   lines.push("Total price: {money(currency, planned.picks.sum(pick => pick.terms.price))}")
   lines.push("Fees at risk: {against_limit(bundle, planned.peak)}")
-  lines
+  lines + along_the_way(ledger)
+}
+
+// The choices that a plan does without, since they got no quote.
+fn along_the_way(ledger: Ledger) -> List<Text> {
+  var lines = List<Text>()
+  for at, slot in ledger.slots {
+    for choice in 0..slot.quotes.size {
+      if slot.is_passed_over(choice) { lines.push(passed_over(ledger.bundle.pieces[at], choice)) }
+    }
+  }
+
+  section("Along the way:", lines)
+}
+
+fn passed_over(piece: Piece, choice: Int) -> Text {
+  "  {label(piece, choice)}: passed over, no answer"
 }
 
 fn against_limit(bundle: Bundle, amount: Amount) -> Text {
@@ -52,6 +69,12 @@ test describe_period {
 
 pub fn refusal(bundle: Bundle, reason: Reason) -> List<Text> {
   ["The trip can't be booked: {describe_reason(bundle, reason)}.", "Nothing was reserved or lost."]
+}
+
+// Why a run can't go on without the choices that those suppliers gave no quote for.
+pub fn no_way_around(bundle: Bundle, silent: [SupplierId], reason: Reason) -> Text {
+  names = silent.map(supplier => "supplier {supplier}").join(" and ")
+  "{names} didn't answer, and without those quotes {describe_reason(bundle, reason)}"
 }
 
 fn describe_reason(bundle: Bundle, reason: Reason) -> Text {

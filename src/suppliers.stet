@@ -1,12 +1,12 @@
 // The calls to the two suppliers.
 import codec
 import error
-import json
+import json { Json }
 import settings
 import sha256
 import tasks
 import web
-import ./protocol { Answer, Order, Quote, Request, order_for }
+import ./protocol { Answer, Order, Quote, Request, Terms, order_for }
 import ./trip { Bundle, SupplierId }
 
 pub type Suppliers { a: Account, b: Account }
@@ -19,6 +19,11 @@ pub data NoAnswer { message: Text }
 
 // A supplier has never heard of one of the choices, so asking again won't help.
 pub data UnknownItem { supplier: SupplierId, item: Text }
+
+// The quotes that a supplier can give. It can't say that a choice is passed over.
+type Quoted = available(Terms) | sold_out
+
+Quoted is Json { tag = :member("status") }
 
 pub fn Suppliers.from_env() -> Suppliers {
   // Each supplier's account is read from its own address and its own token.
@@ -72,8 +77,14 @@ fn Suppliers.api(self, supplier: SupplierId) -> read web.Client {
 }
 
 // Returns a quote for each choice of each piece. The alternatives are quoted too, so that a
-// misspelled one is found before any money is at risk.
-pub fn Suppliers.quote_all(self, bundle: Bundle) -> List<List<Quote>> {
+// misspelled one is found before any money is at risk. With `skips_silent`, a choice that gets no
+// answer is passed over, and `tell` is given the reason.
+pub fn Suppliers.quote_all(
+  self,
+  bundle: Bundle,
+  skips_silent: Bool,
+  tell: concurrent fn(Str),
+) -> List<List<Quote>> {
   // Asking for quotes reserves nothing.
   claim never uses network except [web.Client.request]
   claim before web.Client.request(_, path, call) {
@@ -83,7 +94,14 @@ pub fn Suppliers.quote_all(self, bundle: Bundle) -> List<List<Quote>> {
   tasks.map_index(bundle.pieces.size, max_tasks: 4, piece => {
     var quotes = List<Quote>()
     for at, choice in bundle.pieces[piece].choices {
-      quotes.push(@quote(choice.supplier, order_for(bundle, piece, at)))
+      quote = @quote(choice.supplier, order_for(bundle, piece, at)) catch NoAnswer(problem) {
+        // A call that was cut short by another's failure says nothing about its supplier.
+        if not skips_silent or tasks.is_canceled() { fail problem }
+        tell(problem.message)
+        Quote.passed_over
+      }
+
+      quotes.push(quote)
     }
 
     quotes
@@ -93,18 +111,23 @@ pub fn Suppliers.quote_all(self, bundle: Bundle) -> List<List<Quote>> {
 fn Suppliers.quote(self, supplier: SupplierId, order: Order) -> Quote {
   claim if succeeds {
     any web.Client.request(_, _, _) returned response {
-      response.status == 200 and response.parse_json<Quote>() == result
+      response.status == 200 and match response.parse_json<Quoted>() {
+        :available(terms) => result == :available(terms)
+        :sold_out => result is :sold_out
+      }
     }
   }
 
   body = json.encode(order)
   call = web.Request { method: "POST", body: :json(body), effect: :reads }
-  answer_in<Quote>(@api(supplier).request("/quotes", call)) catch e {
+  quoted = answer_in<Quoted>(@api(supplier).request("/quotes", call)) catch e {
     if e.cause is :missing { fail UnknownItem { supplier, item: order.item } }
     fail NoAnswer {
       message: "supplier {supplier} gave no quote for {order.item}: {e.operator_message()}",
     }
   }
+
+  if quoted is :available(terms) { :available(terms) } else { :sold_out }
 }
 
 pub fn Suppliers.send(self, request: Request) -> Answer {
