@@ -74,7 +74,7 @@ claim before Record.apply(_, event) {
     last read_draft(_) returned draft
       and change.draft == draft
       and any cli.read<Options>(_, _, _, _, _) returned options {
-        options.command is :change(_, paying) and change.accepted <= (paying.accept_fees else 0)
+        options.command is :change(_, paying, _) and change.accepted <= (paying.accept_fees else 0)
       }
   }
 }
@@ -116,9 +116,11 @@ Options is cli.Cli { command as "COMMAND" }
 
 type Command =
   | plan(folder: cli.File, Skipping)  // show what would be booked, and reserve nothing
-  | book(folder: cli.File, Resuming)  // book FOLDER/trip.json, or go on with an unfinished booking
+  // book FOLDER/trip.json, or go on with an unfinished booking
+  | book(folder: cli.File, Resuming, Skipping)
   | cancel(folder: cli.File, Resuming)  // call off an unfinished booking or change
-  | change(folder: cli.File, Paying)  // make a booked trip match the edited FOLDER/trip.json
+  // make a booked trip match the edited FOLDER/trip.json
+  | change(folder: cli.File, Paying, Skipping)
   | cancel_all(folder: cli.File, Paying)  // cancel every piece, even of a booked trip
   | status(folder: cli.File)  // show how a booking stands, without calling the suppliers
 
@@ -223,11 +225,11 @@ fn plan_trip(folder: Path, skipping: Skipping) -> Exit {
     return :refused
   }
 
-  print(report.plan(quoted, planned))
+  print(report.plan(bundle, planned) + report.along_the_way(quoted))
   :done
 }
 
-fn book_trip(folder: Path, resuming: Resuming) -> Exit {
+fn book_trip(folder: Path, resuming: Resuming, skipping: Skipping) -> Exit {
   // Whether it's new or goes on from an earlier run, the booking is for what trip.json says now.
   claim before record.save(saved, _) {
     last read_draft(_) returned draft and is_as_drafted(saved.history.trip, draft)
@@ -258,8 +260,8 @@ fn book_trip(folder: Path, resuming: Resuming) -> Exit {
   // A trip that's refused here leaves no record, so the user can edit it and try again.
   trip = check_draft(draft)
   bundle = trip.bundle()
-  quotes = ask_for_quotes(suppliers, bundle, Skipping { skip_silent: false })
-  _ = plans.plan(Ledger(bundle, quotes)) catch reason {
+  quotes = ask_for_quotes(suppliers, bundle, skipping)
+  _ = first_plan(Ledger(bundle, quotes)) catch Reason(reason) {
     print(report.refusal(bundle, reason))
     return :refused
   }
@@ -308,7 +310,7 @@ fn cancel_trip(folder: Path, resuming: Resuming) -> Exit {
   }
 }
 
-fn change_trip(folder: Path, paying: Paying) -> Exit {
+fn change_trip(folder: Path, paying: Paying, skipping: Skipping) -> Exit {
   claim before record.load(_) { io.lock returned _ }
 
   _lock = lock(folder)
@@ -328,7 +330,8 @@ fn change_trip(folder: Path, paying: Paying) -> Exit {
     )
   }
 
-  change = propose(progress.history.booked, draft, edited, suppliers, paying) else return :refused
+  change = propose(progress.history.booked, draft, edited, suppliers, paying, skipping)
+    else return :refused
   progress.apply(:change(change)) catch _ { panic("the change has passed the same tests") }
   save_decision(progress, folder, "the change doesn't begin", "change")
   go_on(edit progress, folder, suppliers)
@@ -342,6 +345,7 @@ fn propose(
   edited: Trip,
   suppliers: Suppliers,
   paying: Paying,
+  skipping: Skipping,
 ) -> Change? {
   claim if succeeds and result is some(change) {
     change.draft == draft and change.accepted <= (paying.accept_fees else 0)
@@ -350,8 +354,9 @@ fn propose(
   difference = changes.compare(booked, edited)
   if difference.is_empty() { return Change { draft, quotes: [], accepted: 0 } }
 
-  quotes = ask_for_quotes(suppliers, difference.added, Skipping { skip_silent: false })
-  planned = plans.plan(Ledger(difference.added, quotes)) catch reason {
+  quotes = ask_for_quotes(suppliers, difference.added, skipping)
+  quoted = Ledger(difference.added, quotes)
+  planned = first_plan(quoted) catch Reason(reason) {
     print(report.refused_change(difference.added, reason))
     return none
   }
@@ -360,7 +365,7 @@ fn propose(
     return Change { draft, quotes, accepted }
   }
 
-  print(report.preview(booked, edited, difference, planned))
+  print(report.preview(booked, edited, difference, planned) + report.along_the_way(quoted))
   none
 }
 
@@ -537,9 +542,9 @@ fn complain(exit: Exit, message: Str) -> Exit {
 fn run(command: Command) -> Exit {
   match command {
     :plan(folder, skipping) => plan_trip(folder.path(), skipping)
-    :book(folder, resuming) => book_trip(folder.path(), resuming)
+    :book(folder, resuming, skipping) => book_trip(folder.path(), resuming, skipping)
     :cancel(folder, resuming) => cancel_trip(folder.path(), resuming)
-    :change(folder, paying) => change_trip(folder.path(), paying)
+    :change(folder, paying, skipping) => change_trip(folder.path(), paying, skipping)
     :cancel_all(folder, paying) => cancel_all(folder.path(), paying)
     :status(folder) => show(load_begun(folder.path()))
   }

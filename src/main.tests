@@ -1723,7 +1723,7 @@ test "a trip that can't be booked without the silent choices is left unsettled" 
       "no choice for car is available"
     }
 
-    run = run_command("plan denver --skip-silent")
+    run = run_command("{each("plan", "book")} denver --skip-silent")
     expect run.exit_code == 3
       and run.stdout == ""
       and run.stderr.ends_with(
@@ -1759,6 +1759,8 @@ test "--skip-silent excuses no mistake in the folder, and only some commands tak
     write_file("denver/trip.json", denver_json)
     write_file("denver/record.json", booked_record)
     refuses("plan denver --skip-silent", "status")
+    edit_trip("USD", "EUR")
+    refuses("change denver --skip-silent --accept-fees 505", "currency")
     for verb in ["cancel", "cancel-all", "status"] {
       refuses("{verb} denver --skip-silent", "skip-silent")
     }
@@ -1768,4 +1770,85 @@ test "--skip-silent excuses no mistake in the folder, and only some commands tak
 fn refuses(command: Str, word: Str) {
   run = run_command("SUPPLIER_A_URL= {command}")
   expect run.exit_code == 2 and run.stdout == "" and run.stderr.contains(word)
+}
+
+test "book --skip-silent does without a supplier that's down, and change keeps what it booked" {
+  with_trip(() => {
+    run = run_without("b", "book denver --skip-silent")
+    expect run.exit_code == 0 and confirmed_items() == ["boardroom", "grand", "van"]
+    expect run.stdout.ends_with("Total price: 1,945.00 USD\n" + without_b)
+    expect run.stderr.count("supplier b gave no quote for") == 3
+    for verb in ["status", "change"] {
+      expect run_command("{verb} denver") == CommandResult { stdout: run.stdout }
+    }
+
+    // A later change may use those choices again.
+    move_a_week()
+    moved = run_accepting("change", 570, new_count: 3)
+    expect moved.exit_code == 0 and not moved.stdout.contains("passed over")
+    expect confirmed_items() == ["grand", "loft", "wagon"]
+  })
+}
+
+test "a choice stays passed over when the others sell out, even in a later run" {
+  with_trip(() => {
+    Peers.unquoted = ["inn"]
+    Peers.market.items["grand"].refuses_confirm_with = :sold_out
+    var command: Text = "book denver --skip-silent"
+    if each(false, true) {
+      Peers.mute = "confirmed loft"
+      expect run_command(command).exit_code == 3
+      Peers.mend()
+      command = "book denver {each("", "--skip-silent")}"
+    }
+
+    run = run_command(command)
+    account = """
+      The trip fell through: no choice for hotel is available.
+        hotel: inn from supplier b (alternative 1): passed over, no answer
+        hotel: grand from supplier a: sold out
+        car: wagon from supplier b: canceled for 25.00 USD
+        workshop: loft from supplier b: canceled for 100.00 USD
+      Lost in fees: 125.00 USD, of a limit of 200.00 USD
+
+      """
+    expect run.exit_code == 1 and run.stdout == account and has_nothing_left()
+    expect run.stderr.contains("gave no quote for inn") == not Peers.unquoted.is_empty()
+  })
+}
+
+test "change --skip-silent passes over a new piece's choice, and isn't remembered" {
+  with_trip(() => {
+    book_denver()
+    drop_ben()
+    Peers.unquoted = ["grand", "van", "boardroom"]
+    since = checkpoint()
+    line = "Along the way:\n  hotel: grand from supplier a: passed over, no answer\n"
+    preview = run_command("change denver --skip-silent")
+    expect preview.exit_code == 1 and preview.stdout.ends_with("--accept-fees AMOUNT.\n" + line)
+    expect preview.stdout.contains("Fees to accept: 380.00 USD\nTotal price: 1,420.00 USD\n")
+    expect preview.stderr.contains("supplier a gave no quote for grand")
+    expect run_accepting("change", 380, new_count: 1).exit_code == 3 and not has_reserved(since)
+
+    run = run_command("change denver --skip-silent --accept-fees 380")
+    expect run.exit_code == 0 and run.stdout.contains(line)
+    expect run_command("status denver").stdout == run.stdout
+    expect Peers.market.history[5..] == ["held inn", "confirmed inn", "canceled grand"]
+    expect guests_with_rooms() == ["Ana"]
+  })
+}
+
+test "change --skip-silent still stops if a check gets no answer, or no choice is left" {
+  with_trip(() => {
+    booked = run_command("book denver")
+    drop_ben()
+    if each(false, true) { set_peer("a", :down) } else { Peers.unquoted = ["grand"] }
+    Peers.market.items["inn"].is_sold_out = not Peers.unquoted.is_empty()
+    since = checkpoint()
+    run = run_command("change denver --skip-silent --accept-fees 380")
+    expect run.exit_code == 3
+      and run.stdout == ""
+      and run.stderr.contains("supplier a didn't answer")
+    expect not has_reserved(since) and run_command("status denver") == booked
+  })
 }

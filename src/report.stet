@@ -15,8 +15,7 @@ fn label(piece: Piece, choice: Int) -> Text {
   "{piece.name}: {chosen.item} from supplier {chosen.supplier}{rank}"
 }
 
-pub fn plan(ledger: Ledger, planned: Plan) -> List<Text> {
-  bundle = ledger.bundle
+pub fn plan(bundle: Bundle, planned: Plan) -> List<Text> {
   currency = bundle.currency
   var lines: List<Text> = ["After taking the free holds, it would confirm in this order:"]
   for at, pick in planned.picks {
@@ -26,11 +25,11 @@ pub fn plan(ledger: Ledger, planned: Plan) -> List<Text> {
 
   lines.push("Total price: {money(currency, planned.picks.sum(pick => pick.terms.price))}")
   lines.push("Fees at risk: {against_limit(bundle, planned.peak)}")
-  lines + along_the_way(ledger)
+  lines
 }
 
 // The choices that a plan does without, since they got no quote.
-fn along_the_way(ledger: Ledger) -> List<Text> {
+pub fn along_the_way(ledger: Ledger) -> List<Text> {
   var lines = List<Text>()
   for at, slot in ledger.slots {
     for choice in 0..slot.quotes.size {
@@ -315,11 +314,13 @@ fn describe_need(need: Need) -> Text {
   "{what} {dates}, for {need.travelers.join(", ")}"
 }
 
-// A line for each choice that was sold out at the start, and each reservation that came to nothing.
+// A line for each choice that was sold out at the start or passed over, and each reservation that
+// came to nothing.
 fn setbacks(currency: Str, entry: Entry) -> List<Text> {
   var lines = List<Text>()
   for choice, quote in entry.slot.quotes {
     if quote is :sold_out { lines.push("  {label(entry.piece, choice)}: sold out") }
+    if entry.slot.is_passed_over(choice) { lines.push(passed_over(entry.piece, choice)) }
   }
 
   for closed in entry.slot.closed {
