@@ -115,14 +115,18 @@ data Options { command: Command }
 Options is cli.Cli { command as "COMMAND" }
 
 type Command =
-  | plan(folder: cli.File, Skipping)  // show what would be booked, and reserve nothing
+  // show what would be booked, and reserve nothing
+  | plan(folder: cli.File, Skipping)
   // book FOLDER/trip.json, or go on with an unfinished booking
   | book(folder: cli.File, Resuming, Skipping)
-  | cancel(folder: cli.File, Resuming)  // call off an unfinished booking or change
+  // call off an unfinished booking or change
+  | cancel(folder: cli.File, Resuming)
   // make a booked trip match the edited FOLDER/trip.json
   | change(folder: cli.File, Paying, Skipping)
-  | cancel_all(folder: cli.File, Paying)  // cancel every piece, even of a booked trip
-  | status(folder: cli.File)  // show how a booking stands, without calling the suppliers
+  // cancel every piece, even of a booked trip
+  | cancel_all(folder: cli.File, Paying)
+  // show how a booking stands, without calling the suppliers
+  | status(folder: cli.File)
 
 data Skipping {
   skip_silent: Bool,  // pass over a choice whose supplier doesn't answer, and go on to the next
@@ -172,8 +176,8 @@ fn print(lines: [Text]) {
   for line in lines { Console.print(printf.replace_control_chars(line)) }
 }
 
-fn connect() -> Suppliers {
-  Suppliers.from_env() catch e {
+fn connect(skips_silent: Bool = false) -> Suppliers {
+  Suppliers.from_env(skips_silent) catch e {
     fail BadInput {
       message: match e {
         error.Error(reason) => reason.operator_message()
@@ -219,7 +223,7 @@ fn plan_trip(folder: Path, skipping: Skipping) -> Exit {
   }
 
   bundle = check_draft(read_draft(folder)).bundle()
-  quoted = Ledger(bundle, ask_for_quotes(connect(), bundle, skipping))
+  quoted = Ledger(bundle, ask_for_quotes(connect(skipping.skip_silent), bundle, skipping))
   planned = first_plan(quoted) catch Reason(reason) {
     print(report.refusal(bundle, reason))
     return :refused
@@ -241,7 +245,7 @@ fn book_trip(folder: Path, resuming: Resuming, skipping: Skipping) -> Exit {
 
   _lock = lock(folder)
   draft = read_draft(folder)
-  suppliers = connect()
+  suppliers = connect(skipping.skip_silent)
   if record.load(folder) is some(earlier) {
     if earlier.history.is_changing() {
       fail BadInput { message: "a change is unfinished, so run `wholetrip change` to go on" }
@@ -316,7 +320,7 @@ fn change_trip(folder: Path, paying: Paying, skipping: Skipping) -> Exit {
   _lock = lock(folder)
   var progress = load_begun(folder)
   (draft, edited) = read_edit(folder, progress.history)
-  suppliers = connect()
+  suppliers = connect(skipping.skip_silent)
   check_suppliers(progress, suppliers, paying.same_account)
   is_unfinished = not progress.history.may_change()
   recheck(edit progress)

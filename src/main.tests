@@ -5,7 +5,7 @@ import server/scenarios {
   Behavior, Checkpoint, CommandResult, Peers, read_file, set_disk_fault, start_command, wait,
   checkpoint, peer_address, run_command, set_peer, set_peer_behavior, write_file,
 }
-import ./trip { Choices, Piece }
+import ./trip { Choices, DraftPiece, Piece }
 import ./protocol { Deal }
 import ./fakes { FakeSuppliers }
 import ./samples {
@@ -1850,5 +1850,23 @@ test "change --skip-silent still stops if a check gets no answer, or no choice i
       and run.stdout == ""
       and run.stderr.contains("supplier a didn't answer")
     expect not has_reserved(since) and run_command("status denver") == booked
+  })
+}
+
+test "each choice gets its five tries, however long its supplier has been failing" {
+  with_trip(() => {
+    write_trip((edit draft) => {
+      draft.max_cancellation_fees = 2000
+      car = copy draft.pieces[1]
+      for number in 0..40 {
+        draft.pieces.push(DraftPiece { ..car, name: "car {number}" })
+      }
+    })
+
+    set_peer("b", :status(503))
+    since = checkpoint()
+    run = run_command("plan denver --skip-silent")
+    expect run.exit_code == 0 and run.stdout.count("wagon from supplier b: passed over") == 41
+    expect since.outgoing_calls("POST").count(call => call.contains(`"wagon"`)) == 41 * 5
   })
 }

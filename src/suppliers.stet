@@ -25,24 +25,24 @@ type Quoted = available(Terms) | sold_out
 
 Quoted is Json { tag = :member("status") }
 
-pub fn Suppliers.from_env() -> Suppliers {
+pub fn Suppliers.from_env(skips_silent: Bool) -> Suppliers {
   // Each supplier's account is read from its own address and its own token.
   claim if succeeds {
-    (any read_account(url, token) returned account {
+    (any read_account(url, token, _) returned account {
       url == "SUPPLIER_A_URL" and token == "SUPPLIER_A_TOKEN" and identical(account, result.a)
     })
-      and any read_account(url, token) returned account {
+      and any read_account(url, token, _) returned account {
         url == "SUPPLIER_B_URL" and token == "SUPPLIER_B_TOKEN" and identical(account, result.b)
       }
   }
 
   Suppliers {
-    a: read_account("SUPPLIER_A_URL", "SUPPLIER_A_TOKEN"),
-    b: read_account("SUPPLIER_B_URL", "SUPPLIER_B_TOKEN"),
+    a: read_account("SUPPLIER_A_URL", "SUPPLIER_A_TOKEN", skips_silent),
+    b: read_account("SUPPLIER_B_URL", "SUPPLIER_B_TOKEN", skips_silent),
   }
 }
 
-fn read_account(url_name: Literal, token_name: Literal) -> Account {
+fn read_account(url_name: Literal, token_name: Literal, skips_silent: Bool) -> Account {
   // The token's header is bound to the address that's read beside it, and goes to no other origin.
   claim before web.header_from_secret(_, _, base) {
     last settings.url(name) returned some(address) and name == url_name and address == base
@@ -61,8 +61,15 @@ fn read_account(url_name: Literal, token_name: Literal) -> Account {
 
   query = url.cut('?').1 else ""
 
-  // Every call of the API is safe to repeat, even after a 500.
-  retry = web.Retry { max_attempts: 5, first_delay: 500ms, statuses: [429, 500, 502, 503, 504] }
+  // Every call of the API is safe to repeat, even after a 500. The budget stops the retries to a
+  // supplier that keeps failing, so with it a choice could be passed over after one try.
+  retry = web.Retry {
+    max_attempts: 5,
+    first_delay: 500ms,
+    statuses: [429, 500, 502, 503, 504],
+    budget: not skips_silent,
+  }
+
   Account {
     api: web.Client { site: web.site(url), auth, timeout: 10s, retry },
     digest: sha256.sha256("{token}\n{query}"),
