@@ -9,12 +9,14 @@ import ./trip { Amount, Bundle, Money }
 // A step is applied before it's sent, and stays in doubt until a reply to it is applied.
 pub data Step { action: Action, piece: Size, choice: Size }
 pub data Reply { piece: Size, answer: Answer, at: Moment }
+pub data Skip { piece: Size, choice: Size }
 pub data NoChoiceLeft { piece: Size }
 pub data OverLimit { needed: Amount }
 pub type Reason = no_choice_left(NoChoiceLeft) | over_limit(OverLimit) | called_off
 
 // `recheck` puts every confirmed piece back in doubt, until its supplier has answered for it again.
-pub type Event = step(Step) | reply(Reply) | give_up(Reason) | recheck
+// `pass_over` rules out a choice whose hold or confirm got no answer, once that has ended.
+pub type Event = step(Step) | reply(Reply) | give_up(Reason) | recheck | pass_over(Skip)
 
 pub type Stage =
   | holding
@@ -44,15 +46,23 @@ pub data Reservation { number: Size, choice: Size, deal: Deal, stage: Stage }
 // A reservation that ended with nothing to pay.
 pub data Closed { reservation: Reservation, answer: Answer }
 
-// One piece's progress. It has room for only one reservation that isn't closed.
-pub data Slot { quotes: List<Quote>, current: Reservation? = none, closed: List<Closed> = [] }
+// One piece's progress. It has room for only one reservation that isn't closed. `skipped` has
+// the choices that were passed over though they had a quote.
+pub data Slot {
+  quotes: List<Quote>,
+  current: Reservation? = none,
+  closed: List<Closed> = [],
+  skipped: List<Int> = [],
+}
 
 pub fn Slot.is_confirmed(self) -> Bool { @current?.stage is some(:confirmed(_)) }
 
 pub fn Slot.is_being_checked(self) -> Bool { @current?.stage is some(:checking(_)) }
 pub fn Slot.is_revoked(self) -> Bool { @current?.stage is some(:revoked(_)) }
 
-pub fn Slot.is_passed_over(self, choice: Int) -> Bool { @quotes.get(choice) is some(:passed_over) }
+pub fn Slot.is_passed_over(self, choice: Int) -> Bool {
+  @quotes.get(choice) is some(:passed_over) or @skipped.has(choice)
+}
 
 pub fn Slot.is_in_doubt(self) -> Bool {
   @current is some(reservation) and in_doubt(reservation.stage) is not none
@@ -83,7 +93,9 @@ pub fn Slot.possible_fee(self) -> Money {
 
 // The latest that's known of a choice's terms, or none if it can't be had.
 pub fn Slot.offer(self, choice: Int) -> protocol.Terms? {
-  claim if not @closed.any(closed => closed.reservation.choice == choice) {
+  claim if @skipped.has(choice) { result is none }
+  claim if not @skipped.has(choice)
+      and not @closed.any(closed => closed.reservation.choice == choice) {
     if result is some(terms) {
       @quotes.get(choice) == :available(terms)
     } else {
@@ -93,7 +105,7 @@ pub fn Slot.offer(self, choice: Int) -> protocol.Terms? {
 
   claim every at, closed in @closed {
     is_latest = every later in at + 1..@closed.size { @closed[later].reservation.choice != choice }
-    if closed.reservation.choice == choice and is_latest {
+    if closed.reservation.choice == choice and is_latest and not @skipped.has(choice) {
       match closed.answer {
         :sold_out | :declined => result is none
         :terms_changed(terms) => result == terms
@@ -102,6 +114,7 @@ pub fn Slot.offer(self, choice: Int) -> protocol.Terms? {
     }
   }
 
+  if @skipped.has(choice) { return none }
   if @closed.last_where(closed => closed.reservation.choice == choice) is some(closed) {
     return match closed.answer {
       :sold_out | :declined => none
@@ -289,6 +302,10 @@ pub fn Ledger.apply(edit self, event: Event) {
       if @is_booked() { fail Refusal.out_of_turn }
       @slots = @slots.map(slot => after_recheck(slot))
     }
+    :pass_over(skip) => {
+      if not @may_pass_over(skip) { fail Refusal.out_of_turn }
+      @slots[skip.piece].skipped.push(skip.choice)
+    }
   }
 
   @events.push(event)
@@ -331,6 +348,16 @@ pub fn Ledger.cost_to_undo(self) -> Amount {
   claim result.units == @slots.sum(slot => cents_staked(slot))
 
   @slots.sum(slot => slot.possible_fee())
+}
+
+// The piece's latest reservation was for that choice, and has ended. A choice that its supplier has
+// refused for good needs no passing over.
+fn Ledger.may_pass_over(self, skip: Skip) -> Bool {
+  slot = @slots.get(skip.piece) else return false
+  @may_reserve()
+    and slot.current is none
+    and slot.closed.last()?.reservation.choice == skip.choice
+    and slot.offer(skip.choice) is not none
 }
 
 fn Ledger.new_reservation(self, slot: Slot, step: Step) -> Reservation? {

@@ -136,3 +136,27 @@ test "an answer that nobody is waiting for is refused" {
   expect ledger.hear(car, :expired) fails :wrong_answer
   expect ledger.hear(car, :confirmed(ledger.booking(car))) fails :wrong_answer
 }
+
+test "a choice is passed over only once its reservation has ended, and then for good" {
+  var ledger = denver()
+  skip: Event = :pass_over(Skip { piece: workshop, choice: 0 })
+  expect ledger.apply(skip) fails :out_of_turn
+  ledger.ask(:confirm, workshop)
+  expect ledger.apply(skip) fails :out_of_turn
+  ledger.ask(:release, workshop)
+  expect ledger.apply(skip) fails :out_of_turn
+
+  ledger.hear(workshop, :released)
+  expect ledger.apply(:pass_over(Skip { piece: workshop, choice: 1 })) fails :out_of_turn
+  expect ledger.apply(:pass_over(Skip { piece: 3, choice: 0 })) fails :out_of_turn
+  ledger.apply(skip)
+  expect ledger.ask(:confirm, workshop) fails :out_of_turn
+  expect ledger.ask(:confirm, workshop, 1) succeeds
+}
+
+test "a choice that its supplier has refused isn't passed over as well" {
+  var ledger = denver()
+  ledger.ask(:hold, car)
+  ledger.hear(car, each(Answer.sold_out, :declined))
+  expect ledger.apply(:pass_over(Skip { piece: car, choice: 0 })) fails :out_of_turn
+}

@@ -7,13 +7,24 @@ pub spec fn is_about(event: Event, piece: Int, slot: Slot) -> Bool {
     :step(step) => step.piece == piece
     :reply(reply) => reply.piece == piece
     :recheck => is_secured(slot)
+    :pass_over(skip) => skip.piece == piece
     :give_up(_) => false
   }
 }
 
 // An event that's about a piece opens its reservation, moves it to another stage, or closes it.
+// Or it passes over a choice while there's no reservation, and nothing undoes that.
 pub spec fn follows(was: Slot, event: Event, now: Slot) -> Bool {
+  if event is :pass_over(skip) {
+    return was.current is none
+      and now.current is none
+      and now.quotes == was.quotes
+      and now.closed == was.closed
+      and now.skipped == was.skipped + [Int(skip.choice)]
+  }
+
   now.quotes == was.quotes
+    and now.skipped == was.skipped
     and (opens(was, event, now) or goes_on(was, event, now) or closes(was, event, now))
 }
 
@@ -29,7 +40,7 @@ spec fn goes_on(was: Slot, event: Event, now: Slot) -> Bool {
     :step(step) => may_ask(before.stage, step.action, after.stage)
     :reply(reply) => may_learn(before, reply, after.stage)
     :recheck => before.stage is :confirmed(booking) and after.stage == :checking(booking)
-    :give_up(_) => false
+    :give_up(_) | :pass_over(_) => false
   }
 }
 

@@ -13,6 +13,14 @@ pub spec fn is_allowed(ledger: Ledger, event: Event) -> Bool {
         and if reason is :no_choice_left(why) { why.piece < ledger.slots.size }
     }
     :recheck => not is_whole(ledger.slots)
+    :pass_over(skip) => {
+      ledger.given_up is none
+        and is_intact(ledger.slots)
+        and ledger.slots.get(skip.piece) is some(slot)
+        and slot.current is none
+        and slot.closed.last()?.reservation.choice == skip.choice
+        and slot.offer(skip.choice) is not none
+    }
   }
 }
 

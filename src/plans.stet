@@ -7,7 +7,7 @@ import ./risk
 import ./trip { Amount }
 
 // A supplier whose holds keep lapsing, or whose terms keep changing, mustn't keep a booking going
-// forever. So only a choice's first tries ask for a hold, and after a few more it's passed over.
+// forever. So only a choice's first tries ask for a hold, and after a few more it's unavailable.
 const tries_with_hold = 3
 const max_tries = 5
 
