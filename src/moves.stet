@@ -12,7 +12,7 @@ pub fn next(history: History, now: Moment, silent: Set<Place>) -> Move? {
   // Every event is the strategy's move for the round as it stands, and so is every call about it.
   claim if result is some(:apply(event)) {
     history.round is some(round)
-      and last strategy.next_move(seen, at, _) returned move
+      and last strategy.next_move(seen, at, _, _) returned move
       and seen == round.ledger
       and at == now
       and move == :apply(event)
@@ -20,7 +20,7 @@ pub fn next(history: History, now: Moment, silent: Set<Place>) -> Move? {
 
   claim if result is some(:send(:pending(piece))) {
     history.round is some(round)
-      and last strategy.next_move(seen, at, _) returned move
+      and last strategy.next_move(seen, at, _, _) returned move
       and seen == round.ledger
       and at == now
       and move == :send(piece)
@@ -60,7 +60,7 @@ pub fn next(history: History, now: Moment, silent: Set<Place>) -> Move? {
 
   round = try history.round
   pieces = silent.filter_map(place => if place is :pending(piece) { Int(piece) } else { none })
-  move = try strategy.next_move(round.ledger, now, Set.of(pieces))
+  move = try strategy.next_move(round.ledger, now, Set.of(pieces), none)
 
   // The booked pieces hold up a round just as its own do. Then it only goes on with its checks.
   is_held_up =

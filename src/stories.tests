@@ -1,12 +1,12 @@
 // Books generated trips against a market that changes as they go, for the tests of several modules.
 import time { Date }
 import ./history { History }
-import ./ledger { Ledger, Reply, in_doubt }
+import ./ledger { Ledger, Reply, Skip, in_doubt }
 import ./market { Item, Market }
 import ./protocol { Answer }
 import ./record { Record, Start }
 import ./samples { checked, denver_draft }
-import ./strategy { next_move }
+import ./strategy { Move, next_move }
 import ./trip { Amount, Choice, Choices, DraftPiece, Money }
 
 pub type Fee = Int where 0 <= it <= 5
@@ -27,10 +27,13 @@ pub type Pieces = List<Offers> where 1 <= it.size <= 4
 // What happens at one call. `sell_out` and the changes hit the item that's being asked for.
 // An `outage` loses the request, and lasts long enough for a short hold to lapse. So does a
 // `phone_call`, in which someone cancels the first piece that's confirmed. A new run follows both.
+// `skip_request` and `skip_reply` are losses in a run that skips silent choices.
 pub type Twist =
   | smooth
   | lose_request
   | lose_reply
+  | skip_request
+  | skip_reply
   | stall
   | outage
   | sell_out
@@ -46,6 +49,7 @@ pub type Story {
   pub ledger: Ledger,
   pub market: Market,
   now: Moment = Moment.epoch(),
+  skipping: Skip? = none,
 }
 
 // Each piece is a car on a day of its own, and the item "1.2" is choice 2 of piece 1.
@@ -92,9 +96,13 @@ pub fn Story.record(self, count: Int) -> Record {
 // The test fails if the ledger refuses a move or a reply.
 pub fn Story.run(edit self, twists: [Twist]) {
   var calls = 0
-  while next_move(@ledger, @now, Set()) is some(move) {
+  while @next() is some(move) {
     match move {
-      :apply(event) => @ledger.apply(event)
+      :apply(event) => {
+        // Passing a choice over is never what makes a trip fall through.
+        expect not (event is :give_up(_) and @ledger.events.last() is some(:pass_over(_)))
+        @ledger.apply(event)
+      }
       :send(piece) => {
         @call(piece, twists.get(calls) else :smooth)
         calls += 1
@@ -109,15 +117,26 @@ pub fn Story.run(edit self, twists: [Twist]) {
   }
 }
 
+// If a run stops at a choice that it can't do without, another goes on from there.
+fn Story.next(edit self) -> Move? {
+  if next_move(@ledger, @now, Set(), @skipping) is some(move) { return move }
+  @skipping = none
+  next_move(@ledger, @now, Set(), none)
+}
+
 fn Story.call(edit self, piece: Size, twist: Twist) {
   current = copy @ledger.slots[piece].current else panic("there's a reservation to ask about")
   action = in_doubt(current.stage) else panic("there's something to ask")
+  if twist is :skip_request | :skip_reply and action is :hold | :confirm {
+    @skipping = Skip { piece, choice: current.choice }
+  }
+
   match twist {
     :stall => @now += 90s
     :sell_out => @market.items[current.deal.order.item].is_sold_out = true
     :change_fee(fee) => @market.items[current.deal.order.item].cancel_fee = cents(fee)
     :change_price(price) => @market.items[current.deal.order.item].price = cents(price * 100)
-    :lose_request => return
+    :lose_request | :skip_request => return
     :outage | :phone_call => {
       @now += 90s
       if @ledger.may_cancel() { return }  // From here on, nobody could tell who canceled a piece.
@@ -128,12 +147,12 @@ fn Story.call(edit self, piece: Size, twist: Twist) {
       @ledger.apply(:recheck)
       return
     }
-    :smooth | :lose_reply | :call_off => {}
+    :smooth | :lose_reply | :skip_reply | :call_off => {}
   }
 
   answer = @market.act("{current.number}", action, current.deal, @now)
   match twist {
-    :lose_reply => {}
+    :lose_reply | :skip_reply => {}
     :call_off => if @ledger.given_up is none { @ledger.apply(:give_up(:called_off)) }
     else => @ledger.apply(:reply(Reply { piece, answer, at: @now }))
   }

@@ -1,7 +1,7 @@
 // What to do next, given all that's happened. This only proposes, and the ledger has the last word.
 import ./ledger {
-  Event, Ledger, Reservation, Slot, Step, cents_owed, cents_staked, in_doubt, is_allowed, is_gone,
-  is_intact, is_missing, is_secured,
+  Event, Ledger, Reply, Reservation, Skip, Slot, Step, cents_owed, cents_staked, in_doubt,
+  is_allowed, is_gone, is_intact, is_missing, is_secured,
 }
 import ./plans { Pick }
 import ./protocol { Action, Terms }
@@ -10,8 +10,9 @@ import ./protocol { Action, Terms }
 pub type Move = apply(Event) | send(piece: Size)
 
 // Returns none when there's nothing more to do in this run. `silent` has the pieces whose calls
-// have gone unanswered in it.
-pub fn next_move(ledger: Ledger, now: Moment, silent: Set<Int>) -> Move? {
+// have gone unanswered in it. But if the user would skip a choice whose hold or confirm has just
+// gone unanswered, that's in `skipping`.
+pub fn next_move(ledger: Ledger, now: Moment, silent: Set<Int>, skipping: Skip?) -> Move? {
   // The ledger accepts every move, and no move makes up an answer.
   claim if result is some(:apply(event)) { is_allowed(ledger, event) and event is not :reply(_) }
   claim result is not some(:apply(:give_up(:called_off)))
@@ -34,7 +35,9 @@ pub fn next_move(ledger: Ledger, now: Moment, silent: Set<Int>) -> Move? {
 
   // It stops only when the trip is whole or undone, when it's up to the user, or when a piece in
   // doubt gets no answer.
-  claim if result is none and silent.is_empty() { ledger.is_settled() or is_left_to_user(ledger) }
+  claim if result is none and silent.is_empty() and skipping is none {
+    ledger.is_settled() or is_left_to_user(ledger)
+  }
 
   // A confirm is for the cheapest pick of the plan, and every free hold in the plan has been taken.
   claim if result is some(:apply(:step(next))) and next.action is :confirm {
@@ -67,7 +70,42 @@ pub fn next_move(ledger: Ledger, now: Moment, silent: Set<Int>) -> Move? {
   }
 
   if ledger.given_up is not none { return undo(ledger, silent) }
-  if ledger.may_reserve() { advance(ledger, now, silent) } else { none }
+  if not ledger.may_reserve() { return none }
+
+  // The call may have been carried out, so the choice is released before it's passed over.
+  if skipping is some(skip) and not silent.has(skip.piece) {
+    if is_being_asked_for(ledger, skip) {
+      if not can_do_without(once_released(ledger, skip, now), skip) { return none }
+      return step(:release, skip.piece, skip.choice)
+    }
+
+    if can_do_without(ledger, skip) { return :apply(:pass_over(skip)) }
+  }
+
+  advance(ledger, now, silent)
+}
+
+fn is_being_asked_for(ledger: Ledger, skip: Skip) -> Bool {
+  ledger.slots.get(skip.piece)?.current is some(current)
+    and current.choice == skip.choice
+    and current.stage is :holding | :confirming
+}
+
+// What the ledger would be if the choice that's being asked for were released.
+fn once_released(take ledger: Ledger, skip: Skip, now: Moment) -> Ledger {
+  proved require is_being_asked_for(ledger, skip)
+
+  Skip { piece, choice } = skip
+  ledger.apply(:step(Step { action: :release, piece, choice })) catch _ { never }
+  ledger.apply(:reply(Reply { piece, answer: :released, at: now })) catch _ { never }
+  ledger
+}
+
+// The choice can be passed over now, and the rest could then be booked within the limit.
+fn can_do_without(take ledger: Ledger, skip: Skip) -> Bool {
+  ledger.apply(:pass_over(skip)) catch _ { return false }
+  _ = plans.plan(ledger) catch _ { return false }
+  true
 }
 
 // Someone else has canceled a piece. The user has yet to call the trip off, or else canceling the

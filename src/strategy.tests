@@ -123,3 +123,32 @@ test "what an older record has asked for at too high a price is released, and ne
   history = story.market.history.filter(line => line != "released 0.0")
   expect history[answered..] == ["held 0.1", "confirmed 0.1"] and story.market.held().is_empty()
 }
+
+test "a silent choice is released, and passed over unless it turns out to be confirmed" {
+  hold = each(HoldPeriod.long, :no_hold)
+  has_arrived = each(false, true)
+  var story = Story([[offer(1, hold), offer(1, :no_hold)]], 0)
+  story.run([if has_arrived { Twist.skip_reply } else { :skip_request }])
+  expected: List<Text> = match (has_arrived, hold) {
+    (false, _) => ["confirmed 0.1"]
+    (true, :no_hold) => ["confirmed 0.0"]
+    (true, _) => ["held 0.0", "released 0.0", "confirmed 0.1"]
+  }
+
+  expect story.market.history == expected
+  expect story.ledger.slots[0].is_passed_over(0) == expected.has("confirmed 0.1")
+}
+
+test "a silent choice keeps its hold unless the rest fits the limit, counting what's confirmed" {
+  limit: Limit = each(4, 5)
+  silent = [offer(2, :long), offer(4, :no_hold)]
+  var story = Story([[offer(1, :no_hold)], silent, [offer(5, :no_hold)]], limit)
+  story.run([:smooth, :smooth, :skip_request])
+  expect story.market.history[..2] == ["held 1.0", "confirmed 0.0"]
+  expect story.market.history[2..]
+    == if limit == 5 {
+      ["released 1.0", "confirmed 1.1", "confirmed 2.0"]
+    } else {
+      ["confirmed 1.0", "confirmed 2.0"]
+    }
+}
