@@ -1,13 +1,21 @@
 // Carries out the moves that come next.
-import ./history { Place, has_one_draft, only_undoes, reply_in }
+import ./history { History, Place, has_one_draft, only_undoes, reply_in }
+import ./ledger { Skip }
 import ./moves
 import ./record { Record }
 import ./suppliers { NoAnswer, Suppliers }
 
 // Goes on until the trip is settled, or all that's left depends on the user or on calls that got no
-// answer. Returns what went wrong with those. It fails if the record can't be saved.
-pub fn drive(edit booking: Record, folder: Path, suppliers: Suppliers) -> List<Text> {
-  claim if succeeds and result.is_empty() {
+// answer. `tell` is given what went wrong with each of those. It fails if the record can't be
+// saved.
+pub fn drive(
+  edit booking: Record,
+  folder: Path,
+  suppliers: Suppliers,
+  skips_silent: Bool,
+  tell: fn(Str),
+) {
+  claim if succeeds and settle never failed {
     booking.history.is_settled() or moves.is_left_to_user(booking.history)
   }
 
@@ -17,7 +25,7 @@ pub fn drive(edit booking: Record, folder: Path, suppliers: Suppliers) -> List<T
   }
 
   claim before Suppliers.send(_, request) {
-    last moves.next(seen, _, _) returned some(:send(place))
+    last moves.next(seen, _, _, _) returned some(:send(place))
       and last record.save(saved, _) returned _
       and seen == saved.history
       and saved.request(place) == request
@@ -35,7 +43,7 @@ pub fn drive(edit booking: Record, folder: Path, suppliers: Suppliers) -> List<T
         and progress.request(place) == request
     } else {
       event is :ledger(inner)
-        and last moves.next(seen, _, _) returned move
+        and last moves.next(seen, _, _, _) returned move
         and seen == progress.history
         and move == :apply(inner)
     }
@@ -44,9 +52,9 @@ pub fn drive(edit booking: Record, folder: Path, suppliers: Suppliers) -> List<T
   // Only the user can call a trip off.
   claim if (old booking).history.given_up() is none { booking.history.given_up() != :called_off }
 
-  var silent = Set<Place>(), problems = List<Text>()
-  while moves.next(booking.history, Clock.now(), silent) is some(move) {
-    invariant silent.is_empty() or not problems.is_empty()
+  var silent = Set<Place>(), skipping: Skip? = none
+  while moves.next(booking.history, Clock.now(), silent, skipping) is some(move) {
+    invariant if settle never failed { silent.is_empty() and skipping is none }
     invariant if only_undoes((old booking).history) { only_undoes(booking.history) }
     invariant if has_one_draft((old booking).history) {
       has_one_draft(booking.history) and booking.history.draft == (old booking).history.draft
@@ -59,14 +67,28 @@ pub fn drive(edit booking: Record, folder: Path, suppliers: Suppliers) -> List<T
     match move {
       :apply(event) => booking.apply(:ledger(event)) catch _ { never }
       :send(place) => settle(edit booking, place, folder, suppliers) catch NoAnswer(problem) {
-        silent.add(place)
-        problems.push(problem.message)
+        tell(problem.message)
+        if skips_silent and choice_asked_for(booking.history, place) is some(skip) {
+          skipping = skip
+        } else {
+          silent.add(place)
+        }
       }
     }
   }
 
   record.save(booking, folder)
-  problems
+}
+
+// The choice that a hold or a confirm is in doubt for at that place, if there is one.
+fn choice_asked_for(history: History, place: Place) -> Skip? {
+  :pending(piece) = place else return none
+  current = try history.entry(place)?.slot.current
+  if current.stage is :holding | :confirming {
+    Skip { piece, choice: current.choice }
+  } else {
+    none
+  }
 }
 
 fn settle(edit booking: Record, place: Place, folder: Path, suppliers: Suppliers) {

@@ -35,6 +35,9 @@ pub shared type FakeSuppliers {
   // A request for a quote for one of these items gets no reply.
   pub unquoted: List<Text> = [],
 
+  // A hold or a confirm for this item is carried out, but gets no reply.
+  pub unanswered: Text? = none,
+
   // Just before each hold of the grand, its price changes to the next of these.
   pub grand_prices: List<Money> = [],
 }
@@ -60,6 +63,7 @@ pub fn FakeSuppliers.mend(edit self) {
   @unreachable = none
   @uncancelable = none
   @unquoted = []
+  @unanswered = none
 }
 
 fn FakeSuppliers.quote(self, request: PeerRequest) -> FakeResponse {
@@ -95,5 +99,6 @@ fn FakeSuppliers.act(
   answer = @market.act(key, action, deal, request.at)
   if @mute_next is some(line) and @market.history[seen..].has(line) { @mute = @mute_next.take() }
   if @mute is some(line) and @market.history.last() == line { return FakeResponse { status: 0 } }
+  if deal is some(asked) and @unanswered == asked.order.item { return FakeResponse { status: 0 } }
   FakeResponse { body: json.encode(answer) }
 }

@@ -17,11 +17,10 @@ import ./history { Change, History, Place, is_open, reply_in }
 import ./ledger { Ledger, Reason, cannot_be_whole, is_secured }
 import ./moves
 import ./plans { Plan }
-import ./protocol { Quote }
 import ./record { Record, Start }
 import ./report
 import ./suppliers { NoAnswer, Suppliers, UnknownItem }
-import ./trip { Bundle, Draft, Money, SupplierId, Trip, is_all_of, is_as_drafted }
+import ./trip { Draft, Money, SupplierId, Trip, is_all_of, is_as_drafted }
 
 // Every hold, confirm, release and cancel is one that a history has accepted, and that has just
 // been saved as in doubt. Quotes are the only other calls.
@@ -41,13 +40,15 @@ claim before Record.apply(progress, event) {
 // Every step is the strategy's move for the ledger as it stands, so the order is the strategy's.
 claim before Record.apply(progress, event) {
   if event is :ledger(inner) and inner is :step(_) {
-    last moves.next(seen, _, _) returned move and seen == progress.history and move == :apply(inner)
+    last moves.next(seen, _, _, _) returned move
+      and seen == progress.history
+      and move == :apply(inner)
   }
 }
 
 // So is every request, even one that an earlier run left in doubt.
 claim before Suppliers.send(_, request) {
-  last moves.next(seen, _, _) returned some(:send(place))
+  last moves.next(seen, _, _, _) returned some(:send(place))
     and last record.save(saved, _) returned _
     and seen == saved.history
     and saved.request(place) == request
@@ -55,7 +56,7 @@ claim before Suppliers.send(_, request) {
 
 // While a trip could still become whole, a run takes no piece as confirmed on an earlier run's
 // word. So the run that makes it whole has heard from the supplier of every piece.
-claim before booking.drive(progress, _, _) {
+claim before booking.drive(progress, _, _, _, _) {
   booking.drive returned _ or has_to_ask_again(progress.history)
 }
 
@@ -187,10 +188,6 @@ fn connect(skips_silent: Bool = false) -> Suppliers {
   }
 }
 
-fn ask_for_quotes(suppliers: Suppliers, bundle: Bundle, skipping: Skipping) -> List<List<Quote>> {
-  suppliers.quote_all(bundle, skipping.skip_silent, problem => _ = complain(:unsettled, problem))
-}
-
 // Fails with the reason if the pieces can't be booked. But that isn't known if a quote is missing,
 // so then it fails with `NoAnswer`.
 fn first_plan(ledger: Ledger) -> Plan {
@@ -211,7 +208,7 @@ fn has_passed_over(ledger: Ledger, supplier: SupplierId) -> Bool {
   false
 }
 
-fn plan_trip(folder: Path, skipping: Skipping) -> Exit {
+fn plan_trip(folder: Path, skips_silent: Bool) -> Exit {
   claim Suppliers.send never called and record.save never called
   claim before plans.plan(ledger) {
     last read_draft(_) returned draft and is_all_of(ledger.bundle, draft)
@@ -223,7 +220,8 @@ fn plan_trip(folder: Path, skipping: Skipping) -> Exit {
   }
 
   bundle = check_draft(read_draft(folder)).bundle()
-  quoted = Ledger(bundle, ask_for_quotes(connect(skipping.skip_silent), bundle, skipping))
+  quotes = connect(skips_silent).quote_all(bundle, skips_silent, warn)
+  quoted = Ledger(bundle, quotes)
   planned = first_plan(quoted) catch Reason(reason) {
     print(report.refusal(bundle, reason))
     return :refused
@@ -233,7 +231,7 @@ fn plan_trip(folder: Path, skipping: Skipping) -> Exit {
   :done
 }
 
-fn book_trip(folder: Path, resuming: Resuming, skipping: Skipping) -> Exit {
+fn book_trip(folder: Path, resuming: Resuming, skips_silent: Bool) -> Exit {
   // Whether it's new or goes on from an earlier run, the booking is for what trip.json says now.
   claim before record.save(saved, _) {
     last read_draft(_) returned draft and is_as_drafted(saved.history.trip, draft)
@@ -245,7 +243,7 @@ fn book_trip(folder: Path, resuming: Resuming, skipping: Skipping) -> Exit {
 
   _lock = lock(folder)
   draft = read_draft(folder)
-  suppliers = connect(skipping.skip_silent)
+  suppliers = connect(skips_silent)
   if record.load(folder) is some(earlier) {
     if earlier.history.is_changing() {
       fail BadInput { message: "a change is unfinished, so run `wholetrip change` to go on" }
@@ -258,13 +256,13 @@ fn book_trip(folder: Path, resuming: Resuming, skipping: Skipping) -> Exit {
       }
     }
 
-    return finish(resumed(earlier, suppliers, resuming), folder, suppliers)
+    return finish(resumed(earlier, suppliers, resuming), folder, suppliers, skips_silent)
   }
 
   // A trip that's refused here leaves no record, so the user can edit it and try again.
   trip = check_draft(draft)
   bundle = trip.bundle()
-  quotes = ask_for_quotes(suppliers, bundle, skipping)
+  quotes = suppliers.quote_all(bundle, skips_silent, warn)
   _ = first_plan(Ledger(bundle, quotes)) catch Reason(reason) {
     print(report.refusal(bundle, reason))
     return :refused
@@ -279,7 +277,7 @@ fn book_trip(folder: Path, resuming: Resuming, skipping: Skipping) -> Exit {
     quotes,
   }
 
-  finish(Record(start, History(draft, trip, quotes)), folder, suppliers)
+  finish(Record(start, History(draft, trip, quotes)), folder, suppliers, skips_silent)
 }
 
 // If the last confirm turns out to have gone through, the trip is whole, and it stays booked.
@@ -314,17 +312,17 @@ fn cancel_trip(folder: Path, resuming: Resuming) -> Exit {
   }
 }
 
-fn change_trip(folder: Path, paying: Paying, skipping: Skipping) -> Exit {
+fn change_trip(folder: Path, paying: Paying, skips_silent: Bool) -> Exit {
   claim before record.load(_) { io.lock returned _ }
 
   _lock = lock(folder)
   var progress = load_begun(folder)
   (draft, edited) = read_edit(folder, progress.history)
-  suppliers = connect(skipping.skip_silent)
+  suppliers = connect(skips_silent)
   check_suppliers(progress, suppliers, paying.same_account)
   is_unfinished = not progress.history.may_change()
   recheck(edit progress)
-  go_on(edit progress, folder, suppliers)
+  go_on(edit progress, folder, suppliers, skips_silent)
   if is_unfinished { return show_change(progress) }
   if progress.history.is_checking() {
     if not progress.history.is_booked() { print(report.outcome(progress)) }
@@ -334,11 +332,11 @@ fn change_trip(folder: Path, paying: Paying, skipping: Skipping) -> Exit {
     )
   }
 
-  change = propose(progress.history.booked, draft, edited, suppliers, paying, skipping)
+  change = propose(progress.history.booked, draft, edited, suppliers, paying, skips_silent)
     else return :refused
   progress.apply(:change(change)) catch _ { panic("the change has passed the same tests") }
   save_decision(progress, folder, "the change doesn't begin", "change")
-  go_on(edit progress, folder, suppliers)
+  go_on(edit progress, folder, suppliers, skips_silent)
   show_change(progress)
 }
 
@@ -349,7 +347,7 @@ fn propose(
   edited: Trip,
   suppliers: Suppliers,
   paying: Paying,
-  skipping: Skipping,
+  skips_silent: Bool,
 ) -> Change? {
   claim if succeeds and result is some(change) {
     change.draft == draft and change.accepted <= (paying.accept_fees else 0)
@@ -358,7 +356,7 @@ fn propose(
   difference = changes.compare(booked, edited)
   if difference.is_empty() { return Change { draft, quotes: [], accepted: 0 } }
 
-  quotes = ask_for_quotes(suppliers, difference.added, skipping)
+  quotes = suppliers.quote_all(difference.added, skips_silent, warn)
   quoted = Ledger(difference.added, quotes)
   planned = first_plan(quoted) catch Reason(reason) {
     print(report.refused_change(difference.added, reason))
@@ -511,18 +509,21 @@ fn check_accounts(progress: Record, suppliers: Suppliers) {
   }
 }
 
-fn finish(take progress: Record, folder: Path, suppliers: Suppliers) -> Exit {
-  if progress.history.is_booking() { go_on(edit progress, folder, suppliers) }
+fn finish(
+  take progress: Record,
+  folder: Path,
+  suppliers: Suppliers,
+  skips_silent: Bool = false,
+) -> Exit {
+  if progress.history.is_booking() { go_on(edit progress, folder, suppliers, skips_silent) }
   show(progress)
 }
 
-fn go_on(edit progress: Record, folder: Path, suppliers: Suppliers) {
-  problems = booking.drive(edit progress, folder, suppliers) catch e {
+fn go_on(edit progress: Record, folder: Path, suppliers: Suppliers, skips_silent: Bool = false) {
+  booking.drive(edit progress, folder, suppliers, skips_silent, warn) catch e {
     print(report.outcome(progress))
     fail Unsaved { message: "can't save the record, so mend that and run this again: {e}" }
   }
-
-  for problem in problems { _ = complain(:unsettled, problem) }
 }
 
 fn show(progress: Record) -> Exit {
@@ -543,12 +544,14 @@ fn complain(exit: Exit, message: Str) -> Exit {
   exit
 }
 
+fn warn(message: Str) { _ = complain(:unsettled, message) }
+
 fn run(command: Command) -> Exit {
   match command {
-    :plan(folder, skipping) => plan_trip(folder.path(), skipping)
-    :book(folder, resuming, skipping) => book_trip(folder.path(), resuming, skipping)
+    :plan(folder, skipping) => plan_trip(folder.path(), skipping.skip_silent)
+    :book(folder, resuming, skipping) => book_trip(folder.path(), resuming, skipping.skip_silent)
     :cancel(folder, resuming) => cancel_trip(folder.path(), resuming)
-    :change(folder, paying, skipping) => change_trip(folder.path(), paying, skipping)
+    :change(folder, paying, skipping) => change_trip(folder.path(), paying, skipping.skip_silent)
     :cancel_all(folder, paying) => cancel_all(folder.path(), paying)
     :status(folder) => show(load_begun(folder.path()))
   }

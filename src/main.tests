@@ -1870,3 +1870,151 @@ test "each choice gets its five tries, however long its supplier has been failin
     expect since.outgoing_calls("POST").count(call => call.contains(`"wagon"`)) == 41 * 5
   })
 }
+
+// ## Holds and confirms that get no answer
+
+test "a silent hold or confirm is released, and only then does the piece go on" {
+  with_trip(() => {
+    (piece, item, next) = each(("car", "wagon", "van"), ("workshop", "loft", "boardroom"))
+    if item == "wagon" { Peers.unanswered = item } else { Peers.unreachable = item }
+
+    // The option may also be given to a later run.
+    if each(false, true) {
+      stopped = run_command("book denver")
+      expect stopped.exit_code == 3 and not stopped.stdout.contains("passed over")
+    }
+
+    run = run_command("book denver --skip-silent")
+    expect run.exit_code == 0 and confirmed_items().has(next) and Peers.market.held().is_empty()
+    expect run.stderr.contains("supplier b didn't answer the request to")
+      and run.stderr.contains(item)
+    expect run.stdout.ends_with(
+      "Along the way:\n  {piece}: {item} from supplier b: passed over, no answer\n"
+        + "  {piece}: {item} from supplier b: released for free\n"
+    )
+    expect run_command("status denver") == CommandResult { stdout: run.stdout }
+  })
+}
+
+test "a silent confirm that went through stays, and one that sold out is shown so" {
+  with_trip(() => {
+    Peers.unanswered = "loft"
+    is_sold_out = each(false, true)
+    if is_sold_out { Peers.market.items["loft"].refuses_confirm_with = :sold_out }
+    run = run_command("book denver --skip-silent")
+    expect run.exit_code == 0 and not run.stdout.contains("passed over")
+    expect confirmed_items().has("boardroom") == is_sold_out and confirmed_items().size == 3
+    expect run.stdout.contains("loft from supplier b: sold out") == is_sold_out
+  })
+}
+
+test "no alternative is tried while a silent choice's outcome is unknown" {
+  with_trip(() => {
+    if each(false, true) {
+      set_peer_behavior("b", Behavior { path: "/reservations", response: :late(1s) })
+    } else {
+      Peers.mute = "confirmed {each("wagon", "loft", "grand")}"
+    }
+
+    since = checkpoint()
+    first = run_command("book denver --skip-silent")
+    expect first.stderr.contains("didn't answer the request to release")
+    for run in [first, run_command("book denver --skip-silent")] {
+      expect run.exit_code == 3 and not run.stdout.contains("passed over")
+    }
+
+    // Once the supplier is back, so is its choice.
+    set_peer_behavior("b", Behavior { path: "/reservations" })
+    Peers.mend()
+    run = run_command("book denver {each("", "--skip-silent")}")
+    expect run.exit_code == 0 and not run.stdout.contains("passed over")
+    expect confirmed_items() == ["grand", "loft", "wagon"]
+    for item in ["inn", "van", "boardroom"] {
+      expect not since.outgoing_calls("PUT").any(call => call.contains("\"{item}\""))
+    }
+  })
+}
+
+test "a silent choice that the trip can't do without is left as it is" {
+  with_trip(() => {
+    Peers.unreachable = "loft"
+    if each(false, true) {
+      Peers.market.items["boardroom"].is_sold_out = true
+    } else {
+      edit_trip("200", "174.99")
+    }
+
+    since = checkpoint()
+    run = run_command("book denver --skip-silent")
+    expect run.exit_code == 3 and not run.stdout.contains("passed over")
+    expect run.stderr.contains("supplier b didn't answer the request to confirm loft")
+    expect not since.outgoing_calls("PUT").any(call => call.contains("/release"))
+
+    Peers.mend()
+    expect run_command("book denver").exit_code == 0
+    expect confirmed_items() == ["grand", "loft", "wagon"]
+  })
+}
+
+test "a choice that was passed over midway stays so, and a run without the option adds none" {
+  with_trip(() => {
+    Peers.unanswered = "wagon"
+    Peers.mute = "held van"
+    expect run_command("book denver --skip-silent").exit_code == 3
+
+    Peers.mend()
+    Peers.unreachable = "loft"
+    stopped = run_command("book denver")
+    expect stopped.exit_code == 3 and stopped.stdout.count("passed over") == 1
+    expect not stopped.stderr.contains("wagon")
+
+    Peers.mend()
+    expect run_command("book denver").exit_code == 0
+    expect confirmed_items() == ["grand", "loft", "van"]
+  })
+}
+
+test "change passes over a new piece's silent confirm, but not an old piece's silent cancel" {
+  with_trip(() => {
+    book_denver()
+    drop_ben()
+    Peers.unreachable = "grand"
+    Peers.uncancelable = "grand"
+    Peers.market.accept(380, new_count: 1)
+    if each(false, true) {
+      expect run_command("change denver --accept-fees 380").exit_code == 3
+    }
+
+    expect run_command("change denver --accept-fees 380 --skip-silent").exit_code == 3
+    expect guests_with_rooms() == ["Ana", "Ana", "Ben"]
+
+    Peers.mend()
+    run = run_command("change denver")
+    expect run.exit_code == 0
+      and run.stdout.contains("grand from supplier a: passed over, no answer")
+    expect Peers.market.history[5..]
+      == ["held grand", "released grand", "held inn", "confirmed inn", "canceled grand"]
+  })
+}
+
+// The fake market checks at every call that no piece has two reservations, and the limit.
+test "whatever fails, skipping silent choices ends with one whole trip" {
+  set_time_limit(120s)
+  with_trip(() => {
+    Peers.unquoted = ["inn"]
+    Peers.unreachable = "loft"
+    _ = simulate(() => run_command("book denver --skip-silent"))
+    run = run_command("book denver --skip-silent")
+    expect run.exit_code == 0 and not run.stdout.contains("sold out")
+
+    // An outage may have left the wagon without an answer too.
+    car: Text = if run.stdout.contains("wagon from supplier b: passed over") {
+      "van"
+    } else {
+      "wagon"
+    }
+
+    expect confirmed_items() == ["boardroom", "grand", car]
+    expect Peers.market.held().is_empty() and Peers.market.charged == 0
+  })
+}

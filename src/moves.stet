@@ -1,14 +1,14 @@
 // What to do next in a trip's history. Within a round, that's up to the strategy.
 import ./history { History, Place, has_new_pieces, is_up_to_date }
-import ./ledger { in_doubt, is_allowed, is_gone, is_unchecked }
+import ./ledger { Skip, in_doubt, is_allowed, is_gone, is_unchecked }
 import ./strategy
 
 // `send` asks the supplier for the action that's in doubt at that place.
 pub type Move = apply(ledger.Event) | send(Place)
 
 // Returns none when there's nothing more to do in this run. `silent` has the places whose calls
-// have gone unanswered in it.
-pub fn next(history: History, now: Moment, silent: Set<Place>) -> Move? {
+// have gone unanswered in it, apart from a choice that the user would skip, which is `skipping`.
+pub fn next(history: History, now: Moment, silent: Set<Place>, skipping: Skip?) -> Move? {
   // Every event is the strategy's move for the round as it stands, and so is every call about it.
   claim if result is some(:apply(event)) {
     history.round is some(round)
@@ -44,7 +44,7 @@ pub fn next(history: History, now: Moment, silent: Set<Place>) -> Move? {
   }
 
   // It stops only when all is settled, when it's up to the user, or when a call gets no answer.
-  claim if result is none and silent.is_empty() and is_up_to_date(history) {
+  claim if result is none and silent.is_empty() and skipping is none and is_up_to_date(history) {
     history.is_settled() or is_left_to_user(history)
   }
 
@@ -60,7 +60,7 @@ pub fn next(history: History, now: Moment, silent: Set<Place>) -> Move? {
 
   round = try history.round
   pieces = silent.filter_map(place => if place is :pending(piece) { Int(piece) } else { none })
-  move = try strategy.next_move(round.ledger, now, Set.of(pieces), none)
+  move = try strategy.next_move(round.ledger, now, Set.of(pieces), skipping)
 
   // The booked pieces hold up a round just as its own do. Then it only goes on with its checks.
   is_held_up =
