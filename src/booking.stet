@@ -49,12 +49,19 @@ pub fn drive(
     }
   }
 
+  // A choice is passed over only if the user would skip it, and after its own hold or confirm has
+  // gone unanswered in this run.
+  claim before Record.apply(_, event) {
+    if event is :ledger(:pass_over(skip)) { skips_silent and went_unanswered(skip) }
+  }
+
   // Only the user can call a trip off.
   claim if (old booking).history.given_up() is none { booking.history.given_up() != :called_off }
 
   var silent = Set<Place>(), skipping: Skip? = none
   while moves.next(booking.history, Clock.now(), silent, skipping) is some(move) {
     invariant if settle never failed { silent.is_empty() and skipping is none }
+    invariant if skipping is some(skip) { skips_silent and went_unanswered(skip) }
     invariant if only_undoes((old booking).history) { only_undoes(booking.history) }
     invariant if has_one_draft((old booking).history) {
       has_one_draft(booking.history) and booking.history.draft == (old booking).history.draft
@@ -78,6 +85,15 @@ pub fn drive(
   }
 
   record.save(booking, folder)
+}
+
+spec fn went_unanswered(skip: Skip) -> Bool {
+  any settle(progress, place, _, _) failed NoAnswer(_) {
+    place == :pending(skip.piece)
+      and progress.history.round?.ledger.slots.get(skip.piece)?.current is some(current)
+      and current.choice == skip.choice
+      and current.stage is :holding | :confirming
+  }
 }
 
 // The choice that a hold or a confirm is in doubt for at that place, if there is one.

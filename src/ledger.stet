@@ -152,6 +152,18 @@ pub type Ledger {
   claim every slot in @slots {
     every closed in slot.closed { may_close(closed.reservation.stage, closed.answer) }
   }
+  // Only a choice that was quoted as available is ever asked for.
+  claim every slot in @slots {
+    every closed in slot.closed {
+      slot.quotes.get(closed.reservation.choice) is some(:available(_))
+    }
+  }
+  // One that had a quote is passed over only after a reservation for it has ended.
+  claim every slot in @slots {
+    every choice in slot.skipped {
+      slot.closed.any(closed => closed.reservation.choice == choice)
+    }
+  }
   // No fee is paid, or even asked for, until the trip has been given up.
   claim @given_up is not none or every slot in @slots { not is_being_undone(slot) }
 
@@ -249,6 +261,15 @@ pub fn Ledger.apply(edit self, event: Event) {
   claim every piece, slot in old @slots {
     if slot.current?.stage is some(:canceled(_) | :revoked(_)) {
       @slots[piece] == slot and not is_whole(@slots)
+    }
+  }
+
+  // A choice that has been passed over stays so, and has no reservation from then on.
+  claim every piece, was in old @slots {
+    every choice in 0..was.quotes.size {
+      if was.is_passed_over(choice) {
+        @slots[piece].is_passed_over(choice) and @slots[piece].current?.choice != choice
+      }
     }
   }
 

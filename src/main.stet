@@ -17,6 +17,7 @@ import ./history { Change, History, Place, is_open, reply_in }
 import ./ledger { Ledger, Reason, cannot_be_whole, is_secured }
 import ./moves
 import ./plans { Plan }
+import ./protocol { Quote, has_passed_over }
 import ./record { Record, Start }
 import ./report
 import ./suppliers { NoAnswer, Suppliers, UnknownItem }
@@ -86,6 +87,40 @@ claim before Record.apply(_, event) {
       options.command is :cancel_all(_, paying) and paying.accept_fees == amount
     }
   }
+}
+
+// A run without --skip-silent passes over no choice, whether it's among the quotes or later.
+claim before Suppliers.quote_all(_, _, skips_silent, _) {
+  if skips_silent { is_told_to_skip() }
+}
+
+claim before Record.new(start, _) {
+  if has_passed_over(start.quotes) { is_told_to_skip() }
+}
+
+claim before Record.apply(_, event) {
+  if event is :ledger(:pass_over(_))
+      or (event is :change(change) and has_passed_over(change.quotes)) {
+    is_told_to_skip()
+  }
+}
+
+spec fn is_told_to_skip() -> Bool {
+  any cli.read<Options>(_, _, _, _, _) returned options {
+    options.command is :plan(_, skipping) | :book(_, _, skipping) | :change(_, _, skipping)
+      and skipping.skip_silent
+  }
+}
+
+// A booking or a change begins only if it could be booked without what was passed over.
+claim before Record.new(start, _) { could_be_booked(start.quotes) }
+
+claim before Record.apply(_, event) {
+  if event is :change(change) and has_passed_over(change.quotes) { could_be_booked(change.quotes) }
+}
+
+spec fn could_be_booked(quotes: [List<Quote>]) -> Bool {
+  any plans.plan(quoted) returned _ { quoted.slots.map(slot => slot.quotes) == quotes }
 }
 
 // Nobody is told that they've called a trip off until record.json says so. Until then, `book` would
@@ -191,14 +226,21 @@ fn connect(skips_silent: Bool = false) -> Suppliers {
 // Fails with the reason if the pieces can't be booked. But that isn't known if a quote is missing,
 // so then it fails with `NoAnswer`.
 fn first_plan(ledger: Ledger) -> Plan {
+  // Nobody is told that a trip can't be booked when a silent supplier might have had what it needs.
+  claim if fails Reason(_) {
+    every slot in ledger.slots {
+      every quote in slot.quotes { quote is not :passed_over }
+    }
+  }
+
   plans.plan(ledger) catch reason {
-    silent = SupplierId.all.filter(supplier => has_passed_over(ledger, supplier))
+    silent = SupplierId.all.filter(supplier => was_silent(ledger, supplier))
     if silent.is_empty() { fail reason }
     fail NoAnswer { message: report.no_way_around(ledger.bundle, silent, reason) }
   }
 }
 
-fn has_passed_over(ledger: Ledger, supplier: SupplierId) -> Bool {
+fn was_silent(ledger: Ledger, supplier: SupplierId) -> Bool {
   for at, piece in ledger.bundle.pieces {
     for rank, choice in piece.choices {
       if choice.supplier == supplier and ledger.slots[at].is_passed_over(rank) { return true }
@@ -240,6 +282,9 @@ fn book_trip(folder: Path, resuming: Resuming, skips_silent: Bool) -> Exit {
   // A new booking begins only if there's no record of an earlier one, and none can be under way.
   claim before Record.new(_, _) { last record.load(_) returned none }
   claim before record.load(_) { io.lock returned _ }
+  claim before Record.new(start, _) {
+    could_be_booked(start.quotes) and if has_passed_over(start.quotes) { skips_silent }
+  }
 
   _lock = lock(folder)
   draft = read_draft(folder)

@@ -31,6 +31,7 @@ pub fn next(history: History, now: Moment, silent: Set<Place>, skipping: Skip?) 
   }
 
   claim result is not some(:apply(:reply(_) | :give_up(:called_off)))
+  claim if result is some(:apply(:pass_over(skip))) { skipping == skip }
 
   // A booked piece is only checked. An old one is canceled only while all the new ones stand.
   claim if result is some(:send(place)) {

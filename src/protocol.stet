@@ -29,6 +29,12 @@ pub type Quote = available(Terms) | sold_out | passed_over
 
 pub Quote is Json { tag = :member("status") }
 
+pub spec fn has_passed_over(quotes: [List<Quote>]) -> Bool {
+  any of_piece in quotes {
+    any quote in of_piece { quote is :passed_over }
+  }
+}
+
 // What can be asked of a reservation. Each is safe to repeat. `release` closes one unless it's
 // confirmed, so it never costs anything.
 pub type Action = hold | confirm | release | cancel

@@ -1,6 +1,6 @@
 // What to do next, given all that's happened. This only proposes, and the ledger has the last word.
 import ./ledger {
-  Event, Ledger, Reply, Reservation, Skip, Slot, Step, cents_owed, cents_staked, in_doubt,
+  Event, Ledger, Reply, Reservation, Skip, Slot, Step, cents_owed, cents_staked, follows, in_doubt,
   is_allowed, is_gone, is_intact, is_missing, is_secured,
 }
 import ./plans { Pick }
@@ -31,6 +31,11 @@ pub fn next_move(ledger: Ledger, now: Moment, silent: Set<Int>, skipping: Skip?)
     if in_doubt(current.stage) is some(:hold | :confirm) {
       plans.is_fair_price(ledger.slots[piece], current.choice, current.deal.terms)
     }
+  }
+
+  // Only the choice that went unanswered is passed over, and only if there's a plan without it.
+  claim if result is some(:apply(:pass_over(skip))) {
+    skipping == skip and any plans.plan(rest) returned _ { is_without(rest, ledger, skip) }
   }
 
   // It stops only when the trip is whole or undone, when it's up to the user, or when a piece in
@@ -116,6 +121,16 @@ pub spec fn is_left_to_user(ledger: Ledger) -> Bool {
       or ledger.slots.sum(slot => cents_staked(slot)) > ledger.bundle.limit.units)
 }
 
+// `rest` is the ledger as it is once that choice has been passed over.
+spec fn is_without(rest: Ledger, ledger: Ledger, skip: Skip) -> Bool {
+  rest.bundle == ledger.bundle
+    and rest.slots.size == ledger.slots.size
+    and every piece, was in ledger.slots {
+      now = rest.slots[piece]
+      if piece == skip.piece { follows(was, :pass_over(skip), now) } else { now == was }
+    }
+}
+
 spec fn is_held(slot: Slot, choice: Int, now: Moment) -> Bool {
   slot.current is some(current)
     and current.choice == choice
@@ -180,6 +195,17 @@ fn advance(ledger: Ledger, now: Moment, silent: Set<Int>) -> Move? {
   prove picks.size <= 1
     or ledger.slots.sum(slot => cents_owed(slot)) + picks[0].terms.cancel_fee.units
       <= ledger.bundle.limit.units
+  prove every slot in ledger.slots {
+    if slot.closed.is_empty() { not slot.skipped.has(0) }
+  }
+
+  prove every pick in picks {
+    slot = ledger.slots[pick.piece]
+    if slot.closed.is_empty() and slot.quotes.first() is some(:available(quoted)) {
+      pick.choice == 0 and pick.terms == quoted
+    }
+  }
+
   prove every pick in picks { can_wait(ledger.slots[pick.piece], picks[0].terms, now) }
   step(:confirm, picks[0].piece, picks[0].choice)
 }

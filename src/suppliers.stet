@@ -6,7 +6,7 @@ import settings
 import sha256
 import tasks
 import web
-import ./protocol { Answer, Order, Quote, Request, Terms, order_for }
+import ./protocol { Answer, Order, Quote, Request, Terms, has_passed_over, order_for }
 import ./trip { Bundle, SupplierId }
 
 pub type Suppliers { a: Account, b: Account }
@@ -98,21 +98,46 @@ pub fn Suppliers.quote_all(
     call.method == "POST" and path.as_str() == "/quotes"
   }
 
+  claim if succeeds and not skips_silent { not has_passed_over(result) }
+
   tasks.map_index(bundle.pieces.size, max_tasks: 4, piece => {
     var quotes = List<Quote>()
     for at, choice in bundle.pieces[piece].choices {
-      quote = @quote(choice.supplier, order_for(bundle, piece, at)) catch NoAnswer(problem) {
-        // A call that was cut short by another's failure says nothing about its supplier.
-        if not skips_silent or tasks.is_canceled() { fail problem }
-        tell(problem.message)
-        Quote.passed_over
-      }
-
-      quotes.push(quote)
+      quotes.push(
+        @quote_or_pass_over(choice.supplier, order_for(bundle, piece, at), skips_silent, tell)
+      )
     }
 
     quotes
   })
+}
+
+fn Suppliers.quote_or_pass_over(
+  self,
+  supplier: SupplierId,
+  order: Order,
+  skips_silent: Bool,
+  tell: concurrent fn(Str),
+) -> Quote {
+  // It's passed over only if the user would skip it, and its own call got no answer. Anything else,
+  // such as `sold_out`, is what its supplier said.
+  claim if succeeds {
+    if result is :passed_over {
+      skips_silent
+        and any Suppliers.quote(_, asked, wanted) failed NoAnswer(_) {
+          asked == supplier and wanted == order
+        }
+    } else {
+      Suppliers.quote(_, supplier, order) returned result
+    }
+  }
+
+  @quote(supplier, order) catch NoAnswer(problem) {
+    // A call that was cut short by another's failure says nothing about its supplier.
+    if not skips_silent or tasks.is_canceled() { fail problem }
+    tell(problem.message)
+    Quote.passed_over
+  }
 }
 
 fn Suppliers.quote(self, supplier: SupplierId, order: Order) -> Quote {
