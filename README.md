@@ -24,10 +24,10 @@ A trip is a folder with a trip.json. The booking's progress is saved beside it, 
 
 | Command | What it does |
 |-|-|
-| `plan FOLDER` | Before a booking begins, shows the quotes it would take, their order and the fees at risk. Reserves nothing. |
-| `book FOLDER` | Books the trip. After a crash or an outage, run it again, and it goes on from there. |
+| `plan FOLDER [--skip-silent]` | Before a booking begins, shows the quotes it would take, their order and the fees at risk. Reserves nothing. |
+| `book FOLDER [--skip-silent]` | Books the trip. After a crash or an outage, run it again, and it goes on from there. |
 | `cancel FOLDER` | Calls off an unfinished booking or change. It never cancels a whole trip. |
-| `change FOLDER [--accept-fees AMOUNT]` | Makes a booked trip match the edited trip.json. |
+| `change FOLDER [--accept-fees AMOUNT] [--skip-silent]` | Makes a booked trip match the edited trip.json. |
 | `cancel-all FOLDER [--accept-fees AMOUNT]` | Releases or cancels everything in the record, whatever your limit. |
 | `status FOLDER` | Shows what the record says, without calling the suppliers. |
 
@@ -63,6 +63,23 @@ run `change` again, with no amount.
 `cancel-all` also shows the fees to accept first. Once it has begun, nothing more is booked, and
 running it again needs no amount. Every itinerary and account lists each cancellation in the trip's
 life, and their sum.
+
+## When a supplier is silent
+A choice whose supplier gives no usable answer, after the usual tries, stops the run with exit code 3.
+With `--skip-silent`, that choice is passed over, and its piece goes on to the next. For `change`, that
+applies to the new pieces. The reason goes to standard error, and the plan, preview, itinerary or
+account has a line such as:
+
+    car: wagon from supplier b: passed over, no answer
+
+- A choice is passed over only if the rest can still be booked within your limit. Otherwise the run
+  exits with 3, and names the supplier. An item that its supplier doesn't know still gets 2.
+- The option isn't remembered. But **a choice that was passed over stays so for the rest of that booking
+  or change, even if the others then sell out,** and the trip falls through. A later change may use it
+  again.
+- A hold or a confirm that gets no answer may have been carried out, so it's released first, which is
+  free. If it turns out to be confirmed, it stays. If the release gets no answer either, the run exits
+  with 3, since an alternative might book the piece twice.
 
 ## Where the tokens go
 Each token is sent only to its own supplier. These check that:
@@ -128,8 +145,15 @@ as if those were a trip of their own.
 - **Free holds come first, and the dearest confirm last.** When it decides on a confirm, that's the
   cheapest to cancel of the choices planned for the pieces that are left. Each of those that has a
   free hold is held, and not known to have lapsed, unless it has been tried three times. A first
-  choice that can be had as quoted stays in the plan, unless it has been tried five times. A later run
-  doesn't repeat an unanswered confirm while another piece's hold is known to have lapsed.
+  choice that can be had as quoted stays in the plan, unless it has been tried five times or passed
+  over. A later run doesn't repeat an unanswered confirm while another piece's hold is known to have
+  lapsed.
+- **A run without `--skip-silent` passes over no choice.** With it, one is passed over only after its own
+  quote, hold or confirm has failed in that run, and never while its piece has a reservation that may
+  be open. It then stays so for that booking or change, and is never held or confirmed. A quote counts
+  as sold out only if its supplier said so.
+- **A booking or a change goes on without a choice only if there's a plan for the rest,** within your
+  limit. If there's none and a quote is missing, it doesn't begin, and isn't refused as unbookable.
 - **The ledger accepts every step that the command decides on.** A booking that stops without a failed
   call or save to report is either whole or undone, unless someone else has canceled a piece. Then
   it may be waiting for `cancel`, or cost more than the limit to undo.
@@ -157,6 +181,8 @@ again, and puts each of its events through the same rules.
 - That each quote is filed under the right choice, that the most preferred alternatives that fit are
   picked, and that a trip is given up as over the limit only when none fit. That's only for pieces
   whose first choice can't be had as quoted, since the others' alternatives aren't considered.
+- That `--skip-silent` does pass a choice over when it can, after the usual tries; that it releases none
+  that the trip can't do without; and that such a choice is shown as passed over, and not as sold out.
 - That a booking goes on only at the suppliers' addresses where it began, and with the same tokens
   and queries unless you give `--same-account`; and that neither shows in record.json or a message.
 - That records from earlier versions still open.
