@@ -113,15 +113,24 @@ spec fn is_told_to_skip() -> Bool {
 }
 
 // A booking or a change begins only if it could be booked without what was passed over.
-claim before Record.new(start, _) { could_be_booked(start.quotes) }
+claim before Record.new(start, _) { could_be_booked(start.draft, start.quotes) }
 
 claim before Record.apply(_, event) {
-  if event is :change(change) and has_passed_over(change.quotes) { could_be_booked(change.quotes) }
+  if event is :change(change) and has_passed_over(change.quotes) {
+    could_be_booked(change.draft, change.quotes)
+  }
 }
 
-spec fn could_be_booked(quotes: [List<Quote>]) -> Bool {
-  any plans.plan(quoted) returned _ { quoted.slots.map(slot => slot.quotes) == quotes }
+spec fn could_be_booked(draft: Draft, quotes: [List<Quote>]) -> Bool {
+  any plans.plan(quoted) returned _ {
+    quoted.bundle.limit == draft.max_cancellation_fees
+      and quoted.slots.map(slot => slot.quotes) == quotes
+  }
 }
+
+// Only `first_plan` can refuse one, and it never does while a quote is missing.
+claim before report.refusal(_, _) { first_plan failed Reason(_) }
+claim before report.refused_change(_, _) { first_plan failed Reason(_) }
 
 // Nobody is told that they've called a trip off until record.json says so. Until then, `book` would
 // go on and book it.
@@ -283,7 +292,7 @@ fn book_trip(folder: Path, resuming: Resuming, skips_silent: Bool) -> Exit {
   claim before Record.new(_, _) { last record.load(_) returned none }
   claim before record.load(_) { io.lock returned _ }
   claim before Record.new(start, _) {
-    could_be_booked(start.quotes) and if has_passed_over(start.quotes) { skips_silent }
+    could_be_booked(start.draft, start.quotes) and if has_passed_over(start.quotes) { skips_silent }
   }
 
   _lock = lock(folder)
