@@ -2005,16 +2005,18 @@ test "whatever fails, skipping silent choices ends with one whole trip" {
     Peers.unreachable = "loft"
     _ = simulate(() => run_command("book denver --skip-silent"))
     run = run_command("book denver --skip-silent")
-    expect run.exit_code == 0 and not run.stdout.contains("sold out")
 
-    // An outage may have left the wagon without an answer too.
-    car: Text = if run.stdout.contains("wagon from supplier b: passed over") {
-      "van"
-    } else {
-      "wagon"
-    }
+    // An outage may have left other choices without an answer too. If one is the boardroom, the
+    // trip has to wait for the loft.
+    needs_loft = run.stdout.contains("boardroom from supplier a (alternative 1): passed over")
+    needs_van = run.stdout.contains("wagon from supplier b: passed over")
+    expect run.exit_code == (if needs_loft { 3 } else { 0 }) and not run.stdout.contains("sold out")
 
-    expect confirmed_items() == ["boardroom", "grand", car]
+    Peers.mend()
+    expect run_command("book denver").exit_code == 0
+    room = if needs_loft { "loft" } else { "boardroom" }
+    car = if needs_van { "van" } else { "wagon" }
+    expect confirmed_items().join(" ") == ["grand", room, car].sorted().join(" ")
     expect Peers.market.held().is_empty() and Peers.market.charged == 0
   })
 }
