@@ -113,18 +113,19 @@ spec fn is_told_to_skip() -> Bool {
 }
 
 // A booking or a change begins only if it could be booked without what was passed over.
-claim before Record.new(start, _) { could_be_booked(start.draft, start.quotes) }
+claim before Record.new(start, _) {
+  could_be_booked(start.draft.max_cancellation_fees, start.quotes)
+}
 
 claim before Record.apply(_, event) {
   if event is :change(change) and has_passed_over(change.quotes) {
-    could_be_booked(change.draft, change.quotes)
+    could_be_booked(change.draft.max_cancellation_fees, change.quotes)
   }
 }
 
-spec fn could_be_booked(draft: Draft, quotes: [List<Quote>]) -> Bool {
+spec fn could_be_booked(limit: Money, quotes: [List<Quote>]) -> Bool {
   any plans.plan(quoted) returned _ {
-    quoted.bundle.limit == draft.max_cancellation_fees
-      and quoted.slots.map(slot => slot.quotes) == quotes
+    quoted.bundle.limit == limit and quoted.slots.map(slot => slot.quotes) == quotes
   }
 }
 
@@ -292,7 +293,8 @@ fn book_trip(folder: Path, resuming: Resuming, skips_silent: Bool) -> Exit {
   claim before Record.new(_, _) { last record.load(_) returned none }
   claim before record.load(_) { io.lock returned _ }
   claim before Record.new(start, _) {
-    could_be_booked(start.draft, start.quotes) and if has_passed_over(start.quotes) { skips_silent }
+    could_be_booked(start.draft.max_cancellation_fees, start.quotes)
+      and if has_passed_over(start.quotes) { skips_silent }
   }
 
   _lock = lock(folder)
@@ -407,6 +409,10 @@ fn propose(
     change.draft == draft and change.accepted <= (paying.accept_fees else 0)
   }
 
+  claim if succeeds and result is some(change) and has_passed_over(change.quotes) {
+    skips_silent and could_be_booked(edited.limit, change.quotes)
+  }
+
   difference = changes.compare(booked, edited)
   if difference.is_empty() { return Change { draft, quotes: [], accepted: 0 } }
 
@@ -435,6 +441,8 @@ fn show_change(progress: Record) -> Exit {
 
 // Reads trip.json, and fails unless the trip can be changed to that.
 fn read_edit(folder: Path, history: History) -> (Draft, Trip) {
+  claim if succeeds { result.1.limit == result.0.max_cancellation_fees }
+
   match history.phase {
     :unbooked => fail BadInput {
       message: "the trip was never booked whole, so it can't be changed",

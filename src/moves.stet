@@ -47,6 +47,8 @@ pub fn next(history: History, now: Moment, silent: Set<Place>, skipping: Skip?) 
   // It stops only when all is settled, when it's up to the user, or when a call gets no answer.
   claim if result is none and silent.is_empty() and skipping is none and is_up_to_date(history) {
     history.is_settled() or is_left_to_user(history)
+  } by {
+    cases history.phase
   }
 
   for at, entry in history.booked {
