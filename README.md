@@ -85,11 +85,12 @@ account has a line such as:
 Each token is sent only to its own supplier. These check that:
 - package.stet lets the program connect only to the two suppliers' addresses, and lets only
   src/suppliers.stet read a token or make a header from one. The compiler enforces both.
-- It's proved that each supplier's account is read from its own two settings, that its header is bound
-  to that address, and that every hold, confirm, release and cancel uses its own supplier's account.
-  The HTTP library sends a bound header to no other origin.
-- The tests' fake suppliers fail on any call, from any command, that doesn't have their own token. That
-  covers quotes too. Another test redirects one supplier's calls to the other, and they don't follow.
+- It's proved that a token's header is bound to the address that it's read with, and that every hold,
+  confirm, release and cancel uses its own supplier's account. The HTTP library sends a bound header to
+  no other origin.
+- It's only tested that each token is read from its own setting, and that quotes use the right account.
+  The tests' fake suppliers fail on any call that doesn't have their own token. Another test redirects
+  one supplier's calls to the other, and they don't follow.
 
 ## trip.json
 [demo/denver/trip.json](demo/denver/trip.json) is a whole example.
@@ -102,69 +103,65 @@ Each token is sent only to its own supplier. These check that:
   day of checking out. Use several pieces for several hotels, or for people with different dates.
 
 ## What's proved, and what's tested
-The command keeps each request and answer in a ledger, and the proofs go by that. All of it relies
-on the suppliers keeping to their API, and on every run reaching the same accounts there. A piece
-that someone else cancels is noticed only when a later run goes on with the booking, or by `change`.
-So if that happens during the run that makes the trip whole, or afterwards, it's missed until then.
+The proofs go by what the command has asked the suppliers, and what they've answered. So they rely on
+the suppliers keeping to their API and their agreed fees, and on every run reaching the same accounts.
 
-The rules on the limit, prices and order hold for the first booking, and for each change's new pieces
-as if those were a trip of their own.
+If someone else cancels a piece, your limit doesn't cover that fee, and the command doesn't know until
+it checks. Only `change` checks, or a run that goes on with something unfinished. Until then the trip
+can be shown as booked without that piece.
+
+The rules on the limit, prices and order hold for the first booking, and separately for each change's
+new pieces. So every try at a change has the whole limit again.
 
 ### Proved
-- **It's your trip.** The limit, currency, travelers, dates and choices that `book` works with are
-  those that it read from trip.json, even when it goes on from an earlier run. A change begins only
-  for what trip.json says.
-- **The fees at risk never exceed your limit,** however the unanswered confirms turn out, unless they
-  confirm the last piece. The agreed fees of all that it cancels never do, even then: it cancels
-  nothing unless all that's left fits the limit. Each request is checked against the limit before
-  it's sent, and no answer can take it over. The limit doesn't cover a supplier that charges more
-  than it agreed, or a piece that someone else cancels.
-- **A canceled piece is never part of a booked trip.** Once the ledger has its supplier's word that a
-  piece is canceled, the trip can't become whole. While it still could, a run takes no piece as
-  confirmed on an earlier run's word, and has to hear that from the supplier again. It asks by a
-  release, and sends no hold or confirm while a check is unanswered, or after finding a piece canceled.
-- **No hold or confirm is sent at more than 10% above that choice's first quote,** even as a repeat.
-  A record from before that rule may already have a dearer piece confirmed, and that one stays.
-- **Every night of a booked trip has exactly one room for each traveler,** going by the confirmations
-  that the suppliers sent back. There's none outside their stay, or for anyone else. Every other
-  reservation that the trip ever made has ended, and none is taken to have without its supplier's word.
-- **`change` cancels no booked piece until all the new ones are confirmed.** A later run has to hear
-  that again before it sends a cancel. A piece is kept just if it's booked under that name, for those
-  dates and people, with a choice that's still listed, and isn't known to be canceled when the change
-  begins. Nothing is held or confirmed while a booked piece is unchecked, or a kept one is canceled.
-- **The agreed fees of what `change` and `cancel-all` cancel never exceed what you accepted,** however
-  the unanswered confirms turn out. That leaves out a change's own new pieces when it's undone, which
-  the limit covers. No other command accepts fees, and nothing is booked once `cancel-all` has begun.
-- **A piece has one reservation at a time,** apart from the booked one that a change replaces. No
-  alternative can take its place until the supplier has said that it ended, in a 200 that answers that
-  piece's own request. One that's known to be confirmed stays on record with its fee, whatever is said
-  later.
-- **A request is for what was chosen.** It goes to that choice's supplier, with its item, the piece's
-  dates and travelers, your currency and the terms last offered. No two reservations of a trip have
-  the same reference, and a retry within a run is the same request.
-- **Free holds come first, and the dearest confirm last.** When it decides on a confirm, that's the
-  cheapest to cancel of the choices planned for the pieces that are left. Each of those that has a
-  free hold is held, and not known to have lapsed, unless it has been tried three times. A first
-  choice that can be had as quoted stays in the plan, unless it has been tried five times or passed
-  over. A later run doesn't repeat an unanswered confirm while another piece's hold is known to have
-  lapsed.
-- **A run without `--skip-silent` passes over no choice.** With it, one is passed over only after its own
-  quote, hold or confirm has failed in that run, and never while its piece has a reservation that may
-  be open. It then stays so for that booking or change, and is never held or confirmed. A quote counts
-  as sold out only if its supplier said so.
-- **A booking or a change goes on without a choice only if there's a plan for the rest,** within your
-  limit. If there's none and a quote is missing, it doesn't begin, and isn't refused as unbookable.
-- **The ledger accepts every step that the command decides on.** A booking that stops without a failed
-  call or save to report is either whole or undone, unless someone else has canceled a piece. Then
-  it may be waiting for `cancel`, or cost more than the limit to undo.
-- A booking cancels none of its pieces until it has been given up and can't be whole, so only `change`
-  and `cancel-all` lead to a whole trip's pieces being canceled. `cancel` and `cancel-all` send no hold
-  or confirm, and `plan` only asks for quotes. No report says that you called a trip or a change off
-  until that has been saved.
-- `plan` and `book` show a plan, or a refusal that says nothing was reserved, only after looking for a
-  record and finding none.
-- No hold, confirm, release or cancel is sent until the record that accepted it has been saved. A new
-  booking begins only if record.json is missing, and never because it can't be read.
+- **It's your trip.** `book` works with the limit, currency, travelers, dates and choices in trip.json,
+  even when it goes on from an earlier run. A change begins only for what trip.json says.
+- **The fees at risk never exceed your limit,** however the unanswered confirms turn out. The last
+  piece's fee isn't at risk, since confirming it makes the trip whole. Undoing a booking or a change never
+  costs more than the limit: if it would, nothing is canceled.
+- **`change` and `cancel-all` can go over the limit, but never over the fees that you accepted.** No other
+  command accepts fees. If a change takes over from an unfinished one, what you accepted for that still
+  counts. Nothing is booked once `cancel-all` has begun.
+- **A trip never becomes booked with a piece that's known to be canceled.** A run that goes on with a
+  booking first checks each confirmed piece with its supplier. It holds and confirms nothing until every
+  check is answered, or after finding a piece canceled.
+- **Nothing is held or confirmed at more than 10% above its first quote.** That's the quote in the run
+  that began the booking or change, and not the one that `plan` or a preview showed. A dearer piece that
+  was confirmed before this rule existed stays.
+- **Every night of a booked trip has exactly one room for each traveler,** going by the suppliers'
+  confirmations. There's none outside their stay, or for anyone else. The suppliers have said that every
+  other reservation of the trip has ended.
+- **`change` cancels no booked piece until all its new ones are confirmed.** A later run checks them
+  again before it cancels. But if a second change takes over from an unfinished one, only the second's
+  new pieces count, so an old piece can be canceled though its replacement is gone.
+- **A change keeps just the pieces that still fit,** by the rule under "Changing or canceling a booked
+  trip", unless they're known to be canceled. It holds and confirms nothing while a booked piece is
+  unchecked, or a kept one is canceled.
+- **A piece has one reservation at a time,** apart from the old ones that a change replaces. No
+  alternative takes its place until its supplier has said that it ended. A confirmed reservation is never
+  dropped from the record.
+- **A hold or a confirm is for what was chosen.** It goes to that choice's supplier, with its item, the
+  piece's dates and travelers, your currency and the terms last offered. No two reservations of a trip
+  share a reference, and a retry within a run is the same request.
+- **Free holds come first, and what costs most to cancel is confirmed last,** among the pieces that are
+  left. Before a confirm, every planned choice that offers a free hold has one that isn't known to have
+  lapsed, unless it has been tried three times. A retry within a run doesn't look at the holds again.
+- **A first choice that can be had as quoted is never swapped for an alternative,** unless it has been
+  tried five times or passed over.
+- **A run without `--skip-silent` passes over no choice.** With it, a choice is passed over only after its
+  own quote, hold or confirm has failed in that run, and never while it may be held or confirmed. It then
+  stays passed over for that booking or change. A quote counts as sold out only if its supplier said so.
+- **A choice is passed over only if the rest can be booked within your limit.** If it can't, and a quote
+  is missing, nothing begins, and you aren't told that the trip can't be booked.
+- **A booking doesn't stop halfway without a cause.** It ends whole or undone, unless a call or a save
+  failed, or someone else has canceled a piece.
+- **A booking cancels nothing until it has been given up and can't be whole.** A whole trip's pieces are
+  canceled only for a change or a `cancel-all` that you began, though `cancel` may finish such a change.
+  `cancel` and `cancel-all` never hold or confirm, and `plan` only asks for quotes.
+- **Everything is saved first.** No hold, confirm, release or cancel is sent until the record has been
+  saved, and no report says that you called something off until that's saved.
+- **An existing record is never ignored.** A new booking begins only if record.json is missing, and never
+  because it can't be read. Only then do `plan` and `book` show a plan, or refuse a trip as unbookable.
 
 ### Checked as it runs
 trip.json and the suppliers' answers are checked as they're read. Loading record.json checks its trip
@@ -178,11 +175,14 @@ again, and puts each of its events through the same rules.
 - That a change or a `cancel-all` comes to an end through the same faults; that an unfinished change
   goes on only with the trip.json that it began with; and that it isn't shown as finished until every
   check has been answered.
-- That each quote is filed under the right choice, that the most preferred alternatives that fit are
-  picked, and that a trip is given up as over the limit only when none fit. That's only for pieces
-  whose first choice can't be had as quoted, since the others' alternatives aren't considered.
-- That `--skip-silent` does pass a choice over when it can, after the usual tries; that it releases none
-  that the trip can't do without; and that such a choice is shown as passed over, and not as sold out.
+- That each quote is asked for and filed under the right choice, and that the most preferred
+  alternatives that fit are picked.
+- That a trip is given up only when a piece has no choice left, or none fits the limit. Alternatives
+  count only for a piece whose first choice can't be had as quoted.
+- That `--skip-silent` does pass a choice over when it can; that it releases none that the trip can't do
+  without; and that such a choice is shown as passed over, and not as sold out.
+- That a call gets five tries if its supplier is down. Some bad replies, such as a garbled one or a 408,
+  get only one, which is enough for `--skip-silent` to pass the choice over.
 - That a booking goes on only at the suppliers' addresses where it began, and with the same tokens
   and queries unless you give `--same-account`; and that neither shows in record.json or a message.
 - That records from earlier versions still open.
