@@ -74,3 +74,60 @@ These are as README.md or NOTES.md describes, but each could hurt a user. I saw 
 - **Should `cancel` mention `cancel-all` when the rest is too dear to undo?** With the wagon canceled by
   phone and the grand's confirm unanswered, it leaves the grand and the loft confirmed, and only says to
   ask the suppliers.
+
+## 2027-01-07, a second look, at 92befbb
+I looked where the review above didn't, with the built program and my own suppliers. The code is the same,
+so its four bugs are still open. I tried:
+- 1,500 random trips with up to four choices a piece, ties, sell-outs and silent quotes. `plan` and `book`
+  always picked what a search of every combination did. New terms in mid-booking found the bug below.
+- Valid replies in other forms (chunked, with extra fields, with 900.0 for 900), late and slow ones, HTTPS,
+  addresses with a path, and a query sent back in seven ways. No secret showed.
+- Odd amounts and options, and a trip.json with a byte-order mark, a repeated field, bad dates or emoji.
+- Signals during a confirm, full and closed outputs, a copied folder, a record from a backup, and 1,000
+  runs of `change` on one record, of which the last took 0.2 s.
+
+### Bug
+5. **A first choice that gets cheaper is swapped for an alternative, though it still fits the limit.**
+   - Input: the demo's trip, with the hotel's choices as the grand, the plaza and the inn. The grand is sold
+     out. The plaza, at supplier a, is 1,000.00, with 300.00 to cancel and a hold of 900 s. The loft is
+     400.00, with 250.00 to cancel and a hold of 60 s. Run `book`. Just before the loft's hold, its price
+     falls to 399.00.
+   - Right: the inn, the wagon and the loft, for 1,419.00 USD with 160.00 at risk. That's what it books if
+     the loft is 399.00 from the start. NOTES.md says that "an available first choice is never swapped for
+     an alternative", that new terms bring in alternatives if they "no longer fit the limit", and that any
+     fall in price is accepted.
+   - Seen: it releases the inn, and never asks for the loft again. It books the plaza, the wagon and the
+     boardroom for 1,730.00 USD, which is 311.00 more, and exits with 0.
+   - It's the same if the loft's price stays, and its free hold only gets longer.
+
+### For the owner to decide
+I saw each of these too. No rule forbids them, but each could hurt a user.
+- **Should README.md warn against an old or copied record.json?** I booked, changed the rooms, and put back
+  the record from before the change. `cancel-all` said "The trip is canceled" and exited with 0, with the new
+  grand still confirmed. `change` in its place used that grand's reference again, and showed it as "may be
+  held, for free". And if a booked folder is copied to start next month's trip, `book` says to run `change`,
+  which cancels the first trip for 505.00 USD once that's accepted. Its own folder still says that it's booked.
+- **Should there be a way out when an answer doesn't match?** A supplier confirmed the loft with the
+  travelers in another order. `book`, `cancel` and `cancel-all` then all exit with 3, and no cancel is ever
+  sent for it. If a supplier loses a confirmed reservation, and answers `released`, `change` can't replace it,
+  and `status` and `book` go on saying "The trip is booked", with exit code 0.
+- **Should a supplier's address be fixed for good?** With a mistyped address for supplier b,
+  `book --skip-silent` booked everything at a. Once the address was corrected, `change` and `cancel-all`
+  exited with 2, even with `--same-account`. So no later change can use b, though it was never reached.
+- **Should a trip be given up when an alternative would save it?** With a limit of 170, the loft sold out
+  after the wagon was confirmed. The trip fell through and lost 25.00 USD, though the inn and the boardroom
+  would have put only 160.00 at risk. It also fell through, for 125.00, when the inn was sold out and the
+  grand's price fell by 1.00 five times. It said that "no choice for hotel is available".
+- **Should the last piece's fee be free to rise?** Between the quote and the hold, the grand's fee went from
+  380.00 to its whole price of 1,140.00. It was booked without asking, since the 10% covers only the price.
+- **Should cars and meetings have to fall within the stay?** A car a month after everyone has left, and a
+  workshop in 2026, were booked without a warning. `plan` shows no dates, so it wouldn't catch the slip.
+- **Should a retry go on once a hold has lapsed?** The grand's hold ran out during a `Retry-After` on the
+  loft's confirm. The loft was confirmed anyway, no hotel was left, and the loss was 125.00 USD, not 25.00.
+- **Should `cancel-all` stop when a supplier overcharges?** With 505.00 accepted, it went on after a charge of
+  1,000.00, lost 3,000.00 USD in all and exited with 0. The account does point out each overcharge.
+- **Should a busy supplier get all five tries?** Without `--skip-silent`, retries stop after about 20 s of
+  steady failures. With 20 pieces, and two 429s before each answer, `book` exited with 3 after one try of a
+  confirm. With 63 pieces, and three 503s before each quote, `plan` succeeded only with the option.
+- **Should `--skip-silent` wait so long for a supplier that hangs?** For 12 pieces, `plan` took 164 s, since
+  each choice has its own five tries. `book` then asks for all the quotes again.
