@@ -40,6 +40,13 @@ pub shared type FakeSuppliers {
 
   // Just before each hold of the grand, its price changes to the next of these.
   pub grand_prices: List<Money> = [],
+
+  // The next calls of each kind, such as "quote wagon" or "confirm grand", get these replies, and
+  // aren't carried out.
+  pub glitches: Map<Text, List<FakeResponse>> = Map(),
+
+  // Every call that has arrived, in the same words.
+  pub calls: List<Text> = [],
 }
 
 pub FakeSuppliers is Peers {
@@ -66,8 +73,16 @@ pub fn FakeSuppliers.mend(edit self) {
   @unanswered = none
 }
 
-fn FakeSuppliers.quote(self, request: PeerRequest) -> FakeResponse {
+// Notes the call, and returns the reply that it gets in place of an answer, if there is one.
+fn FakeSuppliers.glitch(edit self, call: Text) -> FakeResponse? {
+  @calls.push(call)
+  edit replies = @glitches.get(call) else return none
+  if replies.is_empty() { none } else { replies.remove(0) }
+}
+
+fn FakeSuppliers.quote(edit self, request: PeerRequest) -> FakeResponse {
   order = json.decode_strict<Order>(request.body) catch e { panic("that's no order: {e}") }
+  if @glitch("quote {order.item}") is some(reply) { return reply }
   item = @market.items.get(order.item) else return FakeResponse { status: 404 }
   expect item.supplier == request.peer
   if @unquoted.has(order.item) { return FakeResponse { status: 0 } }
@@ -81,6 +96,9 @@ fn FakeSuppliers.act(
   action: Action,
 ) -> FakeResponse {
   deal = json.try_decode<Deal>(request.body)
+  key = "{request.peer}/{reference}"
+  call = "{action} {deal?.order.item else @market.item_of(key) else "nothing"}"
+  if @glitch(call) is some(reply) { return reply }
   if deal is some(asked) {
     expect @market.items[asked.order.item].supplier == request.peer
     if action is :hold and asked.order.item == "grand" and not @grand_prices.is_empty() {
@@ -90,7 +108,6 @@ fn FakeSuppliers.act(
     if action is :confirm and @unreachable == asked.order.item { return FakeResponse { status: 0 } }
   }
 
-  key = "{request.peer}/{reference}"
   if action is :cancel and @uncancelable is some(item) and @market.item_of(key) == item {
     return FakeResponse { status: 0 }
   }

@@ -3,7 +3,7 @@ import json
 import tasks
 import server/scenarios {
   Behavior, Checkpoint, CommandResult, Peers, read_file, set_disk_fault, start_command, wait,
-  checkpoint, peer_address, run_command, set_peer, set_peer_behavior, write_file,
+  FakeResponse, checkpoint, peer_address, run_command, set_peer, set_peer_behavior, write_file,
 }
 import ./trip { Choices, DraftPiece, Piece }
 import ./protocol { Deal }
@@ -2020,3 +2020,37 @@ test "whatever fails, skipping silent choices ends with one whole trip" {
     expect Peers.market.held().is_empty() and Peers.market.charged == 0
   })
 }
+
+// ## Replies that deserve another try
+
+const html_page = "<html><body>Please wait</body></html>"
+
+test "one glitch doesn't lose the grand" {
+  with_trip(() => {
+    Peers.market.items["inn"].refuses_confirm_with = :sold_out
+    Peers.glitches["confirm grand"] = [
+      each(
+        FakeResponse { status: 408 },
+        FakeResponse { status: 520 },
+        FakeResponse { body: html_page },
+        FakeResponse { body: `{"status":"confirmed","de` },
+      ),
+    ]
+
+    run = run_command("book denver {each("--skip-silent", "")}")
+    expect run.exit_code == 0 and run.stdout.ends_with("Total price: 1,750.00 USD\n")
+    expect confirmed_items() == ["grand", "loft", "wagon"] and Peers.market.charged == 0
+  })
+}
+
+test "a choice whose quotes are all garbled is asked for five times, and then passed over" {
+  with_trip(() => {
+    Peers.glitches["quote wagon"] = List.filled(9, FakeResponse { body: html_page })
+    run = run_command("book denver --skip-silent")
+    expect run.exit_code == 0 and run.stdout.contains("Total price: 1,825.00 USD\n")
+    expect run.stdout.contains("car: wagon from supplier b: passed over, no answer")
+    expect confirmed_items() == ["grand", "loft", "van"] and count_calls("quote wagon") == 5
+  })
+}
+
+fn count_calls(call: Str) -> Int { Peers.calls.count(made => made == call) }
