@@ -2054,3 +2054,119 @@ test "a choice whose quotes are all garbled is asked for five times, and then pa
 }
 
 fn count_calls(call: Str) -> Int { Peers.calls.count(made => made == call) }
+
+type ServerError = Int where 500 <= it <= 599
+
+table Wait | seconds: Int {
+  short    | 1
+  half     | 30
+  longest  | 60
+  too_long | 61
+}
+
+table Busy    | code: Int {
+  timeout     | 408
+  too_many    | 429
+  unavailable | 503
+  unknown     | 520
+}
+
+table OtherStatus | code: Int {
+  accepted        | 202
+  moved           | 307
+  bad             | 400
+  refused         | 401
+  clash           | 409
+}
+
+// Every kind of reply that isn't an answer.
+type Glitch =
+  | timeout
+  | server_error(ServerError)
+  | busy
+  | no_reply
+  | page
+  | empty
+  | cut_short
+  | unknown_status
+  | wrong_answer
+  | asks_to_wait(Wait, Busy)
+  | other(OtherStatus)
+
+type Glitches = List<Glitch> where it.size <= 6
+type Call = quote | hold | confirm | check | cancel
+
+fn Glitch.reply(self, call: Call) -> FakeResponse {
+  match self {
+    :timeout => FakeResponse { status: 408 }
+    :server_error(status) => FakeResponse { status }
+    :busy => FakeResponse { status: 429 }
+    :no_reply => FakeResponse { status: 0 }
+    :page => FakeResponse { body: html_page }
+    :empty => FakeResponse { body: "" }
+    :cut_short => FakeResponse { body: `{"status":"sold_o` }
+    :unknown_status => FakeResponse { body: `{"status":"pending"}` }
+    :wrong_answer => FakeResponse { body: answer_to_another(call) }
+    :asks_to_wait(wait, status) => FakeResponse {
+      status: status.code,
+      headers: [("retry-after", "{wait.seconds}")],
+    }
+    :other(status) => FakeResponse { status: status.code }
+  }
+}
+
+// The API has this answer, but never gives it to that call.
+fn answer_to_another(call: Call) -> Text {
+  match call {
+    :quote | :check | :cancel => `{"status":"released"}`
+    :hold => `{"status":"canceled","fee":0}`
+    :confirm => `{"status":"available","price":1,"cancel_fee":1,"free_hold_seconds":0}`
+  }
+}
+
+// How many tries a call should get, by the limits in README.md.
+fn tries_for(glitches: [Glitch], skips_silent: Bool) -> Int {
+  var waits = 0
+  for at, glitch in glitches {
+    if glitch is :other(_) or at == 4 { return at + 1 }
+    :asks_to_wait(wait, _) = glitch else continue
+    waits += wait.seconds
+    if wait.seconds > 60 or (waits > 60 and not skips_silent) { return at + 1 }
+  }
+
+  glitches.size + 1
+}
+
+test "whatever the bad replies to a call, it's given up only after the tries that they deserve" (
+  call: Call,
+  glitches: Glitches,
+  skips_silent: Bool,
+) {
+  set_time_limit(120s)
+  with_trip(() => {
+    var command: Text = "book denver"
+    if call is :check | :cancel {
+      book_denver()
+      write_trip((edit draft) => draft.pieces.truncate(2))
+      Peers.market.accept(100, new_count: 0)
+      command = "change denver --accept-fees 100"
+    }
+
+    name: Text = match call {
+      :hold => "hold wagon"
+      :check => "release loft"
+      :quote | :confirm | :cancel => "{call} loft"
+    }
+
+    // No hold lapses during the waits.
+    Peers.market.items["wagon"].free_hold_seconds = 900
+    Peers.glitches[name] = glitches.map(glitch => glitch.reply(call))
+    run = run_command(if skips_silent { "{command} --skip-silent" } else { command })
+
+    tries = tries_for(glitches, skips_silent)
+    is_given_up = tries <= glitches.size
+    is_passed_over = is_given_up and skips_silent and call is :quote | :hold | :confirm
+    expect count_calls(name) == tries and run.stdout.contains("passed over") == is_passed_over
+    expect run.exit_code == if is_given_up and not is_passed_over { 3 } else { 0 }
+  })
+}
