@@ -28,6 +28,7 @@
 13. A run without `--skip-silent` passes over no further choice.
 14. A choice is passed over only after its supplier failed to answer for it, and it's never shown as
     sold out for that.
+15. No choice is passed over for a reply that deserves another try, until it has had five.
 
 ## Other rules
 - Every choice is quoted before anything is reserved, so an alternative that gets no quote stops the
@@ -50,9 +51,8 @@
   Where the limit can't give every piece its preference, the one listed first gets its way.
 - A choice whose price has risen by more than 10% since the booking began, in however many steps,
   is unavailable, as if it were sold out. Exactly 10% is accepted, and so is any fall.
-- A call is tried up to five times, for 10 s each. If its outcome is still unknown, the booking
-  stops there, unless the choice can be passed over: nothing more is confirmed, and nothing is canceled
-  unless you run `cancel`.
+- If a call's outcome is still unknown after its tries, the booking stops there, unless the choice can
+  be passed over: nothing more is confirmed, and nothing is canceled unless you run `cancel`.
 - A hold or a confirmation that isn't exactly what was asked for counts as an unknown outcome.
 - A trip is called off only once `cancel` has saved that. If it can't, it says so, and does nothing.
 - While undoing a trip, a piece that gets no answer doesn't stop the others, unless it's the last

@@ -65,7 +65,14 @@ running it again needs no amount. Every itinerary and account lists each cancell
 life, and their sum.
 
 ## When a supplier is silent
-A choice whose supplier gives no usable answer, after the usual tries, stops the run with exit code 3.
+Every call gets up to five tries, of 10 s each, with or without `--skip-silent`.
+- It's tried again after no reply, a 408, a 429, any 5xx, or a 200 that's garbled, cut short or doesn't
+  fit the request. After any other status it isn't.
+- A `Retry-After` of up to 60 seconds is waited out. After a request to wait longer, it isn't tried again.
+- Without `--skip-silent`, the tries also end once a call's waits would come to over 60 seconds in all,
+  and may end early if a supplier has been failing steadily for 10 to 20 seconds.
+
+A choice whose supplier gives no usable answer, after those tries, stops the run with exit code 3.
 With `--skip-silent`, that choice is passed over, and its piece goes on to the next. For `change`, that
 applies to the new pieces. The reason goes to standard error, and the plan, preview, itinerary or
 account has a line such as:
@@ -181,8 +188,8 @@ again, and puts each of its events through the same rules.
   count only for a piece whose first choice can't be had as quoted.
 - That `--skip-silent` does pass a choice over when it can; that it releases none that the trip can't do
   without; and that such a choice is shown as passed over, and not as sold out.
-- That a call gets five tries if its supplier is down. Some bad replies, such as a garbled one or a 408,
-  get only one, which is enough for `--skip-silent` to pass the choice over.
+- That a call gets the tries under "When a supplier is silent", whatever the mix of bad replies, and that
+  no choice is passed over sooner.
 - That a booking goes on only at the suppliers' addresses where it began, and with the same tokens
   and queries unless you give `--same-account`; and that neither shows in record.json or a message.
 - That records from earlier versions still open.

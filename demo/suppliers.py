@@ -55,6 +55,13 @@ class Supplier:
         self.reservations[reference] = state
         return state
 
+    def reply(self, handler, status, value):
+        body = json.dumps(value).encode()
+        handler.send_response(status)
+        handler.send_header("Content-Length", str(len(body)))
+        handler.end_headers()
+        handler.wfile.write(body)
+
 
 def serve(supplier, port):
     """Answers calls in the background, one at a time, until the program ends."""
@@ -75,12 +82,8 @@ def serve(supplier, port):
             return json.loads(self.rfile.read(int(self.headers["Content-Length"])))
 
         def reply(self, status, value):
-            body = json.dumps(value).encode()
             try:
-                self.send_response(status)
-                self.send_header("Content-Length", str(len(body)))
-                self.end_headers()
-                self.wfile.write(body)
+                supplier.reply(self, status, value)
             except ConnectionError:
                 pass  # The caller has gone, and will ask again.
 

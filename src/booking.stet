@@ -20,11 +20,11 @@ pub fn drive(
   }
 
   claim if succeeds { last record.save(saved, _) returned _ and saved == booking }
-  claim before Suppliers.send(_, request) {
+  claim before Suppliers.send(_, request, _) {
     if only_undoes((old booking).history) { request.action is :release | :cancel }
   }
 
-  claim before Suppliers.send(_, request) {
+  claim before Suppliers.send(_, request, _) {
     last moves.next(seen, _, _, _) returned some(:send(place))
       and last record.save(saved, _) returned _
       and seen == saved.history
@@ -38,7 +38,7 @@ pub fn drive(
   // It applies only the next move, or what a supplier has just answered.
   claim before Record.apply(progress, event) {
     if reply_in(event) is some((place, heard)) {
-      last Suppliers.send(_, request) returned answer
+      last Suppliers.send(_, request, _) returned answer
         and answer == heard
         and progress.request(place) == request
     } else {
@@ -113,7 +113,7 @@ fn settle(edit booking: Record, place: Place, folder: Path, suppliers: Suppliers
   // A call that an earlier run left in doubt is saved again too, as that run may have stopped
   // before its save was durable.
   record.save(booking, folder)
-  answer = suppliers.send(request)
+  answer = suppliers.send(request, heard => booking.history.awaits(place, heard))
   booking.apply(place.hears(answer, Clock.now())) catch _ {
     fail NoAnswer {
       message: "supplier {request.supplier}'s answer doesn't match the request to "

@@ -114,6 +114,12 @@ pub fn History.entry(self, place: Place) -> Entry? {
   }
 }
 
+// The answer fits what's in doubt at that place, which doesn't depend on when it comes.
+pub fn History.awaits(self, place: Place, answer: Answer) -> Bool {
+  entry = @entry(place) else return false
+  ledger.after_reply(entry.slot, Reply { piece: 0, answer, at: Moment.epoch() }) is not none
+}
+
 // A round has begun, and has been neither taken over nor undone.
 pub fn History.is_booking(self) -> Bool { @round is some(round) and not round.ledger.is_undone() }
 

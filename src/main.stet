@@ -25,14 +25,14 @@ import ./trip { Draft, Money, SupplierId, Trip, is_all_of, is_as_drafted }
 
 // Every hold, confirm, release and cancel is one that a history has accepted, and that has just
 // been saved as in doubt. Quotes are the only other calls.
-claim before Suppliers.send(_, request) {
+claim before Suppliers.send(_, request, _) {
   last record.save(saved, _) returned _ and any place: Place { saved.request(place) == request }
 }
 
 // The history hears only what a supplier has just answered to that piece's own request.
 claim before Record.apply(progress, event) {
   if reply_in(event) is some((place, heard)) {
-    last Suppliers.send(_, request) returned answer
+    last Suppliers.send(_, request, _) returned answer
       and answer == heard
       and progress.request(place) == request
   }
@@ -48,7 +48,7 @@ claim before Record.apply(progress, event) {
 }
 
 // So is every request, even one that an earlier run left in doubt.
-claim before Suppliers.send(_, request) {
+claim before Suppliers.send(_, request, _) {
   last moves.next(seen, _, _, _) returned some(:send(place))
     and last record.save(saved, _) returned _
     and seen == saved.history
@@ -338,7 +338,7 @@ fn book_trip(folder: Path, resuming: Resuming, skips_silent: Bool) -> Exit {
 
 // If the last confirm turns out to have gone through, the trip is whole, and it stays booked.
 fn cancel_trip(folder: Path, resuming: Resuming) -> Exit {
-  claim before Suppliers.send(_, request) { request.action is :release | :cancel }
+  claim before Suppliers.send(_, request, _) { request.action is :release | :cancel }
   claim before record.load(_) { io.lock returned _ }
 
   _lock = lock(folder)
@@ -470,7 +470,7 @@ fn read_edit(folder: Path, history: History) -> (Draft, Trip) {
 }
 
 fn cancel_all(folder: Path, paying: Paying) -> Exit {
-  claim before Suppliers.send(_, request) { request.action is :release | :cancel }
+  claim before Suppliers.send(_, request, _) { request.action is :release | :cancel }
   claim before record.load(_) { io.lock returned _ }
 
   _lock = lock(folder)

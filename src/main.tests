@@ -5,7 +5,7 @@ import server/scenarios {
   Behavior, Checkpoint, CommandResult, Peers, read_file, set_disk_fault, start_command, wait,
   FakeResponse, checkpoint, peer_address, run_command, set_peer, set_peer_behavior, write_file,
 }
-import ./trip { Choices, DraftPiece, Piece }
+import ./trip { Choice, Choices, DraftPiece, Piece }
 import ./protocol { Deal }
 import ./fakes { FakeSuppliers }
 import ./samples {
@@ -2168,5 +2168,29 @@ test "whatever the bad replies to a call, it's given up only after the tries tha
     is_passed_over = is_given_up and skips_silent and call is :quote | :hold | :confirm
     expect count_calls(name) == tries and run.stdout.contains("passed over") == is_passed_over
     expect run.exit_code == if is_given_up and not is_passed_over { 3 } else { 0 }
+  })
+}
+
+test "a supplier that keeps failing gets all its tries only with --skip-silent" {
+  with_trip(() => {
+    glitch = each(FakeResponse { status: 503 }, FakeResponse { body: html_page })
+    write_trip((edit draft) => {
+      draft.max_cancellation_fees = 2000
+      car = copy draft.pieces[1]
+      for number in 0..60 {
+        item = "car{number}"
+        Peers.market.items[item] = copy Peers.market.items["wagon"]
+        Peers.glitches["quote {item}"] = List.filled(3, glitch)
+        draft.pieces.push(DraftPiece {
+          ..car,
+          name: item,
+          choices: [Choice { supplier: :b, item }],
+        })
+      }
+    })
+
+    skips_silent = each(false, true)
+    run = run_command("plan denver {if skips_silent { "--skip-silent" } else { "" }}")
+    expect run.exit_code == (if skips_silent { 0 } else { 3 }) and not run.stdout.contains("passed")
   })
 }

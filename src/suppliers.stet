@@ -1,4 +1,5 @@
 // The calls to the two suppliers.
+import backoff { Backoff }
 import codec
 import error
 import json { Json }
@@ -9,7 +10,11 @@ import web
 import ./protocol { Answer, Order, Quote, Request, Terms, has_passed_over, order_for }
 import ./trip { Bundle, SupplierId }
 
-pub type Suppliers { a: Account, b: Account }
+const max_tries = 5
+const max_wait = 60s  // that a supplier may ask for
+
+// If `is_patient`, a call's tries are never cut short, since giving up may pass a choice over.
+pub type Suppliers { a: Account, b: Account, is_patient: Bool }
 
 // `digest` is a hash of the token and the address's query, which say whose account it is.
 type Account { api: web.Client, digest: [u8; 32] }
@@ -28,21 +33,22 @@ Quoted is Json { tag = :member("status") }
 pub fn Suppliers.from_env(skips_silent: Bool) -> Suppliers {
   // Each supplier's account is read from its own address and its own token.
   claim if succeeds {
-    (any read_account(url, token, _) returned account {
+    (any read_account(url, token) returned account {
       url == "SUPPLIER_A_URL" and token == "SUPPLIER_A_TOKEN" and identical(account, result.a)
     })
-      and any read_account(url, token, _) returned account {
+      and any read_account(url, token) returned account {
         url == "SUPPLIER_B_URL" and token == "SUPPLIER_B_TOKEN" and identical(account, result.b)
       }
   }
 
   Suppliers {
-    a: read_account("SUPPLIER_A_URL", "SUPPLIER_A_TOKEN", skips_silent),
-    b: read_account("SUPPLIER_B_URL", "SUPPLIER_B_TOKEN", skips_silent),
+    a: read_account("SUPPLIER_A_URL", "SUPPLIER_A_TOKEN"),
+    b: read_account("SUPPLIER_B_URL", "SUPPLIER_B_TOKEN"),
+    is_patient: skips_silent,
   }
 }
 
-fn read_account(url_name: Literal, token_name: Literal, skips_silent: Bool) -> Account {
+fn read_account(url_name: Literal, token_name: Literal) -> Account {
   // The token's header is bound to the address that's read beside it, and goes to no other origin.
   claim before web.header_from_secret(_, _, base) {
     last settings.url(name) returned some(address) and name == url_name and address == base
@@ -60,18 +66,8 @@ fn read_account(url_name: Literal, token_name: Literal, skips_silent: Bool) -> A
   }
 
   query = url.cut('?').1 else ""
-
-  // Every call of the API is safe to repeat, even after a 500. The budget stops the retries to a
-  // supplier that keeps failing, so with it a choice could be passed over after one try.
-  retry = web.Retry {
-    max_attempts: 5,
-    first_delay: 500ms,
-    statuses: [429, 500, 502, 503, 504],
-    budget: not skips_silent,
-  }
-
   Account {
-    api: web.Client { site: web.site(url), auth, timeout: 10s, retry },
+    api: web.Client { site: web.site(url), auth, timeout: 10s },
     digest: sha256.sha256("{token}\n{query}"),
   }
 }
@@ -93,8 +89,8 @@ pub fn Suppliers.quote_all(
   tell: concurrent fn(Str),
 ) -> List<List<Quote>> {
   // Asking for quotes reserves nothing.
-  claim never uses network except [web.Client.request]
-  claim before web.Client.request(_, path, call) {
+  claim never uses network except [web.Client.send, web.Http.count_try]
+  claim before web.Client.send(_, path, call) {
     call.method == "POST" and path.as_str() == "/quotes"
   }
 
@@ -142,8 +138,8 @@ fn Suppliers.quote_or_pass_over(
 
 fn Suppliers.quote(self, supplier: SupplierId, order: Order) -> Quote {
   claim if succeeds {
-    any web.Client.request(_, _, _) returned response {
-      response.status == 200 and match response.parse_json<Quoted>() {
+    any web.Client.send(_, _, _) returned :response(response) {
+      response.status == 200 and response.parse_json<Quoted>() returns said and match said {
         :available(terms) => result == :available(terms)
         :sold_out => result is :sold_out
       }
@@ -151,8 +147,8 @@ fn Suppliers.quote(self, supplier: SupplierId, order: Order) -> Quote {
   }
 
   body = json.encode(order)
-  call = web.Request { method: "POST", body: :json(body), effect: :reads }
-  quoted = answer_in<Quoted>(@api(supplier).request("/quotes", call)) catch e {
+  call = web.Request { method: "POST", body: :json(body), effect: :reads, truncate_body: true }
+  quoted = @ask<Quoted>(supplier, "/quotes", call, _ => true) catch e {
     if e.cause is :missing { fail UnknownItem { supplier, item: order.item } }
     fail NoAnswer {
       message: "supplier {supplier} gave no quote for {order.item}: {e.operator_message()}",
@@ -162,11 +158,13 @@ fn Suppliers.quote(self, supplier: SupplierId, order: Order) -> Quote {
   if quoted is :available(terms) { :available(terms) } else { :sold_out }
 }
 
-pub fn Suppliers.send(self, request: Request) -> Answer {
-  // It makes one call, to the request's own supplier, with its reference, action and deal.
-  claim web.Client.request.calls.size <= 1
-  claim never uses network except [web.Client.request]
-  claim before web.Client.request(api, _, call) {
+// `fits` says whether an answer could be to this request. If it couldn't, the call is made again,
+// but the last try's answer is returned all the same.
+pub fn Suppliers.send(self, request: Request, fits: fn(Answer) -> Bool) -> Answer {
+  // Each of its tries goes to the request's own supplier, with its reference, action and deal.
+  claim web.Client.send.calls.size <= 5 except [fits]
+  claim never uses network except [web.Client.send, web.Http.count_try, fits]
+  claim before web.Client.send(api, _, call) {
     identical(api, if request.supplier is :a { @a.api } else { @b.api })
       and call.method == "PUT"
       and if request.action is :hold | :confirm {
@@ -174,18 +172,18 @@ pub fn Suppliers.send(self, request: Request) -> Answer {
       }
   }
 
-  claim before web.Client.request(_, url, _) { url == path_of(request) }
+  claim before web.Client.send(_, url, _) { url == path_of(request) }
 
   // An answer is always a 200 that the supplier sent, and never a guess from a status or a silence.
   claim if succeeds {
-    any web.Client.request(_, _, _) returned response {
-      response.status == 200 and response.parse_json<Answer>() == result
+    any web.Client.send(_, _, _) returned :response(response) {
+      response.status == 200 and response.parse_json<Answer>() returns said and said == result
     }
   }
 
   body = if request.action is :hold | :confirm { json.encode(request.deal) } else { "\{}" }
-  call = web.Request { method: "PUT", body: :json(body) }
-  answer_in<Answer>(@api(request.supplier).request(path_of(request), call)) catch e {
+  call = web.Request { method: "PUT", body: :json(body), truncate_body: true }
+  @ask<Answer>(request.supplier, path_of(request), call, fits) catch e {
     fail NoAnswer {
       message: "supplier {request.supplier} didn't answer the request to {request.purpose()}: "
         + e.operator_message(),
@@ -193,13 +191,60 @@ pub fn Suppliers.send(self, request: Request) -> Answer {
   }
 }
 
-// The client lets any 2xx through, but only a 200 is an answer.
-fn answer_in<T: json.Json + Owned>(response: web.Response) -> T {
-  if response.status != 200 {
-    fail error.other("its status was {response.status}, and not 200")
+// Every call of the API is safe to repeat. The client's own retries wouldn't do, since it can't
+// tell that a 200 is garbled.
+fn Suppliers.ask<T: Json + Owned + Copy>(
+  self,
+  supplier: SupplierId,
+  path: Url,
+  call: web.Request,
+  fits: fn(T) -> Bool,
+) -> T {
+  var pauses = Backoff(first_delay: 500ms, max_delay: 2s), waits = 0s
+  _ = web.Http.count_try(supplier.name, is_retry: false)
+  var sent = @api(supplier).send(path, call)
+  for _ in 1..max_tries {
+    answer = answer_in<T>(sent, call) catch _ { none }
+    if answer is some(usable) and fits(usable) { return usable }
+
+    wait = web.retry_wait(sent)
+    waits += wait
+    if not deserves_another_try(sent) or wait > max_wait { break }
+    if not @is_patient and (waits > max_wait or is_over_budget(supplier, call, sent)) { break }
+    if tasks.sleep(max(pauses.next_delay(), wait)) is not :woke { break }
+    sent = @api(supplier).send(path, call)
   }
 
-  response.parse_json<T>()
+  answer_in<T>(sent, call)
+}
+
+// Of a try that got no answer. If its status is 200, it was garbled or cut short.
+fn deserves_another_try(sent: web.SendResult) -> Bool {
+  match sent {
+    :response(_) | :truncated(_, _) | :too_large(_, _) => {
+      sent.status() is some(200 | 408 | 429 | 500..=599)
+    }
+    :not_sent(why) => not why.is_lasting()
+    :lost(_) | :timed_out => true
+    :invalid(_) | :canceled(_) => false
+  }
+}
+
+// The budget stops the retries to a supplier that keeps failing, as `web.Retry` describes. Only a
+// call that arrived, left nothing in doubt and wasn't asked to wait counts against it.
+fn is_over_budget(supplier: SupplierId, call: web.Request, sent: web.SendResult) -> Bool {
+  is_in_doubt = call.is_write() and not sent.shows_not_done()
+  if sent is :not_sent(_) or is_in_doubt or web.retry_wait(sent) > 0s { return false }
+  not web.Http.count_try(supplier.name, is_retry: true)
+}
+
+fn answer_in<T: Json + Owned>(sent: web.SendResult, call: web.Request) -> T {
+  if sent is :response(response) and response.status == 200 { return response.parse_json<T>() }
+
+  // The client lets any 2xx through, even without its body, but only a whole 200 is an answer.
+  status = (copy sent).require_success(call).status
+  if status == 200 { fail error.other("its response was cut short") }
+  fail error.other("its status was {status}, and not 200")
 }
 
 fn path_of(request: Request) -> Url { "/reservations/{request.reference}/{request.action.name}" }

@@ -15,6 +15,7 @@ running = None
 
 class Supplier(suppliers.Supplier):
     kills_at = None  # It kills the program, before replying, once this many pieces are confirmed.
+    cuts_short = 0  # This many of its next confirmations break off before the end of their body.
 
     def act(self, reference, action, deal):
         state = super().act(reference, action, deal)
@@ -22,6 +23,15 @@ class Supplier(suppliers.Supplier):
             self.kills_at = None
             running.kill()
         return state
+
+    def reply(self, handler, status, value):
+        if self.cuts_short and value.get("status") == "confirmed":
+            self.cuts_short -= 1
+            handler.wfile.write(b'HTTP/1.1 200 OK\r\nContent-Length: 400\r\n\r\n{"status": "conf')
+        elif value.get("is_refused"):
+            super().reply(handler, 401, {})
+        else:
+            super().reply(handler, status, value)
 
 
 port = int(os.environ["PORT"])

@@ -16,6 +16,12 @@ assert "wagon from supplier b: may be confirmed" in run("status killed", 3)
 run("book killed", 0)
 assert confirmed_items() == ["grand", "loft", "wagon"]
 
+# The fifth try is the first whose reply is whole.
+begin("cut_short", denver)
+a.cuts_short = 4
+run("book cut_short", 0)
+assert confirmed_items() == ["grand", "loft", "wagon"] and a.cuts_short == 0
+
 begin("no_hotel", denver, sold_out=["grand", "inn"])
 assert "Lost in fees: 125.00 USD" in run("book no_hotel", 1)
 assert not states("confirmed") and not states("held")
