@@ -1448,7 +1448,7 @@ test "cancel-all ends an unfinished change, with both its old and its new pieces
 test "the old rooms stay if the new ones are canceled by phone, until those are replaced" {
   with_trip(() => {
     change_as_far_as_the_cancel()
-    Peers.market.cancel_newest_by_phone()
+    Peers.market.cancel_newest_by_phone("grand")
     for verb in ["change", "cancel", "status"] {
       run = run_command("{verb} denver")
       expect run.exit_code == 3 and run.stdout.contains("Run `wholetrip change` to replace")
@@ -1650,6 +1650,43 @@ test "after any changes the suppliers have just the trip that's shown, and all f
     ended = run_accepting("cancel-all", fees)
     expect ended.exit_code == 0 and has_nothing_left()
     expect ended.stdout.ends_with("Lost in fees: {Peers.market.charged.text().with_commas()} USD\n")
+  })
+}
+
+// ## Changes that take over from unfinished ones
+
+// From now on every cancel gets a 503, and isn't carried out, or else they work again.
+fn set_cancels(work: Bool) {
+  for item in Peers.market.items.keys() {
+    Peers.glitches["cancel {item}"] =
+      List.filled(if work { 0 } else { 99 }, FakeResponse { status: 503 })
+  }
+}
+
+test "the first rooms stay if their replacement is lost after a second change has taken over" {
+  with_trip(() => {
+    book_denver()
+    write_trip((edit draft) => {
+      draft.travelers.truncate(1)
+      draft.pieces[2].to = draft.pieces[2].to.plus_days(1) else panic("that's a date")
+    })
+
+    set_cancels(work: false)
+    expect run_accepting("change", 480, new_count: 2).exit_code == 3
+    Peers.market.cancel_newest_by_phone("loft")
+    expect run_command("change denver").exit_code == 3
+    Peers.market.accept(480, new_count: 1)
+    expect run_command("change denver --accept-fees 0").exit_code == 3
+
+    Peers.market.cancel_newest_by_phone("grand")
+    set_cancels(work: true)
+    expect run_command("change denver").exit_code == 3 and guests_with_rooms() == ["Ana", "Ben"]
+    expect confirmed_items() == ["grand", "loft", "loft", "wagon"]
+
+    Peers.market.accept(480, new_count: 1)
+    run = run_command("change denver --accept-fees 0")
+    expect run.exit_code == 0 and run.stdout.ends_with("Lost in fees: 960.00 USD\n")
+    expect guests_with_rooms() == ["Ana"] and confirmed_items() == ["grand", "loft", "wagon"]
   })
 }
 

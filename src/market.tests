@@ -47,6 +47,11 @@ pub fn Market.confirmed(self) -> List<Deal> {
   @entries.filter_map((_, entry) => if entry.state is :confirmed(b) { b.deal } else { none })
 }
 
+// The oldest comes first.
+pub fn Market.confirmed_references(self) -> List<Text> {
+  @entries.keys().filter(reference => @entries[reference].state is :confirmed(_))
+}
+
 pub fn Market.held(self) -> List<Deal> {
   @entries.filter_map((_, entry) => if entry.state is :held(hold) { hold.deal } else { none })
 }
@@ -107,13 +112,12 @@ pub fn Market.cancel_by_phone(edit self, item: Text) {
   }
 }
 
-pub fn Market.cancel_newest_by_phone(edit self) {
-  if @entries.keys().last_where(key => @entries[key].state is :confirmed(_)) is some(reference) {
-    @revoke(copy reference)
-  }
+pub fn Market.cancel_newest_by_phone(edit self, item: Text) {
+  newest = @confirmed_references().last_where(reference => @item_of(reference) == item)
+  @revoke(copy newest else panic("it's confirmed"))
 }
 
-fn Market.revoke(edit self, reference: Text) {
+pub fn Market.revoke(edit self, reference: Text) {
   :confirmed(booking) = copy @entries[reference].state else return
   @by_phone.push(booking.deal)
   if not @earlier.has(reference) { @new_by_phone += 1 }
