@@ -216,6 +216,10 @@ pub fn History.apply(edit self, event: Event) {
       and has_new_pieces(self)
   }
 
+  // Old pieces don't wait for a kept one. So while any are leaving, a new piece never comes to
+  // count as kept, however many changes take over.
+  claim if old @phase is :finishing { has_no_more_kept(old @booked, @booked) }
+
   // No more counts as accepted than the user gave, and a change's amount counts just once.
   claim if succeeds and event is :cancel_all(amount) {
     @accepted == amount

@@ -26,6 +26,17 @@ pub spec fn has_new_pieces(history: History) -> Bool {
   every entry in history.booked { entry.is_kept or is_secured(entry.slot) }
 }
 
+// A piece and the round that booked it say which entry is which.
+spec fn has_no_more_kept(before: [Entry], after: [Entry]) -> Bool {
+  every now in after {
+    if now.is_kept {
+      any was in before {
+        was.is_kept and was.piece == now.piece and was.offset == now.offset
+      }
+    }
+  }
+}
+
 // A round that's whole has been taken over, and a change with nothing left to do is finished.
 pub spec fn is_up_to_date(history: History) -> Bool {
   (if history.round is some(round) { not is_whole(round.ledger.slots) })

@@ -5,7 +5,7 @@ import server/scenarios {
   Behavior, Checkpoint, CommandResult, Peers, read_file, set_disk_fault, start_command, wait,
   FakeResponse, checkpoint, peer_address, run_command, set_peer, set_peer_behavior, write_file,
 }
-import ./trip { Choice, Choices, DraftPiece, Piece }
+import ./trip { Choice, Choices, DraftPiece, Kind, Piece }
 import ./protocol { Deal }
 import ./fakes { FakeSuppliers }
 import ./samples {
@@ -1687,6 +1687,79 @@ test "the first rooms stay if their replacement is lost after a second change ha
     run = run_command("change denver --accept-fees 0")
     expect run.exit_code == 0 and run.stdout.ends_with("Lost in fees: 960.00 USD\n")
     expect guests_with_rooms() == ["Ana"] and confirmed_items() == ["grand", "loft", "wagon"]
+  })
+}
+
+// A change, then someone cancels a piece of the trip by phone, and then `change` is run again.
+data Takeover { at_first: Cancels, lost: Kind, later: Cancels, next_edit: Edit? }
+type Cancels = stuck | also_stuck | working
+type Takeovers = List<Takeover> where 2 <= it.size <= 5
+
+// The trip's reservations at the suppliers, by reference.
+data Life {
+  pieces: List<Text>,     // those of the latest trip.json that was taken
+  unchanged: List<Text>,  // what those were when no change was last unfinished
+}
+
+// They're still confirmed, though a change has replaced or dropped them.
+fn Life.old_pieces(self) -> List<Text> {
+  Peers.market.confirmed_references().filter(reference => not @pieces.has(reference))
+}
+
+fn Life.has_lost_a_new_piece(self) -> Bool {
+  confirmed = Peers.market.confirmed_references()
+  @pieces.any(reference => not @unchanged.has(reference) and not confirmed.has(reference))
+}
+
+fn Life.change(edit self, draft: Draft, cancels: Cancels) {
+  if @old_pieces().is_empty() { @unchanged = @pieces }
+  write_file("denver/trip.json", json.encode(draft))
+  wanted = checked(draft).pieces
+  before = Peers.market.confirmed_references()
+  kept = before.filter(reference => {
+    @pieces.has(reference)
+      and wanted.any(piece => would_keep(Peers.market.deal_of(reference), piece))
+  })
+
+  set_cancels(work: cancels is :working)
+  Peers.market.accept(505, wanted.size - kept.size)
+  run = run_command("change denver --accept-fees 505")
+  after = Peers.market.confirmed_references()
+  @pieces = kept + after.filter(reference => not before.has(reference))
+  expect @pieces.size == wanted.size and run.exit_code == if after == @pieces { 0 } else { 3 }
+  expect if cancels is :working { after == @pieces } else { after.starts_with(before) }
+}
+
+test "however many changes take over, the old pieces stand just while a new one is lost" (
+  first: Edit,
+  turns: Takeovers,
+) {
+  set_time_limit(120s)
+  with_trip(() => {
+    book_denver()
+    Peers.market.may_end = true
+    booked = Peers.market.confirmed_references()
+    var life = Life { pieces: booked, unchanged: booked }, edited = first
+    for turn in turns {
+      if life.old_pieces().is_empty() or life.has_lost_a_new_piece() {
+        life.change(edited.draft(), turn.at_first)
+        edited = turn.next_edit else edited
+      }
+
+      for reference in life.pieces {
+        if Peers.market.deal_of(reference).order.need.kind == turn.lost {
+          Peers.market.revoke(reference)
+        }
+      }
+
+      old_pieces = life.old_pieces()
+      if old_pieces.is_empty() { continue }
+
+      set_cancels(work: turn.later is :working)
+      expect run_command("change denver").exit_code == 3 or life.old_pieces().is_empty()
+      must_stand = life.has_lost_a_new_piece() or turn.later is not :working
+      expect life.old_pieces() == if must_stand { old_pieces } else { [] }
+    }
   })
 }
 

@@ -72,6 +72,7 @@ pub fn Market.accept(edit self, fees: Amount, new_count: Int) {
 }
 
 pub fn Market.item_of(self, reference: Text) -> Text? { @asked.get(reference)?.order.item }
+pub fn Market.deal_of(self, reference: Text) -> Deal { @asked[reference] }
 
 // `deal` is the body of a hold or a confirm.
 pub fn Market.act(edit self, reference: Text, action: Action, deal: Deal?, now: Moment) -> Answer {
