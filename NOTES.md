@@ -29,6 +29,7 @@
 14. A choice is passed over only after its supplier failed to answer for it, and it's never shown as
     sold out for that.
 15. No choice is passed over for a reply that deserves another try, until it has had five.
+16. A change cancels no old piece while its replacement is known to be gone.
 
 ## Other rules
 - Every choice is quoted before anything is reserved, so an alternative that gets no quote stops the
@@ -91,9 +92,10 @@
 - If someone cancels a new piece after all were confirmed, but before the old ones are canceled, the old
   ones are left standing, though they can't become part of the trip again. `change` and `cancel` exit
   with 3, and the next `change` replaces or drops the lost piece, and then cancels them for the fees
-  accepted before.
+  accepted before. However many changes take over like that, a new piece of any of them counts as new.
 - A kept piece that someone else cancels stops a change, so you run `cancel` and then `change` again.
   But if the new pieces are all confirmed, the change is finished, and the trip then waits for another.
+  That's unless it's a new piece of a change that this one took over from, when the old ones stand.
 - A change that has fallen through or been called off is over. Running `change` again begins another,
   with the whole limit, and `cancel` then says that the trip is booked.
 - `cancel-all` doesn't read trip.json. A piece whose cancel is unanswered still counts among the fees

@@ -139,8 +139,8 @@ new pieces. So every try at a change has the whole limit again.
   confirmations. There's none outside their stay, or for anyone else. The suppliers have said that every
   other reservation of the trip has ended.
 - **`change` cancels no booked piece until all its new ones are confirmed.** A later run checks them
-  again before it cancels. But if a second change takes over from an unfinished one, only the second's
-  new pieces count, so an old piece can be canceled though its replacement is gone.
+  again before it cancels. However many changes take over from an unfinished one, the new pieces of all of
+  them count, until a later one replaces or drops them.
 - **A change keeps just the pieces that still fit,** by the rule under "Changing or canceling a booked
   trip", unless they're known to be canceled. It holds and confirms nothing while a booked piece is
   unchecked, or a kept one is canceled.

@@ -4,7 +4,8 @@ import ./protocol { Booking, Request }
 import ./trip { Money, Piece }
 
 // `piece` is what was asked for at the time. `offset` is added to each reservation's number, since
-// every ledger counts from 0. `is_kept` marks a booked piece from before the latest change.
+// every ledger counts from 0. `is_kept` marks a booked piece from before the latest change, and
+// from before any unfinished ones that it took over from.
 pub data Entry { piece: Piece, slot: Slot, offset: Size, is_kept: Bool = false }
 
 pub fn Entry.reservation(self) -> read Reservation {

@@ -321,7 +321,8 @@ fn History.take_over(edit self) {
     or (old @round is some(was)
       and is_whole(was.ledger.slots)
       and every at, source in was.difference.sources {
-        @booked.get(at)?.is_kept == (source is :kept(_))
+        is_kept = source is :kept(from) and (old @phase is :standing or old @booked[from].is_kept)
+        @booked.get(at)?.is_kept == is_kept
       })
 
   claim every number: Int { is_open(self, number) == is_open(old self, number) }
@@ -332,7 +333,8 @@ fn History.take_over(edit self) {
   @leaving.append(round.difference.dropped.map(from => @booked[from].dismissed()))
   @accepted += round.change.accepted
   @booked = round.difference.sources.map(source => match source {
-    :kept(from) => Entry { ..@booked[from], is_kept: true }
+    // An unfinished change's new piece stays new, since that change's old ones still wait for it.
+    :kept(from) => Entry { ..@booked[from], is_kept: @phase is :standing or @booked[from].is_kept }
     :added(from) => round.entry(from)
   })
 

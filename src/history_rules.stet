@@ -21,7 +21,7 @@ spec fn is_as_asked(entry: Entry) -> Bool {
     and confirmed_need(entry) == entry.piece.need
 }
 
-// Every piece that the latest change added is confirmed, and isn't waiting for a check.
+// Every piece that an unfinished change added is confirmed, and isn't waiting for a check.
 pub spec fn has_new_pieces(history: History) -> Bool {
   every entry in history.booked { entry.is_kept or is_secured(entry.slot) }
 }
