@@ -1663,6 +1663,31 @@ fn set_cancels(work: Bool) {
   }
 }
 
+// The lines under that heading of a preview.
+fn would_cancel(preview: CommandResult) -> List<Text> {
+  (_, some(rest)) = preview.stdout.cut_text("It would cancel:\n") else return []
+  var listed = List<Text>()
+  for line in rest.lines() { listed.push(line.strip_prefix("  ") else break) }
+  listed
+}
+
+test "a preview lists the rooms that an earlier change left standing, even if they'd do again" {
+  with_trip(() => {
+    change_as_far_as_the_cancel()
+    Peers.market.cancel_newest_by_phone("grand")
+    expect run_command("change denver").exit_code == 3
+    if each(false, true) { write_file("denver/trip.json", denver_json) }
+
+    preview = run_command("change denver")
+    expect preview.exit_code == 1 and preview.stdout.contains("Fees to accept: 0.00 USD\n")
+    expect preview.stdout.contains("It would book:\n  hotel: grand from supplier a\n")
+    expect would_cancel(preview) == [
+      "hotel: grand from supplier a, already canceled by someone else",
+      "hotel: grand from supplier a, 380.00 USD to cancel, accepted before",
+    ]
+  })
+}
+
 test "the first rooms stay if their replacement is lost after a second change has taken over" {
   with_trip(() => {
     book_denver()
@@ -1682,6 +1707,14 @@ test "the first rooms stay if their replacement is lost after a second change ha
     set_cancels(work: true)
     expect run_command("change denver").exit_code == 3 and guests_with_rooms() == ["Ana", "Ben"]
     expect confirmed_items() == ["grand", "loft", "loft", "wagon"]
+
+    preview = run_command("change denver")
+    expect preview.exit_code == 1 and preview.stdout.contains("Fees to accept: 0.00 USD\n")
+    expect would_cancel(preview) == [
+      "hotel: grand from supplier a, already canceled by someone else",
+      "hotel: grand from supplier a, 380.00 USD to cancel, accepted before",
+      "workshop: loft from supplier b, 100.00 USD to cancel, accepted before",
+    ]
 
     Peers.market.accept(480, new_count: 1)
     run = run_command("change denver --accept-fees 0")
