@@ -1744,6 +1744,22 @@ fn Life.has_lost_a_new_piece(self) -> Bool {
   @pieces.any(reference => not @unchanged.has(reference) and not confirmed.has(reference))
 }
 
+fn preview_lines(references: [Text], note: Str) -> List<Text> {
+  lines = references.map(reference => {
+    Deal { order, terms } = Peers.market.deal_of(reference)
+    name = match order.need.kind {
+      :rooms => "hotel"
+      :car => "car"
+      :meeting => "workshop"
+    }
+
+    supplier = Peers.market.items[order.item].supplier
+    "{name}: {order.item} from supplier {supplier}, {terms.cancel_fee} USD to cancel{note}"
+  })
+
+  lines.sorted()
+}
+
 fn Life.change(edit self, draft: Draft, cancels: Cancels) {
   if @old_pieces().is_empty() { @unchanged = @pieces }
   write_file("denver/trip.json", json.encode(draft))
@@ -1754,16 +1770,26 @@ fn Life.change(edit self, draft: Draft, cancels: Cancels) {
       and wanted.any(piece => would_keep(Peers.market.deal_of(reference), piece))
   })
 
+  // The preview lists all that's confirmed and isn't kept, and itself cancels nothing.
   set_cancels(work: cancels is :working)
-  Peers.market.accept(505, wanted.size - kept.size)
-  run = run_command("change denver --accept-fees 505")
+  dropped = before.filter(reference => @pieces.has(reference) and not kept.has(reference))
+  fees = Money(dropped.sum(reference => Peers.market.deal_of(reference).terms.cancel_fee))
+  preview = run_command("change denver")
+  listed = would_cancel(preview).filter(line => not line.ends_with("by someone else"))
+  expect listed.first_items(dropped.size).sorted() == preview_lines(dropped, "")
+  expect listed[dropped.size..].sorted() == preview_lines(@old_pieces(), ", accepted before")
+  expect preview.exit_code == 0 or preview.stdout.contains("Fees to accept: {fees} USD\n")
+  expect Peers.market.confirmed_references() == before
+
+  Peers.market.accept(fees, wanted.size - kept.size)
+  run = run_command("change denver --accept-fees {fees}")
   after = Peers.market.confirmed_references()
   @pieces = kept + after.filter(reference => not before.has(reference))
   expect @pieces.size == wanted.size and run.exit_code == if after == @pieces { 0 } else { 3 }
   expect if cancels is :working { after == @pieces } else { after.starts_with(before) }
 }
 
-test "however many changes take over, the old pieces stand just while a new one is lost" (
+test "however many changes take over, old pieces are previewed, and stand while a new one is lost" (
   first: Edit,
   turns: Takeovers,
 ) {
