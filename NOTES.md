@@ -29,7 +29,8 @@
 14. A choice is passed over only after its supplier failed to answer for it, and it's never shown as
     sold out for that.
 15. No choice is passed over for a reply that deserves another try, until it has had five.
-16. A change cancels no old piece while its replacement is known to be gone.
+16. A change cancels no old piece while its replacement is known to be gone, and none that its
+    preview would leave out.
 
 ## Other rules
 - Every choice is quoted before anything is reserved, so an alternative that gets no quote stops the

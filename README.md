@@ -60,6 +60,11 @@ booked as `book` would, with the limit to themselves, and only then are the old 
 new ones fall through, they're undone and the booked trip stands. To go on with an unfinished change,
 run `change` again, with no amount.
 
+If someone cancels a new piece before the old ones are canceled, those are left standing, and the run
+exits with 3. The next `change` replaces or drops the lost piece, and then cancels them. Its preview
+lists them last under "It would cancel:", as "accepted before". They aren't added to the "Fees to
+accept", and can't become part of the trip again.
+
 `cancel-all` also shows the fees to accept first. Once it has begun, nothing more is booked, and
 running it again needs no amount. Every itinerary and account lists each cancellation in the trip's
 life, and their sum.
@@ -182,6 +187,7 @@ again, and puts each of its events through the same rules.
 - That a change or a `cancel-all` comes to an end through the same faults; that an unfinished change
   goes on only with the trip.json that it began with; and that it isn't shown as finished until every
   check has been answered.
+- That a preview lists every booked or old piece that the change then cancels.
 - That each quote is asked for and filed under the right choice, and that the most preferred
   alternatives that fit are picked.
 - That a trip is given up only when a piece has no choice left, or none fits the limit. Alternatives

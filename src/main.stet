@@ -12,7 +12,6 @@ import system
 import uuid
 import ./booking
 import ./changes
-import ./entries { Entry }
 import ./history { Change, History, Place, is_open, reply_in }
 import ./ledger { Ledger, Reason, cannot_be_whole, is_secured }
 import ./moves
@@ -388,8 +387,8 @@ fn change_trip(folder: Path, paying: Paying, skips_silent: Bool) -> Exit {
     )
   }
 
-  change = propose(progress.history.booked, draft, edited, suppliers, paying, skips_silent)
-    else return :refused
+  change =
+    propose(progress.history, draft, edited, suppliers, paying, skips_silent) else return :refused
   progress.apply(:change(change)) catch _ { panic("the change has passed the same tests") }
   save_decision(progress, folder, "the change doesn't begin", "change")
   go_on(edit progress, folder, suppliers, skips_silent)
@@ -398,7 +397,7 @@ fn change_trip(folder: Path, paying: Paying, skips_silent: Bool) -> Exit {
 
 // Returns none, and says why, if the new pieces can't be booked or the fees aren't accepted.
 fn propose(
-  booked: [Entry],
+  history: History,
   draft: Draft,
   edited: Trip,
   suppliers: Suppliers,
@@ -413,7 +412,7 @@ fn propose(
     skips_silent and could_be_booked(edited.limit, change.quotes)
   }
 
-  difference = changes.compare(booked, edited)
+  difference = changes.compare(history.booked, edited)
   if difference.is_empty() { return Change { draft, quotes: [], accepted: 0 } }
 
   quotes = suppliers.quote_all(difference.added, skips_silent, warn)
@@ -423,11 +422,11 @@ fn propose(
     return none
   }
 
-  if paying.accept_fees is some(accepted) and accepted >= difference.fees(booked) {
+  if paying.accept_fees is some(accepted) and accepted >= difference.fees(history.booked) {
     return Change { draft, quotes, accepted }
   }
 
-  print(report.preview(booked, edited, difference, planned) + report.along_the_way(quoted))
+  print(report.preview(history, edited, difference, planned) + report.along_the_way(quoted))
   none
 }
 

@@ -186,7 +186,13 @@ fn ending(booking: Record) -> List<Text> {
 }
 
 // What a change would do, and what that would cost.
-pub fn preview(booked: [Entry], edited: Trip, difference: Difference, planned: Plan) -> List<Text> {
+pub fn preview(
+  history: History,
+  edited: Trip,
+  difference: Difference,
+  planned: Plan,
+) -> List<Text> {
+  booked = history.booked
   (added, currency) = (difference.added, edited.currency)
   var kept = List<Text>(), total = planned.picks.sum(pick => pick.terms.price)
   for at, source in difference.sources {
@@ -195,12 +201,10 @@ pub fn preview(booked: [Entry], edited: Trip, difference: Difference, planned: P
     total += booked[from].reservation().deal.terms.price
   }
 
-  dropped = difference.dropped.map(from => {
-    entry = booked[from]
-    fee = money(currency, entry.fee_to_end())
-    cost = if entry.is_over() { "already canceled by someone else" } else { "{fee} to cancel" }
-    "  {label(entry.piece, entry.reservation().choice)}, {cost}"
-  })
+  dropped = difference.dropped.map(from => to_cancel(currency, booked[from]))
+  left_standing = history.leaving
+    .filter(entry => not entry.is_over())
+    .map(entry => "{to_cancel(currency, entry)}, accepted before")
 
   picks = planned.picks.flat_map(pick => {
     piece = added.pieces[pick.piece]
@@ -212,7 +216,7 @@ pub fn preview(booked: [Entry], edited: Trip, difference: Difference, planned: P
   })
 
   section("It would keep:", kept)
-    + section("It would cancel:", dropped)
+    + section("It would cancel:", dropped + left_standing)
     + section("It would book:", picks)
     + [
       fees_to_accept(currency, difference.fees(booked)),
@@ -220,6 +224,12 @@ pub fn preview(booked: [Entry], edited: Trip, difference: Difference, planned: P
       "Fees at risk: {against_limit(added, planned.peak)}",
       "Nothing has changed yet. To go ahead, run this again with --accept-fees AMOUNT.",
     ]
+}
+
+fn to_cancel(currency: Str, entry: Entry) -> Text {
+  fee = money(currency, entry.fee_to_end())
+  cost = if entry.is_over() { "already canceled by someone else" } else { "{fee} to cancel" }
+  "  {label(entry.piece, entry.reservation().choice)}, {cost}"
 }
 
 // A booked entry's label, with its rank among the choices that the piece has now.
