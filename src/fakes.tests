@@ -41,6 +41,9 @@ pub shared type FakeSuppliers {
   // Just before each hold of the grand, its price changes to the next of these.
   pub grand_prices: List<Money> = [],
 
+  // Just before the next hold of one of these items, it changes to this.
+  pub at_hold: Map<Text, Item> = Map(),
+
   // The next calls of each kind, such as "quote wagon" or "confirm grand", get these replies, and
   // aren't carried out.
   pub glitches: Map<Text, List<FakeResponse>> = Map(),
@@ -103,6 +106,10 @@ fn FakeSuppliers.act(
     expect @market.items[asked.order.item].supplier == request.peer
     if action is :hold and asked.order.item == "grand" and not @grand_prices.is_empty() {
       @market.items["grand"].price = @grand_prices.remove(0)
+    }
+
+    if action is :hold and @at_hold.swap_remove(asked.order.item) is some(changed) {
+      @market.items[asked.order.item] = changed
     }
 
     if action is :confirm and @unreachable == asked.order.item { return FakeResponse { status: 0 } }

@@ -8,6 +8,7 @@ import server/scenarios {
 import ./trip { Choice, Choices, DraftPiece, Kind, Piece }
 import ./protocol { Deal }
 import ./fakes { FakeSuppliers }
+import ./market { Item }
 import ./samples {
   booked_record, checked, denver_draft, denver_json, overpriced_record, stalled_record,
 }
@@ -717,6 +718,47 @@ test "a rise of exactly 10% is accepted, and so is any fall" {
     run = run_command("book denver")
     expect run.exit_code == 0 and confirmed_items() == ["grand", "loft", "wagon"]
     expect run.stdout.contains("Total price: {if has_risen { "1,864.00" } else { "610.00" }} USD")
+  })
+}
+
+test "a first choice stays on new terms, though the hotel then can't have its first alternative" {
+  with_trip(() => {
+    is_change = each(false, true)
+    if is_change { book_denver() }
+    write_trip((edit draft) => {
+      if is_change {
+        draft = json.decode<Draft>(a_week_later()) catch e { panic("{e}") }
+      }
+
+      [grand, inn] = copy draft.pieces[0].choices else panic("it has two")
+      draft.pieces[0].choices = [grand, Choice { supplier: :a, item: "plaza" }, inn]
+    })
+
+    loft = Item { supplier: "b", price: 400, cancel_fee: 250, free_hold_seconds: 60 }
+    Peers.market.items["grand"].is_sold_out = true
+    Peers.market.items["loft"] = loft
+    Peers.market.items["plaza"] = Item {
+      supplier: "a",
+      price: 1000,
+      cancel_fee: 300,
+      free_hold_seconds: 900,
+    }
+
+    (changed, items, total) = match each(0..3) {
+      0 => (Item { ..loft, price: 399 }, "inn loft wagon", "1,419.00")
+      1 => (Item { ..loft, free_hold_seconds: 90 }, "inn loft wagon", "1,420.00")
+      else => (Item { ..loft, price: 440.01 }, "boardroom plaza wagon", "1,730.00")
+    }
+
+    Peers.at_hold["loft"] = changed
+    run = if is_change {
+      run_accepting("change", 505, new_count: 3)
+    } else {
+      run_command("book denver")
+    }
+
+    expect run.exit_code == 0 and confirmed_items().join(" ") == items
+    expect run.stdout.contains("Total price: {total} USD\n")
   })
 }
 
