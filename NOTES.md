@@ -50,7 +50,10 @@
   as a try, and the piece waits its turn again.
 - Alternatives are also tried if the first choice is declined, or if its terms change and no longer
   fit the limit. An alternative that doesn't fit the limit is skipped, or released if it was held.
-  Where the limit can't give every piece its preference, the one listed first gets its way.
+  Where the limit can't give every piece its best alternative, the one listed first gets its way.
+- A first choice whose terms change, within the 10%, stays if the trip can still be booked with it
+  within the limit, even if a piece that's on an alternative has to take a later one. If two such first
+  choices can't both stay, the one listed first does. That goes for a change's new pieces too.
 - A choice whose price has risen by more than 10% since the booking began, in however many steps,
   is unavailable, as if it were sold out. Exactly 10% is accepted, and so is any fall.
 - If a call's outcome is still unknown after its tries, the booking stops there, unless the choice can

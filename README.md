@@ -190,6 +190,8 @@ again, and puts each of its events through the same rules.
 - That a preview lists every booked or old piece that the change then cancels.
 - That each quote is asked for and filed under the right choice, and that the most preferred
   alternatives that fit are picked.
+- That a first choice whose terms change stays if the trip can be booked with it, even if another piece
+  then has to take a later alternative.
 - That a trip is given up only when a piece has no choice left, or none fits the limit. Alternatives
   count only for a piece whose first choice can't be had as quoted.
 - That `--skip-silent` does pass a choice over when it can; that it releases none that the trip can't do

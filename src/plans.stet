@@ -57,7 +57,14 @@ pub fn plan(ledger: Ledger) -> Plan {
 
   committed = ledger.slots.sum(slot => slot.certain_fee())
   fees = pieces.map(found => risk.Candidates(found.map(pick => pick.terms.cancel_fee)))
-  positions = risk.pick(fees, ledger.bundle.limit - committed)
+
+  // A first choice whose terms have changed still comes before any other piece's alternatives.
+  var contested = List<Int>()
+  for at, found in pieces {
+    if found.size > 1 and found[0].choice == 0 { contested.push(at) }
+  }
+
+  positions = risk.pick(fees, ledger.bundle.limit - committed, favored: contested)
     else fail Reason.over_limit(OverLimit { needed: committed + risk.least_peak(fees) })
 
   var picks = List.filled_by(pieces.size, at => pieces[at][positions[at]])

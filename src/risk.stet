@@ -37,8 +37,9 @@ fn cheapest_fees(pieces: [Candidates]) -> List<Money> {
 pub fn least_peak(pieces: [Candidates]) -> Amount { peak(cheapest_fees(pieces)) }
 
 // Returns the position of a candidate for each piece, or none if no combination fits the budget.
-// Where preferences compete, the piece that's listed first gets its way.
-pub fn pick(pieces: [Candidates], budget: Amount) -> List<Int>? {
+// The `favored` pieces get their first candidates if they can, in that order. Where other
+// preferences compete, the piece that's listed first gets its way.
+pub fn pick(pieces: [Candidates], budget: Amount, favored: [Int] = []) -> List<Int>? {
   claim if result is some(positions) {
     is_combination(pieces, positions) and cents_at_peak(fees_of(pieces, positions)) <= budget.units
   }
@@ -64,6 +65,16 @@ pub fn pick(pieces: [Candidates], budget: Amount) -> List<Int>? {
 
   if peak(fees) > budget { return none }
 
+  // Room is set aside for these before any other piece has its pick.
+  for piece in favored {
+    invariant fees.size == pieces.size and cents_at_peak(fees) <= budget.units
+    invariant every at, fee in fees { pieces[at].has(fee) }
+
+    cheapest = fees[piece]
+    fees[piece] = pieces[piece][0]
+    if peak(fees) > budget { fees[piece] = cheapest }
+  }
+
   for piece, candidates in pieces {
     invariant picks.size == piece
       and fees.size == pieces.size
@@ -71,12 +82,12 @@ pub fn pick(pieces: [Candidates], budget: Amount) -> List<Int>? {
     invariant every done, at in picks { pieces[done].get(at) == fees[done] }
     invariant every later in piece..pieces.size { pieces[later].has(fees[later]) }
 
-    cheapest = fees[piece]
+    set_aside = fees[piece]
     for at, fee in candidates {
-      invariant picks.size == piece and not candidates[..at].has(cheapest)
+      invariant picks.size == piece and not candidates[..at].has(set_aside)
 
       fees[piece] = fee
-      if fee == cheapest or peak(fees) <= budget {
+      if fee == set_aside or peak(fees) <= budget {
         picks.push(at)
         break
       }
