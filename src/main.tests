@@ -903,6 +903,29 @@ test "an older record goes on with any token" {
   })
 }
 
+test "a mistyped address can be corrected, until something is reserved there" {
+  with_trip(() => {
+    mistyped = "SUPPLIER_B_URL={peer_address("nowhere")}"
+    set_peer("nowhere", :down)
+    booked = run_command("{mistyped} book denver --skip-silent")
+    expect booked.exit_code == 0 and confirmed_items() == ["boardroom", "grand", "van"]
+    expect run_command("change denver") == CommandResult { stdout: booked.stdout }
+
+    write_trip((edit draft) => draft.pieces[1].choices = [draft.pieces[1].choices[0]])
+    changed = run_accepting("change", 40, new_count: 1)
+    expect changed.exit_code == 0 and changed.stdout.contains("Total price: 1,870.00 USD\n")
+    expect confirmed_items() == ["boardroom", "grand", "wagon"]
+
+    since = checkpoint()
+    expect run_command("{mistyped} cancel-all denver --accept-fees 555").exit_code == 2
+    expect not has_called(since)
+
+    ended = run_accepting("cancel-all", 555)
+    expect ended.exit_code == 0 and ended.stdout.ends_with("Lost in fees: 595.00 USD\n")
+    expect has_nothing_left()
+  })
+}
+
 // ## Planning after a booking has begun
 
 test "plan doesn't say that nothing was reserved while the wagon is confirmed" {
