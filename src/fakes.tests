@@ -1,4 +1,5 @@
-// The two suppliers' HTTP API, in front of a market for the sample trip.
+// The two suppliers' HTTP API, in front of a market for the sample trip. The peers "a2" and "b2"
+// are other servers with the same items.
 import json
 import server/scenarios { FakeResponse, PeerRequest, Peers }
 import ./market { Item, Market }
@@ -18,7 +19,9 @@ fn denver_items() -> Map<Text, Item> {
 
 pub shared type FakeSuppliers {
   pub market: Market = Market(denver_items(), 200, 3),
+  pub token_a: Text = "token-a",
   pub token_b: Text = "token-b",
+  pub peer_of: Map<Text, Text> = Map(),  // where the first call with each reference went
 
   // While this is the latest line of the market's history, calls are carried out but get no reply.
   pub mute: Text? = none,
@@ -54,7 +57,7 @@ pub shared type FakeSuppliers {
 
 pub FakeSuppliers is Peers {
   fn respond(edit self, request: PeerRequest) -> FakeResponse {
-    token = if request.peer == "b" { @token_b[..] } else { "token-a" }
+    token = if supplier_of(request) == "b" { @token_b[..] } else { @token_a[..] }
     expect request.header("authorization") == "Bearer {token}"
     match request.route {
       ["POST", "quotes"] => @quote(request)
@@ -65,6 +68,8 @@ pub FakeSuppliers is Peers {
     }
   }
 }
+
+fn supplier_of(request: PeerRequest) -> Str { request.peer[..1] }
 
 // From now on, every call arrives and gets its reply.
 pub fn FakeSuppliers.mend(edit self) {
@@ -87,7 +92,7 @@ fn FakeSuppliers.quote(edit self, request: PeerRequest) -> FakeResponse {
   order = json.decode_strict<Order>(request.body) catch e { panic("that's no order: {e}") }
   if @glitch("quote {order.item}") is some(reply) { return reply }
   item = @market.items.get(order.item) else return FakeResponse { status: 404 }
-  expect item.supplier == request.peer
+  expect item.supplier == supplier_of(request)
   if @unquoted.has(order.item) { return FakeResponse { status: 0 } }
   FakeResponse { body: json.encode(item.quote()) }
 }
@@ -98,12 +103,14 @@ fn FakeSuppliers.act(
   reference: Str,
   action: Action,
 ) -> FakeResponse {
+  expect @peer_of.get_or_insert(reference, request.peer) == request.peer
+
   deal = json.try_decode<Deal>(request.body)
   key = "{request.peer}/{reference}"
   call = "{action} {deal?.order.item else @market.item_of(key) else "nothing"}"
   if @glitch(call) is some(reply) { return reply }
   if deal is some(asked) {
-    expect @market.items[asked.order.item].supplier == request.peer
+    expect @market.items[asked.order.item].supplier == supplier_of(request)
     if action is :hold and asked.order.item == "grand" and not @grand_prices.is_empty() {
       @market.items["grand"].price = @grand_prices.remove(0)
     }

@@ -5,7 +5,7 @@ import server/scenarios {
   Behavior, Checkpoint, CommandResult, Peers, read_file, set_disk_fault, start_command, wait,
   FakeResponse, checkpoint, peer_address, run_command, set_peer, set_peer_behavior, write_file,
 }
-import ./trip { Choice, Choices, DraftPiece, Kind, Piece }
+import ./trip { Choice, Choices, DraftPiece, Kind, Piece, SupplierId }
 import ./protocol { Deal }
 import ./fakes { FakeSuppliers }
 import ./market { Item }
@@ -923,6 +923,86 @@ test "a mistyped address can be corrected, until something is reserved there" {
     ended = run_accepting("cancel-all", 555)
     expect ended.exit_code == 0 and ended.stdout.ends_with("Lost in fees: 595.00 USD\n")
     expect has_nothing_left()
+  })
+}
+
+type Setup = usual | other_address | other_token | other_query
+type Needs = only_a | only_b | both
+
+// `needs` is for a booking or a change that this run begins. If `is_stuck`, a hotel's hold fails.
+data Visit { a: Setup, b: Setup, same_account: Bool, needs: Needs, is_stuck: Bool }
+type Visits = List<Visit> where 2 <= it.size <= 6
+
+fn Visit.setup(self, supplier: SupplierId) -> Setup {
+  if supplier is :a { @a } else { @b }
+}
+
+// Makes the fake suppliers expect these tokens, and returns the settings for a command.
+fn Visit.settings(self) -> Text {
+  Peers.token_a = if @a is :other_token { "token-new" } else { "token-a" }
+  Peers.token_b = if @b is :other_token { "token-new" } else { "token-b" }
+  addresses = SupplierId.all.map(supplier => {
+    setup = @setup(supplier)
+    address = peer_address("{supplier}{if setup is :other_address { "2" } else { "" }}")
+    "SUPPLIER_{supplier.name.upper_ascii()}_URL={address}/{if setup is :other_query { "?key=1" } else { "" }}"
+  })
+
+  "{addresses.join(" ")} SUPPLIER_A_TOKEN={Peers.token_a} SUPPLIER_B_TOKEN={Peers.token_b}"
+}
+
+// Runs the command, and returns whether it went ahead. `fixed` has each supplier's settings from
+// when it first got a hold or a confirm.
+fn Visit.run(self, command: Str, edit fixed: Map<SupplierId, Setup>) -> Bool {
+  is_refused = fixed.any((supplier, was) => {
+    now = @setup(supplier)
+    now != was and (was is :other_address or now is :other_address or not @same_account)
+  })
+
+  for item in ["grand", "inn"] {
+    Peers.glitches["hold {item}"] =
+      List.filled(if @is_stuck { 1 } else { 0 }, FakeResponse { status: 400 })
+  }
+
+  since = checkpoint()
+  run = run_command("{@settings()} {command} {if @same_account { "--same-account" } else { "" }}")
+  expect (run.exit_code == 2) == is_refused and has_called(since) != is_refused
+  for supplier in SupplierId.all {
+    is_tried = since.outgoing_calls("PUT").any(call => call.peer.starts_with(supplier.name))
+    if is_tried { _ = fixed.get_or_insert(supplier, @setup(supplier)) }
+  }
+
+  not is_refused
+}
+
+// The fake suppliers also fail the test if one reference ever goes to two addresses.
+test "a supplier's settings are free until its first hold or confirm, and fixed from then on" (
+  visits: Visits,
+  last: Visit,
+) {
+  set_time_limit(120s)
+  with_trip(() => {
+    Peers.market.may_end = true
+    var fixed = Map<SupplierId, Setup>(), is_booked = false, is_settled = true
+    for number, visit in visits {
+      if is_settled {
+        Peers.market.accept(570, new_count: 3)
+        write_trip((edit draft) => {
+          for edit piece in draft.pieces {
+            piece.name = "{piece.name} {number}"
+            unused: SupplierId = if visit.needs is :only_a { :b } else { :a }
+            if visit.needs is not :both {
+              piece.choices = Choices(piece.choices.filter(choice => choice.supplier != unused))
+            }
+          }
+        })
+      }
+
+      command = if is_booked { "change denver --accept-fees 570" } else { "book denver" }
+      if visit.run(command, edit fixed) { is_settled = run_command("status denver").exit_code == 0 }
+      is_booked = is_booked or is_settled
+    }
+
+    if last.run("cancel-all denver --accept-fees 1140", edit fixed) { expect has_nothing_left() }
   })
 }
 
