@@ -31,6 +31,7 @@
 15. No choice is passed over for a reply that deserves another try, until it has had five.
 16. A change cancels no old piece while its replacement is known to be gone, and none that its
     preview would leave out.
+17. Every call about a reservation goes to the address where that reservation was made.
 
 ## Other rules
 - Every choice is quoted before anything is reserved, so an alternative that gets no quote stops the
@@ -71,10 +72,13 @@
   no further, and says to run `cancel`. That fee is in the account, and the limit doesn't cover it.
 - If canceling the rest would then go over the limit, `cancel` calls the trip off but cancels nothing,
   and exits with 3. It's undone by a later run, once the suppliers have canceled enough of it.
-- `book` refuses to go on if trip.json has changed, and `book` and `cancel` both do if the suppliers'
-  addresses have. On an unsettled booking both also refuse a changed token or query, with exit code 2,
-  unless they're given `--same-account`. A record from before that check goes on without it.
-  `change` and `cancel-all` check the addresses and accounts even if the trip is booked.
+- `book` refuses to go on if trip.json has changed.
+- A supplier's address, query and token are fixed once the trip's first hold or confirm there is saved,
+  even if it's never sent or comes to nothing. A quote fixes nothing. On an unsettled booking, `book` and
+  `cancel` then refuse another address with exit code 2, and another token or query unless they're given
+  `--same-account`. `change` and `cancel-all` do even if the trip is booked.
+- In a record from before tokens were checked, any token or query will do for a supplier that it had
+  already tried.
 - `--same-account` isn't remembered, so each later run needs it again.
 - If an unfinished older record has a piece that's confirmed at too high a price, it stays, and `book`
   goes on. Such a piece is released if it's only held, or if its confirm hadn't gone through.

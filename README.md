@@ -38,9 +38,10 @@ A trip is a folder with a trip.json. The booking's progress is saved beside it, 
 | 2 | Something's wrong with the arguments, the settings or the files, or another run is under way. |
 | 3 | It isn't settled, since a supplier didn't answer or the record can't be saved, so run it again. Or someone else has canceled a piece, and the report says what to do. |
 
-A trip is booked, changed and canceled only with the accounts that it began with. If a supplier's
-token, or the query in its address, has been replaced but is for the same account, give the command
-the option `--same-account`.
+Until a trip has tried a hold or a confirm at a supplier, you can change that supplier's address, query
+or token freely. From that first try, answered or not, they're fixed as they then were. If the token, or
+the query in the address, has since been replaced but is for the same account, give the command the
+option `--same-account`.
 
 Keep record.json for as long as anything is reserved, since it's all that stops a second booking, and
 `change` and `cancel-all` need it. To try again after a trip has fallen through or been canceled, move
@@ -155,6 +156,8 @@ new pieces. So every try at a change has the whole limit again.
 - **A hold or a confirm is for what was chosen.** It goes to that choice's supplier, with its item, the
   piece's dates and travelers, your currency and the terms last offered. No two reservations of a trip
   share a reference, and a retry within a run is the same request.
+- **Calls about reservations go only to the addresses in the record,** and a supplier's address there is
+  never replaced while it has a reservation that is or may be held or confirmed.
 - **Free holds come first, and what costs most to cancel is confirmed last,** among the pieces that are
   left. Before a confirm, every planned choice that offers a free hold has one that isn't known to have
   lapsed, unless it has been tried three times. A retry within a run doesn't look at the holds again.
@@ -198,8 +201,9 @@ again, and puts each of its events through the same rules.
   without; and that such a choice is shown as passed over, and not as sold out.
 - That a call gets the tries under "When a supplier is silent", whatever the mix of bad replies, and that
   no choice is passed over sooner.
-- That a booking goes on only at the suppliers' addresses where it began, and with the same tokens
-  and queries unless you give `--same-account`; and that neither shows in record.json or a message.
+- That a supplier's settings are free until its first hold or confirm; that its address then stays fixed
+  even once its reservations have ended, and so do its token and query unless you give `--same-account`;
+  and that neither of those shows in record.json or a message.
 - That records from earlier versions still open.
 - The order among equal fees and among holds, and reading the clock to see whether a hold has lapsed.
 - The names of files, settings, URLs and JSON fields; the exit codes; and the reports' words and totals.

@@ -1,7 +1,7 @@
 // One piece's reservations, in a form that can outlast the ledger that made them.
 import ./ledger { Reservation, Slot, Stage, cents_staked, in_doubt }
 import ./protocol { Booking, Request }
-import ./trip { Money, Piece }
+import ./trip { Money, Piece, SupplierId }
 
 // `piece` is what was asked for at the time. `offset` is added to each reservation's number, since
 // every ledger counts from 0. `is_kept` marks a booked piece from before the latest change, and
@@ -24,6 +24,12 @@ pub fn Entry.booking(self) -> Booking? {
 // What its supplier charged, if it has been canceled.
 pub fn Entry.charge(self) -> Money? {
   if @slot.current?.stage is some(:canceled(paid) | :revoked(paid)) { paid } else { none }
+}
+
+// A hold or a confirm may have been sent to that supplier, whatever came of it.
+pub fn Entry.has_tried(self, supplier: SupplierId) -> Bool {
+  (@slot.current is some(current) and @piece.choices[current.choice].supplier == supplier)
+    or @slot.closed.any(closed => @piece.choices[closed.reservation.choice].supplier == supplier)
 }
 
 // Nothing is held, confirmed or in doubt.

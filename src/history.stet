@@ -9,7 +9,9 @@ import ./ledger {
   is_whole,
 }
 import ./protocol { Answer, Quote }
-import ./trip { Amount, Draft, Money, Need, Trip, has_one_room_a_night, is_as_drafted, rooms_in }
+import ./trip {
+  Amount, Draft, Money, Need, SupplierId, Trip, has_one_room_a_night, is_as_drafted, rooms_in,
+}
 
 // The edited trip, the quotes for its new pieces, and the fees that were accepted for its old ones.
 pub data Change { draft: Draft, quotes: List<List<Quote>>, accepted: Money }
@@ -112,6 +114,10 @@ pub fn History.entry(self, place: Place) -> Entry? {
     :booked(at) => @booked.get(at)
     :leaving(at) => @leaving.get(at)
   }
+}
+
+pub fn History.has_tried(self, supplier: SupplierId) -> Bool {
+  @entries().any(entry => entry.has_tried(supplier))
 }
 
 // The answer fits what's in doubt at that place, which doesn't depend on when it comes.

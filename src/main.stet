@@ -54,6 +54,11 @@ claim before Suppliers.send(_, request, _) {
     and saved.request(place) == request
 }
 
+// Those calls go to the addresses in the record.
+claim before booking.drive(progress, _, suppliers, _, _) {
+  progress.start.addresses == suppliers.addresses()
+}
+
 // While a trip could still become whole, a run takes no piece as confirmed on an earlier run's
 // word. So the run that makes it whole has heard from the supplier of every piece.
 claim before booking.drive(progress, _, _, _, _) {
@@ -327,7 +332,7 @@ fn book_trip(folder: Path, resuming: Resuming, skips_silent: Bool) -> Exit {
   start = Start {
     id,
     addresses: suppliers.addresses(),
-    fingerprints: suppliers.fingerprints(id),
+    fingerprints: suppliers.fingerprints(id).map(fingerprint => some(fingerprint)),
     draft,
     quotes,
   }
@@ -374,7 +379,7 @@ fn change_trip(folder: Path, paying: Paying, skips_silent: Bool) -> Exit {
   var progress = load_begun(folder)
   (draft, edited) = read_edit(folder, progress.history)
   suppliers = connect(skips_silent)
-  check_suppliers(progress, suppliers, paying.same_account)
+  check_suppliers(edit progress, suppliers, paying.same_account)
   is_unfinished = not progress.history.may_change()
   recheck(edit progress)
   go_on(edit progress, folder, suppliers, skips_silent)
@@ -487,7 +492,7 @@ fn cancel_all(folder: Path, paying: Paying) -> Exit {
 
   suppliers = connect()
   if is_new or not progress.history.is_settled() {
-    check_suppliers(progress, suppliers, paying.same_account)
+    check_suppliers(edit progress, suppliers, paying.same_account)
     if is_new {
       save_decision(progress, folder, "the trip isn't canceled", "cancel-all")
     }
@@ -523,7 +528,7 @@ fn resumed(take earlier: Record, suppliers: Suppliers, resuming: Resuming) -> Re
   var progress = earlier
   if not progress.history.is_booking() and not progress.history.is_changing() { return progress }
 
-  check_suppliers(progress, suppliers, resuming.same_account)
+  check_suppliers(edit progress, suppliers, resuming.same_account)
   recheck(edit progress)
   progress
 }
@@ -543,7 +548,9 @@ fn recheck(edit progress: Record) {
   }
 }
 
-fn check_suppliers(progress: Record, suppliers: Suppliers, is_same_account: Bool) {
+// Any settings will do for a supplier until the trip has tried to reserve something there.
+fn check_suppliers(edit progress: Record, suppliers: Suppliers, is_same_account: Bool) {
+  progress.adopt(suppliers.addresses(), suppliers.fingerprints(progress.start.id))
   check_addresses(progress, suppliers)
   if not is_same_account { check_accounts(progress, suppliers) }
 }
@@ -551,7 +558,8 @@ fn check_suppliers(progress: Record, suppliers: Suppliers, is_same_account: Bool
 // Another server wouldn't know the references, and would book the same pieces again.
 fn check_addresses(progress: Record, suppliers: Suppliers) {
   if suppliers.addresses() != progress.start.addresses {
-    addresses = progress.start.addresses.join(" and ")
+    tried = SupplierId.all.filter(supplier => progress.history.has_tried(supplier))
+    addresses = tried.map(supplier => progress.start.addresses[Int(supplier)]).join(" and ")
     fail BadInput { message: "this booking began with the suppliers at {addresses}" }
   }
 }
@@ -560,7 +568,10 @@ fn check_addresses(progress: Record, suppliers: Suppliers) {
 fn check_accounts(progress: Record, suppliers: Suppliers) {
   began_with = progress.start.fingerprints else return
   now = suppliers.fingerprints(progress.start.id)
-  changed = SupplierId.all.filter(supplier => began_with.get(Int(supplier)) != now[Int(supplier)])
+  changed = SupplierId.all.filter(supplier => {
+    began_with[Int(supplier)] is some(was) and was != now[Int(supplier)]
+  })
+
   if changed.is_empty() { return }
 
   names = changed.map(supplier => "supplier {supplier}").join(" and ")

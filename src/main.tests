@@ -890,14 +890,52 @@ test "no message shows a token or a query, even if a supplier sends them back" {
   })
 }
 
+fn remove_fingerprints() {
+  saved = read_file("denver/record.json") else panic("the booking has begun")
+  (head, some(rest)) = saved.cut_text(`"fingerprints"`) else panic("a new record has them")
+  (_, some(tail)) = rest.cut_text("],") else panic("they're a list")
+  write_file("denver/record.json", head + tail)
+}
+
+test "an older record's token is fixed for a supplier that's first tried now" {
+  with_trip(() => {
+    book_until("held grand")
+    remove_fingerprints()
+    Peers.token_b = "token-new"
+    expect run_command("SUPPLIER_B_TOKEN=token-new book denver").exit_code == 0
+
+    Peers.token_a = "token-new"
+    refused = run_command("SUPPLIER_A_TOKEN=token-new change denver")
+    expect refused.exit_code == 2 and refused.stderr.contains("for supplier b, the token")
+    both = "SUPPLIER_A_TOKEN=token-new SUPPLIER_B_TOKEN=token-new"
+    expect run_command("{both} change denver").exit_code == 0
+  })
+}
+
+test "a supplier stays fixed even if all that it was asked for came to nothing" {
+  with_trip(() => {
+    for item in ["wagon", "loft"] { Peers.market.items[item].refuses_confirm_with = :sold_out }
+    book_denver()
+    moved = run_command("SUPPLIER_B_URL={peer_address("b2")} change denver")
+    expect moved.exit_code == 2 and moved.stderr.contains(peer_address("b"))
+  })
+}
+
+test "cancel takes new settings for a supplier that an unfinished booking hasn't reached" {
+  with_trip(() => {
+    book_until("held grand")
+    moved = run_command("SUPPLIER_A_URL={peer_address("a2")} cancel denver")
+    expect moved.exit_code == 2 and moved.stderr.ends_with("suppliers at {peer_address("a")}/\n")
+
+    settings = "SUPPLIER_B_URL={peer_address("b2")}/?key=1 SUPPLIER_B_TOKEN=token-new"
+    expect run_command("{settings} cancel denver").exit_code == 0 and has_nothing_left()
+  })
+}
+
 test "an older record goes on with any token" {
   with_trip(() => {
     book_until("confirmed wagon")
-    saved = read_file("denver/record.json") else panic("the booking has begun")
-    (head, some(rest)) = saved.cut_text(`"fingerprints"`) else panic("a new record has them")
-    (_, some(tail)) = rest.cut_text("],") else panic("they're a list")
-    write_file("denver/record.json", head + tail)
-
+    remove_fingerprints()
     Peers.token_b = "token-new"
     expect run_command("SUPPLIER_B_TOKEN=token-new {each("book", "cancel")} denver").exit_code == 0
   })

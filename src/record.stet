@@ -5,15 +5,15 @@ import json { Json }
 import ./history { Event, History, Place, has_one_draft, is_up_to_date, only_undoes }
 import ./ledger { in_doubt, is_about, is_allowed }
 import ./protocol { Quote, Request, is_order_for }
-import ./trip { Draft, Trip }
+import ./trip { Draft, SupplierId, Trip }
 
-// What's fixed when a booking begins. `id` keeps its references apart from every other trip's, and
-// `addresses` are those of the suppliers that were asked. `fingerprints` stand for the accounts
-// there, and an older record has none.
+// What a booking begins with. `id` keeps its references apart from every other trip's. `addresses`
+// are the suppliers', and `fingerprints` stand for the accounts there. Those two are fixed for each
+// supplier by its first hold or confirm. If an older version sent that, there's no fingerprint.
 pub data Start {
   id: Text,
   addresses: List<Text>,
-  fingerprints: List<Text>? = none,
+  fingerprints: List<Text?>? = none,
   draft: Draft,
   quotes: List<List<Quote>>,
 }
@@ -81,6 +81,30 @@ pub fn Record.apply(edit self, event: Event) {
   }
 
   @history.apply(event)
+}
+
+// Takes these settings for each supplier that has yet to be asked for a hold or a confirm. They're
+// saved before it is, along with that step.
+pub fn Record.adopt(edit self, addresses: [Text], fingerprints: [Text]) {
+  claim @history == old @history and @start.id == old @start.id
+
+  // A reservation's supplier keeps its address.
+  claim every place: Place {
+    if @history.entry(place) is some(entry) and entry.slot.current is some(current) {
+      if entry.piece.choices.get(current.choice) is some(chosen) {
+        @start.addresses.get(Int(chosen.supplier)) == old @start.addresses.get(Int(chosen.supplier))
+      }
+    }
+  }
+
+  var accounts: List<Text?> = @start.fingerprints else [none, none]
+  for at, supplier in SupplierId.all {
+    if @history.has_tried(supplier) { continue }
+    @start.addresses[at] = addresses[at]
+    accounts[at] = fingerprints[at]
+  }
+
+  @start.fingerprints = accounts
 }
 
 // The call that would settle the doubt about an entry, or none if it isn't in doubt.
@@ -151,6 +175,10 @@ fn decode(source: [u8]) -> Record {
   trip = Trip(start.draft) catch e { fail damaged(e.message) }
   if start.quotes.map(quotes => quotes.size) != trip.pieces.map(piece => piece.choices.size) {
     fail damaged("its quotes don't match its choices")
+  }
+
+  if start.addresses.size != 2 or (start.fingerprints?.size else 2) != 2 {
+    fail damaged("it doesn't have two suppliers")
   }
 
   var history = History(start.draft, trip, start.quotes)

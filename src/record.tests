@@ -13,7 +13,7 @@ fn sample() -> Record {
   history.apply(Place.pending(1).hears(:held(Hold { deal, seconds_left: 9 }), Moment.epoch()))
   history.apply(:ledger(:step(Step { action: :confirm, piece: 2, choice: 1 })))
   history.apply(:ledger(:give_up(:called_off)))
-  Record { start: Start { id: "t", addresses: [], draft: denver_draft(), quotes }, history }
+  Record { start: Start { id: "t", addresses: ["a", "b"], draft: denver_draft(), quotes }, history }
 }
 
 test "a record reads back as it was" {
@@ -60,6 +60,17 @@ test "a record that's cut short, or whose events break a rule, is refused" {
   short.start.quotes[0].truncate(1)
   expect decode(encode(short)) fails Unreadable {
     message: "record.json is damaged: its quotes don't match its choices",
+  }
+
+  var lonely = sample()
+  if each(false, true) {
+    lonely.start.addresses.truncate(1)
+  } else {
+    lonely.start.fingerprints = [none]
+  }
+
+  expect decode(encode(lonely)) fails Unreadable {
+    message: "record.json is damaged: it doesn't have two suppliers",
   }
 }
 

@@ -78,7 +78,7 @@ pub fn Story.new(pieces: Pieces, limit: Limit) -> Story {
   }
 
   quotes = draft.pieces.map(piece => piece.choices.map(choice => items[choice.item].quote()))
-  start = Start { id: "t", addresses: [], draft, quotes }
+  start = Start { id: "t", addresses: ["a", "b"], draft, quotes }
   Story {
     start,
     ledger: Ledger(checked(draft).bundle(), quotes),
