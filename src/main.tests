@@ -11,6 +11,7 @@ import ./fakes { FakeSuppliers }
 import ./market { Item }
 import ./samples {
   booked_record, checked, denver_draft, denver_json, overpriced_record, stalled_record,
+  glitch_record, second_change_record, cheaper_loft_record, left_standing_record,
 }
 
 with scenarios
@@ -2544,5 +2545,83 @@ test "a supplier that keeps failing gets all its tries only with --skip-silent" 
     skips_silent = each(false, true)
     run = run_command("plan denver {if skips_silent { "--skip-silent" } else { "" }}")
     expect run.exit_code == (if skips_silent { 0 } else { 3 }) and not run.stdout.contains("passed")
+  })
+}
+
+// ## Records that earlier faults left behind
+
+test "a record of a choice that was passed over after one try still says what happened" {
+  with_trip(() => {
+    write_file("denver/record.json", glitch_record)
+    expect run_command("status denver") == CommandResult {
+      exit_code: 1,
+      stdout: """
+        The trip fell through: no choice for hotel is available.
+          hotel: grand from supplier a: passed over, no answer
+          hotel: grand from supplier a: released for free
+          hotel: inn from supplier b (alternative 1): sold out
+          car: wagon from supplier b: canceled for 25.00 USD
+          workshop: loft from supplier b: canceled for 100.00 USD
+        Lost in fees: 125.00 USD, of a limit of 200.00 USD
+
+        """,
+    }
+  })
+}
+
+test "a record of old rooms that were canceled after their replacement still says what happened" {
+  with_trip(() => {
+    write_file("denver/record.json", second_change_record)
+    expect run_command("status denver") == CommandResult {
+      exit_code: 3,
+      stdout: """
+        The trip isn't booked, since someone else has canceled part of it.
+        Booked pieces:
+          hotel: grand from supplier a: canceled by someone else, for 380.00 USD
+          car: wagon from supplier b: confirmed as C-wagon, 25.00 USD to cancel (reference 44cdacd7-8aae-49c6-b67e-c04c48a1a1c2-2)
+          workshop: loft from supplier b: confirmed as C-loft, 100.00 USD to cancel (reference 44cdacd7-8aae-49c6-b67e-c04c48a1a1c2-31)
+        Canceled earlier:
+          hotel: grand from supplier a: canceled for 380.00 USD
+          workshop: loft from supplier b: canceled for 100.00 USD
+          workshop: loft from supplier b: canceled by someone else, for 100.00 USD
+        Lost in fees: 960.00 USD
+        This isn't settled. Run `wholetrip change` to replace or drop what was canceled.
+
+        """,
+    }
+  })
+}
+
+test "a record of a first choice that was dropped for getting cheaper still says what happened" {
+  with_trip(() => {
+    write_file("denver/record.json", cheaper_loft_record)
+    expect run_command("status denver") == CommandResult {
+      stdout: """
+        The trip is booked.
+          hotel: plaza from supplier a (alternative 1), confirmation C-plaza
+            2 rooms from 2027-05-10 to 2027-05-13, for Ana, Ben
+            1,000.00 USD, 300.00 USD to cancel
+          car: wagon from supplier b, confirmation C-wagon
+            a car from 2027-05-10 to 2027-05-13, for Ana
+            210.00 USD, 25.00 USD to cancel
+          workshop: boardroom from supplier a (alternative 1), confirmation C-boardroom
+            a meeting space on 2027-05-11, for Ana, Ben
+            520.00 USD, 150.00 USD to cancel
+        Total price: 1,730.00 USD
+        Along the way:
+          hotel: grand from supplier a: sold out
+          hotel: inn from supplier b (alternative 2): released for free
+          workshop: loft from supplier b: changed to 399.00 USD, 250.00 USD to cancel
+
+        """,
+    }
+  })
+}
+
+test "a record with old rooms left standing still counts their fee" {
+  with_trip(() => {
+    write_file("denver/record.json", left_standing_record)
+    expect run_command("cancel-all denver")
+      == CommandResult { exit_code: 1, stdout: "Fees to accept: 505.00 USD\n" }
   })
 }
