@@ -1,11 +1,7 @@
 # Notes
 
 ## Open questions
-- **Should `--skip-silent` pass over a choice whose hold or confirm gets no answer?** The supplier may
-  have carried it out, so going straight on to the alternative would break rule 3, and could book the
-  piece twice. Rule 3 is kept. The choice is released first, which is free, and it's passed over only
-  once its supplier has said that it ended. If that gets no answer either, the run exits with 3. So a
-  supplier that goes down altogether in the middle of a hold or a confirm still has to be waited for.
+None.
 
 ## Rules that must always hold
 1. The cancellation fees that I could lose never exceed my limit, and nor do those that the command
@@ -36,8 +32,8 @@
 ## Other rules
 - Every choice is quoted before anything is reserved, so an alternative that gets no quote stops the
   run too, unless it's passed over. A trip that's refused at that point leaves no record. An item that
-  its supplier doesn't know gets exit code 2, and any other missing quote gets 3, even if the token was
-  refused.
+  its supplier doesn't know, by a 404 or a 410, gets exit code 2, and any other missing quote gets 3,
+  even if the token was refused.
 - A choice that was sold out at the start isn't asked about again. An available first choice is never
   swapped for an alternative, even if that would fit the limit.
 - The longest hold is taken first. Among equal fees, a piece with no hold is confirmed first, and
@@ -121,6 +117,8 @@
 - An unanswered hold or confirm is released only if the trip could be booked without that choice. If
   the supplier then says that it's confirmed, it stays, and if it was sold out or declined, that's what
   is shown.
+- It's passed over only once its supplier has said that it ended, because of rule 3. So a supplier that
+  goes down altogether in the middle of a hold or a confirm has to be waited for.
 - If that release is answered only in a later run, it counts as a try, and the choice is asked for
   again, with or without the option.
 - A check, a release or a cancel that gets no answer is never passed over.
