@@ -31,6 +31,10 @@ pub fn drive(
       and saved.request(place) == request
   }
 
+  // The suppliers and the record's addresses for them stay as they were given.
+  claim before Suppliers.send(asked, _, _) { identical(asked, suppliers) }
+  claim before record.save(saved, _) { saved.start == (old booking).start }
+
   claim before record.save(saved, _) {
     if has_one_draft((old booking).history) { saved.history.draft == (old booking).history.draft }
   }
@@ -60,6 +64,7 @@ pub fn drive(
 
   var silent = Set<Place>(), skipping: Skip? = none
   while moves.next(booking.history, Clock.now(), silent, skipping) is some(move) {
+    invariant booking.start == (old booking).start
     invariant if settle never failed { silent.is_empty() and skipping is none }
     invariant if skipping is some(skip) { skips_silent and went_unanswered(skip) }
     invariant if only_undoes((old booking).history) { only_undoes(booking.history) }

@@ -219,7 +219,7 @@ pub fn History.apply(edit self, event: Event) {
   claim if @leaving.size > old @leaving.size and event is not :cancel_all(_) {
     latest_change(old self, event) is some(change)
       and @draft == change.draft
-      and has_new_pieces(self)
+      and are_secured_from(@booked, latest_offset(old self, event))
   }
 
   // Old pieces don't wait for a kept one. So while any are leaving, a new piece never comes to
@@ -264,8 +264,24 @@ pub fn History.apply(edit self, event: Event) {
     :cancel_all(accepted) => @end_all(accepted)
   }
 
+  prove every at, now in @booked {
+    was = old @booked[at]
+    now.is_kept == was.is_kept and now.piece == was.piece and now.offset == was.offset
+  }
+
+  prove has_no_more_kept(old @booked, @booked)
+  prove if @round is some(round) { round.offset == latest_offset(old self, event) }
+  prove event is :cancel_all(_) or @leaving.size == old @leaving.size
+  prove if @round is some(round) { round.change == latest_change(old self, event) }
   @events.push(event)
   @take_over()
+  prove if @leaving.size > old @leaving.size and event is not :cancel_all(_) {
+    latest_change(old self, event) is some(change)
+      and @draft == change.draft
+      and are_secured_from(@booked, latest_offset(old self, event))
+  }
+
+  prove if old @phase is :finishing { has_no_more_kept(old @booked, @booked) }
   @finish()
 }
 
@@ -326,16 +342,19 @@ fn History.take_over(edit self) {
   claim self == old self
     or (old @round is some(was)
       and is_whole(was.ledger.slots)
+      and are_secured_from(@booked, was.offset)
       and every at, source in was.difference.sources {
         is_kept = source is :kept(from) and (old @phase is :standing or old @booked[from].is_kept)
         @booked.get(at)?.is_kept == is_kept
       })
 
+  claim if old @phase is :finishing { has_no_more_kept(old @booked, @booked) }
   claim every number: Int { is_open(self, number) == is_open(old self, number) }
 
   round = @round else return
   if not round.ledger.is_booked() { return }
 
+  proof offsets_are_before(@booked, round.offset)
   @leaving.append(round.difference.dropped.map(from => @booked[from].dismissed()))
   @accepted += round.change.accepted
   @booked = round.difference.sources.map(source => match source {

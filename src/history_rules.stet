@@ -26,6 +26,11 @@ pub spec fn has_new_pieces(history: History) -> Bool {
   every entry in history.booked { entry.is_kept or is_secured(entry.slot) }
 }
 
+// So is every piece that a round with this offset, or a later one, has added.
+spec fn are_secured_from(booked: [Entry], offset: Int) -> Bool {
+  every entry in booked { entry.offset < offset or is_secured(entry.slot) }
+}
+
 // A piece and the round that booked it say which entry is which.
 spec fn has_no_more_kept(before: [Entry], after: [Entry]) -> Bool {
   every now in after {
@@ -48,6 +53,10 @@ pub spec fn is_up_to_date(history: History) -> Bool {
 
 spec fn latest_change(history: History, event: Event) -> Change? {
   if event is :change(change) { change } else { history.round?.change }
+}
+
+spec fn latest_offset(history: History, event: Event) -> Int {
+  if event is :change(_) { history.events.size } else { first_free(history.round, history.events) }
 }
 
 // The reservation with that number in its reference is or may be held or confirmed.
@@ -117,6 +126,18 @@ pub spec fn has_one_draft(history: History) -> Bool {
 // There's no round, or it has been given up.
 pub spec fn only_undoes(history: History) -> Bool {
   if history.round is some(round) { round.ledger.given_up is not none }
+}
+
+proof fn offsets_are_before(listed: [Entry], bound: Int) {
+  require are_before(listed, bound)
+
+  claim every entry in listed {
+    if entry.slot.current is not none { entry.offset < bound }
+  }
+
+  prove every entry in listed {
+    if entry.slot.current is some(current) { has_used(entry.slot, current.number) }
+  }
 }
 
 proof fn all_entries(history: History, number: Int) {

@@ -536,6 +536,8 @@ fn resumed(take earlier: Record, suppliers: Suppliers, resuming: Resuming) -> Re
 // Confirmed pieces have to be checked, unless they're about to be canceled anyway.
 fn recheck(edit progress: Record) {
   claim has_to_ask_again(progress.history)
+  claim progress.history.given_up() is none
+    or progress.history.given_up() == (old progress).history.given_up()
 
   if progress.history.round is some(round)
       and not round.ledger.may_cancel()
@@ -550,6 +552,9 @@ fn recheck(edit progress: Record) {
 
 // Any settings will do for a supplier until the trip has tried to reserve something there.
 fn check_suppliers(edit progress: Record, suppliers: Suppliers, is_same_account: Bool) {
+  claim progress.history == (old progress).history
+  claim if succeeds { progress.start.addresses == suppliers.addresses() }
+
   progress.adopt(suppliers.addresses(), suppliers.fingerprints(progress.start.id))
   check_addresses(progress, suppliers)
   if not is_same_account { check_accounts(progress, suppliers) }

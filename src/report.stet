@@ -89,6 +89,8 @@ fn describe_reason(bundle: Bundle, reason: Reason) -> Text {
 
 // The itinerary of a whole trip, or else an account of each reservation and what it has cost.
 pub fn outcome(booking: Record) -> List<Text> {
+  claim before round_of_change(shown) { shown == booking }
+
   if booking.history.is_booked() { return itinerary(booking) }
 
   match booking.history.phase {
