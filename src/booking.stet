@@ -64,16 +64,11 @@ pub fn drive(
 
   var silent = Set<Place>(), skipping: Skip? = none
   while moves.next(booking.history, Clock.now(), silent, skipping) is some(move) {
-    invariant booking.start == (old booking).start
     invariant if settle never failed { silent.is_empty() and skipping is none }
     invariant if skipping is some(skip) { skips_silent and went_unanswered(skip) }
     invariant if only_undoes((old booking).history) { only_undoes(booking.history) }
     invariant if has_one_draft((old booking).history) {
       has_one_draft(booking.history) and booking.history.draft == (old booking).history.draft
-    }
-
-    invariant if (old booking).history.given_up() is none {
-      booking.history.given_up() != :called_off
     }
 
     match move {

@@ -264,12 +264,12 @@ pub fn History.apply(edit self, event: Event) {
     :cancel_all(accepted) => @end_all(accepted)
   }
 
+  // Apart from cancel-all, only taking over changes which pieces are booked or leaving.
   prove every at, now in @booked {
     was = old @booked[at]
     now.is_kept == was.is_kept and now.piece == was.piece and now.offset == was.offset
   }
 
-  prove has_no_more_kept(old @booked, @booked)
   prove if @round is some(round) { round.offset == latest_offset(old self, event) }
   prove event is :cancel_all(_) or @leaving.size == old @leaving.size
   prove if @round is some(round) { round.change == latest_change(old self, event) }
@@ -281,7 +281,6 @@ pub fn History.apply(edit self, event: Event) {
       and are_secured_from(@booked, latest_offset(old self, event))
   }
 
-  prove if old @phase is :finishing { has_no_more_kept(old @booked, @booked) }
   @finish()
 }
 

@@ -12,7 +12,7 @@ import system
 import uuid
 import ./booking
 import ./changes
-import ./history { Change, History, Place, is_open, reply_in }
+import ./history { Change, History, Place, is_open, only_undoes, reply_in }
 import ./ledger { Ledger, Reason, cannot_be_whole, is_secured }
 import ./moves
 import ./plans { Plan }
@@ -356,6 +356,8 @@ fn cancel_trip(folder: Path, resuming: Resuming) -> Exit {
     save_decision(progress, folder, what, "cancel")
   }
 
+  // From here on there's nothing left to reserve.
+  prove only_undoes(progress.history)
   if is_change {
     has_round = progress.history.is_booking()
     go_on(edit progress, folder, suppliers)

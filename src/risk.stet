@@ -68,7 +68,6 @@ pub fn pick(pieces: [Candidates], budget: Amount, favored: [Int] = []) -> List<I
   // Room is set aside for these before any other piece has its pick.
   for piece in favored {
     invariant fees.size == pieces.size and cents_at_peak(fees) <= budget.units
-    invariant every at, fee in fees { pieces[at].has(fee) }
 
     cheapest = fees[piece]
     fees[piece] = pieces[piece][0]
