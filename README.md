@@ -61,10 +61,10 @@ booked as `book` would, with the limit to themselves, and only then are the old 
 new ones fall through, they're undone and the booked trip stands. To go on with an unfinished change,
 run `change` again, with no amount.
 
-If someone cancels a new piece before the old ones are canceled, those are left standing, and the run
-exits with 3. The next `change` replaces or drops the lost piece, and then cancels them. Its preview
-lists them last under "It would cancel:", as "accepted before". They aren't added to the "Fees to
-accept", and can't become part of the trip again.
+If someone cancels a new piece after all were confirmed, but before the old ones are canceled, those are
+left standing, and the run exits with 3. The next `change` replaces or drops the lost piece, and then
+cancels them. Its preview lists them last under "It would cancel:", as "accepted before". They aren't
+added to the "Fees to accept", and can't become part of the trip again.
 
 `cancel-all` also shows the fees to accept first. Once it has begun, nothing more is booked, and
 running it again needs no amount. Every itinerary and account lists each cancellation in the trip's
