@@ -1,6 +1,6 @@
-import ./ledger { Step }
+import ./ledger { Reply, Step }
 import ./protocol { Hold, Terms }
-import ./samples { checked, denver_draft }
+import ./samples { booked_record, checked, denver_draft }
 import ./stories { Limit, Pieces, Story, Twist }
 
 // The car is held, the workshop is in doubt, and the user has called the trip off.
@@ -80,4 +80,15 @@ test "a record's trip is checked again when it's loaded" {
   expect decode(encode(roomless)) fails Unreadable {
     message: "record.json is damaged: Ben would have 0 rooms on the night of 2027-05-10",
   }
+}
+
+test "a record with an answer about a piece that isn't there is refused" {
+  reply = Reply { piece: 3, answer: :released, at: Moment.epoch() }
+  expect decode(booked_and_then([each(Event.checked(reply), :dropped(reply))])) fails Unreadable {
+    message: "record.json is damaged: later[0] can't have happened",
+  }
+}
+
+fn booked_and_then(later: List<Event>) -> Text {
+  json.encode(Saved { ..json.decode_saved<Saved>(booked_record), later })
 }
