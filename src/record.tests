@@ -92,3 +92,10 @@ test "a record with an answer about a piece that isn't there is refused" {
 fn booked_and_then(later: List<Event>) -> Text {
   json.encode(Saved { ..json.decode_saved<Saved>(booked_record), later })
 }
+
+test "whatever events a record ends with, it either opens with all of them or is refused" (
+  later: List<Event>,
+) {
+  loaded = decode(booked_and_then(later)) catch Unreadable(_) { return }
+  expect loaded.history.events.last_items(later.size) == later
+}
