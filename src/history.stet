@@ -258,8 +258,14 @@ pub fn History.apply(edit self, event: Event) {
       round.ledger.apply(inner)
     }
     :recheck => @booked = @booked.map(entry => entry.rechecked())
-    :checked(reply) => @booked[reply.piece] = heard(@booked, reply)
-    :dropped(reply) => @leaving[reply.piece] = heard(@leaving, reply).dismissed()
+    :checked(reply) => {
+      entry = heard(@booked, reply)
+      @booked[reply.piece] = entry
+    }
+    :dropped(reply) => {
+      entry = heard(@leaving, reply)
+      @leaving[reply.piece] = entry.dismissed()
+    }
     :change(change) => @begin(change)
     :cancel_all(accepted) => @end_all(accepted)
   }
