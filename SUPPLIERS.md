@@ -17,7 +17,7 @@ confirmed. A `free_hold_seconds` of 0 means that there's no free hold.
 
 ## Quotes
 `POST /quotes` takes an order, and changes nothing. The status is `available`, with the terms' fields
-beside it, or `sold_out`. An unknown item gets a 404.
+beside it, or `sold_out`. An unknown item gets a 404. A 410 to a quote also counts as an unknown item.
 
 ## Reservations
 The caller makes up each reservation's reference, and calls `PUT /reservations/REFERENCE/ACTION`.
