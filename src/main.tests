@@ -12,6 +12,8 @@ import ./market { Item }
 import ./samples {
   booked_record, checked, denver_draft, denver_json, overpriced_record, stalled_record,
   glitch_record, second_change_record, cheaper_loft_record, left_standing_record,
+  change_fell_through_record, unfinished_change_record, lost_kept_piece_record, too_dear_record,
+  unfinished_cancel_all_record, one_address_record,
 }
 
 with scenarios
@@ -2623,5 +2625,125 @@ test "a record with old rooms left standing still counts their fee" {
     write_file("denver/record.json", left_standing_record)
     expect run_command("cancel-all denver")
       == CommandResult { exit_code: 1, stdout: "Fees to accept: 505.00 USD\n" }
+  })
+}
+
+// ## Records of each stage in a trip's life
+
+test "a record of a change that fell through shows the booked trip, and what was lost" {
+  with_trip(() => {
+    write_file("denver/record.json", change_fell_through_record)
+    expect run_command("status denver") == CommandResult {
+      stdout: """
+        The trip is booked.
+          hotel: grand from supplier a, confirmation C-grand
+            2 rooms from 2027-05-10 to 2027-05-13, for Ana, Ben
+            1,140.00 USD, 380.00 USD to cancel
+          car: wagon from supplier b, confirmation C-wagon
+            a car from 2027-05-10 to 2027-05-13, for Ana
+            210.00 USD, 25.00 USD to cancel
+          workshop: loft from supplier b, confirmation C-loft
+            a meeting space on 2027-05-11, for Ana, Ben
+            400.00 USD, 100.00 USD to cancel
+        Total price: 1,750.00 USD
+        Canceled earlier:
+          car: wagon from supplier b: canceled for 25.00 USD
+          workshop: loft from supplier b: canceled for 100.00 USD
+        Lost in fees: 125.00 USD
+
+        """,
+    }
+  })
+}
+
+test "a record of an unfinished change shows both hotels, and counts both their fees" {
+  with_trip(() => {
+    write_file("denver/record.json", unfinished_change_record)
+    expect run_command("status denver") == CommandResult {
+      exit_code: 3,
+      stdout: """
+        The change isn't finished.
+        Booked pieces:
+          hotel: grand from supplier a: confirmed as C-grand, 380.00 USD to cancel (reference e0b293ed-a06d-48d1-b5c5-f6c34301336e-0)
+          car: wagon from supplier b: confirmed as C-wagon, 25.00 USD to cancel (reference e0b293ed-a06d-48d1-b5c5-f6c34301336e-2)
+          workshop: loft from supplier b: confirmed as C-loft, 100.00 USD to cancel (reference e0b293ed-a06d-48d1-b5c5-f6c34301336e-6)
+        New pieces:
+          hotel: grand from supplier a: may be confirmed, 380.00 USD to cancel (reference e0b293ed-a06d-48d1-b5c5-f6c34301336e-14)
+        Lost in fees: 0.00 USD
+        This isn't settled. Run `wholetrip change` again to go on.
+
+        """,
+    }
+
+    expect run_command("cancel-all denver --accept-fees 884.99")
+      == CommandResult { exit_code: 1, stdout: "Fees to accept: 885.00 USD\n" }
+  })
+}
+
+test "a record of a change that has lost a kept piece says to call it off" {
+  with_trip(() => {
+    write_file("denver/record.json", lost_kept_piece_record)
+    expect run_command("status denver") == CommandResult {
+      exit_code: 3,
+      stdout: """
+        The change isn't finished.
+        Booked pieces:
+          hotel: grand from supplier a: confirmed as C-grand, 380.00 USD to cancel (reference c0372b93-d8fc-4adc-9a0b-346ed39cd82c-0)
+          car: wagon from supplier b: canceled by someone else, for 25.00 USD
+          workshop: loft from supplier b: confirmed as C-loft, 100.00 USD to cancel (reference c0372b93-d8fc-4adc-9a0b-346ed39cd82c-6)
+        New pieces:
+          hotel: grand from supplier a: may be confirmed, 380.00 USD to cancel (reference c0372b93-d8fc-4adc-9a0b-346ed39cd82c-14)
+        Lost in fees: 25.00 USD
+        This isn't settled, and the change can't be finished.
+        Run `wholetrip cancel` to call it off, and then `wholetrip change` again.
+
+        """,
+    }
+  })
+}
+
+test "a record of a booking that's too dear to undo says to ask the suppliers" {
+  with_trip(() => {
+    write_file("denver/record.json", too_dear_record)
+    expect run_command("status denver") == CommandResult {
+      exit_code: 3,
+      stdout: """
+        The trip is being undone: you called it off.
+          hotel: grand from supplier a: confirmed as C-grand, 380.00 USD to cancel (reference 71587907-f23b-454a-a1ce-3c964e523be6-0)
+          car: wagon from supplier b: canceled by someone else, for 25.00 USD
+          workshop: loft from supplier b: confirmed as C-loft, 100.00 USD to cancel (reference 71587907-f23b-454a-a1ce-3c964e523be6-6)
+        Lost in fees: 25.00 USD, of a limit of 200.00 USD
+        Canceling the rest would cost 480.00 USD, which is over the limit.
+        This isn't settled. Ask the suppliers about what's still confirmed.
+        Run `wholetrip cancel` again if they cancel any of it.
+
+        """,
+    }
+  })
+}
+
+test "a record of an unfinished cancel-all points out a fee above the agreed one" {
+  with_trip(() => {
+    write_file("denver/record.json", unfinished_cancel_all_record)
+    expect run_command("status denver") == CommandResult {
+      exit_code: 3,
+      stdout: """
+        The trip is being canceled.
+          hotel: grand from supplier a: may not be canceled yet, 380.00 USD to cancel (reference 9aafc035-3cd9-4b5e-a86b-d401a3d0774f-0)
+          car: wagon from supplier b: canceled for 30.00 USD, though the agreed fee was 25.00 USD (reference 9aafc035-3cd9-4b5e-a86b-d401a3d0774f-2)
+          workshop: loft from supplier b: canceled for 100.00 USD
+        Lost in fees: 130.00 USD
+        This isn't settled. Run `wholetrip cancel-all` again to go on.
+
+        """,
+    }
+  })
+}
+
+test "a record that has lost an address is refused as damaged" {
+  with_trip(() => {
+    write_file("denver/record.json", one_address_record)
+    run = run_command("status denver")
+    expect run.exit_code == 2 and run.stdout == "" and run.stderr.contains("damaged")
   })
 }

@@ -17,6 +17,18 @@ pub const second_change_record: [u8] = embed "../test/old_records/second_change.
 pub const cheaper_loft_record: [u8] = embed "../test/old_records/cheaper_loft.json"
 pub const left_standing_record: [u8] = embed "../test/old_records/left_standing.json"
 
+// Stages in a trip's life, each with a report of its own.
+pub const change_fell_through_record: [u8] = embed "../test/old_records/change_fell_through.json"
+pub const unfinished_change_record: [u8] = embed "../test/old_records/unfinished_change.json"
+pub const lost_kept_piece_record: [u8] = embed "../test/old_records/lost_kept_piece.json"
+pub const too_dear_record: [u8] = embed "../test/old_records/too_dear.json"
+
+pub const unfinished_cancel_all_record: [u8] =
+  embed "../test/old_records/unfinished_cancel_all.json"
+
+// One of its two addresses has been removed by hand.
+pub const one_address_record: [u8] = embed "../test/old_records/one_address.json"
+
 pub fn denver_draft() -> Draft {
   json.decode_strict<Draft>(denver_json) catch e { panic("the sample can't be read: {e}") }
 }
