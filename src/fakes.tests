@@ -4,7 +4,6 @@ import json
 import server/scenarios { FakeResponse, PeerRequest, Peers }
 import ./market { Item, Market }
 import ./protocol { Action, Deal, Order }
-import ./trip { Money }
 
 fn denver_items() -> Map<Text, Item> {
   Map.of_pairs([
@@ -17,42 +16,60 @@ fn denver_items() -> Map<Text, Item> {
   ])
 }
 
+const no_reply = FakeResponse { status: 0 }
+
+// What goes wrong with the calls of one kind.
+type Fault =
+  | next_get(List<FakeResponse>)  // The next few get these replies, and aren't carried out.
+  | all_get(FakeResponse)         // They all get this reply, and aren't carried out.
+  | replies_lost                  // They're all carried out, but get no reply.
+
+// `change` is a line of the market's history, and counts only at position `from` or later.
+data Silence { change: Text, from: Int }
+
+// A call is named by its action and its item, as in "quote wagon" or "confirm grand".
 pub shared type FakeSuppliers {
   pub market: Market = Market(denver_items(), 200, 3),
   pub token_a: Text = "token-a",
   pub token_b: Text = "token-b",
-  pub peer_of: Map<Text, Text> = Map(),  // where the first call with each reference went
+  pub calls: List<Text> = [],  // every call that has arrived
 
-  // While this is the latest line of the market's history, calls are carried out but get no reply.
-  pub mute: Text? = none,
+  // Just before each hold of one of these items, it changes to the next in its list.
+  pub at_holds: Map<Text, List<Item>> = Map(),
 
-  // This takes the place of `mute` once it's added to the history, which may already end with it.
-  pub mute_next: Text? = none,
+  peer_of: Map<Text, Text> = Map(),  // where the first call with each reference went
+  faults: Map<Text, Fault> = Map(),
+  silence: Silence? = none,
+}
 
-  // A confirm for this item is lost on its way.
-  pub unreachable: Text? = none,
+pub fn FakeSuppliers.new() -> FakeSuppliers { FakeSuppliers {} }
 
-  // So is a cancel.
-  pub uncancelable: Text? = none,
+// The next such calls get these replies, and aren't carried out.
+pub fn FakeSuppliers.reply_to_next(edit self, call: Text, replies: List<FakeResponse>) {
+  @faults[call] = :next_get(replies)
+}
 
-  // A request for a quote for one of these items gets no reply.
-  pub unquoted: List<Text> = [],
+// Every such call gets this reply, and isn't carried out.
+pub fn FakeSuppliers.reply_to_all(edit self, call: Text, reply: FakeResponse) {
+  @faults[call] = :all_get(reply)
+}
 
-  // A hold or a confirm for this item is carried out, but gets no reply.
-  pub unanswered: Text? = none,
+// Every such call is lost on its way.
+pub fn FakeSuppliers.lose_requests(edit self, call: Text) { @reply_to_all(call, no_reply) }
 
-  // Just before each hold of the grand, its price changes to the next of these.
-  pub grand_prices: List<Money> = [],
+// Every such call is carried out, but its reply is lost.
+pub fn FakeSuppliers.lose_replies(edit self, call: Text) { @faults[call] = :replies_lost }
 
-  // Just before the next hold of one of these items, it changes to this.
-  pub at_hold: Map<Text, Item> = Map(),
+// Once the market next makes this change, such as "confirmed loft", the reply to every call about a
+// reservation is lost, for as long as that's its latest change.
+pub fn FakeSuppliers.lose_all_replies_after(edit self, change: Text) {
+  @silence = Silence { change, from: @market.history.size }
+}
 
-  // The next calls of each kind, such as "quote wagon" or "confirm grand", get these replies, and
-  // aren't carried out.
-  pub glitches: Map<Text, List<FakeResponse>> = Map(),
-
-  // Every call that has arrived, in the same words.
-  pub calls: List<Text> = [],
+// From now on, every call arrives and gets its reply.
+pub fn FakeSuppliers.mend(edit self) {
+  @faults.clear()
+  @silence = none
 }
 
 pub FakeSuppliers is Peers {
@@ -71,30 +88,14 @@ pub FakeSuppliers is Peers {
 
 fn supplier_of(request: PeerRequest) -> Str { request.peer[..1] }
 
-// From now on, every call arrives and gets its reply.
-pub fn FakeSuppliers.mend(edit self) {
-  @mute = none
-  @mute_next = none
-  @unreachable = none
-  @uncancelable = none
-  @unquoted = []
-  @unanswered = none
-}
-
-// Notes the call, and returns the reply that it gets in place of an answer, if there is one.
-fn FakeSuppliers.glitch(edit self, call: Text) -> FakeResponse? {
-  @calls.push(call)
-  edit replies = @glitches.get(call) else return none
-  if replies.is_empty() { none } else { replies.remove(0) }
-}
-
 fn FakeSuppliers.quote(edit self, request: PeerRequest) -> FakeResponse {
   order = json.decode_strict<Order>(request.body) catch e { panic("that's no order: {e}") }
-  if @glitch("quote {order.item}") is some(reply) { return reply }
-  item = @market.items.get(order.item) else return FakeResponse { status: 404 }
+  item = copy @market.items.get(order.item) else return FakeResponse { status: 404 }
   expect item.supplier == supplier_of(request)
-  if @unquoted.has(order.item) { return FakeResponse { status: 0 } }
-  FakeResponse { body: json.encode(item.quote()) }
+
+  call = "quote {order.item}"
+  if @intercept(call) is some(reply) { return reply }
+  @deliver(call, json.encode(item.quote()))
 }
 
 fn FakeSuppliers.act(
@@ -104,32 +105,39 @@ fn FakeSuppliers.act(
   action: Action,
 ) -> FakeResponse {
   expect @peer_of.get_or_insert(reference, request.peer) == request.peer
-
   deal = json.try_decode<Deal>(request.body)
-  key = "{request.peer}/{reference}"
-  call = "{action} {deal?.order.item else @market.item_of(key) else "nothing"}"
-  if @glitch(call) is some(reply) { return reply }
   if deal is some(asked) {
     expect @market.items[asked.order.item].supplier == supplier_of(request)
-    if action is :hold and asked.order.item == "grand" and not @grand_prices.is_empty() {
-      @market.items["grand"].price = @grand_prices.remove(0)
-    }
-
-    if action is :hold and @at_hold.swap_remove(asked.order.item) is some(changed) {
-      @market.items[asked.order.item] = changed
-    }
-
-    if action is :confirm and @unreachable == asked.order.item { return FakeResponse { status: 0 } }
   }
 
-  if action is :cancel and @uncancelable is some(item) and @market.item_of(key) == item {
-    return FakeResponse { status: 0 }
+  key = "{request.peer}/{reference}"
+  item = copy deal?.order.item else @market.item_of(key) else "nothing"
+  call = "{action} {item}"
+  if @intercept(call) is some(reply) { return reply }
+  if action is :hold and edit @at_holds.get(item) is some(changed) and not changed.is_empty() {
+    @market.items[item] = changed.remove(0)
   }
 
-  seen = @market.history.size
   answer = @market.act(key, action, deal, request.at)
-  if @mute_next is some(line) and @market.history[seen..].has(line) { @mute = @mute_next.take() }
-  if @mute is some(line) and @market.history.last() == line { return FakeResponse { status: 0 } }
-  if deal is some(asked) and @unanswered == asked.order.item { return FakeResponse { status: 0 } }
-  FakeResponse { body: json.encode(answer) }
+  if @is_silent() { no_reply } else { @deliver(call, json.encode(answer)) }
+}
+
+// Notes the call. If it isn't to be carried out, this returns the reply that it gets.
+fn FakeSuppliers.intercept(edit self, call: Text) -> FakeResponse? {
+  @calls.push(call)
+  edit fault = @faults.get(call) else return none
+  match edit fault {
+    :next_get(replies) => if replies.is_empty() { none } else { replies.remove(0) }
+    :all_get(reply) => reply
+    :replies_lost => none
+  }
+}
+
+// The reply to a call that has been carried out.
+fn FakeSuppliers.deliver(self, call: Text, body: Text) -> FakeResponse {
+  if @faults.get(call) is some(:replies_lost) { no_reply } else { FakeResponse { body } }
+}
+
+fn FakeSuppliers.is_silent(self) -> Bool {
+  @silence is some(silence) and @market.history[silence.from..].last() == silence.change
 }

@@ -17,7 +17,7 @@ import ./samples {
 }
 
 with scenarios
-with Peers = FakeSuppliers {}
+with Peers = FakeSuppliers()
 
 fn with_trip(story: fn()) {
   variables: [Str] = [
@@ -251,7 +251,7 @@ fn confirmed_items() -> List<Text> {
 
 test "an unknown outcome stops the booking, and the next run finds out what happened" {
   with_trip(() => {
-    Peers.mute = "confirmed loft"
+    Peers.lose_all_replies_after("confirmed loft")
     since = checkpoint()
     run = run_command("book denver")
     expect run.exit_code == 3
@@ -259,7 +259,7 @@ test "an unknown outcome stops the booking, and the next run finds out what happ
     expect run.stderr.contains("supplier b didn't answer the request to confirm loft")
     expect not since.outgoing_calls("PUT").any(call => call.contains("boardroom"))
 
-    Peers.mute = none
+    Peers.mend()
     expect run_command("book denver").exit_code == 0
     expect confirmed_items() == ["grand", "loft", "wagon"]
   })
@@ -268,13 +268,13 @@ test "an unknown outcome stops the booking, and the next run finds out what happ
 test "an alternative waits until the first choice is known to be sold out" {
   with_trip(() => {
     Peers.market.items["loft"].refuses_confirm_with = :sold_out
-    Peers.mute = "refused loft"
+    Peers.lose_all_replies_after("refused loft")
     expect run_command("book denver").exit_code == 3
     expect Peers.market.history.last() == "refused loft"
 
     // By the next day the hotel's hold has lapsed, so it's held again.
     wait(24h)
-    Peers.mute = none
+    Peers.mend()
     expect run_command("book denver").exit_code == 0
     expect Peers.market.history[4..]
       == ["held boardroom", "held grand", "confirmed boardroom", "confirmed grand"]
@@ -283,11 +283,11 @@ test "an alternative waits until the first choice is known to be sold out" {
 
 test "a confirm that never arrived isn't repeated once the hotel's hold has lapsed" {
   with_trip(() => {
-    Peers.unreachable = "loft"
+    Peers.lose_requests("confirm loft")
     expect run_command("book denver").exit_code == 3
 
     wait(24h)
-    Peers.unreachable = none
+    Peers.mend()
     for item in ["grand", "inn"] { Peers.market.items[item].is_sold_out = true }
     run = run_command("book denver")
     expect run.exit_code == 1 and Peers.market.charged == 25
@@ -298,12 +298,16 @@ test "a confirm that never arrived isn't repeated once the hotel's hold has laps
 test "after a long outage the holds are taken again, and the workshop is confirmed just once" {
   with_trip(() => {
     has_arrived = each(false, true)
-    if has_arrived { Peers.mute = "confirmed loft" } else { Peers.unreachable = "loft" }
+    if has_arrived {
+      Peers.lose_all_replies_after("confirmed loft")
+    } else {
+      Peers.lose_requests("confirm loft")
+    }
+
     expect run_command("book denver").exit_code == 3
 
     wait(24h)
-    Peers.mute = none
-    Peers.unreachable = none
+    Peers.mend()
     expect run_command("book denver").exit_code == 0
     expect Peers.market.history[3..]
       == if has_arrived {
@@ -424,9 +428,9 @@ test "two runs at once book one trip" {
 
 // Leaves a booking that has stopped with that change made, but not known of.
 fn book_until(change: Text) {
-  Peers.mute = change
+  Peers.lose_all_replies_after(change)
   expect run_command("book denver").exit_code == 3
-  Peers.mute = none
+  Peers.mend()
 }
 
 test "cancel undoes an unfinished booking, and status shows each stage" {
@@ -560,9 +564,9 @@ fn has_reserved(since: Checkpoint) -> Bool {
 
 test "book goes no further once a confirmed piece has been canceled by phone" {
   with_trip(() => {
-    Peers.unreachable = "loft"
+    Peers.lose_requests("confirm loft")
     expect run_command("book denver").exit_code == 3
-    Peers.unreachable = none
+    Peers.mend()
     Peers.market.cancel_by_phone("wagon")
 
     since = checkpoint()
@@ -604,9 +608,9 @@ test "cancel neither calls a trip booked without its car, nor goes over the limi
 // Leaves a booking that has stopped at the confirm for that item.
 fn book_as_far_as(item: Text, has_arrived: Bool) {
   if has_arrived { return book_until("confirmed {item}") }
-  Peers.unreachable = item
+  Peers.lose_requests("confirm {item}")
   expect run_command("book denver").exit_code == 3
-  Peers.unreachable = none
+  Peers.mend()
 }
 
 fn run_without(supplier: Str, command: Str) -> CommandResult {
@@ -694,15 +698,22 @@ test "whatever fails, a piece that was canceled by phone is put down to someone 
 
 // ## Prices that change
 
+// Just before each hold of the grand, its price changes to the next of these.
+fn set_grand_prices(prices: [Money]) {
+  grand = Peers.market.items["grand"]
+  Peers.at_holds["grand"] = prices.map(price => Item { ..grand, price })
+}
+
 test "a price that rises by more than 10%, in one step or two, makes way for the alternative" {
   with_trip(() => {
-    Peers.grand_prices = match each(0..3) {
+    prices: List<Money> = match each(0..3) {
       0 => [114_000]
       1 => [1254.01]
       else => [1200, 1300]
     }
 
-    changes = Peers.grand_prices.map(price => {
+    set_grand_prices(prices)
+    changes = prices.map(price => {
       "  hotel: grand from supplier a: changed to {price.text().with_commas()} USD, "
         + "380.00 USD to cancel\n"
     })
@@ -717,7 +728,7 @@ test "a price that rises by more than 10%, in one step or two, makes way for the
 test "a rise of exactly 10% is accepted, and so is any fall" {
   with_trip(() => {
     has_risen = each(true, false)
-    Peers.grand_prices = if has_risen { [1254] } else { [0] }
+    set_grand_prices([if has_risen { 1254 } else { 0 }])
     run = run_command("book denver")
     expect run.exit_code == 0 and confirmed_items() == ["grand", "loft", "wagon"]
     expect run.stdout.contains("Total price: {if has_risen { "1,864.00" } else { "610.00" }} USD")
@@ -753,7 +764,7 @@ test "a first choice stays on new terms, though the hotel then can't have its fi
       else => (Item { ..loft, price: 440.01 }, "boardroom plaza wagon", "1,730.00")
     }
 
-    Peers.at_hold["loft"] = changed
+    Peers.at_holds["loft"] = [changed]
     run = if is_change {
       run_accepting("change", 505, new_count: 3)
     } else {
@@ -823,13 +834,13 @@ test "whichever token or query changes, an unsettled booking is left just as it 
       else => ("{address}?key=token-old", address)
     }
 
-    Peers.mute = "confirmed loft"
+    Peers.lose_all_replies_after("confirmed loft")
     expect run_command("{before} book denver").exit_code == 3
     if each(false, true) {
       expect run_without("b", "{before} cancel denver").exit_code == 3
     }
 
-    Peers.mute = none
+    Peers.mend()
 
     saved = read_file("denver/record.json") else panic("the booking has begun")
     since = checkpoint()
@@ -858,9 +869,9 @@ test "--same-account is for one run, and doesn't excuse another address" {
     expect not has_called(since)
 
     Peers.token_b = "token-new"
-    Peers.unreachable = "grand"
+    Peers.lose_requests("confirm grand")
     expect run_command("SUPPLIER_B_TOKEN=token-new book --same-account denver").exit_code == 3
-    Peers.unreachable = none
+    Peers.mend()
     expect run_command("SUPPLIER_B_TOKEN=token-new book denver").exit_code == 2
     expect run_command("SUPPLIER_B_TOKEN=token-new book --same-account denver").exit_code == 0
   })
@@ -871,7 +882,7 @@ test "no message shows a token or a query, even if a supplier sends them back" {
     address = "SUPPLIER_B_URL={peer_address("b")}/?key=token-x"
     has_begun = each(false, true)
     if has_begun {
-      Peers.mute = "confirmed loft"
+      Peers.lose_all_replies_after("confirmed loft")
       expect run_command("{address} book denver").exit_code == 3
     }
 
@@ -1000,8 +1011,7 @@ fn Visit.run(self, command: Str, edit fixed: Map<SupplierId, Setup>) -> Bool {
   })
 
   for item in ["grand", "inn"] {
-    Peers.glitches["hold {item}"] =
-      List.filled(if @is_stuck { 1 } else { 0 }, FakeResponse { status: 400 })
+    Peers.reply_to_next("hold {item}", if @is_stuck { [FakeResponse { status: 400 }] } else { [] })
   }
 
   since = checkpoint()
@@ -1174,12 +1184,12 @@ test "cancel-all ends what's too dear for cancel to undo" {
 test "an unsettled cancel-all goes on without an amount, and only by cancel-all" {
   with_trip(() => {
     if each(false, true) { book_denver() } else { book_until("confirmed grand") }
-    Peers.uncancelable = "grand"
+    Peers.lose_requests("cancel grand")
     run = run_accepting("cancel-all", 505)
     expect run.exit_code == 3 and run.stdout.contains("Run `wholetrip cancel-all` again")
     expect confirmed_items() == ["grand"]
 
-    Peers.uncancelable = none
+    Peers.mend()
     since = checkpoint()
     for verb in ["status", "book", "cancel"] {
       expect run_command("{verb} denver") == CommandResult { exit_code: 3, stdout: run.stdout }
@@ -1504,7 +1514,12 @@ test "a token doesn't follow a redirect to the other supplier" {
 fn change_as_far_as_the_confirm(has_arrived: Bool) {
   book_denver()
   drop_ben()
-  if has_arrived { Peers.mute_next = "confirmed grand" } else { Peers.unreachable = "grand" }
+  if has_arrived {
+    Peers.lose_all_replies_after("confirmed grand")
+  } else {
+    Peers.lose_requests("confirm grand")
+  }
+
   expect run_accepting("change", 380, new_count: 1).exit_code == 3
   Peers.mend()
 }
@@ -1513,9 +1528,9 @@ fn change_as_far_as_the_confirm(has_arrived: Bool) {
 fn change_as_far_as_the_cancel() {
   book_denver()
   drop_ben()
-  Peers.uncancelable = "grand"
+  Peers.lose_requests("cancel grand")
   expect run_accepting("change", 380, new_count: 1).exit_code == 3
-  Peers.uncancelable = none
+  Peers.mend()
 }
 
 fn stop_a_change(stage: Int) {
@@ -1657,10 +1672,10 @@ test "no old piece is canceled while a new one's check is unanswered" {
   with_trip(() => {
     book_denver()
     write_trip((edit draft) => draft.pieces[1].choices = [draft.pieces[1].choices[1]])
-    Peers.uncancelable = "wagon"
+    Peers.lose_requests("cancel wagon")
     expect run_accepting("change", 25, new_count: 1).exit_code == 3
 
-    Peers.uncancelable = none
+    Peers.mend()
     expect run_without("a", "change denver").exit_code == 3 and Peers.market.charged == 0
     expect run_command("change denver").exit_code == 0
     expect confirmed_items() == ["grand", "loft", "van"]
@@ -1686,7 +1701,7 @@ test "whatever fails, cancel leaves the booked trip and nothing of the change" {
   with_trip(() => {
     book_denver()
     move_a_week()
-    Peers.unreachable = "loft"
+    Peers.lose_requests("confirm loft")
     expect run_accepting("change", 505, new_count: 3).exit_code == 3
     _ = simulate(() => run_command("cancel denver"))
 
@@ -1782,9 +1797,9 @@ fn play(turn: Turn, is_spoiled: Bool) -> Bool {
   item = turn.item.name
   match turn.mishap {
     :sold_out => Peers.market.items[item].refuses_confirm_with = :sold_out
-    :lost_confirm => Peers.unreachable = item
-    :lost_reply => Peers.mute_next = "confirmed {item}"
-    :lost_cancel => Peers.uncancelable = item
+    :lost_confirm => Peers.lose_requests("confirm {item}")
+    :lost_reply => Peers.lose_all_replies_after("confirmed {item}")
+    :lost_cancel => Peers.lose_requests("cancel {item}")
     :smooth | :phone_call => {}
   }
 
@@ -1843,9 +1858,9 @@ test "after any changes the suppliers have just the trip that's shown, and all f
 
 // From now on every cancel gets a 503, and isn't carried out, or else they work again.
 fn set_cancels(work: Bool) {
+  if work { return Peers.mend() }
   for item in Peers.market.items.keys() {
-    Peers.glitches["cancel {item}"] =
-      List.filled(if work { 0 } else { 99 }, FakeResponse { status: 503 })
+    Peers.reply_to_all("cancel {item}", FakeResponse { status: 503 })
   }
 }
 
@@ -2090,7 +2105,7 @@ test "a trip that can't be booked without the silent choices is left unsettled" 
 
 test "an unknown item is never passed over, and the calls that it cuts short aren't silences" {
   with_trip(() => {
-    Peers.unquoted = ["wagon"]
+    Peers.lose_requests("quote wagon")
     set_peer("a", :slow(3s))
     edit_trip(`"van"`, `"vanx"`)
     late = run_command("plan denver --skip-silent")
@@ -2147,11 +2162,12 @@ test "book --skip-silent does without a supplier that's down, and change keeps w
 
 test "a choice stays passed over when the others sell out, even in a later run" {
   with_trip(() => {
-    Peers.unquoted = ["inn"]
+    Peers.lose_requests("quote inn")
     Peers.market.items["grand"].refuses_confirm_with = :sold_out
     var command: Text = "book denver --skip-silent"
-    if each(false, true) {
-      Peers.mute = "confirmed loft"
+    is_later_run = each(false, true)
+    if is_later_run {
+      Peers.lose_all_replies_after("confirmed loft")
       expect run_command(command).exit_code == 3
       Peers.mend()
       command = "book denver {each("", "--skip-silent")}"
@@ -2168,7 +2184,7 @@ test "a choice stays passed over when the others sell out, even in a later run" 
 
       """
     expect run.exit_code == 1 and run.stdout == account and has_nothing_left()
-    expect run.stderr.contains("gave no quote for inn") == not Peers.unquoted.is_empty()
+    expect run.stderr.contains("gave no quote for inn") == not is_later_run
   })
 }
 
@@ -2176,7 +2192,7 @@ test "change --skip-silent passes over a new piece's choice, and isn't remembere
   with_trip(() => {
     book_denver()
     drop_ben()
-    Peers.unquoted = ["grand", "van", "boardroom"]
+    for item in ["grand", "van", "boardroom"] { Peers.lose_requests("quote {item}") }
     since = checkpoint()
     line = "Along the way:\n  hotel: grand from supplier a: passed over, no answer\n"
     preview = run_command("change denver --skip-silent")
@@ -2197,8 +2213,13 @@ test "change --skip-silent still stops if a check gets no answer, or no choice i
   with_trip(() => {
     booked = run_command("book denver")
     drop_ben()
-    if each(false, true) { set_peer("a", :down) } else { Peers.unquoted = ["grand"] }
-    Peers.market.items["inn"].is_sold_out = not Peers.unquoted.is_empty()
+    if each(false, true) {
+      set_peer("a", :down)
+    } else {
+      Peers.lose_requests("quote grand")
+      Peers.market.items["inn"].is_sold_out = true
+    }
+
     since = checkpoint()
     run = run_command("change denver --skip-silent --accept-fees 380")
     expect run.exit_code == 3
@@ -2231,7 +2252,11 @@ test "each choice gets its five tries, however long its supplier has been failin
 test "a silent hold or confirm is released, and only then does the piece go on" {
   with_trip(() => {
     (piece, item, next) = each(("car", "wagon", "van"), ("workshop", "loft", "boardroom"))
-    if item == "wagon" { Peers.unanswered = item } else { Peers.unreachable = item }
+    if item == "wagon" {
+      Peers.lose_replies("hold wagon")
+    } else {
+      Peers.lose_requests("confirm loft")
+    }
 
     // The option may also be given to a later run.
     if each(false, true) {
@@ -2253,7 +2278,7 @@ test "a silent hold or confirm is released, and only then does the piece go on" 
 
 test "a silent confirm that went through stays, and one that sold out is shown so" {
   with_trip(() => {
-    Peers.unanswered = "loft"
+    Peers.lose_replies("confirm loft")
     is_sold_out = each(false, true)
     if is_sold_out { Peers.market.items["loft"].refuses_confirm_with = :sold_out }
     run = run_command("book denver --skip-silent")
@@ -2268,7 +2293,7 @@ test "no alternative is tried while a silent choice's outcome is unknown" {
     if each(false, true) {
       set_peer_behavior("b", Behavior { path: "/reservations", response: :late(1s) })
     } else {
-      Peers.mute = "confirmed {each("wagon", "loft", "grand")}"
+      Peers.lose_all_replies_after("confirmed {each("wagon", "loft", "grand")}")
     }
 
     since = checkpoint()
@@ -2292,7 +2317,7 @@ test "no alternative is tried while a silent choice's outcome is unknown" {
 
 test "a silent choice that the trip can't do without is left as it is" {
   with_trip(() => {
-    Peers.unreachable = "loft"
+    Peers.lose_requests("confirm loft")
     if each(false, true) {
       Peers.market.items["boardroom"].is_sold_out = true
     } else {
@@ -2313,12 +2338,12 @@ test "a silent choice that the trip can't do without is left as it is" {
 
 test "a choice that was passed over midway stays so, and a run without the option adds none" {
   with_trip(() => {
-    Peers.unanswered = "wagon"
-    Peers.mute = "held van"
+    Peers.lose_replies("hold wagon")
+    Peers.lose_all_replies_after("held van")
     expect run_command("book denver --skip-silent").exit_code == 3
 
     Peers.mend()
-    Peers.unreachable = "loft"
+    Peers.lose_requests("confirm loft")
     stopped = run_command("book denver")
     expect stopped.exit_code == 3 and stopped.stdout.count("passed over") == 1
     expect not stopped.stderr.contains("wagon")
@@ -2333,8 +2358,8 @@ test "change passes over a new piece's silent confirm, but not an old piece's si
   with_trip(() => {
     book_denver()
     drop_ben()
-    Peers.unreachable = "grand"
-    Peers.uncancelable = "grand"
+    Peers.lose_requests("confirm grand")
+    Peers.lose_requests("cancel grand")
     Peers.market.accept(380, new_count: 1)
     if each(false, true) {
       expect run_command("change denver --accept-fees 380").exit_code == 3
@@ -2356,8 +2381,8 @@ test "change passes over a new piece's silent confirm, but not an old piece's si
 test "whatever fails, skipping silent choices ends with one whole trip" {
   set_time_limit(120s)
   with_trip(() => {
-    Peers.unquoted = ["inn"]
-    Peers.unreachable = "loft"
+    Peers.lose_requests("quote inn")
+    Peers.lose_requests("confirm loft")
     _ = simulate(() => run_command("book denver --skip-silent"))
     run = run_command("book denver --skip-silent")
 
@@ -2383,14 +2408,14 @@ const html_page = "<html><body>Please wait</body></html>"
 test "one glitch doesn't lose the grand" {
   with_trip(() => {
     Peers.market.items["inn"].refuses_confirm_with = :sold_out
-    Peers.glitches["confirm grand"] = [
+    Peers.reply_to_next("confirm grand", [
       each(
         FakeResponse { status: 408 },
         FakeResponse { status: 520 },
         FakeResponse { body: html_page },
         FakeResponse { body: `{"status":"confirmed","de` },
       ),
-    ]
+    ])
 
     run = run_command("book denver {each("--skip-silent", "")}")
     expect run.exit_code == 0 and run.stdout.ends_with("Total price: 1,750.00 USD\n")
@@ -2400,7 +2425,7 @@ test "one glitch doesn't lose the grand" {
 
 test "a choice whose quotes are all garbled is asked for five times, and then passed over" {
   with_trip(() => {
-    Peers.glitches["quote wagon"] = List.filled(9, FakeResponse { body: html_page })
+    Peers.reply_to_next("quote wagon", List.filled(9, FakeResponse { body: html_page }))
     run = run_command("book denver --skip-silent")
     expect run.exit_code == 0 and run.stdout.contains("Total price: 1,825.00 USD\n")
     expect run.stdout.contains("car: wagon from supplier b: passed over, no answer")
@@ -2515,7 +2540,7 @@ test "whatever the bad replies to a call, it's given up only after the tries tha
 
     // No hold lapses during the waits.
     Peers.market.items["wagon"].free_hold_seconds = 900
-    Peers.glitches[name] = glitches.map(glitch => glitch.reply(call))
+    Peers.reply_to_next(name, glitches.map(glitch => glitch.reply(call)))
     run = run_command(if skips_silent { "{command} --skip-silent" } else { command })
 
     tries = tries_for(glitches, skips_silent)
@@ -2535,7 +2560,7 @@ test "a supplier that keeps failing gets all its tries only with --skip-silent" 
       for number in 0..60 {
         item = "car{number}"
         Peers.market.items[item] = copy Peers.market.items["wagon"]
-        Peers.glitches["quote {item}"] = List.filled(3, glitch)
+        Peers.reply_to_next("quote {item}", List.filled(3, glitch))
         draft.pieces.push(DraftPiece {
           ..car,
           name: item,
