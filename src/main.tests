@@ -30,6 +30,7 @@ fn with_trip(story: fn()) {
   scenarios.run(main, autostart: false, settings: variables, files: files, story)
 }
 
+// Writes the demo's trip.json, with one text in it replaced by another.
 fn edit_trip(from: Str, to: Str) {
   write_file("denver/trip.json", denver_json.replace(from, to))
 }
@@ -229,7 +230,7 @@ test "when a piece falls through, the rest is canceled and accounted for" {
         """,
     }
 
-    expect Peers.market.confirmed().is_empty() and Peers.market.held().is_empty()
+    expect has_nothing_left()
   })
 }
 
@@ -257,7 +258,7 @@ test "an unknown outcome stops the booking, and the next run finds out what happ
     expect run.exit_code == 3
     expect run.stdout.contains("loft from supplier b: may be confirmed, 100.00 USD to cancel")
     expect run.stderr.contains("supplier b didn't answer the request to confirm loft")
-    expect not since.outgoing_calls("PUT").any(call => call.contains("boardroom"))
+    expect not has_sent(since, "boardroom")
 
     Peers.mend()
     expect run_command("book denver").exit_code == 0
@@ -283,11 +284,8 @@ test "an alternative waits until the first choice is known to be sold out" {
 
 test "a confirm that never arrived isn't repeated once the hotel's hold has lapsed" {
   with_trip(() => {
-    Peers.lose_requests("confirm loft")
-    expect run_command("book denver").exit_code == 3
-
+    book_as_far_as("loft", has_arrived: false)
     wait(24h)
-    Peers.mend()
     for item in ["grand", "inn"] { Peers.market.items[item].is_sold_out = true }
     run = run_command("book denver")
     expect run.exit_code == 1 and Peers.market.charged == 25
@@ -298,16 +296,8 @@ test "a confirm that never arrived isn't repeated once the hotel's hold has laps
 test "after a long outage the holds are taken again, and the workshop is confirmed just once" {
   with_trip(() => {
     has_arrived = each(false, true)
-    if has_arrived {
-      Peers.lose_all_replies_after("confirmed loft")
-    } else {
-      Peers.lose_requests("confirm loft")
-    }
-
-    expect run_command("book denver").exit_code == 3
-
+    book_as_far_as("loft", has_arrived)
     wait(24h)
-    Peers.mend()
     expect run_command("book denver").exit_code == 0
     expect Peers.market.history[3..]
       == if has_arrived {
@@ -334,7 +324,7 @@ test "a reply that isn't an answer of the API is never taken for a refusal" {
     )
     since = checkpoint()
     expect run_command("book denver").exit_code == 3
-    expect not since.outgoing_calls("PUT").any(call => call.contains(`"van"`))
+    expect not has_sent(since, `"van"`)
     expect confirmed_items().is_empty()
   })
 }
@@ -363,7 +353,7 @@ test "a booking goes on only with the same trip, the same suppliers and a sound 
     write_file("denver/record.json", "")
     damaged = run_command("book denver")
     expect damaged.exit_code == 2 and damaged.stderr.contains("record.json is damaged")
-    expect since.outgoing_calls("PUT").is_empty() and since.outgoing_calls("POST").is_empty()
+    expect not has_called(since)
   })
 }
 
@@ -373,7 +363,7 @@ test "a booked trip is shown again without saving anything or calling a supplier
     since = checkpoint()
     set_disk_fault(:full, optional: true)  // Only a save would run into it.
     expect booked.exit_code == 0 and run_command("book denver") == booked
-    expect since.outgoing_calls("PUT").is_empty() and since.outgoing_calls("POST").is_empty()
+    expect not has_called(since)
   })
 }
 
@@ -536,7 +526,7 @@ test "whatever fails, cancel leaves nothing behind" {
     book_until("confirmed loft")
     _ = simulate(() => run_command("cancel denver"))
     expect run_command("cancel denver").exit_code == 0
-    expect confirmed_items().is_empty() and Peers.market.held().is_empty()
+    expect has_nothing_left()
     expect Peers.market.charged == 125
   })
 }
@@ -559,14 +549,17 @@ test "book and cancel at once end with the whole trip or none of it" {
 
 // Whether anything that could reserve an item has been sent.
 fn has_reserved(since: Checkpoint) -> Bool {
-  since.outgoing_calls("PUT").any(call => call.contains("/hold") or call.contains("/confirm"))
+  has_sent(since, "/hold") or has_sent(since, "/confirm")
+}
+
+// Whether a call about a reservation has had that text in it.
+fn has_sent(since: Checkpoint, text: Str) -> Bool {
+  since.outgoing_calls("PUT").any(call => call.contains(text))
 }
 
 test "book goes no further once a confirmed piece has been canceled by phone" {
   with_trip(() => {
-    Peers.lose_requests("confirm loft")
-    expect run_command("book denver").exit_code == 3
-    Peers.mend()
+    book_as_far_as("loft", has_arrived: false)
     Peers.market.cancel_by_phone("wagon")
 
     since = checkpoint()
@@ -581,7 +574,7 @@ test "book goes no further once a confirmed piece has been canceled by phone" {
     expect not has_reserved(since)
     run = run_command("cancel denver")
     expect run.exit_code == 0 and run.stdout.contains("Lost in fees: 25.00 USD")
-    expect confirmed_items().is_empty() and Peers.market.held().is_empty()
+    expect has_nothing_left()
     expect Peers.market.charged == 25
   })
 }
@@ -607,10 +600,18 @@ test "cancel neither calls a trip booked without its car, nor goes over the limi
 
 // Leaves a booking that has stopped at the confirm for that item.
 fn book_as_far_as(item: Text, has_arrived: Bool) {
-  if has_arrived { return book_until("confirmed {item}") }
-  Peers.lose_requests("confirm {item}")
+  lose_confirm(item, has_arrived)
   expect run_command("book denver").exit_code == 3
   Peers.mend()
+}
+
+// The next confirm for that item will get no answer, whether or not it's carried out.
+fn lose_confirm(item: Str, has_arrived: Bool) {
+  if has_arrived {
+    Peers.lose_all_replies_after("confirmed {item}")
+  } else {
+    Peers.lose_requests("confirm {item}")
+  }
 }
 
 fn run_without(supplier: Str, command: Str) -> CommandResult {
@@ -629,7 +630,7 @@ test "whatever is canceled by phone, and whenever, the trip is never booked or a
     if confirmed.is_empty() { return }
 
     Peers.market.cancel_by_phone(confirmed[each(0..confirmed.size)])
-    left = Peers.market.confirmed().sum(deal => deal.terms.cancel_fee)
+    left = confirmed_fees()
     charged = Peers.market.charged
     history = copy Peers.market.history
 
@@ -642,7 +643,7 @@ test "whatever is canceled by phone, and whenever, the trip is never booked or a
     )
 
     if left <= 200 {
-      expect last.exit_code == 0 and confirmed_items().is_empty() and Peers.market.held().is_empty()
+      expect last.exit_code == 0 and has_nothing_left()
     } else {
       expect last.exit_code == 3 and Peers.market.charged == charged
     }
@@ -740,10 +741,7 @@ test "a first choice stays on new terms, though the hotel then can't have its fi
     is_change = each(false, true)
     if is_change { book_denver() }
     write_trip((edit draft) => {
-      if is_change {
-        draft = json.decode<Draft>(a_week_later()) catch e { panic("{e}") }
-      }
-
+      if is_change { draft = a_week_later() }
       [grand, inn] = copy draft.pieces[0].choices else panic("it has two")
       draft.pieces[0].choices = [grand, Choice { supplier: :a, item: "plaza" }, inn]
     })
@@ -1101,10 +1099,6 @@ fn run_accepting(verb: Str, amount: Money, new_count: Int = 0) -> CommandResult 
   run_command("{verb} denver --accept-fees {amount}")
 }
 
-fn has_nothing_left() -> Bool {
-  confirmed_items().is_empty() and Peers.market.held().is_empty()
-}
-
 test "cancel-all only names the fees until they're accepted, before it reads the settings" {
   with_trip(() => {
     book_denver()
@@ -1159,7 +1153,7 @@ test "cancel-all ends a booking wherever it stopped, and pays only for what was 
   with_trip(() => {
     (item, fees) = each(("wagon", Money(25)), ("loft", Money(125)), ("grand", Money(505)))
     book_as_far_as(item, has_arrived: each(false, true))
-    owed = Peers.market.confirmed().sum(deal => deal.terms.cancel_fee)
+    owed = confirmed_fees()
     expect run_command("cancel-all denver").stdout == "Fees to accept: {fees} USD\n"
 
     run = run_accepting("cancel-all", fees)
@@ -1235,10 +1229,13 @@ test "whatever fails, cancel-all leaves nothing behind" {
 
 // ## Changing a booked trip
 
+fn save_trip(draft: Draft) { write_file("denver/trip.json", json.encode(draft)) }
+
+// Writes the demo's trip, with that change to it.
 fn write_trip(change: fn(edit Draft)) {
   var draft = denver_draft()
   change(edit draft)
-  write_file("denver/trip.json", json.encode(draft))
+  save_trip(draft)
 }
 
 fn drop_ben() { write_trip((edit draft) => draft.travelers.truncate(1)) }
@@ -1259,8 +1256,7 @@ test "change refuses what can't be changed, before it reads the suppliers' setti
       else => {}
     }
 
-    run = run_command("SUPPLIER_A_URL= change denver --accept-fees 505")
-    expect run.exit_code == 2 and run.stdout == "" and run.stderr.contains(mistake)
+    expect_refusal("change denver --accept-fees 505", mistake)
   })
 }
 
@@ -1395,15 +1391,31 @@ test "the new rooms are confirmed before the old ones are canceled, and the rest
   })
 }
 
-fn move_a_week() { write_file("denver/trip.json", a_week_later()) }
+// He stays a night longer than the rooms are for.
+fn leave_ben_without_a_room() {
+  write_trip((edit draft) => {
+    draft.travelers[1].leave = draft.travelers[1].leave.plus_days(1) else panic("that's a date")
+  })
+}
 
-fn a_week_later() -> List<u8> {
+fn move_a_week() { save_trip(a_week_later()) }
+
+fn a_week_later() -> Draft {
   var source = copy denver_json
   for (from, to) in [("10", "17"), ("11", "18"), ("13", "20")] {
     source = source.replace("05-{from}", "05-{to}")
   }
 
-  source
+  json.decode<Draft>(source) catch e { panic("it can't be read: {e}") }
+}
+
+fn has_nothing_left() -> Bool {
+  confirmed_items().is_empty() and Peers.market.held().is_empty()
+}
+
+// What it would cost to cancel all that's confirmed.
+fn confirmed_fees() -> Money {
+  Money(Peers.market.confirmed().sum(deal => deal.terms.cancel_fee))
 }
 
 fn confirmed_dates() -> List<Text> {
@@ -1482,16 +1494,8 @@ test "an older record's fees and edits are judged without the suppliers' setting
       == CommandResult { exit_code: 1, stdout: "Fees to accept: 505.00 USD\n" }
 
     mistake = each("currency", "Ben")
-    write_trip((edit draft) => {
-      if mistake == "currency" {
-        draft.currency = "EUR"
-      } else {
-        draft.travelers[1].leave = draft.travelers[1].leave.plus_days(1) else panic("that's a date")
-      }
-    })
-
-    run = run_command("SUPPLIER_A_URL= change denver --accept-fees 505")
-    expect run.exit_code == 2 and run.stdout == "" and run.stderr.contains(mistake)
+    if mistake == "currency" { edit_trip("USD", "EUR") } else { leave_ben_without_a_room() }
+    expect_refusal("change denver --accept-fees 505", mistake)
   })
 }
 
@@ -1504,7 +1508,7 @@ test "a token doesn't follow a redirect to the other supplier" {
     set_peer_behavior("a", Behavior { response: :status(307), headers: [("location", target)] })
     since = checkpoint()
     expect run_command("{each("change", "cancel-all")} denver --accept-fees 505").exit_code == 3
-    expect not since.outgoing_calls("PUT").any(call => call.contains("redirected"))
+    expect not has_sent(since, "redirected")
   })
 }
 
@@ -1514,12 +1518,7 @@ test "a token doesn't follow a redirect to the other supplier" {
 fn change_as_far_as_the_confirm(has_arrived: Bool) {
   book_denver()
   drop_ben()
-  if has_arrived {
-    Peers.lose_all_replies_after("confirmed grand")
-  } else {
-    Peers.lose_requests("confirm grand")
-  }
-
+  lose_confirm("grand", has_arrived)
   expect run_accepting("change", 380, new_count: 1).exit_code == 3
   Peers.mend()
 }
@@ -1744,11 +1743,7 @@ data Turn { edited: Edit, mishap: Mishap, item: ItemName, then_cancels: Bool }
 type Turns = List<Turn> where it.size <= 4
 
 fn Edit.draft(self) -> Draft {
-  var draft = denver_draft()
-  if @is_later {
-    draft = json.decode<Draft>(a_week_later()) catch e { panic("it can't be read: {e}") }
-  }
-
+  var draft = if @is_later { a_week_later() } else { denver_draft() }
   if not @has_ben { draft.travelers.truncate(1) }
   if @is_inn_only { draft.pieces[0].choices = [draft.pieces[0].choices[1]] }
   match @car {
@@ -1765,7 +1760,8 @@ fn Edit.draft(self) -> Draft {
   draft
 }
 
-// The ticket's rule, going by what the suppliers have. Each piece here has a kind of its own.
+// README.md's rule for the pieces that a change keeps, going by what the suppliers have. They don't
+// know the pieces' names, but each piece here has a kind of its own.
 fn would_keep(deal: Deal, piece: Piece) -> Bool {
   (had, wanted) = (deal.order.need, piece.need)
   had.kind == wanted.kind
@@ -1776,19 +1772,31 @@ fn would_keep(deal: Deal, piece: Piece) -> Bool {
     and (had.kind is not :rooms or had.travelers.size == wanted.travelers.size)
 }
 
+// What a change should do. `kept` and `dropped` are references at the suppliers.
+data Expected { kept: List<Text>, dropped: List<Text>, fees: Money, new_count: Int }
+
+// `booked` has the references of the trip's pieces that are still confirmed.
+fn expected_change(booked: [Text], wanted: [Piece]) -> Expected {
+  kept = booked.filter(reference => {
+    wanted.any(piece => would_keep(Peers.market.deal_of(reference), piece))
+  })
+
+  dropped = booked.filter(reference => not kept.has(reference))
+  fees = Money(dropped.sum(reference => Peers.market.deal_of(reference).terms.cancel_fee))
+  Expected { kept, dropped, fees, new_count: wanted.size - kept.size }
+}
+
 // Runs one change to its end, and returns whether the edit was taken.
 fn play(turn: Turn, is_spoiled: Bool) -> Bool {
   draft = turn.edited.draft()
-  write_file("denver/trip.json", json.encode(draft))
+  save_trip(draft)
   pieces = checked(draft).pieces
-  before = Peers.market.confirmed()
-  kept = before.filter(deal => pieces.any(piece => would_keep(deal, piece)))
-  fees = Money(before.filter(deal => not kept.has(deal)).sum(deal => deal.terms.cancel_fee))
-  new_count = pieces.size - kept.size
+  before = Peers.market.confirmed_references()
+  Expected { kept, dropped, fees, new_count } = expected_change(before, pieces)
 
   shown = run_command("change denver")
-  expect Peers.market.confirmed() == before
-  if new_count == 0 and kept == before and not is_spoiled {
+  expect Peers.market.confirmed_references() == before
+  if new_count == 0 and dropped.is_empty() and not is_spoiled {
     expect shown.exit_code == 0
     return true
   }
@@ -1797,8 +1805,8 @@ fn play(turn: Turn, is_spoiled: Bool) -> Bool {
   item = turn.item.name
   match turn.mishap {
     :sold_out => Peers.market.items[item].refuses_confirm_with = :sold_out
-    :lost_confirm => Peers.lose_requests("confirm {item}")
-    :lost_reply => Peers.lose_all_replies_after("confirmed {item}")
+    :lost_confirm => lose_confirm(item, has_arrived: false)
+    :lost_reply => lose_confirm(item, has_arrived: true)
     :lost_cancel => Peers.lose_requests("cancel {item}")
     :smooth | :phone_call => {}
   }
@@ -1813,10 +1821,10 @@ fn play(turn: Turn, is_spoiled: Bool) -> Bool {
     exit_code = if turn.then_cancels { 1 - ended } else { 0 }
   }
 
-  after = Peers.market.confirmed()
+  after = Peers.market.confirmed_references()
   if exit_code == 0 {
-    expect after.size == pieces.size and kept.all(deal => after.has(deal))
-    expect pieces.all(piece => after.any(deal => would_keep(deal, piece)))
+    expect after.size == pieces.size and kept.all(reference => after.has(reference))
+    expect pieces.all(piece => Peers.market.confirmed().any(deal => would_keep(deal, piece)))
   } else {
     expect exit_code == 1 and after == before
   }
@@ -1846,7 +1854,7 @@ test "after any changes the suppliers have just the trip that's shown, and all f
       expect status.stdout.contains(lost) == (cancellations > 0)
     }
 
-    fees = Money(Peers.market.confirmed().sum(deal => deal.terms.cancel_fee))
+    fees = confirmed_fees()
     expect run_command("cancel-all denver").stdout == "Fees to accept: {fees} USD\n"
     ended = run_accepting("cancel-all", fees)
     expect ended.exit_code == 0 and has_nothing_left()
@@ -1963,18 +1971,14 @@ fn preview_lines(references: [Text], note: Str) -> List<Text> {
 
 fn Life.change(edit self, draft: Draft, cancels: Cancels) {
   if @old_pieces().is_empty() { @unchanged = @pieces }
-  write_file("denver/trip.json", json.encode(draft))
+  save_trip(draft)
   wanted = checked(draft).pieces
   before = Peers.market.confirmed_references()
-  kept = before.filter(reference => {
-    @pieces.has(reference)
-      and wanted.any(piece => would_keep(Peers.market.deal_of(reference), piece))
-  })
+  booked = before.filter(reference => @pieces.has(reference))
+  Expected { kept, dropped, fees, new_count } = expected_change(booked, wanted)
 
   // The preview lists all that's confirmed and isn't kept, and itself cancels nothing.
   set_cancels(work: cancels is :working)
-  dropped = before.filter(reference => @pieces.has(reference) and not kept.has(reference))
-  fees = Money(dropped.sum(reference => Peers.market.deal_of(reference).terms.cancel_fee))
   preview = run_command("change denver")
   listed = would_cancel(preview).filter(line => not line.ends_with("by someone else"))
   expect listed.first_items(dropped.size).sorted() == preview_lines(dropped, "")
@@ -1982,7 +1986,7 @@ fn Life.change(edit self, draft: Draft, cancels: Cancels) {
   expect preview.exit_code == 0 or preview.stdout.contains("Fees to accept: {fees} USD\n")
   expect Peers.market.confirmed_references() == before
 
-  Peers.market.accept(fees, wanted.size - kept.size)
+  Peers.market.accept(fees, new_count)
   run = run_command("change denver --accept-fees {fees}")
   after = Peers.market.confirmed_references()
   @pieces = kept + after.filter(reference => not before.has(reference))
@@ -2121,23 +2125,21 @@ test "an unknown item is never passed over, and the calls that it cuts short are
 
 test "--skip-silent excuses no mistake in the folder, and only some commands take it" {
   with_trip(() => {
-    write_trip((edit draft) => {
-      draft.travelers[1].leave = draft.travelers[1].leave.plus_days(1) else panic("that's a date")
-    })
-
-    refuses("plan denver --skip-silent", "Ben")
+    leave_ben_without_a_room()
+    expect_refusal("plan denver --skip-silent", "Ben")
     write_file("denver/trip.json", denver_json)
     write_file("denver/record.json", booked_record)
-    refuses("plan denver --skip-silent", "status")
+    expect_refusal("plan denver --skip-silent", "status")
     edit_trip("USD", "EUR")
-    refuses("change denver --skip-silent --accept-fees 505", "currency")
+    expect_refusal("change denver --skip-silent --accept-fees 505", "currency")
     for verb in ["cancel", "cancel-all", "status"] {
-      refuses("{verb} denver --skip-silent", "skip-silent")
+      expect_refusal("{verb} denver --skip-silent", "skip-silent")
     }
   })
 }
 
-fn refuses(command: Str, word: Str) {
+// The command is refused, with that word, before it reads the suppliers' settings.
+fn expect_refusal(command: Str, word: Str) {
   run = run_command("SUPPLIER_A_URL= {command}")
   expect run.exit_code == 2 and run.stdout == "" and run.stderr.contains(word)
 }
@@ -2309,9 +2311,7 @@ test "no alternative is tried while a silent choice's outcome is unknown" {
     run = run_command("book denver {each("", "--skip-silent")}")
     expect run.exit_code == 0 and not run.stdout.contains("passed over")
     expect confirmed_items() == ["grand", "loft", "wagon"]
-    for item in ["inn", "van", "boardroom"] {
-      expect not since.outgoing_calls("PUT").any(call => call.contains("\"{item}\""))
-    }
+    for item in ["inn", "van", "boardroom"] { expect not has_sent(since, "\"{item}\"") }
   })
 }
 
@@ -2328,7 +2328,7 @@ test "a silent choice that the trip can't do without is left as it is" {
     run = run_command("book denver --skip-silent")
     expect run.exit_code == 3 and not run.stdout.contains("passed over")
     expect run.stderr.contains("supplier b didn't answer the request to confirm loft")
-    expect not since.outgoing_calls("PUT").any(call => call.contains("/release"))
+    expect not has_sent(since, "/release")
 
     Peers.mend()
     expect run_command("book denver").exit_code == 0
