@@ -1,25 +1,29 @@
-// These tests run the real main on a simulated machine.
+// The helpers that the tests in scenes/ share. Those run the real main on a simulated machine, and
+// each file has one subject. At every call, the fake suppliers' market also checks the limit, and
+// that no piece is reserved twice.
 import json
 import tasks
 import server/scenarios {
-  Behavior, Checkpoint, CommandResult, Peers, read_file, set_disk_fault, start_command, wait,
-  FakeResponse, checkpoint, peer_address, run_command, set_peer, set_peer_behavior, write_file,
+  Behavior, Checkpoint, CommandResult, FakeResponse, Peers, checkpoint, peer_address, read_file,
+  run_command, set_disk_fault, set_peer, set_peer_behavior, wait, write_file,
 }
-import ./trip { Choice, Choices, DraftPiece, Kind, Piece, SupplierId }
-import ./protocol { Deal }
 import ./fakes { FakeSuppliers }
 import ./market { Item }
+import ./protocol { Deal }
 import ./samples {
-  booked_record, checked, denver_draft, denver_json, overpriced_record, stalled_record,
-  glitch_record, second_change_record, cheaper_loft_record, left_standing_record,
-  change_fell_through_record, unfinished_change_record, lost_kept_piece_record, too_dear_record,
-  unfinished_cancel_all_record, one_address_record,
+  booked_record, change_fell_through_record, cheaper_loft_record, checked, denver_draft,
+  denver_json, glitch_record, left_standing_record, lost_kept_piece_record, one_address_record,
+  overpriced_record, second_change_record, stalled_record, too_dear_record,
+  unfinished_cancel_all_record, unfinished_change_record,
 }
+import ./trip { Choice, Choices, Draft, DraftPiece, Kind, Money, Piece, SupplierId }
 
 with scenarios
 with Peers = FakeSuppliers()
 
-fn with_trip(story: fn()) {
+// ## The trip
+
+pub fn with_trip(story: fn()) {
   variables: [Str] = [
     "SUPPLIER_A_URL={peer_address("a")}",
     "SUPPLIER_A_TOKEN=token-a",
@@ -31,9 +35,150 @@ fn with_trip(story: fn()) {
 }
 
 // Writes the demo's trip.json, with one text in it replaced by another.
-fn edit_trip(from: Str, to: Str) {
+pub fn edit_trip(from: Str, to: Str) {
   write_file("denver/trip.json", denver_json.replace(from, to))
 }
+
+pub fn save_trip(draft: Draft) { write_file("denver/trip.json", json.encode(draft)) }
+
+// Writes the demo's trip, with that change to it.
+pub fn write_trip(change: fn(edit Draft)) {
+  var draft = denver_draft()
+  change(edit draft)
+  save_trip(draft)
+}
+
+pub fn drop_ben() { write_trip((edit draft) => draft.travelers.truncate(1)) }
+
+// He stays a night longer than the rooms are for.
+pub fn leave_ben_without_a_room() {
+  write_trip((edit draft) => {
+    draft.travelers[1].leave = draft.travelers[1].leave.plus_days(1) else panic("that's a date")
+  })
+}
+
+pub fn move_a_week() { save_trip(a_week_later()) }
+
+pub fn a_week_later() -> Draft {
+  var source = copy denver_json
+  for (from, to) in [("10", "17"), ("11", "18"), ("13", "20")] {
+    source = source.replace("05-{from}", "05-{to}")
+  }
+
+  json.decode<Draft>(source) catch e { panic("it can't be read: {e}") }
+}
+
+// ## Running commands
+
+pub fn book_denver() { expect run_command("book denver").exit_code == 0 }
+
+// Runs the command with that amount, and tells the market how many new pieces to expect.
+pub fn run_accepting(verb: Str, amount: Money, new_count: Int = 0) -> CommandResult {
+  Peers.market.accept(amount, new_count)
+  run_command("{verb} denver --accept-fees {amount}")
+}
+
+pub fn run_without(supplier: Str, command: Str) -> CommandResult {
+  set_peer(supplier, :down, optional: true)  // The run may have nothing to ask it.
+  run = run_command(command)
+  set_peer(supplier, :ok)
+  run
+}
+
+// The command is refused, with that word, before it reads the suppliers' settings.
+pub fn expect_refusal(command: Str, word: Str) {
+  run = run_command("SUPPLIER_A_URL= {command}")
+  expect run.exit_code == 2 and run.stdout == "" and run.stderr.contains(word)
+}
+
+// ## Stopping halfway
+
+// Leaves a booking that has stopped with that change made, but not known of.
+pub fn book_until(change: Text) {
+  Peers.lose_all_replies_after(change)
+  expect run_command("book denver").exit_code == 3
+  Peers.mend()
+}
+
+// Leaves a booking that has stopped at the confirm for that item.
+pub fn book_as_far_as(item: Text, has_arrived: Bool) {
+  lose_confirm(item, has_arrived)
+  expect run_command("book denver").exit_code == 3
+  Peers.mend()
+}
+
+// The next confirm for that item will get no answer, whether or not it's carried out.
+pub fn lose_confirm(item: Str, has_arrived: Bool) {
+  if has_arrived {
+    Peers.lose_all_replies_after("confirmed {item}")
+  } else {
+    Peers.lose_requests("confirm {item}")
+  }
+}
+
+// Leaves a change for Ben's leaving that has stopped at the new hotel's confirm.
+pub fn change_as_far_as_the_confirm(has_arrived: Bool) {
+  book_denver()
+  drop_ben()
+  lose_confirm("grand", has_arrived)
+  expect run_accepting("change", 380, new_count: 1).exit_code == 3
+  Peers.mend()
+}
+
+// Leaves one whose new hotel is confirmed, and whose cancel of the old one never arrived.
+pub fn change_as_far_as_the_cancel() {
+  book_denver()
+  drop_ben()
+  Peers.lose_requests("cancel grand")
+  expect run_accepting("change", 380, new_count: 1).exit_code == 3
+  Peers.mend()
+}
+
+pub fn stop_a_change(stage: Int) {
+  if stage == 2 { change_as_far_as_the_cancel() } else { change_as_far_as_the_confirm(stage == 1) }
+}
+
+// ## What the suppliers have
+
+pub fn confirmed_items() -> List<Text> {
+  Peers.market.confirmed().map(deal => deal.order.item).sorted()
+}
+
+// What it would cost to cancel all that's confirmed.
+pub fn confirmed_fees() -> Money {
+  Money(Peers.market.confirmed().sum(deal => deal.terms.cancel_fee))
+}
+
+pub fn confirmed_dates() -> List<Text> {
+  Peers.market.confirmed().map(deal => "{deal.order.need.from}").sorted()
+}
+
+pub fn guests_with_rooms() -> List<Text> {
+  rooms = Peers.market.confirmed().filter(deal => deal.order.need.kind is :rooms)
+  rooms.flat_map(deal => deal.order.need.travelers).sorted()
+}
+
+pub fn has_nothing_left() -> Bool {
+  confirmed_items().is_empty() and Peers.market.held().is_empty()
+}
+
+// ## What the suppliers were sent
+
+pub fn has_called(since: Checkpoint) -> Bool {
+  not (since.outgoing_calls("PUT").is_empty() and since.outgoing_calls("POST").is_empty())
+}
+
+// Whether a call about a reservation has had that text in it.
+pub fn has_sent(since: Checkpoint, text: Str) -> Bool {
+  since.outgoing_calls("PUT").any(call => call.contains(text))
+}
+
+// Whether anything that could reserve an item has been sent.
+pub fn has_reserved(since: Checkpoint) -> Bool {
+  has_sent(since, "/hold") or has_sent(since, "/confirm")
+}
+
+// ## Planning
 
 test "plan shows the order, with what's hardest to undo last" {
   with_trip(() => {
@@ -244,11 +389,6 @@ test "a trip over the limit reserves nothing, and can be tried again with a high
 }
 
 // ## Failures
-// The fake market also checks the limit, and that no piece is reserved twice, at every call.
-
-fn confirmed_items() -> List<Text> {
-  Peers.market.confirmed().map(deal => deal.order.item).sorted()
-}
 
 test "an unknown outcome stops the booking, and the next run finds out what happened" {
   with_trip(() => {
@@ -416,13 +556,6 @@ test "two runs at once book one trip" {
 
 // ## Calling it off
 
-// Leaves a booking that has stopped with that change made, but not known of.
-fn book_until(change: Text) {
-  Peers.lose_all_replies_after(change)
-  expect run_command("book denver").exit_code == 3
-  Peers.mend()
-}
-
 test "cancel undoes an unfinished booking, and status shows each stage" {
   with_trip(() => {
     expect run_command("status denver").exit_code == 2
@@ -547,16 +680,6 @@ test "book and cancel at once end with the whole trip or none of it" {
 
 // ## Pieces that someone else has canceled
 
-// Whether anything that could reserve an item has been sent.
-fn has_reserved(since: Checkpoint) -> Bool {
-  has_sent(since, "/hold") or has_sent(since, "/confirm")
-}
-
-// Whether a call about a reservation has had that text in it.
-fn has_sent(since: Checkpoint, text: Str) -> Bool {
-  since.outgoing_calls("PUT").any(call => call.contains(text))
-}
-
 test "book goes no further once a confirmed piece has been canceled by phone" {
   with_trip(() => {
     book_as_far_as("loft", has_arrived: false)
@@ -596,29 +719,6 @@ test "cancel neither calls a trip booked without its car, nor goes over the limi
     again = run_command("cancel denver")
     expect again.exit_code == 0 and again.stdout.contains("Lost in fees: 505.00 USD")
   })
-}
-
-// Leaves a booking that has stopped at the confirm for that item.
-fn book_as_far_as(item: Text, has_arrived: Bool) {
-  lose_confirm(item, has_arrived)
-  expect run_command("book denver").exit_code == 3
-  Peers.mend()
-}
-
-// The next confirm for that item will get no answer, whether or not it's carried out.
-fn lose_confirm(item: Str, has_arrived: Bool) {
-  if has_arrived {
-    Peers.lose_all_replies_after("confirmed {item}")
-  } else {
-    Peers.lose_requests("confirm {item}")
-  }
-}
-
-fn run_without(supplier: Str, command: Str) -> CommandResult {
-  set_peer(supplier, :down, optional: true)  // The run may have nothing to ask it.
-  run = run_command(command)
-  set_peer(supplier, :ok)
-  run
 }
 
 test "whatever is canceled by phone, and whenever, the trip is never booked or added to" {
@@ -799,10 +899,6 @@ test "an older record with a larger rise still opens" {
 }
 
 // ## Other accounts
-
-fn has_called(since: Checkpoint) -> Bool {
-  not (since.outgoing_calls("PUT").is_empty() and since.outgoing_calls("POST").is_empty())
-}
 
 test "cancel refuses a new token, unless it's told that the account is the same" {
   with_trip(() => {
@@ -1091,14 +1187,6 @@ test "plan refuses any record.json, before it reads the suppliers' settings" {
 
 // ## Canceling all of it
 
-fn book_denver() { expect run_command("book denver").exit_code == 0 }
-
-// Runs the command with that amount, and tells the market how many new pieces to expect.
-fn run_accepting(verb: Str, amount: Money, new_count: Int = 0) -> CommandResult {
-  Peers.market.accept(amount, new_count)
-  run_command("{verb} denver --accept-fees {amount}")
-}
-
 test "cancel-all only names the fees until they're accepted, before it reads the settings" {
   with_trip(() => {
     book_denver()
@@ -1228,17 +1316,6 @@ test "whatever fails, cancel-all leaves nothing behind" {
 }
 
 // ## Changing a booked trip
-
-fn save_trip(draft: Draft) { write_file("denver/trip.json", json.encode(draft)) }
-
-// Writes the demo's trip, with that change to it.
-fn write_trip(change: fn(edit Draft)) {
-  var draft = denver_draft()
-  change(edit draft)
-  save_trip(draft)
-}
-
-fn drop_ben() { write_trip((edit draft) => draft.travelers.truncate(1)) }
 
 test "change refuses what can't be changed, before it reads the suppliers' settings" {
   with_trip(() => {
@@ -1391,37 +1468,6 @@ test "the new rooms are confirmed before the old ones are canceled, and the rest
   })
 }
 
-// He stays a night longer than the rooms are for.
-fn leave_ben_without_a_room() {
-  write_trip((edit draft) => {
-    draft.travelers[1].leave = draft.travelers[1].leave.plus_days(1) else panic("that's a date")
-  })
-}
-
-fn move_a_week() { save_trip(a_week_later()) }
-
-fn a_week_later() -> Draft {
-  var source = copy denver_json
-  for (from, to) in [("10", "17"), ("11", "18"), ("13", "20")] {
-    source = source.replace("05-{from}", "05-{to}")
-  }
-
-  json.decode<Draft>(source) catch e { panic("it can't be read: {e}") }
-}
-
-fn has_nothing_left() -> Bool {
-  confirmed_items().is_empty() and Peers.market.held().is_empty()
-}
-
-// What it would cost to cancel all that's confirmed.
-fn confirmed_fees() -> Money {
-  Money(Peers.market.confirmed().sum(deal => deal.terms.cancel_fee))
-}
-
-fn confirmed_dates() -> List<Text> {
-  Peers.market.confirmed().map(deal => "{deal.order.need.from}").sorted()
-}
-
 test "a change that falls through is undone, and the next has the whole limit again" {
   with_trip(() => {
     book_denver()
@@ -1513,33 +1559,6 @@ test "a token doesn't follow a redirect to the other supplier" {
 }
 
 // ## Unfinished changes
-
-// Leaves a change for Ben's leaving that has stopped at the new hotel's confirm.
-fn change_as_far_as_the_confirm(has_arrived: Bool) {
-  book_denver()
-  drop_ben()
-  lose_confirm("grand", has_arrived)
-  expect run_accepting("change", 380, new_count: 1).exit_code == 3
-  Peers.mend()
-}
-
-// Leaves one whose new hotel is confirmed, and whose cancel of the old one never arrived.
-fn change_as_far_as_the_cancel() {
-  book_denver()
-  drop_ben()
-  Peers.lose_requests("cancel grand")
-  expect run_accepting("change", 380, new_count: 1).exit_code == 3
-  Peers.mend()
-}
-
-fn stop_a_change(stage: Int) {
-  if stage == 2 { change_as_far_as_the_cancel() } else { change_as_far_as_the_confirm(stage == 1) }
-}
-
-fn guests_with_rooms() -> List<Text> {
-  rooms = Peers.market.confirmed().filter(deal => deal.order.need.kind is :rooms)
-  rooms.flat_map(deal => deal.order.need.travelers).sorted()
-}
 
 test "an unfinished change isn't called booked, and only change goes on with it" {
   with_trip(() => {
@@ -2136,12 +2155,6 @@ test "--skip-silent excuses no mistake in the folder, and only some commands tak
       expect_refusal("{verb} denver --skip-silent", "skip-silent")
     }
   })
-}
-
-// The command is refused, with that word, before it reads the suppliers' settings.
-fn expect_refusal(command: Str, word: Str) {
-  run = run_command("SUPPLIER_A_URL= {command}")
-  expect run.exit_code == 2 and run.stdout == "" and run.stderr.contains(word)
 }
 
 test "book --skip-silent does without a supplier that's down, and change keeps what it booked" {
