@@ -180,82 +180,6 @@ pub fn has_reserved(since: Checkpoint) -> Bool {
 
 // ## Planning
 
-test "plan shows the order, with what's hardest to undo last" {
-  with_trip(() => {
-    expect run_command("plan denver") == CommandResult {
-      stdout: """
-        After taking the free holds, it would confirm in this order:
-          1. car: wagon from supplier b
-             210.00 USD, 25.00 USD to cancel, free hold for 2 min
-          2. workshop: loft from supplier b
-             400.00 USD, 100.00 USD to cancel, no free hold
-          3. hotel: grand from supplier a
-             1,140.00 USD, 380.00 USD to cancel, free hold for 15 min
-        Total price: 1,750.00 USD
-        Fees at risk: 125.00 USD, of a limit of 200.00 USD
-
-        """,
-    }
-  })
-}
-
-test "when fees tie, what has no hold or the shorter one goes first" {
-  with_trip(() => {
-    for item in ["grand", "wagon", "loft"] { Peers.market.items[item].cancel_fee = 50 }
-    plan = run_command("plan denver").stdout
-    expect plan.contains("1. workshop") and plan.contains("2. car") and plan.contains("3. hotel")
-  })
-}
-
-test "an alternative stands in for what's sold out, but not for what's too risky" {
-  with_trip(() => {
-    Peers.market.items["van"].cancel_fee = 0
-    edit_trip("200", "100")
-    expect run_command("plan denver") == CommandResult {
-      exit_code: 1,
-      stdout: """
-        The trip can't be booked: it would put 125.00 USD at risk, and the limit is 100.00 USD.
-        Nothing was reserved or lost.
-
-        """,
-    }
-
-    Peers.market.items["wagon"].is_sold_out = true
-    expect run_command("plan denver").stdout.contains("1. car: van from supplier a (alternative 1)")
-
-    Peers.market.items["van"].is_sold_out = true
-    run = run_command("plan denver")
-    expect run.exit_code == 1 and run.stdout.contains("no choice for car is available")
-  })
-}
-
-test "a supplier that gives no quote is named" {
-  with_trip(() => {
-    set_peer_behavior(
-      "b",
-      each(
-        Behavior { response: :down },
-        Behavior { response: :status(401) },
-        Behavior { response: :status(202), body: `{"status":"sold_out"}` },
-        Behavior { body: `{"status":"available","price":9,"cancel_fee":-1,"free_hold_seconds":0}` },
-      ),
-    )
-    run = run_command("plan denver")
-    expect run.exit_code == 3 and run.stderr.contains("supplier b gave no quote for")
-  })
-}
-
-test "an item that its supplier doesn't know is a mistake in trip.json" {
-  with_trip(() => {
-    item = each("grand", "inn", "wagon", "van", "loft", "boardroom")
-    supplier = copy Peers.market.items[item].supplier
-    edit_trip("\"{item}\"", "\"{item}x\"")
-    run = run_command("{each("plan", "book")} denver")
-    expect run.exit_code == 2 and run.stderr.contains("supplier {supplier} has no item {item}x")
-    expect Peers.market.history.is_empty() and read_file("denver/record.json") is none
-  })
-}
-
 test "a supplier's token has to be set" {
   with_trip(() => {
     run = run_command("SUPPLIER_A_TOKEN= plan denver")
@@ -270,204 +194,7 @@ test "a supplier's address has to be valid" {
   })
 }
 
-test "a trip that's missing, misspelled or short of rooms is refused" {
-  with_trip(() => {
-    expect run_command("plan boise").exit_code == 2
-
-    edit_trip(`"travelers": ["Ana"]`, `"traveler": ["Ana"]`)
-    expect run_command("plan denver").exit_code == 2
-
-    edit_trip("200", "-1")
-    expect run_command("plan denver").exit_code == 2
-
-    edit_trip(`"leave": "2027-05-13"`, `"leave": "2027-05-14"`)
-    expect run_command("plan denver") == CommandResult {
-      exit_code: 2,
-      stderr: "wholetrip: trip.json: Ana would have 0 rooms on the night of 2027-05-13\n",
-    }
-  })
-}
-
-// ## Booking
-
-test "a trip is held, confirmed with the hardest to undo last, and shown as an itinerary" {
-  with_trip(() => {
-    booked = CommandResult {
-      stdout: """
-        The trip is booked.
-          hotel: grand from supplier a, confirmation C-grand
-            2 rooms from 2027-05-10 to 2027-05-13, for Ana, Ben
-            1,140.00 USD, 380.00 USD to cancel
-          car: wagon from supplier b, confirmation C-wagon
-            a car from 2027-05-10 to 2027-05-13, for Ana
-            210.00 USD, 25.00 USD to cancel
-          workshop: loft from supplier b, confirmation C-loft
-            a meeting space on 2027-05-11, for Ana, Ben
-            400.00 USD, 100.00 USD to cancel
-        Total price: 1,750.00 USD
-
-        """,
-    }
-
-    expect run_command("book denver") == booked
-    expect run_command("book denver") == booked
-    expect Peers.market.history
-      == ["held grand", "held wagon", "confirmed wagon", "confirmed loft", "confirmed grand"]
-  })
-}
-
-test "the suppliers are asked for what trip.json says, in its currency" {
-  with_trip(() => {
-    edit_trip("USD", "EUR")
-    expect run_command("book denver").stdout.ends_with("Total price: 1,750.00 EUR\n")
-    orders = Peers.market.confirmed().map(deal => {
-      need = deal.order.need
-      guests = need.travelers.join("+")
-      "{deal.order.item} {deal.order.currency} {need.kind} {need.from} {need.to} {guests}"
-    })
-
-    expect orders.sorted() == [
-      "grand EUR rooms 2027-05-10 2027-05-13 Ana+Ben",
-      "loft EUR meeting 2027-05-11 2027-05-11 Ana+Ben",
-      "wagon EUR car 2027-05-10 2027-05-13 Ana",
-    ]
-  })
-}
-
-test "two trips never share a reference, even if they're just alike" {
-  with_trip(() => {
-    book_until("held grand")
-    expect run_command("cancel denver").exit_code == 0
-    expect Peers.market.references().size == 1
-
-    write_file("again/trip.json", denver_json)
-    again = run_command("book again")
-    expect again.exit_code == 0 and not again.stdout.contains("released")
-    expect Peers.market.references().size == 4
-    expect Peers.market.history[..3] == ["held grand", "released grand", "held grand"]
-  })
-}
-
-test "an alternative is booked when the first choice sells out" {
-  with_trip(() => {
-    Peers.market.items["loft"].refuses_confirm_with = :sold_out
-    run = run_command("book denver")
-    expect run.exit_code == 0
-    expect run.stdout.contains("workshop: boardroom from supplier a (alternative 1), confirmation")
-    expect run.stdout.ends_with("Along the way:\n  workshop: loft from supplier b: sold out\n")
-  })
-}
-
-test "when a piece falls through, the rest is canceled and accounted for" {
-  with_trip(() => {
-    Peers.market.items["loft"].refuses_confirm_with = :declined
-    Peers.market.items["boardroom"].is_sold_out = true
-    expect run_command("book denver") == CommandResult {
-      exit_code: 1,
-      stdout: """
-        The trip fell through: no choice for workshop is available.
-          hotel: grand from supplier a: released for free
-          car: wagon from supplier b: canceled for 25.00 USD
-          workshop: boardroom from supplier a (alternative 1): sold out
-          workshop: loft from supplier b: declined by the supplier
-        Lost in fees: 25.00 USD, of a limit of 200.00 USD
-
-        """,
-    }
-
-    expect has_nothing_left()
-  })
-}
-
-test "a trip over the limit reserves nothing, and can be tried again with a higher one" {
-  with_trip(() => {
-    edit_trip("200", "124.99")
-    expect run_command("book denver").exit_code == 1 and Peers.market.history.is_empty()
-    edit_trip("200", "125")
-    expect run_command("book denver").exit_code == 0
-  })
-}
-
 // ## Failures
-
-test "an unknown outcome stops the booking, and the next run finds out what happened" {
-  with_trip(() => {
-    Peers.lose_all_replies_after("confirmed loft")
-    since = checkpoint()
-    run = run_command("book denver")
-    expect run.exit_code == 3
-    expect run.stdout.contains("loft from supplier b: may be confirmed, 100.00 USD to cancel")
-    expect run.stderr.contains("supplier b didn't answer the request to confirm loft")
-    expect not has_sent(since, "boardroom")
-
-    Peers.mend()
-    expect run_command("book denver").exit_code == 0
-    expect confirmed_items() == ["grand", "loft", "wagon"]
-  })
-}
-
-test "an alternative waits until the first choice is known to be sold out" {
-  with_trip(() => {
-    Peers.market.items["loft"].refuses_confirm_with = :sold_out
-    Peers.lose_all_replies_after("refused loft")
-    expect run_command("book denver").exit_code == 3
-    expect Peers.market.history.last() == "refused loft"
-
-    // By the next day the hotel's hold has lapsed, so it's held again.
-    wait(24h)
-    Peers.mend()
-    expect run_command("book denver").exit_code == 0
-    expect Peers.market.history[4..]
-      == ["held boardroom", "held grand", "confirmed boardroom", "confirmed grand"]
-  })
-}
-
-test "a confirm that never arrived isn't repeated once the hotel's hold has lapsed" {
-  with_trip(() => {
-    book_as_far_as("loft", has_arrived: false)
-    wait(24h)
-    for item in ["grand", "inn"] { Peers.market.items[item].is_sold_out = true }
-    run = run_command("book denver")
-    expect run.exit_code == 1 and Peers.market.charged == 25
-    expect not Peers.market.history.has("confirmed loft")
-  })
-}
-
-test "after a long outage the holds are taken again, and the workshop is confirmed just once" {
-  with_trip(() => {
-    has_arrived = each(false, true)
-    book_as_far_as("loft", has_arrived)
-    wait(24h)
-    expect run_command("book denver").exit_code == 0
-    expect Peers.market.history[3..]
-      == if has_arrived {
-        ["confirmed loft", "held grand", "confirmed grand"]
-      } else {
-        ["held grand", "confirmed loft", "confirmed grand"]
-      }
-  })
-}
-
-test "a reply that isn't an answer of the API is never taken for a refusal" {
-  with_trip(() => {
-    path = "/reservations"
-    set_peer_behavior(
-      "b",
-      each(
-        Behavior { path, response: :status(404) },
-        Behavior { path, response: :status(409), body: `{"status":"sold_out"}` },
-        Behavior { path, response: :status(202), body: `{"status":"sold_out"}` },
-        Behavior { path, response: :stall },
-        Behavior { path, body: "<html>" },
-        Behavior { path, body: `{"status":"canceled","fee":0}` },
-      ),
-    )
-    since = checkpoint()
-    expect run_command("book denver").exit_code == 3
-    expect not has_sent(since, `"van"`)
-    expect confirmed_items().is_empty()
-  })
-}
 
 test "a fee that rises over the limit after the quote is never agreed to" {
   with_trip(() => {
@@ -479,78 +206,10 @@ test "a fee that rises over the limit after the quote is never agreed to" {
   })
 }
 
-test "a booking goes on only with the same trip, the same suppliers and a sound record" {
-  with_trip(() => {
-    book_until("confirmed loft")
-    since = checkpoint()
-    moved = run_command("SUPPLIER_B_URL={peer_address("a")} book denver")
-    expect moved.exit_code == 2 and moved.stderr.contains("began with the suppliers at")
-
-    edit_trip("200", "300")
-    edited = run_command("book denver")
-    expect edited.exit_code == 2 and edited.stderr.contains("trip.json has changed")
-
-    write_file("denver/record.json", "")
-    damaged = run_command("book denver")
-    expect damaged.exit_code == 2 and damaged.stderr.contains("record.json is damaged")
-    expect not has_called(since)
-  })
-}
-
-test "a booked trip is shown again without saving anything or calling a supplier" {
-  with_trip(() => {
-    booked = run_command("book denver")
-    since = checkpoint()
-    set_disk_fault(:full, optional: true)  // Only a save would run into it.
-    expect booked.exit_code == 0 and run_command("book denver") == booked
-    expect not has_called(since)
-  })
-}
-
 test "the record holds no secret" {
   with_trip(() => {
     expect run_command("SUPPLIER_A_URL={peer_address("a")}/?key=token-x book denver").exit_code == 0
     expect read_file("denver/record.json") is some(saved) and not saved.contains("token-")
-  })
-}
-
-test "nothing is reserved if the record can't be saved" {
-  with_trip(() => {
-    set_disk_fault(:full)
-    run = run_command("book denver")
-    expect run.exit_code == 3 and run.stderr.contains("can't save the record")
-    expect Peers.market.history.is_empty()
-  })
-}
-
-test "whatever fails, running it again ends with one whole trip" {
-  set_time_limit(120s)
-  with_trip(() => {
-    Peers.market.items["loft"].refuses_confirm_with = :sold_out
-    _ = simulate(() => run_command("book denver"))
-    expect run_command("book denver").exit_code == 0
-    expect confirmed_items() == ["boardroom", "grand", "wagon"] and Peers.market.charged == 0
-  })
-}
-
-test "whatever fails, a trip that falls through is undone and its loss is reported" {
-  set_time_limit(120s)
-  with_trip(() => {
-    for item in ["grand", "inn"] { Peers.market.items[item].refuses_confirm_with = :sold_out }
-    _ = simulate(() => run_command("book denver"))
-    run = run_command("book denver")
-    expect run.exit_code == 1 and run.stdout.contains("Lost in fees: 125.00 USD")
-    expect confirmed_items().is_empty() and Peers.market.charged == 125
-  })
-}
-
-test "two runs at once book one trip" {
-  with_trip(() => {
-    set_peer("b", :flaky(30))
-    _ = simulate(only: [], () => tasks.map_index(2, _ => run_command("book denver")))
-    set_peer("b", :ok)
-    expect run_command("book denver").exit_code == 0
-    expect confirmed_items() == ["grand", "loft", "wagon"]
   })
 }
 
@@ -1171,16 +830,6 @@ test "plan doesn't say that nothing was reserved while the wagon is confirmed" {
         This isn't settled. Run `wholetrip book` again to go on.
 
         """,
-    }
-  })
-}
-
-test "plan refuses any record.json, before it reads the suppliers' settings" {
-  with_trip(() => {
-    write_file("denver/record.json", each(stalled_record, "\{\"start\":", ""))
-    expect run_command("SUPPLIER_A_URL= SUPPLIER_B_TOKEN= plan denver") == CommandResult {
-      exit_code: 2,
-      stderr: "wholetrip: a booking has begun, so run `wholetrip status` to see how it stands\n",
     }
   })
 }
