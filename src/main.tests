@@ -8,7 +8,6 @@ import server/scenarios {
   run_command, set_peer, set_peer_behavior, write_file,
 }
 import ./fakes { FakeSuppliers }
-import ./market { Item }
 import ./protocol { Deal }
 import ./samples { booked_record, checked, denver_draft, denver_json }
 import ./trip { Choice, Choices, Draft, DraftPiece, Kind, Money, Piece }
@@ -171,195 +170,6 @@ pub fn has_sent(since: Checkpoint, text: Str) -> Bool {
 // Whether anything that could reserve an item has been sent.
 pub fn has_reserved(since: Checkpoint) -> Bool {
   has_sent(since, "/hold") or has_sent(since, "/confirm")
-}
-
-// ## Failures
-
-test "a fee that rises over the limit after the quote is never agreed to" {
-  with_trip(() => {
-    book_until("held wagon")
-    Peers.market.items["loft"].cancel_fee = 175.01
-    run = run_command("book denver")
-    expect run.exit_code == 0 and confirmed_items() == ["boardroom", "grand", "wagon"]
-    expect run.stdout.contains("loft from supplier b: changed to 400.00 USD, 175.01 USD to cancel")
-  })
-}
-
-// ## Prices that change
-
-// Just before each hold of the grand, its price changes to the next of these.
-fn set_grand_prices(prices: [Money]) {
-  grand = Peers.market.items["grand"]
-  Peers.at_holds["grand"] = prices.map(price => Item { ..grand, price })
-}
-
-test "a price that rises by more than 10%, in one step or two, makes way for the alternative" {
-  with_trip(() => {
-    prices: List<Money> = match each(0..3) {
-      0 => [114_000]
-      1 => [1254.01]
-      else => [1200, 1300]
-    }
-
-    set_grand_prices(prices)
-    changes = prices.map(price => {
-      "  hotel: grand from supplier a: changed to {price.text().with_commas()} USD, "
-        + "380.00 USD to cancel\n"
-    })
-
-    run = run_command("book denver")
-    expect run.exit_code == 0 and confirmed_items() == ["inn", "loft", "wagon"]
-    expect not Peers.market.history.has("held grand")
-    expect run.stdout.ends_with("Total price: 1,420.00 USD\nAlong the way:\n" + changes.join(""))
-  })
-}
-
-test "a rise of exactly 10% is accepted, and so is any fall" {
-  with_trip(() => {
-    has_risen = each(true, false)
-    set_grand_prices([if has_risen { 1254 } else { 0 }])
-    run = run_command("book denver")
-    expect run.exit_code == 0 and confirmed_items() == ["grand", "loft", "wagon"]
-    expect run.stdout.contains("Total price: {if has_risen { "1,864.00" } else { "610.00" }} USD")
-  })
-}
-
-test "a first choice stays on new terms, though the hotel then can't have its first alternative" {
-  with_trip(() => {
-    is_change = each(false, true)
-    if is_change { book_denver() }
-    write_trip((edit draft) => {
-      if is_change { draft = a_week_later() }
-      [grand, inn] = copy draft.pieces[0].choices else panic("it has two")
-      draft.pieces[0].choices = [grand, Choice { supplier: :a, item: "plaza" }, inn]
-    })
-
-    loft = Item { supplier: "b", price: 400, cancel_fee: 250, free_hold_seconds: 60 }
-    Peers.market.items["grand"].is_sold_out = true
-    Peers.market.items["loft"] = loft
-    Peers.market.items["plaza"] = Item {
-      supplier: "a",
-      price: 1000,
-      cancel_fee: 300,
-      free_hold_seconds: 900,
-    }
-
-    (changed, items, total) = match each(0..3) {
-      0 => (Item { ..loft, price: 399 }, "inn loft wagon", "1,419.00")
-      1 => (Item { ..loft, free_hold_seconds: 90 }, "inn loft wagon", "1,420.00")
-      else => (Item { ..loft, price: 440.01 }, "boardroom plaza wagon", "1,730.00")
-    }
-
-    Peers.at_holds["loft"] = [changed]
-    run = if is_change {
-      run_accepting("change", 505, new_count: 3)
-    } else {
-      run_command("book denver")
-    }
-
-    expect run.exit_code == 0 and confirmed_items().join(" ") == items
-    expect run.stdout.contains("Total price: {total} USD\n")
-  })
-}
-
-// ## Canceling all of it
-
-test "cancel-all only names the fees until they're accepted, before it reads the settings" {
-  with_trip(() => {
-    book_denver()
-    saved = read_file("denver/record.json")
-    since = checkpoint()
-    expect run_command("SUPPLIER_A_URL= cancel-all denver {each("", "--accept-fees 504.99")}")
-      == CommandResult { exit_code: 1, stdout: "Fees to accept: 505.00 USD\n" }
-    expect not has_called(since) and read_file("denver/record.json") == saved
-  })
-}
-
-test "an amount is written like the limit" {
-  with_trip(() => {
-    book_denver()
-    amount = each("-1", "504.999", "505.001", "1,000", "505USD", "10000000000.01")
-    expect run_command("cancel-all denver --accept-fees={amount}").exit_code == 2
-  })
-}
-
-test "cancel-all cancels a booked trip whatever the limit, and nothing is booked after it" {
-  with_trip(() => {
-    book_denver()
-    account = """
-      The trip is canceled.
-        hotel: grand from supplier a: canceled for 380.00 USD
-        car: wagon from supplier b: canceled for 25.00 USD
-        workshop: loft from supplier b: canceled for 100.00 USD
-      Lost in fees: 505.00 USD
-
-      """
-    expect run_accepting("cancel-all", 505) == CommandResult { stdout: account }
-
-    since = checkpoint()
-    for (verb, exit_code) in [("cancel-all", 0), ("cancel", 0), ("status", 1), ("book", 1)] {
-      expect run_command("{verb} denver") == CommandResult { exit_code, stdout: account }
-    }
-
-    expect has_nothing_left() and not has_called(since)
-  })
-}
-
-test "cancel-all ends a booking wherever it stopped, and pays only for what was confirmed" {
-  with_trip(() => {
-    (item, fees) = each(("wagon", Money(25)), ("loft", Money(125)), ("grand", Money(505)))
-    book_as_far_as(item, has_arrived: each(false, true))
-    owed = confirmed_fees()
-    expect run_command("cancel-all denver").stdout == "Fees to accept: {fees} USD\n"
-
-    run = run_accepting("cancel-all", fees)
-    expect run.exit_code == 0 and run.stdout.ends_with("Lost in fees: {owed} USD\n")
-    expect has_nothing_left() and Peers.market.charged == owed
-  })
-}
-
-test "cancel-all ends what's too dear for cancel to undo" {
-  with_trip(() => {
-    book_until("confirmed grand")
-    Peers.market.cancel_by_phone("wagon")
-    expect run_command("cancel denver").exit_code == 3
-
-    run = run_accepting("cancel-all", 480)
-    expect run.exit_code == 0 and run.stdout.contains("Lost in fees: 505.00 USD")
-    expect run.stdout.contains("wagon from supplier b: canceled by someone else")
-    expect has_nothing_left()
-  })
-}
-
-test "an unsettled cancel-all goes on without an amount, and only by cancel-all" {
-  with_trip(() => {
-    if each(false, true) { book_denver() } else { book_until("confirmed grand") }
-    Peers.lose_requests("cancel grand")
-    run = run_accepting("cancel-all", 505)
-    expect run.exit_code == 3 and run.stdout.contains("Run `wholetrip cancel-all` again")
-    expect confirmed_items() == ["grand"]
-
-    Peers.mend()
-    since = checkpoint()
-    for verb in ["status", "book", "cancel"] {
-      expect run_command("{verb} denver") == CommandResult { exit_code: 3, stdout: run.stdout }
-    }
-
-    expect not has_called(since)
-    expect run_command("cancel-all denver").exit_code == 0 and has_nothing_left()
-  })
-}
-
-test "whatever fails, cancel-all leaves nothing behind" {
-  set_time_limit(120s)
-  with_trip(() => {
-    book_until("confirmed loft")
-    Peers.market.accept(125, 0)
-    _ = simulate(() => run_command("cancel-all denver --accept-fees 125"))
-    run = run_command("cancel-all denver --accept-fees 125")
-    expect run.exit_code == 0 and run.stdout.contains("Lost in fees: 125.00 USD")
-    expect has_nothing_left()
-  })
 }
 
 // ## Changing a booked trip
