@@ -8,13 +8,7 @@ import ./suppliers { NoAnswer, Suppliers }
 // Goes on until the trip is settled, or all that's left depends on the user or on calls that got no
 // answer. `tell` is given what went wrong with each of those. It fails if the record can't be
 // saved.
-pub fn drive(
-  edit booking: Record,
-  folder: Path,
-  suppliers: Suppliers,
-  skips_silent: Bool,
-  tell: fn(Str),
-) {
+pub fn drive(edit booking: Record, folder: Path, suppliers: Suppliers, tell: fn(Str)) {
   claim if succeeds and settle never failed {
     booking.history.is_settled() or moves.is_left_to_user(booking.history)
   }
@@ -56,7 +50,7 @@ pub fn drive(
   // A choice is passed over only if the user would skip it, and after its own hold or confirm has
   // gone unanswered in this run.
   claim before Record.apply(_, event) {
-    if event is :ledger(:pass_over(skip)) { skips_silent and went_unanswered(skip) }
+    if event is :ledger(:pass_over(skip)) { suppliers.skips_silent and went_unanswered(skip) }
   }
 
   // Only the user can call a trip off.
@@ -65,7 +59,7 @@ pub fn drive(
   var silent = Set<Place>(), skipping: Skip? = none
   while moves.next(booking.history, Clock.now(), silent, skipping) is some(move) {
     invariant if settle never failed { silent.is_empty() and skipping is none }
-    invariant if skipping is some(skip) { skips_silent and went_unanswered(skip) }
+    invariant if skipping is some(skip) { suppliers.skips_silent and went_unanswered(skip) }
     invariant if only_undoes((old booking).history) { only_undoes(booking.history) }
     invariant if has_one_draft((old booking).history) {
       has_one_draft(booking.history) and booking.history.draft == (old booking).history.draft
@@ -75,7 +69,7 @@ pub fn drive(
       :apply(event) => booking.apply(:ledger(event)) catch _ { never }
       :send(place) => settle(edit booking, place, folder, suppliers) catch NoAnswer(problem) {
         tell(problem.message)
-        if skips_silent and choice_asked_for(booking.history, place) is some(skip) {
+        if suppliers.skips_silent and choice_asked_for(booking.history, place) is some(skip) {
           skipping = skip
         } else {
           silent.add(place)

@@ -55,13 +55,13 @@ claim before Suppliers.send(_, request, _) {
 }
 
 // Those calls go to the addresses in the record.
-claim before booking.drive(progress, _, suppliers, _, _) {
+claim before booking.drive(progress, _, suppliers, _) {
   progress.start.addresses == suppliers.addresses()
 }
 
 // While a trip could still become whole, a run takes no piece as confirmed on an earlier run's
 // word. So the run that makes it whole has heard from the supplier of every piece.
-claim before booking.drive(progress, _, _, _, _) {
+claim before booking.drive(progress, _, _, _) {
   booking.drive returned _ or has_to_ask_again(progress.history)
 }
 
@@ -94,8 +94,8 @@ claim before Record.apply(_, event) {
 }
 
 // A run without --skip-silent passes over no choice, whether it's among the quotes or later.
-claim before Suppliers.quote_all(_, _, skips_silent, _) {
-  if skips_silent { is_told_to_skip() }
+claim before Suppliers.quote_all(suppliers, _, _) {
+  if suppliers.skips_silent { is_told_to_skip() }
 }
 
 claim before Record.new(start, _) {
@@ -276,7 +276,7 @@ fn plan_trip(folder: Path, skips_silent: Bool) -> Exit {
   }
 
   bundle = check_draft(read_draft(folder)).bundle()
-  quotes = connect(skips_silent).quote_all(bundle, skips_silent, warn)
+  quotes = connect(skips_silent).quote_all(bundle, warn)
   quoted = Ledger(bundle, quotes)
   planned = first_plan(quoted) catch Reason(reason) {
     print(report.refusal(bundle, reason))
@@ -316,13 +316,13 @@ fn book_trip(folder: Path, resuming: Resuming, skips_silent: Bool) -> Exit {
       }
     }
 
-    return finish(resumed(earlier, suppliers, resuming), folder, suppliers, skips_silent)
+    return finish(resumed(earlier, suppliers, resuming), folder, suppliers)
   }
 
   // A trip that's refused here leaves no record, so the user can edit it and try again.
   trip = check_draft(draft)
   bundle = trip.bundle()
-  quotes = suppliers.quote_all(bundle, skips_silent, warn)
+  quotes = suppliers.quote_all(bundle, warn)
   _ = first_plan(Ledger(bundle, quotes)) catch Reason(reason) {
     print(report.refusal(bundle, reason))
     return :refused
@@ -337,7 +337,7 @@ fn book_trip(folder: Path, resuming: Resuming, skips_silent: Bool) -> Exit {
     quotes,
   }
 
-  finish(Record(start, History(draft, trip, quotes)), folder, suppliers, skips_silent)
+  finish(Record(start, History(draft, trip, quotes)), folder, suppliers)
 }
 
 // If the last confirm turns out to have gone through, the trip is whole, and it stays booked.
@@ -384,7 +384,7 @@ fn change_trip(folder: Path, paying: Paying, skips_silent: Bool) -> Exit {
   check_suppliers(edit progress, suppliers, paying.same_account)
   is_unfinished = not progress.history.may_change()
   recheck(edit progress)
-  go_on(edit progress, folder, suppliers, skips_silent)
+  go_on(edit progress, folder, suppliers)
   if is_unfinished { return show_change(progress) }
   if progress.history.is_checking() {
     if not progress.history.is_booked() { print(report.outcome(progress)) }
@@ -394,11 +394,10 @@ fn change_trip(folder: Path, paying: Paying, skips_silent: Bool) -> Exit {
     )
   }
 
-  change =
-    propose(progress.history, draft, edited, suppliers, paying, skips_silent) else return :refused
+  change = propose(progress.history, draft, edited, suppliers, paying) else return :refused
   progress.apply(:change(change)) catch _ { panic("the change has passed the same tests") }
   save_decision(progress, folder, "the change doesn't begin", "change")
-  go_on(edit progress, folder, suppliers, skips_silent)
+  go_on(edit progress, folder, suppliers)
   show_change(progress)
 }
 
@@ -409,20 +408,19 @@ fn propose(
   edited: Trip,
   suppliers: Suppliers,
   paying: Paying,
-  skips_silent: Bool,
 ) -> Change? {
   claim if succeeds and result is some(change) {
     change.draft == draft and change.accepted <= (paying.accept_fees else 0)
   }
 
   claim if succeeds and result is some(change) and has_passed_over(change.quotes) {
-    skips_silent and could_be_booked(edited.limit, change.quotes)
+    suppliers.skips_silent and could_be_booked(edited.limit, change.quotes)
   }
 
   difference = changes.compare(history.booked, edited)
   if difference.is_empty() { return Change { draft, quotes: [], accepted: 0 } }
 
-  quotes = suppliers.quote_all(difference.added, skips_silent, warn)
+  quotes = suppliers.quote_all(difference.added, warn)
   quoted = Ledger(difference.added, quotes)
   planned = first_plan(quoted) catch Reason(reason) {
     print(report.refused_change(difference.added, reason))
@@ -588,18 +586,13 @@ fn check_accounts(progress: Record, suppliers: Suppliers) {
   }
 }
 
-fn finish(
-  take progress: Record,
-  folder: Path,
-  suppliers: Suppliers,
-  skips_silent: Bool = false,
-) -> Exit {
-  if progress.history.is_booking() { go_on(edit progress, folder, suppliers, skips_silent) }
+fn finish(take progress: Record, folder: Path, suppliers: Suppliers) -> Exit {
+  if progress.history.is_booking() { go_on(edit progress, folder, suppliers) }
   show(progress)
 }
 
-fn go_on(edit progress: Record, folder: Path, suppliers: Suppliers, skips_silent: Bool = false) {
-  booking.drive(edit progress, folder, suppliers, skips_silent, warn) catch e {
+fn go_on(edit progress: Record, folder: Path, suppliers: Suppliers) {
+  booking.drive(edit progress, folder, suppliers, warn) catch e {
     print(report.outcome(progress))
     fail Unsaved { message: "can't save the record, so mend that and run this again: {e}" }
   }

@@ -13,8 +13,9 @@ import ./trip { Bundle, SupplierId }
 const max_tries = 5
 const max_wait = 60s  // that a supplier may ask for
 
-// If `is_patient`, a call's tries are never cut short, since giving up may pass a choice over.
-pub type Suppliers { a: Account, b: Account, is_patient: Bool }
+// `skips_silent` is the option --skip-silent. With it, a choice that gets no answer may be passed
+// over, and so a call's tries are never cut short.
+pub type Suppliers { a: Account, b: Account, pub readonly skips_silent: Bool }
 
 // `digest` is a hash of the token and the address's query, which say whose account it is.
 type Account { api: web.Client, digest: [u8; 32] }
@@ -31,6 +32,8 @@ type Quoted = available(Terms) | sold_out
 Quoted is Json { tag = :member("status") }
 
 pub fn Suppliers.from_env(skips_silent: Bool) -> Suppliers {
+  claim if succeeds { result.skips_silent == skips_silent }
+
   // Each supplier's account is read from its own address and its own token.
   claim if succeeds {
     (any read_account(url, token) returned account {
@@ -44,7 +47,7 @@ pub fn Suppliers.from_env(skips_silent: Bool) -> Suppliers {
   Suppliers {
     a: read_account("SUPPLIER_A_URL", "SUPPLIER_A_TOKEN"),
     b: read_account("SUPPLIER_B_URL", "SUPPLIER_B_TOKEN"),
-    is_patient: skips_silent,
+    skips_silent,
   }
 }
 
@@ -82,26 +85,19 @@ fn Suppliers.api(self, supplier: SupplierId) -> read web.Client {
 // Returns a quote for each choice of each piece. The alternatives are quoted too, so that a
 // misspelled one is found before any money is at risk. With `skips_silent`, a choice that gets no
 // answer is passed over, and `tell` is given the reason.
-pub fn Suppliers.quote_all(
-  self,
-  bundle: Bundle,
-  skips_silent: Bool,
-  tell: concurrent fn(Str),
-) -> List<List<Quote>> {
+pub fn Suppliers.quote_all(self, bundle: Bundle, tell: concurrent fn(Str)) -> List<List<Quote>> {
   // Asking for quotes reserves nothing.
   claim never uses network except [web.Client.send, web.Http.count_try]
   claim before web.Client.send(_, path, call) {
     call.method == "POST" and path.as_str() == "/quotes"
   }
 
-  claim if succeeds and not skips_silent { not has_passed_over(result) }
+  claim if succeeds and not @skips_silent { not has_passed_over(result) }
 
   tasks.map_index(bundle.pieces.size, max_tasks: 4, piece => {
     var quotes = List<Quote>()
     for at, choice in bundle.pieces[piece].choices {
-      quotes.push(
-        @quote_or_pass_over(choice.supplier, order_for(bundle, piece, at), skips_silent, tell)
-      )
+      quotes.push(@quote_or_pass_over(choice.supplier, order_for(bundle, piece, at), tell))
     }
 
     quotes
@@ -112,14 +108,13 @@ fn Suppliers.quote_or_pass_over(
   self,
   supplier: SupplierId,
   order: Order,
-  skips_silent: Bool,
   tell: concurrent fn(Str),
 ) -> Quote {
   // It's passed over only if the user would skip it, and its own call got no answer. Anything else,
   // such as `sold_out`, is what its supplier said.
   claim if succeeds {
     if result is :passed_over {
-      skips_silent
+      @skips_silent
         and any Suppliers.quote(_, asked, wanted) failed NoAnswer(_) {
           asked == supplier and wanted == order
         }
@@ -130,7 +125,7 @@ fn Suppliers.quote_or_pass_over(
 
   @quote(supplier, order) catch NoAnswer(problem) {
     // A call that was cut short by another's failure says nothing about its supplier.
-    if not skips_silent or tasks.is_canceled() { fail problem }
+    if not @skips_silent or tasks.is_canceled() { fail problem }
     tell(problem.message)
     Quote.passed_over
   }
@@ -210,7 +205,7 @@ fn Suppliers.ask<T: Json + Owned + Copy>(
     wait = web.retry_wait(sent)
     waits += wait
     if not deserves_another_try(sent) or wait > max_wait { break }
-    if not @is_patient and (waits > max_wait or is_over_budget(supplier, call, sent)) { break }
+    if not @skips_silent and (waits > max_wait or is_over_budget(supplier, call, sent)) { break }
     if tasks.sleep(max(pauses.next_delay(), wait)) is not :woke { break }
     sent = @api(supplier).send(path, call)
   }
