@@ -3,15 +3,12 @@
 // Books the trip that FOLDER/trip.json describes, all of it or none, and later changes or cancels
 // it.
 import cli
-import error
 import io
 import json
-import printf
-import settings
-import system
 import uuid
 import ./booking
 import ./changes
+import ./console { BadInput, Exit, Unsaved, complain, print, warn }
 import ./history { Change, History, Place, is_open, only_undoes, reply_in }
 import ./ledger { Ledger, Reason, cannot_be_whole, is_secured }
 import ./moves
@@ -19,6 +16,7 @@ import ./plans { Plan }
 import ./protocol { Quote, has_passed_over }
 import ./record { Record, Start }
 import ./report
+import ./supplier_settings { has_addresses_of }
 import ./suppliers { NoAnswer, Suppliers, UnknownItem }
 import ./trip { Draft, Money, SupplierId, Trip, is_all_of, is_as_drafted }
 
@@ -55,9 +53,7 @@ claim before Suppliers.send(_, request, _) {
 }
 
 // Those calls go to the addresses in the record.
-claim before booking.drive(progress, _, suppliers, _) {
-  progress.start.addresses == suppliers.addresses()
-}
+claim before booking.drive(progress, _, suppliers, _) { has_addresses_of(progress, suppliers) }
 
 // While a trip could still become whole, a run takes no piece as confirmed on an earlier run's
 // word. So the run that makes it whole has heard from the supplier of every piece.
@@ -193,21 +189,6 @@ data Paying {
 
 Paying is cli.Cli { accept_fees as "--accept-fees AMOUNT" }
 
-// The record can't be saved, so the run can't go on.
-data Unsaved { message: Text }
-
-// A mistake in what the user gave. No supplier has been asked to reserve anything in this run.
-data BadInput { message: Text }
-
-// `refused` is a trip or a change that fell through, fees that aren't accepted yet, or for
-// `cancel`, a trip that's whole.
-table Exit  | code: u8 {
-  done      | 0
-  refused   | 1
-  bad_input | 2
-  unsettled | 3
-}
-
 fn read_draft(folder: Path) -> Draft {
   claim if succeeds {
     any io.read(_, _) returned source { json.decode_strict<Draft>(source) == result }
@@ -219,22 +200,6 @@ fn read_draft(folder: Path) -> Draft {
 
 fn check_draft(draft: Draft) -> Trip {
   Trip(draft) catch e { fail BadInput { message: "trip.json: {e.message}" } }
-}
-
-// Names come from files and from suppliers, so they mustn't be able to control the terminal.
-fn print(lines: [Text]) {
-  for line in lines { Console.print(printf.replace_control_chars(line)) }
-}
-
-fn connect(skips_silent: Bool = false) -> Suppliers {
-  Suppliers.from_env(skips_silent) catch e {
-    fail BadInput {
-      message: match e {
-        error.Error(reason) => reason.operator_message()
-        settings.Invalid(reason) => "{reason}"
-      },
-    }
-  }
 }
 
 // Fails with the reason if the pieces can't be booked. But that isn't known if a quote is missing,
@@ -276,7 +241,7 @@ fn plan_trip(folder: Path, skips_silent: Bool) -> Exit {
   }
 
   bundle = check_draft(read_draft(folder)).bundle()
-  quotes = connect(skips_silent).quote_all(bundle, warn)
+  quotes = supplier_settings.connect(skips_silent).quote_all(bundle, warn)
   quoted = Ledger(bundle, quotes)
   planned = first_plan(quoted) catch Reason(reason) {
     print(report.refusal(bundle, reason))
@@ -303,7 +268,7 @@ fn book_trip(folder: Path, resuming: Resuming, skips_silent: Bool) -> Exit {
 
   _lock = lock(folder)
   draft = read_draft(folder)
-  suppliers = connect(skips_silent)
+  suppliers = supplier_settings.connect(skips_silent)
   if record.load(folder) is some(earlier) {
     if earlier.history.is_changing() {
       fail BadInput { message: "a change is unfinished, so run `wholetrip change` to go on" }
@@ -329,14 +294,7 @@ fn book_trip(folder: Path, resuming: Resuming, skips_silent: Bool) -> Exit {
   }
 
   id = "{uuid.v4(Random.bytes(16))}"
-  start = Start {
-    id,
-    addresses: suppliers.addresses(),
-    fingerprints: suppliers.fingerprints(id).map(fingerprint => some(fingerprint)),
-    draft,
-    quotes,
-  }
-
+  start = Start { id, contacts: suppliers.contacts(id), draft, quotes }
   finish(Record(start, History(draft, trip, quotes)), folder, suppliers)
 }
 
@@ -347,7 +305,7 @@ fn cancel_trip(folder: Path, resuming: Resuming) -> Exit {
 
   _lock = lock(folder)
   earlier = load_begun(folder)
-  suppliers = connect()
+  suppliers = supplier_settings.connect()
   var progress = resumed(earlier, suppliers, resuming)
   is_change = progress.history.is_changing()
   if progress.history.is_booking() and progress.history.given_up() is none {
@@ -380,8 +338,8 @@ fn change_trip(folder: Path, paying: Paying, skips_silent: Bool) -> Exit {
   _lock = lock(folder)
   var progress = load_begun(folder)
   (draft, edited) = read_edit(folder, progress.history)
-  suppliers = connect(skips_silent)
-  check_suppliers(edit progress, suppliers, paying.same_account)
+  suppliers = supplier_settings.connect(skips_silent)
+  supplier_settings.adopt_or_refuse(edit progress, suppliers, paying.same_account)
   is_unfinished = not progress.history.may_change()
   recheck(edit progress)
   go_on(edit progress, folder, suppliers)
@@ -490,9 +448,9 @@ fn cancel_all(folder: Path, paying: Paying) -> Exit {
     }
   }
 
-  suppliers = connect()
+  suppliers = supplier_settings.connect()
   if is_new or not progress.history.is_settled() {
-    check_suppliers(edit progress, suppliers, paying.same_account)
+    supplier_settings.adopt_or_refuse(edit progress, suppliers, paying.same_account)
     if is_new {
       save_decision(progress, folder, "the trip isn't canceled", "cancel-all")
     }
@@ -528,7 +486,7 @@ fn resumed(take earlier: Record, suppliers: Suppliers, resuming: Resuming) -> Re
   var progress = earlier
   if not progress.history.is_booking() and not progress.history.is_changing() { return progress }
 
-  check_suppliers(edit progress, suppliers, resuming.same_account)
+  supplier_settings.adopt_or_refuse(edit progress, suppliers, resuming.same_account)
   recheck(edit progress)
   progress
 }
@@ -547,42 +505,6 @@ fn recheck(edit progress: Record) {
 
   if not progress.history.booked.is_empty() {
     progress.apply(:recheck) catch _ { never }
-  }
-}
-
-// Any settings will do for a supplier until the trip has tried to reserve something there.
-fn check_suppliers(edit progress: Record, suppliers: Suppliers, is_same_account: Bool) {
-  claim progress.history == (old progress).history
-  claim if succeeds { progress.start.addresses == suppliers.addresses() }
-
-  progress.adopt(suppliers.addresses(), suppliers.fingerprints(progress.start.id))
-  check_addresses(progress, suppliers)
-  if not is_same_account { check_accounts(progress, suppliers) }
-}
-
-// Another server wouldn't know the references, and would book the same pieces again.
-fn check_addresses(progress: Record, suppliers: Suppliers) {
-  if suppliers.addresses() != progress.start.addresses {
-    tried = SupplierId.all.filter(supplier => progress.history.has_tried(supplier))
-    addresses = tried.map(supplier => progress.start.addresses[Int(supplier)]).join(" and ")
-    fail BadInput { message: "this booking began with the suppliers at {addresses}" }
-  }
-}
-
-// Nor would another account, which would say that a confirmed piece was released for free.
-fn check_accounts(progress: Record, suppliers: Suppliers) {
-  began_with = progress.start.fingerprints else return
-  now = suppliers.fingerprints(progress.start.id)
-  changed = SupplierId.all.filter(supplier => {
-    began_with[Int(supplier)] is some(was) and was != now[Int(supplier)]
-  })
-
-  if changed.is_empty() { return }
-
-  names = changed.map(supplier => "supplier {supplier}").join(" and ")
-  fail BadInput {
-    message: "for {names}, the token or the address's query has changed since this booking began. "
-      + "If it's still the same account, run this again with --same-account.",
   }
 }
 
@@ -610,13 +532,6 @@ fn show(progress: Record) -> Exit {
   history = progress.history
   if history.is_booked() { :done } else if history.is_undone() { :refused } else { :unsettled }
 }
-
-fn complain(exit: Exit, message: Str) -> Exit {
-  _ = io.report(exit.code, "wholetrip: {system.unquoted_line(message)}")
-  exit
-}
-
-fn warn(message: Str) { _ = complain(:unsettled, message) }
 
 fn run(command: Command) -> Exit {
   match command {

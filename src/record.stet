@@ -2,24 +2,28 @@
 // and not their outcome, so that loading it puts each one through the history's rules again.
 import io
 import json { Json }
+import ./contacts { Contact, Contacts }
 import ./history { Event, History, Place, has_one_draft, is_up_to_date, only_undoes }
 import ./ledger { in_doubt, is_about, is_allowed }
 import ./protocol { Quote, Request, is_order_for }
-import ./trip { Draft, SupplierId, Trip }
+import ./trip { Draft, Trip }
 
-// What a booking begins with. `id` keeps its references apart from every other trip's. `addresses`
-// are the suppliers', and `fingerprints` stand for the accounts there. Those two are fixed for each
-// supplier by its first hold or confirm. If an older version sent that, there's no fingerprint.
-pub data Start {
+// What a booking begins with. `id` keeps its references apart from every other trip's. Each of the
+// `contacts` is fixed by that supplier's first hold or confirm.
+pub data Start { id: Text, contacts: Contacts, draft: Draft, quotes: List<List<Quote>> }
+
+// `events` are those of the first booking, and `later` are all that came after them.
+data Saved { start: SavedStart, events: List<ledger.Event>, later: List<Event> = [] }
+
+// The file has the contacts as two lists, with supplier a first. Older versions wrote no
+// `fingerprints`.
+data SavedStart {
   id: Text,
   addresses: List<Text>,
   fingerprints: List<Text?>? = none,
   draft: Draft,
   quotes: List<List<Quote>>,
 }
-
-// `events` are those of the first booking, and `later` are all that came after them.
-data Saved { start: Start, events: List<ledger.Event>, later: List<Event> = [] }
 
 Saved is Json { is_saved = true }
 
@@ -83,28 +87,22 @@ pub fn Record.apply(edit self, event: Event) {
   @history.apply(event)
 }
 
-// Takes these settings for each supplier that has yet to be asked for a hold or a confirm. They're
-// saved before it is, along with that step.
-pub fn Record.adopt(edit self, addresses: [Text], fingerprints: [Text]) {
+// Takes the current contact for each supplier that has yet to be asked for a hold or a confirm.
+// It's saved before that's sent, along with that step.
+pub fn Record.adopt(edit self, current: Contacts) {
   claim @history == old @history and @start.id == old @start.id
 
-  // A reservation's supplier keeps its address.
+  // A reservation's supplier keeps its address, and its fingerprint.
   claim every place: Place {
-    if @history.entry(place) is some(entry) and entry.slot.current is some(current) {
-      if entry.piece.choices.get(current.choice) is some(chosen) {
-        @start.addresses.get(Int(chosen.supplier)) == old @start.addresses.get(Int(chosen.supplier))
+    if @history.entry(place) is some(entry) and entry.slot.current is some(reservation) {
+      if entry.piece.choices.get(reservation.choice) is some(chosen) {
+        @start.contacts.of(chosen.supplier) == (old @start.contacts).of(chosen.supplier)
       }
     }
   }
 
-  var accounts: List<Text?> = @start.fingerprints else [none, none]
-  for at, supplier in SupplierId.all {
-    if @history.has_tried(supplier) { continue }
-    @start.addresses[at] = addresses[at]
-    accounts[at] = fingerprints[at]
-  }
-
-  @start.fingerprints = accounts
+  if not @history.has_tried(:a) { @start.contacts.a = current.a }
+  if not @history.has_tried(:b) { @start.contacts.b = current.b }
 }
 
 // The call that would settle the doubt about an entry, or none if it isn't in doubt.
@@ -157,7 +155,7 @@ pub fn load(folder: Path) -> Record? {
 }
 
 fn encode(record: Record) -> Text {
-  var saved = Saved { start: record.start, events: [] }
+  var saved = Saved { start: encode_start(record.start), events: [] }
   for event in record.history.events {
     if saved.later.is_empty() and event is :ledger(inner) {
       saved.events.push(inner)
@@ -171,16 +169,12 @@ fn encode(record: Record) -> Text {
 
 fn decode(source: [u8]) -> Record {
   saved = json.decode_saved<Saved>(source) catch e { fail damaged("{e}") }
-  start = saved.start
-  trip = Trip(start.draft) catch e { fail damaged(e.message) }
-  if start.quotes.map(quotes => quotes.size) != trip.pieces.map(piece => piece.choices.size) {
+  trip = Trip(saved.start.draft) catch e { fail damaged(e.message) }
+  if saved.start.quotes.map(quotes => quotes.size) != trip.pieces.map(piece => piece.choices.size) {
     fail damaged("its quotes don't match its choices")
   }
 
-  if start.addresses.size != 2 or (start.fingerprints?.size else 2) != 2 {
-    fail damaged("it doesn't have two suppliers")
-  }
-
+  start = decode_start(saved.start) else fail damaged("it doesn't have two suppliers")
   var history = History(start.draft, trip, start.quotes)
   for at, event in saved.events {
     history.apply(:ledger(event)) catch _ { fail damaged("events[{at}] can't have happened") }
@@ -191,6 +185,30 @@ fn decode(source: [u8]) -> Record {
   }
 
   Record { start, history }
+}
+
+fn encode_start(start: Start) -> SavedStart {
+  Contacts { a, b } = start.contacts
+  SavedStart {
+    id: start.id,
+    addresses: [a.address, b.address],
+    fingerprints: [a.fingerprint, b.fingerprint],
+    draft: start.draft,
+    quotes: start.quotes,
+  }
+}
+
+// Returns none unless the lists are for just two suppliers.
+fn decode_start(saved: SavedStart) -> Start? {
+  fingerprints: List<Text?> = saved.fingerprints else [none, none]
+  [address_a, address_b] = saved.addresses else return none
+  [fingerprint_a, fingerprint_b] = fingerprints else return none
+  contacts = Contacts {
+    a: Contact { address: address_a, fingerprint: fingerprint_a },
+    b: Contact { address: address_b, fingerprint: fingerprint_b },
+  }
+
+  Start { id: saved.id, contacts, draft: saved.draft, quotes: saved.quotes }
 }
 
 fn damaged(why: Str) -> Unreadable { Unreadable { message: "record.json is damaged: {why}" } }

@@ -1,6 +1,6 @@
 import ./ledger { Reply, Step }
 import ./protocol { Hold, Terms }
-import ./samples { booked_record, checked, denver_draft }
+import ./samples { booked_record, checked, denver_draft, sample_contacts }
 import ./stories { Limit, Pieces, Story, Twist }
 
 // The car is held, the workshop is in doubt, and the user has called the trip off.
@@ -13,13 +13,22 @@ fn sample() -> Record {
   history.apply(Place.pending(1).hears(:held(Hold { deal, seconds_left: 9 }), Moment.epoch()))
   history.apply(:ledger(:step(Step { action: :confirm, piece: 2, choice: 1 })))
   history.apply(:ledger(:give_up(:called_off)))
-  Record { start: Start { id: "t", addresses: ["a", "b"], draft: denver_draft(), quotes }, history }
+  start = Start { id: "t", contacts: sample_contacts, draft: denver_draft(), quotes }
+  Record { start, history }
 }
 
 test "a record reads back as it was" {
   loaded = decode(encode(sample()))
   expect loaded.start == sample().start and loaded.history == sample().history
   expect loaded.history.given_up() == :called_off
+}
+
+test "the file keeps the contacts as a list of addresses and a list of fingerprints" {
+  expect encode(sample())
+    .words()
+    .list()
+    .join("")
+    .starts_with(`{"start":{"id":"t","addresses":["a","b"],"fingerprints":[null,"f00d"],"draft":`)
 }
 
 test "wherever a booking stops, the next run has the same ledger and the same requests" (
@@ -62,14 +71,14 @@ test "a record that's cut short, or whose events break a rule, is refused" {
     message: "record.json is damaged: its quotes don't match its choices",
   }
 
-  var lonely = sample()
+  var lonely = json.decode_saved<Saved>(source)
   if each(false, true) {
     lonely.start.addresses.truncate(1)
   } else {
     lonely.start.fingerprints = [none]
   }
 
-  expect decode(encode(lonely)) fails Unreadable {
+  expect decode(json.encode(lonely)) fails Unreadable {
     message: "record.json is damaged: it doesn't have two suppliers",
   }
 }

@@ -1,5 +1,6 @@
 // Trips for the tests of several modules.
 import json
+import ./contacts { Contact, Contacts }
 import ./trip { Draft, Trip }
 
 pub const denver_json: [u8] = embed "../demo/denver/trip.json"
@@ -28,6 +29,12 @@ pub const unfinished_cancel_all_record: [u8] =
 
 // One of its two addresses has been removed by hand.
 pub const one_address_record: [u8] = embed "../test/old_records/one_address.json"
+
+// Supplier a's is as an older version left it.
+pub const sample_contacts = Contacts {
+  a: Contact { address: "a", fingerprint: none },
+  b: Contact { address: "b", fingerprint: "f00d" },
+}
 
 pub fn denver_draft() -> Draft {
   json.decode_strict<Draft>(denver_json) catch e { panic("the sample can't be read: {e}") }

@@ -5,7 +5,7 @@ import ./ledger { Ledger, Reply, Skip, in_doubt }
 import ./market { Item, Market }
 import ./protocol { Answer }
 import ./record { Record, Start }
-import ./samples { checked, denver_draft }
+import ./samples { checked, denver_draft, sample_contacts }
 import ./strategy { Move, next_move }
 import ./trip { Amount, Choice, Choices, DraftPiece, Money }
 
@@ -78,7 +78,7 @@ pub fn Story.new(pieces: Pieces, limit: Limit) -> Story {
   }
 
   quotes = draft.pieces.map(piece => piece.choices.map(choice => items[choice.item].quote()))
-  start = Start { id: "t", addresses: ["a", "b"], draft, quotes }
+  start = Start { id: "t", contacts: sample_contacts, draft, quotes }
   Story {
     start,
     ledger: Ledger(checked(draft).bundle(), quotes),

@@ -7,6 +7,7 @@ import settings
 import sha256
 import tasks
 import web
+import ./contacts { Contact, Contacts }
 import ./protocol { Answer, Order, Quote, Request, Terms, has_passed_over, order_for }
 import ./trip { Bundle, SupplierId }
 
@@ -244,16 +245,20 @@ fn answer_in<T: Json + Owned>(sent: web.SendResult, call: web.Request) -> T {
 
 fn path_of(request: Request) -> Url { "/reservations/{request.reference}/{request.action.name}" }
 
-// The suppliers' addresses, without a query, which might hold a secret.
-pub fn Suppliers.addresses(self) -> List<Text> {
-  SupplierId.all.map(supplier => {
-    address = @api(supplier).site.address_of("/.") else panic("that's a valid path")
-    copy address.cut('?').0
-  })
+// The booking's id is mixed into the fingerprints, so that two records can't be compared.
+pub fn Suppliers.contacts(self, booking_id: Str) -> Contacts {
+  Contacts {
+    a: Contact { address: @address(:a), fingerprint: @a.fingerprint(booking_id) },
+    b: Contact { address: @address(:b), fingerprint: @b.fingerprint(booking_id) },
+  }
 }
 
-// For each supplier, a text that changes with its token or its query, and shows neither. The
-// booking's id is mixed in, so that two records can't be compared.
-pub fn Suppliers.fingerprints(self, booking_id: Str) -> List<Text> {
-  [@a.digest, @b.digest].map(digest => codec.hex(sha256.hmac_bytes(digest, booking_id)))
+// It leaves out the query, which might hold a secret.
+pub fn Suppliers.address(self, supplier: SupplierId) -> Text {
+  address = @api(supplier).site.address_of("/.") else panic("that's a valid path")
+  copy address.cut('?').0
+}
+
+fn Account.fingerprint(self, booking_id: Str) -> Text {
+  codec.hex(sha256.hmac_bytes(@digest, booking_id))
 }
