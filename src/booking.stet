@@ -8,41 +8,41 @@ import ./suppliers { NoAnswer, Suppliers }
 // Goes on until the trip is settled, or all that's left depends on the user or on calls that got no
 // answer. `tell` is given what went wrong with each of those. It fails if the record can't be
 // saved.
-pub fn drive(edit booking: Record, folder: Path, suppliers: Suppliers, tell: fn(Str)) {
+pub fn drive(edit record: Record, folder: Path, suppliers: Suppliers, tell: fn(Str)) {
   claim if succeeds and settle never failed {
-    booking.history.is_settled() or moves.is_left_to_user(booking.history)
+    record.history.is_settled() or moves.is_left_to_user(record.history)
   }
 
-  claim if succeeds { last record.save(saved, _) returned _ and saved == booking }
+  claim if succeeds { last Record.save(saved, _) returned _ and saved == record }
   claim before Suppliers.send(_, request, _) {
-    if only_undoes((old booking).history) { request.action is :release | :cancel }
+    if only_undoes((old record).history) { request.action is :release | :cancel }
   }
 
   claim before Suppliers.send(_, request, _) {
     last moves.next(seen, _, _, _) returned some(:send(place))
-      and last record.save(saved, _) returned _
+      and last Record.save(saved, _) returned _
       and seen == saved.history
       and saved.request(place) == request
   }
 
   // The suppliers and the record's addresses for them stay as they were given.
   claim before Suppliers.send(asked, _, _) { identical(asked, suppliers) }
-  claim before record.save(saved, _) { saved.start == (old booking).start }
+  claim before Record.save(saved, _) { saved.start == (old record).start }
 
-  claim before record.save(saved, _) {
-    if has_one_draft((old booking).history) { saved.history.draft == (old booking).history.draft }
+  claim before Record.save(saved, _) {
+    if has_one_draft((old record).history) { saved.history.draft == (old record).history.draft }
   }
 
   // It applies only the next move, or what a supplier has just answered.
-  claim before Record.apply(progress, event) {
+  claim before Record.apply(latest, event) {
     if reply_in(event) is some((place, heard)) {
       last Suppliers.send(_, request, _) returned answer
         and answer == heard
-        and progress.request(place) == request
+        and latest.request(place) == request
     } else {
       event is :ledger(inner)
         and last moves.next(seen, _, _, _) returned move
-        and seen == progress.history
+        and seen == latest.history
         and move == :apply(inner)
     }
   }
@@ -54,22 +54,22 @@ pub fn drive(edit booking: Record, folder: Path, suppliers: Suppliers, tell: fn(
   }
 
   // Only the user can call a trip off.
-  claim if (old booking).history.given_up() is none { booking.history.given_up() != :called_off }
+  claim if (old record).history.given_up() is none { record.history.given_up() != :called_off }
 
   var silent = Set<Place>(), skipping: Skip? = none
-  while moves.next(booking.history, Clock.now(), silent, skipping) is some(move) {
+  while moves.next(record.history, Clock.now(), silent, skipping) is some(move) {
     invariant if settle never failed { silent.is_empty() and skipping is none }
     invariant if skipping is some(skip) { suppliers.skips_silent and went_unanswered(skip) }
-    invariant if only_undoes((old booking).history) { only_undoes(booking.history) }
-    invariant if has_one_draft((old booking).history) {
-      has_one_draft(booking.history) and booking.history.draft == (old booking).history.draft
+    invariant if only_undoes((old record).history) { only_undoes(record.history) }
+    invariant if has_one_draft((old record).history) {
+      has_one_draft(record.history) and record.history.draft == (old record).history.draft
     }
 
     match move {
-      :apply(event) => booking.apply(:ledger(event)) catch _ { never }
-      :send(place) => settle(edit booking, place, folder, suppliers) catch NoAnswer(problem) {
+      :apply(event) => record.apply(:ledger(event)) catch _ { never }
+      :send(place) => settle(edit record, place, folder, suppliers) catch NoAnswer(problem) {
         tell(problem.message)
-        if suppliers.skips_silent and choice_asked_for(booking.history, place) is some(skip) {
+        if suppliers.skips_silent and choice_asked_for(record.history, place) is some(skip) {
           skipping = skip
         } else {
           silent.add(place)
@@ -78,13 +78,13 @@ pub fn drive(edit booking: Record, folder: Path, suppliers: Suppliers, tell: fn(
     }
   }
 
-  record.save(booking, folder)
+  record.save(folder)
 }
 
 spec fn went_unanswered(skip: Skip) -> Bool {
-  any settle(progress, place, _, _) failed NoAnswer(_) {
+  any settle(record, place, _, _) failed NoAnswer(_) {
     place == :pending(skip.piece)
-      and progress.history.round?.ledger.slots.get(skip.piece)?.current is some(current)
+      and record.history.round?.ledger.slots.get(skip.piece)?.current is some(current)
       and current.choice == skip.choice
       and current.stage is :holding | :confirming
   }
@@ -101,14 +101,14 @@ fn choice_asked_for(history: History, place: Place) -> Skip? {
   }
 }
 
-fn settle(edit booking: Record, place: Place, folder: Path, suppliers: Suppliers) {
-  request = booking.request(place) else panic("only a piece that's in doubt is sent")
+fn settle(edit record: Record, place: Place, folder: Path, suppliers: Suppliers) {
+  request = record.request(place) else panic("only a piece that's in doubt is sent")
 
   // A call that an earlier run left in doubt is saved again too, as that run may have stopped
   // before its save was durable.
-  record.save(booking, folder)
-  answer = suppliers.send(request, heard => booking.history.awaits(place, heard))
-  booking.apply(place.hears(answer, Clock.now())) catch _ {
+  record.save(folder)
+  answer = suppliers.send(request, heard => record.history.awaits(place, heard))
+  record.apply(place.hears(answer, Clock.now())) catch _ {
     fail NoAnswer {
       message: "supplier {request.supplier}'s answer doesn't match the request to "
         + "{request.purpose()}, so ask them about the reference {request.reference}",

@@ -14,7 +14,7 @@ import ./ledger { Ledger, Reason, cannot_be_whole, is_secured }
 import ./moves
 import ./plans { Plan }
 import ./protocol { Quote, has_passed_over }
-import ./record { Record, Start }
+import ./record { Record, Start, Unreadable }
 import ./report
 import ./supplier_settings { has_addresses_of }
 import ./suppliers { NoAnswer, Suppliers, UnknownItem }
@@ -23,23 +23,23 @@ import ./trip { Draft, Money, SupplierId, Trip, is_all_of, is_as_drafted }
 // Every hold, confirm, release and cancel is one that a history has accepted, and that has just
 // been saved as in doubt. Quotes are the only other calls.
 claim before Suppliers.send(_, request, _) {
-  last record.save(saved, _) returned _ and any place: Place { saved.request(place) == request }
+  last Record.save(saved, _) returned _ and any place: Place { saved.request(place) == request }
 }
 
 // The history hears only what a supplier has just answered to that piece's own request.
-claim before Record.apply(progress, event) {
+claim before Record.apply(record, event) {
   if reply_in(event) is some((place, heard)) {
     last Suppliers.send(_, request, _) returned answer
       and answer == heard
-      and progress.request(place) == request
+      and record.request(place) == request
   }
 }
 
 // Every step is the strategy's move for the ledger as it stands, so the order is the strategy's.
-claim before Record.apply(progress, event) {
+claim before Record.apply(record, event) {
   if event is :ledger(inner) and inner is :step(_) {
     last moves.next(seen, _, _, _) returned move
-      and seen == progress.history
+      and seen == record.history
       and move == :apply(inner)
   }
 }
@@ -47,18 +47,18 @@ claim before Record.apply(progress, event) {
 // So is every request, even one that an earlier run left in doubt.
 claim before Suppliers.send(_, request, _) {
   last moves.next(seen, _, _, _) returned some(:send(place))
-    and last record.save(saved, _) returned _
+    and last Record.save(saved, _) returned _
     and seen == saved.history
     and saved.request(place) == request
 }
 
 // Those calls go to the addresses in the record.
-claim before booking.drive(progress, _, suppliers, _) { has_addresses_of(progress, suppliers) }
+claim before booking.drive(record, _, suppliers, _) { has_addresses_of(record, suppliers) }
 
 // While a trip could still become whole, a run takes no piece as confirmed on an earlier run's
 // word. So the run that makes it whole has heard from the supplier of every piece.
-claim before booking.drive(progress, _, _, _) {
-  booking.drive returned _ or has_to_ask_again(progress.history)
+claim before booking.drive(record, _, _, _) {
+  booking.drive returned _ or has_to_ask_again(record.history)
 }
 
 spec fn has_to_ask_again(history: History) -> Bool {
@@ -140,8 +140,8 @@ claim before report.round_of_change(shown) { is_call_off_saved(shown.history) }
 
 spec fn is_call_off_saved(history: History) -> Bool {
   if history.given_up() is some(:called_off) {
-    (any record.load(_) returned some(loaded) { loaded.history.given_up() is not none })
-      or any record.save(saved, _) returned _ { saved.history.given_up() is not none }
+    (any Record.load(_) returned some(loaded) { loaded.history.given_up() is not none })
+      or any Record.save(saved, _) returned _ { saved.history.given_up() is not none }
   }
 }
 
@@ -149,11 +149,11 @@ spec fn is_call_off_saved(history: History) -> Bool {
 claim before report.plan(_, _) { last io.exists(_) returned false }
 
 claim before report.refusal(_, _) {
-  (last io.exists(_) returned false) or last record.load(_) returned none
+  (last io.exists(_) returned false) or last Record.load(_) returned none
 }
 
 claim never uses network except [Suppliers.quote_all, Suppliers.send]
-claim never uses files except [files.read, io.lock, record.save]
+claim never uses files except [files.read, io.lock, Record.save]
 
 // Books every piece of a trip, or none of them.
 data Options { command: Command }
@@ -230,7 +230,7 @@ fn was_silent(ledger: Ledger, supplier: SupplierId) -> Bool {
 }
 
 fn plan_trip(folder: Path, skips_silent: Bool) -> Exit {
-  claim Suppliers.send never called and record.save never called
+  claim Suppliers.send never called and Record.save never called
   claim before plans.plan(ledger) {
     last read_draft(_) returned draft and is_all_of(ledger.bundle, draft)
   }
@@ -254,13 +254,13 @@ fn plan_trip(folder: Path, skips_silent: Bool) -> Exit {
 
 fn book_trip(folder: Path, resuming: Resuming, skips_silent: Bool) -> Exit {
   // Whether it's new or goes on from an earlier run, the booking is for what trip.json says now.
-  claim before record.save(saved, _) {
+  claim before Record.save(saved, _) {
     last read_draft(_) returned draft and is_as_drafted(saved.history.trip, draft)
   }
 
   // A new booking begins only if there's no record of an earlier one, and none can be under way.
-  claim before Record.new(_, _) { last record.load(_) returned none }
-  claim before record.load(_) { io.lock returned _ }
+  claim before Record.new(_, _) { last Record.load(_) returned none }
+  claim before Record.load(_) { io.lock returned _ }
   claim before Record.new(start, _) {
     could_be_booked(start.draft.max_cancellation_fees, start.quotes)
       and if has_passed_over(start.quotes) { skips_silent }
@@ -269,7 +269,7 @@ fn book_trip(folder: Path, resuming: Resuming, skips_silent: Bool) -> Exit {
   _lock = lock(folder)
   draft = read_draft(folder)
   suppliers = supplier_settings.connect(skips_silent)
-  if record.load(folder) is some(earlier) {
+  if Record.load(folder) is some(earlier) {
     if earlier.history.is_changing() {
       fail BadInput { message: "a change is unfinished, so run `wholetrip change` to go on" }
     }
@@ -301,31 +301,31 @@ fn book_trip(folder: Path, resuming: Resuming, skips_silent: Bool) -> Exit {
 // If the last confirm turns out to have gone through, the trip is whole, and it stays booked.
 fn cancel_trip(folder: Path, resuming: Resuming) -> Exit {
   claim before Suppliers.send(_, request, _) { request.action is :release | :cancel }
-  claim before record.load(_) { io.lock returned _ }
+  claim before Record.load(_) { io.lock returned _ }
 
   _lock = lock(folder)
   earlier = load_begun(folder)
   suppliers = supplier_settings.connect()
-  var progress = resumed(earlier, suppliers, resuming)
-  is_change = progress.history.is_changing()
-  if progress.history.is_booking() and progress.history.given_up() is none {
-    progress.apply(:ledger(:give_up(:called_off))) catch _ { never }
+  var record = resumed(earlier, suppliers, resuming)
+  is_change = record.history.is_changing()
+  if record.history.is_booking() and record.history.given_up() is none {
+    record.apply(:ledger(:give_up(:called_off))) catch _ { never }
     what = if is_change { "the change isn't called off" } else { "the trip isn't called off" }
-    save_decision(progress, folder, what, "cancel")
+    save_decision(record, folder, what, "cancel")
   }
 
   // From here on there's nothing left to reserve.
-  prove only_undoes(progress.history)
+  prove only_undoes(record.history)
   if is_change {
-    has_round = progress.history.is_booking()
-    go_on(edit progress, folder, suppliers)
-    shown = if has_round { show_change(progress) } else { show(progress) }
+    has_round = record.history.is_booking()
+    go_on(edit record, folder, suppliers)
+    shown = if has_round { show_change(record) } else { show(record) }
     if shown is :refused { return :done }
-    if progress.history.is_changing() { return :unsettled }
+    if record.history.is_changing() { return :unsettled }
     return complain(:refused, "the new pieces were all confirmed, so the change has been finished")
   }
 
-  match finish(progress, folder, suppliers) {
+  match finish(record, folder, suppliers) {
     :done => complain(:refused, "the trip is booked, so only `wholetrip cancel-all` cancels it")
     :refused => :done
     other => other
@@ -333,30 +333,30 @@ fn cancel_trip(folder: Path, resuming: Resuming) -> Exit {
 }
 
 fn change_trip(folder: Path, paying: Paying, skips_silent: Bool) -> Exit {
-  claim before record.load(_) { io.lock returned _ }
+  claim before Record.load(_) { io.lock returned _ }
 
   _lock = lock(folder)
-  var progress = load_begun(folder)
-  (draft, edited) = read_edit(folder, progress.history)
+  var record = load_begun(folder)
+  (draft, edited) = read_edit(folder, record.history)
   suppliers = supplier_settings.connect(skips_silent)
-  supplier_settings.adopt_or_refuse(edit progress, suppliers, paying.same_account)
-  is_unfinished = not progress.history.may_change()
-  recheck(edit progress)
-  go_on(edit progress, folder, suppliers)
-  if is_unfinished { return show_change(progress) }
-  if progress.history.is_checking() {
-    if not progress.history.is_booked() { print(report.outcome(progress)) }
+  supplier_settings.adopt_or_refuse(edit record, suppliers, paying.same_account)
+  is_unfinished = not record.history.may_change()
+  recheck(edit record)
+  go_on(edit record, folder, suppliers)
+  if is_unfinished { return show_change(record) }
+  if record.history.is_checking() {
+    if not record.history.is_booked() { print(report.outcome(record)) }
     return complain(
       :unsettled,
       "nothing was changed, since not every booked piece could be checked",
     )
   }
 
-  change = propose(progress.history, draft, edited, suppliers, paying) else return :refused
-  progress.apply(:change(change)) catch _ { panic("the change has passed the same tests") }
-  save_decision(progress, folder, "the change doesn't begin", "change")
-  go_on(edit progress, folder, suppliers)
-  show_change(progress)
+  change = propose(record.history, draft, edited, suppliers, paying) else return :refused
+  record.apply(:change(change)) catch _ { panic("the change has passed the same tests") }
+  save_decision(record, folder, "the change doesn't begin", "change")
+  go_on(edit record, folder, suppliers)
+  show_change(record)
 }
 
 // Returns none, and says why, if the new pieces can't be booked or the fees aren't accepted.
@@ -394,10 +394,10 @@ fn propose(
 }
 
 // Shows how the change that this run worked on has turned out.
-fn show_change(progress: Record) -> Exit {
-  if progress.history.given_up() is none or progress.history.is_booking() { return show(progress) }
+fn show_change(record: Record) -> Exit {
+  if record.history.given_up() is none or record.history.is_booking() { return show(record) }
 
-  print(report.round_of_change(progress))
+  print(report.round_of_change(record))
   :refused
 }
 
@@ -433,44 +433,44 @@ fn read_edit(folder: Path, history: History) -> (Draft, Trip) {
 
 fn cancel_all(folder: Path, paying: Paying) -> Exit {
   claim before Suppliers.send(_, request, _) { request.action is :release | :cancel }
-  claim before record.load(_) { io.lock returned _ }
+  claim before Record.load(_) { io.lock returned _ }
 
   _lock = lock(folder)
-  var progress = load_begun(folder)
-  is_new = progress.history.phase is not :ending
+  var record = load_begun(folder)
+  is_new = record.history.phase is not :ending
   if is_new {
-    fees = progress.history.fees_to_end()
+    fees = record.history.fees_to_end()
     if paying.accept_fees is some(accepted) and accepted >= fees {
-      progress.apply(:cancel_all(accepted)) catch _ { never }
+      record.apply(:cancel_all(accepted)) catch _ { never }
     } else {
-      print([report.fees_to_accept(progress.history.trip.currency, fees)])
+      print([report.fees_to_accept(record.history.trip.currency, fees)])
       return :refused
     }
   }
 
   suppliers = supplier_settings.connect()
-  if is_new or not progress.history.is_settled() {
-    supplier_settings.adopt_or_refuse(edit progress, suppliers, paying.same_account)
+  if is_new or not record.history.is_settled() {
+    supplier_settings.adopt_or_refuse(edit record, suppliers, paying.same_account)
     if is_new {
-      save_decision(progress, folder, "the trip isn't canceled", "cancel-all")
+      save_decision(record, folder, "the trip isn't canceled", "cancel-all")
     }
 
-    go_on(edit progress, folder, suppliers)
+    go_on(edit record, folder, suppliers)
   }
 
-  if show(progress) is :refused { :done } else { :unsettled }
+  if show(record) is :refused { :done } else { :unsettled }
 }
 
 // What the user has decided counts only once it's saved, so until then no report may show it.
-fn save_decision(progress: Record, folder: Path, meanwhile: Str, command: Str) {
-  record.save(progress, folder) catch e {
+fn save_decision(record: Record, folder: Path, meanwhile: Str, command: Str) {
+  record.save(folder) catch e {
     advice = "{meanwhile} until you mend that and run `{command}` again"
     fail Unsaved { message: "can't save the record, and {advice}: {e}" }
   }
 }
 
 fn load_begun(folder: Path) -> Record {
-  record.load(folder)
+  Record.load(folder)
     else fail BadInput { message: "there's no record.json, so no booking has begun" }
 }
 
@@ -483,53 +483,53 @@ fn lock(folder: Path) -> io.Lock {
 
 // Makes an earlier run's record ready to go on from, if a booking or a change is unfinished.
 fn resumed(take earlier: Record, suppliers: Suppliers, resuming: Resuming) -> Record {
-  var progress = earlier
-  if not progress.history.is_booking() and not progress.history.is_changing() { return progress }
+  var record = earlier
+  if not record.history.is_booking() and not record.history.is_changing() { return record }
 
-  supplier_settings.adopt_or_refuse(edit progress, suppliers, resuming.same_account)
-  recheck(edit progress)
-  progress
+  supplier_settings.adopt_or_refuse(edit record, suppliers, resuming.same_account)
+  recheck(edit record)
+  record
 }
 
 // Confirmed pieces have to be checked, unless they're about to be canceled anyway.
-fn recheck(edit progress: Record) {
-  claim has_to_ask_again(progress.history)
-  claim progress.history.given_up() is none
-    or progress.history.given_up() == (old progress).history.given_up()
+fn recheck(edit record: Record) {
+  claim has_to_ask_again(record.history)
+  claim record.history.given_up() is none
+    or record.history.given_up() == (old record).history.given_up()
 
-  if progress.history.round is some(round)
+  if record.history.round is some(round)
       and not round.ledger.may_cancel()
       and round.ledger.slots.any(slot => slot.is_confirmed()) {
-    progress.apply(:ledger(:recheck)) catch _ { never }
+    record.apply(:ledger(:recheck)) catch _ { never }
   }
 
-  if not progress.history.booked.is_empty() {
-    progress.apply(:recheck) catch _ { never }
+  if not record.history.booked.is_empty() {
+    record.apply(:recheck) catch _ { never }
   }
 }
 
-fn finish(take progress: Record, folder: Path, suppliers: Suppliers) -> Exit {
-  if progress.history.is_booking() { go_on(edit progress, folder, suppliers) }
-  show(progress)
+fn finish(take record: Record, folder: Path, suppliers: Suppliers) -> Exit {
+  if record.history.is_booking() { go_on(edit record, folder, suppliers) }
+  show(record)
 }
 
-fn go_on(edit progress: Record, folder: Path, suppliers: Suppliers) {
-  booking.drive(edit progress, folder, suppliers, warn) catch e {
-    print(report.outcome(progress))
+fn go_on(edit record: Record, folder: Path, suppliers: Suppliers) {
+  booking.drive(edit record, folder, suppliers, warn) catch e {
+    print(report.outcome(record))
     fail Unsaved { message: "can't save the record, so mend that and run this again: {e}" }
   }
 }
 
-fn show(progress: Record) -> Exit {
-  claim (result is :done) == progress.history.is_booked()
+fn show(record: Record) -> Exit {
+  claim (result is :done) == record.history.is_booked()
 
   // A trip is said to have fallen through only if nothing is held, confirmed or in doubt.
   claim if result is :refused {
-    every number: Int { not is_open(progress.history, number) }
+    every number: Int { not is_open(record.history, number) }
   }
 
-  print(report.outcome(progress))
-  history = progress.history
+  print(report.outcome(record))
+  history = record.history
   if history.is_booked() { :done } else if history.is_undone() { :refused } else { :unsettled }
 }
 
@@ -549,7 +549,7 @@ fn main() -> u8 {
   exit = run(options.command) catch e {
     match e {
       BadInput(problem) => complain(:bad_input, problem.message)
-      record.Unreadable(problem) => complain(:bad_input, problem.message)
+      Unreadable(problem) => complain(:bad_input, problem.message)
       UnknownItem(unknown) => {
         advice = "Check trip.json, and the supplier's address"
         complain(:bad_input, "supplier {unknown.supplier} has no item {unknown.item}. {advice}.")

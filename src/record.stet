@@ -131,16 +131,16 @@ pub fn Record.request(self, place: Place) -> Request? {
   (try @history.entry(place)).request(@start.id)
 }
 
-pub fn save(record: Record, folder: Path) {
+pub fn Record.save(self, folder: Path) {
   claim if succeeds {
-    any io.save(_, contents, durable) returned _ { durable and contents == encode(record).bytes }
+    any io.save(_, contents, durable) returned _ { durable and contents == encode(self).bytes }
   }
 
-  io.save("{folder}/record.json", encode(record))
+  io.save("{folder}/record.json", encode(self))
 }
 
 // Returns none if no booking has begun.
-pub fn load(folder: Path) -> Record? {
+pub fn Record.load(folder: Path) -> Record? {
   // A record that can't be read is never taken for a missing one, which would book the trip again.
   claim if succeeds and result is none {
     any io.read(_, _) failed io.Error(problem) { problem.reason is :missing }

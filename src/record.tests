@@ -37,14 +37,14 @@ test "wherever a booking stops, the next run has the same ledger and the same re
   twists: List<Twist>,
 ) {
   var story = Story(pieces, limit)
-  var progress = story.record(0)
+  var record = story.record(0)
   story.run(twists)
   for event in story.ledger.events {
-    progress.apply(:ledger(event))
-    loaded = decode(encode(progress))
-    expect loaded.start == progress.start and loaded.history == progress.history
+    record.apply(:ledger(event))
+    loaded = decode(encode(record))
+    expect loaded.start == record.start and loaded.history == record.history
     for piece in 0..pieces.size {
-      expect loaded.request(:pending(piece)) == progress.request(:pending(piece))
+      expect loaded.request(:pending(piece)) == record.request(:pending(piece))
     }
   }
 }

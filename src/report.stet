@@ -88,20 +88,20 @@ fn describe_reason(bundle: Bundle, reason: Reason) -> Text {
 }
 
 // The itinerary of a whole trip, or else an account of each reservation and what it has cost.
-pub fn outcome(booking: Record) -> List<Text> {
-  claim before round_of_change(shown) { shown == booking }
+pub fn outcome(record: Record) -> List<Text> {
+  claim before round_of_change(shown) { shown == record }
 
-  if booking.history.is_booked() { return itinerary(booking) }
+  if record.history.is_booked() { return itinerary(record) }
 
-  match booking.history.phase {
-    :unbooked => first_booking(booking)
-    :standing | :finishing => unsettled_change(booking)
-    :ending => ending(booking)
+  match record.history.phase {
+    :unbooked => first_booking(record)
+    :standing | :finishing => unsettled_change(record)
+    :ending => ending(record)
   }
 }
 
-fn first_booking(booking: Record) -> List<Text> {
-  round = booking.history.round else panic("a trip that was never whole has its first round")
+fn first_booking(record: Record) -> List<Text> {
+  round = record.history.round else panic("a trip that was never whole has its first round")
   ledger = round.ledger
   var lines = List<Text>()
   if ledger.given_up is some(reason) {
@@ -111,15 +111,15 @@ fn first_booking(booking: Record) -> List<Text> {
     lines.push("The trip isn't booked yet.")
   }
 
-  lines.append(round.entries().flat_map(entry => account_for(booking, entry)))
-  lines.push("Lost in fees: {against_limit(ledger.bundle, lost(booking.history))}")
+  lines.append(round.entries().flat_map(entry => account_for(record, entry)))
+  lines.push("Lost in fees: {against_limit(ledger.bundle, lost(record.history))}")
   if not ledger.is_settled() { lines.append(advice(ledger)) }
   lines
 }
 
-fn unsettled_change(booking: Record) -> List<Text> {
-  history = booking.history
-  if history.is_booking() { return round_of_change(booking) }
+fn unsettled_change(record: Record) -> List<Text> {
+  history = record.history
+  if history.is_booking() { return round_of_change(record) }
 
   verdict: Text = if history.is_changing() {
     "The change isn't finished."
@@ -127,12 +127,12 @@ fn unsettled_change(booking: Record) -> List<Text> {
     "The trip isn't booked, since someone else has canceled part of it."
   }
 
-  [verdict] + reservations(booking, [], history.past + history.round_entries())
+  [verdict] + reservations(record, [], history.past + history.round_entries())
 }
 
 // The account of a change whose new pieces are being booked, or have fallen through.
-pub fn round_of_change(booking: Record) -> List<Text> {
-  history = booking.history
+pub fn round_of_change(record: Record) -> List<Text> {
+  history = record.history
   round = history.round else panic("a change has begun")
   verdict: Text = if round.ledger.given_up is some(reason) {
     how = if history.is_booking() { "is being undone" } else { "fell through" }
@@ -141,15 +141,15 @@ pub fn round_of_change(booking: Record) -> List<Text> {
     "The change isn't finished."
   }
 
-  [verdict] + reservations(booking, round.entries(), history.past)
+  [verdict] + reservations(record, round.entries(), history.past)
 }
 
-fn reservations(booking: Record, added: [Entry], earlier: [Entry]) -> List<Text> {
-  history = booking.history
-  section("Booked pieces:", states(booking, history.booked))
-    + section("New pieces:", added.flat_map(entry => account_for(booking, entry)))
-    + section("Old pieces:", states(booking, history.leaving))
-    + section("Canceled earlier:", states(booking, earlier))
+fn reservations(record: Record, added: [Entry], earlier: [Entry]) -> List<Text> {
+  history = record.history
+  section("Booked pieces:", states(record, history.booked))
+    + section("New pieces:", added.flat_map(entry => account_for(record, entry)))
+    + section("Old pieces:", states(record, history.leaving))
+    + section("Canceled earlier:", states(record, earlier))
     + [lost_in_fees(history)]
     + change_advice(history)
 }
@@ -173,12 +173,12 @@ fn change_advice(history: History) -> List<Text> {
   ["This isn't settled. Run `wholetrip change` again to go on."]
 }
 
-fn ending(booking: Record) -> List<Text> {
-  history = booking.history
+fn ending(record: Record) -> List<Text> {
+  history = record.history
   verdict = if history.is_undone() { "is canceled" } else { "is being canceled" }
   var lines: List<Text> = ["The trip {verdict}."]
-  lines.append(states(booking, history.past))
-  lines.append(history.leaving.flat_map(entry => account_for(booking, entry)))
+  lines.append(states(record, history.past))
+  lines.append(history.leaving.flat_map(entry => account_for(record, entry)))
   lines.push(lost_in_fees(history))
   if not history.is_undone() {
     lines.push("This isn't settled. Run `wholetrip cancel-all` again to go on.")
@@ -251,20 +251,20 @@ pub fn fees_to_accept(currency: Str, fees: Amount) -> Text {
   "Fees to accept: {money(currency, fees)}"
 }
 
-fn states(booking: Record, listed: [Entry]) -> List<Text> {
-  listed.filter_map(entry => state_of(booking, entry))
+fn states(record: Record, listed: [Entry]) -> List<Text> {
+  listed.filter_map(entry => state_of(record, entry))
 }
 
-fn account_for(booking: Record, entry: Entry) -> List<Text> {
-  var lines = setbacks(booking.history.trip.currency, entry)
-  if state_of(booking, entry) is some(line) { lines.push(line) }
+fn account_for(record: Record, entry: Entry) -> List<Text> {
+  var lines = setbacks(record.history.trip.currency, entry)
+  if state_of(record, entry) is some(line) { lines.push(line) }
   lines
 }
 
 // Returns none if the entry's reservations all came to nothing.
-fn state_of(booking: Record, entry: Entry) -> Text? {
+fn state_of(record: Record, entry: Entry) -> Text? {
   current = try entry.slot.current
-  "  {label(entry.piece, current.choice)}: {describe_stage(booking, entry, current)}"
+  "  {label(entry.piece, current.choice)}: {describe_stage(record, entry, current)}"
 }
 
 fn advice(ledger: Ledger) -> List<Text> {
@@ -290,8 +290,8 @@ fn too_dear_advice(ledger: Ledger) -> List<Text> {
   ]
 }
 
-fn itinerary(booking: Record) -> List<Text> {
-  history = booking.history
+fn itinerary(record: Record) -> List<Text> {
+  history = record.history
   currency = history.trip.currency
   var lines: List<Text> = ["The trip is booked."], total: Amount = 0
   for at, entry in history.booked {
@@ -306,7 +306,7 @@ fn itinerary(booking: Record) -> List<Text> {
 
   lines.push("Total price: {money(currency, total)}")
   lines += section("Along the way:", history.booked.flat_map(entry => setbacks(currency, entry)))
-  canceled = states(booking, history.past + history.round_entries())
+  canceled = states(record, history.past + history.round_entries())
   if canceled.is_empty() { return lines }
   lines + section("Canceled earlier:", canceled) + [lost_in_fees(history)]
 }
@@ -353,11 +353,11 @@ fn setbacks(currency: Str, entry: Entry) -> List<Text> {
   lines
 }
 
-fn describe_stage(booking: Record, entry: Entry, reservation: Reservation) -> Text {
-  currency = booking.history.trip.currency
+fn describe_stage(record: Record, entry: Entry, reservation: Reservation) -> Text {
+  currency = record.history.trip.currency
   agreed = reservation.deal.terms.cancel_fee
   fee = money(currency, agreed)
-  reference = "reference {entries.reference(booking.start.id, entry.offset + reservation.number)}"
+  reference = "reference {entries.reference(record.start.id, entry.offset + reservation.number)}"
   match reservation.stage {
     :holding | :releasing => "may be held, for free ({reference})"
     :held(until) => "held for free until {until} ({reference})"

@@ -20,35 +20,35 @@ pub fn connect(skips_silent: Bool = false) -> Suppliers {
 
 // The record adopts the settings of each supplier where the trip has yet to try a hold or a
 // confirm. This fails if another supplier's settings aren't those in the record.
-pub fn adopt_or_refuse(edit progress: Record, suppliers: Suppliers, is_same_account: Bool) {
-  claim progress.history == (old progress).history
-  claim if succeeds { has_addresses_of(progress, suppliers) }
+pub fn adopt_or_refuse(edit record: Record, suppliers: Suppliers, is_same_account: Bool) {
+  claim record.history == (old record).history
+  claim if succeeds { has_addresses_of(record, suppliers) }
 
-  current = suppliers.contacts(progress.start.id)
-  progress.adopt(current)
-  check_addresses(progress, current)
-  if not is_same_account { check_accounts(progress, current) }
+  current = suppliers.contacts(record.start.id)
+  record.adopt(current)
+  check_addresses(record, current)
+  if not is_same_account { check_accounts(record, current) }
 }
 
-pub spec fn has_addresses_of(progress: Record, suppliers: Suppliers) -> Bool {
-  progress.start.contacts.a.address == suppliers.address(:a)
-    and progress.start.contacts.b.address == suppliers.address(:b)
+pub spec fn has_addresses_of(record: Record, suppliers: Suppliers) -> Bool {
+  record.start.contacts.a.address == suppliers.address(:a)
+    and record.start.contacts.b.address == suppliers.address(:b)
 }
 
 // Another server wouldn't know the references, and would book the same pieces again.
-fn check_addresses(progress: Record, current: Contacts) {
-  recorded = progress.start.contacts
+fn check_addresses(record: Record, current: Contacts) {
+  recorded = record.start.contacts
   if recorded.a.address == current.a.address and recorded.b.address == current.b.address { return }
 
-  tried = SupplierId.all.filter(supplier => progress.history.has_tried(supplier))
+  tried = SupplierId.all.filter(supplier => record.history.has_tried(supplier))
   addresses = tried.map(supplier => recorded.of(supplier).address).join(" and ")
   fail BadInput { message: "this booking began with the suppliers at {addresses}" }
 }
 
 // Nor would another account, which would say that a confirmed piece was released for free.
-fn check_accounts(progress: Record, current: Contacts) {
+fn check_accounts(record: Record, current: Contacts) {
   changed = SupplierId.all.filter(supplier => {
-    was = progress.start.contacts.of(supplier).fingerprint
+    was = record.start.contacts.of(supplier).fingerprint
     was is not none and was != current.of(supplier).fingerprint
   })
 
