@@ -136,7 +136,7 @@ claim before report.refused_change(_, _) { first_plan failed Reason(_) }
 // Nobody is told that they've called a trip off until record.json says so. Until then, `book` would
 // go on and book it.
 claim before report.outcome(shown) { is_call_off_saved(shown.history) }
-claim before report.round_of_change(shown) { is_call_off_saved(shown.history) }
+claim before report.change_account(shown) { is_call_off_saved(shown.history) }
 
 spec fn is_call_off_saved(history: History) -> Bool {
   if history.given_up() is some(:called_off) {
@@ -397,7 +397,7 @@ fn propose(
 fn show_change(record: Record) -> Exit {
   if record.history.given_up() is none or record.history.is_booking() { return show(record) }
 
-  print(report.round_of_change(record))
+  print(report.change_account(record))
   :refused
 }
 

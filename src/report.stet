@@ -89,72 +89,84 @@ fn describe_reason(bundle: Bundle, reason: Reason) -> Text {
 
 // The itinerary of a whole trip, or else an account of each reservation and what it has cost.
 pub fn outcome(record: Record) -> List<Text> {
-  claim before round_of_change(shown) { shown == record }
+  claim before change_account(shown) { shown == record }
 
-  if record.history.is_booked() { return itinerary(record) }
-
-  match record.history.phase {
-    :unbooked => first_booking(record)
-    :standing | :finishing => unsettled_change(record)
-    :ending => ending(record)
-  }
-}
-
-fn first_booking(record: Record) -> List<Text> {
-  round = record.history.round else panic("a trip that was never whole has its first round")
-  ledger = round.ledger
-  var lines = List<Text>()
-  if ledger.given_up is some(reason) {
-    verdict = if ledger.is_settled() { "fell through" } else { "is being undone" }
-    lines.push("The trip {verdict}: {describe_reason(ledger.bundle, reason)}.")
-  } else {
-    lines.push("The trip isn't booked yet.")
-  }
-
-  lines.append(round.entries().flat_map(entry => account_for(record, entry)))
-  lines.push("Lost in fees: {against_limit(ledger.bundle, lost(record.history))}")
-  if not ledger.is_settled() { lines.append(advice(ledger)) }
-  lines
-}
-
-fn unsettled_change(record: Record) -> List<Text> {
   history = record.history
-  if history.is_booking() { return round_of_change(record) }
+  if history.is_booked() { return itinerary(record) }
 
-  verdict: Text = if history.is_changing() {
-    "The change isn't finished."
+  match history.phase {
+    :unbooked => first_booking_account(record)
+    :standing | :finishing if history.is_booking() => change_account(record)
+    :standing | :finishing => account_between_rounds(record)
+    :ending => cancel_all_account(record)
+  }
+}
+
+// What a round of booking is for, and the words that depend on that.
+table Job       | subject: Str | unfinished: Str {
+  first_booking | "trip"       | "The trip isn't booked yet."
+  change        | "change"     | "The change isn't finished."
+}
+
+// The first line of a round's account.
+fn verdict(job: Job, ledger: Ledger) -> Text {
+  reason = ledger.given_up else return job.unfinished
+  how = if ledger.is_undone() { "fell through" } else { "is being undone" }
+  "The {job.subject} {how}: {describe_reason(ledger.bundle, reason)}."
+}
+
+fn first_booking_account(record: Record) -> List<Text> {
+  history = record.history
+  round = history.round else panic("a trip that was never whole has its first round")
+  [verdict(:first_booking, round.ledger)]
+    + setback_and_state_lines(record, round.entries())
+    + ["Lost in fees: {against_limit(round.ledger.bundle, lost(history))}"]
+    + advice(history)
+}
+
+// For a change whose new pieces are being booked, or have fallen through.
+pub fn change_account(record: Record) -> List<Text> {
+  round = record.history.round else panic("a change has begun")
+  [verdict(:change, round.ledger)]
+    + account_in_sections(record, added: round.entries(), earlier: record.history.past)
+}
+
+// For a trip that was once whole, and now has old pieces to cancel or has lost a booked one.
+fn account_between_rounds(record: Record) -> List<Text> {
+  history = record.history
+  headline: Text = if history.is_changing() {
+    Job.change.unfinished
   } else {
     "The trip isn't booked, since someone else has canceled part of it."
   }
 
-  [verdict] + reservations(record, [], history.past + history.round_entries())
+  earlier = history.past + history.round_entries()
+  [headline] + account_in_sections(record, added: [], earlier: earlier)
 }
 
-// The account of a change whose new pieces are being booked, or have fallen through.
-pub fn round_of_change(record: Record) -> List<Text> {
+// All but the first line of the account of a trip that was once whole.
+fn account_in_sections(record: Record, added: [Entry], earlier: [Entry]) -> List<Text> {
   history = record.history
-  round = history.round else panic("a change has begun")
-  verdict: Text = if round.ledger.given_up is some(reason) {
-    how = if history.is_booking() { "is being undone" } else { "fell through" }
-    "The change {how}: {describe_reason(round.ledger.bundle, reason)}."
-  } else {
-    "The change isn't finished."
-  }
-
-  [verdict] + reservations(record, round.entries(), history.past)
-}
-
-fn reservations(record: Record, added: [Entry], earlier: [Entry]) -> List<Text> {
-  history = record.history
-  section("Booked pieces:", states(record, history.booked))
-    + section("New pieces:", added.flat_map(entry => account_for(record, entry)))
-    + section("Old pieces:", states(record, history.leaving))
-    + section("Canceled earlier:", states(record, earlier))
+  section("Booked pieces:", state_lines(record, history.booked))
+    + section("New pieces:", setback_and_state_lines(record, added))
+    + section("Old pieces:", state_lines(record, history.leaving))
+    + section("Canceled earlier:", state_lines(record, earlier))
     + [lost_in_fees(history)]
-    + change_advice(history)
+    + advice(history)
 }
 
-fn change_advice(history: History) -> List<Text> {
+fn cancel_all_account(record: Record) -> List<Text> {
+  history = record.history
+  ["The trip {if history.is_undone() { "is canceled" } else { "is being canceled" }}."]
+    + state_lines(record, history.past)
+    + setback_and_state_lines(record, history.leaving)
+    + [lost_in_fees(history)]
+    + advice(history)
+}
+
+// The last lines of any account, which say what to do next.
+fn advice(history: History) -> List<Text> {
+  if history.is_undone() { return [] }
   if history.is_booked() { return ["The booked trip stands."] }
   if history.may_change() {
     return ["This isn't settled. Run `wholetrip change` to replace or drop what was canceled."]
@@ -163,28 +175,43 @@ fn change_advice(history: History) -> List<Text> {
   if history.round is some(round) and history.is_booking() {
     if is_too_dear(round.ledger) { return too_dear_advice(round.ledger) }
     if history.has_lost_a_kept_piece() or round.ledger.slots.any(slot => slot.is_revoked()) {
-      return [
-        "This isn't settled, and the change can't be finished.",
-        "Run `wholetrip cancel` to call it off, and then `wholetrip change` again.",
-      ]
+      return call_off_advice(if history.phase is :unbooked { :first_booking } else { :change })
     }
   }
 
-  ["This isn't settled. Run `wholetrip change` again to go on."]
-}
-
-fn ending(record: Record) -> List<Text> {
-  history = record.history
-  verdict = if history.is_undone() { "is canceled" } else { "is being canceled" }
-  var lines: List<Text> = ["The trip {verdict}."]
-  lines.append(states(record, history.past))
-  lines.append(history.leaving.flat_map(entry => account_for(record, entry)))
-  lines.push(lost_in_fees(history))
-  if not history.is_undone() {
-    lines.push("This isn't settled. Run `wholetrip cancel-all` again to go on.")
+  command = match history.phase {
+    :unbooked => "book"
+    :standing | :finishing => "change"
+    :ending => "cancel-all"
   }
 
-  lines
+  ["This isn't settled. Run `wholetrip {command}` again to go on."]
+}
+
+fn call_off_advice(job: Job) -> List<Text> {
+  dead_end = "This isn't settled, and the {job.subject} can't be finished."
+  match job {
+    :first_booking => ["{dead_end} Run `wholetrip cancel` to undo the rest."]
+    :change => [
+      dead_end,
+      "Run `wholetrip cancel` to call it off, and then `wholetrip change` again.",
+    ]
+  }
+}
+
+// The ledger keeps to the limit, so this happens only after someone else has canceled a piece.
+fn is_too_dear(ledger: Ledger) -> Bool {
+  is_certain = not ledger.slots.any(slot => slot.is_in_doubt())
+  ledger.given_up is not none and is_certain and ledger.cost_to_undo() > ledger.bundle.limit
+}
+
+fn too_dear_advice(ledger: Ledger) -> List<Text> {
+  cost = money(ledger.bundle.currency, ledger.cost_to_undo())
+  [
+    "Canceling the rest would cost {cost}, which is over the limit.",
+    "This isn't settled. Ask the suppliers about what's still confirmed.",
+    "Run `wholetrip cancel` again if they cancel any of it.",
+  ]
 }
 
 // What a change would do, and what that would cost.
@@ -251,43 +278,24 @@ pub fn fees_to_accept(currency: Str, fees: Amount) -> Text {
   "Fees to accept: {money(currency, fees)}"
 }
 
-fn states(record: Record, listed: [Entry]) -> List<Text> {
-  listed.filter_map(entry => state_of(record, entry))
+// A line for how each entry's reservation stands, if it has one.
+fn state_lines(record: Record, listed: [Entry]) -> List<Text> {
+  listed.filter_map(entry => state_line(record, entry))
 }
 
-fn account_for(record: Record, entry: Entry) -> List<Text> {
-  var lines = setbacks(record.history.trip.currency, entry)
-  if state_of(record, entry) is some(line) { lines.push(line) }
-  lines
+// The same, with each entry's setbacks before its line.
+fn setback_and_state_lines(record: Record, listed: [Entry]) -> List<Text> {
+  listed.flat_map(entry => {
+    var lines = setback_lines(record.history.trip.currency, entry)
+    if state_line(record, entry) is some(line) { lines.push(line) }
+    lines
+  })
 }
 
 // Returns none if the entry's reservations all came to nothing.
-fn state_of(record: Record, entry: Entry) -> Text? {
+fn state_line(record: Record, entry: Entry) -> Text? {
   current = try entry.slot.current
   "  {label(entry.piece, current.choice)}: {describe_stage(record, entry, current)}"
-}
-
-fn advice(ledger: Ledger) -> List<Text> {
-  if not ledger.slots.any(slot => slot.is_revoked()) {
-    return ["This isn't settled. Run `wholetrip book` again to go on."]
-  }
-
-  if is_too_dear(ledger) { return too_dear_advice(ledger) }
-  ["This isn't settled, and the trip can't be finished. Run `wholetrip cancel` to undo the rest."]
-}
-
-fn is_too_dear(ledger: Ledger) -> Bool {
-  is_certain = not ledger.slots.any(slot => slot.is_in_doubt())
-  ledger.given_up is not none and is_certain and ledger.cost_to_undo() > ledger.bundle.limit
-}
-
-fn too_dear_advice(ledger: Ledger) -> List<Text> {
-  cost = money(ledger.bundle.currency, ledger.cost_to_undo())
-  [
-    "Canceling the rest would cost {cost}, which is over the limit.",
-    "This isn't settled. Ask the suppliers about what's still confirmed.",
-    "Run `wholetrip cancel` again if they cancel any of it.",
-  ]
 }
 
 fn itinerary(record: Record) -> List<Text> {
@@ -305,8 +313,11 @@ fn itinerary(record: Record) -> List<Text> {
   }
 
   lines.push("Total price: {money(currency, total)}")
-  lines += section("Along the way:", history.booked.flat_map(entry => setbacks(currency, entry)))
-  canceled = states(record, history.past + history.round_entries())
+  lines += section(
+    "Along the way:",
+    history.booked.flat_map(entry => setback_lines(currency, entry)),
+  )
+  canceled = state_lines(record, history.past + history.round_entries())
   if canceled.is_empty() { return lines }
   lines + section("Canceled earlier:", canceled) + [lost_in_fees(history)]
 }
@@ -328,7 +339,7 @@ fn describe_need(need: Need) -> Text {
 
 // A line for each choice that was sold out at the start or passed over, and each reservation that
 // came to nothing.
-fn setbacks(currency: Str, entry: Entry) -> List<Text> {
+fn setback_lines(currency: Str, entry: Entry) -> List<Text> {
   var lines = List<Text>()
   for choice, quote in entry.slot.quotes {
     if quote is :sold_out { lines.push("  {label(entry.piece, choice)}: sold out") }
