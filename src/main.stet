@@ -12,6 +12,7 @@ import ./console { BadInput, Exit, Unsaved, complain, print, warn }
 import ./history { Change, History, Place, is_open, only_undoes, reply_in }
 import ./ledger { Ledger, Reason, cannot_be_whole, is_secured }
 import ./moves
+import ./options { Command, Options, Paying, Resuming }
 import ./plans { Plan }
 import ./protocol { Quote, has_passed_over }
 import ./record { Record, Start, Unreadable }
@@ -75,16 +76,16 @@ claim before Record.apply(_, event) {
   if event is :change(change) {
     last read_draft(_) returned draft
       and change.draft == draft
-      and any cli.read<Options>(_, _, _, _, _) returned options {
-        options.command is :change(_, paying, _) and change.accepted <= (paying.accept_fees else 0)
+      and any cli.read<Options>(_, _, _, _, _) returned given {
+        given.command is :change(_, paying, _) and change.accepted <= (paying.accept_fees else 0)
       }
   }
 }
 
 claim before Record.apply(_, event) {
   if event is :cancel_all(amount) {
-    any cli.read<Options>(_, _, _, _, _) returned options {
-      options.command is :cancel_all(_, paying) and paying.accept_fees == amount
+    any cli.read<Options>(_, _, _, _, _) returned given {
+      given.command is :cancel_all(_, paying) and paying.accept_fees == amount
     }
   }
 }
@@ -106,8 +107,8 @@ claim before Record.apply(_, event) {
 }
 
 spec fn is_told_to_skip() -> Bool {
-  any cli.read<Options>(_, _, _, _, _) returned options {
-    options.command is :plan(_, skipping) | :book(_, _, skipping) | :change(_, _, skipping)
+  any cli.read<Options>(_, _, _, _, _) returned given {
+    given.command is :plan(_, skipping) | :book(_, _, skipping) | :change(_, _, skipping)
       and skipping.skip_silent
   }
 }
@@ -154,40 +155,6 @@ claim before report.refusal(_, _) {
 
 claim never uses network except [Suppliers.quote_all, Suppliers.send]
 claim never uses files except [files.read, io.lock, Record.save]
-
-// Books every piece of a trip, or none of them.
-data Options { command: Command }
-
-Options is cli.Cli { command as "COMMAND" }
-
-type Command =
-  // show what would be booked, and reserve nothing
-  | plan(folder: cli.File, Skipping)
-  // book FOLDER/trip.json, or go on with an unfinished booking
-  | book(folder: cli.File, Resuming, Skipping)
-  // call off an unfinished booking or change
-  | cancel(folder: cli.File, Resuming)
-  // make a booked trip match the edited FOLDER/trip.json
-  | change(folder: cli.File, Paying, Skipping)
-  // cancel every piece, even of a booked trip
-  | cancel_all(folder: cli.File, Paying)
-  // show how a booking stands, without calling the suppliers
-  | status(folder: cli.File)
-
-data Skipping {
-  skip_silent: Bool,  // pass over a choice whose supplier doesn't answer, and go on to the next
-}
-
-data Resuming {
-  same_account: Bool,  // go on though a supplier's token, or the query in its address, was replaced
-}
-
-data Paying {
-  accept_fees: Money?,  // pay up to AMOUNT to cancel booked pieces
-  same_account: Bool,  // go on though a supplier's token, or the query in its address, was replaced
-}
-
-Paying is cli.Cli { accept_fees as "--accept-fees AMOUNT" }
 
 fn read_draft(folder: Path) -> Draft {
   claim if succeeds {
@@ -545,8 +512,8 @@ fn run(command: Command) -> Exit {
 }
 
 fn main() -> u8 {
-  options = cli.read<Options>("wholetrip") catch e { return cli.report(e) }
-  exit = run(options.command) catch e {
+  given = cli.read<Options>("wholetrip") catch e { return cli.report(e) }
+  exit = run(given.command) catch e {
     match e {
       BadInput(problem) => complain(:bad_input, problem.message)
       Unreadable(problem) => complain(:bad_input, problem.message)
