@@ -25,7 +25,7 @@ pub fn run(command: Command) -> Exit {
     :cancel(folder, resuming) => cancel_trip(folder.path(), resuming)
     :change(folder, paying, skipping) => change_trip(folder.path(), paying, skipping.skip_silent)
     :cancel_all(folder, paying) => cancel_all(folder.path(), paying)
-    :status(folder) => show(load_begun(folder.path()))
+    :status(folder) => show(load_begun(folder.path())).exit
   }
 }
 
@@ -102,7 +102,8 @@ pub spec fn has_to_ask_again(history: History) -> Bool {
     }
 }
 
-fn finish(take record: Record, folder: Path, suppliers: Suppliers) -> Exit {
+// Goes on with the booking if it's unfinished, and shows how it stands.
+fn finish(take record: Record, folder: Path, suppliers: Suppliers) -> Standing {
   if record.history.is_booking() { go_on(edit record, folder, suppliers) }
   show(record)
 }
@@ -114,15 +115,22 @@ fn go_on(edit record: Record, folder: Path, suppliers: Suppliers) {
   }
 }
 
-fn show(record: Record) -> Exit {
-  claim (result is :done) == record.history.is_booked()
+// How a trip or a change stands. `exit` is for the commands that want it booked, and for `status`.
+table Standing | exit: Exit {
+  booked       | :done
+  undone       | :refused
+  unsettled    | :unsettled
+}
+
+fn show(record: Record) -> Standing {
+  claim (result.exit is :done) == record.history.is_booked()
 
   // A trip is said to have fallen through only if nothing is held, confirmed or in doubt.
-  claim if result is :refused {
+  claim if result.exit is :refused {
     every number: Int { not is_open(record.history, number) }
   }
 
   print(report.outcome(record))
   history = record.history
-  if history.is_booked() { :done } else if history.is_undone() { :refused } else { :unsettled }
+  if history.is_booked() { :booked } else if history.is_undone() { :undone } else { :unsettled }
 }

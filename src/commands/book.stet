@@ -30,7 +30,7 @@ fn book_trip(folder: Path, resuming: Resuming, skips_silent: Bool) -> Exit {
       }
     }
 
-    return finish(resumed(earlier, suppliers, resuming), folder, suppliers)
+    return finish(resumed(earlier, suppliers, resuming), folder, suppliers).exit
   }
 
   // A trip that's refused here leaves no record, so the user can edit it and try again.
@@ -44,5 +44,5 @@ fn book_trip(folder: Path, resuming: Resuming, skips_silent: Bool) -> Exit {
 
   id = "{uuid.v4(Random.bytes(16))}"
   start = Start { id, contacts: suppliers.contacts(id), draft, quotes }
-  finish(Record(start, History(draft, trip, quotes)), folder, suppliers)
+  finish(Record(start, History(draft, trip, quotes)), folder, suppliers).exit
 }

@@ -28,5 +28,5 @@ fn cancel_all(folder: Path, paying: Paying) -> Exit {
     go_on(edit record, folder, suppliers)
   }
 
-  if show(record) is :refused { :done } else { :unsettled }
+  if show(record) is :undone { :done } else { :unsettled }
 }

@@ -12,7 +12,7 @@ fn change_trip(folder: Path, paying: Paying, skips_silent: Bool) -> Exit {
   is_unfinished = not record.history.may_change()
   recheck(edit record)
   go_on(edit record, folder, suppliers)
-  if is_unfinished { return show_change(record) }
+  if is_unfinished { return show_change(record).exit }
   if record.history.is_checking() {
     if not record.history.is_booked() { print(report.outcome(record)) }
     return complain(
@@ -25,7 +25,7 @@ fn change_trip(folder: Path, paying: Paying, skips_silent: Bool) -> Exit {
   record.apply(:change(change)) catch _ { panic("the change has passed the same tests") }
   save_decision(record, folder, "the change doesn't begin", "change")
   go_on(edit record, folder, suppliers)
-  show_change(record)
+  show_change(record).exit
 }
 
 // Reads trip.json, and fails unless the trip can be changed to that.
@@ -93,9 +93,9 @@ fn propose(
 }
 
 // Shows how the change that this run worked on has turned out.
-fn show_change(record: Record) -> Exit {
+fn show_change(record: Record) -> Standing {
   if record.history.given_up() is none or record.history.is_booking() { return show(record) }
 
   print(report.change_account(record))
-  :refused
+  :undone
 }
