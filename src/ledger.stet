@@ -55,10 +55,25 @@ pub data Slot {
   skipped: List<Int> = [],
 }
 
-pub fn Slot.is_confirmed(self) -> Bool { @current?.stage is some(:confirmed(_)) }
+// Each of these three has a twin for claims to use, so that one slip can't change both the code and
+// its rules. Its own claim names that twin.
+pub fn Slot.is_confirmed(self) -> Bool {
+  claim result == is_secured(self)
 
-pub fn Slot.is_being_checked(self) -> Bool { @current?.stage is some(:checking(_)) }
-pub fn Slot.is_revoked(self) -> Bool { @current?.stage is some(:revoked(_)) }
+  @current?.stage is some(:confirmed(_))
+}
+
+pub fn Slot.is_being_checked(self) -> Bool {
+  claim result == is_unchecked(self)
+
+  @current?.stage is some(:checking(_))
+}
+
+pub fn Slot.is_revoked(self) -> Bool {
+  claim result == is_gone(self)
+
+  @current?.stage is some(:revoked(_))
+}
 
 pub fn Slot.is_passed_over(self, choice: Int) -> Bool {
   @quotes.get(choice) is some(:passed_over) or @skipped.has(choice)

@@ -2,9 +2,6 @@
 // check, so that a slip there can't change the rule too.
 part of ledger
 
-// The supplier has confirmed the piece, and hasn't been asked to cancel it.
-pub spec fn is_secured(slot: Slot) -> Bool { slot.current?.stage is some(:confirmed(_)) }
-
 pub spec fn is_whole(slots: [Slot]) -> Bool {
   every slot in slots { is_secured(slot) }
 }

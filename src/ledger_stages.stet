@@ -106,7 +106,13 @@ pub proof fn checks_neither_reserve_nor_cancel(booking: Booking) {
   claim in_doubt(:checking(booking)) is some(:release)
 }
 
+// The twin of `Slot.is_confirmed`. Its supplier has confirmed it, and hasn't been asked to cancel.
+pub spec fn is_secured(slot: Slot) -> Bool { slot.current?.stage is some(:confirmed(_)) }
+
+// The twin of `Slot.is_being_checked`. It was confirmed, and its supplier has yet to say so again.
 pub spec fn is_unchecked(slot: Slot) -> Bool { slot.current?.stage is some(:checking(_)) }
+
+// The twin of `Slot.is_revoked`. Someone else has canceled it.
 pub spec fn is_gone(slot: Slot) -> Bool { slot.current?.stage is some(:revoked(_)) }
 
 pub spec fn is_being_undone(slot: Slot) -> Bool {
