@@ -8,7 +8,7 @@ import ./ledger {
   Ledger, Reason, Refusal, Reply, Slot, cents_staked, has_used, is_gone, is_secured, is_unchecked,
   is_whole,
 }
-import ./protocol { Answer, Quote }
+import ./protocol { Answer, Booking, Quote }
 import ./trip {
   Amount, Draft, Money, Need, SupplierId, Trip, has_one_room_a_night, is_as_drafted, rooms_in,
 }
@@ -153,6 +153,21 @@ pub fn History.is_booked(self) -> Bool {
   }
 
   @phase is :standing and not @is_booking() and @booked.all(entry => entry.booking() is not none)
+}
+
+// The suppliers' confirmations, one for each of the trip's pieces, if it's booked. The itinerary
+// that's printed is made from these.
+pub fn History.itinerary(self) -> List<Booking>? {
+  claim (result is not none) == @is_booked()
+
+  // Each is for just what was asked, and that provides what its piece needs now.
+  claim if result is some(bookings) {
+    bookings.map(booking => booking.deal.order.need) == @booked.map(entry => entry.piece.need)
+      and make_up(@booked, @trip)
+  }
+
+  if not @is_booked() { return none }
+  @booked.map(entry => entry.booking() else never)
 }
 
 // A change has begun, and is neither finished nor undone.

@@ -220,22 +220,6 @@ pub fn Ledger.may_reserve(self) -> Bool {
   @given_up is none and not @slots.any(slot => slot.is_being_checked() or slot.is_revoked())
 }
 
-// The suppliers' confirmations, one for each piece, if the trip is whole.
-pub fn Ledger.itinerary(self) -> List<Booking>? {
-  claim (result is not none) == is_whole(@slots)
-  claim if result is some(bookings) {
-    bookings.map(booking => booking.deal.order.need) == @bundle.pieces.map(piece => piece.need)
-  }
-
-  var bookings = List<Booking>()
-  for slot in @slots {
-    some(:confirmed(booking)) = slot.current?.stage else return none
-    bookings.push(booking)
-  }
-
-  bookings
-}
-
 pub fn Ledger.apply(edit self, event: Event) {
   claim succeeds == is_allowed(old self, event)
   claim if fails { self == old self } else { @events == old @events + [event] }

@@ -44,10 +44,13 @@ test "a fee over the limit can only be the last" {
   ledger.ask(:confirm, workshop)
   expect ledger.ask(:confirm, hotel) fails :over_limit  // The workshop may yet fall through.
   ledger.hear(workshop, :confirmed(ledger.booking(workshop)))
-  expect ledger.itinerary() is none
+  expect not ledger.is_booked()
   ledger.book(hotel)
-  expect ledger.itinerary()
-    == [ledger.booking(hotel), ledger.booking(car), ledger.booking(workshop)]
+  expect ledger.is_booked()
+  for piece in [hotel, car, workshop] {
+    expect ledger.slots[piece].current?.stage == :confirmed(ledger.booking(Size(piece)))
+  }
+
   expect ledger.apply(:give_up(:called_off)) fails :out_of_turn
 }
 

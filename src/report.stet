@@ -4,6 +4,7 @@ import ./entries { Entry }
 import ./history { History }
 import ./ledger { Ledger, Reason, Reservation }
 import ./plans { Pick, Plan }
+import ./protocol { Booking }
 import ./record { Record }
 import ./trip { Amount, Bundle, Need, Piece, SupplierId, Trip }
 
@@ -92,7 +93,7 @@ pub fn outcome(record: Record) -> List<Text> {
   claim before change_account(shown) { shown == record }
 
   history = record.history
-  if history.is_booked() { return itinerary(record) }
+  if history.itinerary() is some(bookings) { return itinerary(record, bookings) }
 
   match history.phase {
     :unbooked => first_booking_account(record)
@@ -298,15 +299,14 @@ fn state_line(record: Record, entry: Entry) -> Text? {
   "  {label(entry.piece, current.choice)}: {describe_stage(record, entry, current)}"
 }
 
-fn itinerary(record: Record) -> List<Text> {
+fn itinerary(record: Record, bookings: [Booking]) -> List<Text> {
   history = record.history
   currency = history.trip.currency
   var lines: List<Text> = ["The trip is booked."], total: Amount = 0
-  for at, entry in history.booked {
+  for at, booking in bookings {
     piece = history.trip.pieces[at]
-    confirmed = entry.booking() else panic("a booked trip has each piece")
-    terms = confirmed.deal.terms
-    lines.push("  {label_in(piece, entry)}, confirmation {confirmed.code}")
+    terms = booking.deal.terms
+    lines.push("  {label_in(piece, history.booked[at])}, confirmation {booking.code}")
     lines.push("    {describe_need(piece.need)}")
     lines.push("    {money(currency, terms.price)}, {money(currency, terms.cancel_fee)} to cancel")
     total += terms.price

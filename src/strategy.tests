@@ -19,7 +19,7 @@ test "a phone call after any lost reply never takes the command over the limit" 
 
 fn check_ending(story: Story) {
   expect story.market.held().is_empty()
-  if story.ledger.itinerary() is some(bookings) {
+  if story.record(story.ledger.events.size).history.itinerary() is some(bookings) {
     expect story.market.confirmed().size == story.market.piece_count and story.market.charged == 0
     expect bookings.all(booking => booking.deal.terms.price <= 110)
     expect bookings.all(booking => story.market.confirmed().has(booking.deal))
