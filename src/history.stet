@@ -273,6 +273,8 @@ pub fn History.apply(edit self, event: Event) {
       round.ledger.apply(inner)
     }
     :recheck => @booked = @booked.map(entry => entry.rechecked())
+    // `heard` refuses a piece that isn't there, as in a damaged record. It needs a line of its own,
+    // since an assignment checks its index first, and would crash.
     :checked(reply) => {
       entry = heard(@booked, reply)
       @booked[reply.piece] = entry

@@ -9,7 +9,7 @@ import ./trip { Amount }
 // A supplier whose holds keep lapsing, or whose terms keep changing, mustn't keep a booking going
 // forever. So only a choice's first tries ask for a hold, and after a few more it's unavailable.
 const tries_with_hold = 3
-const max_tries = 5
+const max_tries_per_choice = 5
 
 const max_rise_percent = 10
 
@@ -100,7 +100,7 @@ fn candidates(piece: Size, slot: Slot) -> List<Pick> {
   for choice, quote in slot.quotes {
     terms = slot.offer(choice) else continue
     tries = slot.closed.count(closed => closed.reservation.choice == choice)
-    if tries >= max_tries or is_overpriced(slot, choice, terms) { continue }
+    if tries >= max_tries_per_choice or is_overpriced(slot, choice, terms) { continue }
 
     wants_hold = terms.free_hold_seconds > 0 and tries < tries_with_hold
     found.push(Pick { piece, choice, terms, wants_hold })

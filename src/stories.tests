@@ -19,6 +19,7 @@ pub table HoldPeriod | seconds: u32 {
   long               | 3600
 }
 
+// `also_plenty` is the same as `plenty`, and is there so that more generated items can be had.
 pub type Stock = plenty | also_plenty | sold_out | gone_at_confirm
 pub data Offer { fee: Fee, hold: HoldPeriod, stock: Stock }
 pub type Offers = List<Offer> where 1 <= it.size <= 3

@@ -89,7 +89,7 @@ test "a choice whose holds keep lapsing is confirmed without one" {
   expect story.market.history == ["held 0.0", "held 0.0", "held 0.0", "confirmed 0.0"]
 }
 
-test "a choice whose terms keep changing is passed over" {
+test "a choice whose terms keep changing counts as unavailable after five tries" {
   var story = Story([[offer(0, :no_hold), offer(0, :no_hold)]], 0)
   story.run(List.filled_by(5, at => Twist.change_fee(at + 1)))
   expect story.market.history == List<Text>.filled(5, "refused 0.0") + ["confirmed 0.1"]

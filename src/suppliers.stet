@@ -11,7 +11,7 @@ import ./contacts { Contact, Contacts }
 import ./protocol { Answer, Order, Quote, Request, Terms, has_passed_over, order_for }
 import ./trip { Bundle, SupplierId }
 
-const max_tries = 5
+const max_tries_per_call = 5
 const max_wait = 60s  // that a supplier may ask for
 
 // `skips_silent` is the option --skip-silent. With it, a choice that gets no answer may be passed
@@ -197,9 +197,12 @@ fn Suppliers.ask<T: Json + Owned + Copy>(
   fits: fn(T) -> Bool,
 ) -> T {
   var pauses = Backoff(first_delay: 500ms, max_delay: 2s), waits = 0s
+
+  // Each first try adds to the supplier's budget for retries, which `is_over_budget` draws on. Only
+  // a retry can be refused, so there's no result to look at.
   _ = web.Http.count_try(supplier.name, is_retry: false)
   var sent = @api(supplier).send(path, call)
-  for _ in 1..max_tries {
+  for _ in 1..max_tries_per_call {
     answer = answer_in<T>(sent, call) catch _ { none }
     if answer is some(usable) and fits(usable) { return usable }
 

@@ -212,7 +212,11 @@ test "the first rooms stay if their replacement is lost after a second change ha
 
 // A change, then someone cancels a piece of the trip by phone, and then `change` is run again.
 data Takeover { at_first: Cancels, lost: Kind, later: Cancels, next_edit: Edit? }
+
+// `also_stuck` is the same as `stuck`, and is there so that more generated changes are left
+// unfinished, for the next one to take over from.
 type Cancels = stuck | also_stuck | working
+
 type Takeovers = List<Takeover> where 2 <= it.size <= 5
 
 // The trip's reservations at the suppliers, by reference.
