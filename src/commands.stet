@@ -130,6 +130,9 @@ fn show(record: Record) -> Standing {
     every number: Int { not is_open(record.history, number) }
   }
 
+  // This is a step toward main.stet's claims on what's shown.
+  claim before report.change_account(shown) { shown == record }
+
   print(report.outcome(record))
   history = record.history
   if history.is_booked() { :booked } else if history.is_undone() { :undone } else { :unsettled }

@@ -7,7 +7,7 @@ import io
 import ./booking
 import ./commands { could_be_booked, has_to_ask_again }
 import ./console { BadInput, Unsaved, complain }
-import ./history { History, Place, reply_in }
+import ./history { History, reply_in }
 import ./ledger { Reason }
 import ./moves
 import ./options { Options }
@@ -16,12 +16,6 @@ import ./record { Record, Unreadable }
 import ./report
 import ./supplier_settings { has_addresses_of }
 import ./suppliers { NoAnswer, Suppliers, UnknownItem }
-
-// Every hold, confirm, release and cancel is one that a history has accepted, and that has just
-// been saved as in doubt. Quotes are the only other calls.
-claim before Suppliers.send(_, request, _) {
-  last Record.save(saved, _) returned _ and any place: Place { saved.request(place) == request }
-}
 
 // The history hears only what a supplier has just answered to that piece's own request.
 claim before Record.apply(record, event) {
@@ -41,7 +35,9 @@ claim before Record.apply(record, event) {
   }
 }
 
-// So is every request, even one that an earlier run left in doubt.
+// So is every hold, confirm, release and cancel, even one that an earlier run left in doubt. A
+// history has accepted it, and has just been saved with it in doubt. Quotes are the only other
+// calls.
 claim before Suppliers.send(_, request, _) {
   last moves.next(seen, _, _, _) returned some(:send(place))
     and last Record.save(saved, _) returned _
