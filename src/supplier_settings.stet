@@ -31,8 +31,8 @@ pub fn adopt_or_refuse(edit record: Record, suppliers: Suppliers, is_same_accoun
 }
 
 pub spec fn has_addresses_of(record: Record, suppliers: Suppliers) -> Bool {
-  record.start.contacts.a.address == suppliers.address(:a)
-    and record.start.contacts.b.address == suppliers.address(:b)
+  (recorded, current) = (record.start.contacts, suppliers.contacts(record.start.id))
+  recorded.a.address == current.a.address and recorded.b.address == current.b.address
 }
 
 // Another server wouldn't know the references, and would book the same pieces again.

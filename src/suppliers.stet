@@ -248,20 +248,14 @@ fn answer_in<T: Json + Owned>(sent: web.SendResult, call: web.Request) -> T {
 
 fn path_of(request: Request) -> Url { "/reservations/{request.reference}/{request.action.name}" }
 
-// The booking's id is mixed into the fingerprints, so that two records can't be compared.
 pub fn Suppliers.contacts(self, booking_id: Str) -> Contacts {
-  Contacts {
-    a: Contact { address: @address(:a), fingerprint: @a.fingerprint(booking_id) },
-    b: Contact { address: @address(:b), fingerprint: @b.fingerprint(booking_id) },
-  }
+  Contacts { a: @a.contact(booking_id), b: @b.contact(booking_id) }
 }
 
-// It leaves out the query, which might hold a secret.
-pub fn Suppliers.address(self, supplier: SupplierId) -> Text {
-  address = @api(supplier).site.address_of("/.") else panic("that's a valid path")
-  copy address.cut('?').0
-}
-
-fn Account.fingerprint(self, booking_id: Str) -> Text {
-  codec.hex(sha256.hmac_bytes(@digest, booking_id))
+// The address leaves out the query, which might hold a secret. The booking's id is mixed into the
+// fingerprint, so that two records can't be compared.
+fn Account.contact(self, booking_id: Str) -> Contact {
+  address = @api.site.address_of("/.") else panic("that's a valid path")
+  fingerprint = codec.hex(sha256.hmac_bytes(@digest, booking_id))
+  Contact { address: address.cut('?').0, fingerprint }
 }
