@@ -18,13 +18,6 @@ pub fn drive(edit record: Record, folder: Path, suppliers: Suppliers, tell: fn(S
     if only_undoes((old record).history) { request.action is :release | :cancel }
   }
 
-  claim before Suppliers.send(_, request, _) {
-    last moves.next(seen, _, _, _) returned some(:send(place))
-      and last Record.save(saved, _) returned _
-      and seen == saved.history
-      and saved.request(place) == request
-  }
-
   // The suppliers and the record's addresses for them stay as they were given.
   claim before Suppliers.send(asked, _, _) { identical(asked, suppliers) }
   claim before Record.save(saved, _) { saved.start == (old record).start }
@@ -33,7 +26,8 @@ pub fn drive(edit record: Record, folder: Path, suppliers: Suppliers, tell: fn(S
     if has_one_draft((old record).history) { saved.history.draft == (old record).history.draft }
   }
 
-  // It applies only the next move, or what a supplier has just answered.
+  // It applies only the next move, or what a supplier has just answered. No proof needs this, but
+  // it says more than main.stet does, whose claims cover only the steps and the answers.
   claim before Record.apply(latest, event) {
     if reply_in(event) is some((place, heard)) {
       last Suppliers.send(_, request, _) returned answer

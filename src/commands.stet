@@ -130,7 +130,7 @@ fn show(record: Record) -> Standing {
     every number: Int { not is_open(record.history, number) }
   }
 
-  // This is a step toward main.stet's claims on what's shown.
+  // The proof of main.stet's claims on what's shown needs this.
   claim before report.change_account(shown) { shown == record }
 
   print(report.outcome(record))

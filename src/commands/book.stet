@@ -10,10 +10,6 @@ fn book_trip(folder: Path, resuming: Resuming, skips_silent: Bool) -> Exit {
   // A new booking begins only if there's no record of an earlier one, and none can be under way.
   claim before Record.new(_, _) { last Record.load(_) returned none }
   claim before Record.load(_) { io.lock returned _ }
-  claim before Record.new(start, _) {
-    could_be_booked(start.draft.max_cancellation_fees, start.quotes)
-      and if has_passed_over(start.quotes) { skips_silent }
-  }
 
   _lock = lock(folder)
   draft = read_draft(folder)

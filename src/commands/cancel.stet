@@ -41,6 +41,8 @@ fn cancel_change(take record: Record, folder: Path, suppliers: Suppliers) -> Exi
 fn call_off(edit record: Record, folder: Path, meanwhile: Str) {
   // From here on there's nothing left to reserve.
   claim if succeeds { only_undoes(record.history) }
+
+  // The proof of main.stet's claim on checking confirmed pieces needs this.
   claim if has_to_ask_again((old record).history) { has_to_ask_again(record.history) }
 
   if record.history.is_booking() and record.history.given_up() is none {

@@ -66,6 +66,8 @@ fn propose(
   suppliers: Suppliers,
   paying: Paying,
 ) -> Change? {
+  // These are this function's share of main.stet's claims on a change. Those can be proved without
+  // them, but more slowly.
   claim if succeeds and result is some(change) {
     change.draft == draft and change.accepted <= (paying.accept_fees else 0)
   }
