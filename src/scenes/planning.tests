@@ -1,6 +1,7 @@
 // `plan`, and the mistakes in a trip that it finds.
 import server/scenarios {
-  Behavior, CommandResult, Peers, read_file, run_command, set_peer_behavior, write_file,
+  Behavior, CommandResult, FakeResponse, Peers, read_file, run_command, set_peer_behavior,
+  write_file,
 }
 import ../fakes { FakeSuppliers }
 import ../main { edit_trip, with_trip }
@@ -82,6 +83,14 @@ test "an item that its supplier doesn't know is a mistake in trip.json" {
     run = run_command("{each("plan", "book")} denver")
     expect run.exit_code == 2 and run.stderr.contains("supplier {supplier} has no item {item}x")
     expect Peers.market.history.is_empty() and read_file("denver/record.json") is none
+  })
+}
+
+test "a 410 to a quote also counts as an unknown item" {
+  with_trip(() => {
+    Peers.reply_to_all("quote wagon", FakeResponse { status: 410 })
+    run = run_command("{each("plan", "book --skip-silent")} denver")
+    expect run.exit_code == 2 and run.stderr.contains("supplier b has no item wagon")
   })
 }
 
