@@ -48,7 +48,7 @@ pub fn next(history: History, now: Moment, silent: Set<Place>, skipping: Skip?) 
   claim if result is none and silent.is_empty() and skipping is none and is_up_to_date(history) {
     history.is_settled() or is_left_to_user(history)
   } by {
-    cases history.phase
+    cases history.phase  // Without this, only a long search finds the proof.
   }
 
   for at, entry in history.booked {
