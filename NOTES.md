@@ -1,7 +1,10 @@
 # Notes
 
 ## Open questions
-None.
+- Should `cancel` give another answer for a change that has begun, but has nothing reserved, as after a
+  kill just before its first hold? It does call the change off, and shows the booked trip as it stands.
+  But it then says that "the change has been finished", and exits with 1, where any other change that's
+  called off gets its account and 0. That looks like a bug, in `cancel_change`.
 
 ## Rules that must always hold
 1. The cancellation fees that I could lose never exceed my limit, and nor do those that the command

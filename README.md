@@ -71,7 +71,8 @@ These environment variables say how to reach the suppliers, who have to speak th
 
 You can change a supplier's settings until the trip has tried a hold or a confirm there. From then on
 they're fixed for that trip. If the token, or the query (the part of the address after a `?`), has since
-been replaced but is for the same account, add the option `--same-account` to each command that refuses it.
+been replaced but is for the same account, give the option `--same-account`. It isn't remembered, so each
+later run needs it again.
 
 ### Commands
 | Command | What it does |
@@ -161,13 +162,13 @@ These rules are proved, for the first booking and for each change:
 - **Every night of a booked trip has exactly one room for each traveler,** and all its other reservations
   have ended. A trip never becomes booked with a piece that's known to be canceled.
 - **No alternative is booked until the supplier has said that the earlier choice has ended.**
-- **It books what trip.json says,** and asks for nothing at more than 10% above its first quote. A first
-  choice that can be had as quoted stays, unless it has been tried five times or passed over.
+- **It books what trip.json says,** and holds or confirms nothing at more than 10% above its first quote.
+  A first choice that can be had as quoted stays, unless it has been tried five times or passed over.
 - **Free holds come first, and what costs most to cancel is confirmed last,** among the pieces that are
-  left. A choice that has been tried three times goes without a hold.
-- **A booking ends whole or undone,** unless a call or a save failed, or someone else canceled a piece.
-- **`change` keeps just the pieces that still fit,** and cancels none until all its new ones are confirmed.
-  `cancel` and `cancel-all` never hold or confirm, and `plan` only asks for quotes.
+  left. A choice that has been tried three times goes without a hold, and a hold can lapse during a retry.
+- **A booking never stops halfway,** unless a call or a save failed, or someone else canceled a piece.
+- **`change` keeps just the pieces that still fit,** and cancels no booked piece until all its new ones
+  are confirmed. `cancel` and `cancel-all` never hold or confirm, and `plan` only asks for quotes.
 - **A choice is passed over only with `--skip-silent`,** after its own call has failed, and if the rest
   can be booked within your limit.
 - **Every hold, confirm, release and cancel is saved before it's sent,** and goes to its own supplier's
